@@ -1,0 +1,75 @@
+// A lot is one line of a museum's paperwork, such as "48 Carabidae". It holds a record for each of
+// its beetles, so study can change what they're called and where they go, but not how many there
+// are.
+import ./ids { LoanId, MuseumId }
+import ./refusal { Refusal }
+import ./specimen { Fate, Specimen }
+
+// The page keeps a record for each beetle, so a slip of the finger mustn't ask for millions.
+pub const max_lot_size = 9999
+
+pub type Count = Int where 1 <= it <= max_lot_size, "Enter a whole number from 1 to 9999."
+
+// What the museum wrote on its invoice.
+pub data Entry { label: Text, details: Text = "", borrowed: Count }
+
+pub type Lot {
+  pub readonly owner: MuseumId,
+  pub readonly loan: LoanId,
+  pub readonly entry: Entry,
+  pub readonly specimens: List<Specimen>,
+}
+  claim @specimens.size == @entry.borrowed
+  claim every it in @specimens { not (it.status.is_primary and it.fate == :kept) }
+
+pub fn Lot.new(owner: MuseumId, loan: LoanId, entry: Entry) -> Lot {
+  claim result.owner == owner and result.loan == loan and result.entry == entry
+  claim every it in result.specimens { it == Specimen { name: entry.label } }
+
+  Lot { owner, loan, entry, specimens: List.filled(entry.borrowed, Specimen { name: entry.label }) }
+}
+
+pub fn Lot.count(self, like: Specimen) -> Int { @specimens.count(it => it == like) }
+
+pub fn Lot.with_fate(self, fate: Fate) -> Int { @specimens.count(it => it.fate == fate) }
+
+pub proof fn every_lot_adds_up(lot: Lot) {
+  claim lot.with_fate(:returned) + lot.with_fate(:kept) + lot.with_fate(:held) == lot.entry.borrowed
+}
+
+// Picks `count` of the specimens that are like `from`, and makes them like `to`. That one step
+// divides a lot, renames beetles, marks types, and decides what goes back and what's kept.
+pub fn Lot.assign(edit self, from: Specimen, count: Count, to: Specimen) {
+  spec suits_a_type = count == 1 and to.fate != :kept
+  spec is_open = not from.is_settled() and not to.is_settled()
+  claim succeeds
+    == (is_open and count <= old @count(from) and (suits_a_type or not to.status.is_primary))
+  claim if fails { identical(self, old self) }
+  claim identical(self, Lot { ..old self, specimens: @specimens })
+  claim every i in 0..@specimens.size {
+    @specimens[i] == (old @specimens)[i] or ((old @specimens)[i] == from and @specimens[i] == to)
+  }
+
+  claim if succeeds and from != to {
+    @count(from) == old @count(from) - count and @count(to) == old @count(to) + count
+  }
+
+  if from.is_settled() or to.is_settled() { fail Refusal.already_settled }
+  if count > @count(from) { fail Refusal.too_few(@count(from)) }
+  if to.status.is_primary and to.fate == :kept { fail Refusal.type_cannot_be_kept }
+  if to.status.is_primary and count > 1 { fail Refusal.type_is_one_specimen }
+
+  var left: Int = count
+  for at in 0..@specimens.size {
+    invariant 0 <= left <= @specimens[at..].count(it => it == from)
+    invariant if from != to {
+      @specimens.count(it => it == from) == old @count(from) - (count - left)
+        and @specimens.count(it => it == to) == old @count(to) + (count - left)
+    }
+
+    if left > 0 and @specimens[at] == from {
+      @specimens[at] = to
+      left -= 1
+    }
+  }
+}

@@ -1,0 +1,32 @@
+// One beetle, and all that is known about it.
+import ./ids { ShipmentId }
+
+// A primary type is the unique reference for its species. A paratype is one of the other specimens
+// that the species was described from, and has no special rules.
+pub table Status | label: Str   | is_primary: Bool {
+  ordinary       | "Not a type" | false
+  paratype       | "Paratype"   | false
+  holotype       | "Holotype"   | true
+  lectotype      | "Lectotype"  | true
+  neotype        | "Neotype"    | true
+}
+
+pub table Fate | label: Str {
+  held         | "On the desk"
+  returned     | "Going back"
+  kept         | "Keeping"
+}
+
+// Two specimens of a lot that are equal in all of this are interchangeable.
+pub data Specimen {
+  name: Text,
+  status: Status = :ordinary,
+  note: Text = "",
+  fate: Fate = :held,
+  // The shipment that carried it home, or whose list told its owner that it was kept.
+  settled_by: ShipmentId? = none,
+}
+
+pub fn Specimen.is_settled(self) -> Bool { @settled_by is not none }
+
+pub fn Specimen.is_primary_type_of(self, name: Str) -> Bool { @status.is_primary and @name == name }
