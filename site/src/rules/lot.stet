@@ -20,7 +20,15 @@ pub type Lot {
   pub readonly specimens: List<Specimen>,
 }
   claim @specimens.size == @entry.borrowed
+  // A primary type is never marked as kept, and no name has two.
   claim every it in @specimens { not (it.status.is_primary and it.fate == :kept) }
+  claim every i in 0..@specimens.size {
+    if @specimens[i].status.is_primary {
+      every j in 0..@specimens.size {
+        i == j or not @specimens[j].is_primary_type_of(@specimens[i].name)
+      }
+    }
+  }
 
 pub fn Lot.new(owner: MuseumId, loan: LoanId, entry: Entry) -> Lot {
   claim result.owner == owner and result.loan == loan and result.entry == entry
@@ -33,6 +41,10 @@ pub fn Lot.count(self, like: Specimen) -> Int { @specimens.count(it => it == lik
 
 pub fn Lot.with_fate(self, fate: Fate) -> Int { @specimens.count(it => it.fate == fate) }
 
+pub fn Lot.has_type_of(self, name: Str) -> Bool {
+  @specimens.any(it => it.is_primary_type_of(name))
+}
+
 pub proof fn every_lot_adds_up(lot: Lot) {
   claim lot.with_fate(:returned) + lot.with_fate(:kept) + lot.with_fate(:held) == lot.entry.borrowed
 }
@@ -40,7 +52,8 @@ pub proof fn every_lot_adds_up(lot: Lot) {
 // Picks `count` of the specimens that are like `from`, and makes them like `to`. That one step
 // divides a lot, renames beetles, marks types, and decides what goes back and what's kept.
 pub fn Lot.assign(edit self, from: Specimen, count: Count, to: Specimen) {
-  spec suits_a_type = count == 1 and to.fate != :kept
+  spec is_only_type = from.is_primary_type_of(to.name) or not old @has_type_of(to.name)
+  spec suits_a_type = count == 1 and to.fate != :kept and is_only_type
   spec is_open = not from.is_settled() and not to.is_settled()
   claim succeeds
     == (is_open and count <= old @count(from) and (suits_a_type or not to.status.is_primary))
@@ -58,10 +71,25 @@ pub fn Lot.assign(edit self, from: Specimen, count: Count, to: Specimen) {
   if count > @count(from) { fail Refusal.too_few(@count(from)) }
   if to.status.is_primary and to.fate == :kept { fail Refusal.type_cannot_be_kept }
   if to.status.is_primary and count > 1 { fail Refusal.type_is_one_specimen }
+  if to.status.is_primary and not from.is_primary_type_of(to.name) and @has_type_of(to.name) {
+    fail Refusal.has_a_type(to.name)
+  }
 
   var left: Int = count
   for at in 0..@specimens.size {
     invariant 0 <= left <= @specimens[at..].count(it => it == from)
+    invariant if left == count { @specimens == old @specimens }
+    invariant left <= count
+    invariant if to.status.is_primary {
+      every i in 0..@specimens.size {
+        every j in 0..@specimens.size {
+          i == j
+            or not (@specimens[i].is_primary_type_of(to.name)
+              and @specimens[j].is_primary_type_of(to.name))
+        }
+      }
+    }
+
     invariant if from != to {
       @specimens.count(it => it == from) == old @count(from) - (count - left)
         and @specimens.count(it => it == to) == old @count(to) + (count - left)

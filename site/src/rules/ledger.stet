@@ -1,0 +1,76 @@
+// All that one taxonomist has borrowed. Only the methods here can change it, and each has to keep
+// the claims below.
+import ./ids { LoanId, LotId, MuseumId }
+import ./lot { Count, Entry, Lot }
+import ./paperwork { Loan, Museum, Terms }
+import ./refusal { Refusal }
+import ./specimen { Specimen }
+
+pub type Ledger {
+  pub readonly museums: Map<MuseumId, Museum> = Map(),
+  pub readonly loans: Map<LoanId, Loan> = Map(),
+  pub readonly lots: Map<LotId, Lot> = Map(),
+  next_id: Int = 1,
+}
+  claim every id, _ in @museums { Int(id) < @next_id }
+  claim every id, loan in @loans { Int(id) < @next_id and @museums.has(loan.museum) }
+  // A lot belongs to the museum that made its loan.
+  claim every id, lot in @lots {
+    Int(id) < @next_id and @loans.get(lot.loan)?.museum == lot.owner
+  }
+  // No name has two primary types, even in different museums' lots.
+  claim every id, lot in @lots {
+    every it in lot.specimens {
+      if it.status.is_primary {
+        every other_id, other in @lots { other_id == id or not other.has_type_of(it.name) }
+      }
+    }
+  }
+  // Nothing, renaming included, moves a lot to another museum or another loan.
+  claim every method {
+    every id, before in old @lots {
+      if @lots.get(id) is some(after) { after.owner == before.owner and after.loan == before.loan }
+    }
+  }
+
+pub fn Ledger.new() -> Ledger { Ledger {} }
+
+pub fn Ledger.add_museum(edit self, museum: Museum) -> MuseumId {
+  id = MuseumId(@next_id)
+  @next_id += 1
+  @museums[id] = museum
+  id
+}
+
+pub fn Ledger.add_loan(edit self, museum: MuseumId, terms: Terms) -> LoanId {
+  if not @museums.has(museum) { fail Refusal.gone }
+  id = LoanId(@next_id)
+  @next_id += 1
+  @loans[id] = Loan { museum, terms }
+  id
+}
+
+pub fn Ledger.add_lot(edit self, loan: LoanId, entry: Entry) -> LotId {
+  owner = @loans.get(loan)?.museum else fail Refusal.gone
+  id = LotId(@next_id)
+  @next_id += 1
+  @lots[id] = Lot(owner, loan, entry)
+  id
+}
+
+// Does as `Lot.assign` does, unless that would give a name a second primary type.
+pub fn Ledger.assign(edit self, id: LotId, from: Specimen, count: Count, to: Specimen) {
+  claim if fails { identical(self, old self) }
+  claim every other, lot in old @lots { other == id or @lots.get(other) == lot }
+  claim if succeeds and from != to {
+    @lots[id].count(from) == old @lots[id].count(from) - count
+      and @lots[id].count(to) == old @lots[id].count(to) + count
+  }
+
+  if not @lots.has(id) { fail Refusal.gone }
+  if to.status.is_primary and @lots.any((other, lot) => other != id and lot.has_type_of(to.name)) {
+    fail Refusal.has_a_type(to.name)
+  }
+
+  @lots[id].assign(from, count, to)
+}

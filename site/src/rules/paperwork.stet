@@ -1,0 +1,15 @@
+// Who lent the beetles, and on what terms.
+import time { Date }
+import ./ids { MuseumId }
+
+// `code` is the short name that labels and papers use, such as "NHMUK".
+pub data Museum { code: Text, name: Text, curator: Text = "", address: Text = "" }
+
+pub data Terms {
+  number: Text,
+  due: Date,
+  // What the museum has said that the borrower may keep.
+  permission: Text = "",
+}
+
+pub data Loan { museum: MuseumId, terms: Terms }
