@@ -3,7 +3,8 @@
 // are.
 import ./ids { LoanId, MuseumId }
 import ./refusal { Refusal }
-import ./specimen { Fate, Specimen }
+import ./specimen { Specimen }
+import ./tally { Tally }
 
 // The page keeps a record for each beetle, so a slip of the finger mustn't ask for millions.
 pub const max_lot_size = 9999
@@ -39,14 +40,15 @@ pub fn Lot.new(owner: MuseumId, loan: LoanId, entry: Entry) -> Lot {
 
 pub fn Lot.count(self, like: Specimen) -> Int { @specimens.count(it => it == like) }
 
-pub fn Lot.with_fate(self, fate: Fate) -> Int { @specimens.count(it => it.fate == fate) }
+pub fn Lot.tally(self) -> Tally {
+  // Those returned, kept and still held add up to the number borrowed.
+  claim result.sent + result.packed + result.kept + result.held == @entry.borrowed
+
+  Tally.of(@specimens)
+}
 
 pub fn Lot.has_type_of(self, name: Str) -> Bool {
   @specimens.any(it => it.is_primary_type_of(name))
-}
-
-pub proof fn every_lot_adds_up(lot: Lot) {
-  claim lot.with_fate(:returned) + lot.with_fate(:kept) + lot.with_fate(:held) == lot.entry.borrowed
 }
 
 // Picks `count` of the specimens that are like `from`, and makes them like `to`. That one step

@@ -14,7 +14,7 @@ test "a lot is divided under new names, and still adds up" {
   lot.assign(agra, 3, Specimen { ..agra, fate: :returned })
   lot.assign(agra, 2, Specimen { ..agra, fate: :kept })
   expect (lot.count(unsorted), lot.count(agra)) == (4, 1)
-  expect (lot.with_fate(:returned), lot.with_fate(:kept), lot.with_fate(:held)) == (3, 2, 5)
+  expect lot.tally() == Tally { packed: 3, kept: 2, held: 5 }
 }
 
 test "no more can be picked than are there" {
@@ -35,7 +35,7 @@ test "a primary type is one specimen, and can't be kept" {
 test "paratypes can be kept, several at a time" {
   var lot = ten_carabids()
   lot.assign(unsorted, 2, Specimen { ..agra, status: :paratype, fate: :kept })
-  expect lot.with_fate(:kept) == 2
+  expect lot.tally() == Tally { kept: 2, held: 8 }
 }
 
 test "only a shipment can settle a specimen" {

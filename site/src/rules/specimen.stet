@@ -1,4 +1,5 @@
 // One beetle, and all that is known about it.
+import ./counting { Line, count_up }
 import ./ids { ShipmentId }
 
 // A primary type is the unique reference for its species. A paratype is one of the other specimens
@@ -30,3 +31,17 @@ pub data Specimen {
 pub fn Specimen.is_settled(self) -> Bool { @settled_by is not none }
 
 pub fn Specimen.is_primary_type_of(self, name: Str) -> Bool { @status.is_primary and @name == name }
+
+// Specimens are listed by name, and under each name the types come first.
+pub fn Specimen.list_order(self) -> (Text, Int, Text) { (@name, -Int(@status), @note) }
+
+// Lists alike specimens together, but each primary type by itself.
+pub fn lines_of(specimens: [Specimen]) -> List<Line<Specimen>> {
+  claim result.sum(line => line.count) == specimens.size
+  claim every line in result {
+    line.count
+      == if line.item.status.is_primary { 1 } else { specimens.count(it => it == line.item) }
+  }
+
+  count_up(specimens.sorted_by(it => it.list_order()), it => it.status.is_primary)
+}

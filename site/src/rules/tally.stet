@@ -1,0 +1,30 @@
+// How many of some beetles are in each place.
+import ./specimen { Specimen }
+
+// Those that are returned are either `sent` already, or `packed` for the next shipment.
+pub data Tally { sent: Int = 0, packed: Int = 0, kept: Int = 0, held: Int = 0 }
+
+pub fn Tally.of(specimens: [Specimen]) -> Tally {
+  claim result.total() == specimens.size
+
+  Tally {
+    sent: specimens.count(it => it.fate == :returned and it.is_settled()),
+    packed: specimens.count(it => it.fate == :returned and not it.is_settled()),
+    kept: specimens.count(it => it.fate == :kept),
+    held: specimens.count(it => it.fate == :held),
+  }
+}
+
+pub fn Tally.total(self) -> Int { @sent + @packed + @kept + @held }
+
+// A packed beetle is still owed, since its museum doesn't have it yet.
+pub fn Tally.owed(self) -> Int { @packed + @held }
+
+pub fn add_up(tallies: [Tally]) -> Tally {
+  Tally {
+    sent: tallies.sum(it => it.sent),
+    packed: tallies.sum(it => it.packed),
+    kept: tallies.sum(it => it.kept),
+    held: tallies.sum(it => it.held),
+  }
+}
