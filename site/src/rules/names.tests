@@ -1,0 +1,23 @@
+fn marked_up(name: Str) -> Text {
+  typeset(name).map(piece => if piece.is_italic { "[{piece.text}]" } else { piece.text }).join("")
+}
+
+test "a name is spelled one way, however it's typed" {
+  expect tidy(each("agra lucens", " AGRA   LUCENS ", "Agra\u{a0}Lucens")) == "Agra lucens"
+}
+
+test "authors and codes keep their capitals" {
+  name = each("Agra lucens Erwin, 2002", "Agra Fabricius, 1801", "Agra sp. A", "Carabidae B")
+  expect tidy(name) == name
+}
+
+test "a blank name stays blank" { expect tidy(each("", "  ", "\u{a0}")) == "" }
+
+test "only genera and species are in italics" {
+  expect marked_up("Agra lucens") == "[Agra lucens]"
+  expect marked_up("Agra lucens Erwin, 2002") == "[Agra lucens] Erwin, 2002"
+  expect marked_up("Agra cf. lucens") == "[Agra] cf.[ lucens]"
+  expect marked_up("Agra sp. A") == "[Agra] sp. A"
+  expect marked_up("Carabidae") == "Carabidae"
+  expect marked_up("Lebiini undetermined") == "Lebiini undetermined"
+}
