@@ -47,6 +47,8 @@ pub fn Lot.tally(self) -> Tally {
   Tally.of(@specimens)
 }
 
+pub fn Lot.is_open(self) -> Bool { @specimens.any(it => it.is_owed()) }
+
 pub fn Lot.has_type_of(self, name: Str) -> Bool {
   @specimens.any(it => it.is_primary_type_of(name))
 }

@@ -30,6 +30,11 @@ pub data Specimen {
 
 pub fn Specimen.is_settled(self) -> Bool { @settled_by is not none }
 
+pub fn Specimen.is_packed(self) -> Bool { @fate == :returned and not @is_settled() }
+
+// A packed beetle is still owed, since its museum doesn't have it yet.
+pub fn Specimen.is_owed(self) -> Bool { @fate == :held or @is_packed() }
+
 pub fn Specimen.is_primary_type_of(self, name: Str) -> Bool { @status.is_primary and @name == name }
 
 // Specimens are listed by name, and under each name the types come first.

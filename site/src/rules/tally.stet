@@ -9,16 +9,13 @@ pub fn Tally.of(specimens: [Specimen]) -> Tally {
 
   Tally {
     sent: specimens.count(it => it.fate == :returned and it.is_settled()),
-    packed: specimens.count(it => it.fate == :returned and not it.is_settled()),
+    packed: specimens.count(it => it.is_packed()),
     kept: specimens.count(it => it.fate == :kept),
     held: specimens.count(it => it.fate == :held),
   }
 }
 
 pub fn Tally.total(self) -> Int { @sent + @packed + @kept + @held }
-
-// A packed beetle is still owed, since its museum doesn't have it yet.
-pub fn Tally.owed(self) -> Int { @packed + @held }
 
 pub fn add_up(tallies: [Tally]) -> Tally {
   Tally {

@@ -1,0 +1,33 @@
+// What is still owed to the museums, and when.
+import time { Date }
+import ./ids { LoanId }
+import ./ledger { Ledger }
+
+pub const soon_days = 30
+
+pub type Urgency = overdue(days: Int) | today | soon(days: Int) | later(days: Int)
+
+pub fn urgency(due: Date, today: Date) -> Urgency {
+  days = time.days_between(today, due)
+  if days < 0 { return :overdue(-days) }
+  if days == 0 { return :today }
+  if days <= soon_days { :soon(days) } else { :later(days) }
+}
+
+// The loans that have beetles on the desk, or packed and not yet sent. The most pressing is first.
+pub fn open_loans(ledger: Ledger) -> List<LoanId> {
+  // No beetle that's still here is forgotten.
+  claim every _, lot in ledger.lots {
+    every it in lot.specimens {
+      if it.is_owed() { result.has(lot.loan) }
+    }
+  }
+
+  claim every i in 1..result.size {
+    ledger.loans[result[i - 1]].terms.due <= ledger.loans[result[i]].terms.due
+  }
+
+  open =
+    ledger.loans.keys().filter(id => ledger.lots.any((_, lot) => lot.loan == id and lot.is_open()))
+  open.sorted_by(id => ledger.loans[id].terms.due)
+}
