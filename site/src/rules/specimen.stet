@@ -1,6 +1,7 @@
 // One beetle, and all that is known about it.
 import ./counting { Line, count_up }
 import ./ids { ShipmentId }
+import ./names
 
 // A primary type is the unique reference for its species. A paratype is one of the other specimens
 // that the species was described from, and has no special rules.
@@ -37,8 +38,10 @@ pub fn Specimen.is_owed(self) -> Bool { @fate == :held or @is_packed() }
 
 pub fn Specimen.is_primary_type_of(self, name: Str) -> Bool { @status.is_primary and @name == name }
 
-// Specimens are listed by name, and under each name the types come first.
-pub fn Specimen.list_order(self) -> (Text, Int, Text) { (@name, -Int(@status), @note) }
+// Specimens are listed by name, with the types first under each, and the unidentified at the end.
+pub fn Specimen.list_order(self) -> (Bool, Text, Int, Text) {
+  (names.is_above_genus(@name), @name, -Int(@status), @note)
+}
 
 // Lists alike specimens together, but each primary type by itself.
 pub fn lines_of(specimens: [Specimen]) -> List<Line<Specimen>> {

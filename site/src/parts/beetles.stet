@@ -1,0 +1,50 @@
+// Drawings of pinned beetles.
+import ../rules/names
+import ../rules/specimen { Specimen }
+import ./shapes { Shape }
+
+// A larger heap is drawn this far, and the rest is given as a number.
+pub const most_drawn = 120
+
+// A name has the same color on every screen. A beetle that's only known by its family is drab.
+fn chroma_and_hue(name: Str) -> (F64, Int) {
+  if names.is_above_genus(name) { return (0.025, 70) }
+  var hue = 0
+  for byte in name.bytes { hue = (hue * 37 + Int(byte)) % 359 }
+  (0.125, hue)
+}
+
+pub view Beetle(specimen: Specimen, shape: Shape) {
+  (chroma, hue) = chroma_and_hue(specimen.name)
+
+  <svg
+    class="beetle"
+    viewBox="0 0 40 60"
+    aria-hidden="true"
+    style.color="oklch(0.55 {chroma} {hue})"
+  >
+    // Museums pin a red label under a primary type, and a yellow one under a paratype.
+    if specimen.status != :ordinary {
+      <rect
+        class="type-label"
+        class.red={specimen.status.is_primary}
+        x="1"
+        y="20"
+        width="38"
+        height="20"
+      />
+    }
+    <use href="#beetle-{shape.name}"/>
+  </svg>
+}
+
+pub view Logo() {
+  <svg class="logo" viewBox="0 0 40 60" aria-hidden="true"><use href="#beetle-round"/></svg>
+}
+
+// Says how many of `count` beetles weren't drawn.
+pub view Undrawn(count: Int) {
+  if count > most_drawn {
+    <small class="undrawn">"+{(count - most_drawn).with_commas()}"</small>
+  }
+}

@@ -1,0 +1,85 @@
+// What remains on the desk, loan by loan, and when it's due.
+import ../app { Layout }
+import ../parts/beetles { Beetle, Undrawn, most_drawn }
+import ../parts/labels { Balance, Determination, DueDate, Name }
+import ../parts/shapes { shape_for }
+import ../rules/due
+import ../rules/ids { LoanId, LotId }
+import ../rules/lot { Lot }
+import ../rules/specimen { lines_of }
+import ../rules/tally
+import ../store
+
+view Desk() at "/" in Layout {
+  live lots = store.ledger.lots.values()
+  live open_loans = due.open_loans(store.ledger)
+
+  <title>"Desk · Beetle Loans"</title>
+  <header>
+    <hgroup>
+      <h1>"On your desk"</h1>
+      <p>"Open a lot to name its beetles, and to choose which go back and which you keep."</p>
+    </hgroup>
+  </header>
+  <Balance
+    borrowed={@lots.sum(lot => lot.entry.borrowed)}
+    tally={tally.add_up(@lots.map(lot => lot.tally()))}
+  />
+  for id in @open_loans { <Drawer id={id}/> }
+}
+
+view Drawer(id: LoanId) {
+  loan = store.ledger.loans.get(id) else return
+
+  <section class="loan">
+    <header>
+      <h2>
+        {store.ledger.museums[loan.museum].name} " " <small>"Loan {loan.terms.number}"</small>
+      </h2>
+      <DueDate day={loan.terms.due}/>
+    </header>
+    <div class="drawer">
+      for lot_id, lot in store.ledger.lots if lot.loan == id and lot.is_open() key lot_id {
+        <LotTray id={lot_id} lot={lot}/>
+      }
+    </div>
+  </section>
+}
+
+view LotTray(id: LotId, lot: Lot) {
+  live held = lines_of(lot.specimens.filter(it => it.fate == :held))
+  live tally = lot.tally()
+
+  <article class="tray lot">
+    <header>
+      <h3><a href="/lots/{Int(id)}"><Name name={lot.entry.label}/></a></h3>
+      <span class="left">"{@tally.held} of {lot.entry.borrowed}"</span>
+      <small class="muted">{lot.entry.details}</small>
+    </header>
+    <Pins lot={lot}/>
+    <ul>
+      for i, line in @held key i {
+        <li><b>"{line.count}"</b> " " <span><Determination specimen={line.item}/></span></li>
+      }
+    </ul>
+    if @tally.packed > 0 {
+      <p class="waiting">"{@tally.packed} packed, not yet sent"</p>
+    }
+  </article>
+}
+
+// A beetle that has left the desk leaves the hole that its pin made.
+view Pins(lot: Lot) {
+  live in_order = lot.specimens.sorted_by(it => (it.fate != :held, it.list_order()))
+
+  <div class="pins">
+    for i, specimen in @in_order.first_items(most_drawn) key i {
+      if specimen.fate == :held {
+        <Beetle specimen={specimen} shape={shape_for(lot.entry.label)}/>
+      } else {
+        <span class="hole"></span>
+      }
+    }
+    <Undrawn count={lot.specimens.size}/>
+  </div>
+}

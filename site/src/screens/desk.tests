@@ -1,0 +1,26 @@
+import test_tabs { css, open_tab }
+
+with test_tabs
+
+test "the desk adds up every loan" {
+  tab = open_tab("/")
+  expect tab.texts(css(".balance dt")) == ["Borrowed", "Sent back", "Packed", "Kept", "On the desk"]
+  expect tab.texts(css(".balance dd")) == ["288", "0", "52", "4", "232"]
+}
+
+test "loans are listed by when they're due" {
+  tab = open_tab("/")
+  expect tab.texts(css(".loan h2 small"))
+    == ["Loan E-114", "Loan P-0931", "Loan L-07", "Loan E-231"]
+  expect tab.texts(css(".due .badge"))
+    == ["12 days overdue", "in 23 days", "in 160 days", "in 290 days"]
+}
+
+test "a lot lists and draws what remains of it" {
+  tab = open_tab("/")
+  lot = ".loan:first-of-type .lot:first-child"
+  expect tab.texts(css("{lot} .left")) == ["29 of 48"]
+  expect tab.texts(css("{lot} li")) == ["9 Calleida vespertina", "20 Carabidae"]
+  expect tab.texts(css("{lot} .waiting")) == ["18 packed, not yet sent"]
+  expect (tab.count(css("{lot} .beetle")), tab.count(css("{lot} .hole"))) == (29, 19)
+}
