@@ -7,6 +7,8 @@
   --font-size: 15px;
   --radius: 6px;
 
+  --beetle-width: 1.6rem;
+
   --paper: light-dark(#f8f4ea, #1b1916);
   --foam: light-dark(#fffefa, #2a2723);
   --wood: light-dark(#c9a678, #4d3a26);
@@ -28,6 +30,8 @@ h1, h2, h3 { font-family: var(--font-heading); letter-spacing: 0; }
 h1 { font-size: 2rem; }
 h2 { font-size: 1.35rem; }
 .brand { font: 600 1.2rem var(--font-heading); }
+
+dialog:not(.confirm) { width: min(36rem, 100vw - 2rem); max-width: none; }
 
 /* Museums keep beetles in small foam-lined trays, which sit in a wooden drawer. */
 .drawer {
@@ -53,7 +57,9 @@ h2 { font-size: 1.35rem; }
   break-inside: avoid;
 }
 
-.pins { --beetle-width: 1.6rem; display: flex; flex-wrap: wrap; gap: 0.15rem 0.1rem; }
+.tray :is(h3, p) { margin: 0; }
+
+.pins { display: flex; flex-wrap: wrap; gap: 0.15rem 0.1rem; }
 
 @media print {
   .drawer { padding: 0; border: 0; background: none; box-shadow: none; }

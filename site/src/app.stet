@@ -1,9 +1,11 @@
 // The frame around every screen.
-import calls { CallError }
 import icons { Icon }
 import router
+import widgets/toasts
 import ./parts/beetles { Logo }
+import ./parts/labels { Missing }
 import ./parts/shapes { Shapes }
+import ./screens/bench
 import ./screens/desk
 
 pub view Layout(children: view()) {
@@ -21,12 +23,7 @@ pub view Layout(children: view()) {
     <main class="flow">children()</main>
   </div>
   <Shapes/>
+  <toasts.ToastList/>
 }
 
-view NotFound(error: CallError) at else in Layout {
-  <title>"Not found"</title>
-  <div class="empty">
-    <h1>{error.message}</h1>
-    <a href="/">"Back to the desk"</a>
-  </div>
-}
+view NotFound() at else in Layout { <Missing thing="page"/> }

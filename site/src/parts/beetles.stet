@@ -10,7 +10,7 @@ pub const most_drawn = 120
 fn chroma_and_hue(name: Str) -> (F64, Int) {
   if names.is_above_genus(name) { return (0.025, 70) }
   var hue = 0
-  for byte in name.bytes { hue = (hue * 37 + Int(byte)) % 359 }
+  for byte in name.bytes { hue = (hue * 285 + Int(byte)) % 359 }
   (0.125, hue)
 }
 
@@ -47,4 +47,33 @@ pub view Undrawn(count: Int) {
   if count > most_drawn {
     <small class="undrawn">"+{(count - most_drawn).with_commas()}"</small>
   }
+}
+
+// A tray of alike beetles, where a click picks all of them as far as that one. It's a shortcut for
+// the pointer, since a field or a button beside it does the same.
+pub view Picker(
+  specimen: Specimen,
+  shape: Shape,
+  count: Int,
+  picked: Int = 0,
+  picked_as: Specimen? = none,
+  on.pick: Int,
+) {
+  <div class="pins picker" aria-hidden="true">
+    for number in 1..=min(count, most_drawn) {
+      <span
+        class="pick"
+        role="presentation"
+        class.picked={number <= picked}
+        title="Pick {number}"
+        on.click={on.pick(number)}
+      >
+        <Beetle
+          specimen={if number <= picked { picked_as else specimen } else { specimen }}
+          shape={shape}
+        />
+      </span>
+    }
+    <Undrawn count={count}/>
+  </div>
 }

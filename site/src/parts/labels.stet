@@ -55,3 +55,11 @@ pub view Balance(borrowed: Int, tally: Tally) {
     </div>
   </div>
 }
+
+pub view Missing(thing: Str) {
+  <title>"Not found · Beetle Loans"</title>
+  <div class="empty">
+    <h1>"There's no such {thing}"</h1>
+    <a href="/">"Back to the desk"</a>
+  </div>
+}

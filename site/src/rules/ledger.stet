@@ -35,6 +35,16 @@ pub type Ledger {
 
 pub fn Ledger.new() -> Ledger { Ledger {} }
 
+// Every name that a specimen has, in alphabetical order.
+pub fn Ledger.names(self) -> List<Text> {
+  var names = Set<Text>()
+  for _, lot in @lots {
+    for specimen in lot.specimens { names.add(specimen.name) }
+  }
+
+  names.keys().sorted()
+}
+
 pub fn Ledger.add_museum(edit self, museum: Museum) -> MuseumId {
   id = MuseumId(@next_id)
   @next_id += 1

@@ -7,3 +7,16 @@ pub type Refusal =
   | type_cannot_be_kept
   | type_is_one_specimen
   | has_a_type(name: Text)
+
+pub fn Refusal.explanation(self) -> Text {
+  match self {
+    :gone => "That has been deleted, perhaps in another tab."
+    :too_few(0) => "Those beetles have been changed, perhaps in another tab."
+    :too_few(1) => "There is only 1 to pick."
+    :too_few(available) => "There are only {available} to pick from."
+    :already_settled => "Those beetles are on a packing list that has been sent."
+    :type_cannot_be_kept => "A primary type belongs in its museum, and can't be kept."
+    :type_is_one_specimen => "A primary type is a single specimen, so pick just one."
+    :has_a_type(name) => "{name} already has a primary type, and a species has only one."
+  }
+}

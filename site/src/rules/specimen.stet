@@ -38,6 +38,14 @@ pub fn Specimen.is_owed(self) -> Bool { @fate == :held or @is_packed() }
 
 pub fn Specimen.is_primary_type_of(self, name: Str) -> Bool { @status.is_primary and @name == name }
 
+// As in "Agra lucens (holotype, female)".
+pub fn Specimen.description(self) -> Text {
+  var extras = List<Text>()
+  if @status != :ordinary { extras.push(@status.name) }
+  if not @note.is_empty() { extras.push(@note) }
+  if extras.is_empty() { @name } else { "{@name} ({extras.join(", ")})" }
+}
+
 // Specimens are listed by name, with the types first under each, and the unidentified at the end.
 pub fn Specimen.list_order(self) -> (Bool, Text, Int, Text) {
   (names.is_above_genus(@name), @name, -Int(@status), @note)

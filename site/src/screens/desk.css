@@ -26,7 +26,7 @@ ul { display: grid; gap: 0.1rem; margin: 0; padding: 0; list-style: none; }
 li { display: grid; grid-template-columns: minmax(1.4rem, auto) 1fr; align-items: baseline; gap: 0.5rem; margin: 0; }
 li b { font-weight: 600; text-align: end; font-variant-numeric: tabular-nums; }
 
-.waiting { margin-top: auto; color: var(--primary-text); font-size: 0.85rem; }
+.lot .waiting { margin-top: auto; color: var(--primary-text); font-size: 0.85rem; }
 
 @media print {
   .drawer { grid-template-columns: repeat(3, 1fr); }

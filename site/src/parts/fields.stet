@@ -1,0 +1,37 @@
+// Parts that several forms share.
+import text_search
+import widgets/combobox
+import widgets/toasts
+import ../rules/refusal { Refusal }
+import ../store
+import ./labels { Name }
+
+const most_suggestions = 8
+
+// Suggests the names that are already in use, so that a species isn't totaled under two spellings.
+pub view NameField(label: Str, edit name: Text, placeholder: Str = "") {
+  live known = store.ledger.names()
+  live matches = @known.filter(it => it != @name and text_search.contains(it, @name.trim()))
+
+  <label>
+    {label}
+    <combobox.Combobox
+      autofocus
+      spellcheck="false"
+      placeholder={placeholder}
+      text={@name}
+      options={@matches.first_items(most_suggestions)}
+      on.input={@name = value}
+      on.pick={@name = value}
+    >
+      view row(option) { <span><Name name={option}/></span> }
+    </combobox.Combobox>
+  </label>
+}
+
+pub view Problem(text: Str) {
+  if not text.is_empty() { <p class="alert danger" role="alert">{text}</p> }
+}
+
+// For a change that has no form in which to show why it was refused.
+pub fn explain(refusal: Refusal) { toasts.show(refusal.explanation(), kind: :error) }

@@ -1,0 +1,18 @@
+// Things that a person does, which several page tests share.
+import test_tabs { BrowserTab, css }
+
+// In the example, this is Kestrel Bay's lot of 48 Carabidae.
+pub const carabids = "/lots/3"
+
+// The figures for borrowed, sent back, packed, kept and on the desk.
+pub fn balance(tab: BrowserTab) -> List<Text> { tab.texts(css(".balance dd")) }
+
+pub fn trays(tab: BrowserTab, fate: Str) -> List<Text> { tab.texts(css(".fate-{fate} h3")) }
+
+pub fn divide(tab: BrowserTab, tray: Str, count: Int, name: Str, fate: Str = "On the desk") {
+  tab.click("Name or divide {tray}")
+  tab.type("How many", "{count}")
+  tab.type("Name", name)
+  tab.click(css("dialog label", text: fate))
+  tab.click("Apply")
+}
