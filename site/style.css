@@ -61,7 +61,10 @@ dialog:not(.confirm) { width: min(36rem, 100vw - 2rem); max-width: none; }
 
 .pins { display: flex; flex-wrap: wrap; gap: 0.15rem 0.1rem; }
 
+.tools { --gap: 0.1rem; }
+
 @media print {
+  .screen-only, .shell > header { display: none; }
   .drawer { padding: 0; border: 0; background: none; box-shadow: none; }
   .tray { border: 1px solid var(--border); box-shadow: none; }
 }

@@ -1,29 +1,92 @@
 // The frame around every screen.
 import icons { Icon }
 import router
+import widgets/shortcuts
 import widgets/toasts
 import ./parts/beetles { Logo }
 import ./parts/labels { Missing }
 import ./parts/shapes { Shapes }
 import ./screens/bench
 import ./screens/desk
+import ./store
+
+type Shortcut = undo | redo
+
+const commands: List<shortcuts.Command<Shortcut>> = [
+  shortcuts.Command { id: :undo, label: "Undo", keys: "mod+z" },
+  shortcuts.Command { id: :redo, label: "Redo", keys: "mod+shift+z" },
+]
 
 pub view Layout(children: view()) {
-  live section = router.segments().first() else ""
+  var listener = shortcuts.Listener()
 
-  <div class="shell">
+  fn press(key: KeyEvent) {
+    shortcut = @listener.press(key, commands) else return
+    match shortcut {
+      :undo => store.undo_change()
+      :redo => store.redo_change()
+    }
+  }
+
+  <div class="shell" on.keydown={press(event)}>
     <header>
       <a class="brand" href="/"><Logo/>"Beetle Loans"</a>
-      <nav>
-        <a href="/" aria-current={if @section is "" | "lots" { "page" }}>
-          <Icon name={icons.microscope}/>"Desk"
-        </a>
-      </nav>
+      <Links/>
+      <Tools/>
     </header>
-    <main class="flow">children()</main>
+    <main class="flow">
+      <Notices/>
+      children()
+    </main>
+    <Shapes/>
+    <toasts.ToastList/>
   </div>
-  <Shapes/>
-  <toasts.ToastList/>
+}
+
+view Links() {
+  live section = router.segments().first() else ""
+
+  <nav>
+    <a href="/" aria-current={if @section is "" | "lots" { "page" }}>
+      <Icon name={icons.microscope}/>"Desk"
+    </a>
+  </nav>
+}
+
+view Tools() {
+  <div class="row tools">
+    <button
+      class="icon ghost"
+      aria-label="Undo"
+      title="Undo"
+      disabled={not store.can_undo}
+      on.click={store.undo_change()}
+    >
+      <Icon name={icons.undo_2}/>
+    </button>
+    <button
+      class="icon ghost"
+      aria-label="Redo"
+      title="Redo"
+      disabled={not store.can_redo}
+      on.click={store.redo_change()}
+    >
+      <Icon name={icons.redo_2}/>
+    </button>
+  </div>
+}
+
+view Notices() {
+  if store.is_unreadable {
+    <p class="alert danger screen-only" role="alert">
+      "What this browser had saved couldn't be read, so this is the example in its place."
+    </p>
+  }
+  if store.has_save_failed {
+    <p class="alert danger screen-only" role="alert">
+      "This browser couldn't save your last change."
+    </p>
+  }
 }
 
 view NotFound() at else in Layout { <Missing thing="page"/> }

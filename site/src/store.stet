@@ -1,22 +1,74 @@
-// The ledger that the page shows. Every change to it goes through `change`.
+// The ledger that the page shows. Every change to it goes through `change`, which saves it in the
+// browser and lets it be undone.
+import storage
+import extra/undo
+import widgets/toasts
 import ./calendar
 import ./example { example_ledger }
 import ./rules/ids { LotId }
-import ./rules/ledger { Ledger }
 import ./rules/lot { Count }
 import ./rules/refusal { Refusal }
 import ./rules/specimen { Specimen }
+import ./workspace { Workspace }
 
-pub var ledger = example_ledger(calendar.local_date())
+const undo_steps = 100
 
-// Makes the whole of a change, or none of it.
-fn change<R: Owned>(make_change: pure fn(edit Ledger) -> R fails Refusal) -> R fails Refusal {
-  var changed = copy @ledger
-  result = make_change(edit changed)
-  @ledger = changed
+// `made_by` describes the change that led to this version, as in "sorting Carabidae".
+data Version { workspace: Workspace, made_by: Text }
+
+var history = undo.History<Version>.new(undo_steps)
+var last_change = ""
+var example = Workspace { ledger: example_ledger(calendar.local_date()), is_example: true }
+
+// Once another tab has saved, undoing would erase its work.
+live saved =
+  storage.slot("beetle-loans", @example, shows_notice: false, on.outside_change: @history.clear())
+
+pub live ledger = @saved.value.ledger
+pub live can_undo = @history.can_undo()
+pub live can_redo = @history.can_redo()
+pub live is_unreadable = @saved.is_unreadable
+pub live has_save_failed = @saved.has_failed
+
+fn change<R: Owned>(description: Str, make_change: pure fn(edit Workspace) -> R fails Refusal) -> R
+    fails Refusal {
+  (before, result) = @saved.change(it => {
+    was = copy it
+    (was, make_change(edit it))
+  })
+
+  if before != @saved.value {
+    @history.record(Version { workspace: before, made_by: @last_change })
+    @last_change = description
+  }
+
   result
 }
 
+pub fn undo_change() {
+  var version = current_version()
+  if not @history.undo(edit version) { return }
+  toasts.show("Undid {@last_change}.")
+  go_to(version)
+}
+
+pub fn redo_change() {
+  var version = current_version()
+  if not @history.redo(edit version) { return }
+  toasts.show("Redid {version.made_by}.")
+  go_to(version)
+}
+
+fn current_version() -> Version {
+  @saved.read_again()
+  Version { workspace: @saved.value, made_by: @last_change }
+}
+
+fn go_to(version: Version) {
+  @saved.set(version.workspace)
+  @last_change = version.made_by
+}
+
 pub fn assign(lot: LotId, from: Specimen, count: Count, to: Specimen) {
-  change(it => it.assign(lot, from, count, to))
+  change("the change to {count} {from.name}", it => it.ledger.assign(lot, from, count, to))
 }

@@ -1,5 +1,6 @@
 // All that one taxonomist has borrowed. Only the methods here can change it, and each has to keep
 // the claims below.
+import json { Json }
 import ./ids { LoanId, LotId, MuseumId }
 import ./lot { Count, Entry, Lot }
 import ./paperwork { Loan, Museum, Terms }
@@ -32,6 +33,9 @@ pub type Ledger {
       if @lots.get(id) is some(after) { after.owner == before.owner and after.loan == before.loan }
     }
   }
+
+// A saved ledger is only read if it meets the claims above, and those of its lots.
+pub Ledger is Json
 
 pub fn Ledger.new() -> Ledger { Ledger {} }
 

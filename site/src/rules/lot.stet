@@ -1,6 +1,7 @@
 // A lot is one line of a museum's paperwork, such as "48 Carabidae". It holds a record for each of
 // its beetles, so study can change what they're called and where they go, but not how many there
 // are.
+import json { Json }
 import ./ids { LoanId, MuseumId }
 import ./refusal { Refusal }
 import ./specimen { Specimen }
@@ -30,6 +31,8 @@ pub type Lot {
       }
     }
   }
+
+pub Lot is Json
 
 pub fn Lot.new(owner: MuseumId, loan: LoanId, entry: Entry) -> Lot {
   claim result.owner == owner and result.loan == loan and result.entry == entry

@@ -1,4 +1,4 @@
-import test_tabs { browser_only, css, open_tab, role }
+import test_tabs { css, open_tab, role }
 import ../steps { balance, carabids, divide, trays }
 
 with test_tabs
@@ -46,11 +46,11 @@ test "a whole tray is returned, kept or put back with one click" {
 }
 
 test "a double click moves one tray, and not the next one too" {
-  browser_only()
-  tab = open_tab(carabids)
-  tab.double_click("Put back 1 Agra lucens (holotype, ♂, KBM 40217)")
-  tab.double_click("Return 9 Calleida vespertina")
-  expect balance(tab) == ["48", "0", "26", "1", "21"]
+  tab = open_tab("/lots/5")
+  place = tab.bounding_box("Return 8 Agrilus smaragdulus")
+  tab.double_click("Return 8 Agrilus smaragdulus")
+  expect balance(tab) == ["14", "0", "8", "0", "6"]
+  expect tab.bounding_box("Return 6 Chrysobothris ardens") == place
 }
 
 test "names that are in use are suggested" {

@@ -1,0 +1,73 @@
+import test_tabs { open_tab, role }
+import ./steps { balance, carabids, divide, trays }
+
+with test_tabs
+
+test "the work is still there after a reload" {
+  tab = open_tab(carabids)
+  divide(tab, "20 Carabidae", 7, "Agra nova", "Going back")
+  tab.reload()
+  expect trays(tab, "returned").has("7 Agra nova")
+  expect balance(tab) == ["48", "0", "25", "1", "22"]
+}
+
+test "changes are undone and redone one at a time, by button or by keys" {
+  tab = open_tab(carabids)
+  expect tab.is_disabled("Undo") and tab.is_disabled("Redo")
+  tab.click("Return 9 Calleida vespertina")
+  tab.click("Keep 20 Carabidae")
+  tab.click("Undo")
+  expect tab.is_visible("Undid the change to 20 Carabidae.")
+  expect balance(tab) == ["48", "0", "27", "1", "20"]
+  tab.press("ctrl+z")
+  expect balance(tab) == ["48", "0", "18", "1", "29"] and tab.is_disabled("Undo")
+  tab.click("Redo")
+  expect tab.is_visible("Redid the change to 9 Calleida vespertina.")
+  tab.reload()
+  expect balance(tab) == ["48", "0", "27", "1", "20"]
+}
+
+test "a change that's refused, or that changes nothing, leaves nothing to undo" {
+  tab = open_tab(carabids)
+  divide(tab, "20 Carabidae", each(20, 21), "")
+  if tab.is_visible("Cancel") { tab.click("Cancel") }
+  expect tab.is_disabled("Undo")
+}
+
+test "two tabs can't both use the same beetles, and neither can undo the other's work" {
+  first = open_tab(carabids)
+  second = open_tab(carabids)
+  first.click("Return 9 Calleida vespertina")
+  first.click("Name or divide 20 Carabidae")
+  divide(second, "20 Carabidae", 15, "Agra nova", "Keeping")
+  first.type("Name", "Agra altera")
+  first.click("Apply")
+  expect first.texts(role(:alert)) == ["There are only 5 to pick from."]
+  first.click("Cancel")
+  expect balance(first) == ["48", "0", "27", "16", "5"] and balance(second) == balance(first)
+  expect first.is_disabled("Undo")
+}
+
+test "saved data that breaks a rule isn't loaded" {
+  tab = open_tab(carabids)
+  tab.click("Return 9 Calleida vespertina")
+  good = tab.stored(:local, "beetle-loans") else panic("it was just saved")
+  (right, wrong) = each(
+    (`"borrowed":48`, `"borrowed":47`),
+    (`KBM 40217","fate":"returned"`, `KBM 40217","fate":"kept"`),
+    (`"Agra noctiluca"`, `"Agra lucens"`),
+    (`"owner":1,`, `"owner":8,`),
+  )
+
+  expect not tab.is_visible(role(:alert))
+  tab.store(:local, "beetle-loans", good.replace(right, wrong))
+  tab.reload()
+  expect tab.has_text(role(:alert), "couldn't be read")
+}
+
+test "a save that fails is reported" {
+  tab = open_tab(carabids)
+  tab.set_storage_full(true)
+  tab.click("Return 9 Calleida vespertina")
+  expect tab.has_text(role(:alert), "couldn't save")
+}
