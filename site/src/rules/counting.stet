@@ -2,6 +2,11 @@
 
 pub data Line<T> { item: T, count: Int }
 
+// How many items that are equal to `like` the lines account for.
+pub spec fn listed<T: Equal>(lines: [Line<T>], like: T) -> Int {
+  lines.sum(line => if line.item == like { line.count } else { 0 })
+}
+
 // Gives equal items one line, in the order that they first appear. An item that `stands_alone`
 // never shares its line.
 pub fn count_up<T: Equal + Copy + Owned>(
@@ -14,6 +19,7 @@ pub fn count_up<T: Equal + Copy + Owned>(
       and line.count == if stands_alone(line.item) { 1 } else { items.count(it => it == line.item) }
   }
 
+  claim every like: T { listed(result, like) == items.count(it => it == like) }
   claim every item in items { result.any(line => line.item == item) }
 
   var lines = List<Line<T>>()
@@ -24,6 +30,7 @@ pub fn count_up<T: Equal + Copy + Owned>(
           == if stands_alone(line.item) { 1 } else { items[..done].count(it => it == line.item) }
     }
 
+    invariant every like: T { listed(lines, like) == items[..done].count(it => it == like) }
     invariant every it in items[..done] { lines.any(line => line.item == it) }
     invariant every i in 0..lines.size {
       every j in 0..i {

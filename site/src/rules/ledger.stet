@@ -20,6 +20,7 @@ pub type Ledger {
     Int(id) < @next_id and @loans.get(lot.loan)?.museum == lot.owner
   }
   // No name has two primary types, even in different museums' lots.
+  // allow(slow-guard): the inner loop only runs for primary types, which are few.
   claim every id, lot in @lots {
     every it in lot.specimens {
       if it.status.is_primary {

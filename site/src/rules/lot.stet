@@ -24,6 +24,7 @@ pub type Lot {
   claim @specimens.size == @entry.borrowed
   // A primary type is never marked as kept, and no name has two.
   claim every it in @specimens { not (it.status.is_primary and it.fate == :kept) }
+  // allow(slow-guard): the inner loop only runs for primary types, which are few.
   claim every i in 0..@specimens.size {
     if @specimens[i].status.is_primary {
       every j in 0..@specimens.size {
@@ -49,6 +50,8 @@ pub fn Lot.tally(self) -> Tally {
 
   Tally.of(@specimens)
 }
+
+pub fn Lot.packed(self) -> List<Specimen> { @specimens.filter(it => it.is_packed()) }
 
 pub fn Lot.is_open(self) -> Bool { @specimens.any(it => it.is_owed()) }
 

@@ -1,9 +1,16 @@
 // Who lent the beetles, and on what terms.
 import time { Date }
+import ./boxes { BoxSize }
 import ./ids { MuseumId }
 
 // `code` is the short name that labels and papers use, such as "NHMUK".
-pub data Museum { code: Text, name: Text, curator: Text = "", address: Text = "" }
+pub data Museum {
+  code: Text,
+  name: Text,
+  curator: Text = "",
+  address: Text = "",
+  box_size: BoxSize = 24,
+}
 
 pub data Terms {
   number: Text,

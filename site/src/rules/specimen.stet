@@ -38,6 +38,11 @@ pub fn Specimen.is_owed(self) -> Bool { @fate == :held or @is_packed() }
 
 pub fn Specimen.is_primary_type_of(self, name: Str) -> Bool { @status.is_primary and @name == name }
 
+// What a specimen is totaled under. Only a primary type keeps the note that tells it apart.
+pub fn Specimen.species(self) -> Specimen {
+  Specimen { name: @name, status: @status, note: if @status.is_primary { @note } else { "" } }
+}
+
 // As in "Agra lucens (holotype, female)".
 pub fn Specimen.description(self) -> Text {
   var extras = List<Text>()

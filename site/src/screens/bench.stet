@@ -87,9 +87,7 @@ view Drawer(id: LotId, lot: Lot, fate: Fate, on.pick: Pick) {
 view Tray(id: LotId, specimen: Specimen, count: Int, shape: Shape, on.pick: Int) {
   live title = "{count} {specimen.description()}"
 
-  fn move_to(fate: Fate, click: PointerEvent) {
-    // The first click of a double click has slid the next tray under the pointer.
-    if click.click_count > 1 { return }
+  fn move_to(fate: Fate) {
     all = Count.of(count) else panic("a tray has part of a lot")
     store.assign(id, specimen, all, Specimen { ..specimen, fate }) catch refusal {
       explain(refusal)
@@ -105,19 +103,15 @@ view Tray(id: LotId, specimen: Specimen, count: Int, shape: Shape, on.pick: Int)
         if count > 1 { "Name or divide" } else { "Name" }
       </button>
       if specimen.fate != :held {
-        <button class="small ghost" aria-label="Put back {@title}" on.click={move_to(:held, event)}>
+        <button class="small ghost" aria-label="Put back {@title}" on.click={move_to(:held)}>
           <Icon name={icons.corner_up_left}/>"Put back"
         </button>
       } else {
-        <button
-          class="small ghost"
-          aria-label="Return {@title}"
-          on.click={move_to(:returned, event)}
-        >
+        <button class="small ghost" aria-label="Return {@title}" on.click={move_to(:returned)}>
           <Icon name={icons.package}/>"Return"
         </button>
         if not specimen.status.is_primary {
-          <button class="small ghost" aria-label="Keep {@title}" on.click={move_to(:kept, event)}>
+          <button class="small ghost" aria-label="Keep {@title}" on.click={move_to(:kept)}>
             <Icon name={icons.bookmark}/>"Keep"
           </button>
         }

@@ -1,0 +1,116 @@
+// The document that goes to a museum with its beetles.
+import ./boxes { Beetle, ShippingBox, pack, total_in }
+import ./counting { Line }
+import ./ids { LoanId, LotId, MuseumId }
+import ./ledger { Ledger }
+import ./lot { Entry, Lot }
+import ./paperwork { Museum, Terms }
+import ./specimen { Specimen, lines_of }
+import ./tally { Tally }
+
+// What has become of one line of the museum's paperwork.
+pub data Account {
+  lot: LotId,
+  loan: LoanId,
+  entry: Entry,
+  tally: Tally,
+  returned_as: List<Line<Specimen>>,
+  newly_kept: List<Line<Specimen>>,
+}
+
+// It refers to nothing outside itself, so a copy stays as it was when it was sent.
+pub data PackingList {
+  museum: Museum,
+  boxes: List<ShippingBox>,
+  species: List<Line<Specimen>>,
+  loans: Map<LoanId, Terms>,
+  accounts: List<Account>,
+}
+
+spec fn is_going_to(museum: MuseumId, beetle: Beetle, ledger: Ledger) -> Bool {
+  ledger.lots.get(beetle.lot) is some(lot)
+    and lot.owner == museum
+    and lot.specimens.has(beetle.specimen)
+    and beetle.specimen.is_packed()
+}
+
+pub fn packing_list(ledger: Ledger, museum: MuseumId) -> PackingList {
+  require ledger.museums.has(museum)
+
+  // The boxes hold only this museum's beetles, and only those that are marked to go back.
+  claim every box in result.boxes {
+    every line in box.lines { is_going_to(museum, line.item, ledger) }
+  }
+
+  // The boxes, the species and the reconciliation all come to the same number.
+  claim total_in(result.boxes) == result.species.sum(line => line.count)
+  claim total_in(result.boxes) == result.accounts.sum(it => it.tally.packed)
+  claim every it in result.accounts {
+    it.tally.sent + it.tally.packed + it.tally.kept + it.tally.held == it.entry.borrowed
+  }
+
+  claim every line in result.species { line.count == 1 or not line.item.status.is_primary }
+
+  // No lot with a beetle to return is left off.
+  claim every id, lot in ledger.lots {
+    if lot.owner == museum and lot.specimens.any(it => it.is_packed()) {
+      result.accounts.any(it => it.lot == id and it.tally == lot.tally())
+    }
+  }
+
+  var accounts = List<Account>(), beetles = List<Beetle>(), loans = Map<LoanId, Terms>()
+  for id, lot in ledger.lots {
+    invariant every it in beetles { is_going_to(museum, it, ledger) }
+    invariant beetles.size == accounts.sum(it => it.tally.packed)
+
+    if lot.owner != museum or is_closed(ledger, lot.loan) { continue }
+    loans[lot.loan] = ledger.loans[lot.loan].terms
+    accounts.push(account_of(id, lot))
+    beetles.append(lot.packed().map(specimen => Beetle { lot: id, specimen }))
+  }
+
+  PackingList {
+    museum: ledger.museums[museum],
+    boxes: pack(beetles, ledger.museums[museum].box_size),
+    species: lines_of(beetles.map(it => it.specimen.species())),
+    loans,
+    accounts,
+  }
+}
+
+// Earlier lists have accounted for every beetle of a closed loan.
+fn is_closed(ledger: Ledger, loan: LoanId) -> Bool {
+  ledger.lots.all((_, lot) => lot.loan != loan or lot.specimens.all(it => it.is_settled()))
+}
+
+fn account_of(id: LotId, lot: Lot) -> Account {
+  Account {
+    lot: id,
+    loan: lot.loan,
+    entry: lot.entry,
+    tally: lot.tally(),
+    returned_as: lines_of(lot.packed().map(it => it.species())),
+    newly_kept: lines_of(lot.specimens.filter(it => it.fate == :kept and not it.is_settled())),
+  }
+}
+
+pub fn PackingList.count(self) -> Int { @boxes.sum(box => box.count()) }
+
+pub fn PackingList.newly_kept(self) -> Int {
+  @accounts.sum(it => it.newly_kept.sum(line => line.count))
+}
+
+// A list with no boxes is still worth sending, if it tells the museum what's been kept.
+pub fn PackingList.is_empty(self) -> Bool { @count() == 0 and @newly_kept() == 0 }
+
+pub fn PackingList.accounts_of(self, loan: LoanId) -> List<Account> {
+  @accounts.filter(it => it.loan == loan)
+}
+
+// Where a lot is on the museum's paperwork, as in "E-114, lot 2".
+pub fn PackingList.source(self, lot: LotId) -> Text {
+  account = @accounts.first_where(it => it.lot == lot) else return "an unlisted lot"
+  earlier =
+    @accounts_of(account.loan).find_where(it => it.lot == lot) else panic("it's in its own loan")
+  "{@loans.get(account.loan)?.number else "An unlisted loan"}, lot {earlier + 1}"
+}
