@@ -8,6 +8,7 @@ import ./parts/labels { Missing }
 import ./parts/shapes { Shapes }
 import ./screens/bench
 import ./screens/desk
+import ./screens/packing
 import ./store
 
 type Shortcut = undo | redo
@@ -49,6 +50,9 @@ view Links() {
   <nav>
     <a href="/" aria-current={if @section is "" | "lots" { "page" }}>
       <Icon name={icons.microscope}/>"Desk"
+    </a>
+    <a href="/packing" aria-current={if @section == "packing" { "page" }}>
+      <Icon name={icons.package}/>"Packing"
     </a>
   </nav>
 }

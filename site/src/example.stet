@@ -9,6 +9,7 @@ import ./rules/specimen { Fate, Specimen, Status }
 // The dates follow `today`, so that there's always one loan overdue and one due soon.
 pub fn example_ledger(today: Date) -> Ledger {
   var ledger = Ledger()
+  ledger.borrower = "Dr. Ines Marlowe\nDepartment of Zoology\n3 College Green, Ashby"
   {
     borrow_from_kestrel_bay(edit ledger, today)
     borrow_from_valdoro(edit ledger, today)

@@ -16,3 +16,8 @@ pub fn divide(tab: BrowserTab, tray: Str, count: Int, name: Str, fate: Str = "On
   tab.click(css("dialog label", text: fate))
   tab.click("Apply")
 }
+
+// A packing list's reconciliations, by row: borrowed, returned earlier, enclosed, kept and held.
+pub fn figures(tab: BrowserTab) -> List<Text> {
+  tab.texts(css(".reconciliation td.number")).chunks(5).list().map(row => row.join(" "))
+}

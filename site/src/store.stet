@@ -5,8 +5,10 @@ import extra/undo
 import widgets/toasts
 import ./calendar
 import ./example { example_ledger }
-import ./rules/ids { LotId }
+import ./rules/boxes { BoxSize }
+import ./rules/ids { LotId, MuseumId }
 import ./rules/lot { Count }
+import ./rules/paperwork { Museum }
 import ./rules/refusal { Refusal }
 import ./rules/specimen { Specimen }
 import ./workspace { Workspace }
@@ -71,4 +73,15 @@ fn go_to(version: Version) {
 
 pub fn assign(lot: LotId, from: Specimen, count: Count, to: Specimen) {
   change("the change to {count} {from.name}", it => it.ledger.assign(lot, from, count, to))
+}
+
+pub fn set_borrower(borrower: Str) {
+  change("the change to your address", it => it.ledger.borrower = borrower)
+}
+
+pub fn set_box_size(id: MuseumId, box_size: BoxSize) {
+  change("the change of box size", it => {
+    museum = copy (it.ledger.museums.get(id) else fail Refusal.gone)
+    it.ledger.correct_museum(id, Museum { ..museum, box_size })
+  })
 }

@@ -15,6 +15,8 @@ i { font-family: var(--font-heading); font-size: 1.08em; }
 }
 .type-tag.red { background: var(--type-label); color: white; }
 
+.note { color: var(--muted-foreground); font-size: 0.87em; }
+
 .due { white-space: nowrap; }
 .due .badge { margin-inline-start: 0.25rem; }
 

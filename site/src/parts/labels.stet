@@ -22,7 +22,7 @@ pub view TypeTag(status: Status) {
 pub view Determination(specimen: Specimen) {
   <Name name={specimen.name}/>
   <TypeTag status={specimen.status}/>
-  if not specimen.note.is_empty() { " " <small class="muted">{specimen.note}</small> }
+  if not specimen.note.is_empty() { " " <span class="note">{specimen.note}</span> }
 }
 
 pub view DueDate(day: Date) {

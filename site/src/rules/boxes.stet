@@ -14,6 +14,10 @@ fn Beetle.is_primary(self) -> Bool { @specimen.status.is_primary }
 
 pub fn ShippingBox.count(self) -> Int { @lines.sum(line => line.count) }
 
+pub fn ShippingBox.beetles(self) -> List<Beetle> {
+  @lines.flat_map(line => List.filled(line.count, line.item))
+}
+
 pub fn ShippingBox.has_primary_types(self) -> Bool { @lines.any(line => line.item.is_primary()) }
 
 pub spec fn total_in(boxes: [ShippingBox]) -> Int {

@@ -8,6 +8,8 @@ import ./refusal { Refusal }
 import ./specimen { Specimen }
 
 pub type Ledger {
+  // Her name and address, for the packing lists.
+  pub borrower: Text = "",
   pub readonly museums: Map<MuseumId, Museum> = Map(),
   pub readonly loans: Map<LoanId, Loan> = Map(),
   pub readonly lots: Map<LotId, Lot> = Map(),
@@ -55,6 +57,11 @@ pub fn Ledger.add_museum(edit self, museum: Museum) -> MuseumId {
   @next_id += 1
   @museums[id] = museum
   id
+}
+
+pub fn Ledger.correct_museum(edit self, id: MuseumId, museum: Museum) {
+  if not @museums.has(id) { fail Refusal.gone }
+  @museums[id] = museum
 }
 
 pub fn Ledger.add_loan(edit self, museum: MuseumId, terms: Terms) -> LoanId {

@@ -21,6 +21,7 @@ pub data Account {
 // It refers to nothing outside itself, so a copy stays as it was when it was sent.
 pub data PackingList {
   museum: Museum,
+  borrower: Text,
   boxes: List<ShippingBox>,
   species: List<Line<Specimen>>,
   loans: Map<LoanId, Terms>,
@@ -71,6 +72,7 @@ pub fn packing_list(ledger: Ledger, museum: MuseumId) -> PackingList {
 
   PackingList {
     museum: ledger.museums[museum],
+    borrower: ledger.borrower,
     boxes: pack(beetles, ledger.museums[museum].box_size),
     species: lines_of(beetles.map(it => it.specimen.species())),
     loans,
@@ -103,13 +105,17 @@ pub fn PackingList.newly_kept(self) -> Int {
 // A list with no boxes is still worth sending, if it tells the museum what's been kept.
 pub fn PackingList.is_empty(self) -> Bool { @count() == 0 and @newly_kept() == 0 }
 
+pub fn PackingList.account(self, lot: LotId) -> read Account? {
+  @accounts.first_where(it => it.lot == lot)
+}
+
 pub fn PackingList.accounts_of(self, loan: LoanId) -> List<Account> {
   @accounts.filter(it => it.loan == loan)
 }
 
 // Where a lot is on the museum's paperwork, as in "E-114, lot 2".
 pub fn PackingList.source(self, lot: LotId) -> Text {
-  account = @accounts.first_where(it => it.lot == lot) else return "an unlisted lot"
+  account = @account(lot) else return "an unlisted lot"
   earlier =
     @accounts_of(account.loan).find_where(it => it.lot == lot) else panic("it's in its own loan")
   "{@loans.get(account.loan)?.number else "An unlisted loan"}, lot {earlier + 1}"

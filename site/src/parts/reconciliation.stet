@@ -1,0 +1,67 @@
+// The part of a packing list that a museum checks against its own invoices.
+import locale
+import ../rules/packing { Account, PackingList }
+import ../rules/paperwork { Terms }
+import ../rules/tally { Tally, add_up }
+import ./labels { Determination, Name }
+
+pub view Reconciliation(list: PackingList) {
+  for id, terms in list.loans key id {
+    <LoanAccounts terms={terms} accounts={list.accounts_of(id)}/>
+  }
+}
+
+view LoanAccounts(terms: Terms, accounts: [Account]) {
+  total = add_up(accounts.map(it => it.tally))
+
+  <section class="reconciliation">
+    <h3>"Reconciliation of loan {terms.number}"</h3>
+    <div class="scroller">
+      <table>
+        <thead>
+          <tr>
+            <th>"Lot, as lent"</th>
+            for heading in ["Borrowed", "Returned earlier", "Enclosed", "Kept", "Still held"] {
+              <th class="number">{heading}</th>
+            }
+          </tr>
+        </thead>
+        <tbody>
+          for i, account in accounts key account.lot { <Row number={i + 1} account={account}/> }
+        </tbody>
+        <tfoot>
+          <tr>
+            <th>"Total"</th>
+            <Figures borrowed={accounts.sum(it => it.entry.borrowed)} tally={total}/>
+          </tr>
+        </tfoot>
+      </table>
+    </div>
+    <p class="outcome">
+      if total.held == 0 {
+        "Nothing is still held, so this closes the loan."
+      } else {
+        "{total.held.with_noun("specimen remains", "specimens remain")} on loan, due {locale.date(terms.due)}."
+      }
+    </p>
+  </section>
+}
+
+view Row(number: Int, account: Account) {
+  <tr>
+    <td>
+      <span class="as-lent">"{number}. " <Name name={account.entry.label}/></span> " "
+      <small class="muted">{account.entry.details}</small>
+      for i, line in account.returned_as key i {
+        <div class="returned-as">"{line.count} as " <Determination specimen={line.item}/></div>
+      }
+    </td>
+    <Figures borrowed={account.entry.borrowed} tally={account.tally}/>
+  </tr>
+}
+
+view Figures(borrowed: Int, tally: Tally) {
+  for i, count in [borrowed, tally.sent, tally.packed, tally.kept, tally.held] key i {
+    <td class="number" class.muted={count == 0}>"{count}"</td>
+  }
+}

@@ -1,0 +1,119 @@
+// A packing list, as it's printed and put in the parcel.
+import ../rules/boxes { ShippingBox }
+import ../rules/packing { PackingList }
+import ./beetles { Beetle, Undrawn, most_drawn }
+import ./labels { Determination }
+import ./reconciliation { Reconciliation }
+import ./shapes { shape_for }
+
+pub view Sheet(list: PackingList, dated: Str) {
+  <article class="sheet" aria-label="Packing list">
+    <header>
+      <hgroup><h2>"Packing list"</h2><p>"Return of borrowed specimens"</p></hgroup>
+      <p class="dated">{dated}</p>
+    </header>
+    <Addresses list={list}/>
+    <p class="contents">{contents(list)}</p>
+    if list.count() > 0 {
+      <Species list={list}/>
+      <section>
+        <h3>"Boxes"</h3>
+        for i, box in list.boxes key i { <BoxContents list={list} box={box} number={i + 1}/> }
+      </section>
+    }
+    if list.newly_kept() > 0 { <Kept list={list}/> }
+    <Reconciliation list={list}/>
+    <footer>
+      <p>"Dead, dried insects for scientific study. No commercial value."</p>
+      <div class="signatures">
+        <span>"Packed by"</span><span>"Received by"</span><span>"Date"</span>
+      </div>
+    </footer>
+  </article>
+}
+
+pub fn contents(list: PackingList) -> Text {
+  if list.count() == 0 { return "No specimens enclosed" }
+  "{list.count().with_noun("specimen", "specimens")} in {list.boxes.size.with_noun("box", "boxes")}"
+}
+
+view Addresses(list: PackingList) {
+  to = [list.museum.name, list.museum.curator, list.museum.address]
+
+  <dl class="addresses">
+    <div><dt>"To"</dt><dd>{to.filter(it => not it.is_blank()).join("\n")}</dd></div>
+    <div><dt>"From"</dt><dd>{list.borrower}</dd></div>
+  </dl>
+}
+
+view Species(list: PackingList) {
+  <section class="species">
+    <h3>"Totals by species"</h3>
+    <table>
+      <thead><tr><th>"Name"</th><th class="number">"Specimens"</th></tr></thead>
+      <tbody>
+        for i, line in list.species key i {
+          <tr>
+            <td><Determination specimen={line.item}/></td><td class="number">"{line.count}"</td>
+          </tr>
+        }
+      </tbody>
+      <tfoot><tr><th>"Total"</th><td class="number">"{list.count()}"</td></tr></tfoot>
+    </table>
+  </section>
+}
+
+view BoxContents(list: PackingList, box: ShippingBox, number: Int) {
+  <div class="box" class.for-types={box.has_primary_types()}>
+    <h4>
+      "Box {number} of {list.boxes.size} "
+      <small>
+        if box.has_primary_types() {
+          {box.count().with_noun("primary type", "primary types")}
+        } else {
+          {box.count().with_noun("specimen", "specimens")}
+        }
+      </small>
+    </h4>
+    <div class="pins screen-only">
+      for i, beetle in box.beetles().first_items(most_drawn) key i {
+        <Beetle
+          specimen={beetle.specimen}
+          shape={shape_for(list.account(beetle.lot)?.entry.label else "")}
+        />
+      }
+      <Undrawn count={box.count()}/>
+    </div>
+    <ul class="lines">
+      for i, line in box.lines key i {
+        <li>
+          <b>"{line.count}"</b> " "
+          <span><Determination specimen={line.item.specimen}/></span> " "
+          <small>{list.source(line.item.lot)}</small>
+        </li>
+      }
+    </ul>
+  </div>
+}
+
+view Kept(list: PackingList) {
+  <section class="retained">
+    <h3>"Kept by permission"</h3>
+    for id, terms in list.loans key id {
+      accounts = list.accounts_of(id).filter(it => not it.newly_kept.is_empty())
+      if accounts.is_empty() { continue }
+      <ul class="lines">
+        for account in accounts key account.lot {
+          for i, line in account.newly_kept key i {
+            <li>
+              <b>"{line.count}"</b> " "
+              <span><Determination specimen={line.item}/></span> " "
+              <small>{list.source(account.lot)}</small>
+            </li>
+          }
+        }
+      </ul>
+      if not terms.permission.is_empty() { <p class="muted">"Permission: {terms.permission}"</p> }
+    }
+  </section>
+}
