@@ -1,8 +1,10 @@
 // All that one taxonomist has borrowed. Only the methods here can change it, and each has to keep
 // the claims below.
 import json { Json }
-import ./ids { LoanId, LotId, MuseumId }
+import time { Date }
+import ./ids { LoanId, LotId, MuseumId, ShipmentId }
 import ./lot { Count, Entry, Lot }
+import ./packing { Shipment, packing_list }
 import ./paperwork { Loan, Museum, Terms }
 import ./refusal { Refusal }
 import ./specimen { Specimen }
@@ -13,10 +15,12 @@ pub type Ledger {
   pub readonly museums: Map<MuseumId, Museum> = Map(),
   pub readonly loans: Map<LoanId, Loan> = Map(),
   pub readonly lots: Map<LotId, Lot> = Map(),
+  pub readonly shipments: Map<ShipmentId, Shipment> = Map(),
   next_id: Int = 1,
 }
   claim every id, _ in @museums { Int(id) < @next_id }
   claim every id, loan in @loans { Int(id) < @next_id and @museums.has(loan.museum) }
+  claim every id, _ in @shipments { Int(id) < @next_id }
   // A lot belongs to the museum that made its loan.
   claim every id, lot in @lots {
     Int(id) < @next_id and @loans.get(lot.loan)?.museum == lot.owner
@@ -95,4 +99,36 @@ pub fn Ledger.assign(edit self, id: LotId, from: Specimen, count: Count, to: Spe
   }
 
   @lots[id].assign(from, count, to)
+}
+
+// Files a copy of the museum's packing list, and settles the beetles that are on it.
+pub fn Ledger.send(edit self, museum: MuseumId, sent_on: Date, tracking: Str) -> ShipmentId {
+  claim if fails { identical(self, old self) }
+  claim every id, lot in old @lots { lot.owner == museum or @lots.get(id) == lot }
+
+  if not @museums.has(museum) { fail Refusal.gone }
+  list = packing_list(self, museum)
+  if list.is_empty() { fail Refusal.nothing_to_send }
+  id = ShipmentId(@next_id)
+  @next_id += 1
+  @shipments[id] = Shipment { museum, sent_on, tracking, list }
+  for _, edit lot in @lots {
+    if lot.owner == museum { lot.settle(id) }
+  }
+
+  id
+}
+
+// A museum's shipments, in the order that they were recorded.
+pub fn Ledger.shipments_to(self, museum: MuseumId) -> List<ShipmentId> {
+  @shipments.filter((_, shipment) => shipment.museum == museum).keys()
+}
+
+// Takes back a shipment that didn't go after all. An earlier one has to stay, since the lists after
+// it count its beetles as returned.
+pub fn Ledger.reopen(edit self, id: ShipmentId) {
+  museum = @shipments.get(id)?.museum else fail Refusal.gone
+  if @shipments_to(museum).last() != id { fail Refusal.later_shipment }
+  @shipments.retain((other, _) => other != id)
+  for _, edit lot in @lots { lot.reopen(id) }
 }

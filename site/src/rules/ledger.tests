@@ -1,5 +1,6 @@
+import ./tally { Tally }
 import ./fixtures {
-  agra, carabid, holotype, north, north_carabids, south, south_carabids, two_museums,
+  agra, carabid, day, holotype, north, north_carabids, south, south_carabids, two_museums,
 }
 
 test "beetles from two museums can share a name, and each keeps its owner" {
@@ -21,9 +22,9 @@ test "a name can't have a second primary type, in the same lot or another museum
 test "a primary type can be annotated and packed" {
   var ledger = two_museums()
   ledger.assign(north_carabids, carabid, 1, holotype)
-  packed = Specimen { ..holotype, note: "male", fate: :returned }
-  ledger.assign(north_carabids, holotype, 1, packed)
-  expect ledger.lots[north_carabids].count(packed) == 1
+  annotated = Specimen { ..holotype, note: "male", fate: :returned }
+  ledger.assign(north_carabids, holotype, 1, annotated)
+  expect ledger.lots[north_carabids].count(annotated) == 1
 }
 
 test "nothing can be added to a museum, a loan or a lot that isn't there" {
@@ -32,4 +33,35 @@ test "nothing can be added to a museum, a loan or a lot that isn't there" {
   expect ledger.add_loan(MuseumId(99), terms) fails :gone
   expect ledger.add_lot(LoanId(99), Entry { label: "Carabidae", borrowed: 1 }) fails :gone
   expect ledger.assign(LotId(99), carabid, 1, agra) fails :gone
+}
+
+const packed = Specimen { ..agra, fate: :returned }
+
+// North is sent 3 beetles and told of 2 that are kept, while South's 4 are only packed.
+fn after_one_shipment() -> (Ledger, ShipmentId) {
+  var ledger = two_museums()
+  ledger.assign(north_carabids, carabid, 3, packed)
+  ledger.assign(north_carabids, carabid, 2, Specimen { ..agra, fate: :kept })
+  ledger.assign(south_carabids, carabid, 4, packed)
+  shipment = ledger.send(north, day("2027-02-01"), "")
+  (ledger, shipment)
+}
+
+test "a shipment settles one museum's beetles, which then can't be changed or sent again" {
+  var (ledger, shipment) = after_one_shipment()
+  expect ledger.lots[north_carabids].tally() == Tally { sent: 3, kept: 2, held: 5 }
+  expect ledger.lots[south_carabids].tally() == Tally { packed: 4, held: 3 }
+  expect ledger.send(north, day("2027-02-02"), "") fails :nothing_to_send
+  sent = Specimen { ..packed, settled_by: shipment }
+  expect ledger.assign(north_carabids, sent, 1, agra) fails :already_settled
+}
+
+test "only the latest shipment is reopened, and it gives back just its own beetles" {
+  var (ledger, first) = after_one_shipment()
+  ledger.assign(north_carabids, carabid, 1, packed)
+  second = ledger.send(north, day("2027-02-02"), "")
+  expect ledger.reopen(first) fails :later_shipment
+  ledger.reopen(second)
+  expect ledger.lots[north_carabids].tally() == Tally { sent: 3, packed: 1, kept: 2, held: 4 }
+  expect ledger.shipments_to(north) == [first]
 }

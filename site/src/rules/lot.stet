@@ -2,7 +2,7 @@
 // its beetles, so study can change what they're called and where they go, but not how many there
 // are.
 import json { Json }
-import ./ids { LoanId, MuseumId }
+import ./ids { LoanId, MuseumId, ShipmentId }
 import ./refusal { Refusal }
 import ./specimen { Specimen }
 import ./tally { Tally }
@@ -31,6 +31,12 @@ pub type Lot {
         i == j or not @specimens[j].is_primary_type_of(@specimens[i].name)
       }
     }
+  }
+  // A beetle that's still on the desk hasn't been on any shipment's list.
+  claim every it in @specimens { it.fate != :held or not it.is_settled() }
+  // What a museum has been told can't be changed behind its back.
+  claim every method except [settle, reopen] {
+    @specimens.filter(it => it.is_settled()) == (old @specimens).filter(it => it.is_settled())
   }
 
 pub Lot is Json
@@ -90,6 +96,8 @@ pub fn Lot.assign(edit self, from: Specimen, count: Count, to: Specimen) {
     invariant 0 <= left <= @specimens[at..].count(it => it == from)
     invariant if left == count { @specimens == old @specimens }
     invariant left <= count
+    invariant @specimens.filter(it => it.is_settled())
+      == (old @specimens).filter(it => it.is_settled())
     invariant if to.status.is_primary {
       every i in 0..@specimens.size {
         every j in 0..@specimens.size {
@@ -109,5 +117,32 @@ pub fn Lot.assign(edit self, from: Specimen, count: Count, to: Specimen) {
       @specimens[at] = to
       left -= 1
     }
+  }
+}
+
+// Records that the packed beetles have left, and that the owner has been told of the kept ones.
+pub fn Lot.settle(edit self, shipment: ShipmentId) {
+  claim identical(self, Lot { ..old self, specimens: @specimens })
+  claim every i in 0..@specimens.size {
+    was = (old @specimens)[i]
+    is_listed = was.fate != :held and not was.is_settled()
+    @specimens[i] == if is_listed { Specimen { ..was, settled_by: shipment } } else { was }
+  }
+
+  for edit it in @specimens {
+    if it.fate != :held and not it.is_settled() { it.settled_by = shipment }
+  }
+}
+
+pub fn Lot.reopen(edit self, shipment: ShipmentId) {
+  claim identical(self, Lot { ..old self, specimens: @specimens })
+  claim every i in 0..@specimens.size {
+    was = (old @specimens)[i]
+    @specimens[i]
+      == if was.settled_by == shipment { Specimen { ..was, settled_by: none } } else { was }
+  }
+
+  for edit it in @specimens {
+    if it.settled_by == shipment { it.settled_by = none }
   }
 }

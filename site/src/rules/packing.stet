@@ -1,4 +1,5 @@
 // The document that goes to a museum with its beetles.
+import time { Date }
 import ./boxes { Beetle, ShippingBox, pack, total_in }
 import ./counting { Line }
 import ./ids { LoanId, LotId, MuseumId }
@@ -27,6 +28,9 @@ pub data PackingList {
   loans: Map<LoanId, Terms>,
   accounts: List<Account>,
 }
+
+// A parcel that has gone, with the list that went in it.
+pub data Shipment { museum: MuseumId, sent_on: Date, tracking: Text, list: PackingList }
 
 spec fn is_going_to(museum: MuseumId, beetle: Beetle, ledger: Ledger) -> Bool {
   ledger.lots.get(beetle.lot) is some(lot)

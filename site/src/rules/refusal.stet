@@ -7,6 +7,8 @@ pub type Refusal =
   | type_cannot_be_kept
   | type_is_one_specimen
   | has_a_type(name: Text)
+  | nothing_to_send
+  | later_shipment
 
 pub fn Refusal.explanation(self) -> Text {
   match self {
@@ -18,5 +20,7 @@ pub fn Refusal.explanation(self) -> Text {
     :type_cannot_be_kept => "A primary type belongs in its museum, and can't be kept."
     :type_is_one_specimen => "A primary type is a single specimen, so pick just one."
     :has_a_type(name) => "{name} already has a primary type, and a species has only one."
+    :nothing_to_send => "There's nothing on this packing list any more."
+    :later_shipment => "Only a museum's latest shipment can be reopened."
   }
 }
