@@ -9,6 +9,7 @@ import ./parts/shapes { Shapes }
 import ./screens/bench
 import ./screens/desk
 import ./screens/packing
+import ./screens/shipment
 import ./store
 
 type Shortcut = undo | redo
@@ -51,7 +52,7 @@ view Links() {
     <a href="/" aria-current={if @section is "" | "lots" { "page" }}>
       <Icon name={icons.microscope}/>"Desk"
     </a>
-    <a href="/packing" aria-current={if @section == "packing" { "page" }}>
+    <a href="/packing" aria-current={if @section is "packing" | "shipments" { "page" }}>
       <Icon name={icons.package}/>"Packing"
     </a>
   </nav>

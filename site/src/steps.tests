@@ -21,3 +21,10 @@ pub fn divide(tab: BrowserTab, tray: Str, count: Int, name: Str, fate: Str = "On
 pub fn figures(tab: BrowserTab) -> List<Text> {
   tab.texts(css(".reconciliation td.number")).chunks(5).list().map(row => row.join(" "))
 }
+
+// Records the first museum's parcel as sent today.
+pub fn send(tab: BrowserTab) {
+  tab.click("Packing")
+  tab.click("Mark as sent")
+  tab.click("Record shipment")
+}

@@ -1,12 +1,13 @@
 // The ledger that the page shows. Every change to it goes through `change`, which saves it in the
 // browser and lets it be undone.
 import storage
+import time { Date }
 import extra/undo
 import widgets/toasts
 import ./calendar
 import ./example { example_ledger }
 import ./rules/boxes { BoxSize }
-import ./rules/ids { LotId, MuseumId }
+import ./rules/ids { LotId, MuseumId, ShipmentId }
 import ./rules/lot { Count }
 import ./rules/paperwork { Museum }
 import ./rules/refusal { Refusal }
@@ -85,3 +86,9 @@ pub fn set_box_size(id: MuseumId, box_size: BoxSize) {
     it.ledger.correct_museum(id, Museum { ..museum, box_size })
   })
 }
+
+pub fn send(museum: MuseumId, sent_on: Date, tracking: Str) -> ShipmentId {
+  change("recording the shipment", it => it.ledger.send(museum, sent_on, tracking))
+}
+
+pub fn reopen(id: ShipmentId) { change("reopening the parcel", it => it.ledger.reopen(id)) }

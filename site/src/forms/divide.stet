@@ -2,7 +2,7 @@
 import unicode
 import widgets/dialog
 import ../parts/beetles { Picker }
-import ../parts/fields { NameField, Problem }
+import ../parts/fields { Buttons, NameField, Problem }
 import ../parts/labels { Determination }
 import ../parts/shapes { shape_for }
 import ../rules/ids { LotId }
@@ -79,10 +79,7 @@ pub view DivideDialog(id: LotId, lot: Lot, from: Specimen, picked: Int, on.close
       </div>
       <FateChoice fate={edit @fate} status={@status}/>
       <Problem text={@problem}/>
-      <footer>
-        <button type="button" on.click={on.close()}>"Cancel"</button>
-        <button class="primary">"Apply"</button>
-      </footer>
+      <Buttons accept="Apply" on.cancel={on.close()}/>
     </form>
   </dialog.Dialog>
 }

@@ -35,3 +35,10 @@ pub view Problem(text: Str) {
 
 // For a change that has no form in which to show why it was refused.
 pub fn explain(refusal: Refusal) { toasts.show(refusal.explanation(), kind: :error) }
+
+pub view Buttons(accept: Str, on.cancel) {
+  <footer>
+    <button type="button" on.click={on.cancel()}>"Cancel"</button>
+    <button class="primary">{accept}</button>
+  </footer>
+}

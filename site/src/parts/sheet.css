@@ -5,7 +5,7 @@
 
 .sheet > header { display: flex; justify-content: space-between; align-items: start; gap: 1rem; margin: 0; padding-bottom: 0.75rem; border-bottom: 3px double var(--foreground); }
 h2 { font-size: 1.9rem; }
-.dated { padding-top: 0.6rem; text-align: end; }
+.dated { padding-top: 0.6rem; text-align: end; white-space: pre-line; }
 
 .addresses { display: grid; grid-template-columns: 1fr 1fr; gap: 1.5rem; padding-block: 1rem; }
 .addresses > div { display: block; }

@@ -15,6 +15,8 @@ h1 small { margin-inline-start: 0.4rem; color: var(--muted-foreground); font: 40
 .vacant { padding: 1.5rem 1rem; text-align: center; }
 .permission { font-size: 0.85rem; }
 
+.settled li { flex-wrap: wrap; justify-content: space-between; }
+
 @media (max-width: 56rem) {
   .fates { grid-template-columns: 1fr; }
 }

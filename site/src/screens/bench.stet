@@ -1,5 +1,6 @@
 // One lot, laid out in trays, where its beetles are named and their fates are chosen.
 import icons { Icon }
+import locale
 import ../app { Layout }
 import ../forms/divide { DivideDialog }
 import ../parts/beetles { Picker }
@@ -26,6 +27,7 @@ view Bench(number: Int) at "/lots/{number}" in Layout {
         <Drawer id={id} lot={lot} fate={fate} on.pick={@pick = value}/>
       }
     </div>
+    <Settled lot={lot}/>
     if @pick is some(pick) {
       <DivideDialog
         id={id}
@@ -78,6 +80,9 @@ view Drawer(id: LotId, lot: Lot, fate: Fate, on.pick: Pick) {
       }
       if @lines.is_empty() { <p class="vacant">{empty_note(fate)}</p> }
     </div>
+    if fate == :returned and not @lines.is_empty() {
+      <p><a href="/packing?museum={Int(lot.owner)}">"See the packing list"</a></p>
+    }
     if fate == :kept and not @permission.is_empty() {
       <p class="muted permission">"Permission: {@permission}"</p>
     }
@@ -118,4 +123,25 @@ view Tray(id: LotId, specimen: Specimen, count: Int, shape: Shape, on.pick: Int)
       }
     </div>
   </article>
+}
+
+view Settled(lot: Lot) {
+  lines = lines_of(lot.specimens.filter(it => it.is_settled()))
+
+  if lines.is_empty() { return }
+
+  <section class="settled">
+    <h2>"Already settled"</h2>
+    <ul class="list">
+      for line in lines key line.item {
+        id = line.item.settled_by else continue
+        sent_on = store.ledger.shipments.get(id)?.sent_on else continue
+        outcome = if line.item.fate == :kept { "Reported as kept" } else { "Sent back" }
+        <li>
+          <span><b>"{line.count}"</b> " " <Determination specimen={line.item}/></span> " "
+          <a href="/shipments/{Int(id)}">"{outcome} {locale.date(sent_on)}"</a>
+        </li>
+      }
+    </ul>
+  </section>
 }

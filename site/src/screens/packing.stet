@@ -4,7 +4,9 @@ import locale
 import widgets/tabs
 import ../app { Layout }
 import ../calendar
+import ../forms/send { SendDialog }
 import ../parts/fields { explain }
+import ../parts/parcel { Parcel, Shipments }
 import ../parts/sheet { Sheet }
 import ../rules/boxes { BoxSize }
 import ../rules/ids { MuseumId }
@@ -35,7 +37,7 @@ view Packing(edit museum: Int = 0) at "/packing" in Layout {
     >
       view label(each) { <TabLabel id={each}/> }
     </tabs.Tabs>
-    <tabs.Panel id="museums"><Parcel key={id} id={id}/></tabs.Panel>
+    <tabs.Panel id="museums"><NextList key={id} id={id}/></tabs.Panel>
   } else {
     <p class="empty">"There are no museums to send anything to yet."</p>
   }
@@ -49,12 +51,12 @@ view TabLabel(id: MuseumId) {
   if packed > 0 { " " <span class="badge success">"{packed}"</span> }
 }
 
-view Parcel(id: MuseumId) {
+view NextList(id: MuseumId) {
   if not store.ledger.museums.has(id) { return }
 
   list = packing_list(store.ledger, id)
 
-  <div class="parcel">
+  <Parcel>
     if list.is_empty() {
       <div class="empty">
         <Icon name={icons.package_open}/>
@@ -64,13 +66,16 @@ view Parcel(id: MuseumId) {
     } else {
       <Sheet list={list} dated="Prepared {locale.date(calendar.today)}"/>
     }
-    <aside class="stack screen-only">
+    view controls() {
       if not list.is_empty() { <Controls id={id} list={list}/> }
-    </aside>
-  </div>
+      <Shipments museum={id}/>
+    }
+  </Parcel>
 }
 
 view Controls(id: MuseumId, list: PackingList) {
+  var is_sending = false
+
   fn set_box_size(size: BoxSize) {
     store.set_box_size(id, size) catch refusal { explain(refusal) }
   }
@@ -80,6 +85,10 @@ view Controls(id: MuseumId, list: PackingList) {
   }
 
   <button class="primary" on.click={Window.print()}><Icon name={icons.printer}/>"Print"</button>
+  <button on.click={@is_sending = true}><Icon name={icons.send}/>"Mark as sent"</button>
+  if @is_sending {
+    <SendDialog id={id} list={list} on.close={@is_sending = false}/>
+  }
   <label>
     "Beetles to a box"
     <input type="number" min="1" value={list.museum.box_size} on.change={set_box_size(value)}/>

@@ -1,0 +1,32 @@
+// What goes around a packing list on the screen.
+import locale
+import ../rules/ids { MuseumId, ShipmentId }
+import ../store
+import ./sheet { contents }
+
+pub view Parcel(children: view(), controls: view()) {
+  <div class="parcel">
+    children()
+    <aside class="stack screen-only">controls()</aside>
+  </div>
+}
+
+pub view Shipments(museum: MuseumId, current: ShipmentId? = none) {
+  ids = store.ledger.shipments_to(museum).reversed()
+
+  if ids.is_empty() { return }
+
+  <h2>"Sent so far"</h2>
+  <ul class="shipments">
+    for id in ids {
+      shipment = store.ledger.shipments.get(id) else continue
+      <li>
+        <a href="/shipments/{Int(id)}" aria-current={if id == current { "page" }}>
+          {locale.date(shipment.sent_on)}
+        </a>
+        " "
+        <small class="muted">{contents(shipment.list)}</small>
+      </li>
+    }
+  </ul>
+}

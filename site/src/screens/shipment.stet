@@ -1,0 +1,55 @@
+// The filed copy of a packing list that has been sent.
+import icons { Icon }
+import locale
+import router
+import ../app { Layout }
+import ../parts/fields { explain }
+import ../parts/labels { Missing }
+import ../parts/parcel { Parcel, Shipments }
+import ../parts/sheet { Sheet }
+import ../rules/ids { ShipmentId }
+import ../rules/packing { Shipment }
+import ../store
+
+view FiledList(number: Int) at "/shipments/{number}" in Layout {
+  id = ShipmentId(number)
+
+  if store.ledger.shipments.get(id) is some(shipment) {
+    <Copy id={id} shipment={shipment}/>
+  } else {
+    <Missing thing="shipment"/>
+  }
+}
+
+view Copy(id: ShipmentId, shipment: Shipment) {
+  live sent = "Sent {locale.date(shipment.sent_on)}"
+
+  fn reopen() {
+    museum = shipment.museum
+    store.reopen(id) catch refusal { return explain(refusal) }
+    router.replace("/packing?museum={Int(museum)}")
+  }
+
+  <title>"Sent to {shipment.list.museum.code} · Beetle Loans"</title>
+  <header class="screen-only">
+    <hgroup>
+      <h1>"Sent to {shipment.list.museum.name}"</h1>
+      <p>"This is the list as it was sent. Later changes don't alter it."</p>
+    </hgroup>
+  </header>
+  <Parcel>
+    <Sheet
+      list={shipment.list}
+      dated={
+        if shipment.tracking.is_empty() { @sent } else { "{@sent}\nTracking {shipment.tracking}" }
+      }
+    />
+    view controls() {
+      <button class="primary" on.click={Window.print()}><Icon name={icons.printer}/>"Print"</button>
+      if store.ledger.shipments_to(shipment.museum).last() == id {
+        <button on.click={reopen()}><Icon name={icons.package_open}/>"Reopen this parcel"</button>
+      }
+      <Shipments museum={shipment.museum} current={id}/>
+    }
+  </Parcel>
+}

@@ -1,0 +1,88 @@
+import test_tabs { css, open_tab }
+import ../steps { balance, carabids, divide, figures, send, trays }
+
+with test_tabs
+
+test "a shipment is filed, and its beetles count as sent back" {
+  tab = open_tab("/packing")
+  tab.click("Mark as sent")
+  expect tab.has_text(
+    css(".summary"),
+    "30 specimens in 3 boxes, and word of 1 that you're keeping.",
+  )
+  tab.type("Date sent", "2027-02-27")
+  tab.type("Tracking number", "RX 42")
+  tab.click("Record shipment")
+  expect tab.texts(css(".dated")) == ["Sent Feb 27, 2027 Tracking RX 42"]
+  tab.click("Packing")
+  expect tab.is_visible("Nothing is packed for Kestrel Bay Museum.")
+  expect tab.texts(css(".shipments li")) == ["Feb 27, 2027 30 specimens in 3 boxes"]
+  tab.click("Desk")
+  expect balance(tab) == ["288", "30", "22", "4", "232"]
+}
+
+test "a lot shows what's been settled, with no way to change it" {
+  tab = open_tab("/")
+  send(tab)
+  tab.visit(carabids)
+  expect trays(tab, "returned").is_empty() and trays(tab, "kept").is_empty()
+  expect tab.texts(css(".settled li")) == [
+    "1 Agra lucens Holotype ♂, KBM 40217 Sent back Mar 1, 2027",
+    "6 Agra lucens Paratype Sent back Mar 1, 2027",
+    "1 Agra lucens Paratype Reported as kept Mar 1, 2027",
+    "11 Lebia nebulosa Sent back Mar 1, 2027",
+  ]
+}
+
+test "a second list counts the first as returned earlier, and the filed one doesn't change" {
+  tab = open_tab("/")
+  send(tab)
+  filed = tab.address()
+  tab.visit(carabids)
+  divide(tab, "20 Carabidae", 4, "Lebia nebulosa", "Going back")
+  tab.click("Packing")
+  expect figures(tab)[..4] == ["48 18 4 1 25", "17 8 0 0 9", "14 0 0 0 14", "79 26 4 1 48"]
+  expect tab.texts(css(".species td")) == ["Lebia nebulosa", "4", "4"]
+  expect tab.count(css(".retained")) == 0
+  tab.visit(filed)
+  expect figures(tab)[0] == "48 0 18 1 29" and tab.count(css(".retained")) == 1
+}
+
+test "a loan leaves the desk once the last of it is sent, and later lists leave it out" {
+  tab = open_tab("/lots/7")
+  tab.click("Return 22 Carabidae")
+  tab.click("Desk")
+  expect tab.is_visible("Loan E-231")
+  send(tab)
+  expect tab.texts(css(".outcome"))[1] == "Nothing is still held, so this closes the loan."
+  tab.click("Desk")
+  expect not tab.is_visible("Loan E-231")
+  tab.visit(carabids)
+  tab.click("Return 20 Carabidae")
+  tab.click("Packing")
+  expect tab.texts(css(".reconciliation h3")) == ["Reconciliation of loan E-114"]
+}
+
+test "only the latest parcel can be reopened, which puts its beetles back on the packing list" {
+  tab = open_tab("/")
+  send(tab)
+  first = tab.address()
+  tab.visit(carabids)
+  tab.click("Return 9 Calleida vespertina")
+  send(tab)
+  second = tab.address()
+  tab.visit(first)
+  expect not tab.is_visible("Reopen this parcel")
+  tab.visit(second)
+  tab.click("Reopen this parcel")
+  expect tab.texts(css(".contents")) == ["9 specimens in 1 box"] and tab.is_visible("Mark as sent")
+  expect tab.count(css(".shipments li")) == 1
+}
+
+test "a parcel that another tab has just recorded isn't recorded twice" {
+  (first, second) = (open_tab("/packing"), open_tab("/"))
+  first.click("Mark as sent")
+  send(second)
+  expect not first.is_visible("Record shipment")
+  expect first.count(css(".shipments li")) == 1
+}
