@@ -10,6 +10,7 @@ import ./screens/bench
 import ./screens/desk
 import ./screens/packing
 import ./screens/shipment
+import ./screens/species
 import ./store
 
 type Shortcut = undo | redo
@@ -54,6 +55,9 @@ view Links() {
     </a>
     <a href="/packing" aria-current={if @section is "packing" | "shipments" { "page" }}>
       <Icon name={icons.package}/>"Packing"
+    </a>
+    <a href="/species" aria-current={if @section == "species" { "page" }}>
+      <Icon name={icons.tags}/>"Species"
     </a>
   </nav>
 }

@@ -1,0 +1,120 @@
+// Every borrowed beetle, totaled by owner and species.
+import fields
+import extra/data_table
+import ../app { Layout }
+import ../parts/labels { Determination }
+import ../rules/ledger { Ledger }
+import ../rules/specimen { Specimen, Status }
+import ../rules/totals { totals_for }
+import ../store
+
+table Grouping | label: Str {
+  owner        | "By owner"
+  name         | "By species"
+}
+
+data Row {
+  id: Text,
+  name: Text,
+  status: Status,
+  note: Text,
+  owner: Text,
+  code: Text,
+  borrowed: Int,
+  sent: Int,
+  packed: Int,
+  kept: Int,
+  held: Int,
+}
+
+Row is fields.Fields
+
+fn Row.species(self) -> Specimen { Specimen { name: @name, status: @status, note: @note } }
+
+fn Row.figure(self, field: Str) -> Int {
+  match field {
+    "borrowed" => @borrowed
+    "sent" => @sent
+    "packed" => @packed
+    "kept" => @kept
+    "held" => @held
+    else => 0
+  }
+}
+
+fn rows_of(ledger: Ledger) -> List<Row> {
+  var rows = List<Row>()
+  for id, museum in ledger.museums {
+    for total in totals_for(ledger, id).sorted_by(it => it.species.list_order()) {
+      (species, tally) = (total.species, total.tally)
+      rows.push(Row {
+        id: "{Int(id)} {species.status.name} {species.name}",
+        name: species.name,
+        status: species.status,
+        note: species.note,
+        owner: "{museum.name} ({museum.code})",
+        code: museum.code,
+        borrowed: tally.total(),
+        sent: tally.sent,
+        packed: tally.packed,
+        kept: tally.kept,
+        held: tally.held,
+      })
+    }
+  }
+
+  rows
+}
+
+fn figure_column(field: Str, label: Str) -> data_table.Column {
+  data_table.column(field, label, width: 112, searchable: false)
+}
+
+view Species(edit by: Grouping = :owner) at "/species" in Layout {
+  live columns = [
+    data_table.column("name", "Name", cell_class: "wrap", also_shows: ["status", "note"]),
+    data_table.column("owner", "Owner", width: 96),
+    figure_column("borrowed", "Borrowed"),
+    figure_column("sent", "Sent back"),
+    figure_column("packed", "Packed"),
+    figure_column("kept", "Kept"),
+    figure_column("held", "On the desk"),
+  ]
+
+  live table = data_table.table(rows_of(store.ledger), row => row.id, @columns, is_paged: false)
+
+  <title>"Species · Beetle Loans"</title>
+  <header>
+    <hgroup>
+      <h1>"Species and owners"</h1>
+      <p>"Every beetle under its present name, whichever lot it came in."</p>
+    </hgroup>
+  </header>
+  <div class="row screen-only">
+    <data_table.Search table={@table}/>
+    <div class="segmented end">
+      for choice in Grouping.all {
+        <button aria-pressed={@by == choice} on.click={@by = choice}>{choice.label}</button>
+      }
+    </div>
+  </div>
+  <div class="paper">
+    <data_table.GroupedTable
+      table={@table}
+      label="Totals"
+      group_by={@by.name}
+      empty="Nothing has been borrowed yet."
+    >
+      view cell(row, field) {
+        match field {
+          "name" => <span><Determination specimen={row.species()}/></span>
+          "owner" => "{row.code}"
+          else => <span class.muted={row.figure(field) == 0}>"{row.figure(field)}"</span>
+        }
+      }
+      view subtotal(group, field) {
+        "{@table.rows_at(group.positions).sum(row => row.figure(field))}"
+      }
+    </data_table.GroupedTable>
+  </div>
+}
