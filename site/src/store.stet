@@ -92,3 +92,7 @@ pub fn send(museum: MuseumId, sent_on: Date, tracking: Str) -> ShipmentId {
 }
 
 pub fn reopen(id: ShipmentId) { change("reopening the parcel", it => it.ledger.reopen(id)) }
+
+pub fn rename(from: Str, to: Str) {
+  change("renaming {from} as {to}", it => it.ledger.rename(from, to))
+}

@@ -66,7 +66,7 @@ pub view DivideDialog(id: LotId, lot: Lot, from: Specimen, picked: Int, on.close
         <label>
           "How many" <input type="number" min="1" max={@available} value={edit @count}/>
         </label>
-        <NameField label="Name" name={edit @name} placeholder={from.name}/>
+        <NameField label="Name" name={edit @name} placeholder={from.name} autofocus/>
         <label>
           "Type status"
           <select value={edit @status} on.change={suit_the_status()}>

@@ -9,14 +9,18 @@ import ./labels { Name }
 const most_suggestions = 8
 
 // Suggests the names that are already in use, so that a species isn't totaled under two spellings.
-pub view NameField(label: Str, edit name: Text, placeholder: Str = "") {
+pub view NameField(label: Str, edit name: Text, placeholder: Str = "", autofocus: Bool = false) {
   live known = store.ledger.names()
-  live matches = @known.filter(it => it != @name and text_search.contains(it, @name.trim()))
+  live typed = @name.trim()
+
+  // The list covers the buttons below it, so it only opens when it has something to add.
+  live matches =
+    @known.filter(it => not @typed.is_empty() and it != @typed and text_search.contains(it, @typed))
 
   <label>
     {label}
     <combobox.Combobox
-      autofocus
+      autofocus={autofocus}
       spellcheck="false"
       placeholder={placeholder}
       text={@name}

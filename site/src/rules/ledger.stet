@@ -3,7 +3,7 @@
 import json { Json }
 import time { Date }
 import ./ids { LoanId, LotId, MuseumId, ShipmentId }
-import ./lot { Count, Entry, Lot }
+import ./lot { Count, Entry, Lot, is_renamed }
 import ./packing { Shipment, packing_list }
 import ./paperwork { Loan, Museum, Terms }
 import ./refusal { Refusal }
@@ -99,6 +99,25 @@ pub fn Ledger.assign(edit self, id: LotId, from: Specimen, count: Count, to: Spe
   }
 
   @lots[id].assign(from, count, to)
+}
+
+pub fn Ledger.unsettled_named(self, name: Str) -> Int {
+  @lots.values().sum(lot => lot.specimens.count(it => it.can_lose_name(name)))
+}
+
+// Renames the beetles in every lot, apart from those that a shipment has settled.
+pub fn Ledger.rename(edit self, from: Str, to: Str) {
+  claim if fails { identical(self, old self) }
+  claim if succeeds {
+    every id, before in old @lots {
+      @lots.get(id) is some(after) and is_renamed(before, after, from, to)
+    }
+  }
+
+  if from == to { return }
+  renames_a_type = @lots.any((_, lot) => lot.would_rename_type(from))
+  if renames_a_type and @lots.any((_, lot) => lot.has_type_of(to)) { fail Refusal.has_a_type(to) }
+  for _, edit lot in @lots { lot.rename(from, to) }
 }
 
 // Files a copy of the museum's packing list, and settles the beetles that are on it.

@@ -120,6 +120,36 @@ pub fn Lot.assign(edit self, from: Specimen, count: Count, to: Specimen) {
   }
 }
 
+// Whether renaming the beetles called `name` would rename a primary type.
+pub fn Lot.would_rename_type(self, name: Str) -> Bool {
+  @specimens.any(it => it.status.is_primary and it.can_lose_name(name))
+}
+
+pub fn Lot.rename(edit self, from: Str, to: Str) {
+  proved require not (@would_rename_type(from) and @has_type_of(to))
+  claim is_renamed(old self, self, from, to)
+
+  for edit it in @specimens {
+    if it.can_lose_name(from) { it.name = to }
+  }
+}
+
+// Only names differ, so each beetle has the same owner, lot, type status and fate as before.
+pub spec fn is_renamed(before: Lot, after: Lot, from: Str, to: Str) -> Bool {
+  after.owner == before.owner
+    and after.loan == before.loan
+    and after.entry == before.entry
+    and every i in 0..before.specimens.size {
+      was = before.specimens[i]
+      after.specimens[i]
+        == if was.name == from and was.settled_by is none {
+          Specimen { ..was, name: to }
+        } else {
+          was
+        }
+    }
+}
+
 // Records that the packed beetles have left, and that the owner has been told of the kept ones.
 pub fn Lot.settle(edit self, shipment: ShipmentId) {
   claim identical(self, Lot { ..old self, specimens: @specimens })

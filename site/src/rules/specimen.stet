@@ -36,6 +36,8 @@ pub fn Specimen.is_packed(self) -> Bool { @fate == :returned and not @is_settled
 // A packed beetle is still owed, since its museum doesn't have it yet.
 pub fn Specimen.is_owed(self) -> Bool { @fate == :held or @is_packed() }
 
+pub fn Specimen.can_lose_name(self, name: Str) -> Bool { @name == name and not @is_settled() }
+
 pub fn Specimen.is_primary_type_of(self, name: Str) -> Bool { @status.is_primary and @name == name }
 
 // What a specimen is totaled under. Only a primary type keeps the note that tells it apart.

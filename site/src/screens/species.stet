@@ -1,7 +1,9 @@
 // Every borrowed beetle, totaled by owner and species.
 import fields
+import icons { Icon }
 import extra/data_table
 import ../app { Layout }
+import ../forms/rename { RenameDialog }
 import ../parts/labels { Determination }
 import ../rules/ledger { Ledger }
 import ../rules/specimen { Specimen, Status }
@@ -71,6 +73,8 @@ fn figure_column(field: Str, label: Str) -> data_table.Column {
 }
 
 view Species(edit by: Grouping = :owner) at "/species" in Layout {
+  var is_renaming = false
+
   live columns = [
     data_table.column("name", "Name", cell_class: "wrap", also_shows: ["status", "note"]),
     data_table.column("owner", "Owner", width: 96),
@@ -89,7 +93,11 @@ view Species(edit by: Grouping = :owner) at "/species" in Layout {
       <h1>"Species and owners"</h1>
       <p>"Every beetle under its present name, whichever lot it came in."</p>
     </hgroup>
+    <button class="screen-only" on.click={@is_renaming = true}>
+      <Icon name={icons.pencil}/>"Rename everywhere"
+    </button>
   </header>
+  if @is_renaming { <RenameDialog on.close={@is_renaming = false}/> }
   <div class="row screen-only">
     <data_table.Search table={@table}/>
     <div class="segmented end">

@@ -1,0 +1,51 @@
+// Changes a name in every lot at once, as when a working name gives way to the published one.
+import widgets/dialog
+import widgets/toasts
+import ../parts/fields { Buttons, NameField, Problem }
+import ../rules/names
+import ../store
+
+pub view RenameDialog(on.close) {
+  var from: Text? = none
+  var to = ""
+  var problem = ""
+
+  live choices = store.ledger.names().filter(name => store.ledger.unsettled_named(name) > 0)
+
+  fn rename() {
+    old_name = copy (@from else "")
+    new_name = names.tidy(@to)
+    if old_name.is_empty() or new_name.is_empty() {
+      @problem = "Choose a name, and say what it's to become."
+      return
+    }
+
+    count = store.ledger.unsettled_named(old_name)
+    store.rename(old_name, new_name) catch refusal {
+      @problem = refusal.explanation()
+      return
+    }
+
+    toasts.show("{count.with_noun("beetle is", "beetles are")} now {new_name}.", kind: :success)
+    on.close()
+  }
+
+  <dialog.Dialog aria-label="Rename everywhere" on.close={on.close()}>
+    <form on.submit={rename()} on.input={@problem = ""}>
+      <h2>"Rename everywhere"</h2>
+      <p>
+        "Each beetle stays in its own lot, with its own museum. Those on a list that's been sent keep the name that they went under."
+      </p>
+      <label>
+        "Present name"
+        <select autofocus value={edit @from}>
+          <option value="">"Choose a name"</option>
+          for name in @choices { <option value={name}>{name}</option> }
+        </select>
+      </label>
+      <NameField label="New name" name={edit @to}/>
+      <Problem text={@problem}/>
+      <Buttons accept="Rename" on.cancel={on.close()}/>
+    </form>
+  </dialog.Dialog>
+}
