@@ -2,6 +2,7 @@
 // the claims below.
 import json { Json }
 import time { Date }
+import unicode
 import ./ids { LoanId, LotId, MuseumId, ShipmentId }
 import ./lot { Count, Entry, Lot, is_renamed }
 import ./packing { Shipment, packing_list }
@@ -40,6 +41,12 @@ pub type Ledger {
       if @lots.get(id) is some(after) { after.owner == before.owner and after.loan == before.loan }
     }
   }
+  // A lot that has been on a sent list is never forgotten.
+  claim every method {
+    every id, before in old @lots {
+      @lots.has(id) or not before.specimens.any(it => it.is_settled())
+    }
+  }
 
 // A saved ledger is only read if it meets the claims above, and those of its lots.
 pub Ledger is Json
@@ -57,6 +64,7 @@ pub fn Ledger.names(self) -> List<Text> {
 }
 
 pub fn Ledger.add_museum(edit self, museum: Museum) -> MuseumId {
+  @check_code(museum.code, apart_from: none)
   id = MuseumId(@next_id)
   @next_id += 1
   @museums[id] = museum
@@ -65,15 +73,48 @@ pub fn Ledger.add_museum(edit self, museum: Museum) -> MuseumId {
 
 pub fn Ledger.correct_museum(edit self, id: MuseumId, museum: Museum) {
   if not @museums.has(id) { fail Refusal.gone }
+  @check_code(museum.code, apart_from: id)
   @museums[id] = museum
+}
+
+fn Ledger.check_code(self, code: Str, apart_from: MuseumId?) {
+  if @museums.any((id, it) => id != apart_from and unicode.equals_no_case(it.code, code)) {
+    fail Refusal.code_is_taken(code)
+  }
+}
+
+pub fn Ledger.remove_museum(edit self, id: MuseumId) {
+  if @loans.any((_, loan) => loan.museum == id) { fail Refusal.has_loans }
+  @museums.retain((other, _) => other != id)
 }
 
 pub fn Ledger.add_loan(edit self, museum: MuseumId, terms: Terms) -> LoanId {
   if not @museums.has(museum) { fail Refusal.gone }
+  @check_number(museum, terms.number, apart_from: none)
   id = LoanId(@next_id)
   @next_id += 1
   @loans[id] = Loan { museum, terms }
   id
+}
+
+pub fn Ledger.correct_loan(edit self, id: LoanId, terms: Terms) {
+  museum = @loans.get(id)?.museum else fail Refusal.gone
+  @check_number(museum, terms.number, apart_from: id)
+  @loans[id].terms = terms
+}
+
+fn Ledger.check_number(self, museum: MuseumId, number: Str, apart_from: LoanId?) {
+  for id, loan in @loans {
+    if id == apart_from or loan.museum != museum { continue }
+    if unicode.equals_no_case(loan.terms.number, number) { fail Refusal.number_is_taken(number) }
+  }
+}
+
+// Its lots go with it.
+pub fn Ledger.remove_loan(edit self, id: LoanId) {
+  if @lots.any((_, lot) => lot.loan == id and lot.has_shipped()) { fail Refusal.has_shipped }
+  @lots.retain((_, lot) => lot.loan != id)
+  @loans.retain((other, _) => other != id)
 }
 
 pub fn Ledger.add_lot(edit self, loan: LoanId, entry: Entry) -> LotId {
@@ -82,6 +123,16 @@ pub fn Ledger.add_lot(edit self, loan: LoanId, entry: Entry) -> LotId {
   @next_id += 1
   @lots[id] = Lot(owner, loan, entry)
   id
+}
+
+pub fn Ledger.correct_lot(edit self, id: LotId, entry: Entry) {
+  if not @lots.has(id) { fail Refusal.gone }
+  @lots[id].correct(entry)
+}
+
+pub fn Ledger.remove_lot(edit self, id: LotId) {
+  if @lots.get(id) is some(lot) and lot.has_shipped() { fail Refusal.has_shipped }
+  @lots.retain((other, _) => other != id)
 }
 
 // Does as `Lot.assign` does, unless that would give a name a second primary type.

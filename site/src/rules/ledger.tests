@@ -1,6 +1,7 @@
 import ./tally { Tally }
 import ./fixtures {
-  agra, carabid, day, holotype, north, north_carabids, south, south_carabids, two_museums,
+  agra, carabid, day, holotype, north, north_carabids, north_loan, north_weevils, south,
+  south_carabids, south_loan, two_museums,
 }
 
 test "beetles from two museums can share a name, and each keeps its owner" {
@@ -64,4 +65,25 @@ test "only the latest shipment is reopened, and it gives back just its own beetl
   ledger.reopen(second)
   expect ledger.lots[north_carabids].tally() == Tally { sent: 3, packed: 1, kept: 2, held: 4 }
   expect ledger.shipments_to(north) == [first]
+}
+
+test "a lot or a loan can be deleted until some of it has been sent" {
+  var (ledger, _) = after_one_shipment()
+  expect ledger.remove_lot(north_carabids) fails :has_shipped
+  expect ledger.remove_loan(north_loan) fails :has_shipped
+  ledger.remove_lot(north_weevils)
+  expect ledger.remove_museum(south) fails :has_loans
+  ledger.remove_loan(south_loan)
+  ledger.remove_museum(south)
+  expect (ledger.museums.keys(), ledger.lots.keys()) == ([north], [north_carabids])
+}
+
+test "a museum's code, and its number for a loan, can't be used twice" {
+  var ledger = two_museums()
+  expect ledger.add_museum(Museum { code: "n", name: "New" }) fails :code_is_taken("n")
+  expect ledger.correct_museum(south, Museum { code: "N", name: "South" }) fails :code_is_taken("N")
+  terms = Terms { number: "N-1", due: day("2028-01-01") }
+  expect ledger.add_loan(north, terms) fails :number_is_taken("N-1")
+  ledger.correct_loan(north_loan, terms)
+  ledger.correct_loan(south_loan, terms)
 }

@@ -120,6 +120,30 @@ pub fn Lot.assign(edit self, from: Specimen, count: Count, to: Specimen) {
   }
 }
 
+// Corrects what was copied from the paperwork. Only beetles that study hasn't touched are
+// relabeled, added or taken away.
+pub fn Lot.correct(edit self, entry: Entry) {
+  spec untouched = Specimen { name: (old @entry).label }
+  spec sorted = (old @specimens).filter(it => it != untouched)
+  claim succeeds == (sorted.size <= entry.borrowed)
+  claim if fails { identical(self, old self) }
+  claim if succeeds { @entry == entry and @specimens[..sorted.size] == sorted }
+  claim every it in @specimens {
+    (old @specimens).has(it) or it == Specimen { name: entry.label }
+  }
+
+  as_lent = Specimen { name: @entry.label }
+  studied = @specimens.filter(it => it != as_lent)
+  if studied.size > entry.borrowed { fail Refusal.already_sorted(studied.size) }
+  rest = List.filled(entry.borrowed - studied.size, Specimen { name: entry.label })
+  prove studied.filter(it => it.is_settled()) == @specimens.filter(it => it.is_settled())
+  prove rest.filter(it => it.is_settled()).is_empty()
+  @specimens = studied + rest
+  @entry = entry
+}
+
+pub fn Lot.has_shipped(self) -> Bool { @specimens.any(it => it.is_settled()) }
+
 // Whether renaming the beetles called `name` would rename a primary type.
 pub fn Lot.would_rename_type(self, name: Str) -> Bool {
   @specimens.any(it => it.status.is_primary and it.can_lose_name(name))

@@ -43,3 +43,13 @@ test "only a shipment can settle a specimen" {
   sent = Specimen { ..agra, fate: :returned, settled_by: ShipmentId(3) }
   expect lot.assign(unsorted, 1, sent) fails :already_settled
 }
+
+test "correcting the paperwork only touches the beetles that haven't been studied" {
+  var lot = ten_carabids()
+  lot.assign(unsorted, 6, agra)
+  lot.correct(Entry { label: "Lebiini", borrowed: 12 })
+  expect (lot.count(agra), lot.count(Specimen { name: "Lebiini" })) == (6, 6)
+  expect lot.correct(Entry { label: "Lebiini", borrowed: 5 }) fails :already_sorted(6)
+  lot.correct(Entry { label: "Lebiini", borrowed: 6 })
+  expect lot.specimens == List.filled(6, agra)
+}

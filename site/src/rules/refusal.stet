@@ -9,6 +9,11 @@ pub type Refusal =
   | has_a_type(name: Text)
   | nothing_to_send
   | later_shipment
+  | code_is_taken(code: Text)
+  | number_is_taken(number: Text)
+  | already_sorted(count: Int)
+  | has_shipped
+  | has_loans
 
 pub fn Refusal.explanation(self) -> Text {
   match self {
@@ -22,5 +27,11 @@ pub fn Refusal.explanation(self) -> Text {
     :has_a_type(name) => "{name} already has a primary type, and a species has only one."
     :nothing_to_send => "There's nothing on this packing list any more."
     :later_shipment => "Only a museum's latest shipment can be reopened."
+    :code_is_taken(code) => "Another museum already has the code {code}."
+    :number_is_taken(number) => "This museum already has a loan numbered {number}."
+    :already_sorted(count) => "You've named or moved {count} of this lot, so it can't have fewer. Put them back as they were first."
+    :has_shipped =>
+      "Some of those beetles are on a list that has been sent, so the record has to stay."
+    :has_loans => "Delete this museum's loans first."
   }
 }
