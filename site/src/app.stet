@@ -8,6 +8,7 @@ import ./parts/labels { Missing }
 import ./parts/shapes { Shapes }
 import ./screens/bench
 import ./screens/desk
+import ./screens/museums
 import ./screens/packing
 import ./screens/shipment
 import ./screens/species
@@ -58,6 +59,9 @@ view Links() {
     </a>
     <a href="/species" aria-current={if @section == "species" { "page" }}>
       <Icon name={icons.tags}/>"Species"
+    </a>
+    <a href="/loans" aria-current={if @section == "loans" { "page" }}>
+      <Icon name={icons.landmark}/>"Loans"
     </a>
   </nav>
 }

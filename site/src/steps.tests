@@ -28,3 +28,17 @@ pub fn send(tab: BrowserTab) {
   tab.click("Mark as sent")
   tab.click("Record shipment")
 }
+
+pub fn add_museum(tab: BrowserTab, name: Str, code: Str) {
+  tab.click("Add a museum")
+  tab.type("Name", name)
+  tab.type("Short code", code)
+  tab.click("Save")
+}
+
+pub fn add_loan(tab: BrowserTab, code: Str, number: Str, due: Str) {
+  tab.click("Add a loan from {code}")
+  tab.type("Loan number", number)
+  tab.type("Due back", due)
+  tab.click("Save")
+}

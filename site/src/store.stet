@@ -7,9 +7,9 @@ import widgets/toasts
 import ./calendar
 import ./example { example_ledger }
 import ./rules/boxes { BoxSize }
-import ./rules/ids { LotId, MuseumId, ShipmentId }
+import ./rules/ids { LoanId, LotId, MuseumId, ShipmentId }
 import ./rules/lot { Count }
-import ./rules/paperwork { Museum }
+import ./rules/paperwork { Museum, Terms }
 import ./rules/refusal { Refusal }
 import ./rules/specimen { Specimen }
 import ./workspace { Workspace }
@@ -95,4 +95,25 @@ pub fn reopen(id: ShipmentId) { change("reopening the parcel", it => it.ledger.r
 
 pub fn rename(from: Str, to: Str) {
   change("renaming {from} as {to}", it => it.ledger.rename(from, to))
+}
+
+// Adds the museum if it has no id yet.
+pub fn save_museum(id: MuseumId?, museum: Museum) {
+  match id {
+    some(known) =>
+      change("the change to {museum.name}", it => it.ledger.correct_museum(known, museum))
+    none => _ = change("adding {museum.name}", it => it.ledger.add_museum(museum))
+  }
+}
+
+pub fn remove_museum(id: MuseumId) {
+  change("deleting the museum", it => it.ledger.remove_museum(id))
+}
+
+// Adds the loan if it has no id yet.
+pub fn save_loan(museum: MuseumId, id: LoanId?, terms: Terms) -> LoanId {
+  known =
+    id else return change("adding loan {terms.number}", it => it.ledger.add_loan(museum, terms))
+  change("the change to loan {terms.number}", it => it.ledger.correct_loan(known, terms))
+  known
 }

@@ -1,7 +1,6 @@
 // Changes a name in every lot at once, as when a working name gives way to the published one.
-import widgets/dialog
 import widgets/toasts
-import ../parts/fields { Buttons, NameField, Problem }
+import ../parts/fields { FormDialog, NameField }
 import ../rules/names
 import ../store
 
@@ -30,22 +29,23 @@ pub view RenameDialog(on.close) {
     on.close()
   }
 
-  <dialog.Dialog aria-label="Rename everywhere" on.close={on.close()}>
-    <form on.submit={rename()} on.input={@problem = ""}>
-      <h2>"Rename everywhere"</h2>
-      <p>
-        "Each beetle stays in its own lot, with its own museum. Those on a list that's been sent keep the name that they went under."
-      </p>
-      <label>
-        "Present name"
-        <select autofocus value={edit @from}>
-          <option value="">"Choose a name"</option>
-          for name in @choices { <option value={name}>{name}</option> }
-        </select>
-      </label>
-      <NameField label="New name" name={edit @to}/>
-      <Problem text={@problem}/>
-      <Buttons accept="Rename" on.cancel={on.close()}/>
-    </form>
-  </dialog.Dialog>
+  <FormDialog
+    title="Rename everywhere"
+    accept="Rename"
+    problem={edit @problem}
+    on.accept={rename()}
+    on.close={on.close()}
+  >
+    <p>
+      "Each beetle stays in its own lot, with its own museum. Those on a list that's been sent keep the name that they went under."
+    </p>
+    <label>
+      "Present name"
+      <select autofocus value={edit @from}>
+        <option value="">"Choose a name"</option>
+        for name in @choices { <option value={name}>{name}</option> }
+      </select>
+    </label>
+    <NameField label="New name" name={edit @to}/>
+  </FormDialog>
 }

@@ -2,9 +2,8 @@
 import router
 import time { Date }
 import unicode
-import widgets/dialog
 import ../calendar
-import ../parts/fields { Buttons, Problem }
+import ../parts/fields { FormDialog }
 import ../parts/sheet { contents }
 import ../rules/ids { MuseumId }
 import ../rules/packing { PackingList }
@@ -25,20 +24,21 @@ pub view SendDialog(id: MuseumId, list: PackingList, on.close) {
     router.push("/shipments/{Int(shipment)}")
   }
 
-  <dialog.Dialog aria-label="Record the shipment" on.close={on.close()}>
-    <form on.submit={send()}>
-      <h2>"Sent to {list.museum.name}"</h2>
-      <p class="summary">
-        "{contents(list)}"
-        if list.newly_kept() > 0 { ", and word of {list.newly_kept()} that you're keeping" }
-        ". A copy of this list is filed, and its beetles can't be changed unless you reopen it."
-      </p>
-      <label>"Date sent" <input type="date" required value={edit @day}/></label>
-      <label>
-        "Tracking number" <input autofocus placeholder="Optional" value={edit @tracking}/>
-      </label>
-      <Problem text={@problem}/>
-      <Buttons accept="Record shipment" on.cancel={on.close()}/>
-    </form>
-  </dialog.Dialog>
+  <FormDialog
+    title="Sent to {list.museum.name}"
+    accept="Record shipment"
+    problem={edit @problem}
+    on.accept={send()}
+    on.close={on.close()}
+  >
+    <p class="summary">
+      "{contents(list)}"
+      if list.newly_kept() > 0 { ", and word of {list.newly_kept()} that you're keeping" }
+      ". A copy of this list is filed, and its beetles can't be changed unless you reopen it."
+    </p>
+    <label>"Date sent" <input type="date" required value={edit @day}/></label>
+    <label>
+      "Tracking number" <input autofocus placeholder="Optional" value={edit @tracking}/>
+    </label>
+  </FormDialog>
 }

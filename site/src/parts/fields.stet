@@ -1,6 +1,7 @@
 // Parts that several forms share.
 import text_search
 import widgets/combobox
+import widgets/dialog
 import widgets/toasts
 import ../rules/refusal { Refusal }
 import ../store
@@ -45,4 +46,23 @@ pub view Buttons(accept: Str, on.cancel) {
     <button type="button" on.click={on.cancel()}>"Cancel"</button>
     <button class="primary">{accept}</button>
   </footer>
+}
+
+// A stray click outside doesn't close it, since that would lose what's been typed.
+pub view FormDialog(
+  title: Str,
+  accept: Str = "Save",
+  edit problem: Text,
+  on.accept,
+  on.close,
+  children: view(),
+) {
+  <dialog.AlertDialog role="dialog" aria-label={title} on.close={on.close()}>
+    <form on.submit={on.accept()} on.input={@problem = ""}>
+      <h2>{title}</h2>
+      children()
+      <Problem text={@problem}/>
+      <Buttons accept={accept} on.cancel={on.close()}/>
+    </form>
+  </dialog.AlertDialog>
 }

@@ -2,7 +2,8 @@
 import locale
 import time { Date }
 import ../calendar
-import ../rules/due
+import ../rules/due { urgency }
+import ../rules/lot { Lot }
 import ../rules/names
 import ../rules/specimen { Specimen, Status }
 import ../rules/tally { Tally }
@@ -28,13 +29,22 @@ pub view Determination(specimen: Specimen) {
 pub view DueDate(day: Date) {
   <span class="due">
     "Due {locale.date(day)} "
-    match due.urgency(day, calendar.today) {
+    match urgency(day, calendar.today) {
       :overdue(days) => <span class="badge danger">"{days.with_noun("day", "days")} overdue"</span>
       :today => <span class="badge warning">"today"</span>
       :soon(days) => <span class="badge warning">"in {days.with_noun("day", "days")}"</span>
       :later(days) => <span class="badge">"in {days.with_noun("day", "days")}"</span>
     }
   </span>
+}
+
+// A loan that owes nothing is no longer due.
+pub view LoanState(lots: [Lot], due: Date) {
+  if lots.is_empty() or lots.any(lot => lot.is_open()) {
+    <DueDate day={due}/>
+  } else {
+    <span class="badge success">"Nothing owed"</span>
+  }
 }
 
 // The sum that always holds, with a bar that shows its parts to scale.

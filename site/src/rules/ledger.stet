@@ -53,6 +53,11 @@ pub Ledger is Json
 
 pub fn Ledger.new() -> Ledger { Ledger {} }
 
+// A loan's lots, in the order of its paperwork.
+pub fn Ledger.lots_of(self, loan: LoanId) -> Map<LotId, Lot> {
+  @lots.filter((_, lot) => lot.loan == loan)
+}
+
 // Every name that a specimen has, in alphabetical order.
 pub fn Ledger.names(self) -> List<Text> {
   var names = Set<Text>()
