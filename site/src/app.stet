@@ -1,6 +1,7 @@
 // The frame around every screen.
 import icons { Icon }
 import router
+import widgets/dialog
 import widgets/shortcuts
 import widgets/toasts
 import ./parts/beetles { Logo }
@@ -8,6 +9,7 @@ import ./parts/labels { Missing }
 import ./parts/shapes { Shapes }
 import ./screens/bench
 import ./screens/desk
+import ./screens/loan
 import ./screens/museums
 import ./screens/packing
 import ./screens/shipment
@@ -43,6 +45,7 @@ pub view Layout(children: view()) {
       children()
     </main>
     <Shapes/>
+    <dialog.ConfirmDialog/>
     <toasts.ToastList/>
   </div>
 }

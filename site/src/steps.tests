@@ -1,5 +1,5 @@
 // Things that a person does, which several page tests share.
-import test_tabs { BrowserTab, css }
+import test_tabs { BrowserTab, css, role }
 
 // In the example, this is Kestrel Bay's lot of 48 Carabidae.
 pub const carabids = "/lots/3"
@@ -41,4 +41,15 @@ pub fn add_loan(tab: BrowserTab, code: Str, number: Str, due: Str) {
   tab.type("Loan number", number)
   tab.type("Due back", due)
   tab.click("Save")
+}
+
+pub fn add_lot(tab: BrowserTab, count: Str, label: Str) {
+  tab.type("Count", count)
+  tab.type(role(:field, "Lent as"), label)
+  tab.click("Add lot")
+}
+
+// A long table has an empty row at each end, which stands for those that aren't drawn.
+pub fn rows(tab: BrowserTab) -> List<Text> {
+  tab.texts(css("tbody tr")).filter(it => not it.is_empty())
 }

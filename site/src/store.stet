@@ -8,7 +8,7 @@ import ./calendar
 import ./example { example_ledger }
 import ./rules/boxes { BoxSize }
 import ./rules/ids { LoanId, LotId, MuseumId, ShipmentId }
-import ./rules/lot { Count }
+import ./rules/lot { Count, Entry }
 import ./rules/paperwork { Museum, Terms }
 import ./rules/refusal { Refusal }
 import ./rules/specimen { Specimen }
@@ -117,3 +117,17 @@ pub fn save_loan(museum: MuseumId, id: LoanId?, terms: Terms) -> LoanId {
   change("the change to loan {terms.number}", it => it.ledger.correct_loan(known, terms))
   known
 }
+
+pub fn remove_loan(id: LoanId) { change("deleting the loan", it => it.ledger.remove_loan(id)) }
+
+pub fn add_lots(loan: LoanId, entries: [Entry]) {
+  change("adding {entries.size.with_noun("lot", "lots")}", it => {
+    for entry in entries { _ = it.ledger.add_lot(loan, entry) }
+  })
+}
+
+pub fn correct_lot(id: LotId, entry: Entry) {
+  change("the correction to {entry.label}", it => it.ledger.correct_lot(id, entry))
+}
+
+pub fn remove_lot(id: LotId) { change("deleting the lot", it => it.ledger.remove_lot(id)) }

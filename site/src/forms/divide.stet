@@ -2,7 +2,7 @@
 import unicode
 import widgets/dialog
 import ../parts/beetles { Picker }
-import ../parts/fields { Buttons, NameField, Problem }
+import ../parts/forms { Buttons, NameField, Problem }
 import ../parts/labels { Determination }
 import ../parts/shapes { shape_for }
 import ../rules/ids { LotId }

@@ -1,7 +1,7 @@
 // Adds a loan from a museum, or corrects the terms of the one with `id`.
 import time { Date }
 import unicode { trim }
-import ../parts/fields { FormDialog }
+import ../parts/forms { FormDialog }
 import ../rules/ids { LoanId, MuseumId }
 import ../rules/paperwork { Terms }
 import ../store

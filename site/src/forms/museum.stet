@@ -1,6 +1,6 @@
 // Adds a museum, or corrects the one with `id`.
 import unicode { trim }
-import ../parts/fields { FormDialog }
+import ../parts/forms { FormDialog }
 import ../rules/ids { MuseumId }
 import ../rules/paperwork { Museum }
 import ../store

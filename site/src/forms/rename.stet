@@ -1,6 +1,6 @@
 // Changes a name in every lot at once, as when a working name gives way to the published one.
 import widgets/toasts
-import ../parts/fields { FormDialog, NameField }
+import ../parts/forms { FormDialog, NameField }
 import ../rules/names
 import ../store
 

@@ -3,7 +3,7 @@ import router
 import time { Date }
 import unicode
 import ../calendar
-import ../parts/fields { FormDialog }
+import ../parts/forms { FormDialog }
 import ../parts/sheet { contents }
 import ../rules/ids { MuseumId }
 import ../rules/packing { PackingList }

@@ -6,7 +6,7 @@ import ../rules/due { urgency }
 import ../rules/lot { Lot }
 import ../rules/names
 import ../rules/specimen { Specimen, Status }
-import ../rules/tally { Tally }
+import ../rules/tally { add_up }
 
 pub view Name(name: Str) {
   for i, piece in names.typeset(name) key i {
@@ -48,7 +48,10 @@ pub view LoanState(lots: [Lot], due: Date) {
 }
 
 // The sum that always holds, with a bar that shows its parts to scale.
-pub view Balance(borrowed: Int, tally: Tally) {
+pub view Balance(lots: [Lot]) {
+  borrowed = lots.sum(lot => lot.entry.borrowed)
+  tally = add_up(lots.map(lot => lot.tally()))
+
   <div class="balance">
     <dl>
       <div><dt>"Borrowed"</dt><dd>{borrowed.with_commas()}</dd></div>

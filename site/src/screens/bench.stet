@@ -4,7 +4,7 @@ import locale
 import ../app { Layout }
 import ../forms/divide { DivideDialog }
 import ../parts/beetles { Picker }
-import ../parts/fields { explain }
+import ../parts/forms { explain }
 import ../parts/labels { Balance, Determination, DueDate, Missing, Name }
 import ../parts/shapes { Shape, shape_for }
 import ../rules/ids { LotId }
@@ -21,7 +21,7 @@ view Bench(number: Int) at "/lots/{number}" in Layout {
 
   if store.ledger.lots.get(id) is some(lot) {
     <Heading lot={lot}/>
-    <Balance borrowed={lot.entry.borrowed} tally={lot.tally()}/>
+    <Balance lots={[lot]}/>
     <div class="fates">
       for fate in Fate.all {
         <Drawer id={id} lot={lot} fate={fate} on.pick={@pick = value}/>
@@ -50,7 +50,9 @@ view Heading(lot: Lot) {
   <header>
     <hgroup>
       <h1><Name name={lot.entry.label}/> " " <small>{lot.entry.details}</small></h1>
-      <p class="owner">"Property of {owner.name}, on loan {terms.number}"</p>
+      <p class="owner">
+        "Property of {owner.name}, on " <a href="/loans/{Int(lot.loan)}">"loan {terms.number}"</a>
+      </p>
     </hgroup>
     if lot.is_open() { <DueDate day={terms.due}/> }
   </header>

@@ -7,11 +7,9 @@ import ../rules/due
 import ../rules/ids { LoanId, LotId }
 import ../rules/lot { Lot }
 import ../rules/specimen { lines_of }
-import ../rules/tally
 import ../store
 
 view Desk() at "/" in Layout {
-  live lots = store.ledger.lots.values()
   live open_loans = due.open_loans(store.ledger)
 
   <title>"Desk · Beetle Loans"</title>
@@ -21,10 +19,7 @@ view Desk() at "/" in Layout {
       <p>"Open a lot to name its beetles, and to choose which go back and which you keep."</p>
     </hgroup>
   </header>
-  <Balance
-    borrowed={@lots.sum(lot => lot.entry.borrowed)}
-    tally={tally.add_up(@lots.map(lot => lot.tally()))}
-  />
+  <Balance lots={store.ledger.lots.values()}/>
   for id in @open_loans { <Drawer id={id}/> }
 }
 

@@ -1,9 +1,10 @@
 // The museums, and the loans that each has made.
 import icons { Icon }
+import router
 import ../app { Layout }
 import ../forms/loan { LoanDialog }
 import ../forms/museum { MuseumDialog }
-import ../parts/fields { explain }
+import ../parts/forms { explain }
 import ../parts/labels { LoanState }
 import ../rules/ids { LoanId, MuseumId }
 import ../rules/paperwork { Museum }
@@ -77,7 +78,11 @@ view MuseumCard(id: MuseumId, museum: Museum) {
     <MuseumDialog id={id} museum={museum} on.close={@is_editing = false}/>
   }
   if @is_adding_loan {
-    <LoanDialog museum={id} on.saved={@is_adding_loan = false} on.close={@is_adding_loan = false}/>
+    <LoanDialog
+      museum={id}
+      on.saved={router.push("/loans/{Int(value)}")}
+      on.close={@is_adding_loan = false}
+    />
   }
 }
 

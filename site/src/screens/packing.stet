@@ -5,7 +5,7 @@ import widgets/tabs
 import ../app { Layout }
 import ../calendar
 import ../forms/send { SendDialog }
-import ../parts/fields { explain }
+import ../parts/forms { explain }
 import ../parts/parcel { Parcel, Shipments }
 import ../parts/sheet { Sheet }
 import ../rules/boxes { BoxSize }

@@ -3,7 +3,7 @@ import icons { Icon }
 import locale
 import router
 import ../app { Layout }
-import ../parts/fields { explain }
+import ../parts/forms { explain }
 import ../parts/labels { Missing }
 import ../parts/parcel { Parcel, Shipments }
 import ../parts/sheet { Sheet }

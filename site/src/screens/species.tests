@@ -1,11 +1,7 @@
-import test_tabs { BrowserTab, css, open_tab, role, wait }
-import ../steps { send }
+import test_tabs { BrowserTab, open_tab, role, wait }
+import ../steps { rows, send }
 
 with test_tabs
-
-fn rows(tab: BrowserTab) -> List<Text> {
-  tab.texts(css("tbody tr")).filter(it => not it.is_empty())
-}
 
 test "each owner's total is what it lent, by present name" {
   tab = open_tab("/species")

@@ -1,0 +1,82 @@
+import test_tabs { css, open_tab, role }
+import ../steps { add_loan, add_lot, balance, rows, send }
+
+with test_tabs
+
+const first_loan = "/loans/2"
+
+test "a loan lists its lots as they were lent, and what has become of each" {
+  tab = open_tab("/loans")
+  tab.click("Loan E-114")
+  expect balance(tab) == ["79", "0", "26", "1", "52"]
+  expect rows(tab) == [
+    "1 Carabidae Peru, canopy fogging 48 0 18 1 29",
+    "2 Cerambycidae Peru, at light 17 0 8 0 9",
+    "3 Buprestidae Bolivia, on felled trees 14 0 0 0 14",
+  ]
+}
+
+test "a new loan opens ready for its lots, which then appear on the desk" {
+  tab = open_tab("/loans")
+  add_loan(tab, "TUIC", "L-08", "2027-03-01")
+  add_lot(tab, "12", "elateridae")
+  expect tab.is_focused("Count") and tab.value(role(:field, "Lent as")) == ""
+  add_lot(tab, "3", "Agra")
+  expect rows(tab) == ["1 Elateridae 12 0 0 0 12", "2 Agra 3 0 0 0 3"]
+  tab.click("Desk")
+  expect balance(tab)[0] == "303"
+  expect tab.texts(css(".due"))[1] == "Due Mar 1, 2027 today"
+}
+
+test "a lot with no name or no sensible count is turned down" {
+  tab = open_tab(first_loan)
+  (count, label) = each(("", "Agra"), ("0", "Agra"), ("10000", "Agra"), ("4", " "))
+  add_lot(tab, count, label)
+  expect tab.texts(role(:alert)) == ["A lot needs a name, and a count from 1 to 9999."]
+  expect balance(tab)[0] == "79"
+}
+
+test "a count is corrected, but not to fewer than have been sorted" {
+  tab = open_tab(first_loan)
+  tab.click("Correct lot 1")
+  tab.type("Number borrowed", "27")
+  tab.click("Save")
+  expect tab.has_text(role(:alert), "You've named or moved 28 of this lot")
+  tab.type("Number borrowed", "30")
+  tab.click("Save")
+  expect rows(tab)[0] == "1 Carabidae Peru, canopy fogging 30 0 18 1 11"
+}
+
+test "an extended loan moves down the desk" {
+  tab = open_tab(first_loan)
+  tab.click("Edit loan")
+  tab.type("Due back", "2027-04-01")
+  tab.click("Save")
+  tab.click("Desk")
+  expect tab.texts(css(".due"))[..2]
+    == ["Due Mar 24, 2027 in 23 days", "Due Apr 1, 2027 in 31 days"]
+}
+
+test "deleting a lot or a loan asks first, and can be undone" {
+  tab = open_tab(first_loan)
+  tab.click("Delete lot 1")
+  tab.click("Cancel")
+  expect balance(tab)[0] == "79"
+  tab.click("Delete lot 1")
+  tab.click("Delete")
+  expect rows(tab).map(row => row.first_bytes(5)) == ["1 Cer", "2 Bup"]
+  tab.click("Delete loan")
+  tab.click("Delete")
+  expect tab.address() == "/loans" and not tab.is_visible("Loan E-114")
+  tab.click("Undo")
+  expect tab.is_visible("Loan E-114")
+}
+
+test "what has been sent can't be deleted" {
+  tab = open_tab("/")
+  send(tab)
+  tab.visit(first_loan)
+  expect rows(tab)[0] == "1 Carabidae Peru, canopy fogging 48 18 0 1 29"
+  expect tab.is_disabled("Delete lot 1") and not tab.is_disabled("Delete lot 3")
+  expect not tab.is_visible("Delete loan")
+}
