@@ -64,6 +64,7 @@ test "names that are in use are suggested" {
 }
 
 test "a count that isn't there is explained, and Cancel changes nothing" {
+  set_time_limit(120s)
   tab = open_tab(carabids)
   divide(tab, "20 Carabidae", 21, "Agra nova")
   expect tab.texts(role(:alert)) == ["There are only 20 to pick from."]

@@ -5,6 +5,7 @@ import widgets/dialog
 import ../app { Layout }
 import ../forms/loan { LoanDialog }
 import ../forms/entry { NewLotForm }
+import ../forms/paste { PasteDialog }
 import ../parts/forms { explain }
 import ../parts/labels { Balance, LoanState, Missing }
 import ../parts/lot_table { LotTable }
@@ -45,6 +46,7 @@ action delete_loan(id: LoanId, number: Text) {
 
 view Heading(id: LoanId, loan: Loan) {
   var is_editing = false
+  var is_pasting = false
 
   museum = store.ledger.museums.get(loan.museum) else return
   lots = store.ledger.lots_of(id).values()
@@ -59,6 +61,9 @@ view Heading(id: LoanId, loan: Loan) {
       }
     </hgroup>
     <div class="row screen-only">
+      <button on.click={@is_pasting = true}>
+        <Icon name={icons.clipboard_paste}/>"Paste lots"
+      </button>
       <button on.click={@is_editing = true}><Icon name={icons.pencil}/>"Edit loan"</button>
       if not lots.any(lot => lot.has_shipped()) {
         <button class="ghost" on.click={delete_loan(id, loan.terms.number)}>
@@ -67,6 +72,7 @@ view Heading(id: LoanId, loan: Loan) {
       }
     </div>
   </header>
+  if @is_pasting { <PasteDialog loan={id} on.close={@is_pasting = false}/> }
   if @is_editing {
     <LoanDialog
       museum={loan.museum}

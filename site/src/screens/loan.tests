@@ -80,3 +80,18 @@ test "what has been sent can't be deleted" {
   expect tab.is_disabled("Delete lot 1") and not tab.is_disabled("Delete lot 3")
   expect not tab.is_visible("Delete loan")
 }
+
+test "pasted lots are previewed, added all or not at all, and undone together" {
+  tab = open_tab(first_loan)
+  tab.click("Paste lots")
+  tab.type("One lot to a line", "5 elateridae, Chile\nHisteridae")
+  tab.click("Add these lots")
+  expect tab.has_text(role(:alert), "Line 2 doesn't start with a count and a name")
+  expect balance(tab)[0] == "79"
+  tab.type("One lot to a line", "5 elateridae, Chile\nHisteridae\t30")
+  expect tab.texts(css(".read-as")) == ["35 beetles in 2 lots: 5 Elateridae, 30 Histeridae"]
+  tab.click("Add these lots")
+  expect rows(tab)[3..] == ["4 Elateridae Chile 5 0 0 0 5", "5 Histeridae 30 0 0 0 30"]
+  tab.click("Undo")
+  expect balance(tab)[0] == "79"
+}

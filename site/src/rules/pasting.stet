@@ -1,0 +1,43 @@
+// Reads lots from the lines of an invoice, or from rows that were copied from a spreadsheet.
+import unicode
+import ./lot { Count, Entry }
+import ./names
+
+pub data UnreadableLine { number: Int }
+
+// One bad line fails them all, since a lot that's silently left out would never be returned.
+pub fn read_entries(text: Str) -> List<Entry> {
+  var entries = List<Entry>()
+  for index, line in text.lines() {
+    if line.is_blank() { continue }
+    entry = if line.has('\t') { read_row(line) } else { read_sentence(line) }
+    entries.push(entry else fail UnreadableLine { number: index + 1 })
+  }
+
+  entries
+}
+
+// As in "48 Carabidae, Peru".
+fn read_sentence(line: Str) -> Entry? {
+  (count, some(rest)) = unicode.trim(line).cut(' ') else return none
+  (label, details) = rest.cut(',')
+  entry_of(count, label, details else "")
+}
+
+// The count and the name come first, in either order, and any other cells are details.
+fn read_row(line: Str) -> Entry? {
+  cells =
+    line.split('\t').list().map(cell => "{unicode.trim(cell)}").filter(cell => not cell.is_empty())
+  [first, second, ..] = cells else return none
+  details = cells[2..].join(", ")
+  if entry_of(first, second, details) is some(entry) { return entry }
+  entry_of(second, first, details)
+}
+
+fn entry_of(count: Str, name: Str, details: Str) -> Entry? {
+  label = names.tidy(name)
+
+  // Otherwise "1 200 Carabidae" would be read as one beetle.
+  if label.is_empty() or label[0].is_digit() { return none }
+  Entry { label, details: unicode.trim(details), borrowed: try Count.of(try count.to_int()) }
+}
