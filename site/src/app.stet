@@ -4,6 +4,7 @@ import router
 import widgets/dialog
 import widgets/shortcuts
 import widgets/toasts
+import ./forms/backup { BackupDialog }
 import ./parts/beetles { Logo }
 import ./parts/labels { Missing }
 import ./parts/shapes { Shapes }
@@ -15,6 +16,9 @@ import ./screens/packing
 import ./screens/shipment
 import ./screens/species
 import ./store
+
+// All of the work is only ever replaced after the person has said yes.
+claim before store.replace_all(_, _) { dialog.confirm returned true }
 
 type Shortcut = undo | redo
 
@@ -70,6 +74,8 @@ view Links() {
 }
 
 view Tools() {
+  var is_backing_up = false
+
   <div class="row tools">
     <button
       class="icon ghost"
@@ -89,18 +95,22 @@ view Tools() {
     >
       <Icon name={icons.redo_2}/>
     </button>
+    <button class="ghost" aria-label="Backup" on.click={@is_backing_up = true}>
+      <Icon name={icons.archive}/><span class="wide-only">"Backup"</span>
+    </button>
   </div>
+  if @is_backing_up { <BackupDialog on.close={@is_backing_up = false}/> }
 }
 
 view Notices() {
   if store.is_unreadable {
     <p class="alert danger screen-only" role="alert">
-      "What this browser had saved couldn't be read, so this is the example in its place."
+      "What this browser had saved couldn't be read, so this is the example in its place. If you have a backup, restore it."
     </p>
   }
   if store.has_save_failed {
     <p class="alert danger screen-only" role="alert">
-      "This browser couldn't save your last change."
+      "This browser couldn't save your last change. Download a backup, so that you don't lose your work."
     </p>
   }
 }

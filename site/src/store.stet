@@ -27,6 +27,7 @@ var example = Workspace { ledger: example_ledger(calendar.local_date()), is_exam
 live saved =
   storage.slot("beetle-loans", @example, shows_notice: false, on.outside_change: @history.clear())
 
+pub live everything = @saved.value
 pub live ledger = @saved.value.ledger
 pub live can_undo = @history.can_undo()
 pub live can_redo = @history.can_redo()
@@ -72,6 +73,10 @@ fn go_to(version: Version) {
   @last_change = version.made_by
 }
 
+pub fn replace_all(description: Str, replacement: Workspace) {
+  change(description, it => it = replacement)
+}
+
 pub fn assign(lot: LotId, from: Specimen, count: Count, to: Specimen) {
   change("the change to {count} {from.name}", it => it.ledger.assign(lot, from, count, to))
 }
@@ -102,7 +107,11 @@ pub fn save_museum(id: MuseumId?, museum: Museum) {
   match id {
     some(known) =>
       change("the change to {museum.name}", it => it.ledger.correct_museum(known, museum))
-    none => _ = change("adding {museum.name}", it => it.ledger.add_museum(museum))
+    none => _ = change("adding {museum.name}", it => {
+      // With a museum of her own in it, it's no longer just the example.
+      it.is_example = false
+      it.ledger.add_museum(museum)
+    })
   }
 }
 

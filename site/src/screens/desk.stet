@@ -1,5 +1,6 @@
 // What remains on the desk, loan by loan, and when it's due.
 import ../app { Layout }
+import ../forms/backup
 import ../parts/beetles { Beetle, Undrawn, most_drawn }
 import ../parts/labels { Balance, Determination, DueDate, Name }
 import ../parts/shapes { shape_for }
@@ -13,14 +14,35 @@ view Desk() at "/" in Layout {
   live open_loans = due.open_loans(store.ledger)
 
   <title>"Desk · Beetle Loans"</title>
+  if store.everything.is_example { <Welcome/> }
   <header>
     <hgroup>
       <h1>"On your desk"</h1>
       <p>"Open a lot to name its beetles, and to choose which go back and which you keep."</p>
     </hgroup>
   </header>
-  <Balance lots={store.ledger.lots.values()}/>
-  for id in @open_loans { <Drawer id={id}/> }
+  if store.ledger.lots.is_empty() {
+    <div class="empty">
+      <p>"There are no beetles here yet."</p>
+      <a class="button primary" href="/loans">"Enter your loans"</a>
+    </div>
+  } else {
+    <Balance lots={store.ledger.lots.values()}/>
+    for id in @open_loans { <Drawer id={id}/> }
+    if @open_loans.is_empty() {
+      <p class="empty">"Your desk is clear. Nothing is owed to any museum."</p>
+    }
+  }
+}
+
+view Welcome() {
+  <aside class="welcome screen-only">
+    <p>
+      <b>"Borrowed beetles, sorted and sent home. "</b>
+      "These loans are made up, so try anything."
+    </p>
+    <button class="small" on.click={backup.start_afresh()}>"Start with my own loans"</button>
+  </aside>
 }
 
 view Drawer(id: LoanId) {

@@ -1,0 +1,73 @@
+import test_tabs { BrowserTab, css, open_tab, role }
+import ../steps { add_loan, add_lot, add_museum, balance, divide, figures, send }
+
+with test_tabs
+
+fn restore(tab: BrowserTab, text: Str) {
+  tab.add_file("backup.json", "application/json", text.bytes)
+  tab.click("Backup")
+  tab.type(css("input[type=file]"), "backup.json")
+}
+
+test "a backup carries the lots and the filed lists to another browser" {
+  tab = open_tab("/")
+  send(tab)
+  filed = tab.address()
+  tab.click("Backup")
+  tab.click("Download a backup")
+  file = tab.downloads()[0]
+  expect file.name == "beetle-loans-2027-03-01.json"
+
+  other = open_tab("/", browser: "laptop")
+  restore(other, file.text())
+  expect other.is_visible("It has 288 beetles on 4 loans, and replaces all that's here.")
+  other.click("Restore")
+  expect balance(other) == ["288", "30", "22", "4", "232"] and other.count(role(:dialog)) == 0
+  other.visit(filed)
+  expect figures(other) == figures(tab) and figures(tab).size == 6
+}
+
+test "a file that isn't a backup changes nothing" {
+  tab = open_tab("/")
+  restore(tab, each("", "\{}", "Carabidae,48"))
+  expect tab.has_text(role(:alert), "isn't a backup")
+  expect balance(tab)[0] == "288"
+}
+
+test "clearing the example asks first, and leaves each screen saying what to do" {
+  tab = open_tab("/")
+  tab.click("Start with my own loans")
+  tab.click("Cancel")
+  expect balance(tab)[0] == "288"
+  tab.click("Start with my own loans")
+  tab.click("Clear the desk")
+  expect tab.has_text(css(".empty"), "Add a museum that you've borrowed from.")
+  tab.click("Species")
+  expect tab.is_visible("Nothing has been borrowed yet.")
+  tab.click("Packing")
+  expect tab.is_visible("There are no museums to send anything to yet.")
+  tab.click("Desk")
+  expect tab.is_visible("Enter your loans") and not tab.is_visible("Start with my own loans")
+  tab.click("Undo")
+  expect balance(tab)[0] == "288"
+}
+
+test "a loan goes from its paperwork to an empty desk" {
+  set_time_limit(120s)
+  tab = open_tab("/")
+  tab.click("Backup")
+  tab.click("Start afresh")
+  tab.click("Clear the desk")
+  add_museum(tab, "Fen Museum", "FEN")
+  add_loan(tab, "FEN", "7", "2027-05-01")
+  add_lot(tab, "9", "Dytiscidae")
+  tab.click("Dytiscidae")
+  divide(tab, "9 Dytiscidae", 2, "Agabus palustris", "Keeping")
+  divide(tab, "7 Dytiscidae", 7, "Agabus palustris", "Going back")
+  send(tab)
+  expect figures(tab) == ["9 0 7 2 0", "9 0 7 2 0"]
+  tab.click("Desk")
+  expect tab.is_visible("Your desk is clear. Nothing is owed to any museum.")
+  tab.click("Loans")
+  expect tab.is_visible("Nothing owed")
+}
