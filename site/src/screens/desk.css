@@ -2,6 +2,8 @@
 .welcome p { margin: 0; }
 .welcome button { background: var(--background); }
 
+input[type="search"] { width: 17rem; max-width: 100%; }
+
 .loan { display: grid; gap: 0.75rem; border: 0; padding: 0; }
 .loan > header { margin: 0; display: flex; flex-wrap: wrap; align-items: baseline; justify-content: space-between; gap: 0.25rem 1rem; }
 h2 small { margin-inline-start: 0.4rem; color: var(--muted-foreground); font: 400 0.9rem var(--font-sans); white-space: nowrap; }

@@ -1,4 +1,6 @@
 // What remains on the desk, loan by loan, and when it's due.
+import icons { Icon }
+import text_search
 import ../app { Layout }
 import ../forms/backup
 import ../parts/beetles { Beetle, Undrawn, most_drawn }
@@ -6,20 +8,32 @@ import ../parts/labels { Balance, Determination, DueDate, Name }
 import ../parts/shapes { shape_for }
 import ../rules/due
 import ../rules/ids { LoanId, LotId }
+import ../rules/ledger { Ledger }
 import ../rules/lot { Lot }
 import ../rules/specimen { lines_of }
 import ../store
 
-view Desk() at "/" in Layout {
-  live open_loans = due.open_loans(store.ledger)
-
+view Desk(edit search: Text = "") at "/" in Layout {
   <title>"Desk · Beetle Loans"</title>
   if store.everything.is_example { <Welcome/> }
   <header>
     <hgroup>
       <h1>"On your desk"</h1>
-      <p>"Open a lot to name its beetles, and to choose which go back and which you keep."</p>
+      <p class="screen-only">
+        "Open a lot to name its beetles, and to choose which go back and which you keep."
+      </p>
     </hgroup>
+    <div class="row screen-only">
+      <input
+        type="search"
+        aria-label="Find a lot"
+        placeholder="Find a name, place or museum"
+        value={edit @search}
+      />
+      <button class="wide-only" on.click={Window.print()}>
+        <Icon name={icons.printer}/>"Print"
+      </button>
+    </div>
   </header>
   if store.ledger.lots.is_empty() {
     <div class="empty">
@@ -28,11 +42,39 @@ view Desk() at "/" in Layout {
     </div>
   } else {
     <Balance lots={store.ledger.lots.values()}/>
-    for id in @open_loans { <Drawer id={id}/> }
-    if @open_loans.is_empty() {
-      <p class="empty">"Your desk is clear. Nothing is owed to any museum."</p>
-    }
+    <Drawers search={@search.trim()}/>
   }
+}
+
+view Drawers(search: Str) {
+  live open_loans = due.open_loans(store.ledger)
+  live found =
+    store.ledger.lots.filter((_, lot) => lot.is_open() and matches(store.ledger, lot, search))
+
+  for id in @open_loans {
+    lots = @found.filter((_, lot) => lot.loan == id)
+    if not lots.is_empty() { <Drawer id={id} lots={lots}/> }
+  }
+  if @open_loans.is_empty() {
+    <p class="empty">"Your desk is clear. Nothing is owed to any museum."</p>
+  } else if @found.is_empty() {
+    <p class="empty">"No lot on your desk matches “{search}”."</p>
+  }
+}
+
+fn matches(ledger: Ledger, lot: Lot, search: Str) -> Bool {
+  if search.is_empty() { return true }
+  owner = ledger.museums[lot.owner]
+  paperwork = [
+    lot.entry.label,
+    lot.entry.details,
+    owner.name,
+    owner.code,
+    ledger.loans[lot.loan].terms.number,
+  ]
+  names = lines_of(lot.specimens).map(line => line.item.description())
+  paperwork.any(text => text_search.contains(text, search))
+    or names.any(text => text_search.contains(text, search))
 }
 
 view Welcome() {
@@ -45,7 +87,7 @@ view Welcome() {
   </aside>
 }
 
-view Drawer(id: LoanId) {
+view Drawer(id: LoanId, lots: Map<LotId, Lot>) {
   loan = store.ledger.loans.get(id) else return
 
   <section class="loan">
@@ -56,7 +98,7 @@ view Drawer(id: LoanId) {
       <DueDate day={loan.terms.due}/>
     </header>
     <div class="drawer">
-      for lot_id, lot in store.ledger.lots if lot.loan == id and lot.is_open() key lot_id {
+      for lot_id, lot in lots key lot_id {
         <LotTray id={lot_id} lot={lot}/>
       }
     </div>

@@ -1,4 +1,4 @@
-import test_tabs { css, open_tab }
+import test_tabs { css, open_tab, wait }
 
 with test_tabs
 
@@ -23,4 +23,22 @@ test "a lot lists and draws what remains of it" {
   expect tab.texts(css("{lot} li")) == ["9 Calleida vespertina", "20 Carabidae"]
   expect tab.texts(css("{lot} .waiting")) == ["18 packed, not yet sent"]
   expect (tab.count(css("{lot} .beetle")), tab.count(css("{lot} .hole"))) == (29, 19)
+}
+
+test "a lot is found by a beetle's new name, its place or its museum" {
+  tab = open_tab("/")
+  tab.type("Find a lot", "LUCENS")
+  expect tab.texts(css(".left")) == ["29 of 48", "31 of 36"]
+  tab.type("Find a lot", " bolivia")
+  expect tab.texts(css(".lot h3")) == ["Buprestidae"]
+  tab.type("Find a lot", "tuic")
+  expect tab.texts(css(".lot h3")) == ["Staphylinidae", "Chrysomelidae"]
+  tab.type("Find a lot", "moth")
+  expect tab.is_visible("No lot on your desk matches “moth”.")
+}
+
+test "a page that's left open overnight counts the new day" {
+  tab = open_tab("/")
+  wait(24h)
+  expect tab.texts(css(".due .badge"))[..2] == ["13 days overdue", "in 22 days"]
 }
