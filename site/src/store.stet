@@ -11,7 +11,7 @@ import ./rules/ids { LoanId, LotId, MuseumId, ShipmentId }
 import ./rules/lot { Count, Entry }
 import ./rules/paperwork { Museum, Terms }
 import ./rules/refusal { Refusal }
-import ./rules/specimen { Specimen }
+import ./rules/specimen { Specimen, lines_of }
 import ./workspace { Workspace }
 
 const undo_steps = 100
@@ -79,6 +79,16 @@ pub fn replace_all(description: Str, replacement: Workspace) {
 
 pub fn assign(lot: LotId, from: Specimen, count: Count, to: Specimen) {
   change("the change to {count} {from.name}", it => it.ledger.assign(lot, from, count, to))
+}
+
+pub fn return_all_held(id: LotId) {
+  change("returning the rest of the lot", it => {
+    lot = copy (it.ledger.lots.get(id) else fail Refusal.gone)
+    for line in lines_of(lot.specimens.filter(specimen => specimen.fate == :held)) {
+      count = Count.of(line.count) else panic("a line is part of a lot")
+      it.ledger.assign(id, line.item, count, Specimen { ..line.item, fate: :returned })
+    }
+  })
 }
 
 pub fn set_borrower(borrower: Str) {

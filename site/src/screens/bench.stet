@@ -82,6 +82,16 @@ view Drawer(id: LotId, lot: Lot, fate: Fate, on.pick: Pick) {
       }
       if @lines.is_empty() { <p class="vacant">{empty_note(fate)}</p> }
     </div>
+    if fate == :held and @lines.size > 1 {
+      <p>
+        <button
+          class="link"
+          on.click={store.return_all_held(id) catch refusal { explain(refusal) }}
+        >
+          "Return all of these"
+        </button>
+      </p>
+    }
     if fate == :returned and not @lines.is_empty() {
       <p><a href="/packing?museum={Int(lot.owner)}">"See the packing list"</a></p>
     }

@@ -45,6 +45,14 @@ test "a whole tray is returned, kept or put back with one click" {
   expect balance(tab) == ["48", "0", "21", "21", "6"]
 }
 
+test "all that's left of a lot is returned in one step, and what's kept stays kept" {
+  tab = open_tab(carabids)
+  tab.click("Return all of these")
+  expect balance(tab) == ["48", "0", "47", "1", "0"]
+  tab.click("Undo")
+  expect balance(tab) == ["48", "0", "18", "1", "29"]
+}
+
 test "a double click moves one tray, and not the next one too" {
   tab = open_tab("/lots/5")
   place = tab.bounding_box("Return 8 Agrilus smaragdulus")
