@@ -1,6 +1,9 @@
 // What goes around a packing list on the screen.
+import icons { Icon }
 import locale
 import ../rules/ids { MuseumId, ShipmentId }
+import ../rules/packing { PackingList }
+import ../rules/spreadsheet
 import ../store
 import ./sheet { contents }
 
@@ -9,6 +12,16 @@ pub view Parcel(children: view(), controls: view()) {
     children()
     <aside class="stack screen-only">controls()</aside>
   </div>
+}
+
+pub view Copies(list: PackingList) {
+  fn download() {
+    name = "packing-list-{list.museum.code}.csv"
+    Files.download(Files.from_bytes(name, "text/csv", spreadsheet.to_csv(list)))
+  }
+
+  <button class="primary" on.click={Window.print()}><Icon name={icons.printer}/>"Print"</button>
+  <button on.click={download()}><Icon name={icons.download}/>"Download as CSV"</button>
 }
 
 pub view Shipments(museum: MuseumId, current: ShipmentId? = none) {

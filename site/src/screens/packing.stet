@@ -6,7 +6,7 @@ import ../app { Layout }
 import ../calendar
 import ../forms/send { SendDialog }
 import ../parts/forms { explain }
-import ../parts/parcel { Parcel, Shipments }
+import ../parts/parcel { Copies, Parcel, Shipments }
 import ../parts/sheet { Sheet }
 import ../rules/boxes { BoxSize }
 import ../rules/ids { MuseumId }
@@ -84,7 +84,7 @@ view Controls(id: MuseumId, list: PackingList) {
     store.set_borrower(borrower) catch refusal { explain(refusal) }
   }
 
-  <button class="primary" on.click={Window.print()}><Icon name={icons.printer}/>"Print"</button>
+  <Copies list={list}/>
   <button on.click={@is_sending = true}><Icon name={icons.send}/>"Mark as sent"</button>
   if @is_sending {
     <SendDialog id={id} list={list} on.close={@is_sending = false}/>

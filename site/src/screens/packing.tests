@@ -92,3 +92,18 @@ test "a museum with nothing packed has no list" {
   tab.click(role(:tab, "Thornleigh University Insect Collection"))
   expect tab.is_visible("Nothing is packed for Thornleigh University Insect Collection.")
 }
+
+test "the CSV has a row for each line of each box, and for what's kept" {
+  tab = open_tab("/packing")
+  tab.click("Download as CSV")
+  expect tab.downloads()[0].text().lines() == [
+    "Lot,Lent as,Name,Type status,Note,Specimens,Where",
+    `"E-114, lot 1",Carabidae,Agra lucens,Holotype,"♂, KBM 40217",1,Box 1`,
+    `"E-114, lot 1",Carabidae,Agra lucens,Paratype,,6,Box 2`,
+    `"E-114, lot 1",Carabidae,Lebia nebulosa,,,11,Box 2`,
+    `"E-231, lot 1",Carabidae,Lebia nebulosa,,,4,Box 2`,
+    `"E-114, lot 2",Cerambycidae,Oreodera fumosa,,,3,Box 2`,
+    `"E-114, lot 2",Cerambycidae,Oreodera fumosa,,,5,Box 3`,
+    `"E-114, lot 1",Carabidae,Agra lucens,Paratype,,1,Kept`,
+  ]
+}

@@ -5,7 +5,7 @@ import router
 import ../app { Layout }
 import ../parts/forms { explain }
 import ../parts/labels { Missing }
-import ../parts/parcel { Parcel, Shipments }
+import ../parts/parcel { Copies, Parcel, Shipments }
 import ../parts/sheet { Sheet }
 import ../rules/ids { ShipmentId }
 import ../rules/packing { Shipment }
@@ -45,7 +45,7 @@ view Copy(id: ShipmentId, shipment: Shipment) {
       }
     />
     view controls() {
-      <button class="primary" on.click={Window.print()}><Icon name={icons.printer}/>"Print"</button>
+      <Copies list={shipment.list}/>
       if store.ledger.shipments_to(shipment.museum).last() == id {
         <button on.click={reopen()}><Icon name={icons.package_open}/>"Reopen this parcel"</button>
       }
