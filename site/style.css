@@ -70,7 +70,8 @@ dialog:not(.confirm) { width: min(36rem, 100vw - 2rem); max-width: none; }
 .tools { --gap: 0.1rem; }
 
 @media print {
-  .screen-only, .shell > header { display: none; }
+  .screen-only, .shell > header { display: none !important; }
+  html, body, .shell { background: none; }
   .drawer { padding: 0; border: 0; background: none; box-shadow: none; }
   .tray { border: 1px solid var(--border); box-shadow: none; }
 }

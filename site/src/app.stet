@@ -98,8 +98,8 @@ view Tools() {
     <button class="ghost" aria-label="Backup" on.click={@is_backing_up = true}>
       <Icon name={icons.archive}/><span class="wide-only">"Backup"</span>
     </button>
+    if @is_backing_up { <BackupDialog on.close={@is_backing_up = false}/> }
   </div>
-  if @is_backing_up { <BackupDialog on.close={@is_backing_up = false}/> }
 }
 
 view Notices() {

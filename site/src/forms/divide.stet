@@ -74,7 +74,7 @@ pub view DivideDialog(id: LotId, lot: Lot, from: Specimen, picked: Int, on.close
           </select>
         </label>
         <label>
-          "Note" <input value={edit @note} placeholder="Sex or catalog number, if you like"/>
+          "Note" <input value={edit @note} placeholder="Such as its sex or catalog number"/>
         </label>
       </div>
       <FateChoice fate={edit @fate} status={@status}/>

@@ -53,7 +53,7 @@ pub view LotTable(lots: Map<LotId, Lot>) {
   var correcting: LotId? = none
 
   live columns = [
-    data_table.column("number", "Lot", width: 56, cell_class: "wide-only"),
+    data_table.column("number", "Lot", width: 56),
     data_table.column("label", "Lent as", cell_class: "wrap"),
     data_table.column("borrowed", "Borrowed", width: 112),
     data_table.column("tally.sent", "Sent back", width: 112),

@@ -8,6 +8,11 @@ thead th.number { width: 4.5rem; }
 .returned-as { padding-inline-start: 1.1rem; font-size: 0.87rem; }
 .outcome { margin: 0.3rem 0 0; }
 
-@media screen {
-  .scroller { overflow-x: auto; }
+/* On a phone, each lot's figures go on a line below its name, so that none is out of sight. */
+@media screen and (max-width: 40rem) {
+  tr { display: grid; grid-template-columns: repeat(5, 1fr); }
+  tr > :first-child { grid-column: 1 / -1; border-bottom: 0; }
+  thead th:first-child { display: none; }
+  .reconciliation table thead th.number { width: auto; padding-inline: 0; font-size: 0.7rem; align-content: end; }
+  .reconciliation table td.number { padding: 0 0 0.35rem; border-top: 0; }
 }

@@ -16,27 +16,25 @@ view LoanAccounts(terms: Terms, accounts: [Account]) {
 
   <section class="reconciliation">
     <h3>"Reconciliation of loan {terms.number}"</h3>
-    <div class="scroller">
-      <table>
-        <thead>
-          <tr>
-            <th>"Lot, as lent"</th>
-            for heading in ["Borrowed", "Returned earlier", "Enclosed", "Kept", "Still held"] {
-              <th class="number">{heading}</th>
-            }
-          </tr>
-        </thead>
-        <tbody>
-          for i, account in accounts key account.lot { <Row number={i + 1} account={account}/> }
-        </tbody>
-        <tfoot>
-          <tr>
-            <th>"Total"</th>
-            <Figures borrowed={accounts.sum(it => it.entry.borrowed)} tally={total}/>
-          </tr>
-        </tfoot>
-      </table>
-    </div>
+    <table>
+      <thead>
+        <tr>
+          <th>"Lot, as lent"</th>
+          for heading in ["Borrowed", "Returned earlier", "Enclosed", "Kept", "Still held"] {
+            <th class="number">{heading}</th>
+          }
+        </tr>
+      </thead>
+      <tbody>
+        for i, account in accounts key account.lot { <Row number={i + 1} account={account}/> }
+      </tbody>
+      <tfoot>
+        <tr>
+          <th>"Total"</th>
+          <Figures borrowed={accounts.sum(it => it.entry.borrowed)} tally={total}/>
+        </tr>
+      </tfoot>
+    </table>
     <p class="outcome">
       if total.held == 0 {
         "Nothing is still held, so this closes the loan."

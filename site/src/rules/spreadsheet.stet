@@ -14,14 +14,30 @@ pub fn to_csv(list: PackingList) -> Text {
   }
 
   for account in list.accounts {
-    for line in account.newly_kept { out.write_row(row(list, account, line.item, line.count, "Kept")) }
+    for line in account.newly_kept {
+      out.write_row(row(list, account, line.item, line.count, "Kept"))
+    }
   }
 
   // Without this mark, Excel garbles accents and the signs for male and female.
   "\u{feff}{out.take_text()}"
 }
 
-fn row(list: PackingList, account: Account, specimen: Specimen, count: Int, place: Str) -> List<Text> {
+fn row(
+  list: PackingList,
+  account: Account,
+  specimen: Specimen,
+  count: Int,
+  place: Str,
+) -> List<Text> {
   status = if specimen.status == :ordinary { "" } else { specimen.status.label }
-  [list.source(account.lot), account.entry.label, specimen.name, status, specimen.note, "{count}", place]
+  [
+    list.source(account.lot),
+    account.entry.label,
+    specimen.name,
+    status,
+    specimen.note,
+    "{count}",
+    place,
+  ]
 }

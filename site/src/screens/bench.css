@@ -1,6 +1,8 @@
 h1 small { margin-inline-start: 0.4rem; color: var(--muted-foreground); font: 400 1rem var(--font-sans); }
 
-.fates { display: grid; grid-template-columns: 1.5fr 1.15fr 1fr; align-items: start; gap: 1.25rem; margin-top: 2rem; }
+.hint { margin-top: 1.5rem; }
+
+.fates { display: grid; grid-template-columns: 1.5fr 1.15fr 1fr; align-items: start; gap: 1.25rem; }
 .fate { display: grid; gap: 0.5rem; outline: none; }
 .fate :is(h2, p) { margin: 0; }
 .fate h2 small { margin-inline-start: 0.3rem; color: var(--muted-foreground); font-size: inherit; font-weight: 400; }
@@ -19,4 +21,9 @@ h1 small { margin-inline-start: 0.4rem; color: var(--muted-foreground); font: 40
 
 @media (max-width: 56rem) {
   .fates { grid-template-columns: 1fr; }
+}
+
+@media (max-width: 40rem) {
+  .tray { --beetle-width: 1.7rem; }
+  .tray button { padding-inline: 0.4rem; }
 }

@@ -22,6 +22,9 @@ view Bench(number: Int) at "/lots/{number}" in Layout {
   if store.ledger.lots.get(id) is some(lot) {
     <Heading lot={lot}/>
     <Balance lots={[lot]}/>
+    <p class="muted hint screen-only">
+      "Click a beetle to pick as far as that one, and then name them or send them on."
+    </p>
     <div class="fates">
       for fate in Fate.all {
         <Drawer id={id} lot={lot} fate={fate} on.pick={@pick = value}/>

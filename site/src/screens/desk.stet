@@ -51,6 +51,9 @@ view Drawers(search: Str) {
   live found =
     store.ledger.lots.filter((_, lot) => lot.is_open() and matches(store.ledger, lot, search))
 
+  if not search.is_empty() and not @found.is_empty() {
+    <p class="muted">"Only the lots that match “{search}”:"</p>
+  }
   for id in @open_loans {
     lots = @found.filter((_, lot) => lot.loan == id)
     if not lots.is_empty() { <Drawer id={id} lots={lots}/> }

@@ -5,4 +5,5 @@ h2 .badge { font-family: var(--font-sans); vertical-align: 0.2em; }
 
 .list { margin: 0.5rem 0 0; }
 .list li { flex-wrap: wrap; justify-content: space-between; }
+.list li > div { flex: 1 0 auto; max-width: 100%; }
 .list a { color: var(--primary-text); font-weight: 600; }
