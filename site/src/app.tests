@@ -25,3 +25,9 @@ test "a printout has the packing list, and none of the controls" with test_tabs 
   expect tab.is_visible("30 specimens in 3 boxes")
   expect not tab.is_visible("Mark as sent") and not tab.is_visible("Desk")
 }
+
+test "random clicks and typing never break the page" with test_tabs {
+  set_time_limit(180s)
+  tab = open_tab(screens[each(0..screens.size)])
+  tab.run_random_steps(40)
+}

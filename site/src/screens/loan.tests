@@ -95,3 +95,14 @@ test "pasted lots are previewed, added all or not at all, and undone together" {
   tab.click("Undo")
   expect balance(tab)[0] == "79"
 }
+
+test "the largest lot is counted in full, though only some of it is drawn" {
+  set_time_limit(120s)
+  tab = open_tab(first_loan)
+  add_lot(tab, "9999", "Ptiliidae")
+  tab.click("Ptiliidae")
+  expect tab.count(css(".beetle")) == 120 and tab.is_visible("+9,879")
+  tab.click("Return 9999 Ptiliidae")
+  tab.click("Packing")
+  expect tab.texts(css(".contents")) == ["10,029 specimens in 419 boxes"]
+}

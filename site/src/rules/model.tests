@@ -1,0 +1,132 @@
+// Takes the same steps in a ledger and in one flat list of beetles, and compares what the museums
+// would be told. The list shares no code with the rules.
+import json
+import ./fixtures { day, north, south, south_carabids, two_museums }
+import ./ids { LotId, MuseumId }
+import ./ledger { Ledger }
+import ./packing { packing_list }
+import ./specimen { Fate, Specimen, Status }
+import ./tally { Tally }
+import ./totals { totals_for }
+
+// `parcel` is the number of the step that settled it, or 0.
+data Modeled { lot: LotId, name: Text, is_type: Bool = false, fate: Fate = :held, parcel: Int = 0 }
+
+type Position = Int where 0 <= it < 21
+type Few = Int where 1 <= it <= 3
+type Species = alpha | beta | gamma
+
+type Step =
+  | pick(like: Position, count: Few, name: Species, is_type: Bool, fate: Fate)
+  | rename(from: Species, to: Species)
+  | send(is_north: Bool)
+  | reopen(is_north: Bool)
+
+fn museum(is_north: Bool) -> MuseumId {
+  if is_north { north } else { south }
+}
+
+fn Modeled.owner(self) -> MuseumId { museum(@lot != south_carabids) }
+
+fn Modeled.is_enclosed(self) -> Bool { @fate == :returned and @parcel == 0 }
+
+// A step that would break a rule leaves the beetles as they were.
+fn modeled_step(before: [Modeled], step: Step, number: Int) -> List<Modeled> {
+  var beetles = before.list()
+  match step {
+    :pick(at, count, name, is_type, fate) => {
+      alike = List.filled_by(before.size, i => i).filter(i => before[i] == before[at])
+      if before[at].parcel > 0 or alike.size < count { return beetles }
+      for i in alike[..count] {
+        beetles[i] = Modeled { lot: before[i].lot, name: name.name, is_type, fate }
+      }
+    }
+    :rename(from, to) => for edit it in beetles {
+      if it.name == from.name and it.parcel == 0 { it.name = to.name }
+    }
+    :send(is_north) => for edit it in beetles {
+      if it.owner() == museum(is_north) and it.fate != :held and it.parcel == 0 {
+        it.parcel = number
+      }
+    }
+    :reopen(is_north) => {
+      latest = before.filter(it => it.owner() == museum(is_north)).map(it => it.parcel).max()
+      for edit it in beetles {
+        if it.parcel == latest { it.parcel = 0 }
+      }
+    }
+  }
+
+  types = beetles.filter(it => it.is_type)
+  is_allowed = types.all(one => one.fate != :kept and types.count(it => it.name == one.name) == 1)
+  if is_allowed { beetles } else { before.list() }
+}
+
+fn real_step(edit ledger: Ledger, step: Step) {
+  match step {
+    :pick(at, count, name, is_type, fate) => {
+      (lot, from) =
+        copy ledger.lots.map((id, lot) => lot.specimens.map(it => (id, it))).flatten()[at]
+      status = if is_type { Status.holotype } else { Status.ordinary }
+      ledger.assign(lot, from, count, Specimen { name: name.name, status, fate })
+    }
+    :rename(from, to) => ledger.rename(from.name, to.name)
+    :send(is_north) => _ = ledger.send(museum(is_north), day("2027-02-01"), "")
+    :reopen(is_north) => ledger.reopen(ledger.shipments_to(museum(is_north)).last() else return)
+  }
+}
+
+fn tally_of(beetles: [Modeled]) -> Tally {
+  Tally {
+    sent: beetles.count(it => it.fate == :returned and it.parcel > 0),
+    packed: beetles.count(it => it.is_enclosed()),
+    kept: beetles.count(it => it.fate == :kept),
+    held: beetles.count(it => it.fate == :held),
+  }
+}
+
+fn Modeled.is_like(self, specimen: Specimen) -> Bool {
+  @name == specimen.name and @is_type == (specimen.status == :holotype)
+}
+
+fn compare(ledger: Ledger, owner: MuseumId, owned: [Modeled]) {
+  list = packing_list(ledger, owner)
+  enclosed = owned.filter(it => it.is_enclosed())
+  expect list.count() == enclosed.size
+  expect list.newly_kept() == owned.count(it => it.fate == :kept and it.parcel == 0)
+  for line in list.species {
+    expect line.count == enclosed.count(it => it.is_like(line.item))
+  }
+
+  for account in list.accounts {
+    expect account.tally == tally_of(owned.filter(it => it.lot == account.lot))
+  }
+
+  for line in list.boxes.flat_map(box => box.lines) {
+    expect line.count
+      == enclosed.count(it => it.lot == line.item.lot and it.is_like(line.item.specimen))
+  }
+
+  for total in totals_for(ledger, owner) {
+    expect total.tally == tally_of(owned.filter(it => it.is_like(total.species)))
+  }
+}
+
+test "the lists and totals agree with a flat list of beetles" (steps: List<Step>) {
+  set_time_limit(120s)
+  var ledger = two_museums()
+  var model = ledger.lots
+    .map((id, lot) => lot.specimens.map(it => Modeled { lot: id, name: it.name }))
+    .flatten()
+  for index, step in steps {
+    model = modeled_step(model, step, index + 1)
+
+    // If only one of the two refuses a step, they'll differ below.
+    real_step(edit ledger, step) catch _ {}
+    for owner in [north, south] {
+      compare(ledger, owner, model.filter(it => it.owner() == owner))
+    }
+  }
+
+  expect json.try_decode<Ledger>(json.encode(ledger)) == ledger
+}
