@@ -6,6 +6,14 @@ import ./shapes { Shape }
 // A larger heap is drawn this far, and the rest is given as a number.
 pub const most_drawn = 120
 
+// Thousands of drawings take seconds to appear, so a screen's trays share about this many.
+const most_on_screen = 1000
+
+// How many beetles to draw in each of a screen's trays.
+pub fn share_of_drawings(trays: Int) -> Int {
+  (most_on_screen / max(trays, 1)).clamp(1, most_drawn)
+}
+
 // A name has the same color on every screen. A beetle that's only known by its family is drab.
 fn chroma_and_hue(name: Str) -> (F64, Int) {
   if names.is_above_genus(name) { return (0.025, 70) }
@@ -43,9 +51,9 @@ pub view Logo() {
 }
 
 // Says how many of `count` beetles weren't drawn.
-pub view Undrawn(count: Int) {
-  if count > most_drawn {
-    <small class="undrawn">"+{(count - most_drawn).with_commas()}"</small>
+pub view Undrawn(count: Int, drawn: Int = most_drawn) {
+  if count > drawn {
+    <small class="undrawn">"+{(count - drawn).with_commas()}"</small>
   }
 }
 

@@ -1,7 +1,7 @@
 // A packing list, as it's printed and put in the parcel.
 import ../rules/boxes { ShippingBox }
 import ../rules/packing { PackingList }
-import ./beetles { Beetle, Undrawn, most_drawn }
+import ./beetles { Beetle, Undrawn, share_of_drawings }
 import ./labels { Determination }
 import ./reconciliation { Reconciliation }
 import ./shapes { shape_for }
@@ -64,6 +64,8 @@ view Species(list: PackingList) {
 }
 
 view BoxContents(list: PackingList, box: ShippingBox, number: Int) {
+  drawn = share_of_drawings(list.boxes.size)
+
   <div class="box" class.for-types={box.has_primary_types()}>
     <h4>
       "Box {number} of {list.boxes.size} "
@@ -76,13 +78,13 @@ view BoxContents(list: PackingList, box: ShippingBox, number: Int) {
       </small>
     </h4>
     <div class="pins screen-only">
-      for i, beetle in box.beetles().first_items(most_drawn) key i {
+      for i, beetle in box.beetles().first_items(drawn) key i {
         <Beetle
           specimen={beetle.specimen}
           shape={shape_for(list.account(beetle.lot)?.entry.label else "")}
         />
       }
-      <Undrawn count={box.count()}/>
+      <Undrawn count={box.count()} drawn={drawn}/>
     </div>
     <ul class="lines">
       for i, line in box.lines key i {

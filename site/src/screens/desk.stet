@@ -3,7 +3,7 @@ import icons { Icon }
 import text_search
 import ../app { Layout }
 import ../forms/backup
-import ../parts/beetles { Beetle, Undrawn, most_drawn }
+import ../parts/beetles { Beetle, Undrawn, share_of_drawings }
 import ../parts/labels { Balance, Determination, DueDate, Name }
 import ../parts/shapes { shape_for }
 import ../rules/due
@@ -56,7 +56,9 @@ view Drawers(search: Str) {
   }
   for id in @open_loans {
     lots = @found.filter((_, lot) => lot.loan == id)
-    if not lots.is_empty() { <Drawer id={id} lots={lots}/> }
+    if not lots.is_empty() {
+      <Drawer id={id} lots={lots} drawn={share_of_drawings(@found.size)}/>
+    }
   }
   if @open_loans.is_empty() {
     <p class="empty">"Your desk is clear. Nothing is owed to any museum."</p>
@@ -90,7 +92,7 @@ view Welcome() {
   </aside>
 }
 
-view Drawer(id: LoanId, lots: Map<LotId, Lot>) {
+view Drawer(id: LoanId, lots: Map<LotId, Lot>, drawn: Int) {
   loan = store.ledger.loans.get(id) else return
 
   <section class="loan">
@@ -102,13 +104,13 @@ view Drawer(id: LoanId, lots: Map<LotId, Lot>) {
     </header>
     <div class="drawer">
       for lot_id, lot in lots key lot_id {
-        <LotTray id={lot_id} lot={lot}/>
+        <LotTray id={lot_id} lot={lot} drawn={drawn}/>
       }
     </div>
   </section>
 }
 
-view LotTray(id: LotId, lot: Lot) {
+view LotTray(id: LotId, lot: Lot, drawn: Int) {
   live held = lines_of(lot.specimens.filter(it => it.fate == :held))
   live tally = lot.tally()
 
@@ -118,7 +120,7 @@ view LotTray(id: LotId, lot: Lot) {
       <span class="left">"{@tally.held} of {lot.entry.borrowed}"</span>
       <small class="muted">{lot.entry.details}</small>
     </header>
-    <Pins lot={lot}/>
+    <Pins lot={lot} drawn={drawn}/>
     <ul>
       for i, line in @held key i {
         <li><b>"{line.count}"</b> " " <span><Determination specimen={line.item}/></span></li>
@@ -131,17 +133,17 @@ view LotTray(id: LotId, lot: Lot) {
 }
 
 // A beetle that has left the desk leaves the hole that its pin made.
-view Pins(lot: Lot) {
+view Pins(lot: Lot, drawn: Int) {
   live in_order = lot.specimens.sorted_by(it => (it.fate != :held, it.list_order()))
 
   <div class="pins">
-    for i, specimen in @in_order.first_items(most_drawn) key i {
+    for i, specimen in @in_order.first_items(drawn) key i {
       if specimen.fate == :held {
         <Beetle specimen={specimen} shape={shape_for(lot.entry.label)}/>
       } else {
         <span class="hole"></span>
       }
     }
-    <Undrawn count={lot.specimens.size}/>
+    <Undrawn count={lot.specimens.size} drawn={drawn}/>
   </div>
 }

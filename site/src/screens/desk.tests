@@ -42,3 +42,15 @@ test "a page that's left open overnight counts the new day" {
   wait(24h)
   expect tab.texts(css(".due .badge"))[..2] == ["13 days overdue", "in 22 days"]
 }
+
+test "a crowded desk draws fewer beetles in each lot, and still counts them all" {
+  set_time_limit(120s)
+  tab = open_tab("/loans/2")
+  tab.click("Paste lots")
+  tab.type("One lot to a line", "50 Histeridae\n".repeat(41))
+  tab.click("Add these lots")
+  tab.click("Desk")
+  lot = ".loan:first-of-type .lot:last-child"
+  expect tab.texts(css("{lot} li")) == ["50 Histeridae"]
+  expect tab.count(css("{lot} .beetle")) == 20 and tab.texts(css("{lot} .undrawn")) == ["+30"]
+}
