@@ -143,6 +143,12 @@ pub fn Ledger.remove_lot(edit self, id: LotId) {
 // Does as `Lot.assign` does, unless that would give a name a second primary type.
 pub fn Ledger.assign(edit self, id: LotId, from: Specimen, count: Count, to: Specimen) {
   claim if fails { identical(self, old self) }
+
+  // Beetles that are there to pick can always be given an ordinary name and any fate.
+  claim if old @lots.has(id) and count <= old @lots[id].count(from) {
+    if not (to.status.is_primary or from.is_settled() or to.is_settled()) { succeeds }
+  }
+
   claim every other, lot in old @lots { other == id or @lots.get(other) == lot }
   claim if succeeds and from != to {
     @lots[id].count(from) == old @lots[id].count(from) - count
@@ -164,6 +170,7 @@ pub fn Ledger.unsettled_named(self, name: Str) -> Int {
 // Renames the beetles in every lot, apart from those that a shipment has settled.
 pub fn Ledger.rename(edit self, from: Str, to: Str) {
   claim if fails { identical(self, old self) }
+  claim if every _, lot in old @lots { not lot.has_type_of(to) } { succeeds }
   claim if succeeds {
     every id, before in old @lots {
       @lots.get(id) is some(after) and is_renamed(before, after, from, to)
