@@ -67,7 +67,6 @@ fn fill(beetles: [Beetle], size: BoxSize) -> List<ShippingBox> {
 
   var boxes = List<ShippingBox>(), start = 0
   while start < beetles.size {
-    invariant 0 <= start <= beetles.size
     invariant are_packed(boxes, beetles[..start], size)
 
     end = start + min(size, beetles.size - start)

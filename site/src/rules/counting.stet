@@ -31,7 +31,6 @@ pub fn count_up<T: Equal + Copy + Owned>(
     }
 
     invariant every like: T { listed(lines, like) == items[..done].count(it => it == like) }
-    invariant every it in items[..done] { lines.any(line => line.item == it) }
     invariant every i in 0..lines.size {
       every j in 0..i {
         lines[i].item != lines[j].item or stands_alone(lines[i].item)

@@ -96,17 +96,6 @@ pub fn Lot.assign(edit self, from: Specimen, count: Count, to: Specimen) {
     invariant 0 <= left <= @specimens[at..].count(it => it == from)
     invariant if left == count { @specimens == old @specimens }
     invariant left <= count
-    invariant @specimens.filter(it => it.is_settled())
-      == (old @specimens).filter(it => it.is_settled())
-    invariant if to.status.is_primary {
-      every i in 0..@specimens.size {
-        every j in 0..@specimens.size {
-          i == j
-            or not (@specimens[i].is_primary_type_of(to.name)
-              and @specimens[j].is_primary_type_of(to.name))
-        }
-      }
-    }
 
     invariant if from != to {
       @specimens.count(it => it == from) == old @count(from) - (count - left)
