@@ -16,7 +16,7 @@ import ./workspace { Workspace }
 
 const undo_steps = 100
 
-// `made_by` describes the change that led to this version, as in "sorting Carabidae".
+// `made_by` describes the change that led to this version, as in "reopening the parcel".
 data Version { workspace: Workspace, made_by: Text }
 
 var history = undo.History<Version>.new(undo_steps)

@@ -65,9 +65,13 @@ test "saved data that breaks a rule isn't loaded" {
   expect tab.has_text(role(:alert), "couldn't be read")
 }
 
-test "a save that fails is reported" {
+test "a save that fails is reported, and the changes are still there to back up" {
   tab = open_tab(carabids)
   tab.set_storage_full(true)
   tab.click("Return 9 Calleida vespertina")
   expect tab.has_text(role(:alert), "couldn't save")
+  tab.click("Keep 20 Carabidae")
+  expect balance(tab) == ["48", "0", "27", "21", "0"]
+  tab.click("Undo")
+  expect balance(tab) == ["48", "0", "27", "1", "20"]
 }

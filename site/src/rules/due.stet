@@ -19,7 +19,7 @@ pub fn open_loans(ledger: Ledger) -> List<LoanId> {
   // No beetle that's still here is forgotten.
   claim every _, lot in ledger.lots {
     every it in lot.specimens {
-      if it.is_owed() { result.has(lot.loan) }
+      if it.fate != :kept and it.settled_by is none { result.has(lot.loan) }
     }
   }
 

@@ -183,10 +183,19 @@ pub fn Ledger.rename(edit self, from: Str, to: Str) {
   for _, edit lot in @lots { lot.rename(from, to) }
 }
 
+spec fn is_reported(lot: Lot) -> Bool {
+  every it in lot.specimens { it.fate == :held or it.settled_by is not none }
+}
+
 // Files a copy of the museum's packing list, and settles the beetles that are on it.
 pub fn Ledger.send(edit self, museum: MuseumId, sent_on: Date, tracking: Str) -> ShipmentId {
   claim if fails { identical(self, old self) }
   claim every id, lot in old @lots { lot.owner == museum or @lots.get(id) == lot }
+
+  // No beetle is left to be sent twice, or to be reported twice as kept.
+  claim if succeeds {
+    @shipments.has(result) and every _, lot in @lots { lot.owner != museum or is_reported(lot) }
+  }
 
   if not @museums.has(museum) { fail Refusal.gone }
   list = packing_list(self, museum)
@@ -195,6 +204,8 @@ pub fn Ledger.send(edit self, museum: MuseumId, sent_on: Date, tracking: Str) ->
   @next_id += 1
   @shipments[id] = Shipment { museum, sent_on, tracking, list }
   for _, edit lot in @lots {
+    invariant every done, it in @lots { _rest.has(done) or it.owner != museum or is_reported(it) }
+
     if lot.owner == museum { lot.settle(id) }
   }
 

@@ -36,7 +36,8 @@ spec fn is_going_to(museum: MuseumId, beetle: Beetle, ledger: Ledger) -> Bool {
   ledger.lots.get(beetle.lot) is some(lot)
     and lot.owner == museum
     and lot.specimens.has(beetle.specimen)
-    and beetle.specimen.is_packed()
+    and beetle.specimen.fate == :returned
+    and beetle.specimen.settled_by is none
 }
 
 pub fn packing_list(ledger: Ledger, museum: MuseumId) -> PackingList {
@@ -58,7 +59,8 @@ pub fn packing_list(ledger: Ledger, museum: MuseumId) -> PackingList {
 
   // No lot with a beetle to return is left off.
   claim every id, lot in ledger.lots {
-    if lot.owner == museum and lot.specimens.any(it => it.is_packed()) {
+    if lot.owner == museum
+        and lot.specimens.any(it => it.fate == :returned and it.settled_by is none) {
       result.accounts.any(it => it.lot == id and it.tally == lot.tally())
     }
   }
