@@ -48,6 +48,12 @@ pub fn packing_list(ledger: Ledger, museum: MuseumId) -> PackingList {
     every line in box.lines { is_going_to(museum, line.item, ledger) }
   }
 
+  // No box is empty or overfull, and each primary type has its own line.
+  claim every box in result.boxes {
+    1 <= box.lines.sum(line => line.count) <= ledger.museums[museum].box_size
+      and every line in box.lines { line.count == 1 or not line.item.specimen.status.is_primary }
+  }
+
   // The boxes, the species and the reconciliation all come to the same number.
   claim total_in(result.boxes) == result.species.sum(line => line.count)
   claim total_in(result.boxes) == result.accounts.sum(it => it.tally.packed)

@@ -114,3 +114,11 @@ test "a species whose holotype is another museum's can't get a second" {
 test "a lot that isn't there says so" {
   expect open_tab("/lots/999").is_visible("There's no such lot")
 }
+
+test "a renamed holotype keeps its status, its note and its place in the parcel" {
+  tab = open_tab(carabids)
+  tab.click("Name or divide 1 Agra lucens (holotype, ♂, KBM 40217)")
+  tab.type("Name", "Agra fulgens")
+  tab.click("Apply")
+  expect trays(tab, "returned")[0] == "1 Agra fulgens Holotype ♂, KBM 40217"
+}

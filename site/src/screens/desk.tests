@@ -54,3 +54,20 @@ test "a crowded desk draws fewer beetles in each lot, and still counts them all"
   expect tab.texts(css("{lot} li")) == ["50 Histeridae"]
   expect tab.count(css("{lot} .beetle")) == 20 and tab.texts(css("{lot} .undrawn")) == ["+30"]
 }
+
+test "the bar is to scale, and only a holotype has a red label" {
+  tab = open_tab("/")
+  for (part, count) in [("sent", 0), ("packed", 52), ("kept", 4), ("held", 232)] {
+    expect tab.attribute(css(".bar .{part}"), "style") == "flex-grow: {count};"
+  }
+
+  expect (tab.count(css(".type-label")), tab.count(css(".type-label.red"))) == (8, 1)
+}
+
+test "a lot leaves the desk once nothing of it is owed" {
+  tab = open_tab("/lots/5")
+  tab.click("Keep 8 Agrilus smaragdulus")
+  tab.click("Keep 6 Chrysobothris ardens")
+  tab.click("Desk")
+  expect tab.texts(css(".loan:first-of-type h3")) == ["Carabidae", "Cerambycidae"]
+}

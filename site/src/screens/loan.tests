@@ -52,6 +52,7 @@ test "an extended loan moves down the desk" {
   tab.click("Edit loan")
   tab.type("Due back", "2027-04-01")
   tab.click("Save")
+  expect tab.has_text(css("hgroup"), "Permission to keep: One paratype of each new species")
   tab.click("Desk")
   expect tab.texts(css(".due"))[..2]
     == ["Due Mar 24, 2027 in 23 days", "Due Apr 1, 2027 in 31 days"]

@@ -56,3 +56,12 @@ test "a loan needs a due date, and a number of its own" {
   expect tab.texts(css(".museum:first-of-type li"))[2]
     == "Loan E-300 0 beetles in 0 lots Due Sep 1, 2027 in 184 days"
 }
+
+test "once she has added a museum, the desk no longer calls the loans made up" {
+  tab = open_tab("/")
+  expect tab.is_visible("Start with my own loans")
+  tab.click("Loans")
+  add_museum(tab, "Fen Museum", "FEN")
+  tab.click("Desk")
+  expect not tab.is_visible("Start with my own loans")
+}
