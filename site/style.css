@@ -62,7 +62,12 @@ dialog:not(.confirm) { width: min(36rem, 100vw - 2rem); max-width: none; }
 .pins { display: flex; flex-wrap: wrap; gap: 0.15rem 0.1rem; }
 
 /* Tables lie on a sheet of paper. A group's count of rows is hidden, since it isn't one of beetles. */
-.paper { padding: 0.5rem 1.25rem; border: 1px solid var(--border); border-radius: var(--radius); background: var(--background); }
+.paper {
+  padding: 0.5rem 1.25rem;
+  border: 1px solid var(--border);
+  border-radius: var(--radius);
+  background: var(--background);
+}
 .paper .table-group .table-count { display: none; }
 .paper .table-group button { justify-content: start; padding-inline: 0; }
 .paper .table-group svg { opacity: 1; }

@@ -27,9 +27,19 @@ i { font-family: var(--font-heading); font-size: 1.08em; }
 
 .balance { display: grid; gap: 0.6rem; print-color-adjust: exact; }
 .balance dl { display: flex; gap: 3.2rem; margin: 0; }
-.balance dl > div { position: relative; display: flex; flex-direction: column-reverse; justify-content: start; }
+.balance dl > div {
+  position: relative;
+  display: flex;
+  flex-direction: column-reverse;
+  justify-content: start;
+}
 .balance dd { margin: 0; font: 600 1.9rem/1.15 var(--font-heading); }
-.balance dt { color: var(--muted-foreground); font-size: 0.85rem; font-weight: 400; white-space: nowrap; }
+.balance dt {
+  color: var(--muted-foreground);
+  font-size: 0.85rem;
+  font-weight: 400;
+  white-space: nowrap;
+}
 
 /* The figures read as an equation: borrowed = sent + packed + kept + held. */
 .balance dl > div + div::before {
@@ -50,7 +60,13 @@ i { font-family: var(--font-heading); font-size: 1.08em; }
   background: var(--color);
 }
 
-.bar { display: flex; height: 0.5rem; overflow: hidden; border-radius: 1rem; background: var(--secondary); }
+.bar {
+  display: flex;
+  height: 0.5rem;
+  overflow: hidden;
+  border-radius: 1rem;
+  background: var(--secondary);
+}
 .bar span { background: var(--color); transition: flex-grow 0.3s; }
 
 @media (max-width: 40rem) {

@@ -6,7 +6,12 @@ h2 { margin: 1rem 0 0; font-size: 1.1rem; }
 aside > :global(button) { width: 100%; }
 
 @media screen {
-  .parcel { display: grid; grid-template-columns: minmax(0, 1fr) 16rem; align-items: start; gap: 2rem; }
+  .parcel {
+    display: grid;
+    grid-template-columns: minmax(0, 1fr) 16rem;
+    align-items: start;
+    gap: 2rem;
+  }
   aside { position: sticky; top: 5rem; }
 }
 

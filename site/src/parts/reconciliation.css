@@ -13,6 +13,11 @@ thead th.number { width: 4.5rem; }
   tr { display: grid; grid-template-columns: repeat(5, 1fr); }
   tr > :first-child { grid-column: 1 / -1; border-bottom: 0; }
   thead th:first-child { display: none; }
-  .reconciliation table thead th.number { width: auto; padding-inline: 0; font-size: 0.7rem; align-content: end; }
+  .reconciliation table thead th.number {
+    width: auto;
+    padding-inline: 0;
+    font-size: 0.7rem;
+    align-content: end;
+  }
   .reconciliation table td.number { padding: 0 0 0.35rem; border-top: 0; }
 }

@@ -1,6 +1,12 @@
 .shapes { position: absolute; width: 0; height: 0; }
 
-.limbs { fill: none; stroke: currentColor; stroke-width: 1.3; stroke-linecap: round; stroke-linejoin: round; }
+.limbs {
+  fill: none;
+  stroke: currentColor;
+  stroke-width: 1.3;
+  stroke-linecap: round;
+  stroke-linejoin: round;
+}
 .body { fill: currentColor; }
 .front { fill: black; opacity: 0.3; }
 .grooves { fill: none; stroke: black; stroke-width: 0.6; opacity: 0.38; }

@@ -1,5 +1,12 @@
 .museum { padding-top: 1rem; }
-.museum > header { display: flex; flex-wrap: wrap; align-items: start; justify-content: space-between; gap: 0.5rem 1rem; margin: 0; }
+.museum > header {
+  display: flex;
+  flex-wrap: wrap;
+  align-items: start;
+  justify-content: space-between;
+  gap: 0.5rem 1rem;
+  margin: 0;
+}
 .museum .row { --gap: 0.25rem; }
 h2 .badge { font-family: var(--font-sans); vertical-align: 0.2em; }
 
