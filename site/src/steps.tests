@@ -53,3 +53,12 @@ pub fn add_lot(tab: BrowserTab, count: Str, label: Str) {
 pub fn rows(tab: BrowserTab) -> List<Text> {
   tab.texts(css("tbody tr")).filter(it => not it.is_empty())
 }
+
+// Pastes lots into Thornleigh's loan, which has two already.
+pub fn paste_into_l07(tab: BrowserTab, lines: Str) {
+  tab.click("Loans")
+  tab.click("Loan L-07")
+  tab.click("Paste lots")
+  tab.type("One lot to a line", lines)
+  tab.click("Add these lots")
+}

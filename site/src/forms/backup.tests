@@ -1,5 +1,5 @@
 import test_tabs { BrowserTab, css, open_tab, role }
-import ../steps { add_loan, add_lot, add_museum, balance, divide, figures, send }
+import ../steps { add_loan, add_lot, add_museum, balance, divide, figures, rows, send, trays }
 
 with test_tabs
 
@@ -70,4 +70,31 @@ test "a loan goes from its paperwork to an empty desk" {
   expect tab.is_visible("Your desk is clear. Nothing is owed to any museum.")
   tab.click("Loans")
   expect tab.is_visible("Nothing owed")
+}
+
+// Its loan has 12 "Undet. carabidae", of which 4 were sent, and 1 "Cf. agra lucens". The page no
+// longer spells names in that way.
+const misspelled_backup: Str = embed "misspelled_backup.json"
+
+fn open_misspelled_loan() -> BrowserTab {
+  tab = open_tab("/")
+  restore(tab, misspelled_backup)
+  tab.click("Restore")
+  tab.visit("/loans/2")
+  tab
+}
+
+test "a misspelled lot is restored as it was, and correcting it leaves what was sent alone" {
+  tab = open_misspelled_loan()
+  expect rows(tab) == ["1 Undet. carabidae 12 4 0 0 8", "2 Cf. agra lucens 1 0 0 0 1"]
+  tab.click("Correct lot 1")
+  tab.type("Name on the invoice", "undet. Carabidae")
+  tab.click("Save")
+  expect rows(tab)[0] == "1 undet. Carabidae 12 4 0 0 8"
+  tab.click("undet. Carabidae")
+  expect trays(tab, "held") == ["8 undet. Carabidae"]
+  expect tab.texts(css(".settled li")) == ["4 Undet. carabidae Sent back Mar 1, 2027"]
+  tab.click("Sent back Mar 1, 2027")
+  expect tab.texts(css(".species td")) == ["Undet. carabidae", "4", "4"]
+  expect tab.texts(css(".as-lent")) == ["1. Undet. carabidae", "2. Cf. agra lucens"]
 }

@@ -11,6 +11,11 @@ test "authors and codes keep their capitals" {
   expect tidy(name) == name
 }
 
+test "notes within a name stay as typed" {
+  name = each("Agra cf. lucens", "Lebiini gen. sp.")
+  expect tidy(name) == name
+}
+
 test "a blank name stays blank" { expect tidy(each("", "  ", "\u{a0}")) == "" }
 
 test "only genera and species are in italics" {
@@ -20,4 +25,26 @@ test "only genera and species are in italics" {
   expect marked_up("Agra sp. A") == "[Agra] sp. A"
   expect marked_up("Carabidae") == "Carabidae"
   expect marked_up("Lebiini undetermined") == "Lebiini undetermined"
+}
+
+test "qualifiers and groups of genera are written as they are on an invoice" {
+  (typed, shown) = each(
+    ("undet. Carabidae", "undet. Carabidae"),
+    ("Staphylinidae: Aleocharinae", "Staphylinidae: Aleocharinae"),
+    ("Carabidae Lebiini", "Carabidae Lebiini"),
+    ("nr. Lebia", "nr. [Lebia]"),
+    ("cf. Agra lucens", "cf. [Agra lucens]"),
+    ("? calleida", "?[Calleida]"),
+    ("UNDET", "undet."),
+  )
+  expect marked_up(tidy(typed)) == shown
+}
+
+test "a name that only resembles a qualified one or a group's is a genus and a species" {
+  (typed, shown) = each(
+    ("agra Erwini", "[Agra erwini]"),
+    ("Affinia nova", "[Affinia nova]"),
+    ("Agra Fabricius", "[Agra fabricius]"),
+  )
+  expect marked_up(tidy(typed)) == shown
 }

@@ -107,3 +107,27 @@ test "the CSV has a row for each line of each box, and for what's kept" {
     `"E-114, lot 1",Carabidae,Agra lucens,Paratype,,1,Kept`,
   ]
 }
+
+test "a qualified name has its own total after the plain name, with the qualifier upright" {
+  tab = open_tab(carabids)
+  divide(tab, "20 Carabidae", 5, "NR lebia", "Going back")
+  divide(tab, "15 Carabidae", 2, "Cf. agra Lucens", "Going back")
+  tab.click("Packing")
+  expect tab.texts(css(".contents")) == ["37 specimens in 3 boxes"]
+  expect tab.texts(css(".species td")) == [
+    "Agra lucens Holotype ♂, KBM 40217", "1",
+    "Agra lucens Paratype", "6",
+    "cf. Agra lucens", "2",
+    "nr. Lebia", "5",
+    "Lebia nebulosa", "15",
+    "Oreodera fumosa", "8",
+    "37",
+  ]
+
+  expect tab.texts(css(".species i"))[2..4] == ["Agra lucens", "Lebia"]
+  tab.click("Download as CSV")
+  expect tab.downloads()[0].text().lines()[3..5] == [
+    `"E-114, lot 1",Carabidae,cf. Agra lucens,,,2,Box 2`,
+    `"E-114, lot 1",Carabidae,nr. Lebia,,,5,Box 2`,
+  ]
+}

@@ -1,5 +1,5 @@
-import test_tabs { BrowserTab, open_tab, role, wait }
-import ../steps { rows, send }
+import test_tabs { BrowserTab, css, open_tab, role, wait }
+import ../steps { paste_into_l07, rows, send }
 
 with test_tabs
 
@@ -71,4 +71,36 @@ test "two species that each have a holotype can't be merged, and a blank name is
   expect tab.texts(role(:alert)) == ["Choose a name, and say what it's to become."]
   tab.click("Cancel")
   expect tab.is_disabled("Undo")
+}
+
+test "an invoice's families keep their spelling, and are listed upright with the unidentified" {
+  tab = open_tab("/")
+  paste_into_l07(
+    tab,
+    "12 undet. Carabidae, Peru\n30 Staphylinidae: Aleocharinae\n8 Carabidae Lebiini",
+  )
+  expect tab.texts(css("tbody a"))[2..]
+    == ["undet. Carabidae", "Staphylinidae: Aleocharinae", "Carabidae Lebiini"]
+  expect tab.count(css("tbody i")) == 0
+  tab.click("Species")
+  tab.type(role(:field), "Thornleigh")
+  wait(1s)
+  expect rows(tab) == [
+    "Thornleigh University Insect Collection (TUIC) 132 0 0 0 132",
+    "Platyphora gemmata TUIC 12 0 0 0 12",
+    "undet. Carabidae TUIC 12 0 0 0 12",
+    "Carabidae Lebiini TUIC 8 0 0 0 8",
+    "Chrysomelidae TUIC 18 0 0 0 18",
+    "Staphylinidae TUIC 52 0 0 0 52",
+    "Staphylinidae: Aleocharinae TUIC 30 0 0 0 30",
+  ]
+
+  expect tab.texts(css("tbody i")) == ["Platyphora gemmata"]
+}
+
+test "a species is renamed as a doubtful genus, and keeps its count and its owner" {
+  tab = open_tab("/species")
+  rename(tab, "Calleida vespertina", "? calleida")
+  expect rows_named(tab, "?Calleida") == ["?Calleida KBM 9 0 0 0 9"]
+  expect tab.texts(css("tbody i")) == ["Calleida"]
 }
