@@ -1,4 +1,4 @@
-fn marked_up(name: Str) -> Text {
+pub fn marked_up(name: Str) -> Text {
   typeset(name).map(piece => if piece.is_italic { "[{piece.text}]" } else { piece.text }).join("")
 }
 

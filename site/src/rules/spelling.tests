@@ -1,0 +1,131 @@
+// Builds names from their parts, so it knows what each one means without reading it, and compares
+// that with how it's spelled, typeset and listed.
+import unicode
+import ./names { marked_up, tidy, typeset }
+import ./specimen { Specimen, Status, lines_of }
+
+// Both tables are in the order that a list should have.
+table Qualifier | written: Str {
+  plain         | ""
+  doubtful      | "?"
+  aff           | "aff. "
+  cf            | "cf. "
+  indet         | "indet. "
+  nr            | "nr. "
+  undet         | "undet. "
+}
+
+// Capitals don't matter in `free`, and `rest` has to be kept as it is. Brackets mark italics.
+table Taxon | free: Str      | rest: Str         | shown: Str {
+  affinia   | "Affinia nova" | ""                | "[Affinia nova]"
+  genus     | "Agra"         | ""                | "[Agra]"
+  compared  | "Agra"         | " cf. lucens"     | "[Agra] cf.[ lucens]"
+  patronym  | "Agra erwini"  | ""                | "[Agra erwini]"
+  species   | "Agra lucens"  | ""                | "[Agra lucens]"
+  authored  | "Agra lucens"  | " Erwin, 2002"    | "[Agra lucens] Erwin, 2002"
+  zabrus    | "Zabrus"       | " sp. A"          | "[Zabrus] sp. A"
+  nothing   | ""             | ""                | ""
+  family    | "Carabidae"    | ""                | "Carabidae"
+  divided   | "Carabidae"    | " Lebiini"        | "Carabidae Lebiini"
+  order     | "Coleoptera"   | ": Carabidae"     | "Coleoptera: Carabidae"
+  cluster   | "Cucujoidea"   | " LARVAE"         | "Cucujoidea LARVAE"
+  subfamily | "Harpalinae"   | ":Lebiini"        | "Harpalinae:Lebiini"
+  tribe     | "Lebiini"      | ", Agra or Onota" | "Lebiini, Agra or Onota"
+}
+
+type Capitals = as_written | lower | upper
+
+fn Capitals.apply(self, text: Str) -> Text {
+  match self {
+    :as_written => text
+    :lower => text.lower_ascii()
+    :upper => text.upper_ascii()
+  }
+}
+
+table Gap      | text: Str {
+  space        | " "
+  spaces       | "  "
+  unbreakable  | "\u{a0}"
+  period       | "."
+  period_space | ". "
+}
+
+data Typing { capitals: Capitals, gap: Gap }
+
+fn Typing.of(self, qualifier: Qualifier, name: Str) -> Text {
+  match qualifier {
+    :plain => name
+    :doubtful => "?{@gap.text.replace(".", "")}{name}"
+    else => "{@capitals.apply(qualifier.name)}{@gap.text}{name}"
+  }
+}
+
+data Drawn { qualifier: Qualifier, taxon: Taxon, typing: Typing }
+
+fn Drawn.spelled(self) -> Text {
+  tidy(@typing.of(@qualifier, @typing.capitals.apply(@taxon.free) + @taxon.rest))
+}
+
+fn is_listed_last(name: Str) -> Bool { Specimen { name }.list_order().0 }
+
+test "a name is written as it was meant, however it's typed" (name: Drawn) {
+  expect marked_up(name.spelled()) == "{name.qualifier.written}{name.taxon.shown}".trim()
+  if not name.spelled().is_empty() {
+    expect is_listed_last(name.spelled()) == not name.taxon.shown.starts_with("[")
+  }
+}
+
+test "names are listed by taxon, then by qualifier, and each has its own total" (
+  drawn: List<(Drawn, Status)>,
+) {
+  named = drawn.filter(((name, status)) => not name.spelled().is_empty() and not status.is_primary)
+  meant = named
+    .sorted_by(((name, status)) => (Int(name.taxon), Int(name.qualifier), -Int(status)))
+    .map(((name, status)) => Specimen { name: name.spelled(), status })
+  lines = lines_of(named.map(((name, status)) => Specimen { name: name.spelled(), status }))
+  expect lines.flat_map(line => List.filled(line.count, line.item)) == meant
+  expect lines.size
+    == Set.of(named.map(((name, status)) => (name.taxon, name.qualifier, status))).size
+}
+
+// Scraps to run together, which make more of a mess than anyone would type. The dotless ı and the
+// dotted İ change into other letters when their case does.
+const scraps: List<Text> = [
+  " ", " ", " ", "\u{a0}", "\u{2009}", "\u{feff}", ".", ":", ",", "?", "cf", "NR", "Aff", "undet",
+  "ındet", "İ", "agra", "Lucens", "CARABIDAE", "ini", "coleoptera", "é", "ß", "7",
+]
+
+type Scrap = Int where 0 <= it < 24
+
+fn mess(picks: [Scrap]) -> Text { picks.map(at => scraps[at]).join("") }
+
+test "a name that's been spelled comes out the same again" (picks: List<Scrap>, text: Text) {
+  name = tidy(each(mess(picks), text, mess(picks) + text))
+  expect tidy(name) == name
+}
+
+test "typesetting a name changes none of its text" (picks: List<Scrap>) {
+  saved = unicode.words(mess(picks).replace("\u{feff}", "")).join(" ")
+  name = each(saved, tidy(mess(picks)))
+  expect typeset(name).map(piece => piece.text).join("") == name
+}
+
+test "whatever follows a qualifier is treated as it would be alone" (
+  qualifier: Qualifier,
+  typing: Typing,
+  picks: List<Scrap>,
+) {
+  alone = tidy(mess(picks))
+  if alone.is_empty() { return }
+  qualified = tidy(typing.of(qualifier, mess(picks)))
+  expect marked_up(qualified) == qualifier.written + marked_up(alone)
+  expect is_listed_last(qualified) == is_listed_last(alone)
+}
+
+test "whatever follows a group of genera keeps its capitals, and is upright" (picks: List<Scrap>) {
+  rest = unicode.words(mess(picks).replace("\u{feff}", "")).join(" ")
+  group = each("Carabidae ", "Carabidae: ")
+  name = tidy(group.upper_ascii() + rest)
+  expect marked_up(name) == (group + rest).trim() and is_listed_last(name)
+}
