@@ -27,6 +27,28 @@ The first visit shows made-up loans. "Start with my own loans" clears them.
 The work is saved in the browser, and Backup saves it to a file. Undo goes back up to 100 changes,
 until the page is reloaded or another tab changes something.
 
+## How names are spelled
+
+These rules apply wherever a name is typed or pasted. A name that's been spelled comes out the same
+if it's typed again, and spelling never changes a count or an owner.
+
+- **A qualifier may come first:** cf., nr., aff., undet. or indet., in any capitals, with or without
+  its period. It's written upright, in lower case, with the period, so "NR lebia" is nr. *Lebia*. A
+  leading question mark is one too, and is written against the name, as in ?*Agra*.
+- **What follows a qualifier** is spelled, set in italics and counted as identified or not just as it
+  would be alone, even if that's a second qualifier. A qualifier by itself is unidentified.
+- **A qualified name has its own total.** It's listed where it would be without the qualifier, after
+  the plain name. Ties go alphabetically, with the question mark first.
+- **After a family or another group of genera,** the rest keeps the capitals that were typed, as in
+  "Staphylinidae: Aleocharinae". A space, a colon or other punctuation can come between. The whole
+  name is upright, and is listed with the unidentified. A group is Coleoptera, or a word that ends
+  in -oidea, -idae, -inae or -ini.
+- **Any other name is a genus and its species,** so "agra  Lucens" is *Agra lucens*. What comes after
+  them keeps its capitals, and a name with its author is a different name from one without.
+
+Nothing can tell "Agra Fabricius" from "Agra Lucens", so both are taken for a genus and a species,
+and the first becomes *Agra fabricius*. With its year, "Agra Fabricius, 1801" stays as typed.
+
 ## The rules, and what's proved
 
 A *primary type* is the unique reference for its species: a holotype, a lectotype or a neotype.
@@ -75,7 +97,6 @@ saving, backups and Undo.
 - Permission to keep is a note on the loan, which is printed with what's kept. It isn't enforced.
 - Boxes are filled in order of name, to a size that's set for each museum.
 - Beetles keep the names that they were sent under. Only a museum's latest parcel can be reopened.
-- "agra  Lucens" is spelled "Agra lucens". A name with its author is a different name from one without.
 - A lot has at most 9,999 beetles. A browser has room for some 50,000 in all, and the page says so if
   a save fails.
 

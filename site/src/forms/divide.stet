@@ -15,7 +15,7 @@ pub view DivideDialog(id: LotId, lot: Lot, from: Specimen, picked: Int, on.close
   var count: Int? = picked
 
   // A family's name is about to be replaced, so it's only shown as a placeholder.
-  var name = if names.is_above_genus(from.name) { "" } else { from.name }
+  var name = if names.is_unidentified(from.name) { "" } else { from.name }
   var status = from.status
   var note = from.note
   var fate = from.fate

@@ -16,7 +16,7 @@ pub fn share_of_drawings(trays: Int) -> Int {
 
 // A name has the same color on every screen. A beetle that's only known by its family is drab.
 fn chroma_and_hue(name: Str) -> (F64, Int) {
-  if names.is_above_genus(name) { return (0.025, 70) }
+  if names.is_unidentified(name) { return (0.025, 70) }
   var hue = 0
   for byte in name.bytes { hue = (hue * 285 + Int(byte)) % 359 }
   (0.125, hue)

@@ -1,6 +1,7 @@
 // Puts beetles in shipping boxes.
 import ./counting { Line, count_up, listed }
 import ./ids { LotId }
+import ./names
 import ./specimen { Specimen }
 
 pub type BoxSize = Int where it >= 1, "A box holds at least one beetle."
@@ -42,7 +43,8 @@ spec fn are_packed(boxes: [ShippingBox], beetles: [Beetle], size: Int) -> Bool {
 pub fn pack(beetles: [Beetle], size: BoxSize) -> List<ShippingBox> {
   claim are_packed(result, beetles, size)
 
-  in_order = beetles.sorted_by(it => it.specimen.list_order())
+  ranks = names.ranks(beetles.map(it => it.specimen.name))
+  in_order = beetles.sorted_by(it => it.specimen.list_order(ranks))
   types = in_order.filter(it => it.is_primary())
   others = in_order.filter(it => not it.is_primary())
   (first, rest) = (fill(types, size), fill(others, size))

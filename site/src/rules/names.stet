@@ -1,10 +1,51 @@
 // The conventions for writing a beetle's scientific name.
 import unicode
 
+// A qualifier goes before a name, and says how sure of it someone was.
+table Qualifier | typed: Str | written: Str {
+  doubtful      | "?"        | "?"
+  aff           | "AFF"      | "aff. "
+  cf            | "CF"       | "cf. "
+  indet         | "INDET"    | "indet. "
+  nr            | "NR"       | "nr. "
+  undet         | "UNDET"    | "undet. "
+}
+
+// Returns the qualifier that a name begins with, and what follows that.
+fn cut_qualifier(name: Str) -> (Qualifier, Str)? {
+  if name.strip_prefix("?") is some(rest) { return (:doubtful, unicode.trim(rest)) }
+  (word, rest) = unicode.split_prefix_where(name, it => it != '.' and not it.is_space())
+  in_capitals = unicode.upper(word)
+  qualifier = try Qualifier.all.first_where(it => it.typed == in_capitals)
+  (qualifier, unicode.trim(rest.strip_prefix(".") else rest))
+}
+
+// Cuts a name into its qualifier and its taxon, as "cf. " and "Agra", and respells neither.
+fn parts_of(name: Str) -> (Str, Str) {
+  whole = unicode.trim(name)
+  var taxon = whole
+  while cut_qualifier(taxon) is some((_, rest)) { taxon = rest }
+  (whole.strip_suffix(taxon) else panic("only its start was cut off"), taxon)
+}
+
 // Spells a typed name in the one way that totals will recognize, so "agra  Lucens" is counted with
-// "Agra lucens". What follows the species, such as an author or a code, keeps its capitals.
+// "Agra lucens". What follows a species or a group, such as an author or a tribe, keeps its
+// capitals.
 pub fn tidy(typed: Str) -> Text {
+  var spelled = "", rest = unicode.trim(typed)
+  while cut_qualifier(rest) is some((qualifier, after)) {
+    spelled.add(qualifier.written)
+    rest = after
+  }
+
+  spelled.add(tidy_taxon(rest))
+  spelled.trim()
+}
+
+fn tidy_taxon(typed: Str) -> Text {
   var words = words_of(typed)
+  spaced = words.join(" ")
+  if leading_group(spaced) is some(group) { return capitalized(group) + spaced[group.size..] }
   if words.size > 0 { words[0] = capitalized(words[0]) }
   if words.size > 1 and is_latin_word(words[1]) { words[1] = words[1].lower_ascii() }
   words.join(" ")
@@ -29,19 +70,49 @@ fn is_latin_word(word: Str) -> Bool {
   word.size > 2 and word.bytes.all(it => it is 'a'..='z' | 'A'..='Z' | '-')
 }
 
-// Whether a name begins with that of a family, a tribe or another group of genera.
-pub fn is_above_genus(name: Str) -> Bool {
-  first = name.cut(' ').0
-  first == "Coleoptera" or ["oidea", "idae", "inae", "ini"].any(ending => first.ends_with(ending))
+// The family, tribe or other group of genera that a taxon begins with. It may end at a colon or
+// other punctuation, as in "Carabidae:Agra", or have some in it, as in "Pseudo-carabidae".
+fn leading_group(taxon: Str) -> Str? {
+  letters = unicode.split_prefix_where(taxon, unicode.is_letter).0
+  word = taxon.cut(' ').0
+  if is_group(letters) { letters } else if is_group(word) { word } else { none }
+}
+
+fn is_group(word: Str) -> Bool {
+  lower = word.lower_ascii()
+  lower == "coleoptera" or ["oidea", "idae", "inae", "ini"].any(ending => lower.ends_with(ending))
+}
+
+fn has_no_genus(taxon: Str) -> Bool { taxon.is_empty() or leading_group(taxon) is not none }
+
+pub fn is_unidentified(name: Str) -> Bool { has_no_genus(parts_of(name).1) }
+
+// Sorting by this puts a qualified name where it would be without its qualifier, after the plain
+// one.
+pub fn alphabetical_order(name: Str) -> (Text, Text) {
+  (qualifier, taxon) = parts_of(name)
+  (taxon, qualifier)
+}
+
+// Each name's place in a list, which has the unidentified at the end. Thousands of beetles may
+// share a name, so they're sorted by this, and the name is only read once.
+pub fn ranks(names: [Text]) -> Map<Text, Int> {
+  in_order = Set.of(names).keys().sorted_by(it => (is_unidentified(it), alphabetical_order(it)))
+  var places = Map<Text, Int>()
+  for place, name in in_order { places[name] = place }
+  places
 }
 
 pub data Piece { text: Text, is_italic: Bool }
 
-// A genus and its species are set in italics. Families, authors and notes such as "sp." aren't.
+// A genus and its species are set in italics. Qualifiers, families, authors and notes such as "sp."
+// aren't.
 pub fn typeset(name: Str) -> List<Piece> {
-  if is_above_genus(name) { return [Piece { text: name, is_italic: false }] }
+  (qualifier, taxon) = parts_of(name)
+  if has_no_genus(taxon) { return [Piece { text: name, is_italic: false }] }
   var pieces = List<Piece>()
-  for at, word in words_of(name) {
+  if not qualifier.is_empty() { pieces.push(Piece { text: qualifier, is_italic: false }) }
+  for at, word in words_of(taxon) {
     is_italic = at == 0 or (is_latin_word(word) and word == word.lower_ascii() and word != "near")
     text = if at == 0 { word } else { " {word}" }
     if edit pieces.last() is some(last) and last.is_italic == is_italic {

@@ -53,9 +53,9 @@ pub fn Specimen.description(self) -> Text {
   if extras.is_empty() { @name } else { "{@name} ({extras.join(", ")})" }
 }
 
-// Specimens are listed by name, with the types first under each, and the unidentified at the end.
-pub fn Specimen.list_order(self) -> (Bool, Text, Int, Text) {
-  (names.is_above_genus(@name), @name, -Int(@status), @note)
+// Specimens are listed by name, with the types first under each.
+pub fn Specimen.list_order(self, ranks: Map<Text, Int>) -> (Int, Int, Text) {
+  (ranks[@name], -Int(@status), @note)
 }
 
 // Lists alike specimens together, but each primary type by itself.
@@ -66,5 +66,6 @@ pub fn lines_of(specimens: [Specimen]) -> List<Line<Specimen>> {
       == if line.item.status.is_primary { 1 } else { specimens.count(it => it == line.item) }
   }
 
-  count_up(specimens.sorted_by(it => it.list_order()), it => it.status.is_primary)
+  ranks = names.ranks(specimens.map(it => it.name))
+  count_up(specimens.sorted_by(it => it.list_order(ranks)), it => it.status.is_primary)
 }

@@ -1,7 +1,7 @@
 // Builds names from their parts, so it knows what each one means without reading it, and compares
 // that with how it's spelled, typeset and listed.
 import unicode
-import ./names { marked_up, tidy, typeset }
+import ./names { is_unidentified, marked_up, tidy, typeset }
 import ./specimen { Specimen, Status, lines_of }
 
 // Both tables are in the order that a list should have.
@@ -67,12 +67,10 @@ fn Drawn.spelled(self) -> Text {
   tidy(@typing.of(@qualifier, @typing.capitals.apply(@taxon.free) + @taxon.rest))
 }
 
-fn is_listed_last(name: Str) -> Bool { Specimen { name }.list_order().0 }
-
 test "a name is written as it was meant, however it's typed" (name: Drawn) {
   expect marked_up(name.spelled()) == "{name.qualifier.written}{name.taxon.shown}".trim()
   if not name.spelled().is_empty() {
-    expect is_listed_last(name.spelled()) == not name.taxon.shown.starts_with("[")
+    expect is_unidentified(name.spelled()) == not name.taxon.shown.starts_with("[")
   }
 }
 
@@ -120,12 +118,12 @@ test "whatever follows a qualifier is treated as it would be alone" (
   if alone.is_empty() { return }
   qualified = tidy(typing.of(qualifier, mess(picks)))
   expect marked_up(qualified) == qualifier.written + marked_up(alone)
-  expect is_listed_last(qualified) == is_listed_last(alone)
+  expect is_unidentified(qualified) == is_unidentified(alone)
 }
 
 test "whatever follows a group of genera keeps its capitals, and is upright" (picks: List<Scrap>) {
   rest = unicode.words(mess(picks).replace("\u{feff}", "")).join(" ")
   group = each("Carabidae ", "Carabidae: ")
   name = tidy(group.upper_ascii() + rest)
-  expect marked_up(name) == (group + rest).trim() and is_listed_last(name)
+  expect marked_up(name) == (group + rest).trim() and is_unidentified(name)
 }

@@ -10,6 +10,7 @@ import ../rules/due
 import ../rules/ids { LoanId, LotId }
 import ../rules/ledger { Ledger }
 import ../rules/lot { Lot }
+import ../rules/names
 import ../rules/specimen { lines_of }
 import ../store
 
@@ -77,9 +78,9 @@ fn matches(ledger: Ledger, lot: Lot, search: Str) -> Bool {
     owner.code,
     ledger.loans[lot.loan].terms.number,
   ]
-  names = lines_of(lot.specimens).map(line => line.item.description())
+  descriptions = lines_of(lot.specimens).map(line => line.item.description())
   paperwork.any(text => text_search.contains(text, search))
-    or names.any(text => text_search.contains(text, search))
+    or descriptions.any(text => text_search.contains(text, search))
 }
 
 view Welcome() {
@@ -134,7 +135,8 @@ view LotTray(id: LotId, lot: Lot, drawn: Int) {
 
 // A beetle that has left the desk leaves the hole that its pin made.
 view Pins(lot: Lot, drawn: Int) {
-  live in_order = lot.specimens.sorted_by(it => (it.fate != :held, it.list_order()))
+  live ranks = names.ranks(lot.specimens.map(it => it.name))
+  live in_order = lot.specimens.sorted_by(it => (it.fate != :held, it.list_order(@ranks)))
 
   <div class="pins">
     for i, specimen in @in_order.first_items(drawn) key i {

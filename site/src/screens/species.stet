@@ -6,6 +6,7 @@ import ../app { Layout }
 import ../forms/rename { RenameDialog }
 import ../parts/labels { Determination }
 import ../rules/ledger { Ledger }
+import ../rules/names
 import ../rules/specimen { Specimen, Status }
 import ../rules/totals { totals_for }
 import ../store
@@ -45,9 +46,10 @@ fn Row.figure(self, field: Str) -> Int {
 }
 
 fn rows_of(ledger: Ledger) -> List<Row> {
+  ranks = names.ranks(ledger.names())
   var rows = List<Row>()
   for id, museum in ledger.museums {
-    for total in totals_for(ledger, id).sorted_by(it => it.species.list_order()) {
+    for total in totals_for(ledger, id).sorted_by(it => it.species.list_order(ranks)) {
       (species, tally) = (total.species, total.tally)
       rows.push(Row {
         id: "{Int(id)} {species.status.name} {species.name}",
