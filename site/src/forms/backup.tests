@@ -98,3 +98,18 @@ test "a misspelled lot is restored as it was, and correcting it leaves what was 
   expect tab.texts(css(".species td")) == ["Undet. carabidae", "4", "4"]
   expect tab.texts(css(".as-lent")) == ["1. Undet. carabidae", "2. Cf. agra lucens"]
 }
+
+test "a saved name isn't respelled when only something else about it is changed" {
+  tab = open_misspelled_loan()
+  tab.click("Correct lot 2")
+  tab.type("Number borrowed", "3")
+  tab.click("Save")
+  tab.click("Cf. agra lucens")
+  tab.click("Name or divide 3 Cf. agra lucens")
+  tab.type("How many", "1")
+  tab.click(css("dialog label", text: "Keeping"))
+  tab.click("Apply")
+  expect trays(tab, "kept") == ["1 Cf. agra lucens"]
+  divide(tab, "2 Cf. agra lucens", 1, "cf. Agra lucens")
+  expect trays(tab, "held") == ["1 Cf. agra lucens", "1 cf. Agra lucens"]
+}

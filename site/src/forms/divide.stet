@@ -11,19 +11,23 @@ import ../rules/names
 import ../rules/specimen { Fate, Specimen, Status }
 import ../store
 
+// A family's name is about to be replaced, so it's only shown as a placeholder.
+fn name_to_edit(specimen: Specimen) -> Text {
+  if names.is_unidentified(specimen.name) { "" } else { specimen.name }
+}
+
 pub view DivideDialog(id: LotId, lot: Lot, from: Specimen, picked: Int, on.close) {
   var count: Int? = picked
-
-  // A family's name is about to be replaced, so it's only shown as a placeholder.
-  var name = if names.is_unidentified(from.name) { "" } else { from.name }
+  var name = name_to_edit(from)
   var status = from.status
   var note = from.note
   var fate = from.fate
   var problem = ""
 
   live available = lot.count(from)
+  live spelled = names.tidy_if_changed(@name, name_to_edit(from))
   live to = Specimen {
-    name: if names.tidy(@name).is_empty() { from.name } else { names.tidy(@name) },
+    name: if @spelled.is_empty() { from.name } else { @spelled },
     status: @status,
     note: unicode.trim(@note),
     fate: @fate,

@@ -11,8 +11,8 @@ const incomplete = "A lot needs a name, and a count from 1 to {max_lot_size}."
 
 data Typed { borrowed: Int? = none, label: Text = "", details: Text = "" }
 
-fn Typed.entry(self) -> Entry? {
-  label = names.tidy(@label)
+fn Typed.entry(self, saved_label: Str = "") -> Entry? {
+  label = names.tidy_if_changed(@label, saved_label)
   if label.is_empty() { return none }
   Entry { label, details: unicode.trim(@details), borrowed: try Count.of(try @borrowed) }
 }
@@ -53,7 +53,7 @@ pub view LotDialog(id: LotId, entry: Entry, on.close) {
   var problem = ""
 
   fn save() {
-    corrected = @typed.entry() else {
+    corrected = @typed.entry(saved_label: entry.label) else {
       @problem = incomplete
       return
     }

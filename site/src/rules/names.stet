@@ -42,6 +42,12 @@ pub fn tidy(typed: Str) -> Text {
   spelled.trim()
 }
 
+// For a field that began with a saved name. That keeps its text unless it's been changed, even if
+// it wouldn't be spelled so today.
+pub fn tidy_if_changed(typed: Str, saved: Str) -> Text {
+  if typed == saved { saved } else { tidy(typed) }
+}
+
 fn tidy_taxon(typed: Str) -> Text {
   var words = words_of(typed)
   spaced = words.join(" ")
@@ -88,10 +94,10 @@ fn has_no_genus(taxon: Str) -> Bool { taxon.is_empty() or leading_group(taxon) i
 pub fn is_unidentified(name: Str) -> Bool { has_no_genus(parts_of(name).1) }
 
 // Sorting by this puts a qualified name where it would be without its qualifier, after the plain
-// one.
+// one. The taxon is tidied because a saved name may be spelled like "Cf. agra".
 pub fn alphabetical_order(name: Str) -> (Text, Text) {
   (qualifier, taxon) = parts_of(name)
-  (taxon, qualifier)
+  if qualifier.is_empty() { (name, "") } else { (tidy_taxon(taxon), name) }
 }
 
 // Each name's place in a list, which has the unidentified at the end. Thousands of beetles may

@@ -48,3 +48,13 @@ test "a name that only resembles a qualified one or a group's is a genus and a s
   )
   expect marked_up(tidy(typed)) == shown
 }
+
+test "a name that was saved misspelled keeps its text, and is listed by what it means" {
+  expect marked_up("Undet. carabidae") == "Undet. carabidae"
+  expect marked_up("Nr lebia") == "Nr [lebia]"
+  expect marked_up("? calleida") == "? [calleida]"
+  in_order: List<Text> = [
+    "Agra lucens", "Cf. agra lucens", "Zabrus", "Carabidae", "Undet. carabidae", "Ptiliidae",
+  ]
+  expect ranks(in_order.reversed()).keys() == in_order
+}
