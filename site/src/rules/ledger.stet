@@ -5,6 +5,7 @@ import time { Date }
 import unicode
 import ./ids { LoanId, LotId, MuseumId, ShipmentId }
 import ./lot { Count, Entry, Lot, is_renamed }
+import ./names { alphabetical_order }
 import ./packing { Shipment, packing_list }
 import ./paperwork { Loan, Museum, Terms }
 import ./refusal { Refusal }
@@ -65,7 +66,7 @@ pub fn Ledger.names(self) -> List<Text> {
     for specimen in lot.specimens { names.add(specimen.name) }
   }
 
-  names.keys().sorted()
+  names.keys().sorted_by(alphabetical_order)
 }
 
 pub fn Ledger.add_museum(edit self, museum: Museum) -> MuseumId {

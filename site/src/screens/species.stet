@@ -11,14 +11,15 @@ import ../rules/specimen { Specimen, Status }
 import ../rules/totals { totals_for }
 import ../store
 
-table Grouping | label: Str {
-  owner        | "By owner"
-  name         | "By species"
+table Grouping | label: Str   | field: Str {
+  owner        | "By owner"   | "owner"
+  name         | "By species" | "filed_as"
 }
 
 data Row {
   id: Text,
   name: Text,
+  filed_as: Text,
   status: Status,
   note: Text,
   owner: Text,
@@ -45,6 +46,13 @@ fn Row.figure(self, field: Str) -> Int {
   }
 }
 
+// The table can only sort and group by a field's text, in which a tab goes before any space or
+// letter.
+fn filed_as(name: Str) -> Text {
+  (taxon, tie_breaker) = names.alphabetical_order(name)
+  "{taxon}\t{tie_breaker}"
+}
+
 fn rows_of(ledger: Ledger) -> List<Row> {
   ranks = names.ranks(ledger.names())
   var rows = List<Row>()
@@ -54,6 +62,7 @@ fn rows_of(ledger: Ledger) -> List<Row> {
       rows.push(Row {
         id: "{Int(id)} {species.status.name} {species.name}",
         name: species.name,
+        filed_as: filed_as(species.name),
         status: species.status,
         note: species.note,
         owner: "{museum.name} ({museum.code})",
@@ -78,7 +87,7 @@ view Species(edit by: Grouping = :owner) at "/species" in Layout {
   var is_renaming = false
 
   live columns = [
-    data_table.column("name", "Name", cell_class: "wrap", also_shows: ["status", "note"]),
+    data_table.column("filed_as", "Name", cell_class: "wrap", also_shows: ["status", "note"]),
     data_table.column("owner", "Owner", width: 96),
     figure_column("borrowed", "Borrowed"),
     figure_column("sent", "Sent back"),
@@ -109,22 +118,43 @@ view Species(edit by: Grouping = :owner) at "/species" in Layout {
     </div>
   </div>
   <div class="paper">
-    <data_table.GroupedTable
-      table={@table}
-      label="Totals"
-      group_by={@by.name}
-      empty="Nothing has been borrowed yet."
-    >
-      view cell(row, field) {
-        match field {
-          "name" => <span><Determination specimen={row.species()}/></span>
-          "owner" => "{row.code}"
-          else => <span class.muted={row.figure(field) == 0}>"{row.figure(field)}"</span>
-        }
-      }
-      view subtotal(group, field) {
-        "{@table.rows_at(group.positions).sum(row => row.figure(field))}"
-      }
-    </data_table.GroupedTable>
+    <data_table.Table table={@table} label="Totals" empty="Nothing has been borrowed yet.">
+      view body() { <Groups table={@table} by={@by}/> }
+    </data_table.Table>
   </div>
+}
+
+// This takes the place of GroupedTable, which would head a species' group with its `filed_as`.
+view Groups(table: data_table.table<Row>, by: Grouping) {
+  live grouping = data_table.grouping(table, by.field)
+
+  for index, line in @grouping.lines key @grouping.key_of(line) row_height 40 {
+    match line {
+      :heading(at) => {
+        group = @grouping.groups.get(at) else continue
+        rows = table.rows_at(group.positions)
+        label = if by == :name { rows.first()?.name else "" } else { group.label }
+        <data_table.GroupRow
+          table={table}
+          index={index}
+          group={data_table.Group { ..group, label }}
+          on.fold={@grouping.set_folded(group, value)}
+        >
+          view subtotal(_, field) { "{rows.sum(row => row.figure(field))}" }
+        </data_table.GroupRow>
+      }
+      :row(position) => {
+        row = table.row_at(position) else continue
+        <data_table.TableRow table={table} index={index} row={row} cell={Cell}/>
+      }
+    }
+  }
+}
+
+view Cell(row: Row, field: Text) {
+  match field {
+    "filed_as" => <span><Determination specimen={row.species()}/></span>
+    "owner" => "{row.code}"
+    else => <span class.muted={row.figure(field) == 0}>"{row.figure(field)}"</span>
+  }
 }

@@ -104,3 +104,55 @@ test "a species is renamed as a doubtful genus, and keeps its count and its owne
   expect rows_named(tab, "?Calleida") == ["?Calleida KBM 9 0 0 0 9"]
   expect tab.texts(css("tbody i")) == ["Calleida"]
 }
+
+fn open_with_qualified_names() -> BrowserTab {
+  tab = open_tab("/")
+  paste_into_l07(
+    tab,
+    "2 nr. Agra lucens\n3 Agra lucens aurea\n4 ?Agra lucens\n5 cf. Agra lucens\n6 nr. Agra",
+  )
+  tab.click("Species")
+  tab
+}
+
+const in_order: List<Text> = [
+  "nr. Agra", "Agra lucens", "?Agra lucens", "cf. Agra lucens", "nr. Agra lucens",
+  "Agra lucens aurea", "Agra noctiluca",
+]
+
+test "by species, a qualified name has its own group, which follows the plain name's" {
+  set_time_limit(120s)
+  tab = open_with_qualified_names()
+  tab.click("By species")
+  expect tab.texts(css(".table-group"))[..7] == [
+    "nr. Agra 6 0 0 0 6",
+    "Agra lucens 13 0 12 1 0",
+    "?Agra lucens 4 0 0 0 4",
+    "cf. Agra lucens 5 0 0 0 5",
+    "nr. Agra lucens 2 0 0 0 2",
+    "Agra lucens aurea 3 0 0 0 3",
+    "Agra noctiluca 8 0 0 0 8",
+  ]
+
+  expect rows(tab)[1] == "nr. Agra TUIC 6 0 0 0 6"
+  tab.click(css(".table-group button", text: "nr. Agra"))
+  expect rows(tab)[1] == "Agra lucens 13 0 12 1 0"
+}
+
+test "sorting by name and choosing a name both pass over the qualifier" {
+  set_time_limit(120s)
+  tab = open_with_qualified_names()
+  tab.click("Name")
+  expect rows(tab).filter(it => it.contains(" TUIC "))[..6] == [
+    "nr. Agra TUIC 6 0 0 0 6",
+    "?Agra lucens TUIC 4 0 0 0 4",
+    "cf. Agra lucens TUIC 5 0 0 0 5",
+    "nr. Agra lucens TUIC 2 0 0 0 2",
+    "Agra lucens aurea TUIC 3 0 0 0 3",
+    "Chrysomelidae TUIC 18 0 0 0 18",
+  ]
+
+  tab.click("Rename everywhere")
+  tab.type("New name", "agra")
+  expect tab.texts(css("[role=option]")) == in_order
+}
