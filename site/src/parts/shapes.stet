@@ -1,10 +1,11 @@
 // The shapes of six kinds of beetle. Each is 40 by 60, and takes the color of the text around it.
+import ../rules/names
 
 pub type Shape = ground | longhorn | weevil | round | jewel | rove
 
 // A beetle's shape follows the family on its lot's paperwork.
 pub fn shape_for(label: Str) -> Shape {
-  match label.cut(' ').0 {
+  match names.group_of(label) else "" {
     "Cerambycidae" | "Disteniidae" => :longhorn
     "Curculionidae" | "Brentidae" | "Attelabidae" => :weevil
     "Scarabaeidae" | "Chrysomelidae" | "Coccinellidae" | "Dytiscidae" | "Histeridae" => :round

@@ -91,6 +91,8 @@ fn is_group(word: Str) -> Bool {
 
 fn has_no_genus(taxon: Str) -> Bool { taxon.is_empty() or leading_group(taxon) is not none }
 
+pub fn group_of(name: Str) -> Str? { leading_group(parts_of(name).1) }
+
 pub fn is_unidentified(name: Str) -> Bool { has_no_genus(parts_of(name).1) }
 
 // Sorting by this puts a qualified name where it would be without its qualifier, after the plain
