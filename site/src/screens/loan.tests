@@ -1,5 +1,5 @@
 import test_tabs { css, open_tab, role }
-import ../steps { add_loan, add_lot, balance, rows, send }
+import ../steps { add_loan, add_lot, balance, paste_into_l07, rows, send }
 
 with test_tabs
 
@@ -106,4 +106,22 @@ test "the largest lot is counted in full, though only some of it is drawn" {
   tab.click("Return 9999 Ptiliidae")
   tab.click("Packing")
   expect tab.texts(css(".contents")) == ["10,029 specimens in 419 boxes"]
+}
+
+test "a times sign after a pasted count isn't part of the name, and isn't a name by itself" {
+  tab = open_tab("/")
+  lines = "48 x Carabidae, Peru\n5 × Buprestidae\n3 Xyleborus ferrugineus"
+  paste_into_l07(tab, "{lines}\n48 x")
+  expect tab.texts(role(:alert))
+    == ["Line 4 doesn't start with a count and a name, so nothing was added."]
+  expect balance(tab)[0] == "82"
+  tab.type("One lot to a line", lines)
+  expect tab.texts(css(".read-as"))
+    == ["56 beetles in 3 lots: 48 Carabidae, 5 Buprestidae, 3 Xyleborus ferrugineus"]
+  tab.click("Add these lots")
+  expect rows(tab)[2..] == [
+    "3 Carabidae Peru 48 0 0 0 48",
+    "4 Buprestidae 5 0 0 0 5",
+    "5 Xyleborus ferrugineus 3 0 0 0 3",
+  ]
 }
