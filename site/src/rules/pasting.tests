@@ -24,3 +24,52 @@ test "any text is read whole, or not at all" (text: Text) {
   entries = read_entries(text) catch _ { return }
   expect entries.size == text.lines().count(line => not line.is_blank())
 }
+
+table Sign | text: Str {
+  absent   | ""
+  small    | "x"
+  capital  | "X"
+  times    | "×"
+}
+
+// Some of these have an x of their own.
+table Label | text: Str {
+  family    | "Carabidae"
+  qualified | "undet. Carabidae"
+  doubtful  | "?Agra"
+  genus     | "Xyleborus ferrugineus"
+  suffix    | "Trox"
+  code      | "Agra sp. X"
+  hybrid    | "Carabus auratus x cancellatus"
+}
+
+// Each way that a line can put its count, its sign and its name.
+fn layouts(count: Str, sign: Str, name: Str) -> List<Text> {
+  [
+    "{count} {sign} {name}, Peru",
+    "{count} {sign}\u{a0}{name}, Peru",
+    "{count}\t{sign}\t{name}\tPeru",
+    "{count} {sign}\t{name}\tPeru",
+    "{count}\t{sign} {name}\tPeru",
+  ]
+}
+
+test "a line is read as the count and the name that it was written from" (
+  borrowed: Count,
+  sign: Sign,
+  label: Label,
+) {
+  name_first: List<Text> = [
+    "{label.text}\t{sign.text}\t{borrowed}\tPeru",
+    "{label.text}\t{sign.text} {borrowed}\tPeru",
+  ]
+  for line in layouts("{borrowed}", sign.text, label.text) + name_first {
+    expect read_entries(line) == [Entry { label: label.text, details: "Peru", borrowed }]
+  }
+}
+
+test "a line with no name, or with a second number for one, is refused" (count: Count, sign: Sign) {
+  for line in layouts("{count}", sign.text, each("", "200 Carabidae")) {
+    expect read_entries(line.replace("Peru", "")) fails UnreadableLine { number: 1 }
+  }
+}
