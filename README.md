@@ -49,6 +49,9 @@ if it's typed again, and spelling never changes a count or an owner.
 Nothing can tell "Agra Fabricius" from "Agra Lucens", so both are taken for a genus and a species,
 and the first becomes *Agra fabricius*. With its year, "Agra Fabricius, 1801" stays as typed.
 
+In a pasted line, a lone x, X or × between the count and the name is dropped, so "48 x" has no name
+and is refused.
+
 Saved names and sent lists keep their text, even if it's "Undet. carabidae". To mend such a name,
 change it in "Correct the paperwork", "Name or divide" or "Rename everywhere".
 

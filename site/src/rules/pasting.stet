@@ -17,27 +17,37 @@ pub fn read_entries(text: Str) -> List<Entry> {
   entries
 }
 
-// As in "48 Carabidae, Peru".
+// As in "48 Carabidae, Peru" or "48 x Carabidae, Peru".
 fn read_sentence(line: Str) -> Entry? {
   (count, some(rest)) = unicode.trim(line).cut(' ') else return none
   (label, details) = rest.cut(',')
-  entry_of(count, label, details else "")
+  entry_of(count, after_times_sign(label), details else "")
 }
 
 // The count and the name come first, in either order, and any other cells are details.
 fn read_row(line: Str) -> Entry? {
-  cells =
+  var cells =
     line.split('\t').list().map(cell => "{unicode.trim(cell)}").filter(cell => not cell.is_empty())
+  if cells.size > 1 and is_times_sign(cells[1]) { _ = cells.remove(1) }
   [first, second, ..] = cells else return none
   details = cells[2..].join(", ")
-  if entry_of(first, second, details) is some(entry) { return entry }
+  if entry_of(first, after_times_sign(second), details) is some(entry) { return entry }
   entry_of(second, first, details)
 }
 
+fn is_times_sign(word: Str) -> Bool { word is "x" | "X" | "×" }
+
+// Only a sign that follows the count is dropped, since the X in "Agra sp. X" is part of the name.
+fn after_times_sign(text: Str) -> Str {
+  (first, rest) = unicode.split_prefix_where(unicode.trim(text), it => not it.is_space())
+  if is_times_sign(first) { rest } else { text }
+}
+
 fn entry_of(count: Str, name: Str, details: Str) -> Entry? {
+  [number] = unicode.words(count).filter(word => not is_times_sign(word)) else return none
   label = names.tidy(name)
 
   // Otherwise "1 200 Carabidae" would be read as one beetle.
   if label.is_empty() or label[0].is_digit() { return none }
-  Entry { label, details: unicode.trim(details), borrowed: try Count.of(try count.to_int()) }
+  Entry { label, details: unicode.trim(details), borrowed: try Count.of(try number.to_int()) }
 }
