@@ -26,6 +26,7 @@ pub view NameField(label: Str, edit name: Text, placeholder: Str = "", autofocus
       placeholder={placeholder}
       text={@name}
       options={@matches.first_items(most_suggestions)}
+      no_options=""
       on.input={@name = value}
       on.pick={@name = value}
     >
