@@ -50,7 +50,8 @@ Nothing can tell "Agra Fabricius" from "Agra Lucens", so both are taken for a ge
 and the first becomes *Agra fabricius*. With its year, "Agra Fabricius, 1801" stays as typed.
 
 In a pasted line, a lone x, X or × between the count and the name is dropped, so "48 x" has no name
-and is refused.
+and is refused. A comma there ends the name and begins the details, unless the line is a
+spreadsheet's row.
 
 Saved names and sent lists keep their text, even if it's "Undet. carabidae". To mend such a name,
 change it in "Correct the paperwork", "Name or divide" or "Rename everywhere".
@@ -91,14 +92,19 @@ They also try mistakes, two tabs at once, a full disk, a phone's width and rando
 test takes random steps in both the ledger and a plain list of beetles, and compares the results.
 
 Also only tested: that primary types get boxes of their own and no spare boxes are used, the count
-of days until a loan is due, the spelling of names, pasted lots, the CSV, reopening a parcel,
-saving, backups and Undo.
+of days until a loan is due, the CSV, reopening a parcel, saving, backups and Undo.
+
+How names are spelled, set in italics and put in order is only tested too, and so are pasted lots.
+Those tests build names and lines from their parts, and check that they're read as they were meant.
+Others spell jumbled text twice, and expect the second time to change nothing.
 
 ## Where the brief was silent
 
 - A packed beetle counts as returned on its packing list, but its loan stays due until it's sent.
 - A name has one primary type across all the museums. When two species turn out to be one, each
   holotype stays under the name that it bears, and the other beetles are renamed in their lots.
+- A qualified name is a name of its own, so "cf. Agra lucens" can have a primary type of its own.
+- "By species" and the lists of names to choose from are alphabetical, with the unidentified mixed in.
 - A type status can be taken off again, since it may be a mistake. Paratypes can be kept.
 - Permission to keep is a note on the loan, which is printed with what's kept. It isn't enforced.
 - Boxes are filled in order of name, to a size that's set for each museum.
@@ -112,8 +118,10 @@ In site/src, rules/ has the rules and their claims, and knows nothing of the pag
 each change and keeps the history. screens/, forms/ and parts/ draw it. Tests are beside their code.
 
 It uses Stet's look, data table, dialogs, tabs, combobox, toasts, shortcuts, file button, icons and
-undo. Two parts that might fit were left:
+undo. Three parts that might fit were left:
 
 - **extra/data_table, on the packing list.** That's a document, whose rows have a fixed order and end
   in totals, so it has plain tables.
+- **The data table's GroupedTable, on the Species screen.** It orders groups by their headings, which
+  would put cf. *Agra* among the Cs. The screen uses its grouping, group rows and rows instead.
 - **extra/sortable, for a lot's trays.** Their order means nothing, and usually only part of a tray moves.
