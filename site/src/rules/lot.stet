@@ -48,20 +48,31 @@ pub fn Lot.new(owner: MuseumId, loan: LoanId, entry: Entry) -> Lot {
   Lot { owner, loan, entry, specimens: List.filled(entry.borrowed, Specimen { name: entry.label }) }
 }
 
-pub fn Lot.count(self, like: Specimen) -> Int { @specimens.count(it => it == like) }
+pub fn Lot.count(self, like: Specimen) -> Int {
+  claim result == @specimens.filter(it => it == like).size
+
+  @specimens.count(it => it == like)
+}
 
 pub fn Lot.tally(self) -> Tally {
   // Those returned, kept and still held add up to the number borrowed.
   claim result.sent + result.packed + result.kept + result.held == @entry.borrowed
+  claim result.counts(@specimens)
 
   Tally.of(@specimens)
 }
 
 pub fn Lot.packed(self) -> List<Specimen> { @specimens.filter(it => it.is_packed()) }
 
-pub fn Lot.is_open(self) -> Bool { @specimens.any(it => it.is_owed()) }
+pub fn Lot.is_open(self) -> Bool {
+  claim result == any it in @specimens { it.fate != :kept and it.settled_by is none }
+
+  @specimens.any(it => it.is_owed())
+}
 
 pub fn Lot.has_type_of(self, name: Str) -> Bool {
+  claim result == any it in @specimens { it.status.is_primary and it.name == name }
+
   @specimens.any(it => it.is_primary_type_of(name))
 }
 

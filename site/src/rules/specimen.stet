@@ -1,5 +1,5 @@
 // One beetle, and all that is known about it.
-import ./counting { Line, count_up }
+import ./counting { Line, count_up, listed }
 import ./ids { ShipmentId }
 import ./names
 
@@ -11,6 +11,11 @@ pub table Status | label: Str   | is_primary: Bool {
   holotype       | "Holotype"   | true
   lectotype      | "Lectotype"  | true
   neotype        | "Neotype"    | true
+}
+
+// Every rule about primary types reads the table, so a slip in it would pass them all.
+claim every status: Status {
+  status.is_primary == (status is :holotype | :lectotype | :neotype)
 }
 
 pub table Fate | label: Str {
@@ -42,6 +47,12 @@ pub fn Specimen.is_primary_type_of(self, name: Str) -> Bool { @status.is_primary
 
 // What a specimen is totaled under. Only a primary type keeps the note that tells it apart.
 pub fn Specimen.species(self) -> Specimen {
+  claim result.name == @name and result.status == @status
+  claim result.note == if @status.is_primary { @note } else { "" }
+
+  // Where a beetle is going doesn't split its species' total.
+  claim result.fate == :held and result.settled_by is none
+
   Specimen { name: @name, status: @status, note: if @status.is_primary { @note } else { "" } }
 }
 
@@ -65,6 +76,10 @@ pub fn lines_of(specimens: [Specimen]) -> List<Line<Specimen>> {
     line.count
       == if line.item.status.is_primary { 1 } else { specimens.count(it => it == line.item) }
   }
+
+  // No beetle is left out or listed twice, and no line is for one that isn't there.
+  claim every like: Specimen { listed(result, like) == specimens.count(it => it == like) }
+  claim every line in result { line.count >= 1 and specimens.has(line.item) }
 
   ranks = names.ranks(specimens.map(it => it.name))
   count_up(specimens.sorted_by(it => it.list_order(ranks)), it => it.status.is_primary)
