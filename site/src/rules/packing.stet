@@ -1,12 +1,12 @@
 // The document that goes to a museum with its beetles.
 import time { Date }
 import ./boxes { Beetle, ShippingBox, pack, total_in }
-import ./counting { Line }
+import ./counting { Line, listed }
 import ./ids { LoanId, LotId, MuseumId }
 import ./ledger { Ledger }
 import ./lot { Entry, Lot }
 import ./paperwork { Museum, Terms }
-import ./specimen { Specimen, lines_of }
+import ./specimen { Fate, Specimen, lines_of }
 import ./tally { Tally }
 
 // What has become of one line of the museum's paperwork.
@@ -40,6 +40,34 @@ spec fn is_going_to(museum: MuseumId, beetle: Beetle, ledger: Ledger) -> Bool {
     and beetle.specimen.settled_by is none
 }
 
+// The beetles of a lot that the museum hasn't yet been told of.
+spec fn unreported(lot: Lot, fate: Fate, like: Specimen) -> Int {
+  lot.specimens.count(it => it == like and it.fate == fate and it.settled_by is none)
+}
+
+// The row has the lot's own figures, and names each beetle that's going back or is newly kept.
+pub spec fn Account.is_true_of(self, lot: Lot) -> Bool {
+  @loan == lot.loan
+    and @entry == lot.entry
+    and @tally.counts(lot.specimens)
+    and every like: Specimen {
+      listed(@newly_kept, like) == unreported(lot, :kept, like)
+        and listed(@returned_as, like) == packed_as(lot, like)
+    }
+}
+
+spec fn packed_as(lot: Lot, species: Specimen) -> Int {
+  lot.specimens.count(
+    it => it.fate == :returned and it.settled_by is none and it.species() == species
+  )
+}
+
+spec fn is_outstanding(ledger: Ledger, loan: LoanId) -> Bool {
+  any _, lot in ledger.lots {
+    lot.loan == loan and any it in lot.specimens { it.settled_by is none }
+  }
+}
+
 pub fn packing_list(ledger: Ledger, museum: MuseumId) -> PackingList {
   require ledger.museums.has(museum)
 
@@ -63,6 +91,21 @@ pub fn packing_list(ledger: Ledger, museum: MuseumId) -> PackingList {
 
   claim every line in result.species { line.count == 1 or not line.item.status.is_primary }
 
+  // It's addressed to this museum, and each row is true of one of that museum's lots.
+  claim result.museum == ledger.museums[museum] and result.borrower == ledger.borrower
+  claim every it in result.accounts {
+    ledger.lots.get(it.lot) is some(lot)
+      and lot.owner == museum
+      and it.is_true_of(lot)
+      and result.loans.get(it.loan) == ledger.loans[it.loan].terms
+  }
+
+  // A loan is reconciled whole, until lists have settled all of its beetles.
+  claim every id, lot in ledger.lots {
+    result.accounts.count(it => it.lot == id)
+      == if lot.owner == museum and is_outstanding(ledger, lot.loan) { 1 } else { 0 }
+  }
+
   // No lot with a beetle to return is left off.
   claim every id, lot in ledger.lots {
     if lot.owner == museum
@@ -75,6 +118,15 @@ pub fn packing_list(ledger: Ledger, museum: MuseumId) -> PackingList {
   for id, lot in ledger.lots {
     invariant every it in beetles { is_going_to(museum, it, ledger) }
     invariant beetles.size == accounts.sum(it => it.tally.packed)
+
+    invariant every other, it in ledger.lots {
+      accounts.count(account => account.lot == other)
+        == if not _rest.has(other) and it.owner == museum and is_outstanding(ledger, it.loan) {
+          1
+        } else {
+          0
+        }
+    }
 
     if lot.owner != museum or is_closed(ledger, lot.loan) { continue }
     loans[lot.loan] = ledger.loans[lot.loan].terms
@@ -94,10 +146,14 @@ pub fn packing_list(ledger: Ledger, museum: MuseumId) -> PackingList {
 
 // Earlier lists have accounted for every beetle of a closed loan.
 fn is_closed(ledger: Ledger, loan: LoanId) -> Bool {
+  claim result == not is_outstanding(ledger, loan)
+
   ledger.lots.all((_, lot) => lot.loan != loan or lot.specimens.all(it => it.is_settled()))
 }
 
 fn account_of(id: LotId, lot: Lot) -> Account {
+  claim result.lot == id and result.is_true_of(lot)
+
   Account {
     lot: id,
     loan: lot.loan,
