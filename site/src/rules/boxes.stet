@@ -21,6 +21,14 @@ pub fn ShippingBox.beetles(self) -> List<Beetle> {
 
 pub fn ShippingBox.has_primary_types(self) -> Bool { @lines.any(line => line.item.is_primary()) }
 
+pub spec fn ShippingBox.is_unmixed(self) -> Bool {
+  every one in @lines {
+    every other in @lines {
+      one.item.specimen.status.is_primary == other.item.specimen.status.is_primary
+    }
+  }
+}
+
 pub spec fn total_in(boxes: [ShippingBox]) -> Int {
   boxes.sum(box => box.lines.sum(line => line.count))
 }
@@ -42,6 +50,11 @@ spec fn are_packed(boxes: [ShippingBox], beetles: [Beetle], size: Int) -> Bool {
 // The rest fill their boxes in order of name.
 pub fn pack(beetles: [Beetle], size: BoxSize) -> List<ShippingBox> {
   claim are_packed(result, beetles, size)
+  claim every box in result { box.is_unmixed() }
+
+  // No spare box is used.
+  spec primary = beetles.count(it => it.specimen.status.is_primary)
+  claim result.size == primary.ceil_div(size) + (beetles.size - primary).ceil_div(size)
 
   ranks = names.ranks(beetles.map(it => it.specimen.name))
   in_order = beetles.sorted_by(it => it.specimen.list_order(ranks))
@@ -66,10 +79,12 @@ pub fn pack(beetles: [Beetle], size: BoxSize) -> List<ShippingBox> {
 
 fn fill(beetles: [Beetle], size: BoxSize) -> List<ShippingBox> {
   claim are_packed(result, beetles, size)
+  claim result.size == beetles.size.ceil_div(size)
 
   var boxes = List<ShippingBox>(), start = 0
   while start < beetles.size {
     invariant are_packed(boxes, beetles[..start], size)
+    invariant start == min(boxes.size * size, beetles.size) and (boxes.size - 1) * size < start
 
     end = start + min(size, beetles.size - start)
     boxes.push(ShippingBox { lines: count_up(beetles[start..end], it => it.is_primary()) })

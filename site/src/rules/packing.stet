@@ -45,6 +45,11 @@ spec fn unreported(lot: Lot, fate: Fate, like: Specimen) -> Int {
   lot.specimens.count(it => it == like and it.fate == fate and it.settled_by is none)
 }
 
+spec fn going_to(museum: MuseumId, like: Beetle, ledger: Ledger) -> Int {
+  lot = ledger.lots.get(like.lot) else return 0
+  if lot.owner == museum { unreported(lot, :returned, like.specimen) } else { 0 }
+}
+
 // The row has the lot's own figures, and names each beetle that's going back or is newly kept.
 pub spec fn Account.is_true_of(self, lot: Lot) -> Bool {
   @loan == lot.loan
@@ -62,6 +67,10 @@ spec fn packed_as(lot: Lot, species: Specimen) -> Int {
   )
 }
 
+spec fn total_for(museum: MuseumId, species: Specimen, ledger: Ledger) -> Int {
+  ledger.lots.values().sum(lot => if lot.owner == museum { packed_as(lot, species) } else { 0 })
+}
+
 spec fn is_outstanding(ledger: Ledger, loan: LoanId) -> Bool {
   any _, lot in ledger.lots {
     lot.loan == loan and any it in lot.specimens { it.settled_by is none }
@@ -76,11 +85,28 @@ pub fn packing_list(ledger: Ledger, museum: MuseumId) -> PackingList {
     every line in box.lines { is_going_to(museum, line.item, ledger) }
   }
 
+  // They hold every such beetle once, under its own name and its own lot.
+  claim every like: Beetle {
+    result.boxes.sum(box => listed(box.lines, like)) == going_to(museum, like, ledger)
+  }
+
+  // Each species' total is the number of its beetles that are packed in this museum's lots.
+  claim every species: Specimen {
+    listed(result.species, species) == total_for(museum, species, ledger)
+  }
+
+  claim every line in result.species {
+    line.count == if line.item.status.is_primary { 1 } else { total_for(museum, line.item, ledger) }
+  }
+
   // No box is empty or overfull, and each primary type has its own line.
   claim every box in result.boxes {
     1 <= box.lines.sum(line => line.count) <= ledger.museums[museum].box_size
       and every line in box.lines { line.count == 1 or not line.item.specimen.status.is_primary }
   }
+
+  // A primary type only shares its box with other primary types.
+  claim every box in result.boxes { box.is_unmixed() }
 
   // The boxes, the species and the reconciliation all come to the same number.
   claim total_in(result.boxes) == result.species.sum(line => line.count)
@@ -128,10 +154,22 @@ pub fn packing_list(ledger: Ledger, museum: MuseumId) -> PackingList {
         }
     }
 
+    invariant every like: Beetle {
+      beetles.count(it => it == like)
+        == if _rest.has(like.lot) { 0 } else { going_to(museum, like, ledger) }
+    }
+
+    invariant every species: Specimen {
+      beetles.count(it => it.specimen.species() == species)
+          + _rest.entry_list()
+            .sum(it => if it.value.owner == museum { packed_as(it.value, species) } else { 0 })
+        == total_for(museum, species, ledger)
+    }
+
     if lot.owner != museum or is_closed(ledger, lot.loan) { continue }
     loans[lot.loan] = ledger.loans[lot.loan].terms
     accounts.push(account_of(id, lot))
-    beetles.append(lot.packed().map(specimen => Beetle { lot: id, specimen }))
+    beetles.append(packed_from(id, lot))
   }
 
   PackingList {
@@ -149,6 +187,15 @@ fn is_closed(ledger: Ledger, loan: LoanId) -> Bool {
   claim result == not is_outstanding(ledger, loan)
 
   ledger.lots.all((_, lot) => lot.loan != loan or lot.specimens.all(it => it.is_settled()))
+}
+
+fn packed_from(id: LotId, lot: Lot) -> List<Beetle> {
+  claim every like: Beetle {
+    result.count(it => it == like)
+      == if like.lot == id { unreported(lot, :returned, like.specimen) } else { 0 }
+  }
+
+  lot.packed().map(specimen => Beetle { lot: id, specimen })
 }
 
 fn account_of(id: LotId, lot: Lot) -> Account {
