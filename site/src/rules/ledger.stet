@@ -4,7 +4,7 @@ import json { Json }
 import time { Date }
 import unicode
 import ./ids { LoanId, LotId, MuseumId, ShipmentId }
-import ./lot { Count, Entry, Lot, is_renamed }
+import ./lot { Count, Entry, Lot, is_renamed, is_reopened, is_reported, is_settled_by }
 import ./names { alphabetical_order }
 import ./packing { Shipment, packing_list }
 import ./paperwork { Loan, Museum, Terms }
@@ -184,10 +184,6 @@ pub fn Ledger.rename(edit self, from: Str, to: Str) {
   for _, edit lot in @lots { lot.rename(from, to) }
 }
 
-spec fn is_reported(lot: Lot) -> Bool {
-  every it in lot.specimens { it.fate == :held or it.settled_by is not none }
-}
-
 // Files a copy of the museum's packing list, and settles the beetles that are on it.
 pub fn Ledger.send(edit self, museum: MuseumId, sent_on: Date, tracking: Str) -> ShipmentId {
   claim if fails { identical(self, old self) }
@@ -198,6 +194,26 @@ pub fn Ledger.send(edit self, museum: MuseumId, sent_on: Date, tracking: Str) ->
     @shipments.has(result) and every _, lot in @lots { lot.owner != museum or is_reported(lot) }
   }
 
+  // What's filed is the list that stood, and it settles just the beetles that are on it.
+  claim if succeeds {
+    list = packing_list(old self, museum)
+    identical(@shipments.get(result), some(Shipment { museum, sent_on, tracking, list }))
+  }
+
+  claim if succeeds {
+    every id, before in old @lots {
+      before.owner != museum
+        or (@lots.get(id) is some(after) and is_settled_by(before, after, result))
+    }
+  }
+
+  // It goes on the end of the file, and no earlier list changes.
+  claim if succeeds { @shipments.keys() == (old @shipments).keys() + [result] }
+  claim every id, filed in old @shipments { identical(@shipments.get(id), some(filed)) }
+
+  // It's only refused if the museum has nothing to be told.
+  claim succeeds == any _, lot in old @lots { lot.owner == museum and not is_reported(lot) }
+
   if not @museums.has(museum) { fail Refusal.gone }
   list = packing_list(self, museum)
   if list.is_empty() { fail Refusal.nothing_to_send }
@@ -206,6 +222,14 @@ pub fn Ledger.send(edit self, museum: MuseumId, sent_on: Date, tracking: Str) ->
   @shipments[id] = Shipment { museum, sent_on, tracking, list }
   for _, edit lot in @lots {
     invariant every done, it in @lots { _rest.has(done) or it.owner != museum or is_reported(it) }
+    invariant every key, before in old @lots {
+      @lots.get(key) is some(after)
+        and if before.owner == museum and not _rest.has(key) {
+          is_settled_by(before, after, id)
+        } else {
+          after == before
+        }
+    }
 
     if lot.owner == museum { lot.settle(id) }
   }
@@ -218,9 +242,28 @@ pub fn Ledger.shipments_to(self, museum: MuseumId) -> List<ShipmentId> {
   @shipments.filter((_, shipment) => shipment.museum == museum).keys()
 }
 
+spec fn is_latest(ledger: Ledger, id: ShipmentId) -> Bool {
+  shipment = ledger.shipments.get(id) else return false
+  ledger.shipments.entry_list().filter(it => it.value.museum == shipment.museum).last()?.key == id
+}
+
 // Takes back a shipment that didn't go after all. An earlier one has to stay, since the lists after
 // it count its beetles as returned.
 pub fn Ledger.reopen(edit self, id: ShipmentId) {
+  claim succeeds == is_latest(old self, id)
+  claim if fails { identical(self, old self) }
+
+  // Its list is withdrawn, and all of its beetles can be sent again. No other list's can.
+  claim if succeeds {
+    not @shipments.has(id) and every key, before in old @lots {
+      @lots.get(key) is some(after) and is_reopened(before, after, id)
+    }
+  }
+
+  claim every other, filed in old @shipments {
+    other == id or identical(@shipments.get(other), some(filed))
+  }
+
   museum = @shipments.get(id)?.museum else fail Refusal.gone
   if @shipments_to(museum).last() != id { fail Refusal.later_shipment }
   @shipments.retain((other, _) => other != id)

@@ -160,43 +160,57 @@ pub fn Lot.rename(edit self, from: Str, to: Str) {
 
 // Only names differ, so each beetle has the same owner, lot, type status and fate as before.
 pub spec fn is_renamed(before: Lot, after: Lot, from: Str, to: Str) -> Bool {
-  after.owner == before.owner
-    and after.loan == before.loan
-    and after.entry == before.entry
-    and every i in 0..before.specimens.size {
-      was = before.specimens[i]
-      after.specimens[i]
-        == if was.name == from and was.settled_by is none {
-          Specimen { ..was, name: to }
-        } else {
-          was
-        }
-    }
+  has_same_paperwork(before, after) and every i in 0..before.specimens.size {
+    was = before.specimens[i]
+    after.specimens[i]
+      == if was.name == from and was.settled_by is none {
+        Specimen { ..was, name: to }
+      } else {
+        was
+      }
+  }
+}
+
+// The museum has been told of every beetle that has left the desk.
+pub spec fn is_reported(lot: Lot) -> Bool {
+  every it in lot.specimens { it.fate == :held or it.settled_by is not none }
 }
 
 // Records that the packed beetles have left, and that the owner has been told of the kept ones.
 pub fn Lot.settle(edit self, shipment: ShipmentId) {
-  claim identical(self, Lot { ..old self, specimens: @specimens })
-  claim every i in 0..@specimens.size {
-    was = (old @specimens)[i]
-    is_listed = was.fate != :held and not was.is_settled()
-    @specimens[i] == if is_listed { Specimen { ..was, settled_by: shipment } } else { was }
-  }
+  claim is_settled_by(old self, self, shipment)
 
   for edit it in @specimens {
     if it.fate != :held and not it.is_settled() { it.settled_by = shipment }
   }
 }
 
-pub fn Lot.reopen(edit self, shipment: ShipmentId) {
-  claim identical(self, Lot { ..old self, specimens: @specimens })
-  claim every i in 0..@specimens.size {
-    was = (old @specimens)[i]
-    @specimens[i]
-      == if was.settled_by == shipment { Specimen { ..was, settled_by: none } } else { was }
+// The shipment has settled the beetles that were packed or newly kept, and nothing else differs.
+pub spec fn is_settled_by(before: Lot, after: Lot, shipment: ShipmentId) -> Bool {
+  has_same_paperwork(before, after) and every i in 0..before.specimens.size {
+    was = before.specimens[i]
+    is_listed = was.fate != :held and was.settled_by is none
+    after.specimens[i] == if is_listed { Specimen { ..was, settled_by: shipment } } else { was }
   }
+}
+
+pub fn Lot.reopen(edit self, shipment: ShipmentId) {
+  claim is_reopened(old self, self, shipment)
 
   for edit it in @specimens {
     if it.settled_by == shipment { it.settled_by = none }
   }
+}
+
+// The shipment's beetles are packed or kept as they were before it, and nothing else differs.
+pub spec fn is_reopened(before: Lot, after: Lot, shipment: ShipmentId) -> Bool {
+  has_same_paperwork(before, after) and every i in 0..before.specimens.size {
+    was = before.specimens[i]
+    after.specimens[i]
+      == if was.settled_by == shipment { Specimen { ..was, settled_by: none } } else { was }
+  }
+}
+
+pub spec fn has_same_paperwork(before: Lot, after: Lot) -> Bool {
+  after.owner == before.owner and after.loan == before.loan and after.entry == before.entry
 }

@@ -4,7 +4,7 @@ import ./boxes { Beetle, ShippingBox, pack, total_in }
 import ./counting { Line, listed }
 import ./ids { LoanId, LotId, MuseumId }
 import ./ledger { Ledger }
-import ./lot { Entry, Lot }
+import ./lot { Entry, Lot, is_reported }
 import ./paperwork { Museum, Terms }
 import ./specimen { Fate, Specimen, lines_of }
 import ./tally { Tally }
@@ -50,11 +50,26 @@ spec fn going_to(museum: MuseumId, like: Beetle, ledger: Ledger) -> Int {
   if lot.owner == museum { unreported(lot, :returned, like.specimen) } else { 0 }
 }
 
+// How many of them have this fate, whatever they're called.
+pub spec fn pending(lot: Lot, fate: Fate) -> Int {
+  lot.specimens.count(it => it.fate == fate and it.settled_by is none)
+}
+
+spec fn pending_for(museum: MuseumId, fate: Fate, ledger: Ledger) -> Int {
+  ledger.lots.values().sum(lot => if lot.owner == museum { pending(lot, fate) } else { 0 })
+}
+
+proof fn nothing_is_pending(ledger: Ledger, museum: MuseumId) {
+  claim (pending_for(museum, :returned, ledger) == 0 and pending_for(museum, :kept, ledger) == 0)
+    == every _, lot in ledger.lots { lot.owner != museum or is_reported(lot) }
+}
+
 // The row has the lot's own figures, and names each beetle that's going back or is newly kept.
 pub spec fn Account.is_true_of(self, lot: Lot) -> Bool {
   @loan == lot.loan
     and @entry == lot.entry
     and @tally.counts(lot.specimens)
+    and @newly_kept.sum(line => line.count) == pending(lot, :kept)
     and every like: Specimen {
       listed(@newly_kept, like) == unreported(lot, :kept, like)
         and listed(@returned_as, like) == packed_as(lot, like)
@@ -140,38 +155,18 @@ pub fn packing_list(ledger: Ledger, museum: MuseumId) -> PackingList {
     }
   }
 
-  var accounts = List<Account>(), beetles = List<Beetle>(), loans = Map<LoanId, Terms>()
-  for id, lot in ledger.lots {
-    invariant every it in beetles { is_going_to(museum, it, ledger) }
-    invariant beetles.size == accounts.sum(it => it.tally.packed)
+  // Its headline figures are those of all the museum's lots.
+  claim result.count() == pending_for(museum, :returned, ledger)
+  claim result.newly_kept() == pending_for(museum, :kept, ledger)
 
-    invariant every other, it in ledger.lots {
-      accounts.count(account => account.lot == other)
-        == if not _rest.has(other) and it.owner == museum and is_outstanding(ledger, it.loan) {
-          1
-        } else {
-          0
-        }
-    }
+  // It's only empty if the museum has nothing to be told.
+  claim result.is_empty() == every _, lot in ledger.lots { lot.owner != museum or is_reported(lot) }
 
-    invariant every like: Beetle {
-      beetles.count(it => it == like)
-        == if _rest.has(like.lot) { 0 } else { going_to(museum, like, ledger) }
-    }
+  (accounts, beetles) = (accounts_for(ledger, museum), beetles_for(ledger, museum))
+  var loans = Map<LoanId, Terms>()
+  for it in accounts { loans[it.loan] = ledger.loans[it.loan].terms }
 
-    invariant every species: Specimen {
-      beetles.count(it => it.specimen.species() == species)
-          + _rest.entry_list()
-            .sum(it => if it.value.owner == museum { packed_as(it.value, species) } else { 0 })
-        == total_for(museum, species, ledger)
-    }
-
-    if lot.owner != museum or is_closed(ledger, lot.loan) { continue }
-    loans[lot.loan] = ledger.loans[lot.loan].terms
-    accounts.push(account_of(id, lot))
-    beetles.append(packed_from(id, lot))
-  }
-
+  proof nothing_is_pending(ledger, museum)
   PackingList {
     museum: ledger.museums[museum],
     borrower: ledger.borrower,
@@ -182,6 +177,63 @@ pub fn packing_list(ledger: Ledger, museum: MuseumId) -> PackingList {
   }
 }
 
+fn beetles_for(ledger: Ledger, museum: MuseumId) -> List<Beetle> {
+  claim result.size == pending_for(museum, :returned, ledger)
+  claim every it in result { is_going_to(museum, it, ledger) }
+  claim every like: Beetle {
+    result.count(it => it == like) == going_to(museum, like, ledger)
+  }
+
+  claim every species: Specimen {
+    result.count(it => it.specimen.species() == species) == total_for(museum, species, ledger)
+  }
+
+  var beetles = List<Beetle>()
+  for id, lot in ledger.lots {
+    invariant every it in beetles { is_going_to(museum, it, ledger) }
+    invariant every like: Beetle {
+      beetles.count(it => it == like)
+        == if _rest.has(like.lot) { 0 } else { going_to(museum, like, ledger) }
+    }
+
+    if lot.owner == museum { beetles.append(packed_from(id, lot)) }
+  }
+
+  beetles
+}
+
+fn accounts_for(ledger: Ledger, museum: MuseumId) -> List<Account> {
+  claim result.sum(it => it.tally.packed) == pending_for(museum, :returned, ledger)
+  claim result.sum(it => it.newly_kept.sum(line => line.count))
+    == pending_for(museum, :kept, ledger)
+  claim every it in result {
+    ledger.lots.get(it.lot) is some(lot) and lot.owner == museum and it.is_true_of(lot)
+  }
+
+  claim every id, lot in ledger.lots {
+    result.count(it => it.lot == id)
+      == if lot.owner == museum and is_outstanding(ledger, lot.loan) { 1 } else { 0 }
+  }
+
+  var accounts = List<Account>()
+  for id, lot in ledger.lots {
+    invariant every other, it in ledger.lots {
+      accounts.count(account => account.lot == other)
+        == if not _rest.has(other) and it.owner == museum and is_outstanding(ledger, it.loan) {
+          1
+        } else {
+          0
+        }
+    }
+
+    if lot.owner == museum and not is_closed(ledger, lot.loan) {
+      accounts.push(account_of(id, lot))
+    }
+  }
+
+  accounts
+}
+
 // Earlier lists have accounted for every beetle of a closed loan.
 fn is_closed(ledger: Ledger, loan: LoanId) -> Bool {
   claim result == not is_outstanding(ledger, loan)
@@ -190,6 +242,11 @@ fn is_closed(ledger: Ledger, loan: LoanId) -> Bool {
 }
 
 fn packed_from(id: LotId, lot: Lot) -> List<Beetle> {
+  claim result.size == pending(lot, :returned)
+  claim every species: Specimen {
+    result.count(it => it.specimen.species() == species) == packed_as(lot, species)
+  }
+
   claim every like: Beetle {
     result.count(it => it == like)
       == if like.lot == id { unreported(lot, :returned, like.specimen) } else { 0 }
@@ -211,7 +268,11 @@ fn account_of(id: LotId, lot: Lot) -> Account {
   }
 }
 
-pub fn PackingList.count(self) -> Int { @boxes.sum(box => box.count()) }
+pub fn PackingList.count(self) -> Int {
+  claim result == total_in(@boxes)
+
+  @boxes.sum(box => box.count())
+}
 
 pub fn PackingList.newly_kept(self) -> Int {
   @accounts.sum(it => it.newly_kept.sum(line => line.count))
