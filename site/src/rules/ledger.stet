@@ -4,7 +4,9 @@ import json { Json }
 import time { Date }
 import unicode
 import ./ids { LoanId, LotId, MuseumId, ShipmentId }
-import ./lot { Count, Entry, Lot, is_renamed, is_reopened, is_reported, is_settled_by }
+import ./lot {
+  Count, Entry, Lot, is_corrected, is_renamed, is_reopened, is_reported, is_settled_by,
+}
 import ./names { alphabetical_order }
 import ./packing { Shipment, packing_list }
 import ./paperwork { Loan, Museum, Terms }
@@ -48,6 +50,27 @@ pub type Ledger {
       @lots.has(id) or not before.specimens.any(it => it.is_settled())
     }
   }
+  // Only sending and reopening can touch a filed list, or change which beetles are settled, and
+  // how.
+  claim every method except [send, reopen] {
+    identical(@shipments, old @shipments) and every id, lot in @lots {
+      settled(lot) == if (old @lots).get(id) is some(before) { settled(before) } else { [] }
+    }
+  }
+  // Beetles only leave the record if their lot or loan is deleted, or their paperwork is corrected.
+  claim every method except [correct_lot, remove_lot, remove_loan] {
+    every id, before in old @lots { @lots.get(id)?.entry == before.entry }
+  }
+  // Only picking and renaming change what has been decided about a beetle.
+  claim every method except [assign, rename, send, reopen, correct_lot] {
+    every id, before in old @lots { not @lots.has(id) or @lots[id] == before }
+  }
+  // A loan stays with its museum, and only an edit of its terms moves its due date.
+  claim every method except [correct_loan, remove_loan] {
+    every id, before in old @loans { @loans.get(id) == before }
+  }
+
+spec fn settled(lot: Lot) -> [Specimen] { lot.specimens.filter(it => it.settled_by is not none) }
 
 // A saved ledger is only read if it meets the claims above, and those of its lots.
 pub Ledger is Json
@@ -104,6 +127,10 @@ pub fn Ledger.add_loan(edit self, museum: MuseumId, terms: Terms) -> LoanId {
 }
 
 pub fn Ledger.correct_loan(edit self, id: LoanId, terms: Terms) {
+  claim every other, loan in old @loans {
+    @loans.get(other) == if succeeds and other == id { Loan { ..loan, terms } } else { loan }
+  }
+
   museum = @loans.get(id)?.museum else fail Refusal.gone
   @check_number(museum, terms.number, apart_from: id)
   @loans[id].terms = terms
@@ -118,12 +145,28 @@ fn Ledger.check_number(self, museum: MuseumId, number: Str, apart_from: LoanId?)
 
 // Its lots go with it.
 pub fn Ledger.remove_loan(edit self, id: LoanId) {
+  claim succeeds == every _, lot in old @lots { lot.loan != id or settled(lot).is_empty() }
+  claim every key, lot in old @lots { @lots.has(key) == (fails or lot.loan != id) }
+  claim every other, loan in old @loans {
+    @loans.get(other) == if succeeds and other == id { none } else { loan }
+  }
+
   if @lots.any((_, lot) => lot.loan == id and lot.has_shipped()) { fail Refusal.has_shipped }
   @lots.retain((_, lot) => lot.loan != id)
   @loans.retain((other, _) => other != id)
 }
 
 pub fn Ledger.add_lot(edit self, loan: LoanId, entry: Entry) -> LotId {
+  claim succeeds == (old @loans).has(loan)
+  claim if fails {
+    identical(self, old self)
+  } else {
+    @lots.keys() == (old @lots).keys() + [result]
+      and @lots[result].loan == loan
+      and @lots[result].entry == entry
+      and every it in @lots[result].specimens { it == Specimen { name: entry.label } }
+  }
+
   owner = @loans.get(loan)?.museum else fail Refusal.gone
   id = LotId(@next_id)
   @next_id += 1
@@ -132,11 +175,22 @@ pub fn Ledger.add_lot(edit self, loan: LoanId, entry: Entry) -> LotId {
 }
 
 pub fn Ledger.correct_lot(edit self, id: LotId, entry: Entry) {
+  claim if fails {
+    identical(self, old self)
+  } else {
+    is_corrected((old @lots)[id], @lots[id], entry)
+  }
+
+  claim every other, lot in old @lots { other == id or @lots.get(other) == lot }
+
   if not @lots.has(id) { fail Refusal.gone }
   @lots[id].correct(entry)
 }
 
 pub fn Ledger.remove_lot(edit self, id: LotId) {
+  claim fails == ((old @lots).get(id) is some(lot) and not settled(lot).is_empty())
+  claim every other, _ in old @lots { @lots.has(other) == (fails or other != id) }
+
   if @lots.get(id) is some(lot) and lot.has_shipped() { fail Refusal.has_shipped }
   @lots.retain((other, _) => other != id)
 }
@@ -150,10 +204,29 @@ pub fn Ledger.assign(edit self, id: LotId, from: Specimen, count: Count, to: Spe
     if not (to.status.is_primary or from.is_settled() or to.is_settled()) { succeeds }
   }
 
+  // One of them can always become the primary type of a name that has none.
+  claim if old @lots.has(id)
+      and old @lots[id].count(from) >= 1
+      and count == 1
+      and to.fate != :kept {
+    if from.settled_by is none
+        and to.settled_by is none
+        and every _, lot in old @lots { not lot.has_type_of(to.name) } {
+      succeeds
+    }
+  }
+
   claim every other, lot in old @lots { other == id or @lots.get(other) == lot }
   claim if succeeds and from != to {
     @lots[id].count(from) == old @lots[id].count(from) - count
       and @lots[id].count(to) == old @lots[id].count(to) + count
+  }
+
+  // The rest of the lot is as it was.
+  claim if succeeds {
+    every i, was in (old @lots)[id].specimens {
+      @lots[id].specimens[i] == was or (was == from and @lots[id].specimens[i] == to)
+    }
   }
 
   if not @lots.has(id) { fail Refusal.gone }

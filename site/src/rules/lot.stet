@@ -127,7 +127,7 @@ pub fn Lot.correct(edit self, entry: Entry) {
   spec sorted = (old @specimens).filter(it => it != untouched)
   claim succeeds == (sorted.size <= entry.borrowed)
   claim if fails { identical(self, old self) }
-  claim if succeeds { @entry == entry and @specimens[..sorted.size] == sorted }
+  claim if succeeds { is_corrected(old self, self, entry) }
   claim every it in @specimens {
     (old @specimens).has(it) or it == Specimen { name: entry.label }
   }
@@ -140,6 +140,15 @@ pub fn Lot.correct(edit self, entry: Entry) {
   prove rest.filter(it => it.is_settled()).is_empty()
   @specimens = studied + rest
   @entry = entry
+}
+
+// Each beetle that had been named or moved is still there, and any others are as they were lent.
+pub spec fn is_corrected(before: Lot, after: Lot, entry: Entry) -> Bool {
+  sorted = before.specimens.filter(it => it != Specimen { name: before.entry.label })
+  after.entry == entry
+    and sorted.size <= after.specimens.size
+    and after.specimens[..sorted.size] == sorted
+    and every it in after.specimens[sorted.size..] { it == Specimen { name: entry.label } }
 }
 
 pub fn Lot.has_shipped(self) -> Bool { @specimens.any(it => it.is_settled()) }
