@@ -65,6 +65,17 @@ test "saved data that breaks a rule isn't loaded" {
   expect tab.has_text(role(:alert), "couldn't be read")
 }
 
+test "saved data whose filed list doesn't add up isn't loaded" {
+  tab = open_tab("/")
+  steps.send(tab)
+  good = tab.stored(:local, "beetle-loans") else panic("it was just saved")
+  tab.reload()
+  expect not tab.is_visible(role(:alert))
+  tab.store(:local, "beetle-loans", good.replace(`"packed":18`, `"packed":3`))
+  tab.reload()
+  expect tab.has_text(role(:alert), "couldn't be read")
+}
+
 test "a save that fails is reported, and the changes are still there to back up" {
   tab = open_tab(carabids)
   tab.set_storage_full(true)

@@ -41,7 +41,9 @@ spec fn are_packed(boxes: [ShippingBox], beetles: [Beetle], size: Int) -> Bool {
     }
     and every box in boxes {
       1 <= box.lines.sum(line => line.count) <= size and every line in box.lines {
-        beetles.has(line.item) and (line.count == 1 or not line.item.specimen.status.is_primary)
+        beetles.has(line.item)
+          and line.count >= 1
+          and (line.count == 1 or not line.item.specimen.status.is_primary)
       }
     }
 }

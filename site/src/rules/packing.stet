@@ -1,4 +1,5 @@
 // The document that goes to a museum with its beetles.
+import json { Json }
 import time { Date }
 import ./boxes { Beetle, ShippingBox, pack, total_in }
 import ./counting { Line, listed }
@@ -10,24 +11,59 @@ import ./specimen { Fate, Specimen, lines_of }
 import ./tally { Tally }
 
 // What has become of one line of the museum's paperwork.
-pub data Account {
-  lot: LotId,
-  loan: LoanId,
-  entry: Entry,
-  tally: Tally,
-  returned_as: List<Line<Specimen>>,
-  newly_kept: List<Line<Specimen>>,
+pub type Account {
+  pub readonly lot: LotId,
+  pub readonly loan: LoanId,
+  pub readonly entry: Entry,
+  pub readonly tally: Tally,
+  pub readonly returned_as: List<Line<Specimen>>,
+  pub readonly newly_kept: List<Line<Specimen>>,
+}
+  // The row adds up, and its lines come to its figures.
+  claim @tally.sent >= 0 and @tally.packed >= 0 and @tally.kept >= 0 and @tally.held >= 0
+  claim @tally.sent + @tally.packed + @tally.kept + @tally.held == @entry.borrowed
+  claim @returned_as.sum(line => line.count) == @tally.packed
+  claim @newly_kept.sum(line => line.count) <= @tally.kept
+  // A primary type has its own line, and is never reported as kept.
+  claim every line in @returned_as { can_share_a_line(line.item, line.count) }
+  claim every line in @newly_kept { line.count >= 1 and not line.item.status.is_primary }
+
+pub Account is Json
+
+fn can_share_a_line(specimen: Specimen, count: Int) -> Bool {
+  count == 1 or (count > 1 and not specimen.status.is_primary)
 }
 
 // It refers to nothing outside itself, so a copy stays as it was when it was sent.
-pub data PackingList {
-  museum: Museum,
-  borrower: Text,
-  boxes: List<ShippingBox>,
-  species: List<Line<Specimen>>,
-  loans: Map<LoanId, Terms>,
-  accounts: List<Account>,
+pub type PackingList {
+  pub readonly museum: Museum,
+  pub readonly borrower: Text,
+  pub readonly boxes: List<ShippingBox>,
+  pub readonly species: List<Line<Specimen>>,
+  pub readonly loans: Map<LoanId, Terms>,
+  pub readonly accounts: List<Account>,
 }
+  // No box is empty or overfull, and each primary type has its own line.
+  claim every box in @boxes {
+    1 <= box.lines.sum(line => line.count) <= @museum.box_size
+      and every line in box.lines { can_share_a_line(line.item.specimen, line.count) }
+  }
+  claim every line in @species { can_share_a_line(line.item, line.count) }
+  // The boxes, the species and the reconciliation all come to the same number.
+  claim @boxes.sum(box => box.lines.sum(line => line.count)) == @species.sum(line => line.count)
+  claim @boxes.sum(box => box.lines.sum(line => line.count)) == @accounts.sum(it => it.tally.packed)
+  // Each lot in the boxes has one row, under a loan that's on the list.
+  // allow(slow-guard): a list has hundreds of rows at most, and only their ids are compared.
+  claim every it in @accounts {
+    @loans.has(it.loan) and @accounts.count(other => other.lot == it.lot) == 1
+  }
+  // allow(slow-guard): as above.
+  claim every box in @boxes {
+    every line in box.lines { @accounts.any(it => it.lot == line.item.lot) }
+  }
+
+// A filed list is only read if it meets the claims above, and those of its rows.
+pub PackingList is Json
 
 // A parcel that has gone, with the list that went in it.
 pub data Shipment { museum: MuseumId, sent_on: Date, tracking: Text, list: PackingList }
@@ -123,15 +159,6 @@ pub fn packing_list(ledger: Ledger, museum: MuseumId) -> PackingList {
   // A primary type only shares its box with other primary types.
   claim every box in result.boxes { box.is_unmixed() }
 
-  // The boxes, the species and the reconciliation all come to the same number.
-  claim total_in(result.boxes) == result.species.sum(line => line.count)
-  claim total_in(result.boxes) == result.accounts.sum(it => it.tally.packed)
-  claim every it in result.accounts {
-    it.tally.sent + it.tally.packed + it.tally.kept + it.tally.held == it.entry.borrowed
-  }
-
-  claim every line in result.species { line.count == 1 or not line.item.status.is_primary }
-
   // It's addressed to this museum, and each row is true of one of that museum's lots.
   claim result.museum == ledger.museums[museum] and result.borrower == ledger.borrower
   claim every it in result.accounts {
@@ -167,6 +194,7 @@ pub fn packing_list(ledger: Ledger, museum: MuseumId) -> PackingList {
   for it in accounts { loans[it.loan] = ledger.loans[it.loan].terms }
 
   proof nothing_is_pending(ledger, museum)
+  prove every beetle in beetles { accounts.any(it => it.lot == beetle.lot) }
   PackingList {
     museum: ledger.museums[museum],
     borrower: ledger.borrower,
@@ -213,6 +241,12 @@ fn accounts_for(ledger: Ledger, museum: MuseumId) -> List<Account> {
   claim every id, lot in ledger.lots {
     result.count(it => it.lot == id)
       == if lot.owner == museum and is_outstanding(ledger, lot.loan) { 1 } else { 0 }
+  }
+
+  claim every id, lot in ledger.lots {
+    if lot.owner == museum and not is_reported(lot) {
+      result.any(it => it.lot == id and it.is_true_of(lot))
+    }
   }
 
   var accounts = List<Account>()

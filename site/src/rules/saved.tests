@@ -1,0 +1,86 @@
+// Damages one thing at a time in a saved ledger, and expects it not to be read.
+import json
+import ./fixtures {
+  agra, carabid, day, holotype, north, north_carabids, north_weevils, south, south_carabids,
+  two_museums, weevil,
+}
+import ./ledger { Ledger }
+import ./specimen { Specimen }
+
+// Shipment 8 took a holotype, 3 other carabids and 2 weevils north, with word of a kept carabid.
+// Shipment 9 took 6 carabids south.
+fn two_shipments() -> Ledger {
+  var ledger = two_museums()
+  ledger.assign(north_carabids, carabid, 1, Specimen { ..holotype, fate: :returned })
+  ledger.assign(north_carabids, carabid, 3, Specimen { ..agra, fate: :returned })
+  ledger.assign(north_carabids, carabid, 1, Specimen { name: "Lebia", fate: :kept })
+  ledger.assign(north_weevils, weevil, 2, Specimen { ..weevil, fate: :returned })
+  ledger.assign(south_carabids, carabid, 6, Specimen { ..carabid, fate: :returned })
+  _ = ledger.send(north, day("2027-02-01"), "")
+  _ = ledger.send(south, day("2027-02-02"), "")
+  ledger
+}
+
+fn loads(text: Str) -> Bool { json.try_decode<Ledger>(text) is not none }
+
+// Makes each replacement at the first place that it fits.
+fn damaged(replacements: [(Str, Str)]) -> Text {
+  var text = json.encode(two_shipments())
+  for (right, wrong) in replacements {
+    (before, some(after)) = text.cut_text(right) else panic("the ledger has no {right}")
+    text = "{before}{wrong}{after}"
+  }
+
+  text
+}
+
+test "an undamaged ledger is read as it was" {
+  expect json.try_decode<Ledger>(damaged([])) == two_shipments()
+}
+
+test "a filed row has to add up, with no figure below zero" {
+  wrong = each(
+    `"sent":1,"packed":4,"kept":1,"held":5`,
+    `"sent":0,"packed":4,"kept":1,"held":4`,
+    `"sent":-1,"packed":4,"kept":1,"held":6`,
+    `"sent":6,"packed":4,"kept":1,"held":-1`,
+    `"sent":9223372036854775807,"packed":4,"kept":1,"held":9223372036854775807`,
+  )
+  expect not loads(damaged([(`"sent":0,"packed":4,"kept":1,"held":5`, wrong)]))
+}
+
+test "a filed row has to agree with its own lines" {
+  wrong = each(`"packed":3,"kept":1,"held":6`, `"packed":4,"kept":0,"held":6`)
+  expect not loads(damaged([(`"packed":4,"kept":1,"held":5`, wrong)]))
+}
+
+test "no count on a filed list can be changed by itself" {
+  parts = damaged([]).split_text(`"count":`).list()
+  expect parts.size == 14
+  for at in 1..parts.size {
+    for wrong in ["0", "-1", "7", "9223372036854775807"] {
+      rest = parts[at..].join(`"count":`)[1..]
+      expect not loads(parts[..at].join(`"count":`) + `"count":` + wrong + rest)
+    }
+  }
+}
+
+test "a filed list can't have a primary type that's kept, or that shares a line" {
+  place = each(
+    `"status":"ordinary","note":"","fate":"kept"},"count":1`,
+    `"status":"ordinary","note":"","fate":"returned"}},"count":3`,
+    `"status":"ordinary","note":"","fate":"held"},"count":3},`,
+    `"status":"ordinary","note":"","fate":"held"},"count":3}]`,
+  )
+  expect not loads(damaged([(place, place.replace("ordinary", "neotype"))]))
+}
+
+test "a filed list's boxes have to fit, and its lots and loans have to be on it" {
+  change = each(
+    (`"box_size":24},"borrower"`, `"box_size":4},"borrower"`),
+    (`"boxes":[`, `"boxes":[{"lines":[]},`),
+    (`"item":{"lot":6`, `"item":{"lot":7`),
+    (`{"lot":6,"loan":3`, `{"lot":6,"loan":4`),
+  )
+  expect not loads(damaged([change]))
+}
