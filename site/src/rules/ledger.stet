@@ -3,6 +3,7 @@
 import json { Json }
 import time { Date }
 import unicode
+import ./filing { agrees_with_lots, are_settled_by, earlier_list_agrees, new_list_agrees }
 import ./ids { LoanId, LotId, MuseumId, ShipmentId }
 import ./lot {
   Count, Entry, Lot, is_corrected, is_renamed, is_reopened, is_reported, is_settled_by,
@@ -31,13 +32,16 @@ pub type Ledger {
   }
   // No name has two primary types, even in different museums' lots.
   // allow(slow-guard): the inner loop only runs for primary types, which are few.
-  claim every id, lot in @lots {
+  claim types_are_unique(@lots)
+  // A settled beetle's shipment is on file, and went to its own museum.
+  claim every _, lot in @lots {
     every it in lot.specimens {
-      if it.status.is_primary {
-        every other_id, other in @lots { other_id == id or not other.has_type_of(it.name) }
-      }
+      if it.settled_by is some(by) { @shipments.get(by)?.museum == lot.owner }
     }
   }
+  // Each shipment has settled just as many beetles of each lot as its list says.
+  // allow(slow-guard): the browser only has room for some thousands of filed rows.
+  claim every id, shipment in @shipments { agrees_with_lots(id, shipment, @lots) }
   // Nothing, renaming included, moves a lot to another museum or another loan.
   claim every method {
     every id, before in old @lots {
@@ -69,6 +73,16 @@ pub type Ledger {
   claim every method except [correct_loan, remove_loan] {
     every id, before in old @loans { @loans.get(id) == before }
   }
+
+spec fn types_are_unique(lots: Map<LotId, Lot>) -> Bool {
+  every id, lot in lots {
+    every it in lot.specimens {
+      if it.status.is_primary {
+        every other_id, other in lots { other_id == id or not other.has_type_of(it.name) }
+      }
+    }
+  }
+}
 
 spec fn settled(lot: Lot) -> [Specimen] { lot.specimens.filter(it => it.settled_by is not none) }
 
@@ -293,21 +307,33 @@ pub fn Ledger.send(edit self, museum: MuseumId, sent_on: Date, tracking: Str) ->
   id = ShipmentId(@next_id)
   @next_id += 1
   @shipments[id] = Shipment { museum, sent_on, tracking, list }
-  for _, edit lot in @lots {
-    invariant every done, it in @lots { _rest.has(done) or it.owner != museum or is_reported(it) }
-    invariant every key, before in old @lots {
-      @lots.get(key) is some(after)
+  settle_lots(edit @lots, museum, id)
+
+  proof new_list_agrees(old @lots, @lots, id, @shipments[id])
+  prove every earlier, filed in old @shipments { agrees_with_lots(earlier, filed, @lots) } by {
+    earlier_list_agrees(old @lots, @lots, museum, id, earlier, filed)
+  }
+
+  id
+}
+
+fn settle_lots(edit lots: Map<LotId, Lot>, museum: MuseumId, shipment: ShipmentId) {
+  claim are_settled_by(old lots, lots, museum, shipment)
+  claim every _, lot in lots { lot.owner != museum or is_reported(lot) }
+  claim if types_are_unique(old lots) { types_are_unique(lots) }
+
+  for _, edit lot in lots {
+    invariant every key, before in old lots {
+      lots.get(key) is some(after)
         and if before.owner == museum and not _rest.has(key) {
-          is_settled_by(before, after, id)
+          is_settled_by(before, after, shipment)
         } else {
           after == before
         }
     }
 
-    if lot.owner == museum { lot.settle(id) }
+    if lot.owner == museum { lot.settle(shipment) }
   }
-
-  id
 }
 
 // A museum's shipments, in the order that they were recorded.

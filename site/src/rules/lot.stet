@@ -4,7 +4,7 @@
 import json { Json }
 import ./ids { LoanId, MuseumId, ShipmentId }
 import ./refusal { Refusal }
-import ./specimen { Specimen }
+import ./specimen { Fate, Specimen }
 import ./tally { Tally }
 
 // The page keeps a record for each beetle, so a slip of the finger mustn't ask for millions.
@@ -37,6 +37,11 @@ pub type Lot {
   // What a museum has been told can't be changed behind its back.
   claim every method except [settle, reopen] {
     @specimens.filter(it => it.is_settled()) == (old @specimens).filter(it => it.is_settled())
+  }
+  claim every method except [settle, reopen] {
+    every by: ShipmentId {
+      every fate: Fate { @count_settled(by, fate) == old @count_settled(by, fate) }
+    }
   }
 
 pub Lot is Json
@@ -153,6 +158,10 @@ pub spec fn is_corrected(before: Lot, after: Lot, entry: Entry) -> Bool {
 
 pub fn Lot.has_shipped(self) -> Bool { @specimens.any(it => it.is_settled()) }
 
+pub fn Lot.count_settled(self, by: ShipmentId, fate: Fate) -> Int {
+  @specimens.count(it => it.settled_by == by and it.fate == fate)
+}
+
 // Whether renaming the beetles called `name` would rename a primary type.
 pub fn Lot.would_rename_type(self, name: Str) -> Bool {
   @specimens.any(it => it.status.is_primary and it.can_lose_name(name))
@@ -185,9 +194,14 @@ pub spec fn is_reported(lot: Lot) -> Bool {
   every it in lot.specimens { it.fate == :held or it.settled_by is not none }
 }
 
+// How many beetles have this fate, and haven't been on a sent list.
+pub spec fn pending(lot: Lot, fate: Fate) -> Int {
+  lot.specimens.count(it => it.fate == fate and it.settled_by is none)
+}
+
 // Records that the packed beetles have left, and that the owner has been told of the kept ones.
 pub fn Lot.settle(edit self, shipment: ShipmentId) {
-  claim is_settled_by(old self, self, shipment)
+  claim is_settled_by(old self, self, shipment) and is_reported(self)
 
   for edit it in @specimens {
     if it.fate != :held and not it.is_settled() { it.settled_by = shipment }
@@ -205,6 +219,11 @@ pub spec fn is_settled_by(before: Lot, after: Lot, shipment: ShipmentId) -> Bool
 
 pub fn Lot.reopen(edit self, shipment: ShipmentId) {
   claim is_reopened(old self, self, shipment)
+  claim every by: ShipmentId {
+    every fate: Fate {
+      by == shipment or @count_settled(by, fate) == old @count_settled(by, fate)
+    }
+  }
 
   for edit it in @specimens {
     if it.settled_by == shipment { it.settled_by = none }

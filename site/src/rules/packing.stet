@@ -5,7 +5,7 @@ import ./boxes { Beetle, ShippingBox, pack, total_in }
 import ./counting { Line, listed }
 import ./ids { LoanId, LotId, MuseumId }
 import ./ledger { Ledger }
-import ./lot { Entry, Lot, is_reported }
+import ./lot { Entry, Lot, is_reported, pending }
 import ./paperwork { Museum, Terms }
 import ./specimen { Fate, Specimen, lines_of }
 import ./tally { Tally }
@@ -84,11 +84,6 @@ spec fn unreported(lot: Lot, fate: Fate, like: Specimen) -> Int {
 spec fn going_to(museum: MuseumId, like: Beetle, ledger: Ledger) -> Int {
   lot = ledger.lots.get(like.lot) else return 0
   if lot.owner == museum { unreported(lot, :returned, like.specimen) } else { 0 }
-}
-
-// How many of them have this fate, whatever they're called.
-pub spec fn pending(lot: Lot, fate: Fate) -> Int {
-  lot.specimens.count(it => it.fate == fate and it.settled_by is none)
 }
 
 spec fn pending_for(museum: MuseumId, fate: Fate, ledger: Ledger) -> Int {
@@ -174,7 +169,11 @@ pub fn packing_list(ledger: Ledger, museum: MuseumId) -> PackingList {
       == if lot.owner == museum and is_outstanding(ledger, lot.loan) { 1 } else { 0 }
   }
 
-  // No lot with a beetle to return is left off.
+  // No lot with a beetle to return, or a newly kept one, is left off.
+  claim every id, lot in ledger.lots {
+    lot.owner != museum or is_reported(lot) or result.accounts.any(it => it.lot == id)
+  }
+
   claim every id, lot in ledger.lots {
     if lot.owner == museum
         and lot.specimens.any(it => it.fate == :returned and it.settled_by is none) {
