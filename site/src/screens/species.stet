@@ -1,82 +1,15 @@
 // Every borrowed beetle, totaled by owner and species.
-import fields
 import icons { Icon }
 import extra/data_table
 import ../app { Layout }
 import ../forms/rename { RenameDialog }
 import ../parts/labels { Determination }
-import ../rules/ledger { Ledger }
-import ../rules/names
-import ../rules/specimen { Specimen, Status }
-import ../rules/totals { totals_for }
 import ../store
+import ./species_rows { Row, rows_of }
 
 table Grouping | label: Str   | field: Str {
   owner        | "By owner"   | "owner"
   name         | "By species" | "filed_as"
-}
-
-data Row {
-  id: Text,
-  name: Text,
-  filed_as: Text,
-  status: Status,
-  note: Text,
-  owner: Text,
-  code: Text,
-  borrowed: Int,
-  sent: Int,
-  packed: Int,
-  kept: Int,
-  held: Int,
-}
-
-Row is fields.Fields
-
-fn Row.species(self) -> Specimen { Specimen { name: @name, status: @status, note: @note } }
-
-fn Row.figure(self, field: Str) -> Int {
-  match field {
-    "borrowed" => @borrowed
-    "sent" => @sent
-    "packed" => @packed
-    "kept" => @kept
-    "held" => @held
-    else => 0
-  }
-}
-
-// The table can only sort and group by a field's text, in which a tab goes before any space or
-// letter.
-fn filed_as(name: Str) -> Text {
-  (taxon, tie_breaker) = names.alphabetical_order(name)
-  "{taxon}\t{tie_breaker}"
-}
-
-fn rows_of(ledger: Ledger) -> List<Row> {
-  ranks = names.ranks(ledger.names())
-  var rows = List<Row>()
-  for id, museum in ledger.museums {
-    for total in totals_for(ledger, id).sorted_by(it => it.species.list_order(ranks)) {
-      (species, tally) = (total.species, total.tally)
-      rows.push(Row {
-        id: "{Int(id)} {species.status.name} {species.name}",
-        name: species.name,
-        filed_as: filed_as(species.name),
-        status: species.status,
-        note: species.note,
-        owner: "{museum.name} ({museum.code})",
-        code: museum.code,
-        borrowed: tally.total(),
-        sent: tally.sent,
-        packed: tally.packed,
-        kept: tally.kept,
-        held: tally.held,
-      })
-    }
-  }
-
-  rows
 }
 
 fn figure_column(field: Str, label: Str) -> data_table.Column {
