@@ -9,6 +9,7 @@ import ./example { example_ledger }
 import ./rules/boxes { BoxSize }
 import ./rules/ids { LoanId, LotId, MuseumId, ShipmentId }
 import ./rules/lot { Count, Entry }
+import ./rules/packing { PackingList }
 import ./rules/paperwork { Museum, Terms }
 import ./rules/refusal { Refusal }
 import ./rules/specimen { Specimen, lines_of }
@@ -102,8 +103,8 @@ pub fn set_box_size(id: MuseumId, box_size: BoxSize) {
   })
 }
 
-pub fn send(museum: MuseumId, sent_on: Date, tracking: Str) -> ShipmentId {
-  change("recording the shipment", it => it.ledger.send(museum, sent_on, tracking))
+pub fn send(museum: MuseumId, shown: PackingList, sent_on: Date, tracking: Str) -> ShipmentId {
+  change("recording the shipment", it => it.ledger.send(museum, shown, sent_on, tracking))
 }
 
 pub fn reopen(id: ShipmentId) { change("reopening the parcel", it => it.ledger.reopen(id)) }

@@ -48,6 +48,17 @@ test "two tabs can't both use the same beetles, and neither can undo the other's
   expect first.is_disabled("Undo")
 }
 
+test "a tab that hasn't yet heard of another's work neither overwrites it nor undoes it" {
+  (tab, elsewhere) = (open_tab(carabids), open_tab(carabids, browser: "laptop"))
+  tab.click("Return 9 Calleida vespertina")
+  elsewhere.click("Return 9 Calleida vespertina")
+  elsewhere.click("Keep 20 Carabidae")
+  tab.store(:local, "beetle-loans", elsewhere.stored(:local, "beetle-loans"), is_heard: false)
+  tab.click(each("Undo", "Return 20 Carabidae"))
+  tab.reload()
+  expect balance(tab) == ["48", "0", "27", "21", "0"]
+}
+
 test "saved data that breaks a rule isn't loaded" {
   tab = open_tab(carabids)
   tab.click("Return 9 Calleida vespertina")

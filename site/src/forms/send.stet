@@ -16,7 +16,7 @@ pub view SendDialog(id: MuseumId, list: PackingList, on.close) {
 
   fn send() {
     sent_on = @day else return
-    shipment = store.send(id, sent_on, unicode.trim(@tracking)) catch refusal {
+    shipment = store.send(id, list, sent_on, unicode.trim(@tracking)) catch refusal {
       @problem = refusal.explanation()
       return
     }

@@ -1,8 +1,9 @@
 // A small ledger that the tests of the rules share.
 import time { Date }
-import ./ids { LoanId, LotId, MuseumId }
+import ./ids { LoanId, LotId, MuseumId, ShipmentId }
 import ./ledger { Ledger }
 import ./lot { Entry }
+import ./packing { packing_list }
 import ./paperwork { Museum, Terms }
 import ./specimen { Specimen }
 
@@ -32,4 +33,10 @@ pub fn two_museums() -> Ledger {
   _ = ledger.add_lot(north_loan, Entry { label: "Curculionidae", borrowed: 4 })
   _ = ledger.add_lot(south_loan, Entry { label: "Carabidae", borrowed: 7 })
   ledger
+}
+
+// Sends the museum's list as it stands.
+pub fn send_list(edit ledger: Ledger, museum: MuseumId) -> ShipmentId {
+  shown = packing_list(ledger, museum)
+  ledger.send(museum, shown, day("2027-02-01"), "")
 }

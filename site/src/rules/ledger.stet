@@ -9,7 +9,7 @@ import ./lot {
   Count, Entry, Lot, is_corrected, is_renamed, is_reopened, is_reported, is_settled_by,
 }
 import ./names { alphabetical_order }
-import ./packing { Shipment, packing_list }
+import ./packing { PackingList, Shipment, packing_list }
 import ./paperwork { Loan, Museum, Terms }
 import ./refusal { Refusal }
 import ./specimen { Specimen }
@@ -271,8 +271,15 @@ pub fn Ledger.rename(edit self, from: Str, to: Str) {
   for _, edit lot in @lots { lot.rename(from, to) }
 }
 
-// Files a copy of the museum's packing list, and settles the beetles that are on it.
-pub fn Ledger.send(edit self, museum: MuseumId, sent_on: Date, tracking: Str) -> ShipmentId {
+// Files a copy of the museum's packing list, and settles the beetles that are on it. `shown` is the
+// list that she was looking at, which another tab may have changed since.
+pub fn Ledger.send(
+  edit self,
+  museum: MuseumId,
+  shown: PackingList,
+  sent_on: Date,
+  tracking: Str,
+) -> ShipmentId {
   claim if fails { identical(self, old self) }
   claim every id, lot in old @lots { lot.owner == museum or @lots.get(id) == lot }
 
@@ -281,7 +288,8 @@ pub fn Ledger.send(edit self, museum: MuseumId, sent_on: Date, tracking: Str) ->
     @shipments.has(result) and every _, lot in @lots { lot.owner != museum or is_reported(lot) }
   }
 
-  // What's filed is the list that stood, and it settles just the beetles that are on it.
+  // What's filed is the list that she saw, and it settles just the beetles that are on it.
+  claim if succeeds { @shipments[result].list == shown }
   claim if succeeds {
     list = packing_list(old self, museum)
     identical(@shipments.get(result), some(Shipment { museum, sent_on, tracking, list }))
@@ -298,12 +306,14 @@ pub fn Ledger.send(edit self, museum: MuseumId, sent_on: Date, tracking: Str) ->
   claim if succeeds { @shipments.keys() == (old @shipments).keys() + [result] }
   claim every id, filed in old @shipments { identical(@shipments.get(id), some(filed)) }
 
-  // It's only refused if the museum has nothing to be told.
-  claim succeeds == any _, lot in old @lots { lot.owner == museum and not is_reported(lot) }
+  // It's only refused if the museum has nothing to be told, or the list is out of date.
+  spec has_news = any _, lot in old @lots { lot.owner == museum and not is_reported(lot) }
+  claim succeeds == (has_news and shown == packing_list(old self, museum))
 
   if not @museums.has(museum) { fail Refusal.gone }
   list = packing_list(self, museum)
   if list.is_empty() { fail Refusal.nothing_to_send }
+  if list != shown { fail Refusal.list_has_changed }
   id = ShipmentId(@next_id)
   @next_id += 1
   @shipments[id] = Shipment { museum, sent_on, tracking, list }

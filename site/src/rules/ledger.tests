@@ -1,6 +1,6 @@
 import ./tally { Tally }
 import ./fixtures {
-  agra, carabid, day, holotype, north, north_carabids, north_loan, north_weevils, south,
+  agra, carabid, day, holotype, north, north_carabids, north_loan, north_weevils, send_list, south,
   south_carabids, south_loan, two_museums,
 }
 
@@ -44,7 +44,7 @@ fn after_one_shipment() -> (Ledger, ShipmentId) {
   ledger.assign(north_carabids, carabid, 3, packed)
   ledger.assign(north_carabids, carabid, 2, Specimen { ..agra, fate: :kept })
   ledger.assign(south_carabids, carabid, 4, packed)
-  shipment = ledger.send(north, day("2027-02-01"), "")
+  shipment = send_list(edit ledger, north)
   (ledger, shipment)
 }
 
@@ -52,15 +52,25 @@ test "a shipment settles one museum's beetles, which then can't be changed or se
   var (ledger, shipment) = after_one_shipment()
   expect ledger.lots[north_carabids].tally() == Tally { sent: 3, kept: 2, held: 5 }
   expect ledger.lots[south_carabids].tally() == Tally { packed: 4, held: 3 }
-  expect ledger.send(north, day("2027-02-02"), "") fails :nothing_to_send
+  expect send_list(edit ledger, north) fails :nothing_to_send
   sent = Specimen { ..packed, settled_by: shipment }
   expect ledger.assign(north_carabids, sent, 1, agra) fails :already_settled
+}
+
+test "a list that's out of date, or is another museum's, isn't filed" {
+  var ledger = two_museums()
+  ledger.assign(north_carabids, carabid, 3, packed)
+  ledger.assign(south_carabids, carabid, 3, packed)
+  before = packing_list(ledger, north)
+  ledger.rename("Agra lucens", "Agra fulgens")
+  shown = each(before, packing_list(ledger, south))
+  expect ledger.send(north, shown, day("2027-02-01"), "") fails :list_has_changed
 }
 
 test "only the latest shipment is reopened, and it gives back just its own beetles" {
   var (ledger, first) = after_one_shipment()
   ledger.assign(north_carabids, carabid, 1, packed)
-  second = ledger.send(north, day("2027-02-02"), "")
+  second = send_list(edit ledger, north)
   expect ledger.reopen(first) fails :later_shipment
   ledger.reopen(second)
   expect ledger.lots[north_carabids].tally() == Tally { sent: 3, packed: 1, kept: 2, held: 4 }

@@ -1,7 +1,7 @@
 // Takes the same steps in a ledger and in one flat list of beetles, and compares what the museums
 // would be told. The list shares no code with the rules.
 import json
-import ./fixtures { day, north, south, south_carabids, two_museums }
+import ./fixtures { north, send_list, south, south_carabids, two_museums }
 import ./ids { LotId, MuseumId }
 import ./ledger { Ledger }
 import ./packing { packing_list }
@@ -71,7 +71,7 @@ fn real_step(edit ledger: Ledger, step: Step) {
       ledger.assign(lot, from, count, Specimen { name: name.name, status, fate })
     }
     :rename(from, to) => ledger.rename(from.name, to.name)
-    :send(is_north) => _ = ledger.send(museum(is_north), day("2027-02-01"), "")
+    :send(is_north) => _ = send_list(edit ledger, museum(is_north))
     :reopen(is_north) => ledger.reopen(ledger.shipments_to(museum(is_north)).last() else return)
   }
 }

@@ -8,6 +8,7 @@ pub type Refusal =
   | type_is_one_specimen
   | has_a_type(name: Text)
   | nothing_to_send
+  | list_has_changed
   | later_shipment
   | code_is_taken(code: Text)
   | number_is_taken(number: Text)
@@ -26,6 +27,8 @@ pub fn Refusal.explanation(self) -> Text {
     :type_is_one_specimen => "A primary type is a single specimen, so pick just one."
     :has_a_type(name) => "{name} already has a primary type, and a species has only one."
     :nothing_to_send => "There's nothing on this packing list any more."
+    :list_has_changed =>
+      "This list has just been changed in another tab. Check it against the parcel first."
     :later_shipment => "Only a museum's latest shipment can be reopened."
     :code_is_taken(code) => "Another museum already has the code {code}."
     :number_is_taken(number) => "This museum already has a loan numbered {number}."

@@ -1,7 +1,7 @@
 // Damages one thing at a time in a saved ledger, and expects it not to be read.
 import json
 import ./fixtures {
-  agra, carabid, day, holotype, north, north_carabids, north_loan, north_weevils, south,
+  agra, carabid, holotype, north, north_carabids, north_loan, north_weevils, send_list, south,
   south_carabids, two_museums, weevil,
 }
 import ./ledger { Ledger }
@@ -17,8 +17,8 @@ fn two_shipments() -> Ledger {
   ledger.assign(north_carabids, carabid, 1, Specimen { name: "Lebia", fate: :kept })
   ledger.assign(north_weevils, weevil, 2, Specimen { ..weevil, fate: :returned })
   ledger.assign(south_carabids, carabid, 6, Specimen { ..carabid, fate: :returned })
-  _ = ledger.send(north, day("2027-02-01"), "")
-  _ = ledger.send(south, day("2027-02-02"), "")
+  _ = send_list(edit ledger, north)
+  _ = send_list(edit ledger, south)
   ledger
 }
 
@@ -128,7 +128,7 @@ test "a settled beetle's lot has to have a row on its list" {
 test "a lot that a filed list only showed as held can be corrected or deleted" {
   var ledger = two_museums()
   ledger.assign(north_carabids, carabid, 1, Specimen { ..agra, fate: :returned })
-  _ = ledger.send(north, day("2027-02-01"), "")
+  _ = send_list(edit ledger, north)
   ledger.correct_lot(north_weevils, Entry { label: "Brentidae", borrowed: 2 })
   expect loads(json.encode(ledger))
   ledger.remove_lot(north_weevils)

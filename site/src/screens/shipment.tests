@@ -1,4 +1,4 @@
-import test_tabs { css, open_tab }
+import test_tabs { css, open_tab, role }
 import ../steps { balance, carabids, divide, figures, send, trays }
 
 with test_tabs
@@ -85,4 +85,20 @@ test "a parcel that another tab has just recorded isn't recorded twice" {
   send(second)
   expect not first.is_visible("Record shipment")
   expect first.count(css(".shipments li")) == 1
+}
+
+test "a list that another tab has just changed isn't filed unseen" {
+  elsewhere = open_tab(carabids, browser: "laptop")
+  elsewhere.click("Return 9 Calleida vespertina")
+  tab = open_tab("/packing")
+  tab.click("Mark as sent")
+  tab.store(:local, "beetle-loans", elsewhere.stored(:local, "beetle-loans"), is_heard: false)
+  expect tab.has_text(css(".summary"), "30 specimens in 3 boxes")
+  tab.click("Record shipment")
+  expect tab.count(css(".shipments li")) == 0
+  expect tab.texts(role(:alert))
+    == ["This list has just been changed in another tab. Check it against the parcel first."]
+  expect tab.has_text(css(".summary"), "39 specimens in 3 boxes")
+  tab.click("Record shipment")
+  expect tab.texts(css(".shipments li")) == ["Mar 1, 2027 39 specimens in 3 boxes"]
 }
