@@ -8,6 +8,13 @@ pub const soon_days = 30
 pub type Urgency = overdue(days: Int) | today | soon(days: Int) | later(days: Int)
 
 pub fn urgency(due: Date, today: Date) -> Urgency {
+  claim match result {
+    :overdue(days) => due < today and days == time.days_between(due, today)
+    :today => due == today
+    :soon(days) => today < due and days == time.days_between(today, due) and days <= 30
+    :later(days) => today < due and days == time.days_between(today, due) and days > 30
+  }
+
   days = time.days_between(today, due)
   if days < 0 { return :overdue(-days) }
   if days == 0 { return :today }
@@ -21,6 +28,12 @@ pub fn open_loans(ledger: Ledger) -> List<LoanId> {
     every it in lot.specimens {
       if it.fate != :kept and it.settled_by is none { result.has(lot.loan) }
     }
+  }
+
+  // No loan is listed twice, or once nothing of it is owed.
+  claim every id in result {
+    result.count(it => it == id) == 1
+      and any _, lot in ledger.lots { lot.loan == id and lot.is_open() }
   }
 
   claim every i in 1..result.size {

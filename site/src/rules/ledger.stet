@@ -93,6 +93,10 @@ pub fn Ledger.new() -> Ledger { Ledger {} }
 
 // A loan's lots, in the order of its paperwork.
 pub fn Ledger.lots_of(self, loan: LoanId) -> Map<LotId, Lot> {
+  claim every id, lot in @lots {
+    result.get(id) == if lot.loan == loan { some(lot) } else { none }
+  }
+
   @lots.filter((_, lot) => lot.loan == loan)
 }
 
