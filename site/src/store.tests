@@ -23,6 +23,9 @@ test "changes are undone and redone one at a time, by button or by keys" {
   expect balance(tab) == ["48", "0", "18", "1", "29"] and tab.is_disabled("Undo")
   tab.click("Redo")
   expect tab.is_visible("Redid the change to 9 Calleida vespertina.")
+  tab.press("ctrl+shift+z")
+  expect balance(tab) == ["48", "0", "27", "21", "0"] and tab.is_disabled("Redo")
+  tab.click("Undo")
   tab.reload()
   expect balance(tab) == ["48", "0", "27", "1", "20"]
 }

@@ -34,6 +34,14 @@ test "a file that isn't a backup changes nothing" {
   expect balance(tab)[0] == "288"
 }
 
+test "a backup whose filed list or settled beetles have been tampered with changes nothing" {
+  tab = open_tab("/")
+  (right, wrong) = each((`"held":8`, `"held":7`), (`"settled_by":5`, `"settled_by":4`))
+  restore(tab, misspelled_backup.replace(right, wrong))
+  expect tab.has_text(role(:alert), "isn't a backup")
+  expect balance(tab)[0] == "288"
+}
+
 test "clearing the example asks first, and leaves each screen saying what to do" {
   tab = open_tab("/")
   tab.click("Start with my own loans")

@@ -28,6 +28,18 @@ test "a primary type can be annotated and packed" {
   expect ledger.lots[north_carabids].count(annotated) == 1
 }
 
+test "nothing that isn't there can be corrected, sent or reopened" {
+  var ledger = two_museums()
+  terms = copy ledger.loans[north_loan].terms
+  list = packing_list(ledger, north)
+  expect ledger.correct_museum(MuseumId(99), Museum { code: "E", name: "East" }) fails :gone
+  expect ledger.correct_loan(LoanId(99), terms) fails :gone
+  expect ledger.correct_lot(LotId(99), Entry { label: "Agra", borrowed: 1 }) fails :gone
+  expect ledger.send(MuseumId(99), list, day("2027-02-01"), "") fails :gone
+  expect ledger.reopen(ShipmentId(99)) fails :gone
+  expect ledger == two_museums()
+}
+
 test "nothing can be added to a museum, a loan or a lot that isn't there" {
   var ledger = two_museums()
   terms = copy ledger.loans.values()[0].terms

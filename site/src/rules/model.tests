@@ -1,11 +1,15 @@
 // Takes the same steps in a ledger and in one flat list of beetles, and compares what the museums
 // would be told. The list shares no code with the rules.
+import csv
 import json
-import ./fixtures { north, send_list, south, south_carabids, two_museums }
+import ./due { open_loans }
+import ./fixtures { north, north_weevils, send_list, south, south_carabids, two_museums }
 import ./ids { LotId, MuseumId }
 import ./ledger { Ledger }
 import ./packing { packing_list }
+import ./paperwork { Museum }
 import ./specimen { Fate, Specimen, Status }
+import ./spreadsheet { to_csv }
 import ./tally { Tally }
 import ./totals { totals_for }
 
@@ -102,19 +106,49 @@ fn compare(ledger: Ledger, owner: MuseumId, owned: [Modeled]) {
     expect account.tally == tally_of(owned.filter(it => it.lot == account.lot))
   }
 
-  for line in list.boxes.flat_map(box => box.lines) {
-    expect line.count
-      == enclosed.count(it => it.lot == line.item.lot and it.is_like(line.item.specimen))
+  boxed = list.boxes.flat_map(box => box.beetles())
+  for one in boxed {
+    expect boxed.count(it => it == one)
+      == enclosed.count(it => it.lot == one.lot and it.is_like(one.specimen))
   }
 
-  for total in totals_for(ledger, owner) {
+  totals = totals_for(ledger, owner)
+  expect totals.sum(it => it.tally.total()) == owned.size
+  for total in totals {
     expect total.tally == tally_of(owned.filter(it => it.is_like(total.species)))
   }
+
+  untold = owned.filter(it => it.fate != :held and it.parcel == 0)
+  expect beetles_in(to_csv(list)).sorted() == untold.map(it => it.in_a_spreadsheet()).sorted()
+}
+
+// Its lot, its name, its type status, and whether it's kept.
+fn Modeled.in_a_spreadsheet(self) -> (Text, Text, Text, Bool) {
+  source = if @lot == south_carabids {
+    "S-1, lot 1"
+  } else if @lot == north_weevils {
+    "N-1, lot 2"
+  } else {
+    "N-1, lot 1"
+  }
+
+  (source, @name, if @is_type { "Holotype" } else { "" }, @fate == :kept)
+}
+
+fn beetles_in(spreadsheet: Str) -> List<(Text, Text, Text, Bool)> {
+  rows = csv.rows(spreadsheet, ',') catch _ { panic("that isn't CSV") }
+  rows[1..].flat_map(row => {
+    count = row[5].to_int() else panic("that isn't a count")
+    List.filled(count, (row[0], row[2], row[3], row[6] == "Kept"))
+  })
 }
 
 test "the lists and totals agree with a flat list of beetles" (steps: List<Step>) {
   set_time_limit(120s)
   var ledger = two_museums()
+
+  // Small boxes make a series run on from one into the next.
+  ledger.correct_museum(north, Museum { code: "N", name: "North", box_size: 2 })
   var model = ledger.lots
     .map((id, lot) => lot.specimens.map(it => Modeled { lot: id, name: it.name }))
     .flatten()
@@ -126,6 +160,10 @@ test "the lists and totals agree with a flat list of beetles" (steps: List<Step>
     for owner in [north, south] {
       compare(ledger, owner, model.filter(it => it.owner() == owner))
     }
+
+    owed = model.filter(it => it.fate == :held or it.is_enclosed())
+    expect open_loans(ledger).map(id => ledger.loans[id].museum)
+      == [south, north].filter(owner => owed.any(it => it.owner() == owner))
   }
 
   expect json.try_decode<Ledger>(json.encode(ledger)) == ledger

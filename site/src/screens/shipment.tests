@@ -79,6 +79,21 @@ test "only the latest parcel can be reopened, which puts its beetles back on the
   expect tab.count(css(".shipments li")) == 1
 }
 
+test "undoing a shipment withdraws its list, and undoing a reopening files it again" {
+  tab = open_tab("/")
+  send(tab)
+  filed = tab.address()
+  tab.click("Undo")
+  expect tab.is_visible("There's no such shipment")
+  tab.click("Redo")
+  tab.click("Reopen this parcel")
+  expect tab.texts(css(".retained li")) == ["1 Agra lucens Paratype E-114, lot 1"]
+  tab.click("Undo")
+  expect tab.is_visible("Nothing is packed for Kestrel Bay Museum.")
+  tab.visit(filed)
+  expect figures(tab)[0] == "48 0 18 1 29"
+}
+
 test "a parcel that another tab has just recorded isn't recorded twice" {
   (first, second) = (open_tab("/packing"), open_tab("/"))
   first.click("Mark as sent")
