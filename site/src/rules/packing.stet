@@ -217,7 +217,6 @@ fn beetles_for(ledger: Ledger, museum: MuseumId) -> List<Beetle> {
 
   var beetles = List<Beetle>()
   for id, lot in ledger.lots {
-    invariant every it in beetles { is_going_to(museum, it, ledger) }
     invariant every like: Beetle {
       beetles.count(it => it == like)
         == if _rest.has(like.lot) { 0 } else { going_to(museum, like, ledger) }

@@ -85,26 +85,18 @@ fn by_species(specimens: [Specimen]) -> List<Total> {
   totals
 }
 
+// These carry "no name has two primary types" over to the list of all of a museum's beetles.
 proof fn one_lot_has_the_type(ledger: Ledger, name: Text) {
   claim ledger.lots.values().count(lot => lot.has_type_of(name)) <= 1
 
-  entries = ledger.lots.entry_list()
-  prove every i in 0..entries.size {
-    every j in 0..i { entries[i].key != entries[j].key }
-  }
-
-  prove every i in 0..entries.size { ledger.lots.get(entries[i].key) == entries[i].value }
-  at_most_one(entries, it => it.value.has_type_of(name))
+  at_most_one(ledger.lots.entry_list(), it => it.value.has_type_of(name))
 }
 
 proof fn types_in_all(lots: [Lot], name: Text) {
   claim lots.flat_map(lot => lot.specimens).count(it => it.is_primary_type_of(name))
     == lots.count(lot => lot.has_type_of(name))
 
-  if lots.last() is some(last) {
-    types_in_all(lots[..lots.size - 1], name)
-    at_most_one(last.specimens, it => it.is_primary_type_of(name))
-  }
+  if lots.last() is some(last) { types_in_all(lots[..lots.size - 1], name) }
 }
 
 proof fn at_most_one<T: Exact>(items: [T], passes: fn(T) -> Bool) {

@@ -47,7 +47,8 @@ fn filed_as(name: Str) -> Text {
 
 // The row gives this total, under this museum's name and code.
 spec fn Row.shows(self, total: Total, museum: Museum) -> Bool {
-  @code == museum.code and @owner == "{museum.name} ({museum.code})"
+  @code == museum.code
+    and @owner == "{museum.name} ({museum.code})"
     and (@name, @status, @note) == (total.species.name, total.species.status, total.species.note)
     and Tally { sent: @sent, packed: @packed, kept: @kept, held: @held } == total.tally
     and @borrowed == @sent + @packed + @kept + @held
@@ -73,11 +74,7 @@ pub fn rows_of(ledger: Ledger) -> List<Row> {
 
   ranks = names.ranks(ledger.names())
   var rows = List<Row>()
-  for id, museum in ledger.museums {
-    invariant rows.sum(row => row.borrowed) + _rest.keys().sum(it => lent(ledger, it)) == ledger.museums.keys().sum(it => lent(ledger, it))
-
-    rows.append(rows_for(ledger, id, museum, ranks))
-  }
+  for id, museum in ledger.museums { rows.append(rows_for(ledger, id, museum, ranks)) }
 
   rows
 }
@@ -88,10 +85,9 @@ fn rows_for(ledger: Ledger, id: MuseumId, museum: Museum, ranks: Map<Text, Int>)
   claim result.sum(row => row.borrowed) == lent(ledger, id)
 
   totals = totals_for(ledger, id).sorted_by(it => it.species.list_order(ranks))
-  prove totals.sum(it => it.tally.sent + it.tally.packed + it.tally.kept + it.tally.held) == lent(ledger, id)
-  rows = totals.map(total => row_for(id, museum, total))
-  prove rows.sum(row => row.borrowed) == totals.sum(it => it.tally.sent + it.tally.packed + it.tally.kept + it.tally.held)
-  rows
+  prove totals.sum(it => it.tally.sent + it.tally.packed + it.tally.kept + it.tally.held)
+    == lent(ledger, id)
+  totals.map(total => row_for(id, museum, total))
 }
 
 fn row_for(id: MuseumId, museum: Museum, total: Total) -> Row {
