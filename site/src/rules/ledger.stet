@@ -54,8 +54,7 @@ pub type Ledger {
       @lots.has(id) or not before.specimens.any(it => it.is_settled())
     }
   }
-  // Only sending and reopening can touch a filed list, or change which beetles are settled, and
-  // how.
+  // Only sending and reopening can touch a filed list or a settled beetle.
   claim every method except [send, reopen] {
     identical(@shipments, old @shipments) and every id, lot in @lots {
       settled(lot) == if (old @lots).get(id) is some(before) { settled(before) } else { [] }
@@ -65,7 +64,11 @@ pub type Ledger {
   claim every method except [correct_lot, remove_lot, remove_loan] {
     every id, before in old @lots { @lots.get(id)?.entry == before.entry }
   }
-  // Only picking and renaming change what has been decided about a beetle.
+  // They only join it when a lot is added or corrected.
+  claim every method except [add_lot] {
+    every id, _ in @lots { (old @lots).has(id) }
+  }
+  // No other change, such as one to a museum or a loan, alters a lot.
   claim every method except [assign, rename, send, reopen, correct_lot] {
     every id, before in old @lots { not @lots.has(id) or @lots[id] == before }
   }
