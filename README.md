@@ -21,7 +21,8 @@ The first visit shows made-up loans. "Start with my own loans" clears them.
    them a name or a type status, and say whether they stay, go back or are kept.
 3. **Packing.** Each museum has a list with totals by species, the contents of each box, what's kept,
    and a reconciliation with each loan. Print it, and mark it as sent. That files a copy, and the
-   next list counts those beetles as returned earlier.
+   next list counts those beetles as returned earlier. If another tab has just changed the list,
+   nothing is filed until you've seen the new one.
 4. **Species.** This totals every beetle by owner or by name, and can change a name in all the lots.
 
 The work is saved in the browser, and Backup saves it to a file. Undo goes back up to 100 changes,
@@ -58,41 +59,64 @@ change it in "Correct the paperwork", "Name or divide" or "Rename everywhere".
 
 ## The rules, and what's proved
 
-A *primary type* is the unique reference for its species: a holotype, a lectotype or a neotype.
-These are proved of the code in site/src/rules, for every call that returns. A saved ledger or a
-backup is only loaded if its lots add up, belong to their loans' museums, and keep the rules on
-primary types.
+A *primary type* is the unique reference for its species: a holotype, a lectotype or a neotype. A
+beetle is *settled* once a sent list has returned it or reported it as kept. These are proved of the
+code in site/src/rules and of the Species screen's rows, for every call that returns.
 
 - **Every lot adds up.** Those returned (sent or packed), kept and still held come to the number
-  borrowed. So does each row of a new list's reconciliation, and a museum's totals by name come to
-  what it lent.
+  borrowed, and each of those figures counts just the beetles that are in that place. The number
+  borrowed only changes when that lot's paperwork is corrected. Deleting a lot or a loan takes no
+  other lot with it.
 - **Renaming never changes an owner.** Nothing that the ledger can do moves a lot to another museum
   or loan. Picking some beetles changes just that many, in just that lot, and renaming everywhere
-  changes only names.
+  changes only names. Correcting a lot keeps the beetles that have been named or moved.
 - **A primary type is never marked as kept,** and no name has two of them.
-- **A primary type is listed individually** in a packing list's boxes and totals by species, and by
-  the function that makes the lines of the desk, the trays and the reconciliation. On the Species
-  screen, that's only tested.
-- **A museum's boxes hold only its own beetles that are marked to go back.** The boxes, the totals by
-  species and the reconciliation come to the same number, and no lot with a packed beetle is left
-  out. No box is empty or overfull. That each name's and each lot's share of that number is right is
-  only tested.
-- **A sent beetle isn't sent again.** Recording a shipment settles all of that museum's packed and
-  kept beetles, and no other museum's. Picking, renaming and correcting can't change a settled
-  beetle, and its lot can't be deleted.
-- **No loan that's owed is missing from the list that the desk draws,** and it's in order of due date.
+- **A primary type is listed individually** in every part of a packing list, in the Species screen's
+  rows, and by the function that makes the lines of the desk and the trays.
+- **A museum's boxes hold each of its beetles that's marked to go back, once, and nothing else.**
+  Each is under its own name and lot, and each species' total is right. No box is empty or overfull.
+  Primary types get boxes of their own, and apart from that no spare box is used.
+- **The reconciliation has one row for each lot** of the museum's loans that aren't wholly settled.
+  A row has its lot's own figures, and names every beetle that's going back or is newly kept.
+- **The Species screen's rows count each beetle once,** under its own museum and its present name,
+  with the right number in each place.
+- **What's filed is the list that was shown.** Recording a shipment settles just the beetles on that
+  list. It's only refused if there's nothing to report, or the list has changed since it was drawn.
+- **A sent beetle isn't sent again,** unless its parcel is reopened. Nothing else that the ledger can
+  do changes a settled beetle, deletes its lot or alters a filed list.
+- **Reopening a parcel gives back all of its beetles, and no others,** packed or kept as they were,
+  and withdraws its list. It works for a museum's latest parcel, and for no earlier one.
+- **The loans that the desk is given are just those that are owed,** each once, in order of due date.
+  The count of days until one is due is right for the date that's given as today.
 
-It's also proved that the page only clears everything, or restores a backup, after a yes.
+It's also proved that the page only clears everything, or restores a backup, after a yes. Those two,
+and Undo and Redo, put a whole other ledger in place. That one meets the checks below, but the rules
+above on what may change don't apply, so Undo can take back a shipment.
+
+## What's checked as it's loaded
+
+Saved work or a backup is only loaded if all of this holds. Every change is proved to keep it true.
+
+- Each lot adds up, belongs to its loan's museum, and keeps the rules on primary types.
+- Each filed list adds up, row by row, and its boxes, species and rows come to the same number. No
+  box is empty or overfull, each lot in a box has a row, and no primary type is kept or shares a line.
+- Each settled beetle's shipment is on file, and went to that beetle's museum. Each filed row
+  returned and reported just as many as its shipment has settled in that lot.
+
+A file that's been edited by hand still loads if it keeps to all that. For instance, nothing compares
+the names on a filed list with those in its lots, or "returned earlier" with the earlier lists.
 
 ## What's only tested
 
-No proof covers what the screens draw, or what their forms pass to the rules. Page tests read back
-the figures, lists and counts of drawn beetles, and compare them with answers worked out by hand.
-They also try mistakes, two tabs at once, a full disk, a phone's width and random clicks. Another
-test takes random steps in both the ledger and a plain list of beetles, and compares the results.
+No proof covers what the screens draw, or what their forms pass to the rules. That includes the
+desk's search, and the Species table's grouping and subtotals. Page tests read back the figures,
+lists and counts of drawn beetles, and compare them with answers worked out by hand. They also try
+mistakes, two tabs at once, a tab that hasn't yet heard of another's change, a full disk, a phone's
+width and random clicks. Another test takes random steps in both the ledger and a plain list of
+beetles, and compares the lists, the totals, the CSV and the desk.
 
-Also only tested: that primary types get boxes of their own and no spare boxes are used, the count
-of days until a loan is due, the CSV, reopening a parcel, saving, backups and Undo.
+Also only tested: the CSV, the order of lines and the numbering of lots, today's date, that a code or
+a loan number isn't used twice, saving, backups and Undo, and that damaged data is turned down.
 
 How names are spelled, set in italics and put in order is only tested too, and so are pasted lots.
 Those tests build names and lines from their parts, and check that they're read as they were meant.
