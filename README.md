@@ -99,7 +99,8 @@ Saved work or a backup is only loaded if all of this holds. Every change is prov
 
 - Each lot adds up, belongs to its loan's museum, and keeps the rules on primary types.
 - Each filed list adds up, row by row, and its boxes, species and rows come to the same number. No
-  box is empty or overfull, each lot in a box has a row, and no primary type is kept or shares a line.
+  box is empty or overfull, each lot in a box has a row, and no primary type is kept or shares a
+  line.
 - Each settled beetle's shipment is on file, and went to that beetle's museum. Each filed row
   returned and reported just as many as its shipment has settled in that lot.
 
