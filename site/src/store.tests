@@ -100,3 +100,17 @@ test "a save that fails is reported, and the changes are still there to back up"
   tab.click("Undo")
   expect balance(tab) == ["48", "0", "27", "1", "20"]
 }
+
+test "a form that was opened before another tab's correction doesn't take that back" {
+  (first, second) = (open_tab("/loans/2"), open_tab("/loans/2"))
+  first.click("Correct lot 1")
+  second.click("Correct lot 1")
+  second.type("Number borrowed", "84")
+  second.click("Save")
+  first.type("Details on the invoice", "Peru")
+  first.click("Save")
+  expect balance(second)[0] == "115"
+  expect first.texts(role(:alert))
+    == ["This has been changed in another tab, so nothing was saved. Cancel, and open it again."]
+  expect first.value("Details on the invoice") == "Peru"
+}
