@@ -99,7 +99,7 @@ pub fn set_borrower(borrower: Str) {
 pub fn set_box_size(id: MuseumId, box_size: BoxSize) {
   change("the change of box size", it => {
     museum = copy (it.ledger.museums.get(id) else fail Refusal.gone)
-    it.ledger.correct_museum(id, Museum { ..museum, box_size })
+    it.ledger.correct_museum(id, museum, Museum { ..museum, box_size })
   })
 }
 
@@ -113,29 +113,28 @@ pub fn rename(from: Str, to: Str) {
   change("renaming {from} as {to}", it => it.ledger.rename(from, to))
 }
 
-// Adds the museum if it has no id yet.
-pub fn save_museum(id: MuseumId?, museum: Museum) {
-  match id {
-    some(known) =>
-      change("the change to {museum.name}", it => it.ledger.correct_museum(known, museum))
-    none => _ = change("adding {museum.name}", it => {
-      // With a museum of her own in it, it's no longer just the example.
-      it.is_example = false
-      it.ledger.add_museum(museum)
-    })
-  }
+pub fn add_museum(museum: Museum) {
+  _ = change("adding {museum.name}", it => {
+    // With a museum of her own in it, it's no longer just the example.
+    it.is_example = false
+    it.ledger.add_museum(museum)
+  })
+}
+
+pub fn correct_museum(id: MuseumId, shown: Museum, museum: Museum) {
+  change("the change to {museum.name}", it => it.ledger.correct_museum(id, shown, museum))
 }
 
 pub fn remove_museum(id: MuseumId) {
   change("deleting the museum", it => it.ledger.remove_museum(id))
 }
 
-// Adds the loan if it has no id yet.
-pub fn save_loan(museum: MuseumId, id: LoanId?, terms: Terms) -> LoanId {
-  known =
-    id else return change("adding loan {terms.number}", it => it.ledger.add_loan(museum, terms))
-  change("the change to loan {terms.number}", it => it.ledger.correct_loan(known, terms))
-  known
+pub fn add_loan(museum: MuseumId, terms: Terms) -> LoanId {
+  change("adding loan {terms.number}", it => it.ledger.add_loan(museum, terms))
+}
+
+pub fn correct_loan(id: LoanId, shown: Terms, terms: Terms) {
+  change("the change to loan {terms.number}", it => it.ledger.correct_loan(id, shown, terms))
 }
 
 pub fn remove_loan(id: LoanId) { change("deleting the loan", it => it.ledger.remove_loan(id)) }
@@ -146,8 +145,8 @@ pub fn add_lots(loan: LoanId, entries: [Entry]) {
   })
 }
 
-pub fn correct_lot(id: LotId, entry: Entry) {
-  change("the correction to {entry.label}", it => it.ledger.correct_lot(id, entry))
+pub fn correct_lot(id: LotId, shown: Entry, entry: Entry) {
+  change("the correction to {entry.label}", it => it.ledger.correct_lot(id, shown, entry))
 }
 
 pub fn remove_lot(id: LotId) { change("deleting the lot", it => it.ledger.remove_lot(id)) }

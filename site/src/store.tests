@@ -114,3 +114,35 @@ test "a form that was opened before another tab's correction doesn't take that b
     == ["This has been changed in another tab, so nothing was saved. Cancel, and open it again."]
   expect first.value("Details on the invoice") == "Peru"
 }
+
+// Each form that begins with what's saved, a field for another tab to change, and one for this tab.
+table Form | address: Str | button: Str     | theirs: Str       | typed: Str   | ours: Str {
+  lot      | "/loans/2"   | "Correct lot 1" | "Number borrowed" | "84"         | "Details on the invoice"
+  loan     | "/loans/2"   | "Edit loan"     | "Due back"        | "2028-01-01" | "Permission to keep"
+  museum   | "/loans"     | "Edit KBM"      | "Address"         | "1 New Road" | "Curator"
+}
+
+test "no form saves over a change that it didn't show, and each saves once it's opened again" {
+  set_time_limit(120s)
+  form = Form.all[each(0..Form.all.size)]
+  (tab, elsewhere) = (open_tab(form.address), open_tab(form.address, browser: "laptop"))
+  tab.click(form.button)
+  tab.type(form.ours, "Ours")
+  elsewhere.click(form.button)
+  elsewhere.type(form.theirs, form.typed)
+  elsewhere.click("Save")
+  theirs = elsewhere.stored(:local, "beetle-loans")
+  tab.store(:local, "beetle-loans", theirs, is_heard: each(true, false))
+  for _ in 0..2 {
+    tab.click("Save")
+    expect tab.stored(:local, "beetle-loans") == theirs
+      and tab.has_text(role(:alert), "another tab")
+  }
+
+  tab.click("Cancel")
+  tab.click(form.button)
+  tab.type(form.ours, "Ours")
+  tab.click("Save")
+  tab.click(form.button)
+  expect (tab.value(form.theirs), tab.value(form.ours)) == (form.typed, "Ours")
+}

@@ -49,16 +49,18 @@ pub view NewLotForm(loan: LoanId) {
 }
 
 pub view LotDialog(id: LotId, entry: Entry, on.close) {
+  // `entry` follows other tabs' changes, and this doesn't.
+  var shown = entry
   var typed = Typed { borrowed: entry.borrowed, label: entry.label, details: entry.details }
   var problem = ""
 
   fn save() {
-    corrected = @typed.entry(saved_label: entry.label) else {
+    corrected = @typed.entry(saved_label: @shown.label) else {
       @problem = incomplete
       return
     }
 
-    store.correct_lot(id, corrected) catch refusal {
+    store.correct_lot(id, @shown, corrected) catch refusal {
       @problem = refusal.explanation()
       return
     }

@@ -13,10 +13,18 @@ pub view LoanDialog(
   on.saved: LoanId,
   on.close,
 ) {
+  // `terms` follows other tabs' changes, and this doesn't.
+  var shown = terms
   var number = terms?.number else ""
   var due: Date? = terms?.due
   var permission = terms?.permission else ""
   var problem = ""
+
+  fn add_or_correct(entered: Terms) -> LoanId {
+    known = id else return store.add_loan(museum, entered)
+    store.correct_loan(known, @shown else panic("a loan with an id has terms"), entered)
+    known
+  }
 
   fn save() {
     if trim(@number).is_empty() or @due is none {
@@ -25,7 +33,7 @@ pub view LoanDialog(
     }
 
     entered = Terms { number: trim(@number), due: @due else return, permission: trim(@permission) }
-    saved = store.save_loan(museum, id, entered) catch refusal {
+    saved = add_or_correct(entered) catch refusal {
       @problem = refusal.explanation()
       return
     }

@@ -10,6 +10,8 @@ pub view MuseumDialog(
   museum: Museum = Museum { code: "", name: "" },
   on.close,
 ) {
+  // `museum` follows other tabs' changes, and this doesn't.
+  var shown = museum
   var draft = museum
   var problem = ""
 
@@ -27,7 +29,12 @@ pub view MuseumDialog(
       return
     }
 
-    store.save_museum(id, entered) catch refusal {
+    {
+      match id {
+        some(known) => store.correct_museum(known, @shown, entered)
+        none => store.add_museum(entered)
+      }
+    } catch refusal {
       @problem = refusal.explanation()
       return
     }

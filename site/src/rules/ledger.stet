@@ -121,7 +121,10 @@ pub fn Ledger.add_museum(edit self, museum: Museum) -> MuseumId {
   id
 }
 
-pub fn Ledger.correct_museum(edit self, id: MuseumId, museum: Museum) {
+// In each correction, `shown` is what her form began with. Another tab may have changed it since.
+pub fn Ledger.correct_museum(edit self, id: MuseumId, shown: Museum, museum: Museum) {
+  claim if succeeds { (old @museums).get(id) == shown }
+
   if not @museums.has(id) { fail Refusal.gone }
   @check_code(museum.code, apart_from: id)
   @museums[id] = museum
@@ -147,7 +150,8 @@ pub fn Ledger.add_loan(edit self, museum: MuseumId, terms: Terms) -> LoanId {
   id
 }
 
-pub fn Ledger.correct_loan(edit self, id: LoanId, terms: Terms) {
+pub fn Ledger.correct_loan(edit self, id: LoanId, shown: Terms, terms: Terms) {
+  claim if succeeds { (old @loans).get(id)?.terms == shown }
   claim every other, loan in old @loans {
     @loans.get(other) == if succeeds and other == id { Loan { ..loan, terms } } else { loan }
   }
@@ -195,7 +199,8 @@ pub fn Ledger.add_lot(edit self, loan: LoanId, entry: Entry) -> LotId {
   id
 }
 
-pub fn Ledger.correct_lot(edit self, id: LotId, entry: Entry) {
+pub fn Ledger.correct_lot(edit self, id: LotId, shown: Entry, entry: Entry) {
+  claim if succeeds { (old @lots).get(id)?.entry == shown }
   claim if fails {
     identical(self, old self)
   } else {

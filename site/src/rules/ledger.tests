@@ -32,9 +32,10 @@ test "nothing that isn't there can be corrected, sent or reopened" {
   var ledger = two_museums()
   terms = copy ledger.loans[north_loan].terms
   list = packing_list(ledger, north)
-  expect ledger.correct_museum(MuseumId(99), Museum { code: "E", name: "East" }) fails :gone
-  expect ledger.correct_loan(LoanId(99), terms) fails :gone
-  expect ledger.correct_lot(LotId(99), Entry { label: "Agra", borrowed: 1 }) fails :gone
+  (east, entry) = (Museum { code: "E", name: "East" }, Entry { label: "Agra", borrowed: 1 })
+  expect ledger.correct_museum(MuseumId(99), east, east) fails :gone
+  expect ledger.correct_loan(LoanId(99), terms, terms) fails :gone
+  expect ledger.correct_lot(LotId(99), entry, entry) fails :gone
   expect ledger.send(MuseumId(99), list, day("2027-02-01"), "") fails :gone
   expect ledger.reopen(ShipmentId(99)) fails :gone
   expect ledger == two_museums()
@@ -103,9 +104,11 @@ test "a lot or a loan can be deleted until some of it has been sent" {
 test "a museum's code, and its number for a loan, can't be used twice" {
   var ledger = two_museums()
   expect ledger.add_museum(Museum { code: "n", name: "New" }) fails :code_is_taken("n")
-  expect ledger.correct_museum(south, Museum { code: "N", name: "South" }) fails :code_is_taken("N")
+  shown = copy ledger.museums[south]
+  expect ledger.correct_museum(south, shown, Museum { ..shown, code: "N" }) fails :code_is_taken("N")
   terms = Terms { number: "N-1", due: day("2028-01-01") }
   expect ledger.add_loan(north, terms) fails :number_is_taken("N-1")
-  ledger.correct_loan(north_loan, terms)
-  ledger.correct_loan(south_loan, terms)
+  for loan in [north_loan, south_loan] {
+    ledger.correct_loan(loan, copy ledger.loans[loan].terms, terms)
+  }
 }

@@ -148,7 +148,8 @@ test "the lists and totals agree with a flat list of beetles" (steps: List<Step>
   var ledger = two_museums()
 
   // Small boxes make a series run on from one into the next.
-  ledger.correct_museum(north, Museum { code: "N", name: "North", box_size: 2 })
+  shown = copy ledger.museums[north]
+  ledger.correct_museum(north, shown, Museum { ..shown, box_size: 2 })
   var model = ledger.lots
     .map((id, lot) => lot.specimens.map(it => Modeled { lot: id, name: it.name }))
     .flatten()

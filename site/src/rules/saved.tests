@@ -129,7 +129,8 @@ test "a lot that a filed list only showed as held can be corrected or deleted" {
   var ledger = two_museums()
   ledger.assign(north_carabids, carabid, 1, Specimen { ..agra, fate: :returned })
   _ = send_list(edit ledger, north)
-  ledger.correct_lot(north_weevils, Entry { label: "Brentidae", borrowed: 2 })
+  shown = copy ledger.lots[north_weevils].entry
+  ledger.correct_lot(north_weevils, shown, Entry { label: "Brentidae", borrowed: 2 })
   expect loads(json.encode(ledger))
   ledger.remove_lot(north_weevils)
   expect loads(json.encode(ledger))
