@@ -126,6 +126,7 @@ pub fn Ledger.correct_museum(edit self, id: MuseumId, shown: Museum, museum: Mus
   claim if succeeds { (old @museums).get(id) == shown }
 
   if not @museums.has(id) { fail Refusal.gone }
+  if @museums[id] != shown { fail Refusal.has_changed }
   @check_code(museum.code, apart_from: id)
   @museums[id] = museum
 }
@@ -157,6 +158,7 @@ pub fn Ledger.correct_loan(edit self, id: LoanId, shown: Terms, terms: Terms) {
   }
 
   museum = @loans.get(id)?.museum else fail Refusal.gone
+  if @loans[id].terms != shown { fail Refusal.has_changed }
   @check_number(museum, terms.number, apart_from: id)
   @loans[id].terms = terms
 }
@@ -210,6 +212,7 @@ pub fn Ledger.correct_lot(edit self, id: LotId, shown: Entry, entry: Entry) {
   claim every other, lot in old @lots { other == id or @lots.get(other) == lot }
 
   if not @lots.has(id) { fail Refusal.gone }
+  if @lots[id].entry != shown { fail Refusal.has_changed }
   @lots[id].correct(entry)
 }
 

@@ -105,7 +105,9 @@ test "a museum's code, and its number for a loan, can't be used twice" {
   var ledger = two_museums()
   expect ledger.add_museum(Museum { code: "n", name: "New" }) fails :code_is_taken("n")
   shown = copy ledger.museums[south]
-  expect ledger.correct_museum(south, shown, Museum { ..shown, code: "N" }) fails :code_is_taken("N")
+  expect ledger.correct_museum(south, shown, Museum { ..shown, code: "N" }) fails :code_is_taken(
+    "N"
+  )
   terms = Terms { number: "N-1", due: day("2028-01-01") }
   expect ledger.add_loan(north, terms) fails :number_is_taken("N-1")
   for loan in [north_loan, south_loan] {

@@ -2,6 +2,7 @@
 
 pub type Refusal =
   | gone  // The museum, loan or lot has been deleted, perhaps in another tab.
+  | has_changed
   | too_few(available: Int)
   | already_settled
   | type_cannot_be_kept
@@ -19,6 +20,8 @@ pub type Refusal =
 pub fn Refusal.explanation(self) -> Text {
   match self {
     :gone => "That has been deleted, perhaps in another tab."
+    :has_changed =>
+      "This has been changed in another tab, so nothing was saved. Cancel, and open it again."
     :too_few(0) => "Those beetles have been changed, perhaps in another tab."
     :too_few(1) => "There is only 1 to pick."
     :too_few(available) => "There are only {available} to pick from."
