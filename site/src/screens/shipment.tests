@@ -117,3 +117,12 @@ test "a list that another tab has just changed isn't filed unseen" {
   tab.click("Record shipment")
   expect tab.texts(css(".shipments li")) == ["Mar 1, 2027 39 specimens in 3 boxes"]
 }
+
+test "beetles that another tab packs while the dialog is open aren't recorded as sent" {
+  (first, second) = (open_tab("/packing"), open_tab(carabids))
+  first.click("Mark as sent")
+  second.click("Return 9 Calleida vespertina")
+  first.click("Record shipment")
+  expect balance(second) == ["48", "0", "27", "1", "20"]
+  expect first.has_text(role(:alert), "Check it against the parcel first.")
+}
