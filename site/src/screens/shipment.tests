@@ -126,3 +126,32 @@ test "beetles that another tab packs while the dialog is open aren't recorded as
   expect balance(second) == ["48", "0", "27", "1", "20"]
   expect first.has_text(role(:alert), "Check it against the parcel first.")
 }
+
+// A change to each part of a list. None of them alters the figures that the dialog gives.
+table Change | address: Str | button: Str                        | field: Str        | typed: Str      | accept: Str {
+  beetles    | "/lots/4"    | "Name or divide 8 Oreodera fumosa" | "Name"            | "Oreodera nova" | "Apply"
+  lot        | "/loans/2"   | "Correct lot 3"                    | "Number borrowed" | "41"            | "Save"
+  loan       | "/loans/2"   | "Edit loan"                        | "Due back"        | "2028-01-01"    | "Save"
+  museum     | "/loans"     | "Edit KBM"                         | "Address"         | "1 New Road"    | "Save"
+}
+
+test "a list that changes in any way while the dialog is open is only filed after a warning" {
+  set_time_limit(120s)
+  change = Change.all[each(0..Change.all.size)]
+  (tab, elsewhere) = (open_tab("/packing"), open_tab(change.address, browser: "laptop"))
+  tab.click("Mark as sent")
+  tab.type("Tracking number", "RX 42")
+  elsewhere.click(change.button)
+  elsewhere.type(change.field, change.typed)
+  elsewhere.click(change.accept)
+  theirs = elsewhere.stored(:local, "beetle-loans")
+  tab.store(:local, "beetle-loans", theirs, is_heard: each(true, false))
+  tab.click("Record shipment")
+  expect tab.stored(:local, "beetle-loans") == theirs
+  expect tab.has_text(role(:alert), "Check it against the parcel first.")
+  tab.click("Record shipment")
+  expect tab.texts(css(".dated")) == ["Sent Mar 1, 2027 Tracking RX 42"]
+  elsewhere.click("Packing")
+  expect tab.texts(css(".sheet :is(dd, td, .outcome)"))
+    == elsewhere.texts(css(".sheet :is(dd, td, .outcome)"))
+}
