@@ -6,17 +6,20 @@ import ../calendar
 import ../parts/forms { FormDialog }
 import ../parts/sheet { contents }
 import ../rules/ids { MuseumId }
-import ../rules/packing { PackingList }
+import ../rules/packing { PackingList, packing_list }
 import ../store
 
 pub view SendDialog(id: MuseumId, list: PackingList, on.close) {
+  // `list` follows other tabs' changes. This only does once she's been warned of them.
+  var shown = list
   var day: Date? = calendar.today
   var tracking = ""
   var problem = ""
 
   fn send() {
     sent_on = @day else return
-    shipment = store.send(id, list, sent_on, unicode.trim(@tracking)) catch refusal {
+    shipment = store.send(id, @shown, sent_on, unicode.trim(@tracking)) catch refusal {
+      if refusal == :list_has_changed { @shown = packing_list(store.ledger, id) }
       @problem = refusal.explanation()
       return
     }
@@ -25,15 +28,15 @@ pub view SendDialog(id: MuseumId, list: PackingList, on.close) {
   }
 
   <FormDialog
-    title="Sent to {list.museum.name}"
+    title="Sent to {@shown.museum.name}"
     accept="Record shipment"
     problem={edit @problem}
     on.accept={send()}
     on.close={on.close()}
   >
     <p class="summary">
-      "{contents(list)}"
-      if list.newly_kept() > 0 { ", and word of {list.newly_kept()} that you're keeping" }
+      "{contents(@shown)}"
+      if @shown.newly_kept() > 0 { ", and word of {@shown.newly_kept()} that you're keeping" }
       ". A copy of this list is filed, and its beetles can't be changed unless you reopen it."
     </p>
     <label>"Date sent" <input type="date" required value={edit @day}/></label>
