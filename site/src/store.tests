@@ -146,3 +146,15 @@ test "no form saves over a change that it didn't show, and each saves once it's 
   tab.click(form.button)
   expect (tab.value(form.theirs), tab.value(form.ours)) == (form.typed, "Ours")
 }
+
+test "Undo in a tab that couldn't save doesn't erase what another tab has saved since" {
+  (first, second) = (open_tab(carabids), open_tab("/lots/5"))
+  first.set_storage_full(true)
+  first.click("Return 9 Calleida vespertina")
+  first.set_storage_full(false)
+  second.click("Return 8 Agrilus smaragdulus")
+  first.click("Undo")
+  second.reload()
+  expect balance(second) == ["14", "0", "8", "0", "6"]
+  expect first.has_text(role(:alert), "couldn't save")
+}
