@@ -1,4 +1,4 @@
-import test_tabs { open_tab, role }
+import test_tabs { BrowserTab, open_tab, role }
 import ./steps { balance, carabids, divide, trays }
 
 with test_tabs
@@ -157,4 +157,34 @@ test "Undo in a tab that couldn't save doesn't erase what another tab has saved 
   second.reload()
   expect balance(second) == ["14", "0", "8", "0", "6"]
   expect first.has_text(role(:alert), "couldn't save")
+}
+
+// Each way that a tab can write to what's saved.
+type Move = change | undo | redo
+
+fn make(tab: BrowserTab, move: Move, tray: Str) {
+  match move {
+    :change => tab.click("Return {tray}")
+    :undo => tab.press("ctrl+z")
+    :redo => tab.press("ctrl+shift+z")
+  }
+}
+
+test "whatever a tab did last, and whether or not that was saved, it erases no other tab's work" {
+  set_time_limit(120s)
+  (first, second) = (open_tab(carabids), open_tab("/lots/5"))
+
+  // This leaves it steps both to undo and to redo.
+  for tray in ["6 Agra lucens (paratype)", "11 Lebia nebulosa", "1 Agra lucens (paratype)"] {
+    first.click("Put back {tray}")
+  }
+
+  first.click("Undo")
+  first.set_storage_full(each(false, true))
+  make(first, Move.all[each(0..Move.all.size)], "9 Calleida vespertina")
+  first.set_storage_full(false)
+  second.click("Return 8 Agrilus smaragdulus")
+  make(first, Move.all[each(0..Move.all.size)], "20 Carabidae")
+  second.reload()
+  expect balance(second) == ["14", "0", "8", "0", "6"]
 }
