@@ -70,7 +70,8 @@ fn current_version() -> Version {
 }
 
 fn go_to(version: Version) {
-  @saved.set(version.workspace)
+  // After a failed save this tab doesn't hear of others, and `set` would erase what they've saved.
+  @saved.change(it => it = version.workspace)
   @last_change = version.made_by
 }
 
