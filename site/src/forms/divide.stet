@@ -53,7 +53,7 @@ pub view DivideDialog(id: LotId, lot: Lot, from: Specimen, picked: Int, on.close
     on.close()
   }
 
-  <dialog.Dialog aria-label="Name or divide" on.close={on.close()}>
+  <dialog.AlertDialog role="dialog" aria-label="Name or divide" on.close={on.close()}>
     <form novalidate on.submit={apply()} on.input={@problem = ""}>
       <h2>"Pick from {@available} " <Determination specimen={from}/></h2>
       <div class="tray">
@@ -85,7 +85,7 @@ pub view DivideDialog(id: LotId, lot: Lot, from: Specimen, picked: Int, on.close
       <Problem text={@problem}/>
       <Buttons accept="Apply" on.cancel={on.close()}/>
     </form>
-  </dialog.Dialog>
+  </dialog.AlertDialog>
 }
 
 view FateChoice(edit fate: Fate, status: Status) {
