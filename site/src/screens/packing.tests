@@ -131,3 +131,23 @@ test "a qualified name has its own total after the plain name, with the qualifie
     `"E-114, lot 1",Carabidae,nr. Lebia,,,5,Box 2`,
   ]
 }
+
+test "her address is on the list and saved as she types it, without leaving the field" {
+  tab = open_tab("/packing")
+  tab.type("Your name and address", "Ada Byron")
+  if each(true, false) { tab.reload() }
+  expect tab.texts(css(".addresses dd"))[1] == "Ada Byron"
+}
+
+test "a stretch of typing in her address is one step to undo" {
+  tab = open_tab("/packing")
+  before = tab.value("Your name and address")
+  for round in ["Ada", "Mary"] {
+    for typed in [round, "{round} B", "{round} Byron"] { tab.type("Your name and address", typed) }
+    tab.click("Undo")
+    expect tab.value("Your name and address") == before and tab.is_disabled("Undo")
+  }
+
+  tab.click("Redo")
+  expect tab.texts(css(".addresses dd"))[1] == "Mary Byron" and tab.is_disabled("Redo")
+}
