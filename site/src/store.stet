@@ -16,6 +16,7 @@ import ./rules/specimen { Specimen, lines_of }
 import ./workspace { Workspace }
 
 const undo_steps = 100
+const address_change = "the change to your address"
 
 // `made_by` describes the change that led to this version, as in "reopening the parcel".
 data Version { workspace: Workspace, made_by: Text }
@@ -42,7 +43,10 @@ fn change<R: Owned>(description: Str, make_change: pure fn(edit Workspace) -> R 
     (was, make_change(edit it))
   })
 
-  if before != @saved.value {
+  // Her address is saved at each key, and a stretch of that is one step.
+  is_still_typing =
+    description == address_change and @last_change == description and @can_undo and not @can_redo
+  if before != @saved.value and not is_still_typing {
     @history.record(Version { workspace: before, made_by: @last_change })
     @last_change = description
   }
@@ -94,7 +98,7 @@ pub fn return_all_held(id: LotId) {
 }
 
 pub fn set_borrower(borrower: Str) {
-  change("the change to your address", it => it.ledger.borrower = borrower)
+  change(address_change, it => it.ledger.borrower = borrower)
 }
 
 pub fn set_box_size(id: MuseumId, box_size: BoxSize) {

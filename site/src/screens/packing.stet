@@ -95,6 +95,6 @@ view Controls(id: MuseumId, list: PackingList) {
   </label>
   <label>
     "Your name and address"
-    <textarea rows="3" value={list.borrower} on.change={set_borrower(value)}></textarea>
+    <textarea rows="3" value={list.borrower} on.input={set_borrower(value)}></textarea>
   </label>
 }
