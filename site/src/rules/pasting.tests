@@ -73,3 +73,21 @@ test "a line with no name, or with a second number for one, is refused" (count: 
     expect read_entries(line.replace("Peru", "")) fails UnreadableLine { number: 1 }
   }
 }
+
+test "a row with a blank count or name doesn't take one from its details" {
+  row = each("Carabidae\t\t1998", "\tCarabidae\t1998", "48\t\tPeru")
+  expect read_entries("3\tAgra\n{row}") fails UnreadableLine { number: 2 }
+}
+
+test "the second line of a spreadsheet's cell isn't a lot" {
+  expect read_entries("48\tCarabidae\t\"Peru\n12 km N of Cusco\"") fails _
+}
+
+test "a comma in an author's parentheses doesn't cut the name short" {
+  expect read_entries("2 Agra lucens (Erwin, 2002), Peru")
+    == [Entry { label: "Agra lucens (Erwin, 2002)", details: "Peru", borrowed: 2 }]
+}
+
+test "a space that doesn't break can follow the count" {
+  expect read_entries("48\u{a0}Carabidae") == [Entry { label: "Carabidae", borrowed: 48 }]
+}
