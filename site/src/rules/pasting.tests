@@ -41,6 +41,12 @@ table Label | text: Str {
   suffix    | "Trox"
   code      | "Agra sp. X"
   hybrid    | "Carabus auratus x cancellatus"
+  authored  | "Agra (Agridia) lucens (Erwin, 2002)"
+}
+
+// A spreadsheet that has no signs has no column for them.
+fn column_of(sign: Str) -> Text {
+  if sign.is_empty() { "" } else { "{sign}\t" }
 }
 
 // Each way that a line can put its count, its sign and its name.
@@ -48,7 +54,8 @@ fn layouts(count: Str, sign: Str, name: Str) -> List<Text> {
   [
     "{count} {sign} {name}, Peru",
     "{count} {sign}\u{a0}{name}, Peru",
-    "{count}\t{sign}\t{name}\tPeru",
+    "{count}\u{a0}{sign} {name}, Peru",
+    "{count}\t{column_of(sign)}{name}\tPeru",
     "{count} {sign}\t{name}\tPeru",
     "{count}\t{sign} {name}\tPeru",
   ]
@@ -60,7 +67,7 @@ test "a line is read as the count and the name that it was written from" (
   label: Label,
 ) {
   name_first: List<Text> = [
-    "{label.text}\t{sign.text}\t{borrowed}\tPeru",
+    "{label.text}\t{column_of(sign.text)}{borrowed}\tPeru",
     "{label.text}\t{sign.text} {borrowed}\tPeru",
   ]
   for line in layouts("{borrowed}", sign.text, label.text) + name_first {
@@ -90,4 +97,34 @@ test "a comma in an author's parentheses doesn't cut the name short" {
 
 test "a space that doesn't break can follow the count" {
   expect read_entries("48\u{a0}Carabidae") == [Entry { label: "Carabidae", borrowed: 48 }]
+}
+
+// Most of these would pass for a count, a name or a whole lot. They're as a spreadsheet copies
+// them.
+table Detail | cell: Str {
+  blank      | ""
+  place      | "Peru"
+  year       | "1998"
+  distance   | "12 km N of Cusco"
+  quoted     | "\"Los Cedros\" reserve"
+  two_lines  | "\"Peru\n12 km N of Cusco\""
+  new_line   | "\"\n12 km N of Cusco\""
+}
+
+data Row { count: Count?, label: Label?, sign: Sign, is_name_first: Bool, details: List<Detail> }
+
+fn Row.copied(self) -> Text {
+  (count, name) = (@count.map(it => "{it}") else "", @label?.text else "")
+  (first, second) = if @is_name_first { ("{name}", count) } else { (count, "{name}") }
+  "{first}\t{column_of(@sign.text)}{second}\t{@details.map(it => it.cell).join("\t")}"
+}
+
+test "a row is read as its own count and name or is refused, whatever its details are" (row: Row) {
+  if row.copied().is_blank() { return }
+  is_one_line = row.details.all(it => not it.cell.has('\n'))
+  if row.count is some(count) and row.label is some(label) and is_one_line {
+    expect read_entries(row.copied()).map(it => (it.borrowed, it.label)) == [(count, label.text)]
+  } else {
+    expect read_entries(row.copied()) fails _
+  }
 }
