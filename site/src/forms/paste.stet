@@ -3,7 +3,7 @@ import ../parts/forms { FormDialog }
 import ../parts/labels { Name }
 import ../rules/ids { LoanId }
 import ../rules/lot { Entry }
-import ../rules/pasting { read_entries }
+import ../rules/pasting { OpenQuote, UnreadableLine, read_entries }
 import ../store
 
 pub view PasteDialog(loan: LoanId, on.close) {
@@ -13,8 +13,14 @@ pub view PasteDialog(loan: LoanId, on.close) {
   live preview = read_entries(@text) catch _ { List<Entry>() }
 
   fn add() {
-    entries = read_entries(@text) catch line {
-      @problem = "Line {line.number} doesn't start with a count and a name, so nothing was added."
+    entries = read_entries(@text) catch error {
+      fault = match error {
+        UnreadableLine(line) => "Line {line.number} doesn't start with a count and a name"
+        OpenQuote(line) =>
+          "Line {line.number} has a cell with an unclosed quotation mark or a line break"
+      }
+
+      @problem = "{fault}, so nothing was added."
       return
     }
 

@@ -87,7 +87,7 @@ test "a row with a blank count or name doesn't take one from its details" {
 }
 
 test "the second line of a spreadsheet's cell isn't a lot" {
-  expect read_entries("48\tCarabidae\t\"Peru\n12 km N of Cusco\"") fails _
+  expect read_entries("48\tCarabidae\t\"Peru\n12 km N of Cusco\"") fails OpenQuote { number: 1 }
 }
 
 test "a comma in an author's parentheses doesn't cut the name short" {

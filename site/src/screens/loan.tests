@@ -88,6 +88,9 @@ test "pasted lots are previewed, added all or not at all, and undone together" {
   tab.type("One lot to a line", "5 elateridae, Chile\nHisteridae")
   tab.click("Add these lots")
   expect tab.has_text(role(:alert), "Line 2 doesn't start with a count and a name")
+  tab.type("One lot to a line", "5\tElateridae\t\"Chile\n12 km N of Talca\"")
+  tab.click("Add these lots")
+  expect tab.has_text(role(:alert), "Line 1 has a cell with an unclosed quotation mark")
   expect balance(tab)[0] == "79"
   tab.type("One lot to a line", "5 elateridae, Chile\nHisteridae\t30")
   expect tab.texts(css(".read-as")) == ["35 beetles in 2 lots: 5 Elateridae, 30 Histeridae"]
