@@ -122,3 +122,15 @@ test "a renamed holotype keeps its status, its note and its place in the parcel"
   tab.click("Apply")
   expect trays(tab, "returned")[0] == "1 Agra fulgens Holotype ♂, KBM 40217"
 }
+
+test "a name that's copied from a PDF is the species that it looks like" {
+  tab = open_tab(carabids)
+  divide(tab, "20 Carabidae", 7, "Lebia\u{2009}nebu\u{ad}losa", "Going back")
+  expect trays(tab, "returned").last() == "18 Lebia nebulosa"
+  tab.click("Name or divide 13 Carabidae")
+  tab.type("Name", "Agra lucens\u{200b}")
+  tab.type("Type status", "Holotype")
+  tab.click("Apply")
+  expect tab.texts(role(:alert))
+    == ["Agra lucens already has a primary type, and a species has only one."]
+}
