@@ -127,3 +127,31 @@ test "whatever follows a group of genera keeps its capitals, and is upright" (pi
   name = tidy(group.upper_ascii() + rest)
   expect marked_up(name) == (group + rest).trim() and is_unidentified(name)
 }
+
+// What a typesetter may put in place of plain text, with no difference that a reader can see.
+table Disguise | plain: Str | set_as: Str {
+  thin_space   | " "        | "\u{2009}"
+  narrow_space | " "        | "\u{202f}"
+  soft_hyphen  | "a"        | "a\u{ad}"
+  zero_width   | "f"        | "\u{200b}f"
+  direction    | "A"        | "\u{200e}A"
+  joined_file  | "l"        | "\u{feff}l"
+  fi           | "fi"       | "\u{fb01}"
+  fl           | "fl"       | "\u{fb02}"
+  ff           | "ff"       | "\u{fb00}"
+  hyphen       | "-"        | "\u{2010}"
+  firm_hyphen  | "-"        | "\u{2011}"
+  loose_accent | "é"        | "e\u{301}"
+}
+
+test "names that look the same are spelled the same" (name: Drawn, disguises: List<Disguise>) {
+  plain = each(name.spelled(), "aff. Agra flavofimbriata", "Agra c-nigrum Guérin-Méneville, 1844")
+  var copied = plain
+  for it in disguises { copied = copied.replace(it.plain, it.set_as) }
+  expect tidy(copied) == plain
+}
+
+test "signs that a reader can tell apart are left as they were typed" {
+  name = each("Agra sp. nº 2", "Agra sp. A²", "Agra lucens ♀", "Agra sp. 1–3")
+  expect tidy(name) == name
+}
