@@ -32,14 +32,31 @@ fn parts_of(name: Str) -> (Str, Str) {
 // "Agra lucens". What follows a species or a group, such as an author or a tribe, keeps its
 // capitals.
 pub fn tidy(typed: Str) -> Text {
-  var spelled = "", rest = unicode.trim(typed)
+  plain = as_it_looks(typed)
+  var spelled = "", rest = unicode.trim(plain)
   while cut_qualifier(rest) is some((qualifier, after)) {
     spelled.add(qualifier.written)
     rest = after
   }
 
   spelled.add(tidy_taxon(rest))
-  spelled.trim()
+  unicode.nfc(spelled.trim())
+}
+
+// Text that's copied from a paper has thin spaces, soft hyphens, ligatures and loose accents. They
+// can't be seen, so they mustn't make one name into two.
+fn as_it_looks(typed: Str) -> Text {
+  var plain = ""
+  for letter in typed.chars {
+    if unicode.is_default_ignorable(letter) { continue }
+    match letter {
+      '\u{2010}' | '\u{2011}' => plain.add("-")
+      '\u{fb00}'..='\u{fb06}' => plain.add(unicode.nfkc("{letter}"))
+      else => plain.push_char(if letter.is_space() { ' ' } else { letter })
+    }
+  }
+
+  unicode.nfc(plain)
 }
 
 // For a field that began with a saved name. That keeps its text unless it's been changed, even if
@@ -57,11 +74,7 @@ fn tidy_taxon(typed: Str) -> Text {
   words.join(" ")
 }
 
-// Names that are pasted from a paper often have spaces that don't break.
-fn words_of(text: Str) -> List<Text> {
-  spaced = unicode.trim(text).replace("\u{a0}", " ")
-  spaced.words().list().map(word => "{word}")
-}
+fn words_of(text: Str) -> List<Text> { text.words().list().map(word => "{word}") }
 
 fn capitalized(word: Str) -> Text {
   var text = ""

@@ -155,3 +155,10 @@ test "signs that a reader can tell apart are left as they were typed" {
   name = each("Agra sp. nº 2", "Agra sp. A²", "Agra lucens ♀", "Agra sp. 1–3")
   expect tidy(name) == name
 }
+
+test "a name with loose accents comes out the same again" (picks: List<(Scrap, Bool)>) {
+  name = tidy(
+    picks.map(((at, has_accent)) => scraps[at] + if has_accent { "\u{301}" } else { "" }).join("")
+  )
+  expect tidy(name) == name
+}
