@@ -121,3 +121,23 @@ test "a saved name isn't respelled when only something else about it is changed"
   divide(tab, "2 Cf. agra lucens", 1, "cf. Agra lucens")
   expect trays(tab, "held") == ["1 Cf. agra lucens", "1 cf. Agra lucens"]
 }
+
+test "saved work that couldn't be read can be downloaded, even after it's been saved over" {
+  tab = open_tab("/lots/3")
+  tab.click("Return 9 Calleida vespertina")
+  tab.click("Backup")
+  expect not tab.is_visible("Download what couldn't be read")
+  good = tab.stored(:local, "beetle-loans") else panic("it was just saved")
+  damaged = good.replace(`"borrowed":48`, `"borrowed":47`)
+  tab.store(:local, "beetle-loans", damaged)
+  tab.reload()
+  if each(false, true) {
+    tab.click("Keep 20 Carabidae")
+    tab.reload()
+  }
+
+  tab.click("Backup")
+  tab.click("Download what couldn't be read")
+  expect tab.downloads().map(it => (it.name, it.text()))
+    == [("beetle-loans-unreadable.json", damaged)]
+}
