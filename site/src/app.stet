@@ -105,7 +105,7 @@ view Tools() {
 view Notices() {
   if store.is_unreadable {
     <p class="alert danger screen-only" role="alert">
-      "What this browser had saved couldn't be read, so this is the example in its place. If you have a backup, restore it."
+      "What this browser had saved couldn't be read, so this is the example in its place. Open Backup to download it, or to restore a backup."
     </p>
   }
   if store.has_save_failed {

@@ -15,6 +15,7 @@ import ./rules/refusal { Refusal }
 import ./rules/specimen { Specimen, lines_of }
 import ./workspace { Workspace }
 
+const saved_key = "beetle-loans"
 const undo_steps = 100
 const address_change = "the change to your address"
 
@@ -27,7 +28,7 @@ var example = Workspace { ledger: example_ledger(calendar.local_date()), is_exam
 
 // Once another tab has saved, undoing would erase its work.
 live saved =
-  storage.slot("beetle-loans", @example, shows_notice: false, on.outside_change: @history.clear())
+  storage.slot(saved_key, @example, shows_notice: false, on.outside_change: @history.clear())
 
 pub live everything = @saved.value
 pub live ledger = @saved.value.ledger
@@ -35,6 +36,11 @@ pub live can_undo = @history.can_undo()
 pub live can_redo = @history.can_redo()
 pub live is_unreadable = @saved.is_unreadable
 pub live has_save_failed = @saved.has_failed
+
+// Saved work that couldn't be read. The slot moves that aside when it next saves.
+pub fn unreadable_text() -> Text? {
+  Storage.get(:local, if @is_unreadable { saved_key } else { "{saved_key}.unread" })
+}
 
 fn change<R: Owned>(description: Str, make_change: pure fn(edit Workspace) -> R fails Refusal) -> R
     fails Refusal {

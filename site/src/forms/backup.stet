@@ -36,7 +36,12 @@ fn download() {
   Files.download(Files.from_bytes("beetle-loans-{calendar.today}.json", "application/json", text))
 }
 
+fn download_unreadable(text: Str) {
+  Files.download(Files.from_bytes("beetle-loans-unreadable.json", "application/json", text))
+}
+
 pub view BackupDialog(on.close) {
+  var unreadable = store.unreadable_text()
   var problem = ""
 
   action restore(file: File) {
@@ -84,6 +89,14 @@ pub view BackupDialog(on.close) {
           <Icon name={icons.upload}/>"Restore from a file"
         </uploads.FileButton>
       </div>
+      if @unreadable is some(text) {
+        <p>
+          "This browser also has earlier work that couldn't be read. It isn't in a backup, but it may be possible to mend it. "
+          <button class="link" on.click={download_unreadable(text)}>
+            "Download what couldn't be read"
+          </button>
+        </p>
+      }
       <Problem text={@problem}/>
       <footer class="row">
         <button
