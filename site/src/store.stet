@@ -103,9 +103,7 @@ pub fn return_all_held(id: LotId) {
   })
 }
 
-pub fn set_borrower(borrower: Str) {
-  change(address_change, it => it.ledger.borrower = borrower)
-}
+pub fn set_borrower(borrower: Str) { change(address_change, it => it.ledger.borrower = borrower) }
 
 pub fn set_box_size(id: MuseumId, box_size: BoxSize) {
   change("the change of box size", it => {

@@ -48,6 +48,11 @@ spec fn are_packed(boxes: [ShippingBox], beetles: [Beetle], size: Int) -> Bool {
     }
 }
 
+pub spec fn fewest_boxes(beetles: [Beetle], size: BoxSize) -> Int {
+  primary = beetles.count(it => it.specimen.status.is_primary)
+  primary.ceil_div(size) + (beetles.size - primary).ceil_div(size)
+}
+
 // Primary types come first, in boxes of their own, where nothing that works loose can break them.
 // The rest fill their boxes in order of name.
 pub fn pack(beetles: [Beetle], size: BoxSize) -> List<ShippingBox> {
@@ -55,8 +60,7 @@ pub fn pack(beetles: [Beetle], size: BoxSize) -> List<ShippingBox> {
   claim every box in result { box.is_unmixed() }
 
   // No spare box is used.
-  spec primary = beetles.count(it => it.specimen.status.is_primary)
-  claim result.size == primary.ceil_div(size) + (beetles.size - primary).ceil_div(size)
+  claim result.size == fewest_boxes(beetles, size)
 
   ranks = names.ranks(beetles.map(it => it.specimen.name))
   in_order = beetles.sorted_by(it => it.specimen.list_order(ranks))
@@ -64,6 +68,8 @@ pub fn pack(beetles: [Beetle], size: BoxSize) -> List<ShippingBox> {
   others = in_order.filter(it => not it.is_primary())
   (first, rest) = (fill(types, size), fill(others, size))
   prove types.size + others.size == beetles.size
+  prove types.size == beetles.count(it => it.specimen.status.is_primary)
+  prove first.size + rest.size == fewest_boxes(beetles, size)
   prove total_in(first + rest) == total_in(first) + total_in(rest)
   prove every like: Beetle {
     types.count(it => it == like) + others.count(it => it == like)

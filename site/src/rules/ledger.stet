@@ -48,7 +48,7 @@ pub type Ledger {
       if @lots.get(id) is some(after) { after.owner == before.owner and after.loan == before.loan }
     }
   }
-  // A lot that has been on a sent list is never forgotten.
+  // A lot with a settled beetle is never forgotten.
   claim every method {
     every id, before in old @lots {
       @lots.has(id) or not before.specimens.any(it => it.is_settled())
@@ -75,6 +75,10 @@ pub type Ledger {
   // A loan stays with its museum, and only an edit of its terms moves its due date.
   claim every method except [correct_loan, remove_loan] {
     every id, before in old @loans { @loans.get(id) == before }
+  }
+  // A lot's owner is only an id, so the name and address behind it have to stay put too.
+  claim every method except [correct_museum, remove_museum] {
+    every id, before in old @museums { @museums.get(id) == before }
   }
 
 spec fn types_are_unique(lots: Map<LotId, Lot>) -> Bool {
@@ -114,6 +118,10 @@ pub fn Ledger.names(self) -> List<Text> {
 }
 
 pub fn Ledger.add_museum(edit self, museum: Museum) -> MuseumId {
+  claim if succeeds {
+    @museums.get(result) == museum and not (old @museums).has(result)
+  }
+
   @check_code(museum.code, apart_from: none)
   id = MuseumId(@next_id)
   @next_id += 1
@@ -124,6 +132,9 @@ pub fn Ledger.add_museum(edit self, museum: Museum) -> MuseumId {
 // In each correction, `shown` is what her form began with. Another tab may have changed it since.
 pub fn Ledger.correct_museum(edit self, id: MuseumId, shown: Museum, museum: Museum) {
   claim if succeeds { (old @museums).get(id) == shown }
+  claim every other, before in old @museums {
+    @museums.get(other) == if succeeds and other == id { museum } else { before }
+  }
 
   if not @museums.has(id) { fail Refusal.gone }
   if @museums[id] != shown { fail Refusal.has_changed }
@@ -138,11 +149,19 @@ fn Ledger.check_code(self, code: Str, apart_from: MuseumId?) {
 }
 
 pub fn Ledger.remove_museum(edit self, id: MuseumId) {
+  claim every other, before in old @museums {
+    @museums.get(other) == if succeeds and other == id { none } else { before }
+  }
+
   if @loans.any((_, loan) => loan.museum == id) { fail Refusal.has_loans }
   @museums.retain((other, _) => other != id)
 }
 
 pub fn Ledger.add_loan(edit self, museum: MuseumId, terms: Terms) -> LoanId {
+  claim if succeeds {
+    @loans.get(result) == Loan { museum, terms } and not (old @loans).has(result)
+  }
+
   if not @museums.has(museum) { fail Refusal.gone }
   @check_number(museum, terms.number, apart_from: none)
   id = LoanId(@next_id)
@@ -202,7 +221,11 @@ pub fn Ledger.add_lot(edit self, loan: LoanId, entry: Entry) -> LotId {
 }
 
 pub fn Ledger.correct_lot(edit self, id: LotId, shown: Entry, entry: Entry) {
-  claim if succeeds { (old @lots).get(id)?.entry == shown }
+  spec untouched = Specimen { name: shown.label }
+  claim succeeds
+    == ((old @lots).get(id) is some(lot)
+      and lot.entry == shown
+      and lot.specimens.filter(it => it != untouched).size <= entry.borrowed)
   claim if fails {
     identical(self, old self)
   } else {
@@ -273,7 +296,15 @@ pub fn Ledger.unsettled_named(self, name: Str) -> Int {
 // Renames the beetles in every lot, apart from those that a shipment has settled.
 pub fn Ledger.rename(edit self, from: Str, to: Str) {
   claim if fails { identical(self, old self) }
-  claim if every _, lot in old @lots { not lot.has_type_of(to) } { succeeds }
+
+  // It's only refused if it would give a name a second primary type.
+  spec moves_a_type = any _, lot in old @lots {
+    any it in lot.specimens {
+      it.status.is_primary and it.name == from and it.settled_by is none
+    }
+  }
+
+  claim fails == (from != to and moves_a_type and any _, lot in old @lots { lot.has_type_of(to) })
   claim if succeeds {
     every id, before in old @lots {
       @lots.get(id) is some(after) and is_renamed(before, after, from, to)

@@ -1,7 +1,7 @@
 // The document that goes to a museum with its beetles.
 import json { Json }
 import time { Date }
-import ./boxes { Beetle, ShippingBox, pack, total_in }
+import ./boxes { Beetle, ShippingBox, fewest_boxes, pack, total_in }
 import ./counting { Line, listed }
 import ./ids { LoanId, LotId, MuseumId }
 import ./ledger { Ledger }
@@ -154,6 +154,9 @@ pub fn packing_list(ledger: Ledger, museum: MuseumId) -> PackingList {
   // A primary type only shares its box with other primary types.
   claim every box in result.boxes { box.is_unmixed() }
 
+  // Apart from that, no spare box is used.
+  claim result.boxes.size == fewest_boxes(beetles_for(ledger, museum), result.museum.box_size)
+
   // It's addressed to this museum, and each row is true of one of that museum's lots.
   claim result.museum == ledger.museums[museum] and result.borrower == ledger.borrower
   claim every it in result.accounts {
@@ -162,6 +165,9 @@ pub fn packing_list(ledger: Ledger, museum: MuseumId) -> PackingList {
       and it.is_true_of(lot)
       and result.loans.get(it.loan) == ledger.loans[it.loan].terms
   }
+
+  // A loan with no rows would be printed as closed, so there's none.
+  claim every id, _ in result.loans { result.accounts.any(it => it.loan == id) }
 
   // A loan is reconciled whole, until lists have settled all of its beetles.
   claim every id, lot in ledger.lots {
