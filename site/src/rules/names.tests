@@ -58,3 +58,8 @@ test "a name that was saved misspelled keeps its text, and is listed by what it 
   ]
   expect ranks(in_order.reversed()).keys() == in_order
 }
+
+test "a family that's typed with a dotted capital İ is still a family once it's been spelled" {
+  name = tidy("CİCINDELIDAE:Oxycheila")
+  expect tidy(name) == name and is_unidentified(name)
+}
