@@ -15,7 +15,7 @@ table Qualifier | typed: Str | written: Str {
 fn cut_qualifier(name: Str) -> (Qualifier, Str)? {
   if name.strip_prefix("?") is some(rest) { return (:doubtful, unicode.trim(rest)) }
   (word, rest) = unicode.split_prefix_where(name, it => it != '.' and not it.is_space())
-  in_capitals = unicode.upper(word)
+  in_capitals = unicode.upper(unicode.lower_simple(word))
   qualifier = try Qualifier.all.first_where(it => it.typed == in_capitals)
   (qualifier, unicode.trim(rest.strip_prefix(".") else rest))
 }
@@ -76,9 +76,10 @@ fn tidy_taxon(typed: Str) -> Text {
 
 fn words_of(text: Str) -> List<Text> { text.words().list().map(word => "{word}") }
 
+// Each letter stays one letter, so that a word ends in the same place when it's read again.
 fn capitalized(word: Str) -> Text {
   var text = ""
-  for letter in unicode.lower(word).chars {
+  for letter in unicode.lower_simple(word).chars {
     text.push_char(if text.is_empty() { unicode.upper_char(letter) } else { letter })
   }
 

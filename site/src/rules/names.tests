@@ -63,3 +63,5 @@ test "a family that's typed with a dotted capital İ is still a family once it's
   name = tidy("CİCINDELIDAE:Oxycheila")
   expect tidy(name) == name and is_unidentified(name)
 }
+
+test "a qualifier is known in Turkish capitals too" { expect tidy("İNDET") == "indet." }
