@@ -12,6 +12,33 @@ It's written in Stet, whose pages are experimental. It has only been tried in Ch
 
 There's no server code. A static host has to answer addresses such as `/lots/3` with index.html.
 
+## Open questions for the owner
+
+The rules allow each of these, and the brief doesn't settle them. The first three bear on its rule
+for primary types, so they should be answered before a release.
+
+1. **Should a new name reach a holotype that's been sent?** It keeps the name that it went under. So
+   after "Rename everywhere" the new name has no primary type, and can be given a second holotype.
+   The alternative is to keep its present name beside the one that it was sent under.
+2. **Is a name with its author the same species?** "Agra lucens" and "Agra lucens Erwin" have
+   separate totals, and each can have a holotype. So can "cf. Agra lucens", and a bare "Carabidae".
+   The alternative is to compare only the genus and species, and refuse a type that lacks them.
+3. **Can a kept beetle go back after all?** Once a sent list has reported it, it's settled. If it
+   later becomes the holotype, it can't be marked or returned without reopening that parcel and
+   all the later ones. The alternative is to let a later list return it.
+4. **Can a lot be deleted once a sent list has shown it as held?** It can. Later lists leave it out
+   with no explanation, and renumber the lots after it, so "E-114, lot 4" becomes lot 3. The
+   alternative is to refuse, or to keep each lot's number.
+5. **Is a loan owed until its museum has been told what's kept?** If all that's left is kept, it
+   says "Nothing owed" and leaves the desk, though its list hasn't been sent.
+6. **Should reopening a parcel ask first?** One click withdraws its list, date and tracking number.
+   Only Undo brings them back.
+7. **Should a pasted year stay with its author?** "3 Agra Fabricius, 1801" is *Agra fabricius*, with
+   1801 as its details. Keeping the year would also keep the one in "48 Carabidae, 1998".
+8. **Should a correction know which beetles she has named?** Any that have the invoice's name count
+   as untouched. So if a lot's name is corrected to one that she has given, and then corrected
+   again, those beetles lose it.
+
 ## Using it
 
 The first visit shows made-up loans. "Start with my own loans" clears them.
@@ -21,18 +48,22 @@ The first visit shows made-up loans. "Start with my own loans" clears them.
    them a name or a type status, and say whether they stay, go back or are kept.
 3. **Packing.** Each museum has a list with totals by species, the contents of each box, what's kept,
    and a reconciliation with each loan. Print it, and mark it as sent. That files a copy, and the
-   next list counts those beetles as returned earlier. If another tab has just changed the list,
-   nothing is filed until you've seen the new one.
+   next list counts those beetles as returned earlier. If another tab changes the list while that
+   dialog is open, nothing is filed until you've been warned and shown the new one.
 4. **Species.** This totals every beetle by owner or by name, and can change a name in all the lots.
 
 The work is saved in the browser, and Backup saves it to a file. Undo goes back up to 100 changes,
-until the page is reloaded or another tab changes something.
+until the page is reloaded or another tab changes something. A form won't save over a museum, a loan
+or a lot that another tab has changed since it was opened. If saved work can't be read, Backup offers
+it as a download. A browser that's killed may lose the last minute's changes.
 
 ## How names are spelled
 
 These rules apply wherever a name is typed or pasted. A name that's been spelled comes out the same
 if it's typed again, and spelling never changes a count or an owner.
 
+- **What can't be seen doesn't count.** Soft hyphens and other invisible characters are dropped, and
+  thin spaces, ligatures, loose accents and hyphens that don't break become the plain ones.
 - **A qualifier may come first:** cf., nr., aff., undet. or indet., in any capitals, with or without
   its period. It's written upright, in lower case, with the period, so "NR lebia" is nr. *Lebia*. A
   leading question mark is one too, and is written against the name, as in ?*Agra*.
@@ -51,8 +82,9 @@ Nothing can tell "Agra Fabricius" from "Agra Lucens", so both are taken for a ge
 and the first becomes *Agra fabricius*. With its year, "Agra Fabricius, 1801" stays as typed.
 
 In a pasted line, a lone x, X or × between the count and the name is dropped, so "48 x" has no name
-and is refused. A comma there ends the name and begins the details, unless the line is a
-spreadsheet's row.
+and is refused. A comma there ends the name and begins the details, unless it's in parentheses or the
+line is a spreadsheet's row. A row is refused if either of its first two cells is blank, or if a cell
+has a line break or opens a quotation that it doesn't close, as a ditto mark does.
 
 Saved names and sent lists keep their text, even if it's "Undet. carabidae". To mend such a name,
 change it in "Correct the paperwork", "Name or divide" or "Rename everywhere".
@@ -69,7 +101,11 @@ code in site/src/rules and of the Species screen's rows, for every call that ret
   other lot with it.
 - **Renaming never changes an owner.** Nothing that the ledger can do moves a lot to another museum
   or loan. Picking some beetles changes just that many, in just that lot, and renaming everywhere
-  changes only names. Correcting a lot keeps the beetles that have been named or moved.
+  changes only names. Correcting a lot keeps the beetles that differ in any way from its invoice.
+  A new loan goes under the museum that's given, and only correcting a museum changes its name or
+  address. Renaming everywhere is only refused if it would give a name a second primary type.
+- **A correction only replaces the museum, loan or lot that it's told was shown.** That each form
+  passes what it began with is only tested.
 - **A primary type is never marked as kept,** and no name has two of them.
 - **A primary type is listed individually** in every part of a packing list, in the Species screen's
   rows, and by the function that makes the lines of the desk and the trays.
@@ -77,11 +113,13 @@ code in site/src/rules and of the Species screen's rows, for every call that ret
   Each is under its own name and lot, and each species' total is right. No box is empty or overfull.
   Primary types get boxes of their own, and apart from that no spare box is used.
 - **The reconciliation has one row for each lot** of the museum's loans that aren't wholly settled.
-  A row has its lot's own figures, and names every beetle that's going back or is newly kept.
+  A row has its lot's own figures, and names every beetle that's going back or is newly kept. No
+  other loan is on the list.
 - **The Species screen's rows count each beetle once,** under its own museum and its present name,
   with the right number in each place.
 - **What's filed is the list that was shown.** Recording a shipment settles just the beetles on that
   list. It's only refused if there's nothing to report, or the list has changed since it was drawn.
+  That the dialog passes the list that it opened with is only tested.
 - **A sent beetle isn't sent again,** unless its parcel is reopened. Nothing else that the ledger can
   do changes a settled beetle, deletes its lot or alters a filed list.
 - **Reopening a parcel gives back all of its beetles, and no others,** packed or kept as they were,
@@ -89,9 +127,9 @@ code in site/src/rules and of the Species screen's rows, for every call that ret
 - **The loans that the desk is given are just those that are owed,** each once, in order of due date.
   The count of days until one is due is right for the date that's given as today.
 
-It's also proved that the page only clears everything, or restores a backup, after a yes. Those two,
-and Undo and Redo, put a whole other ledger in place. That one meets the checks below, but the rules
-above on what may change don't apply, so Undo can take back a shipment.
+It's also proved that the function that clears everything, or restores a backup, is only called after
+a yes. Those two, and Undo and Redo, put a whole other ledger in place. That one meets the checks
+below, but the rules above on what may change don't apply, so Undo can take back a shipment.
 
 ## What's checked as it's loaded
 
@@ -121,7 +159,8 @@ a loan number isn't used twice, saving, backups and Undo, and that damaged data 
 
 How names are spelled, set in italics and put in order is only tested too, and so are pasted lots.
 Those tests build names and lines from their parts, and check that they're read as they were meant.
-Others spell jumbled text twice, and expect the second time to change nothing.
+Others spell jumbled text twice, and expect the second time to change nothing, or disguise a name
+with characters that can't be seen, and expect the same spelling.
 
 ## Where the brief was silent
 
