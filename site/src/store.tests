@@ -117,7 +117,7 @@ test "a form that was opened before another tab's correction doesn't take that b
 
 // Each form that begins with what's saved, a field for another tab to change, and one for this tab.
 table Form | address: Str | button: Str     | theirs: Str       | typed: Str   | ours: Str {
-  lot      | "/loans/2"   | "Correct lot 1" | "Number borrowed" | "84"         | "Details on the invoice"
+  lot      | "/loans/2"   | "Correct lot 1" | "Number borrowed" | "84"         | "Name on the invoice"
   loan     | "/loans/2"   | "Edit loan"     | "Due back"        | "2028-01-01" | "Permission to keep"
   museum   | "/loans"     | "Edit KBM"      | "Address"         | "1 New Road" | "Curator"
 }

@@ -128,22 +128,22 @@ test "beetles that another tab packs while the dialog is open aren't recorded as
 }
 
 // A change to each part of a list. None of them alters the figures that the dialog gives.
-table Change | address: Str | button: Str                        | field: Str        | typed: Str      | accept: Str {
-  beetles    | "/lots/4"    | "Name or divide 8 Oreodera fumosa" | "Name"            | "Oreodera nova" | "Apply"
-  lot        | "/loans/2"   | "Correct lot 3"                    | "Number borrowed" | "41"            | "Save"
-  loan       | "/loans/2"   | "Edit loan"                        | "Due back"        | "2028-01-01"    | "Save"
-  museum     | "/loans"     | "Edit KBM"                         | "Address"         | "1 New Road"    | "Save"
-}
+const changes: List<(Text, Text, Text, Text, Text)> = [
+  ("/lots/4", "Name or divide 8 Oreodera fumosa", "Name", "Oreodera nova", "Apply"),
+  ("/loans/2", "Correct lot 3", "Number borrowed", "41", "Save"),
+  ("/loans/2", "Edit loan", "Due back", "2028-01-01", "Save"),
+  ("/loans", "Edit KBM", "Address", "1 New Road", "Save"),
+]
 
 test "a list that changes in any way while the dialog is open is only filed after a warning" {
   set_time_limit(120s)
-  change = Change.all[each(0..Change.all.size)]
-  (tab, elsewhere) = (open_tab("/packing"), open_tab(change.address, browser: "laptop"))
+  (address, button, field, typed, accept) = changes[each(0..changes.size)]
+  (tab, elsewhere) = (open_tab("/packing"), open_tab(address, browser: "laptop"))
   tab.click("Mark as sent")
   tab.type("Tracking number", "RX 42")
-  elsewhere.click(change.button)
-  elsewhere.type(change.field, change.typed)
-  elsewhere.click(change.accept)
+  elsewhere.click(button)
+  elsewhere.type(field, typed)
+  elsewhere.click(accept)
   theirs = elsewhere.stored(:local, "beetle-loans")
   tab.store(:local, "beetle-loans", theirs, is_heard: each(true, false))
   tab.click("Record shipment")
