@@ -12,33 +12,6 @@ It's written in Stet, whose pages are experimental. It has only been tried in Ch
 
 There's no server code. A static host has to answer addresses such as `/lots/3` with index.html.
 
-## Open questions for the owner
-
-The rules allow each of these, and the brief doesn't settle them. The first three bear on its rule
-for primary types, so they should be answered before a release.
-
-1. **Should a new name reach a holotype that's been sent?** It keeps the name that it went under. So
-   after "Rename everywhere" the new name has no primary type, and can be given a second holotype.
-   The alternative is to keep its present name beside the one that it was sent under.
-2. **Is a name with its author the same species?** "Agra lucens" and "Agra lucens Erwin" have
-   separate totals, and each can have a holotype. So can "cf. Agra lucens", and a bare "Carabidae".
-   The alternative is to compare only the genus and species, and refuse a type that lacks them.
-3. **Can a kept beetle go back after all?** Once a sent list has reported it, it's settled. If it
-   later becomes the holotype, it can't be marked or returned without reopening that parcel and
-   all the later ones. The alternative is to let a later list return it.
-4. **Can a lot be deleted once a sent list has shown it as held?** It can. Later lists leave it out
-   with no explanation, and renumber the lots after it, so "E-114, lot 4" becomes lot 3. The
-   alternative is to refuse, or to keep each lot's number.
-5. **Is a loan owed until its museum has been told what's kept?** If all that's left is kept, it
-   says "Nothing owed" and leaves the desk, though its list hasn't been sent.
-6. **Should reopening a parcel ask first?** One click withdraws its list, date and tracking number.
-   Only Undo brings them back.
-7. **Should a pasted year stay with its author?** "3 Agra Fabricius, 1801" is *Agra fabricius*, with
-   1801 as its details. Keeping the year would also keep the one in "48 Carabidae, 1998".
-8. **Should a correction know which beetles she has named?** Any that have the invoice's name count
-   as untouched. So if a lot's name is corrected to one that she has given, and then corrected
-   again, those beetles lose it.
-
 ## Using it
 
 The first visit shows made-up loans. "Start with my own loans" clears them.
@@ -56,6 +29,19 @@ The work is saved in the browser, and Backup saves it to a file. Undo goes back 
 until the page is reloaded or another tab changes something. A form won't save over a museum, a loan
 or a lot that another tab has changed since it was opened. If saved work can't be read, Backup offers
 it as a download. A browser that's killed may lose the last minute's changes.
+
+## After a parcel has gone
+
+- **A kept beetle can go back after all.** On its lot's screen, any number of those reported as kept
+  can be put back on the desk. They're then like any held beetle, and their loan is owed.
+- **The museum's next list says so,** under that lot: "2 reported as kept are no longer kept". Later
+  lists don't repeat that, and by itself it doesn't make a list to send. One that's kept again is
+  still counted there, and is reported anew. Reopening the parcel that reported them leaves them
+  where they now are, and drops that line.
+- **A lot that a sent list showed as held can be deleted.** The other lots keep their numbers, and its
+  number isn't used again. Later reconciliations of its loan say, "Lot 1 has been struck from the
+  record." When any other lot is deleted, those after it move up.
+- **Reopening a parcel asks first,** and gives the date and any tracking number that it would withdraw.
 
 ## How names are spelled
 
@@ -142,9 +128,6 @@ Saved work or a backup is only loaded if all of this holds. Every change is prov
 - Each settled beetle's shipment is on file, and went to that beetle's museum. Each filed row
   returned and reported just as many as its shipment has settled in that lot.
 
-A file that's been edited by hand still loads if it keeps to all that. For instance, nothing compares
-the names on a filed list with those in its lots, or "returned earlier" with the earlier lists.
-
 ## What's only tested
 
 No proof covers what the screens draw, or what their forms pass to the rules. That includes the
@@ -175,6 +158,16 @@ with characters that can't be seen, and expect the same spelling.
 - Beetles keep the names that they were sent under. Only a museum's latest parcel can be reopened.
 - A lot has at most 9,999 beetles. A browser has room for some 50,000 in all, and the page says so if
   a save fails.
+
+## Limits
+
+- **A pasted year doesn't stay with its author.** "3 Agra Fabricius, 1801" is *Agra fabricius*, with
+  1801 as its details, just as "48 Carabidae, 1998" is Carabidae.
+- **A correction doesn't know which beetles she has named.** Any that have the invoice's name count
+  as untouched. So if a lot's name is corrected to one that she has given, and then corrected again,
+  those beetles lose it.
+- **A backup that's been edited by hand still loads** if it passes the checks above. Nothing compares
+  the names on a filed list with those in its lots, or "returned earlier" with the earlier lists.
 
 ## The code
 
