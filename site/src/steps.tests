@@ -17,6 +17,20 @@ pub fn divide(tab: BrowserTab, tray: Str, count: Int, name: Str, fate: Str = "On
   tab.click("Apply")
 }
 
+pub fn mark_holotype(tab: BrowserTab, tray: Str, name: Str) {
+  tab.click("Name or divide {tray}")
+  tab.type("Name", name)
+  tab.type("Type status", "Holotype")
+  tab.click("Apply")
+}
+
+pub fn rename(tab: BrowserTab, from: Str, to: Str) {
+  tab.click("Rename everywhere")
+  tab.type("Present name", from)
+  tab.type("New name", to)
+  tab.click("Rename")
+}
+
 // A packing list's reconciliations, by row: borrowed, returned earlier, enclosed, kept and held.
 pub fn figures(tab: BrowserTab) -> List<Text> {
   tab.texts(css(".reconciliation td.number")).chunks(5).list().map(row => row.join(" "))

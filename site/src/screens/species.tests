@@ -1,5 +1,5 @@
 import test_tabs { BrowserTab, css, open_tab, role, wait }
-import ../steps { paste_into_l07, rows, send }
+import ../steps { carabids, mark_holotype, paste_into_l07, rename, rows, send }
 
 with test_tabs
 
@@ -31,13 +31,6 @@ test "a species is totaled across its owners, with its holotype still by itself"
   ]
 }
 
-fn rename(tab: BrowserTab, from: Str, to: Str) {
-  tab.click("Rename everywhere")
-  tab.type("Present name", from)
-  tab.type("New name", to)
-  tab.click("Rename")
-}
-
 fn rows_named(tab: BrowserTab, name: Str) -> List<Text> {
   tab.type(role(:field), name)
   wait(1s)
@@ -59,6 +52,29 @@ test "beetles that have been sent keep the name that they went under" {
   rename(tab, "Lebia nebulosa", "Lebia obscura")
   expect rows_named(tab, "Lebia")
     == ["Lebia nebulosa KBM 15 15 0 0 0", "Lebia obscura MHNV 10 0 0 0 10"]
+}
+
+test "a species that's renamed after its holotype has gone has one total, and gets no second" {
+  set_time_limit(120s)
+  tab = open_tab("/")
+  send(tab)
+  tab.click("Species")
+  rename(tab, "Agra lucens", "Agra splendens")
+  expect tab.is_visible("13 beetles are now Agra splendens.")
+  expect rows_named(tab, "Agra lucens").is_empty()
+  expect rows_named(tab, "Agra splendens") == [
+    "Agra splendens Holotype ♂, KBM 40217 KBM 1 1 0 0 0",
+    "Agra splendens Paratype KBM 7 6 0 1 0",
+    "Agra splendens Paratype MHNV 5 0 5 0 0",
+  ]
+
+  rename(tab, "Agra splendens", "Agra noctiluca")
+  expect tab.texts(role(:alert))
+    == ["Agra noctiluca already has a primary type, and a species has only one."]
+  tab.visit(carabids)
+  mark_holotype(tab, "20 Carabidae", "Agra splendens")
+  expect tab.texts(role(:alert))
+    == ["Agra splendens already has a primary type, and a species has only one."]
 }
 
 test "two species that each have a holotype can't be merged, and a blank name is turned down" {
