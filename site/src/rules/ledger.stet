@@ -297,6 +297,13 @@ pub fn Ledger.unsettled_named(self, name: Str) -> Int {
 pub fn Ledger.rename(edit self, from: Str, to: Str) {
   claim if fails { identical(self, old self) }
 
+  // No beetle is left behind under the old name, wherever it is, so a species never splits in two.
+  claim if succeeds and from != to {
+    every _, lot in @lots {
+      every it in lot.specimens { it.name != from }
+    }
+  }
+
   // It's only refused if it would give a name a second primary type.
   spec moves_a_type = any _, lot in old @lots {
     any it in lot.specimens {

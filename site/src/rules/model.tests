@@ -46,7 +46,7 @@ fn modeled_step(before: [Modeled], step: Step, number: Int) -> List<Modeled> {
       }
     }
     :rename(from, to) => for edit it in beetles {
-      if it.name == from.name and it.parcel == 0 { it.name = to.name }
+      if it.name == from.name { it.name = to.name }
     }
     :send(is_north) => for edit it in beetles {
       if it.owner() == museum(is_north) and it.fate != :held and it.parcel == 0 {
