@@ -32,6 +32,9 @@ it as a download. A browser that's killed may lose the last minute's changes.
 
 ## After a parcel has gone
 
+- **"Rename everywhere" reaches beetles that have been sent,** or reported as kept. Totals and the
+  rules for types go by the present name. Filed lists and their CSVs keep the old one, and the lot's
+  screen shows both. Reopening gives beetles back under their present names.
 - **A kept beetle can go back after all.** On its lot's screen, any number of those reported as kept
   can be put back on the desk. They're then like any held beetle, and their loan is owed.
 - **The museum's next list says so,** under that lot: "2 reported as kept are no longer kept". Later
@@ -155,7 +158,7 @@ with characters that can't be seen, and expect the same spelling.
 - A type status can be taken off again, since it may be a mistake. Paratypes can be kept.
 - Permission to keep is a note on the loan, which is printed with what's kept. It isn't enforced.
 - Boxes are filled in order of name, to a size that's set for each museum.
-- Beetles keep the names that they were sent under. Only a museum's latest parcel can be reopened.
+- Only a museum's latest parcel can be reopened.
 - A lot has at most 9,999 beetles. A browser has room for some 50,000 in all, and the page says so if
   a save fails.
 

@@ -9,7 +9,7 @@ pub view RenameDialog(on.close) {
   var to = ""
   var problem = ""
 
-  live choices = store.ledger.names().filter(name => store.ledger.unsettled_named(name) > 0)
+  live choices = store.ledger.names()
 
   fn rename() {
     old_name = copy (@from else "")
@@ -19,7 +19,7 @@ pub view RenameDialog(on.close) {
       return
     }
 
-    count = store.ledger.unsettled_named(old_name)
+    count = store.ledger.count_named(old_name)
     store.rename(old_name, new_name) catch refusal {
       @problem = refusal.explanation()
       return
@@ -37,7 +37,7 @@ pub view RenameDialog(on.close) {
     on.close={on.close()}
   >
     <p>
-      "Each beetle stays in its own lot, with its own museum. Those on a list that's been sent keep the name that they went under."
+      "Each beetle stays in its own lot, with its own museum. Those that have been sent are renamed too, though their filed lists keep the old name."
     </p>
     <label>
       "Present name"

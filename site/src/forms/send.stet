@@ -37,7 +37,7 @@ pub view SendDialog(id: MuseumId, list: PackingList, on.close) {
     <p class="summary">
       "{contents(@shown)}"
       if @shown.newly_kept() > 0 { ", and word of {@shown.newly_kept()} that you're keeping" }
-      ". A copy of this list is filed, and its beetles can't be changed unless you reopen it."
+      ". A copy of this list is filed, and doesn't change unless you reopen the parcel."
     </p>
     <label>"Date sent" <input type="date" required value={edit @day}/></label>
     <label>

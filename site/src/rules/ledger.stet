@@ -6,7 +6,7 @@ import unicode
 import ./filing { agrees_with_lots, are_settled_by, earlier_list_agrees, new_list_agrees }
 import ./ids { LoanId, LotId, MuseumId, ShipmentId }
 import ./lot {
-  Count, Entry, Lot, is_corrected, is_renamed, is_reopened, is_reported, is_settled_by,
+  Count, Entry, Lot, is_corrected, is_renamed, is_reopened, is_reported, is_settled_by, settled,
 }
 import ./names { alphabetical_order }
 import ./packing { PackingList, Shipment, packing_list }
@@ -54,7 +54,7 @@ pub type Ledger {
       @lots.has(id) or not before.specimens.any(it => it.is_settled())
     }
   }
-  // Only sending and reopening can touch a filed list or a settled beetle.
+  // Only sending and reopening can touch a filed list, or what it said of a settled beetle.
   claim every method except [send, reopen] {
     identical(@shipments, old @shipments) and every id, lot in @lots {
       settled(lot) == if (old @lots).get(id) is some(before) { settled(before) } else { [] }
@@ -90,8 +90,6 @@ spec fn types_are_unique(lots: Map<LotId, Lot>) -> Bool {
     }
   }
 }
-
-spec fn settled(lot: Lot) -> [Specimen] { lot.specimens.filter(it => it.settled_by is not none) }
 
 // A saved ledger is only read if it meets the claims above, and those of its lots.
 pub Ledger is Json
@@ -289,11 +287,11 @@ pub fn Ledger.assign(edit self, id: LotId, from: Specimen, count: Count, to: Spe
   @lots[id].assign(from, count, to)
 }
 
-pub fn Ledger.unsettled_named(self, name: Str) -> Int {
-  @lots.values().sum(lot => lot.specimens.count(it => it.can_lose_name(name)))
+pub fn Ledger.count_named(self, name: Str) -> Int {
+  @lots.values().sum(lot => lot.specimens.count(it => it.name == name))
 }
 
-// Renames the beetles in every lot, apart from those that a shipment has settled.
+// Renames the beetles in every lot, even those that a shipment has settled.
 pub fn Ledger.rename(edit self, from: Str, to: Str) {
   claim if fails { identical(self, old self) }
 
@@ -305,12 +303,7 @@ pub fn Ledger.rename(edit self, from: Str, to: Str) {
   }
 
   // It's only refused if it would give a name a second primary type.
-  spec moves_a_type = any _, lot in old @lots {
-    any it in lot.specimens {
-      it.status.is_primary and it.name == from and it.settled_by is none
-    }
-  }
-
+  spec moves_a_type = any _, lot in old @lots { lot.has_type_of(from) }
   claim fails == (from != to and moves_a_type and any _, lot in old @lots { lot.has_type_of(to) })
   claim if succeeds {
     every id, before in old @lots {
@@ -319,7 +312,7 @@ pub fn Ledger.rename(edit self, from: Str, to: Str) {
   }
 
   if from == to { return }
-  renames_a_type = @lots.any((_, lot) => lot.would_rename_type(from))
+  renames_a_type = @lots.any((_, lot) => lot.has_type_of(from))
   if renames_a_type and @lots.any((_, lot) => lot.has_type_of(to)) { fail Refusal.has_a_type(to) }
   for _, edit lot in @lots { lot.rename(from, to) }
 }

@@ -70,6 +70,14 @@ test "a shipment settles one museum's beetles, which then can't be changed or se
   expect ledger.assign(north_carabids, sent, 1, agra) fails :already_settled
 }
 
+test "a settled beetle that gets its listed name back has only the one" {
+  var (ledger, _) = after_one_shipment()
+  ledger.rename("Agra lucens", "Agra splendens")
+  expect ledger.lots[north_carabids].specimens.count(it => it.listed_as == "Agra lucens") == 5
+  ledger.rename("Agra splendens", "Agra lucens")
+  expect ledger == after_one_shipment().0
+}
+
 test "a list that's out of date, or is another museum's, isn't filed" {
   var ledger = two_museums()
   ledger.assign(north_carabids, carabid, 3, packed)

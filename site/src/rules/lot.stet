@@ -35,9 +35,7 @@ pub type Lot {
   // A beetle that's still on the desk hasn't been on any shipment's list.
   claim every it in @specimens { it.fate != :held or not it.is_settled() }
   // What a museum has been told can't be changed behind its back.
-  claim every method except [settle, reopen] {
-    @specimens.filter(it => it.is_settled()) == (old @specimens).filter(it => it.is_settled())
-  }
+  claim every method except [settle, reopen] { settled(self) == settled(old self) }
   claim every method except [settle, reopen] {
     every by: ShipmentId {
       every fate: Fate { @count_settled(by, fate) == old @count_settled(by, fate) }
@@ -45,6 +43,11 @@ pub type Lot {
   }
 
 pub Lot is Json
+
+// The beetles that sent lists have settled, under the names that those lists gave them.
+pub spec fn settled(lot: Lot) -> [Specimen] {
+  lot.specimens.filter(it => it.settled_by is not none).map(it => it.as_listed())
+}
 
 pub fn Lot.new(owner: MuseumId, loan: LoanId, entry: Entry) -> Lot {
   claim result.owner == owner and result.loan == loan and result.entry == entry
@@ -162,30 +165,27 @@ pub fn Lot.count_settled(self, by: ShipmentId, fate: Fate) -> Int {
   @specimens.count(it => it.settled_by == by and it.fate == fate)
 }
 
-// Whether renaming the beetles called `name` would rename a primary type.
-pub fn Lot.would_rename_type(self, name: Str) -> Bool {
-  @specimens.any(it => it.status.is_primary and it.can_lose_name(name))
-}
-
 pub fn Lot.rename(edit self, from: Str, to: Str) {
-  proved require not (@would_rename_type(from) and @has_type_of(to))
+  proved require not (@has_type_of(from) and @has_type_of(to))
   claim is_renamed(old self, self, from, to)
 
   for edit it in @specimens {
-    if it.can_lose_name(from) { it.name = to }
+    if it.name == from { it = it.renamed(to) }
   }
 }
 
-// Only names differ, so each beetle has the same owner, lot, type status and fate as before.
+// Only names differ, so each beetle has the same owner, lot, type status and fate as before. A
+// settled one still has the name that it was listed under, beside its new one.
 pub spec fn is_renamed(before: Lot, after: Lot, from: Str, to: Str) -> Bool {
   has_same_paperwork(before, after) and every i in 0..before.specimens.size {
-    was = before.specimens[i]
-    after.specimens[i]
-      == if was.name == from and was.settled_by is none {
-        Specimen { ..was, name: to }
-      } else {
-        was
-      }
+    (was, now) = (before.specimens[i], after.specimens[i])
+    if was.name != from {
+      now == was
+    } else if was.settled_by is none {
+      now == Specimen { ..was, name: to }
+    } else {
+      now.name == to and now.as_listed() == was.as_listed()
+    }
   }
 }
 
@@ -226,16 +226,21 @@ pub fn Lot.reopen(edit self, shipment: ShipmentId) {
   }
 
   for edit it in @specimens {
-    if it.settled_by == shipment { it.settled_by = none }
+    if it.settled_by == shipment { it = Specimen { ..it, settled_by: none, listed_as: none } }
   }
 }
 
-// The shipment's beetles are packed or kept as they were before it, and nothing else differs.
+// The shipment's beetles are packed or kept as they were before it, under their present names, and
+// nothing else differs.
 pub spec fn is_reopened(before: Lot, after: Lot, shipment: ShipmentId) -> Bool {
   has_same_paperwork(before, after) and every i in 0..before.specimens.size {
     was = before.specimens[i]
     after.specimens[i]
-      == if was.settled_by == shipment { Specimen { ..was, settled_by: none } } else { was }
+      == if was.settled_by == shipment {
+        Specimen { ..was, settled_by: none, listed_as: none }
+      } else {
+        was
+      }
   }
 }
 

@@ -32,7 +32,9 @@ pub data Specimen {
   fate: Fate = :held,
   // The shipment that carried it home, or whose list told its owner that it was kept.
   settled_by: ShipmentId? = none,
-}
+  // Its name on that list, if it's been renamed since.
+  listed_as: Text? = none,
+} where listed_as is none or settled_by is not none
 
 pub fn Specimen.is_settled(self) -> Bool { @settled_by is not none }
 
@@ -41,7 +43,15 @@ pub fn Specimen.is_packed(self) -> Bool { @fate == :returned and not @is_settled
 // A packed beetle is still owed, since its museum doesn't have it yet.
 pub fn Specimen.is_owed(self) -> Bool { @fate == :held or @is_packed() }
 
-pub fn Specimen.can_lose_name(self, name: Str) -> Bool { @name == name and not @is_settled() }
+pub fn Specimen.renamed(self, name: Str) -> Specimen {
+  listed = @listed_as else @name
+  Specimen { ..self, name, listed_as: if @is_settled() and listed != name { listed } else { none } }
+}
+
+// A settled beetle as its museum was told of it, whatever it's called now.
+pub spec fn Specimen.as_listed(self) -> Specimen {
+  Specimen { ..self, name: @listed_as else @name, listed_as: none }
+}
 
 pub fn Specimen.is_primary_type_of(self, name: Str) -> Bool { @status.is_primary and @name == name }
 

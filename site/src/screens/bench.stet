@@ -153,7 +153,13 @@ view Settled(lot: Lot) {
         sent_on = store.ledger.shipments.get(id)?.sent_on else continue
         outcome = if line.item.fate == :kept { "Reported as kept" } else { "Sent back" }
         <li>
-          <span><b>"{line.count}"</b> " " <Determination specimen={line.item}/></span> " "
+          <span>
+            <b>"{line.count}"</b> " " <Determination specimen={line.item}/>
+            if line.item.listed_as is some(name) {
+              " " <span class="muted">"(listed as " <Name name={name}/> ")"</span>
+            }
+          </span>
+          " "
           <a href="/shipments/{Int(id)}">"{outcome} {locale.date(sent_on)}"</a>
         </li>
       }

@@ -1,5 +1,5 @@
-import test_tabs { css, open_tab, role }
-import ../steps { balance, carabids, divide, figures, send, trays }
+import test_tabs { BrowserTab, css, open_tab, role }
+import ../steps { balance, carabids, divide, figures, rename, send, trays }
 
 with test_tabs
 
@@ -32,6 +32,38 @@ test "a lot shows what's been settled, with no way to change it" {
     "1 Agra lucens Paratype Reported as kept Mar 1, 2027",
     "11 Lebia nebulosa Sent back Mar 1, 2027",
   ]
+}
+
+fn csv_of(tab: BrowserTab) -> Text {
+  tab.click("Download as CSV")
+  tab.downloads().last()?.text() else panic("it was just downloaded")
+}
+
+test "a filed list keeps the old name, its lot shows both, and reopening gives back the new one" {
+  set_time_limit(120s)
+  tab = open_tab("/")
+  send(tab)
+  (filed, sheet, csv) = (tab.address(), tab.texts(css(".sheet")), csv_of(tab))
+  tab.click("Species")
+  rename(tab, "Agra lucens", "Agra fulgens")
+  rename(tab, "Agra fulgens", "Agra splendens")
+  tab.visit(carabids)
+  expect tab.texts(css(".settled li > span:first-child")) == [
+    "1 Agra splendens Holotype ♂, KBM 40217 (listed as Agra lucens)",
+    "6 Agra splendens Paratype (listed as Agra lucens)",
+    "1 Agra splendens Paratype (listed as Agra lucens)",
+    "11 Lebia nebulosa",
+  ]
+
+  tab.visit(filed)
+  tab.reload()
+  expect tab.texts(css(".sheet")) == sheet and csv_of(tab) == csv
+  expect csv.contains("Agra lucens") and not csv.contains("splendens")
+  tab.click("Reopen this parcel")
+  expect tab.texts(css(".contents")) == ["30 specimens in 3 boxes"]
+  expect tab.texts(css(".species td"))[..4]
+    == ["Agra splendens Holotype ♂, KBM 40217", "1", "Agra splendens Paratype", "6"]
+  expect not tab.screen().contains("lucens")
 }
 
 test "a second list counts the first as returned earlier, and the filed one doesn't change" {

@@ -45,13 +45,15 @@ test "a species is renamed in every museum's lots, and no beetle changes owner" 
     == ["Lebia obscura KBM 15 0 15 0 0", "Lebia obscura MHNV 10 0 0 0 10"]
 }
 
-test "beetles that have been sent keep the name that they went under" {
+test "beetles that have been sent are renamed too, even if all of their species has gone" {
   tab = open_tab("/")
   send(tab)
   tab.click("Species")
   rename(tab, "Lebia nebulosa", "Lebia obscura")
   expect rows_named(tab, "Lebia")
-    == ["Lebia nebulosa KBM 15 15 0 0 0", "Lebia obscura MHNV 10 0 0 0 10"]
+    == ["Lebia obscura KBM 15 15 0 0 0", "Lebia obscura MHNV 10 0 0 0 10"]
+  rename(tab, "Oreodera fumosa", "Oreodera nova")
+  expect rows_named(tab, "Oreodera") == ["Oreodera nova KBM 8 8 0 0 0"]
 }
 
 test "a species that's renamed after its holotype has gone has one total, and gets no second" {
