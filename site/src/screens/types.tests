@@ -1,0 +1,58 @@
+// Which names can have a primary type, as she meets that on the page.
+import test_tabs { open_tab, role }
+import ../steps { carabids, mark_holotype, rename, trays }
+
+with test_tabs
+
+const needs_a_species =
+  "A primary type needs a genus and a species, or a working name such as Agra sp. 1."
+
+const cannot_be_qualified =
+  "A primary type defines its species, so its name can't begin with a qualifier."
+
+const has_a_type = "Agra lucens already has a primary type, and a species has only one."
+
+test "a second holotype is refused under any form of a name, and so is one with no sure species" {
+  set_time_limit(120s)
+  tab = open_tab(carabids)
+  for (name, why) in [
+    ("Agra lucens Erwin", has_a_type),
+    ("Agra (Agridia) lucens (Erwin, 2002)", has_a_type),
+    ("Agra lucens sp. nov.", has_a_type),
+    ("cf. Agra lucens", cannot_be_qualified),
+    ("cf. Agra nova", cannot_be_qualified),
+    ("Agra", needs_a_species),
+    ("", needs_a_species),
+  ] {
+    mark_holotype(tab, "20 Carabidae", name)
+    expect tab.texts(role(:alert)) == [why]
+    tab.click("Cancel")
+  }
+
+  expect tab.is_disabled("Undo")
+}
+
+test "a subspecies and each working name can have a holotype" {
+  tab = open_tab(carabids)
+  for marked, name in ["Agra lucens andina", "Agra sp. 1", "Agra sp. 2"] {
+    mark_holotype(tab, "{20 - marked} Carabidae", name)
+  }
+
+  expect trays(tab, "held") == [
+    "1 Agra lucens andina Holotype",
+    "1 Agra sp. 1 Holotype",
+    "1 Agra sp. 2 Holotype",
+    "9 Calleida vespertina",
+    "17 Carabidae",
+  ]
+}
+
+test "a species with a holotype can be given its author everywhere, but not a qualifier" {
+  tab = open_tab("/species")
+  rename(tab, "Agra lucens", "cf. Agra lucens")
+  expect tab.texts(role(:alert)) == [cannot_be_qualified]
+  tab.click("Cancel")
+  expect tab.is_disabled("Undo")
+  rename(tab, "Agra lucens", "Agra lucens Erwin")
+  expect tab.is_visible("13 beetles are now Agra lucens Erwin.")
+}
