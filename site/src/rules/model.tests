@@ -18,11 +18,20 @@ data Modeled { lot: LotId, name: Text, is_type: Bool = false, fate: Fate = :held
 
 type Position = Int where 0 <= it < 21
 type Few = Int where 1 <= it <= 3
-type Species = alpha | beta | gamma
+
+// A name whose `species` is 0 can't be a primary type's.
+table Name  | text: Str           | species: Int {
+  lucens    | "Agra lucens"       | 1
+  authored  | "Agra lucens Erwin" | 1
+  working   | "Agra sp. 1"        | 2
+  qualified | "cf. Agra lucens"   | 0
+}
+
+fn species_named(text: Str) -> Int { Name.all.first_where(it => it.text == text)?.species else 0 }
 
 type Step =
-  | pick(like: Position, count: Few, name: Species, is_type: Bool, fate: Fate)
-  | rename(from: Species, to: Species)
+  | pick(like: Position, count: Few, name: Name, is_type: Bool, fate: Fate)
+  | rename(from: Name, to: Name)
   | send(is_north: Bool)
   | reopen(is_north: Bool)
 
@@ -42,11 +51,11 @@ fn modeled_step(before: [Modeled], step: Step, number: Int) -> List<Modeled> {
       alike = List.filled_by(before.size, i => i).filter(i => before[i] == before[at])
       if before[at].parcel > 0 or alike.size < count { return beetles }
       for i in alike[..count] {
-        beetles[i] = Modeled { lot: before[i].lot, name: name.name, is_type, fate }
+        beetles[i] = Modeled { lot: before[i].lot, name: name.text, is_type, fate }
       }
     }
     :rename(from, to) => for edit it in beetles {
-      if it.name == from.name { it.name = to.name }
+      if it.name == from.text { it.name = to.text }
     }
     :send(is_north) => for edit it in beetles {
       if it.owner() == museum(is_north) and it.fate != :held and it.parcel == 0 {
@@ -62,7 +71,9 @@ fn modeled_step(before: [Modeled], step: Step, number: Int) -> List<Modeled> {
   }
 
   types = beetles.filter(it => it.is_type)
-  is_allowed = types.all(one => one.fate != :kept and types.count(it => it.name == one.name) == 1)
+  species = types.map(it => species_named(it.name))
+  is_allowed = types.all(it => it.fate != :kept)
+    and species.all(one => one != 0 and species.count(it => it == one) == 1)
   if is_allowed { beetles } else { before.list() }
 }
 
@@ -72,9 +83,9 @@ fn real_step(edit ledger: Ledger, step: Step) {
       (lot, from) =
         copy ledger.lots.map((id, lot) => lot.specimens.map(it => (id, it))).flatten()[at]
       status = if is_type { Status.holotype } else { Status.ordinary }
-      ledger.assign(lot, from, count, Specimen { name: name.name, status, fate })
+      ledger.assign(lot, from, count, Specimen { name: name.text, status, fate })
     }
-    :rename(from, to) => ledger.rename(from.name, to.name)
+    :rename(from, to) => ledger.rename(from.text, to.text)
     :send(is_north) => _ = send_list(edit ledger, museum(is_north))
     :reopen(is_north) => ledger.reopen(ledger.shipments_to(museum(is_north)).last() else return)
   }
