@@ -30,6 +30,23 @@ until the page is reloaded or another tab changes something. A form won't save o
 or a lot that another tab has changed since it was opened. If saved work can't be read, Backup offers
 it as a download. A browser that's killed may lose the last minute's changes.
 
+## Which names can have a primary type
+
+A species has one primary type, across all the museums, even once that's been sent. Totals still go
+by the whole name.
+
+- **Names with the same genus and species are one species.** A subgenus in parentheses doesn't count,
+  nor does what follows the species, so "Agra (Agridia) lucens Erwin" is *Agra lucens*.
+- **A subspecies can have its own type.** That's a word of only lower-case letters, straight after the
+  species, as in "Agra lucens andina".
+- **A working name can have a type, and is compared whole.** In place of a species it has an
+  abbreviation, a code, a qualifier or a word such as "species", as in "Agra sp. 1", "Agra morpho1"
+  and "Agra cf. lucens". A name that begins with a family or another group is one too.
+- **A type can't be given a name of one word, or one that begins with a qualifier,** by marking or by
+  renaming. "Agra (Agridia)" counts as one word.
+- **Saved types that break these rules still load.** They can be moved, annotated, sent, unmarked or
+  given an allowed name, and only stand in the way of another type of their own species.
+
 ## After a parcel has gone
 
 - **"Rename everywhere" reaches beetles that have been sent,** or reported as kept. Totals and the
@@ -151,9 +168,8 @@ with characters that can't be seen, and expect the same spelling.
 ## Where the brief was silent
 
 - A packed beetle counts as returned on its packing list, but its loan stays due until it's sent.
-- A name has one primary type across all the museums. When two species turn out to be one, each
-  holotype stays under the name that it bears, and the other beetles are renamed in their lots.
-- A qualified name is a name of its own, so "cf. Agra lucens" can have a primary type of its own.
+- When two species turn out to be one, each holotype stays under the name that it bears, and the other
+  beetles are renamed in their lots.
 - "By species" and the lists of names to choose from are alphabetical, with the unidentified mixed in.
 - A type status can be taken off again, since it may be a mistake. Paratypes can be kept.
 - Permission to keep is a note on the loan, which is printed with what's kept. It isn't enforced.
@@ -164,6 +180,10 @@ with characters that can't be seen, and expect the same spelling.
 
 ## Limits
 
+- **An author who begins in lower case looks like a subspecies.** So "Agra lucens van Emden" can have
+  a primary type beside that of *Agra lucens*. Write "(van Emden)" or "Van Emden" to avoid that.
+- **A working name with a plain word looks like a species.** "Agra black 1" and "Agra black 2" can
+  only have one primary type between them. Write "Agra sp. black 1" to avoid that.
 - **A pasted year doesn't stay with its author.** "3 Agra Fabricius, 1801" is *Agra fabricius*, with
   1801 as its details, just as "48 Carabidae, 1998" is Carabidae.
 - **A correction doesn't know which beetles she has named.** Any that have the invoice's name count

@@ -1,5 +1,8 @@
 import test_tabs { BrowserTab, css, open_tab, role }
-import ../steps { add_loan, add_lot, add_museum, balance, divide, figures, rows, send, trays }
+import ../steps {
+  add_loan, add_lot, add_museum, balance, carabids, divide, figures, mark_holotype, rename, rows,
+  send, trays,
+}
 
 with test_tabs
 
@@ -120,6 +123,69 @@ test "a saved name isn't respelled when only something else about it is changed"
   expect trays(tab, "kept") == ["1 Cf. agra lucens"]
   divide(tab, "2 Cf. agra lucens", 1, "cf. Agra lucens")
   expect trays(tab, "held") == ["1 Cf. agra lucens", "1 cf. Agra lucens"]
+}
+
+// The example, as it was saved when "Agra lucens Erwin", "cf. Agra lucens" and "Carabidae" could
+// each be given a holotype in E-114.
+const three_more_holotypes: Str = embed "three_more_holotypes.json"
+
+fn open_with_three_more_holotypes() -> BrowserTab {
+  tab = open_tab("/")
+  restore(tab, three_more_holotypes)
+  tab.click("Restore")
+  tab.visit(carabids)
+  tab
+}
+
+test "types that would now be refused are restored, can be sent, and block no other change" {
+  set_time_limit(120s)
+  tab = open_with_three_more_holotypes()
+  expect trays(tab, "held").filter(it => it.ends_with("Holotype"))
+    == ["1 cf. Agra lucens Holotype", "1 Agra lucens Erwin Holotype", "1 Carabidae Holotype"]
+  tab.click("Species")
+  rename(tab, "Lebia nebulosa", "Lebia obscura")
+  expect tab.is_visible("25 beetles are now Lebia obscura.")
+  tab.visit(carabids)
+  for name in ["Agra lucens Erwin", "cf. Agra lucens", "Carabidae"] {
+    tab.click("Return 1 {name} (holotype)")
+  }
+
+  send(tab)
+  expect tab.address().starts_with("/shipments/")
+  expect tab.texts(css(".contents")) == ["33 specimens in 3 boxes"]
+  expect tab.texts(css(".for-types li")) == [
+    "1 Agra lucens Holotype ♂, KBM 40217 E-114, lot 1",
+    "1 cf. Agra lucens Holotype E-114, lot 1",
+    "1 Agra lucens Erwin Holotype E-114, lot 1",
+    "1 Carabidae Holotype E-114, lot 1",
+  ]
+
+  tab.visit(carabids)
+  mark_holotype(tab, "17 Carabidae", "Agra lucens Chaudoir")
+  expect tab.texts(role(:alert))
+    == ["Agra lucens already has a primary type, and a species has only one."]
+}
+
+test "such a type can be annotated, unmarked or given an allowed name, but not another bad one" {
+  set_time_limit(120s)
+  tab = open_with_three_more_holotypes()
+  mark_holotype(tab, "1 Agra lucens Erwin (holotype)", "Agra lucens Chaudoir")
+  expect tab.has_text(role(:alert), "Agra lucens already has a primary type")
+  tab.type("Name", "Agra nova")
+  tab.click("Apply")
+  tab.click("Name or divide 1 cf. Agra lucens (holotype)")
+  tab.type("Type status", "Not a type")
+  tab.click("Apply")
+  tab.click("Name or divide 1 Carabidae (holotype)")
+  tab.type("Note", "♀")
+  tab.click("Apply")
+  expect trays(tab, "held") == [
+    "1 cf. Agra lucens",
+    "1 Agra nova Holotype",
+    "9 Calleida vespertina",
+    "1 Carabidae Holotype ♀",
+    "17 Carabidae",
+  ]
 }
 
 test "saved work that couldn't be read can be downloaded, even after it's been saved over" {

@@ -8,7 +8,7 @@ import ./ids { LoanId, LotId, MuseumId, ShipmentId }
 import ./lot {
   Count, Entry, Lot, is_corrected, is_renamed, is_reopened, is_reported, is_settled_by, settled,
 }
-import ./names { alphabetical_order }
+import ./names { alphabetical_order, is_one_word, is_qualified, species_of }
 import ./packing { PackingList, Shipment, packing_list }
 import ./paperwork { Loan, Museum, Terms }
 import ./refusal { Refusal }
@@ -42,6 +42,17 @@ pub type Ledger {
   // Each shipment has settled just as many beetles of each lot as its list says.
   // allow(slow-guard): the browser only has room for some thousands of filed rows.
   claim every id, shipment in @shipments { agrees_with_lots(id, shipment, @lots) }
+  // No change gives a species a second primary type, or a type a name that isn't a species'. This
+  // is about changes, since saved work may have such types already.
+  claim every method {
+    every _, lot in @lots {
+      every it in lot.specimens {
+        if it.status.is_primary and not has_type(old @lots, it.name) {
+          can_name_a_type(@lots, it.name, apart_from: it.name)
+        }
+      }
+    }
+  }
   // Nothing, renaming included, moves a lot to another museum or another loan.
   claim every method {
     every id, before in old @lots {
@@ -87,6 +98,19 @@ spec fn types_are_unique(lots: Map<LotId, Lot>) -> Bool {
       if it.status.is_primary {
         every other_id, other in lots { other_id == id or not other.has_type_of(it.name) }
       }
+    }
+  }
+}
+
+spec fn has_type(lots: Map<LotId, Lot>, name: Str) -> Bool {
+  any _, lot in lots { lot.has_type_of(name) }
+}
+
+// It's a name for a species, and no primary type has that species, unless it's called `apart_from`.
+spec fn can_name_a_type(lots: Map<LotId, Lot>, name: Str, apart_from: Str?) -> Bool {
+  not is_qualified(name) and not is_one_word(name) and every _, lot in lots {
+    every it in lot.specimens {
+      not it.status.is_primary or it.name == apart_from or species_of(it.name) != species_of(name)
     }
   }
 }
@@ -245,7 +269,7 @@ pub fn Ledger.remove_lot(edit self, id: LotId) {
   @lots.retain((other, _) => other != id)
 }
 
-// Does as `Lot.assign` does, unless that would give a name a second primary type.
+// Does as `Lot.assign` does, unless that would give a primary type a name that it can't have.
 pub fn Ledger.assign(edit self, id: LotId, from: Specimen, count: Count, to: Specimen) {
   claim if fails { identical(self, old self) }
 
@@ -254,14 +278,16 @@ pub fn Ledger.assign(edit self, id: LotId, from: Specimen, count: Count, to: Spe
     if not (to.status.is_primary or from.is_settled() or to.is_settled()) { succeeds }
   }
 
-  // One of them can always become the primary type of a name that has none.
+  // One of them can always become the primary type of a species that has no other, and one that's a
+  // primary type already can always be moved.
+  spec is_same_type = from.is_primary_type_of(to.name)
   claim if old @lots.has(id)
       and old @lots[id].count(from) >= 1
       and count == 1
       and to.fate != :kept {
     if from.settled_by is none
         and to.settled_by is none
-        and every _, lot in old @lots { not lot.has_type_of(to.name) } {
+        and (is_same_type or can_name_a_type(old @lots, to.name, apart_from: from.typifies())) {
       succeeds
     }
   }
@@ -280,11 +306,27 @@ pub fn Ledger.assign(edit self, id: LotId, from: Specimen, count: Count, to: Spe
   }
 
   if not @lots.has(id) { fail Refusal.gone }
-  if to.status.is_primary and @lots.any((other, lot) => other != id and lot.has_type_of(to.name)) {
-    fail Refusal.has_a_type(to.name)
+  if to.status.is_primary and not from.is_primary_type_of(to.name) {
+    @check_type_name(to.name, apart_from: from.typifies())
   }
 
   @lots[id].assign(from, count, to)
+}
+
+// A primary type that's being renamed is no rival to itself, so `apart_from` is its present name.
+fn Ledger.check_type_name(self, name: Str, apart_from: Str?) {
+  claim succeeds == can_name_a_type(@lots, name, apart_from)
+
+  if is_qualified(name) { fail Refusal.type_is_qualified }
+  if is_one_word(name) { fail Refusal.type_needs_a_species }
+  species = species_of(name)
+  for _, lot in @lots {
+    for it in lot.specimens {
+      if it.status.is_primary and it.name != apart_from and species_of(it.name) == species {
+        fail Refusal.has_a_type(it.name)
+      }
+    }
+  }
 }
 
 pub fn Ledger.count_named(self, name: Str) -> Int {
@@ -302,9 +344,11 @@ pub fn Ledger.rename(edit self, from: Str, to: Str) {
     }
   }
 
-  // It's only refused if it would give a name a second primary type.
-  spec moves_a_type = any _, lot in old @lots { lot.has_type_of(from) }
-  claim fails == (from != to and moves_a_type and any _, lot in old @lots { lot.has_type_of(to) })
+  // It's only refused if it would give a primary type a name that it can't have.
+  claim fails
+    == (from != to
+      and has_type(old @lots, from)
+      and not can_name_a_type(old @lots, to, apart_from: from))
   claim if succeeds {
     every id, before in old @lots {
       @lots.get(id) is some(after) and is_renamed(before, after, from, to)
@@ -312,8 +356,7 @@ pub fn Ledger.rename(edit self, from: Str, to: Str) {
   }
 
   if from == to { return }
-  renames_a_type = @lots.any((_, lot) => lot.has_type_of(from))
-  if renames_a_type and @lots.any((_, lot) => lot.has_type_of(to)) { fail Refusal.has_a_type(to) }
+  if @lots.any((_, lot) => lot.has_type_of(from)) { @check_type_name(to, apart_from: from) }
   for _, edit lot in @lots { lot.rename(from, to) }
 }
 

@@ -109,6 +109,47 @@ pub fn group_of(name: Str) -> Str? { leading_group(parts_of(name).1) }
 
 pub fn is_unidentified(name: Str) -> Bool { has_no_genus(parts_of(name).1) }
 
+pub fn is_qualified(name: Str) -> Bool { cut_qualifier(tidy(name)) is not none }
+
+// A subgenus doesn't count as a word.
+pub fn is_one_word(name: Str) -> Bool { cut_genus(tidy(name)).1.is_empty() }
+
+// Returns a spelled name's first word, and what follows that and any subgenus in parentheses.
+fn cut_genus(name: Str) -> (Str, Str) {
+  (genus, after) = unicode.split_prefix_where(name, it => it is not ' ' | '(')
+  rest = after.trim()
+  (genus, if rest.starts_with("(") { rest.cut(')').1?.trim() else rest } else { rest })
+}
+
+// What a working name has in place of a species, even without a period.
+const placeholders: List<Text> = [
+  "gen", "morph", "morphospecies", "msp", "near", "new", "nov", "sp", "spec", "species", "spp",
+]
+
+// Returns the species that the rest of a name begins with, and what follows it. A working name has
+// none, since it has an abbreviation, a code or a qualifier there.
+fn cut_epithet(rest: Str) -> (Text, Str)? {
+  (word, after) = unicode.split_prefix_where(rest, it => unicode.is_letter(it) or it == '-')
+  epithet = unicode.lower_simple(word)
+  is_abbreviated = after.starts_with(".") and after != "."
+  is_code = word.char_count() < (if word == epithet { 2 } else { 3 })
+    or after.bytes.first() is some('0'..='9')
+  is_placeholder = placeholders.has(epithet) or cut_qualifier(word) is not none
+  if is_abbreviated or is_code or is_placeholder { none } else { (epithet, after) }
+}
+
+// What a primary type with this name stands for. That's its genus, its species and any subspecies,
+// or else the whole name. It's tidied because a saved name may be spelled in another way.
+pub fn species_of(name: Str) -> Text {
+  whole = tidy(name)
+  if is_qualified(whole) or is_unidentified(whole) { return whole }
+  (genus, rest) = cut_genus(whole)
+  (epithet, after) = cut_epithet(rest) else return whole
+  next = unicode.split_prefix_where(after.trim(), it => it is not ' ' | ',' | '(').0
+  is_subspecies = not next.is_empty() and next.chars.all(unicode.is_lower)
+  if is_subspecies { "{genus} {epithet} {next}" } else { "{genus} {epithet}" }
+}
+
 // Sorting by this puts a qualified name where it would be without its qualifier, after the plain
 // one. The taxon is tidied because a saved name may be spelled like "Cf. agra".
 pub fn alphabetical_order(name: Str) -> (Text, Text) {

@@ -65,3 +65,21 @@ test "a family that's typed with a dotted capital İ is still a family once it's
 }
 
 test "a qualifier is known in Turkish capitals too" { expect tidy("İNDET") == "indet." }
+
+test "a primary type stands for its genus, its species and any subspecies" {
+  (name, species) = each(
+    ("Agra (Agridia) Lucens", "Agra lucens"),
+    ("Agra(Agridia)lucens", "Agra lucens"),
+    ("Agra lu\u{ad}cens.", "Agra lucens"),
+    ("Agra lucens Erwin andina", "Agra lucens"),
+    ("Agra lucens var. andina", "Agra lucens"),
+    ("Agra lucens andina Erwin", "Agra lucens andina"),
+    ("Agra lucens van Emden", "Agra lucens van"),
+  )
+  expect species_of(name) == species
+}
+
+test "a name with no species of its own stands for just itself" {
+  name = each("Agra n. sp. 1", "Agra ?lucens", "Carabidae genus A", "cf. Agra lucens", "Agra (", "")
+  expect species_of(name) == name
+}

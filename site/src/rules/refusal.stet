@@ -7,6 +7,8 @@ pub type Refusal =
   | already_settled
   | type_cannot_be_kept
   | type_is_one_specimen
+  | type_is_qualified
+  | type_needs_a_species
   | has_a_type(name: Text)
   | nothing_to_send
   | list_has_changed
@@ -28,6 +30,10 @@ pub fn Refusal.explanation(self) -> Text {
     :already_settled => "Those beetles are on a packing list that has been sent."
     :type_cannot_be_kept => "A primary type belongs in its museum, and can't be kept."
     :type_is_one_specimen => "A primary type is a single specimen, so pick just one."
+    :type_is_qualified =>
+      "A primary type defines its species, so its name can't begin with a qualifier."
+    :type_needs_a_species =>
+      "A primary type needs a genus and a species, or a working name such as Agra sp. 1."
     :has_a_type(name) => "{name} already has a primary type, and a species has only one."
     :nothing_to_send => "There's nothing on this packing list any more."
     :list_has_changed =>

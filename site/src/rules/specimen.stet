@@ -55,6 +55,11 @@ pub spec fn Specimen.as_listed(self) -> Specimen {
 
 pub fn Specimen.is_primary_type_of(self, name: Str) -> Bool { @status.is_primary and @name == name }
 
+// The name that it's the primary type of, if it's one.
+pub fn Specimen.typifies(self) -> Str? {
+  if @status.is_primary { @name } else { none }
+}
+
 // What a specimen is totaled under. Only a primary type keeps the note that tells it apart.
 pub fn Specimen.species(self) -> Specimen {
   claim result.name == @name and result.status == @status
