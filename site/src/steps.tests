@@ -4,6 +4,11 @@ import test_tabs { BrowserTab, css, role }
 // In the example, this is Kestrel Bay's lot of 48 Carabidae.
 pub const carabids = "/lots/3"
 
+// Thornleigh's packing list, and the two lots of its only loan.
+pub const thornleigh = "/packing?museum=13"
+pub const staphylinids = "/lots/15"
+pub const chrysomelids = "/lots/16"
+
 // The figures for borrowed, sent back, packed, kept and on the desk.
 pub fn balance(tab: BrowserTab) -> List<Text> { tab.texts(css(".balance dd")) }
 
@@ -39,6 +44,12 @@ pub fn figures(tab: BrowserTab) -> List<Text> {
 // Records the first museum's parcel as sent today.
 pub fn send(tab: BrowserTab) {
   tab.click("Packing")
+  tab.click("Mark as sent")
+  tab.click("Record shipment")
+}
+
+pub fn send_to(tab: BrowserTab, packing_list: Str) {
+  tab.visit(packing_list)
   tab.click("Mark as sent")
   tab.click("Record shipment")
 }

@@ -1,4 +1,5 @@
 import test_tabs { css, open_tab, wait }
+import ../steps { chrysomelids, send_to, staphylinids, thornleigh }
 
 with test_tabs
 
@@ -70,4 +71,29 @@ test "a lot leaves the desk once nothing of it is owed" {
   tab.click("Keep 6 Chrysobothris ardens")
   tab.click("Desk")
   expect tab.texts(css(".loan:first-of-type h3")) == ["Carabidae", "Cerambycidae"]
+}
+
+test "a loan whose last beetles are kept stays due, and on the desk, until its museum is told" {
+  set_time_limit(120s)
+  tab = open_tab(staphylinids)
+  tab.click("Return 52 Staphylinidae")
+  tab.visit(chrysomelids)
+  tab.click("Return 18 Chrysomelidae")
+  send_to(tab, thornleigh)
+  tab.visit(chrysomelids)
+  tab.click("Keep 12 Platyphora gemmata")
+  expect tab.texts(css(".due")) == ["Due Aug 8, 2027 in 160 days"]
+  tab.click("Loans")
+  state = css(".museum:last-of-type li > :last-child")
+  expect tab.texts(state) == ["Due Aug 8, 2027 in 160 days"]
+  tab.click("Desk")
+  expect tab.texts(css(".loan:nth-of-type(3) :is(h2 small, h3, .waiting)"))
+    == ["Loan L-07", "Chrysomelidae", "12 kept, not yet reported"]
+
+  send_to(tab, thornleigh)
+  expect tab.texts(css(".contents")) == ["No specimens enclosed"]
+  tab.click("Loans")
+  expect tab.texts(state) == ["Nothing owed"]
+  tab.click("Desk")
+  expect not tab.is_visible("Loan L-07")
 }
