@@ -23,11 +23,9 @@ pub fn urgency(due: Date, today: Date) -> Urgency {
 
 // The loans that have beetles on the desk, or packed and not yet sent. The most pressing is first.
 pub fn open_loans(ledger: Ledger) -> List<LoanId> {
-  // No beetle that's still here is forgotten.
+  // No beetle is forgotten until a sent list has told its museum what became of it.
   claim every _, lot in ledger.lots {
-    every it in lot.specimens {
-      if it.fate != :kept and it.settled_by is none { result.has(lot.loan) }
-    }
+    every it in lot.specimens { it.settled_by is not none or result.has(lot.loan) }
   }
 
   // No loan is listed twice, or once nothing of it is owed.

@@ -173,7 +173,7 @@ test "the lists and totals agree with a flat list of beetles" (steps: List<Step>
       compare(ledger, owner, model.filter(it => it.owner() == owner))
     }
 
-    owed = model.filter(it => it.fate == :held or it.is_enclosed())
+    owed = model.filter(it => it.parcel == 0)
     expect open_loans(ledger).map(id => ledger.loans[id].museum)
       == [south, north].filter(owner => owed.any(it => it.owner() == owner))
   }
