@@ -18,7 +18,8 @@ The first visit shows made-up loans. "Start with my own loans" clears them.
 
 1. **Loans.** Add each museum and its loans. Type or paste the lots from the invoice.
 2. **Desk.** This lists what remains and when it's due. Open a lot, pick some of its beetles, give
-   them a name or a type status, and say whether they stay, go back or are kept.
+   them a name or a type status, and say whether they stay, go back or are kept. A lot and its loan
+   stay due, and on the desk, until a sent list has returned each beetle or reported it as kept.
 3. **Packing.** Each museum has a list with totals by species, the contents of each box, what's kept,
    and a reconciliation with each loan. Print it, and mark it as sent. That files a copy, and the
    next list counts those beetles as returned earlier. If another tab changes the list while that

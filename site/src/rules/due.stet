@@ -21,7 +21,8 @@ pub fn urgency(due: Date, today: Date) -> Urgency {
   if days <= soon_days { :soon(days) } else { :later(days) }
 }
 
-// The loans that have beetles on the desk, or packed and not yet sent. The most pressing is first.
+// The loans that have beetles on the desk, packed and not yet sent, or kept and not yet reported.
+// The most pressing is first.
 pub fn open_loans(ledger: Ledger) -> List<LoanId> {
   // No beetle is forgotten until a sent list has told its museum what became of it.
   claim every _, lot in ledger.lots {

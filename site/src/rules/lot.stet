@@ -72,10 +72,11 @@ pub fn Lot.tally(self) -> Tally {
 
 pub fn Lot.packed(self) -> List<Specimen> { @specimens.filter(it => it.is_packed()) }
 
+// A packed or a kept beetle is still owed, until a sent list has told its museum.
 pub fn Lot.is_open(self) -> Bool {
-  claim result == any it in @specimens { it.fate != :kept and it.settled_by is none }
+  claim result == any it in @specimens { it.settled_by is none }
 
-  @specimens.any(it => it.is_owed())
+  @specimens.any(it => not it.is_settled())
 }
 
 pub fn Lot.has_type_of(self, name: Str) -> Bool {

@@ -302,7 +302,7 @@ fn account_of(id: LotId, lot: Lot) -> Account {
     entry: lot.entry,
     tally: lot.tally(),
     returned_as: lines_of(lot.packed().map(it => it.species())),
-    newly_kept: lines_of(lot.specimens.filter(it => it.fate == :kept and not it.is_settled())),
+    newly_kept: lines_of(lot.specimens.filter(it => it.is_newly_kept())),
   }
 }
 

@@ -40,8 +40,7 @@ pub fn Specimen.is_settled(self) -> Bool { @settled_by is not none }
 
 pub fn Specimen.is_packed(self) -> Bool { @fate == :returned and not @is_settled() }
 
-// A packed beetle is still owed, since its museum doesn't have it yet.
-pub fn Specimen.is_owed(self) -> Bool { @fate == :held or @is_packed() }
+pub fn Specimen.is_newly_kept(self) -> Bool { @fate == :kept and not @is_settled() }
 
 pub fn Specimen.renamed(self, name: Str) -> Specimen {
   listed = @listed_as else @name

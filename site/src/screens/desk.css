@@ -66,6 +66,7 @@ li {
 li b { font-weight: 600; text-align: end; font-variant-numeric: tabular-nums; }
 
 .lot .waiting { margin-top: auto; color: var(--primary-text); font-size: 0.85rem; }
+.lot .waiting + .waiting { margin-top: 0; }
 
 @media print {
   .drawer { grid-template-columns: repeat(3, 1fr); }

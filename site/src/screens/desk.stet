@@ -114,6 +114,7 @@ view Drawer(id: LoanId, lots: Map<LotId, Lot>, drawn: Int) {
 view LotTray(id: LotId, lot: Lot, drawn: Int) {
   live held = lines_of(lot.specimens.filter(it => it.fate == :held))
   live tally = lot.tally()
+  live newly_kept = lot.specimens.count(it => it.is_newly_kept())
 
   <article class="tray lot">
     <header>
@@ -129,6 +130,9 @@ view LotTray(id: LotId, lot: Lot, drawn: Int) {
     </ul>
     if @tally.packed > 0 {
       <p class="waiting">"{@tally.packed} packed, not yet sent"</p>
+    }
+    if @newly_kept > 0 {
+      <p class="waiting">"{@newly_kept} kept, not yet reported"</p>
     }
   </article>
 }

@@ -1,5 +1,5 @@
 import test_tabs { css, open_tab, wait }
-import ../steps { chrysomelids, send_to, staphylinids, thornleigh }
+import ../steps { chrysomelids, send, send_to, staphylinids, thornleigh }
 
 with test_tabs
 
@@ -22,7 +22,7 @@ test "a lot lists and draws what remains of it" {
   lot = ".loan:first-of-type .lot:first-child"
   expect tab.texts(css("{lot} .left")) == ["29 of 48"]
   expect tab.texts(css("{lot} li")) == ["9 Calleida vespertina", "20 Carabidae"]
-  expect tab.texts(css("{lot} .waiting")) == ["18 packed, not yet sent"]
+  expect tab.texts(css("{lot} .waiting")) == ["18 packed, not yet sent", "1 kept, not yet reported"]
   expect (tab.count(css("{lot} .beetle")), tab.count(css("{lot} .hole"))) == (29, 19)
 }
 
@@ -69,6 +69,9 @@ test "a lot leaves the desk once nothing of it is owed" {
   tab = open_tab("/lots/5")
   tab.click("Keep 8 Agrilus smaragdulus")
   tab.click("Keep 6 Chrysobothris ardens")
+  tab.click("Desk")
+  expect tab.texts(css(".loan:first-of-type h3")) == ["Carabidae", "Cerambycidae", "Buprestidae"]
+  send(tab)
   tab.click("Desk")
   expect tab.texts(css(".loan:first-of-type h3")) == ["Carabidae", "Cerambycidae"]
 }
