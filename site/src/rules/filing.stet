@@ -14,7 +14,8 @@ pub spec fn agrees_with_lots(id: ShipmentId, shipment: Shipment, lots: Map<LotId
     and every key, lot in lots {
       lot.owner != shipment.museum
         or shipment.list.accounts.any(row => row.lot == key)
-        or lot.specimens.all(it => it.settled_by != id)
+        or (lot.specimens.all(it => it.settled_by != id)
+          and lot.retractions.all(it => it.reported_by != id))
     }
 }
 
@@ -56,7 +57,7 @@ pub proof fn new_list_agrees(
 ) {
   require are_settled_by(before, after, shipment.museum, id)
   require every _, lot in before {
-    every it in lot.specimens { it.settled_by != id }
+    lot.specimens.all(it => it.settled_by != id) and lot.retractions.all(it => it.reported_by != id)
   }
 
   require every row in shipment.list.accounts {

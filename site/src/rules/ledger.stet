@@ -6,7 +6,8 @@ import unicode
 import ./filing { agrees_with_lots, are_settled_by, earlier_list_agrees, new_list_agrees }
 import ./ids { LoanId, LotId, MuseumId, ShipmentId }
 import ./lot {
-  Count, Entry, Lot, is_corrected, is_renamed, is_reopened, is_reported, is_settled_by, settled,
+  Count, Entry, Lot, is_corrected, is_put_back, is_renamed, is_reopened, is_reported, is_settled_by,
+  settled,
 }
 import ./names { alphabetical_order, is_one_word, is_qualified, species_of }
 import ./packing { PackingList, Shipment, packing_list }
@@ -39,6 +40,10 @@ pub type Ledger {
       if it.settled_by is some(by) { @shipments.get(by)?.museum == lot.owner }
     }
   }
+  // So is one that reported a beetle that's been put back.
+  claim every _, lot in @lots {
+    every it in lot.retractions { @shipments.get(it.reported_by)?.museum == lot.owner }
+  }
   // Each shipment has settled just as many beetles of each lot as its list says.
   // allow(slow-guard): the browser only has room for some thousands of filed rows.
   claim every id, shipment in @shipments { agrees_with_lots(id, shipment, @lots) }
@@ -59,16 +64,20 @@ pub type Ledger {
       if @lots.get(id) is some(after) { after.owner == before.owner and after.loan == before.loan }
     }
   }
-  // A lot with a settled beetle is never forgotten.
+  // A lot is never forgotten once a list has settled any of it.
   claim every method {
-    every id, before in old @lots {
-      @lots.has(id) or not before.specimens.any(it => it.is_settled())
-    }
+    every id, before in old @lots { @lots.has(id) or not before.has_shipped() }
   }
-  // Only sending and reopening can touch a filed list, or what it said of a settled beetle.
-  claim every method except [send, reopen] {
-    identical(@shipments, old @shipments) and every id, lot in @lots {
-      settled(lot) == if (old @lots).get(id) is some(before) { settled(before) } else { [] }
+  // Only sending and reopening can touch a filed list.
+  claim every method except [send, reopen] { identical(@shipments, old @shipments) }
+  // Only those, and putting back, can touch what a list said of a beetle, or has yet to take back.
+  claim every method except [send, reopen, put_back] {
+    every id, lot in @lots {
+      if (old @lots).get(id) is some(before) {
+        settled(lot) == settled(before) and lot.retractions == before.retractions
+      } else {
+        not lot.has_shipped()
+      }
     }
   }
   // Beetles only leave the record if their lot or loan is deleted, or their paperwork is corrected.
@@ -80,7 +89,7 @@ pub type Ledger {
     every id, _ in @lots { (old @lots).has(id) }
   }
   // No other change, such as one to a museum or a loan, alters a lot.
-  claim every method except [assign, rename, send, reopen, correct_lot] {
+  claim every method except [assign, put_back, rename, send, reopen, correct_lot] {
     every id, before in old @lots { not @lots.has(id) or @lots[id] == before }
   }
   // A loan stays with its museum, and only an edit of its terms moves its due date.
@@ -213,7 +222,7 @@ fn Ledger.check_number(self, museum: MuseumId, number: Str, apart_from: LoanId?)
 
 // Its lots go with it.
 pub fn Ledger.remove_loan(edit self, id: LoanId) {
-  claim succeeds == every _, lot in old @lots { lot.loan != id or settled(lot).is_empty() }
+  claim succeeds == every _, lot in old @lots { lot.loan != id or not lot.has_shipped() }
   claim every key, lot in old @lots { @lots.has(key) == (fails or lot.loan != id) }
   claim every other, loan in old @loans {
     @loans.get(other) == if succeeds and other == id { none } else { loan }
@@ -262,7 +271,7 @@ pub fn Ledger.correct_lot(edit self, id: LotId, shown: Entry, entry: Entry) {
 }
 
 pub fn Ledger.remove_lot(edit self, id: LotId) {
-  claim fails == ((old @lots).get(id) is some(lot) and not settled(lot).is_empty())
+  claim fails == ((old @lots).get(id) is some(lot) and lot.has_shipped())
   claim every other, _ in old @lots { @lots.has(other) == (fails or other != id) }
 
   if @lots.get(id) is some(lot) and lot.has_shipped() { fail Refusal.has_shipped }
@@ -327,6 +336,25 @@ fn Ledger.check_type_name(self, name: Str, apart_from: Str?) {
       }
     }
   }
+}
+
+pub fn Ledger.put_back(edit self, id: LotId, from: Specimen, count: Count) {
+  // A beetle that was sent back never comes to the desk in this way.
+  claim succeeds
+    == ((old @lots).get(id) is some(lot)
+      and from.fate == :kept
+      and from.settled_by is not none
+      and count <= lot.count(from))
+  claim if fails {
+    identical(self, old self)
+  } else {
+    is_put_back((old @lots)[id], @lots[id], from, count)
+  }
+
+  claim every other, lot in old @lots { other == id or @lots.get(other) == lot }
+
+  if not @lots.has(id) { fail Refusal.gone }
+  @lots[id].put_back(from, count)
 }
 
 pub fn Ledger.count_named(self, name: Str) -> Int {

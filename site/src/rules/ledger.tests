@@ -98,6 +98,53 @@ test "only the latest shipment is reopened, and it gives back just its own beetl
   expect ledger.shipments_to(north) == [first]
 }
 
+test "only a beetle that was reported as kept is put back, and no more than there are" {
+  var (ledger, shipment) = after_one_shipment()
+  sent = Specimen { ..packed, settled_by: shipment }
+  expect ledger.put_back(north_carabids, each(sent, carabid), 1) fails :not_reported_as_kept
+  expect ledger.put_back(north_carabids, Specimen { ..sent, fate: :kept }, 3) fails :too_few(2)
+  expect ledger == after_one_shipment().0
+}
+
+// South has been told that all 7 of its carabids are kept, and 2 have since been put back.
+fn after_putting_back() -> Ledger {
+  var ledger = two_museums()
+  kept = Specimen { ..carabid, fate: :kept }
+  ledger.assign(south_carabids, carabid, 7, kept)
+  shipment = send_list(edit ledger, south)
+  ledger.put_back(south_carabids, Specimen { ..kept, settled_by: shipment }, 2)
+  ledger
+}
+
+test "a beetle that's kept again is still counted as no longer kept, and is reported anew" {
+  var ledger = after_putting_back()
+  expect send_list(edit ledger, south) fails :nothing_to_send
+  ledger.assign(south_carabids, carabid, 1, Specimen { ..carabid, fate: :kept })
+  list = packing_list(ledger, south)
+  expect (list.accounts[0].no_longer_kept, list.newly_kept()) == (2, 1)
+  second = send_list(edit ledger, south)
+  expect packing_list(ledger, south).accounts[0].no_longer_kept == 0
+  ledger.reopen(second)
+  expect packing_list(ledger, south) == list
+}
+
+test "the next list tells of beetles that were put back, even if a correction has removed them" {
+  var ledger = after_putting_back()
+  shown = copy ledger.lots[south_carabids].entry
+  ledger.correct_lot(south_carabids, shown, Entry { ..shown, borrowed: 5 })
+  expect packing_list(ledger, south).accounts.map(it => it.no_longer_kept) == [2]
+}
+
+test "a lot that a sent list reported as kept stays on record, though all of it is put back" {
+  var ledger = after_putting_back()
+  shipment = ledger.shipments_to(south)[0]
+  ledger.put_back(south_carabids, Specimen { ..carabid, fate: :kept, settled_by: shipment }, 5)
+  expect ledger.remove_lot(south_carabids) fails :has_shipped
+  expect ledger.remove_loan(south_loan) fails :has_shipped
+  ledger.reopen(shipment)
+  expect ledger.lots == two_museums().lots
+}
+
 test "a lot or a loan can be deleted until some of it has been sent" {
   var (ledger, _) = after_one_shipment()
   expect ledger.remove_lot(north_carabids) fails :has_shipped

@@ -15,11 +15,16 @@ pub type Count = Int where 1 <= it <= max_lot_size, "Enter a whole number from 1
 // What the museum wrote on its invoice.
 pub data Entry { label: Text, details: Text = "", borrowed: Count }
 
+// A list reported one beetle as kept, and it has since been put back on the desk. `told_by` is the
+// later list that said so.
+pub data Retraction { reported_by: ShipmentId, told_by: ShipmentId? = none }
+
 pub type Lot {
   pub readonly owner: MuseumId,
   pub readonly loan: LoanId,
   pub readonly entry: Entry,
   pub readonly specimens: List<Specimen>,
+  pub readonly retractions: List<Retraction> = [],
 }
   claim @specimens.size == @entry.borrowed
   // A primary type is never marked as kept, and no name has two.
@@ -35,7 +40,9 @@ pub type Lot {
   // A beetle that's still on the desk hasn't been on any shipment's list.
   claim every it in @specimens { it.fate != :held or not it.is_settled() }
   // What a museum has been told can't be changed behind its back.
-  claim every method except [settle, reopen] { settled(self) == settled(old self) }
+  claim every method except [settle, reopen, put_back] {
+    settled(self) == settled(old self) and @retractions == old @retractions
+  }
   claim every method except [settle, reopen] {
     every by: ShipmentId {
       every fate: Fate { @count_settled(by, fate) == old @count_settled(by, fate) }
@@ -52,6 +59,7 @@ pub spec fn settled(lot: Lot) -> [Specimen] {
 pub fn Lot.new(owner: MuseumId, loan: LoanId, entry: Entry) -> Lot {
   claim result.owner == owner and result.loan == loan and result.entry == entry
   claim every it in result.specimens { it == Specimen { name: entry.label } }
+  claim result.retractions.is_empty()
 
   Lot { owner, loan, entry, specimens: List.filled(entry.borrowed, Specimen { name: entry.label }) }
 }
@@ -111,19 +119,50 @@ pub fn Lot.assign(edit self, from: Specimen, count: Count, to: Specimen) {
     fail Refusal.has_a_type(to.name)
   }
 
+  replace_some(edit @specimens, from, count, to)
+}
+
+// Takes `count` of the beetles that are like `from`, and were reported as kept, back to the desk.
+pub fn Lot.put_back(edit self, from: Specimen, count: Count) {
+  claim succeeds == (from.fate == :kept and from.is_settled() and count <= old @count(from))
+  claim if fails { identical(self, old self) } else { is_put_back(old self, self, from, count) }
+
+  reported_by = from.settled_by else fail Refusal.not_reported_as_kept
+  if from.fate != :kept { fail Refusal.not_reported_as_kept }
+  if count > @count(from) { fail Refusal.too_few(@count(from)) }
+  held = Specimen { ..from, fate: :held, settled_by: none, listed_as: none }
+  replace_some(edit @specimens, from, count, held)
+  @retractions.append(List.filled(count, Retraction { reported_by }))
+}
+
+// Just that many are held again, under their present name, and the museum has yet to be told of
+// each.
+pub spec fn is_put_back(before: Lot, after: Lot, from: Specimen, count: Count) -> Bool {
+  held = Specimen { name: from.name, status: from.status, note: from.note }
+  has_same_paperwork(before, after)
+    and after.count(from) == before.count(from) - count
+    and from.settled_by is some(reported_by)
+    and after.retractions == before.retractions + List.filled(count, Retraction { reported_by })
+    and every i, was in before.specimens {
+      after.specimens[i] == was or (was == from and after.specimens[i] == held)
+    }
+}
+
+fn replace_some(edit specimens: List<Specimen>, from: Specimen, count: Count, to: Specimen) {
   var left: Int = count
-  for at in 0..@specimens.size {
-    invariant 0 <= left <= @specimens[at..].count(it => it == from)
-    invariant if left == count { @specimens == old @specimens }
+  for at in 0..specimens.size {
+    invariant 0 <= left <= specimens[at..].count(it => it == from)
+    invariant if left == count { specimens == old specimens }
     invariant left <= count
 
     invariant if from != to {
-      @specimens.count(it => it == from) == old @count(from) - (count - left)
-        and @specimens.count(it => it == to) == old @count(to) + (count - left)
+      specimens.count(it => it == from) == (old specimens).count(it => it == from) - (count - left)
+        and specimens.count(it => it == to)
+          == (old specimens).count(it => it == to) + (count - left)
     }
 
-    if left > 0 and @specimens[at] == from {
-      @specimens[at] = to
+    if left > 0 and specimens[at] == from {
+      specimens[at] = to
       left -= 1
     }
   }
@@ -160,11 +199,21 @@ pub spec fn is_corrected(before: Lot, after: Lot, entry: Entry) -> Bool {
     and every it in after.specimens[sorted.size..] { it == Specimen { name: entry.label } }
 }
 
-pub fn Lot.has_shipped(self) -> Bool { @specimens.any(it => it.is_settled()) }
+// Whether a sent list returned any of its beetles or reported any as kept, wherever they are now.
+pub fn Lot.has_shipped(self) -> Bool {
+  claim result == not (settled(self).is_empty() and @retractions.is_empty())
 
-pub fn Lot.count_settled(self, by: ShipmentId, fate: Fate) -> Int {
-  @specimens.count(it => it.settled_by == by and it.fate == fate)
+  @specimens.any(it => it.is_settled()) or not @retractions.is_empty()
 }
+
+// How many a shipment's list gave this fate, counting any that have been put back since.
+pub fn Lot.count_settled(self, by: ShipmentId, fate: Fate) -> Int {
+  put_back = if fate == :kept { @retractions.count(it => it.reported_by == by) } else { 0 }
+  @specimens.count(it => it.settled_by == by and it.fate == fate) + put_back
+}
+
+// How many the next list has to say are no longer kept.
+pub fn Lot.no_longer_kept(self) -> Int { @retractions.count(it => it.told_by is none) }
 
 pub fn Lot.rename(edit self, from: Str, to: Str) {
   proved require not (@has_type_of(from) and @has_type_of(to))
@@ -200,22 +249,34 @@ pub spec fn pending(lot: Lot, fate: Fate) -> Int {
   lot.specimens.count(it => it.fate == fate and it.settled_by is none)
 }
 
-// Records that the packed beetles have left, and that the owner has been told of the kept ones.
+// Records that the packed beetles have left, and that the owner has been told which are kept, and
+// which no longer are.
 pub fn Lot.settle(edit self, shipment: ShipmentId) {
   claim is_settled_by(old self, self, shipment) and is_reported(self)
 
   for edit it in @specimens {
     if it.fate != :held and not it.is_settled() { it.settled_by = shipment }
   }
+
+  @retractions = @retractions.map(it => Retraction { ..it, told_by: it.told_by else shipment })
 }
 
-// The shipment has settled the beetles that were packed or newly kept, and nothing else differs.
+// The shipment has settled the beetles that were packed or newly kept, and told of those that were
+// put back. Nothing else differs.
 pub spec fn is_settled_by(before: Lot, after: Lot, shipment: ShipmentId) -> Bool {
-  has_same_paperwork(before, after) and every i in 0..before.specimens.size {
-    was = before.specimens[i]
-    is_listed = was.fate != :held and was.settled_by is none
-    after.specimens[i] == if is_listed { Specimen { ..was, settled_by: shipment } } else { was }
-  }
+  told = before.retractions.map(it => if it.told_by is none {
+    Retraction { ..it, told_by: shipment }
+  } else {
+    it
+  })
+
+  has_same_paperwork(before, after)
+    and after.retractions == told
+    and every i in 0..before.specimens.size {
+      was = before.specimens[i]
+      is_listed = was.fate != :held and was.settled_by is none
+      after.specimens[i] == if is_listed { Specimen { ..was, settled_by: shipment } } else { was }
+    }
 }
 
 pub fn Lot.reopen(edit self, shipment: ShipmentId) {
@@ -229,20 +290,31 @@ pub fn Lot.reopen(edit self, shipment: ShipmentId) {
   for edit it in @specimens {
     if it.settled_by == shipment { it = Specimen { ..it, settled_by: none, listed_as: none } }
   }
+
+  @retractions.retain(it => it.reported_by != shipment)
+  for edit it in @retractions {
+    if it.told_by == shipment { it.told_by = none }
+  }
 }
 
 // The shipment's beetles are packed or kept as they were before it, under their present names, and
-// nothing else differs.
+// no other beetle moves. What it reported needs no retracting, and what it retracted is untold
+// again.
 pub spec fn is_reopened(before: Lot, after: Lot, shipment: ShipmentId) -> Bool {
-  has_same_paperwork(before, after) and every i in 0..before.specimens.size {
-    was = before.specimens[i]
-    after.specimens[i]
-      == if was.settled_by == shipment {
-        Specimen { ..was, settled_by: none, listed_as: none }
-      } else {
-        was
-      }
-  }
+  standing = before.retractions
+    .filter(it => it.reported_by != shipment)
+    .map(it => if it.told_by == shipment { Retraction { ..it, told_by: none } } else { it })
+  has_same_paperwork(before, after)
+    and after.retractions == standing
+    and every i in 0..before.specimens.size {
+      was = before.specimens[i]
+      after.specimens[i]
+        == if was.settled_by == shipment {
+          Specimen { ..was, settled_by: none, listed_as: none }
+        } else {
+          was
+        }
+    }
 }
 
 pub spec fn has_same_paperwork(before: Lot, after: Lot) -> Bool {

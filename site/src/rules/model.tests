@@ -13,8 +13,22 @@ import ./spreadsheet { to_csv }
 import ./tally { Tally }
 import ./totals { totals_for }
 
-// `parcel` is the number of the step that settled it, or 0.
-data Modeled { lot: LotId, name: Text, is_type: Bool = false, fate: Fate = :held, parcel: Int = 0 }
+// `parcel` is the number of the step that settled it, or 0, and `listed_as` is what it was then.
+data Modeled {
+  lot: LotId,
+  name: Text,
+  is_type: Bool = false,
+  fate: Fate = :held,
+  parcel: Int = 0,
+  listed_as: Text = "",
+}
+
+data Parcel { owner: MuseumId, step: Int }
+
+// At `step`, she put back a beetle that `parcel` had reported as kept.
+data PutBack { lot: LotId, parcel: Int, step: Int }
+
+data Model { beetles: List<Modeled>, parcels: List<Parcel> = [], put_backs: List<PutBack> = [] }
 
 type Position = Int where 0 <= it < 21
 type Few = Int where 1 <= it <= 3
@@ -32,6 +46,7 @@ fn species_named(text: Str) -> Int { Name.all.first_where(it => it.text == text)
 type Step =
   | pick(like: Position, count: Few, name: Name, is_type: Bool, fate: Fate)
   | rename(from: Name, to: Name)
+  | put_back(like: Position, count: Few)
   | send(is_north: Bool)
   | reopen(is_north: Bool)
 
@@ -43,49 +58,93 @@ fn Modeled.owner(self) -> MuseumId { museum(@lot != south_carabids) }
 
 fn Modeled.is_enclosed(self) -> Bool { @fate == :returned and @parcel == 0 }
 
-// A step that would break a rule leaves the beetles as they were.
-fn modeled_step(before: [Modeled], step: Step, number: Int) -> List<Modeled> {
-  var beetles = before.list()
+fn Model.latest_parcel(self, owner: MuseumId) -> Int {
+  @parcels.last_where(it => it.owner == owner)?.step else 0
+}
+
+// Those put back since the last parcel went, if the one that reported them still stands.
+fn Model.no_longer_kept(self, owner: MuseumId, lot: LotId) -> Int {
+  recent = @put_backs.filter(it => it.lot == lot and it.step > @latest_parcel(owner))
+  recent.count(it => @parcels.has(Parcel { owner, step: it.parcel }))
+}
+
+fn places_where(beetles: [Modeled], passes: fn(Modeled) -> Bool) -> List<Int> {
+  List.filled_by(beetles.size, i => i).filter(i => passes(beetles[i]))
+}
+
+// Few beetles are settled, so a step that puts some back chooses among those, if there are any.
+fn Model.settled_place(self, like: Position) -> Int {
+  places = places_where(@beetles, it => it.parcel > 0)
+  if places.is_empty() { like } else { places[like % places.size] }
+}
+
+// A step that would break a rule leaves the model as it was.
+fn modeled_step(before: Model, step: Step, number: Int) -> Model {
+  var model = copy before
   match step {
     :pick(at, count, name, is_type, fate) => {
-      alike = List.filled_by(before.size, i => i).filter(i => before[i] == before[at])
-      if before[at].parcel > 0 or alike.size < count { return beetles }
+      like = before.beetles[at]
+      alike = places_where(before.beetles, it => it == like)
+      if like.parcel > 0 or alike.size < count { return before }
       for i in alike[..count] {
-        beetles[i] = Modeled { lot: before[i].lot, name: name.text, is_type, fate }
+        model.beetles[i] = Modeled { lot: like.lot, name: name.text, is_type, fate }
       }
     }
-    :rename(from, to) => for edit it in beetles {
+    :rename(from, to) => for edit it in model.beetles {
       if it.name == from.text { it.name = to.text }
     }
-    :send(is_north) => for edit it in beetles {
-      if it.owner() == museum(is_north) and it.fate != :held and it.parcel == 0 {
-        it.parcel = number
+    :put_back(at, count) => {
+      like = before.beetles[before.settled_place(at)]
+      alike = places_where(before.beetles, it => it == like)
+      if like.parcel == 0 or like.fate != :kept or alike.size < count { return before }
+      for i in alike[..count] {
+        model.beetles[i] = Modeled { lot: like.lot, name: like.name }
+        model.put_backs.push(PutBack { lot: like.lot, parcel: like.parcel, step: number })
+      }
+    }
+    :send(is_north) => {
+      for edit it in model.beetles {
+        if it.owner() == museum(is_north) and it.fate != :held and it.parcel == 0 {
+          it = Modeled { ..it, parcel: number, listed_as: it.name }
+        }
+      }
+
+      if model != before {
+        model.parcels.push(Parcel { owner: museum(is_north), step: number })
       }
     }
     :reopen(is_north) => {
-      latest = before.filter(it => it.owner() == museum(is_north)).map(it => it.parcel).max()
-      for edit it in beetles {
-        if it.parcel == latest { it.parcel = 0 }
+      latest = before.latest_parcel(museum(is_north))
+      model.parcels.retain(it => it.step != latest)
+      for edit it in model.beetles {
+        if it.parcel == latest { it = Modeled { ..it, parcel: 0, listed_as: "" } }
       }
     }
   }
 
-  types = beetles.filter(it => it.is_type)
+  types = model.beetles.filter(it => it.is_type)
   species = types.map(it => species_named(it.name))
   is_allowed = types.all(it => it.fate != :kept)
     and species.all(one => one != 0 and species.count(it => it == one) == 1)
-  if is_allowed { beetles } else { before.list() }
+  if is_allowed { model } else { before }
 }
 
-fn real_step(edit ledger: Ledger, step: Step) {
+fn beetles_of(ledger: Ledger) -> List<(LotId, Specimen)> {
+  ledger.lots.map((id, lot) => lot.specimens.map(it => (id, it))).flatten()
+}
+
+fn real_step(edit ledger: Ledger, step: Step, before: Model) {
   match step {
     :pick(at, count, name, is_type, fate) => {
-      (lot, from) =
-        copy ledger.lots.map((id, lot) => lot.specimens.map(it => (id, it))).flatten()[at]
+      (lot, from) = copy beetles_of(ledger)[at]
       status = if is_type { Status.holotype } else { Status.ordinary }
       ledger.assign(lot, from, count, Specimen { name: name.text, status, fate })
     }
     :rename(from, to) => ledger.rename(from.text, to.text)
+    :put_back(at, count) => {
+      (lot, from) = copy beetles_of(ledger)[before.settled_place(at)]
+      ledger.put_back(lot, from, count)
+    }
     :send(is_north) => _ = send_list(edit ledger, museum(is_north))
     :reopen(is_north) => ledger.reopen(ledger.shipments_to(museum(is_north)).last() else return)
   }
@@ -104,7 +163,8 @@ fn Modeled.is_like(self, specimen: Specimen) -> Bool {
   @name == specimen.name and @is_type == (specimen.status == :holotype)
 }
 
-fn compare(ledger: Ledger, owner: MuseumId, owned: [Modeled]) {
+fn compare(ledger: Ledger, owner: MuseumId, model: Model) {
+  owned = model.beetles.filter(it => it.owner() == owner)
   list = packing_list(ledger, owner)
   enclosed = owned.filter(it => it.is_enclosed())
   expect list.count() == enclosed.size
@@ -115,6 +175,7 @@ fn compare(ledger: Ledger, owner: MuseumId, owned: [Modeled]) {
 
   for account in list.accounts {
     expect account.tally == tally_of(owned.filter(it => it.lot == account.lot))
+    expect account.no_longer_kept == model.no_longer_kept(owner, account.lot)
   }
 
   boxed = list.boxes.flat_map(box => box.beetles())
@@ -154,29 +215,45 @@ fn beetles_in(spreadsheet: Str) -> List<(Text, Text, Text, Bool)> {
   })
 }
 
-test "the lists and totals agree with a flat list of beetles" (steps: List<Step>) {
-  set_time_limit(120s)
+fn compare_each_step(steps: [Step]) {
   var ledger = two_museums()
 
   // Small boxes make a series run on from one into the next.
   shown = copy ledger.museums[north]
   ledger.correct_museum(north, shown, Museum { ..shown, box_size: 2 })
-  var model = ledger.lots
-    .map((id, lot) => lot.specimens.map(it => Modeled { lot: id, name: it.name }))
-    .flatten()
-  for index, step in steps {
-    model = modeled_step(model, step, index + 1)
+  var model = Model {
+    beetles: beetles_of(ledger).map(((lot, it)) => Modeled { lot, name: it.name }),
+  }
 
+  for index, step in steps {
     // If only one of the two refuses a step, they'll differ below.
-    real_step(edit ledger, step) catch _ {}
-    for owner in [north, south] {
-      compare(ledger, owner, model.filter(it => it.owner() == owner))
+    real_step(edit ledger, step, model) catch _ {}
+    model = modeled_step(model, step, index + 1)
+    for owner in [north, south] { compare(ledger, owner, model) }
+
+    for at, (_, it) in beetles_of(ledger) {
+      if it.is_settled() {
+        expect (it.listed_as else it.name) == model.beetles[at].listed_as
+      }
     }
 
-    owed = model.filter(it => it.parcel == 0)
+    owed = model.beetles.filter(it => it.parcel == 0)
     expect open_loans(ledger).map(id => ledger.loans[id].museum)
       == [south, north].filter(owner => owed.any(it => it.owner() == owner))
   }
 
   expect json.try_decode<Ledger>(json.encode(ledger)) == ledger
+}
+
+test "the lists and totals agree with a flat list of beetles" (steps: List<Step>) {
+  set_time_limit(120s)
+  compare_each_step(steps)
+}
+
+test "they still agree once kept beetles have been reported, and some put back" (
+  steps: List<Step>,
+) {
+  set_time_limit(120s)
+  start: List<Step> = [:pick(0, 3, :lucens, false, :kept), :send(true), :put_back(0, 2)]
+  compare_each_step(start + steps)
 }

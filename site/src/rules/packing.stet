@@ -18,6 +18,8 @@ pub type Account {
   pub readonly tally: Tally,
   pub readonly returned_as: List<Line<Specimen>>,
   pub readonly newly_kept: List<Line<Specimen>>,
+  // How many that earlier lists reported as kept have been put back since the last one.
+  pub readonly no_longer_kept: Int = 0,
 }
   // The row adds up, and its lines come to its figures.
   claim @tally.sent >= 0 and @tally.packed >= 0 and @tally.kept >= 0 and @tally.held >= 0
@@ -101,6 +103,7 @@ pub spec fn Account.is_true_of(self, lot: Lot) -> Bool {
     and @entry == lot.entry
     and @tally.counts(lot.specimens)
     and @newly_kept.sum(line => line.count) == pending(lot, :kept)
+    and @no_longer_kept == lot.retractions.count(it => it.told_by is none)
     and every like: Specimen {
       listed(@newly_kept, like) == unreported(lot, :kept, like)
         and listed(@returned_as, like) == packed_as(lot, like)
@@ -119,7 +122,9 @@ spec fn total_for(museum: MuseumId, species: Specimen, ledger: Ledger) -> Int {
 
 spec fn is_outstanding(ledger: Ledger, loan: LoanId) -> Bool {
   any _, lot in ledger.lots {
-    lot.loan == loan and any it in lot.specimens { it.settled_by is none }
+    lot.loan == loan
+      and (lot.specimens.any(it => it.settled_by is none)
+        or lot.retractions.any(it => it.told_by is none))
   }
 }
 
@@ -169,7 +174,8 @@ pub fn packing_list(ledger: Ledger, museum: MuseumId) -> PackingList {
   // A loan with no rows would be printed as closed, so there's none.
   claim every id, _ in result.loans { result.accounts.any(it => it.loan == id) }
 
-  // A loan is reconciled whole, until lists have settled all of its beetles.
+  // A loan is reconciled whole, until lists have settled all of its beetles and told of all that
+  // were put back.
   claim every id, lot in ledger.lots {
     result.accounts.count(it => it.lot == id)
       == if lot.owner == museum and is_outstanding(ledger, lot.loan) { 1 } else { 0 }
@@ -276,7 +282,7 @@ fn accounts_for(ledger: Ledger, museum: MuseumId) -> List<Account> {
 fn is_closed(ledger: Ledger, loan: LoanId) -> Bool {
   claim result == not is_outstanding(ledger, loan)
 
-  ledger.lots.all((_, lot) => lot.loan != loan or lot.specimens.all(it => it.is_settled()))
+  ledger.lots.all((_, lot) => lot.loan != loan or (not lot.is_open() and lot.no_longer_kept() == 0))
 }
 
 fn packed_from(id: LotId, lot: Lot) -> List<Beetle> {
@@ -303,6 +309,7 @@ fn account_of(id: LotId, lot: Lot) -> Account {
     tally: lot.tally(),
     returned_as: lines_of(lot.packed().map(it => it.species())),
     newly_kept: lines_of(lot.specimens.filter(it => it.is_newly_kept())),
+    no_longer_kept: lot.no_longer_kept(),
   }
 }
 

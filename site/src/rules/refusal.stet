@@ -5,6 +5,7 @@ pub type Refusal =
   | has_changed
   | too_few(available: Int)
   | already_settled
+  | not_reported_as_kept
   | type_cannot_be_kept
   | type_is_one_specimen
   | type_is_qualified
@@ -28,6 +29,7 @@ pub fn Refusal.explanation(self) -> Text {
     :too_few(1) => "There is only 1 to pick."
     :too_few(available) => "There are only {available} to pick from."
     :already_settled => "Those beetles are on a packing list that has been sent."
+    :not_reported_as_kept => "Those beetles haven't been reported as kept."
     :type_cannot_be_kept => "A primary type belongs in its museum, and can't be kept."
     :type_is_one_specimen => "A primary type is a single specimen, so pick just one."
     :type_is_qualified =>

@@ -113,6 +113,11 @@ test "a lot has to agree with its filed row on how many were sent and kept" {
   expect not loads(damaged(right, wrong))
 }
 
+test "a beetle can't have been put back unless a list reported it as kept" {
+  by = each(8, 9, 99)
+  expect not loads(damaged(`"retractions":[]`, `"retractions":[{"reported_by":` + "{by}}]"))
+}
+
 test "a filed row that sent beetles has to be of a lot that's still there" {
   expect not loads(damaged(`[6,{"owner"`, `[0,{"owner"`))
 }
