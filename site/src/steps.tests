@@ -29,6 +29,12 @@ pub fn mark_holotype(tab: BrowserTab, tray: Str, name: Str) {
   tab.click("Apply")
 }
 
+pub fn put_back(tab: BrowserTab, reported: Str, count: Int) {
+  tab.click("Put back {reported}, reported as kept Mar 1, 2027")
+  tab.type("How many", "{count}")
+  tab.click("Put back")
+}
+
 pub fn rename(tab: BrowserTab, from: Str, to: Str) {
   tab.click("Rename everywhere")
   tab.type("Present name", from)
@@ -86,4 +92,10 @@ pub fn paste_into_l07(tab: BrowserTab, lines: Str) {
   tab.click("Paste lots")
   tab.type("One lot to a line", lines)
   tab.click("Add these lots")
+}
+
+pub fn restore(tab: BrowserTab, text: Str) {
+  tab.add_file("backup.json", "application/json", text.bytes)
+  tab.click("Backup")
+  tab.type(css("input[type=file]"), "backup.json")
 }

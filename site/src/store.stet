@@ -93,6 +93,10 @@ pub fn assign(lot: LotId, from: Specimen, count: Count, to: Specimen) {
   change("the change to {count} {from.name}", it => it.ledger.assign(lot, from, count, to))
 }
 
+pub fn put_back(lot: LotId, from: Specimen, count: Count) {
+  change("putting back {count} {from.name}", it => it.ledger.put_back(lot, from, count))
+}
+
 pub fn return_all_held(id: LotId) {
   change("returning the rest of the lot", it => {
     lot = copy (it.ledger.lots.get(id) else fail Refusal.gone)

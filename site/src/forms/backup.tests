@@ -1,16 +1,10 @@
 import test_tabs { BrowserTab, css, open_tab, role }
 import ../steps {
-  add_loan, add_lot, add_museum, balance, carabids, divide, figures, mark_holotype, rename, rows,
-  send, trays,
+  add_loan, add_lot, add_museum, balance, carabids, divide, figures, mark_holotype, rename, restore,
+  rows, send, trays,
 }
 
 with test_tabs
-
-fn restore(tab: BrowserTab, text: Str) {
-  tab.add_file("backup.json", "application/json", text.bytes)
-  tab.click("Backup")
-  tab.type(css("input[type=file]"), "backup.json")
-}
 
 test "a backup carries the lots and the filed lists to another browser" {
   tab = open_tab("/")

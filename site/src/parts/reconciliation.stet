@@ -53,6 +53,12 @@ view Row(number: Int, account: Account) {
       for i, line in account.returned_as key i {
         <div class="returned-as">"{line.count} as " <Determination specimen={line.item}/></div>
       }
+      if account.no_longer_kept > 0 {
+        verb = if account.no_longer_kept == 1 { "is" } else { "are" }
+        <div class="no-longer-kept">
+          "{account.no_longer_kept} reported as kept {verb} no longer kept"
+        </div>
+      }
     </td>
     <Figures borrowed={account.entry.borrowed} tally={account.tally}/>
   </tr>

@@ -33,6 +33,7 @@ h1 small {
 .permission { font-size: 0.85rem; }
 
 .settled li { flex-wrap: wrap; justify-content: space-between; }
+.settled li > span { flex-grow: 1; }
 
 @media (max-width: 56rem) {
   .fates { grid-template-columns: 1fr; }

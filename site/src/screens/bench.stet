@@ -3,6 +3,7 @@ import icons { Icon }
 import locale
 import ../app { Layout }
 import ../forms/divide { DivideDialog }
+import ../forms/put_back { PutBackDialog }
 import ../parts/beetles { Picker }
 import ../parts/forms { explain }
 import ../parts/labels { Balance, Determination, DueDate, Missing, Name }
@@ -30,7 +31,7 @@ view Bench(number: Int) at "/lots/{number}" in Layout {
         <Drawer id={id} lot={lot} fate={fate} on.pick={@pick = value}/>
       }
     </div>
-    <Settled lot={lot}/>
+    <Settled id={id} lot={lot}/>
     if @pick is some(pick) {
       <DivideDialog
         id={id}
@@ -140,29 +141,53 @@ view Tray(id: LotId, specimen: Specimen, count: Int, shape: Shape, on.pick: Int)
   </article>
 }
 
-view Settled(lot: Lot) {
+view Settled(id: LotId, lot: Lot) {
+  var putting_back: Specimen? = none
+
   lines = lines_of(lot.specimens.filter(it => it.is_settled()))
 
-  if lines.is_empty() { return }
+  if not lines.is_empty() {
+    <section class="settled">
+      <h2>"Already settled"</h2>
+      <ul class="list">
+        for line in lines key line.item {
+          <SettledLine
+            specimen={line.item}
+            count={line.count}
+            on.put_back={@putting_back = line.item}
+          />
+        }
+      </ul>
+    </section>
+  }
+  if @putting_back is some(from) {
+    <PutBackDialog id={id} lot={lot} from={from} on.close={@putting_back = none}/>
+  }
+}
 
-  <section class="settled">
-    <h2>"Already settled"</h2>
-    <ul class="list">
-      for line in lines key line.item {
-        id = line.item.settled_by else continue
-        sent_on = store.ledger.shipments.get(id)?.sent_on else continue
-        outcome = if line.item.fate == :kept { "Reported as kept" } else { "Sent back" }
-        <li>
-          <span>
-            <b>"{line.count}"</b> " " <Determination specimen={line.item}/>
-            if line.item.listed_as is some(name) {
-              " " <span class="muted">"(listed as " <Name name={name}/> ")"</span>
-            }
-          </span>
-          " "
-          <a href="/shipments/{Int(id)}">"{outcome} {locale.date(sent_on)}"</a>
-        </li>
+view SettledLine(specimen: Specimen, count: Int, on.put_back) {
+  shipment = specimen.settled_by else return
+  sent_on = locale.date(store.ledger.shipments.get(shipment)?.sent_on else return)
+  outcome = if specimen.fate == :kept { "Reported as kept" } else { "Sent back" }
+
+  <li>
+    <span>
+      <b>"{count}"</b> " " <Determination specimen={specimen}/>
+      if specimen.listed_as is some(name) {
+        " " <span class="muted">"(listed as " <Name name={name}/> ")"</span>
       }
-    </ul>
-  </section>
+    </span>
+    " "
+    if specimen.fate == :kept {
+      <button
+        class="small ghost screen-only"
+        aria-label="Put back {count} {specimen.description()}, reported as kept {sent_on}"
+        on.click={on.put_back()}
+      >
+        <Icon name={icons.corner_up_left}/>"Put back"
+      </button>
+      " "
+    }
+    <a href="/shipments/{Int(shipment)}">"{outcome} {sent_on}"</a>
+  </li>
 }

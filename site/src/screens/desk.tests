@@ -1,5 +1,5 @@
 import test_tabs { css, open_tab, wait }
-import ../steps { chrysomelids, send, send_to, staphylinids, thornleigh }
+import ../steps { chrysomelids, put_back, send, send_to, staphylinids, thornleigh }
 
 with test_tabs
 
@@ -99,4 +99,11 @@ test "a loan whose last beetles are kept stays due, and on the desk, until its m
   expect tab.texts(state) == ["Nothing owed"]
   tab.click("Desk")
   expect not tab.is_visible("Loan L-07")
+
+  tab.visit(chrysomelids)
+  put_back(tab, "12 Platyphora gemmata", 1)
+  tab.click("Loans")
+  expect tab.texts(state) == ["Due Aug 8, 2027 in 160 days"]
+  tab.click("Desk")
+  expect tab.texts(css(".loan:nth-of-type(3) li")) == ["1 Platyphora gemmata"]
 }

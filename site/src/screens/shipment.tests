@@ -21,7 +21,7 @@ test "a shipment is filed, and its beetles count as sent back" {
   expect balance(tab) == ["288", "30", "22", "4", "232"]
 }
 
-test "a lot shows what's been settled, with no way to change it" {
+test "a lot shows what's been settled, and only what was kept can be put back" {
   tab = open_tab("/")
   send(tab)
   tab.visit(carabids)
@@ -29,7 +29,7 @@ test "a lot shows what's been settled, with no way to change it" {
   expect tab.texts(css(".settled li")) == [
     "1 Agra lucens Holotype ♂, KBM 40217 Sent back Mar 1, 2027",
     "6 Agra lucens Paratype Sent back Mar 1, 2027",
-    "1 Agra lucens Paratype Reported as kept Mar 1, 2027",
+    "1 Agra lucens Paratype Put back Reported as kept Mar 1, 2027",
     "11 Lebia nebulosa Sent back Mar 1, 2027",
   ]
 }
