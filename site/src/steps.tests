@@ -47,6 +47,11 @@ pub fn figures(tab: BrowserTab) -> List<Text> {
   tab.texts(css(".reconciliation td.number")).chunks(5).list().map(row => row.join(" "))
 }
 
+pub fn csv_of(tab: BrowserTab) -> Text {
+  tab.click("Download as CSV")
+  tab.downloads().last()?.text() else panic("it was just downloaded")
+}
+
 // Records the first museum's parcel as sent today.
 pub fn send(tab: BrowserTab) {
   tab.click("Packing")

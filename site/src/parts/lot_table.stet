@@ -6,6 +6,7 @@ import widgets/dialog
 import ../forms/entry { LotDialog }
 import ../rules/ids { LotId }
 import ../rules/lot { Lot }
+import ../rules/paperwork { lot_number }
 import ../rules/tally { Tally }
 import ../store
 import ./forms { explain }
@@ -23,12 +24,12 @@ data Row {
 
 Row is fields.Fields
 
-fn rows_of(lots: Map<LotId, Lot>) -> List<Row> {
+fn rows_of(lots: Map<LotId, Lot>, struck: [Int]) -> List<Row> {
   var rows = List<Row>()
   for id, lot in lots {
     rows.push(Row {
       id: Int(id),
-      number: rows.size + 1,
+      number: lot_number(rows.size, struck),
       label: lot.entry.label,
       details: lot.entry.details,
       borrowed: lot.entry.borrowed,
@@ -49,7 +50,7 @@ action delete_lot(row: Row) {
   store.remove_lot(LotId(row.id)) catch refusal { explain(refusal) }
 }
 
-pub view LotTable(lots: Map<LotId, Lot>) {
+pub view LotTable(lots: Map<LotId, Lot>, struck: [Int]) {
   var correcting: LotId? = none
 
   live columns = [
@@ -63,7 +64,7 @@ pub view LotTable(lots: Map<LotId, Lot>) {
     data_table.actions_column("Changes", width: 104),
   ]
 
-  live table = data_table.table(rows_of(lots), row => "{row.id}", @columns, is_paged: false)
+  live table = data_table.table(rows_of(lots, struck), row => "{row.id}", @columns, is_paged: false)
 
   <div class="paper">
     <data_table.Table

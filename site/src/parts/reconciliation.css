@@ -6,7 +6,7 @@ thead th.number { width: 4.5rem; }
 
 .as-lent { font-weight: 600; }
 .returned-as, .no-longer-kept { padding-inline-start: 1.1rem; font-size: 0.87rem; }
-.outcome { margin: 0.3rem 0 0; }
+.struck, .outcome { margin: 0.3rem 0 0; }
 
 /* On a phone, each lot's figures go on a line below its name, so that none is out of sight. */
 @media screen and (max-width: 40rem) {

@@ -1,17 +1,17 @@
 // The part of a packing list that a museum checks against its own invoices.
 import locale
 import ../rules/packing { Account, PackingList }
-import ../rules/paperwork { Terms }
+import ../rules/paperwork { Terms, lot_number }
 import ../rules/tally { Tally, add_up }
 import ./labels { Determination, Name }
 
 pub view Reconciliation(list: PackingList) {
   for id, terms in list.loans key id {
-    <LoanAccounts terms={terms} accounts={list.accounts_of(id)}/>
+    <LoanAccounts terms={terms} accounts={list.accounts_of(id)} struck={list.struck_from(id)}/>
   }
 }
 
-view LoanAccounts(terms: Terms, accounts: [Account]) {
+view LoanAccounts(terms: Terms, accounts: [Account], struck: [Int]) {
   total = add_up(accounts.map(it => it.tally))
 
   <section class="reconciliation">
@@ -26,7 +26,9 @@ view LoanAccounts(terms: Terms, accounts: [Account]) {
         </tr>
       </thead>
       <tbody>
-        for i, account in accounts key account.lot { <Row number={i + 1} account={account}/> }
+        for i, account in accounts key account.lot {
+          <Row number={lot_number(i, struck)} account={account}/>
+        }
       </tbody>
       <tfoot>
         <tr>
@@ -35,6 +37,9 @@ view LoanAccounts(terms: Terms, accounts: [Account]) {
         </tr>
       </tfoot>
     </table>
+    for i, number in struck key i {
+      <p class="struck">"Lot {number} has been struck from the record."</p>
+    }
     <p class="outcome">
       if total.held == 0 {
         "Nothing is still held, so this closes the loan."

@@ -11,7 +11,7 @@ import ./lot {
 }
 import ./names { alphabetical_order, is_one_word, is_qualified, species_of }
 import ./packing { PackingList, Shipment, packing_list }
-import ./paperwork { Loan, Museum, Terms }
+import ./paperwork { Loan, Museum, Terms, lot_number }
 import ./refusal { Refusal }
 import ./specimen { Specimen }
 
@@ -93,7 +93,7 @@ pub type Ledger {
     every id, before in old @lots { not @lots.has(id) or @lots[id] == before }
   }
   // A loan stays with its museum, and only an edit of its terms moves its due date.
-  claim every method except [correct_loan, remove_loan] {
+  claim every method except [correct_loan, remove_loan, remove_lot] {
     every id, before in old @loans { @loans.get(id) == before }
   }
   // A lot's owner is only an id, so the name and address behind it have to stay put too.
@@ -274,8 +274,31 @@ pub fn Ledger.remove_lot(edit self, id: LotId) {
   claim fails == ((old @lots).get(id) is some(lot) and lot.has_shipped())
   claim every other, _ in old @lots { @lots.has(other) == (fails or other != id) }
 
-  if @lots.get(id) is some(lot) and lot.has_shipped() { fail Refusal.has_shipped }
+  // Its number is struck just if a sent list has shown it, and no loan changes in any other way.
+  claim every key, loan in old @loans {
+    if succeeds and (old @lots).get(id)?.loan == key and old @is_on_a_filed_list(id) {
+      @loans.get(key) is some(after)
+        and (after.museum, after.terms) == (loan.museum, loan.terms)
+        and after.struck == loan.struck + [old @number_of(id)]
+    } else {
+      @loans.get(key) == loan
+    }
+  }
+
+  loan = @lots.get(id)?.loan else return
+  if @lots[id].has_shipped() { fail Refusal.has_shipped }
+  if @is_on_a_filed_list(id) { @loans[loan].struck.push(@number_of(id)) }
   @lots.retain((other, _) => other != id)
+}
+
+fn Ledger.is_on_a_filed_list(self, id: LotId) -> Bool {
+  @shipments.any((_, shipment) => shipment.list.accounts.any(row => row.lot == id))
+}
+
+fn Ledger.number_of(self, id: LotId) -> Int {
+  loan = @lots[id].loan
+  lots_before = @lots_of(loan).keys().find(id) else panic("it's in its own loan")
+  lot_number(lots_before, @loans[loan].struck)
 }
 
 // Does as `Lot.assign` does, unless that would give a primary type a name that it can't have.

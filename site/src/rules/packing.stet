@@ -6,7 +6,7 @@ import ./counting { Line, listed }
 import ./ids { LoanId, LotId, MuseumId }
 import ./ledger { Ledger }
 import ./lot { Entry, Lot, is_reported, pending }
-import ./paperwork { Museum, Terms }
+import ./paperwork { Museum, Terms, lot_number }
 import ./specimen { Fate, Specimen, lines_of }
 import ./tally { Tally }
 
@@ -44,6 +44,8 @@ pub type PackingList {
   pub readonly species: List<Line<Specimen>>,
   pub readonly loans: Map<LoanId, Terms>,
   pub readonly accounts: List<Account>,
+  // The numbers that had been struck from each of those loans.
+  pub readonly struck: Map<LoanId, List<Int>> = Map(),
 }
   // No box is empty or overfull, and each primary type has its own line.
   claim every box in @boxes {
@@ -169,6 +171,7 @@ pub fn packing_list(ledger: Ledger, museum: MuseumId) -> PackingList {
       and lot.owner == museum
       and it.is_true_of(lot)
       and result.loans.get(it.loan) == ledger.loans[it.loan].terms
+      and result.struck.get(it.loan) == ledger.loans[it.loan].struck
   }
 
   // A loan with no rows would be printed as closed, so there's none.
@@ -201,8 +204,11 @@ pub fn packing_list(ledger: Ledger, museum: MuseumId) -> PackingList {
   claim result.is_empty() == every _, lot in ledger.lots { lot.owner != museum or is_reported(lot) }
 
   (accounts, beetles) = (accounts_for(ledger, museum), beetles_for(ledger, museum))
-  var loans = Map<LoanId, Terms>()
-  for it in accounts { loans[it.loan] = ledger.loans[it.loan].terms }
+  var loans = Map<LoanId, Terms>(), struck = Map<LoanId, List<Int>>()
+  for it in accounts {
+    loans[it.loan] = ledger.loans[it.loan].terms
+    struck[it.loan] = ledger.loans[it.loan].struck
+  }
 
   proof nothing_is_pending(ledger, museum)
   prove every beetle in beetles { accounts.any(it => it.lot == beetle.lot) }
@@ -213,6 +219,7 @@ pub fn packing_list(ledger: Ledger, museum: MuseumId) -> PackingList {
     species: lines_of(beetles.map(it => it.specimen.species())),
     loans,
     accounts,
+    struck,
   }
 }
 
@@ -334,10 +341,15 @@ pub fn PackingList.accounts_of(self, loan: LoanId) -> List<Account> {
   @accounts.filter(it => it.loan == loan)
 }
 
+pub fn PackingList.struck_from(self, loan: LoanId) -> List<Int> {
+  @struck.get(loan)?.sorted() else []
+}
+
 // Where a lot is on the museum's paperwork, as in "E-114, lot 2".
 pub fn PackingList.source(self, lot: LotId) -> Text {
   account = @account(lot) else return "an unlisted lot"
   earlier =
     @accounts_of(account.loan).find_where(it => it.lot == lot) else panic("it's in its own loan")
-  "{@loans.get(account.loan)?.number else "An unlisted loan"}, lot {earlier + 1}"
+  number = lot_number(earlier, @struck_from(account.loan))
+  "{@loans.get(account.loan)?.number else "An unlisted loan"}, lot {number}"
 }

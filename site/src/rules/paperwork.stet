@@ -19,4 +19,19 @@ pub data Terms {
   permission: Text = "",
 }
 
-pub data Loan { museum: MuseumId, terms: Terms }
+pub data Loan {
+  museum: MuseumId,
+  terms: Terms,
+  // The numbers of the lots that were deleted after a sent list had shown them.
+  struck: List<Int> = [],
+}
+
+// A loan's lots are numbered in order from 1, passing over the numbers that have been struck.
+pub fn lot_number(lots_before: Int, struck: [Int]) -> Int {
+  var number = lots_before + 1
+  for gone in struck.sorted() {
+    if gone <= number { number += 1 }
+  }
+
+  number
+}

@@ -20,7 +20,7 @@ view LoanScreen(number: Int) at "/loans/{number}" in Layout {
     lots = store.ledger.lots_of(id)
     <Heading id={id} loan={loan}/>
     if not lots.is_empty() { <Balance lots={lots.values()}/> }
-    <LotTable lots={lots}/>
+    <LotTable lots={lots} struck={loan.struck}/>
     <NewLotForm loan={id}/>
   } else {
     <Missing thing="loan"/>

@@ -1,5 +1,8 @@
-import test_tabs { css, open_tab, role }
-import ../steps { add_loan, add_lot, balance, paste_into_l07, rows, send }
+import test_tabs { BrowserTab, css, open_tab, role }
+import ../steps {
+  add_loan, add_lot, balance, chrysomelids, csv_of, figures, paste_into_l07, rows, send, send_to,
+  thornleigh,
+}
 
 with test_tabs
 
@@ -80,6 +83,46 @@ test "what has been sent can't be deleted" {
   expect rows(tab)[0] == "1 Carabidae Peru, canopy fogging 48 18 0 1 29"
   expect tab.is_disabled("Delete lot 1") and not tab.is_disabled("Delete lot 3")
   expect not tab.is_visible("Delete loan")
+}
+
+fn replace_first_lot_of_l07(tab: BrowserTab) {
+  tab.click("Loans")
+  tab.click("Loan L-07")
+  tab.click("Delete lot 1")
+  tab.click("Delete")
+  add_lot(tab, "5", "Buprestidae")
+}
+
+test "a lot that a sent list showed as held is struck, and the others keep their numbers" {
+  set_time_limit(120s)
+  tab = open_tab(chrysomelids)
+  tab.click("Return 12 Platyphora gemmata")
+  send_to(tab, thornleigh)
+  (filed, sheet) = (tab.address(), tab.texts(css(".sheet")))
+  replace_first_lot_of_l07(tab)
+  expect rows(tab) == ["2 Chrysomelidae Costa Rica, swept 30 12 0 0 18", "3 Buprestidae 5 0 0 0 5"]
+  tab.visit(chrysomelids)
+  tab.click("Return 18 Chrysomelidae")
+  tab.visit(thornleigh)
+  expect tab.texts(css(".box li")) == ["18 Chrysomelidae L-07, lot 2"]
+  expect csv_of(tab).lines()[1] == `"L-07, lot 2",Chrysomelidae,Chrysomelidae,,,18,Box 1`
+  expect tab.texts(css(".as-lent")) == ["2. Chrysomelidae", "3. Buprestidae"]
+  expect figures(tab) == ["30 12 18 0 0", "5 0 0 0 5", "35 12 18 0 5"]
+  expect tab.texts(css(".struck")) == ["Lot 1 has been struck from the record."]
+  send_to(tab, thornleigh)
+  expect tab.texts(css(".struck")) == ["Lot 1 has been struck from the record."]
+  tab.visit(filed)
+  expect tab.texts(css(".sheet")) == sheet
+}
+
+test "a lot that no sent list has shown gives its number to the next" {
+  tab = open_tab(chrysomelids)
+  tab.click("Return 18 Chrysomelidae")
+  replace_first_lot_of_l07(tab)
+  tab.visit(thornleigh)
+  expect tab.texts(css(".box li")) == ["18 Chrysomelidae L-07, lot 1"]
+  expect tab.texts(css(".as-lent")) == ["1. Chrysomelidae", "2. Buprestidae"]
+  expect tab.count(css(".struck")) == 0
 }
 
 test "pasted lots are previewed, added all or not at all, and undone together" {

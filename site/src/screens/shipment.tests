@@ -1,5 +1,5 @@
-import test_tabs { BrowserTab, css, open_tab, role }
-import ../steps { balance, carabids, divide, figures, rename, send, trays }
+import test_tabs { css, open_tab, role }
+import ../steps { balance, carabids, csv_of, divide, figures, rename, send, trays }
 
 with test_tabs
 
@@ -32,11 +32,6 @@ test "a lot shows what's been settled, and only what was kept can be put back" {
     "1 Agra lucens Paratype Put back Reported as kept Mar 1, 2027",
     "11 Lebia nebulosa Sent back Mar 1, 2027",
   ]
-}
-
-fn csv_of(tab: BrowserTab) -> Text {
-  tab.click("Download as CSV")
-  tab.downloads().last()?.text() else panic("it was just downloaded")
 }
 
 test "a filed list keeps the old name, its lot shows both, and reopening gives back the new one" {
