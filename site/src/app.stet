@@ -20,6 +20,9 @@ import ./store
 // All of the work is only ever replaced after the person has said yes.
 claim before store.replace_all(_, _) { dialog.confirm returned true }
 
+// A parcel is only reopened after a yes too.
+claim before store.reopen(_, _) { dialog.confirm returned true }
+
 type Shortcut = undo | redo
 
 const commands: List<shortcuts.Command<Shortcut>> = [

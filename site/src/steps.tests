@@ -65,6 +65,11 @@ pub fn send_to(tab: BrowserTab, packing_list: Str) {
   tab.click("Record shipment")
 }
 
+pub fn reopen(tab: BrowserTab) {
+  tab.click("Reopen this parcel")
+  tab.click("Reopen")
+}
+
 pub fn add_museum(tab: BrowserTab, name: Str, code: Str) {
   tab.click("Add a museum")
   tab.type("Name", name)

@@ -9,7 +9,7 @@ import ./example { example_ledger }
 import ./rules/boxes { BoxSize }
 import ./rules/ids { LoanId, LotId, MuseumId, ShipmentId }
 import ./rules/lot { Count, Entry }
-import ./rules/packing { PackingList }
+import ./rules/packing { PackingList, Shipment }
 import ./rules/paperwork { Museum, Terms }
 import ./rules/refusal { Refusal }
 import ./rules/specimen { Specimen, lines_of }
@@ -120,7 +120,13 @@ pub fn send(museum: MuseumId, shown: PackingList, sent_on: Date, tracking: Str) 
   change("recording the shipment", it => it.ledger.send(museum, shown, sent_on, tracking))
 }
 
-pub fn reopen(id: ShipmentId) { change("reopening the parcel", it => it.ledger.reopen(id)) }
+// While she was being asked about `shown`, another tab may have undone it and reused its id.
+pub fn reopen(id: ShipmentId, shown: Shipment) {
+  change("reopening the parcel", it => {
+    if it.ledger.shipments.get(id) is some(filed) and filed != shown { fail Refusal.list_has_changed }
+    it.ledger.reopen(id)
+  })
+}
 
 pub fn rename(from: Str, to: Str) {
   change("renaming {from} as {to}", it => it.ledger.rename(from, to))

@@ -1,6 +1,6 @@
 import test_tabs { BrowserTab, css, open_tab, role }
 import ../steps {
-  balance, carabids, figures, mark_holotype, put_back, restore, send, send_to, trays,
+  balance, carabids, figures, mark_holotype, put_back, reopen, restore, send, send_to, trays,
 }
 
 with test_tabs
@@ -70,7 +70,7 @@ test "a kept paratype becomes a holotype, and stays on the desk when its parcel 
   mark_holotype(tab, "1 Agra lucens (paratype)", "Agra nova")
   expect not tab.is_visible("Keep 1 Agra nova (holotype)")
   tab.visit(filed)
-  tab.click("Reopen this parcel")
+  reopen(tab)
   expect tab.texts(css(".contents")) == ["30 specimens in 3 boxes"]
   expect tab.count(css(".retained")) == 0 and no_longer_kept(tab).is_empty()
   expect figures(tab)[0] == "48 0 18 0 30"

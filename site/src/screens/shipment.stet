@@ -2,6 +2,7 @@
 import icons { Icon }
 import locale
 import router
+import widgets/dialog
 import ../app { Layout }
 import ../parts/forms { explain }
 import ../parts/labels { Missing }
@@ -21,14 +22,31 @@ view FiledList(number: Int) at "/shipments/{number}" in Layout {
   }
 }
 
+action reopen(id: ShipmentId, shipment: Shipment) {
+  skip if running
+
+  tracking = if shipment.tracking.is_empty() {
+    ""
+  } else {
+    ", and its tracking number, {shipment.tracking}"
+  }
+
+  detail = "This withdraws the list that was sent {locale.date(shipment.sent_on)}{tracking}. Its beetles go back on the packing list."
+  if not await dialog.confirm(
+    "Reopen this parcel?",
+    detail,
+    accept: "Reopen",
+    is_destructive: true,
+  ) {
+    return
+  }
+
+  store.reopen(id, shipment) catch refusal { return explain(refusal) }
+  router.replace("/packing?museum={Int(shipment.museum)}")
+}
+
 view Copy(id: ShipmentId, shipment: Shipment) {
   live sent = "Sent {locale.date(shipment.sent_on)}"
-
-  fn reopen() {
-    museum = shipment.museum
-    store.reopen(id) catch refusal { return explain(refusal) }
-    router.replace("/packing?museum={Int(museum)}")
-  }
 
   <title>"Sent to {shipment.list.museum.code} · Beetle Loans"</title>
   <header class="screen-only">
@@ -47,7 +65,9 @@ view Copy(id: ShipmentId, shipment: Shipment) {
     view controls() {
       <Copies list={shipment.list}/>
       if store.ledger.shipments_to(shipment.museum).last() == id {
-        <button on.click={reopen()}><Icon name={icons.package_open}/>"Reopen this parcel"</button>
+        <button on.click={reopen(id, shipment)}>
+          <Icon name={icons.package_open}/>"Reopen this parcel"
+        </button>
       }
       <Shipments museum={shipment.museum} current={id}/>
     }

@@ -1,5 +1,5 @@
 import test_tabs { css, open_tab, role }
-import ../steps { balance, carabids, csv_of, divide, figures, rename, send, trays }
+import ../steps { balance, carabids, csv_of, divide, figures, rename, reopen, send, trays }
 
 with test_tabs
 
@@ -54,7 +54,7 @@ test "a filed list keeps the old name, its lot shows both, and reopening gives b
   tab.reload()
   expect tab.texts(css(".sheet")) == sheet and csv_of(tab) == csv
   expect csv.contains("Agra lucens") and not csv.contains("splendens")
-  tab.click("Reopen this parcel")
+  reopen(tab)
   expect tab.texts(css(".contents")) == ["30 specimens in 3 boxes"]
   expect tab.texts(css(".species td"))[..4]
     == ["Agra splendens Holotype ♂, KBM 40217", "1", "Agra splendens Paratype", "6"]
@@ -101,9 +101,43 @@ test "only the latest parcel can be reopened, which puts its beetles back on the
   tab.visit(first)
   expect not tab.is_visible("Reopen this parcel")
   tab.visit(second)
-  tab.click("Reopen this parcel")
+  reopen(tab)
   expect tab.texts(css(".contents")) == ["9 specimens in 1 box"] and tab.is_visible("Mark as sent")
   expect tab.count(css(".shipments li")) == 1
+}
+
+test "reopening asks first, with the date and the tracking number, and Undo brings both back" {
+  tab = open_tab("/packing")
+  tab.click("Mark as sent")
+  tab.type("Date sent", "2027-02-27")
+  tab.type("Tracking number", "RX 4471")
+  tab.click("Record shipment")
+  (filed, saved) = (tab.address(), tab.stored(:local, "beetle-loans"))
+  tab.click("Reopen this parcel")
+  expect tab.has_text(css("dialog"), "sent Feb 27, 2027, and its tracking number, RX 4471.")
+  tab.click("Cancel")
+  expect (tab.address(), tab.stored(:local, "beetle-loans")) == (filed, saved)
+  reopen(tab)
+  expect tab.is_visible("Mark as sent") and tab.count(css(".shipments li")) == 0
+  tab.click("Undo")
+  tab.visit(filed)
+  expect tab.texts(css(".dated")) == ["Sent Feb 27, 2027 Tracking RX 4471"]
+}
+
+test "a yes doesn't withdraw a parcel that another tab has sent in place of the one asked about" {
+  elsewhere = open_tab("/")
+  send(elsewhere)
+  tab = open_tab(elsewhere.address())
+  tab.click("Reopen this parcel")
+  expect tab.has_text(css("dialog"), "the list that was sent Mar 1, 2027. Its beetles")
+  elsewhere.click("Undo")
+  elsewhere.click("Packing")
+  elsewhere.click("Mark as sent")
+  elsewhere.type("Tracking number", "RX 4471")
+  elsewhere.click("Record shipment")
+  tab.click("Reopen")
+  expect tab.screen().contains("This list has just been changed in another tab.")
+  expect tab.texts(css(".dated")) == ["Sent Mar 1, 2027 Tracking RX 4471"]
 }
 
 test "undoing a shipment withdraws its list, and undoing a reopening files it again" {
@@ -113,7 +147,7 @@ test "undoing a shipment withdraws its list, and undoing a reopening files it ag
   tab.click("Undo")
   expect tab.is_visible("There's no such shipment")
   tab.click("Redo")
-  tab.click("Reopen this parcel")
+  reopen(tab)
   expect tab.texts(css(".retained li")) == ["1 Agra lucens Paratype E-114, lot 1"]
   tab.click("Undo")
   expect tab.is_visible("Nothing is packed for Kestrel Bay Museum.")
