@@ -123,7 +123,10 @@ pub fn send(museum: MuseumId, shown: PackingList, sent_on: Date, tracking: Str) 
 // While she was being asked about `shown`, another tab may have undone it and reused its id.
 pub fn reopen(id: ShipmentId, shown: Shipment) {
   change("reopening the parcel", it => {
-    if it.ledger.shipments.get(id) is some(filed) and filed != shown { fail Refusal.list_has_changed }
+    if it.ledger.shipments.get(id) is some(filed) and filed != shown {
+      fail Refusal.list_has_changed
+    }
+
     it.ledger.reopen(id)
   })
 }

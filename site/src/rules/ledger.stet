@@ -50,11 +50,9 @@ pub type Ledger {
   // No change gives a species a second primary type, or a type a name that isn't a species'. This
   // is about changes, since saved work may have such types already.
   claim every method {
-    every _, lot in @lots {
-      every it in lot.specimens {
-        if it.status.is_primary and not has_type(old @lots, it.name) {
-          can_name_a_type(@lots, it.name, apart_from: it.name)
-        }
+    every name: Text {
+      if has_type(@lots, name) and not has_type(old @lots, name) {
+        can_name_a_type(@lots, name, apart_from: name)
       }
     }
   }
@@ -117,10 +115,8 @@ spec fn has_type(lots: Map<LotId, Lot>, name: Str) -> Bool {
 
 // It's a name for a species, and no primary type has that species, unless it's called `apart_from`.
 spec fn can_name_a_type(lots: Map<LotId, Lot>, name: Str, apart_from: Str?) -> Bool {
-  not is_qualified(name) and not is_one_word(name) and every _, lot in lots {
-    every it in lot.specimens {
-      not it.status.is_primary or it.name == apart_from or species_of(it.name) != species_of(name)
-    }
+  not is_qualified(name) and not is_one_word(name) and every other: Text {
+    not has_type(lots, other) or other == apart_from or species_of(other) != species_of(name)
   }
 }
 
@@ -343,6 +339,23 @@ pub fn Ledger.assign(edit self, id: LotId, from: Specimen, count: Count, to: Spe
   }
 
   @lots[id].assign(from, count, to)
+  prove every name: Text {
+    if @lots[id].has_type_of(name) and not (old @lots)[id].has_type_of(name) {
+      to.is_primary_type_of(name) and not has_type(old @lots, name)
+    }
+  }
+
+  proof new_types_keep_unique(old @lots, @lots, id)
+}
+
+proof fn new_types_keep_unique(before: Map<LotId, Lot>, after: Map<LotId, Lot>, id: LotId) {
+  require types_are_unique(before), before.has(id), after.has(id)
+  require every other, lot in after { other == id or before.get(other) == lot }
+  require every name: Text {
+    not after[id].has_type_of(name) or before[id].has_type_of(name) or not has_type(before, name)
+  }
+
+  claim types_are_unique(after)
 }
 
 // A primary type that's being renamed is no rival to itself, so `apart_from` is its present name.
@@ -408,7 +421,40 @@ pub fn Ledger.rename(edit self, from: Str, to: Str) {
 
   if from == to { return }
   if @lots.any((_, lot) => lot.has_type_of(from)) { @check_type_name(to, apart_from: from) }
-  for _, edit lot in @lots { lot.rename(from, to) }
+  prove not (has_type(@lots, from) and has_type(@lots, to))
+  for _, edit lot in @lots {
+    invariant every key, before in old @lots {
+      @lots.get(key) is some(after)
+        and if _rest.has(key) { after == before } else { is_renamed(before, after, from, to) }
+    }
+
+    lot.rename(from, to)
+  }
+
+  proof renaming_moves_a_type(old @lots, @lots, from, to)
+}
+
+proof fn renaming_moves_a_type(
+  before: Map<LotId, Lot>,
+  after: Map<LotId, Lot>,
+  from: Str,
+  to: Str,
+) {
+  require after.keys() == before.keys(), types_are_unique(before)
+  require every id, was in before { is_renamed(was, after[id], from, to) }
+  require not (has_type(before, from) and has_type(before, to))
+  claim types_are_unique(after)
+  claim every name: Text {
+    has_type(after, name)
+      == ((name != from and has_type(before, name)) or (name == to and has_type(before, from)))
+  }
+
+  prove every id, was in before {
+    every name: Text {
+      after[id].has_type_of(name)
+        == ((name != from and was.has_type_of(name)) or (name == to and was.has_type_of(from)))
+    }
+  }
 }
 
 // Files a copy of the museum's packing list, and settles the beetles that are on it. `shown` is the
@@ -459,6 +505,14 @@ pub fn Ledger.send(
   @shipments[id] = Shipment { museum, sent_on, tracking, list }
   settle_lots(edit @lots, museum, id)
 
+  prove every key, lot in @lots {
+    every i, it in lot.specimens {
+      it.settled_by == (old @lots)[key].specimens[i].settled_by
+        or (it.settled_by == id and lot.owner == museum)
+    }
+  }
+
+  prove every name: Text { not has_type(@lots, name) or has_type(old @lots, name) }
   proof new_list_agrees(old @lots, @lots, id, @shipments[id])
   prove every earlier, filed in old @shipments { agrees_with_lots(earlier, filed, @lots) } by {
     earlier_list_agrees(old @lots, @lots, museum, id, earlier, filed)
@@ -471,6 +525,7 @@ fn settle_lots(edit lots: Map<LotId, Lot>, museum: MuseumId, shipment: ShipmentI
   claim are_settled_by(old lots, lots, museum, shipment)
   claim every _, lot in lots { lot.owner != museum or is_reported(lot) }
   claim if types_are_unique(old lots) { types_are_unique(lots) }
+  claim every name: Text { not has_type(lots, name) or has_type(old lots, name) }
 
   for _, edit lot in lots {
     invariant every key, before in old lots {
@@ -516,5 +571,19 @@ pub fn Ledger.reopen(edit self, id: ShipmentId) {
   museum = @shipments.get(id)?.museum else fail Refusal.gone
   if @shipments_to(museum).last() != id { fail Refusal.later_shipment }
   @shipments.retain((other, _) => other != id)
-  for _, edit lot in @lots { lot.reopen(id) }
+  for _, edit lot in @lots {
+    invariant every key, before in old @lots {
+      @lots.get(key) is some(after)
+        and if _rest.has(key) { after == before } else { is_reopened(before, after, id) }
+    }
+
+    lot.reopen(id)
+  }
+
+  prove every key, lot in @lots {
+    every it in lot.retractions {
+      it.reported_by != id
+        and (old @lots)[key].retractions.any(was => was.reported_by == it.reported_by)
+    }
+  }
 }

@@ -111,6 +111,11 @@ pub fn Lot.assign(edit self, from: Specimen, count: Count, to: Specimen) {
     @count(from) == old @count(from) - count and @count(to) == old @count(to) + count
   }
 
+  // A primary type that's renamed or unmarked leaves its old name without one.
+  claim if succeeds and from.status.is_primary and not to.is_primary_type_of(from.name) {
+    not @has_type_of(from.name)
+  }
+
   if from.is_settled() or to.is_settled() { fail Refusal.already_settled }
   if count > @count(from) { fail Refusal.too_few(@count(from)) }
   if to.status.is_primary and to.fate == :kept { fail Refusal.type_cannot_be_kept }
@@ -149,11 +154,21 @@ pub spec fn is_put_back(before: Lot, after: Lot, from: Specimen, count: Count) -
 }
 
 fn replace_some(edit specimens: List<Specimen>, from: Specimen, count: Count, to: Specimen) {
+  proved require count <= specimens.count(it => it == from)
+
   var left: Int = count
   for at in 0..specimens.size {
     invariant 0 <= left <= specimens[at..].count(it => it == from)
     invariant if left == count { specimens == old specimens }
     invariant left <= count
+    invariant every by: ShipmentId {
+      every fate: Fate {
+        specimens.count(it => it.settled_by == by and it.fate == fate)
+          == (old specimens).count(it => it.settled_by == by and it.fate == fate)
+            - (if from.settled_by == by and from.fate == fate { count - left } else { 0 })
+            + (if to.settled_by == by and to.fate == fate { count - left } else { 0 })
+      }
+    }
 
     invariant if from != to {
       specimens.count(it => it == from) == (old specimens).count(it => it == from) - (count - left)
