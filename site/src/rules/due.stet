@@ -41,5 +41,6 @@ pub fn open_loans(ledger: Ledger) -> List<LoanId> {
 
   open =
     ledger.loans.keys().filter(id => ledger.lots.any((_, lot) => lot.loan == id and lot.is_open()))
+  prove every id in open { open.count(it => it == id) == 1 }
   open.sorted_by(id => ledger.loans[id].terms.due)
 }

@@ -372,6 +372,12 @@ fn Ledger.check_type_name(self, name: Str, apart_from: Str?) {
       }
     }
   }
+
+  prove every _, lot in @lots {
+    every it in lot.specimens {
+      not it.status.is_primary or it.name == apart_from or species_of(it.name) != species
+    }
+  }
 }
 
 pub fn Ledger.put_back(edit self, id: LotId, from: Specimen, count: Count) {

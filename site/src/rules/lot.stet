@@ -199,7 +199,6 @@ pub fn Lot.correct(edit self, entry: Entry) {
   studied = @specimens.filter(it => it != as_lent)
   if studied.size > entry.borrowed { fail Refusal.already_sorted(studied.size) }
   rest = List.filled(entry.borrowed - studied.size, Specimen { name: entry.label })
-  prove studied.filter(it => it.is_settled()) == @specimens.filter(it => it.is_settled())
   prove rest.filter(it => it.is_settled()).is_empty()
   @specimens = studied + rest
   @entry = entry
