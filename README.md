@@ -62,7 +62,8 @@ by the whole name.
 - **A lot that a sent list showed as held can be deleted.** The other lots keep their numbers, and its
   number isn't used again. Later reconciliations of its loan say, "Lot 1 has been struck from the
   record." When any other lot is deleted, those after it move up.
-- **Reopening a parcel asks first,** and gives the date and any tracking number that it would withdraw.
+- **Reopening a parcel asks first,** and gives the date and any tracking number that it would
+  withdraw.
 
 ## How names are spelled
 
@@ -110,44 +111,61 @@ code in site/src/rules and of the Species screen's rows, for every call that ret
   or loan. Picking some beetles changes just that many, in just that lot, and renaming everywhere
   changes only names. Correcting a lot keeps the beetles that differ in any way from its invoice.
   A new loan goes under the museum that's given, and only correcting a museum changes its name or
-  address. Renaming everywhere is only refused if it would give a name a second primary type.
+  address.
+- **Renaming everywhere leaves no beetle under the old name,** and a settled one also keeps the name
+  that it was listed under. It's only refused if it would give a primary type a name that it
+  can't have.
 - **A correction only replaces the museum, loan or lot that it's told was shown.** That each form
   passes what it began with is only tested.
 - **A primary type is never marked as kept,** and no name has two of them.
+- **No marking or renaming gives a species a second primary type,** even if its first has been sent,
+  or gives one a name that's qualified or of one word. No other name is refused, and a type can
+  always be packed or unmarked until it's sent. Reading a name, to tell its species, its qualifier and
+  its words, is only tested.
 - **A primary type is listed individually** in every part of a packing list, in the Species screen's
   rows, and by the function that makes the lines of the desk and the trays.
 - **A museum's boxes hold each of its beetles that's marked to go back, once, and nothing else.**
   Each is under its own name and lot, and each species' total is right. No box is empty or overfull.
   Primary types get boxes of their own, and apart from that no spare box is used.
-- **The reconciliation has one row for each lot** of the museum's loans that aren't wholly settled.
-  A row has its lot's own figures, and names every beetle that's going back or is newly kept. No
-  other loan is on the list.
+- **The reconciliation has one row for each lot** of the museum's loans that aren't wholly settled,
+  or that have beetles put back since the last list. A row has its lot's own figures, names every
+  beetle that's going back or is newly kept, and counts those that are no longer kept. No other loan
+  is on the list.
+- **Deleting a lot strikes a number just if a filed list has a row for it,** and each list carries its
+  loans' struck numbers. Which number that is, and that the other lots keep theirs, is only tested.
 - **The Species screen's rows count each beetle once,** under its own museum and its present name,
   with the right number in each place.
 - **What's filed is the list that was shown.** Recording a shipment settles just the beetles on that
   list. It's only refused if there's nothing to report, or the list has changed since it was drawn.
   That the dialog passes the list that it opened with is only tested.
 - **A sent beetle isn't sent again,** unless its parcel is reopened. Nothing else that the ledger can
-  do changes a settled beetle, deletes its lot or alters a filed list.
-- **Reopening a parcel gives back all of its beetles, and no others,** packed or kept as they were,
-  and withdraws its list. It works for a museum's latest parcel, and for no earlier one.
-- **The loans that the desk is given are just those that are owed,** each once, in order of due date.
-  The count of days until one is due is right for the date that's given as today.
+  do alters a filed list or deletes a settled beetle's lot. Nor does it change a settled beetle, apart
+  from renaming it, or putting it back if it was kept.
+- **Putting back moves just that many reported beetles to the desk,** and each counts as no longer
+  kept until a list is sent. It's only refused for beetles that aren't there as reported kept.
+- **Reopening a parcel gives back the beetles that it still settles, and no others,** packed or kept
+  as they were and under their present names, and withdraws its list. It works for a museum's latest
+  parcel, and for no earlier one.
+- **The loans that the desk is given are just those with a beetle that isn't settled,** each once, in
+  order of due date. The count of days until one is due is right for the date that's given as today.
 
-It's also proved that the function that clears everything, or restores a backup, is only called after
-a yes. Those two, and Undo and Redo, put a whole other ledger in place. That one meets the checks
-below, but the rules above on what may change don't apply, so Undo can take back a shipment.
+It's also proved that the functions that reopen a parcel, clear everything or restore a backup are
+only called after a yes. The last two, and Undo and Redo, put a whole other ledger in place. That one
+meets the checks below, but the rules above on what may change don't apply, so Undo can take back a
+shipment.
 
 ## What's checked as it's loaded
 
 Saved work or a backup is only loaded if all of this holds. Every change is proved to keep it true.
 
-- Each lot adds up, belongs to its loan's museum, and keeps the rules on primary types.
+- Each lot adds up, and belongs to its loan's museum. No primary type is kept, and no two have exactly
+  the same name.
 - Each filed list adds up, row by row, and its boxes, species and rows come to the same number. No
   box is empty or overfull, each lot in a box has a row, and no primary type is kept or shares a
   line.
 - Each settled beetle's shipment is on file, and went to that beetle's museum. Each filed row
-  returned and reported just as many as its shipment has settled in that lot.
+  returned and reported just as many as its shipment has settled in that lot, counting any that have
+  been put back.
 
 ## What's only tested
 
@@ -156,7 +174,7 @@ desk's search, and the Species table's grouping and subtotals. Page tests read b
 lists and counts of drawn beetles, and compare them with answers worked out by hand. They also try
 mistakes, two tabs at once, a tab that hasn't yet heard of another's change, a full disk, a phone's
 width and random clicks. Another test takes random steps in both the ledger and a plain list of
-beetles, and compares the lists, the totals, the CSV and the desk.
+beetles, and compares the lists, the totals, the CSV and the desk. One more does so for lots' numbers.
 
 Also only tested: the CSV, the order of lines and the numbering of lots, today's date, that a code or
 a loan number isn't used twice, saving, backups and Undo, and that damaged data is turned down.
@@ -164,11 +182,16 @@ a loan number isn't used twice, saving, backups and Undo, and that damaged data 
 How names are spelled, set in italics and put in order is only tested too, and so are pasted lots.
 Those tests build names and lines from their parts, and check that they're read as they were meant.
 Others spell jumbled text twice, and expect the second time to change nothing, or disguise a name
-with characters that can't be seen, and expect the same spelling.
+with characters that can't be seen, and expect the same spelling. Which names are one species is
+tested with names that are built in the same way.
 
 ## Where the brief was silent
 
 - A packed beetle counts as returned on its packing list, but its loan stays due until it's sent.
+- A lot can't be deleted while a filed list reports any of it as kept, even if that's been put back.
+- A struck number stays struck if the parcel that showed its lot is reopened. Striking a lot doesn't
+  make a list to send, so if that closes the loan, no later list mentions it.
+- The lines about what's no longer kept and what's been struck aren't in the CSV.
 - When two species turn out to be one, each holotype stays under the name that it bears, and the other
   beetles are renamed in their lots.
 - "By species" and the lists of names to choose from are alphabetical, with the unidentified mixed in.
