@@ -283,6 +283,12 @@ pub fn Ledger.remove_lot(edit self, id: LotId) {
 
   loan = @lots.get(id)?.loan else return
   if @lots[id].has_shipped() { fail Refusal.has_shipped }
+
+  // No filed row counts on this lot, so each still agrees with the lots once it's gone.
+  prove every by: ShipmentId {
+    @lots[id].count_settled(by, :returned) == 0 and @lots[id].count_settled(by, :kept) == 0
+  }
+
   if @is_on_a_filed_list(id) { @loans[loan].struck.push(@number_of(id)) }
   @lots.retain((other, _) => other != id)
 }
