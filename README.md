@@ -20,6 +20,7 @@ The first visit shows made-up loans. "Start with my own loans" clears them.
 2. **Desk.** This lists what remains and when it's due. Open a lot, pick some of its beetles, give
    them a name or a type status, and say whether they stay, go back or are kept. A lot and its loan
    stay due, and on the desk, until a sent list has returned each beetle or reported it as kept.
+   Many beetles can be named at once in a spreadsheet, as below.
 3. **Packing.** Each museum has a list with totals by species, the contents of each box, what's kept,
    and a reconciliation with each loan. Print it, and mark it as sent. That files a copy, and the
    next list counts those beetles as returned earlier. If another tab changes the list while that
@@ -30,6 +31,34 @@ The work is saved in the browser, and Backup saves it to a file. Undo goes back 
 until the page is reloaded or another tab changes something. A form won't save over a museum, a loan
 or a lot that another tab has changed since it was opened. If saved work can't be read, Backup offers
 it as a download. A browser that's killed may lose the last minute's changes.
+
+## Naming beetles in a spreadsheet
+
+**Download worksheet,** on the desk, gives a CSV with a row for each tray that isn't settled, whatever
+the search. Its headings are Museum (the code), Lot ("E-114, lot 1"), Lent as, Name, Type status,
+Note, Specimens and Where. The desk and a lot's screen show each lot's number.
+
+**Paste worksheet** takes that CSV's text, or rows that are copied from a spreadsheet.
+
+- **The first line has all eight headings,** in any order. Other columns and blank rows are ignored.
+  Capitals and surrounding spaces don't matter in headings, Museum, Lot, Type status or Where.
+- **A lot's rows say what all of its unsettled beetles now are,** and add up to exactly that many.
+  Alike rows make one tray, and lots without rows don't change. Lent as has to be the lot's name on
+  its paperwork, once both are spelled, since lots' numbers can move.
+- **A blank** Name means as lent, a blank Type status not a type, and a blank Where on the desk.
+  Specimens is a whole number, 1 or more.
+- **Names are spelled as usual,** but one that's already in that lot, letter for letter, keeps its text.
+- **Quoted cells are read as spreadsheets write them.** One with a line break or an unclosed quotation
+  is refused.
+- **A paste can mark new primary types,** which are judged against each other and every museum's. It
+  can't rename or unmark one. Each unsettled primary type in a pasted lot needs a row with its present
+  name and status, even if today's rules would refuse it, and only its Note and Where can change.
+- **The preview shows each lot that would change,** with its trays before and after. If anything is
+  wrong, it lists all the faults instead, and nothing is applied.
+- **A paste is applied whole, exactly as previewed, or not at all,** and is one step of Undo. If another
+  tab changes one of its lots first, nothing is applied until you've been warned and shown the new
+  preview. Pasting it again, or pasting a fresh worksheet unedited, changes nothing.
+- **No paste changes** a beetle's owner or lot, a number borrowed, a settled beetle or a filed list.
 
 ## Which names can have a primary type
 
