@@ -59,6 +59,8 @@ dialog:not(.confirm) { width: min(36rem, 100vw - 2rem); max-width: none; }
 
 .tray :is(h3, p) { margin: 0; }
 
+.lot-number { margin-inline-end: 0.4em; color: var(--foreground); font-weight: 600; }
+
 .pins { display: flex; flex-wrap: wrap; gap: 0.15rem 0.1rem; }
 
 /* Tables lie on a sheet of paper. A group's count of rows is hidden, since it isn't one of beetles. */

@@ -134,6 +134,17 @@ pub fn Ledger.lots_of(self, loan: LoanId) -> Map<LotId, Lot> {
   @lots.filter((_, lot) => lot.loan == loan)
 }
 
+// Each lot's number on its loan's paperwork.
+pub fn Ledger.lot_numbers(self) -> Map<LotId, Int> {
+  var numbers = Map<LotId, Int>(), lots_before = Map<LoanId, Int>()
+  for id, lot in @lots {
+    numbers[id] = lot_number(lots_before.get_or_insert(lot.loan, 0), @loans[lot.loan].struck)
+    lots_before[lot.loan] += 1
+  }
+
+  numbers
+}
+
 // Every name that a specimen has, in alphabetical order.
 pub fn Ledger.names(self) -> List<Text> {
   var names = Set<Text>()
@@ -297,11 +308,7 @@ fn Ledger.is_on_a_filed_list(self, id: LotId) -> Bool {
   @shipments.any((_, shipment) => shipment.list.accounts.any(row => row.lot == id))
 }
 
-fn Ledger.number_of(self, id: LotId) -> Int {
-  loan = @lots[id].loan
-  lots_before = @lots_of(loan).keys().find(id) else panic("it's in its own loan")
-  lot_number(lots_before, @loans[loan].struck)
-}
+fn Ledger.number_of(self, id: LotId) -> Int { @lot_numbers()[id] }
 
 // Does as `Lot.assign` does, unless that would give a primary type a name that it can't have.
 pub fn Ledger.assign(edit self, id: LotId, from: Specimen, count: Count, to: Specimen) {

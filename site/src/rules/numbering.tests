@@ -59,7 +59,10 @@ test "a lot that a sent list showed is struck, and moves no other lot's number" 
 
     list = packing_list(ledger, north)
     expect list.struck_from(north_loan) == struck.sorted()
-    for it in lots { expect list.source(it.lot) == "N-1, lot {it.number}" }
+    for it in lots {
+      expect list.source(it.lot) == "N-1, lot {it.number}"
+      expect ledger.lot_numbers()[it.lot] == it.number
+    }
   }
 
   expect json.try_decode<Ledger>(json.encode(ledger)) == ledger

@@ -21,7 +21,7 @@ view Bench(number: Int) at "/lots/{number}" in Layout {
   id = LotId(number)
 
   if store.ledger.lots.get(id) is some(lot) {
-    <Heading lot={lot}/>
+    <Heading number={store.ledger.lot_numbers()[id]} lot={lot}/>
     <Balance lots={[lot]}/>
     <p class="muted hint screen-only">
       "Click a beetle to pick as far as that one, and then name them or send them on."
@@ -46,7 +46,7 @@ view Bench(number: Int) at "/lots/{number}" in Layout {
   }
 }
 
-view Heading(lot: Lot) {
+view Heading(number: Int, lot: Lot) {
   terms = store.ledger.loans.get(lot.loan)?.terms else return
   owner = store.ledger.museums.get(lot.owner) else return
 
@@ -55,7 +55,11 @@ view Heading(lot: Lot) {
     <hgroup>
       <h1><Name name={lot.entry.label}/> " " <small>{lot.entry.details}</small></h1>
       <p class="owner">
-        "Property of {owner.name}, on " <a href="/loans/{Int(lot.loan)}">"loan {terms.number}"</a>
+        <span class="lot-number">"Lot {number}"</span>
+        " "
+        <span>
+          "Property of {owner.name}, on " <a href="/loans/{Int(lot.loan)}">"loan {terms.number}"</a>
+        </span>
       </p>
     </hgroup>
     if lot.is_open() { <DueDate day={terms.due}/> }

@@ -49,6 +49,7 @@ view Desk(edit search: Text = "") at "/" in Layout {
 
 view Drawers(search: Str) {
   live open_loans = due.open_loans(store.ledger)
+  live numbers = store.ledger.lot_numbers()
   live found =
     store.ledger.lots.filter((_, lot) => lot.is_open() and matches(store.ledger, lot, search))
 
@@ -58,7 +59,7 @@ view Drawers(search: Str) {
   for id in @open_loans {
     lots = @found.filter((_, lot) => lot.loan == id)
     if not lots.is_empty() {
-      <Drawer id={id} lots={lots} drawn={share_of_drawings(@found.size)}/>
+      <Drawer id={id} lots={lots} numbers={@numbers} drawn={share_of_drawings(@found.size)}/>
     }
   }
   if @open_loans.is_empty() {
@@ -93,7 +94,7 @@ view Welcome() {
   </aside>
 }
 
-view Drawer(id: LoanId, lots: Map<LotId, Lot>, drawn: Int) {
+view Drawer(id: LoanId, lots: Map<LotId, Lot>, numbers: Map<LotId, Int>, drawn: Int) {
   loan = store.ledger.loans.get(id) else return
 
   <section class="loan">
@@ -105,13 +106,13 @@ view Drawer(id: LoanId, lots: Map<LotId, Lot>, drawn: Int) {
     </header>
     <div class="drawer">
       for lot_id, lot in lots key lot_id {
-        <LotTray id={lot_id} lot={lot} drawn={drawn}/>
+        <LotTray id={lot_id} number={numbers[lot_id]} lot={lot} drawn={drawn}/>
       }
     </div>
   </section>
 }
 
-view LotTray(id: LotId, lot: Lot, drawn: Int) {
+view LotTray(id: LotId, number: Int, lot: Lot, drawn: Int) {
   live held = lines_of(lot.specimens.filter(it => it.fate == :held))
   live tally = lot.tally()
   live newly_kept = lot.specimens.count(it => it.is_newly_kept())
@@ -120,7 +121,9 @@ view LotTray(id: LotId, lot: Lot, drawn: Int) {
     <header>
       <h3><a href="/lots/{Int(id)}"><Name name={lot.entry.label}/></a></h3>
       <span class="left">"{@tally.held} of {lot.entry.borrowed}"</span>
-      <small class="muted">{lot.entry.details}</small>
+      <small class="muted">
+        <span class="lot-number">"Lot {number}"</span> " " {lot.entry.details}
+      </small>
     </header>
     <Pins lot={lot} drawn={drawn}/>
     <ul>

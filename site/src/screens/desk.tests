@@ -38,6 +38,15 @@ test "a lot is found by a beetle's new name, its place or its museum" {
   expect tab.is_visible("No lot on your desk matches “moth”.")
 }
 
+test "the desk and a lot's screen give its number in its loan, whatever the search" {
+  tab = open_tab("/")
+  expect tab.texts(css(".lot-number")) == [1, 2, 3, 1, 2, 3, 1, 2, 1].map(it => "Lot {it}")
+  tab.type("Find a lot", "bolivia")
+  expect tab.texts(css(".lot-number")) == ["Lot 3"]
+  tab.click("Buprestidae")
+  expect tab.texts(css(".owner")) == ["Lot 3 Property of Kestrel Bay Museum, on loan E-114"]
+}
+
 test "a page that's left open overnight counts the new day" {
   tab = open_tab("/")
   wait(24h)
