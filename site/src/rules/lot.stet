@@ -2,9 +2,10 @@
 // its beetles, so study can change what they're called and where they go, but not how many there
 // are.
 import json { Json }
+import ./counting { Line }
 import ./ids { LoanId, MuseumId, ShipmentId }
 import ./refusal { Refusal }
-import ./specimen { Fate, Specimen }
+import ./specimen { Fate, Specimen, lines_of }
 import ./tally { Tally }
 
 // The page keeps a record for each beetle, so a slip of the finger mustn't ask for millions.
@@ -79,6 +80,11 @@ pub fn Lot.tally(self) -> Tally {
 }
 
 pub fn Lot.packed(self) -> List<Specimen> { @specimens.filter(it => it.is_packed()) }
+
+// The beetles with this fate that aren't settled, as the lot's screen lays them out.
+pub fn Lot.trays(self, fate: Fate) -> List<Line<Specimen>> {
+  lines_of(@specimens.filter(it => it.fate == fate and not it.is_settled()))
+}
 
 // A packed or a kept beetle is still owed, until a sent list has told its museum.
 pub fn Lot.is_open(self) -> Bool {

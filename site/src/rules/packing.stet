@@ -6,7 +6,7 @@ import ./counting { Line, listed }
 import ./ids { LoanId, LotId, MuseumId }
 import ./ledger { Ledger }
 import ./lot { Entry, Lot, is_reported, pending }
-import ./paperwork { Museum, Terms, lot_number }
+import ./paperwork { Museum, Terms, lot_number, lot_title }
 import ./specimen { Fate, Specimen, lines_of }
 import ./tally { Tally }
 
@@ -351,5 +351,5 @@ pub fn PackingList.source(self, lot: LotId) -> Text {
   earlier =
     @accounts_of(account.loan).find_where(it => it.lot == lot) else panic("it's in its own loan")
   number = lot_number(earlier, @struck_from(account.loan))
-  "{@loans.get(account.loan)?.number else "An unlisted loan"}, lot {number}"
+  lot_title(@loans.get(account.loan)?.number else "An unlisted loan", number)
 }

@@ -35,3 +35,6 @@ pub fn lot_number(lots_before: Int, struck: [Int]) -> Int {
 
   number
 }
+
+// Where a lot is on its museum's paperwork, as in "E-114, lot 2".
+pub fn lot_title(loan_number: Str, number: Int) -> Text { "{loan_number}, lot {number}" }

@@ -73,7 +73,7 @@ table empty_note(fate: Fate) -> Str {
 }
 
 view Drawer(id: LotId, lot: Lot, fate: Fate, on.pick: Pick) {
-  live lines = lines_of(lot.specimens.filter(it => it.fate == fate and not it.is_settled()))
+  live lines = lot.trays(fate)
   live permission = store.ledger.loans.get(lot.loan)?.terms.permission else ""
 
   <section class="fate fate-{fate.name}" tabindex="-1">

@@ -3,6 +3,7 @@ import icons { Icon }
 import text_search
 import ../app { Layout }
 import ../forms/backup
+import ../forms/worksheet { WorksheetButtons }
 import ../parts/beetles { Beetle, Undrawn, share_of_drawings }
 import ../parts/labels { Balance, Determination, DueDate, Name }
 import ../parts/shapes { shape_for }
@@ -31,6 +32,7 @@ view Desk(edit search: Text = "") at "/" in Layout {
         placeholder="Find a name, place or museum"
         value={edit @search}
       />
+      <WorksheetButtons/>
       <button class="wide-only" on.click={Window.print()}>
         <Icon name={icons.printer}/>"Print"
       </button>

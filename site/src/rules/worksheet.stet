@@ -1,0 +1,41 @@
+// The trays that aren't settled, as CSV, so that she can name their beetles in a spreadsheet.
+import csv
+import ./due { open_loans }
+import ./ledger { Ledger }
+import ./paperwork { lot_title }
+import ./specimen { Fate, Specimen }
+
+pub table Column | heading: Str {
+  museum | "Museum"
+  lot | "Lot"
+  lent_as | "Lent as"
+  species | "Name"
+  status | "Type status"
+  note | "Note"
+  count | "Specimens"
+  fate | "Where"
+}
+
+pub fn worksheet(ledger: Ledger) -> Text {
+  // As words, a catalog number such as 007 or 3-4 is marked so that a spreadsheet won't convert it.
+  var out = csv.Writer.for_people(',', List.filled(Column.all.size, csv.ColumnFormat.words))
+  out.write_row(Column.all.map(it => "{it.heading}"))
+  numbers = ledger.lot_numbers()
+  for loan in open_loans(ledger) {
+    for id, lot in ledger.lots_of(loan) {
+      title = lot_title(ledger.loans[loan].terms.number, numbers[id])
+      paperwork: List<Text> = [ledger.museums[lot.owner].code, title, lot.entry.label]
+      for tray in Fate.all.flat_map(fate => lot.trays(fate)) {
+        out.write_row(paperwork + cells_of(tray.item, tray.count))
+      }
+    }
+  }
+
+  // Without this mark, Excel garbles accents and the signs for male and female.
+  "\u{feff}{out.take_text()}"
+}
+
+fn cells_of(specimen: Specimen, count: Int) -> List<Text> {
+  status = if specimen.status == :ordinary { "" } else { specimen.status.label }
+  [specimen.name, status, specimen.note, "{count}", specimen.fate.label]
+}
