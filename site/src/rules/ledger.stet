@@ -6,7 +6,7 @@ import unicode
 import ./filing { agrees_with_lots, are_settled_by, earlier_list_agrees, new_list_agrees }
 import ./ids { LoanId, LotId, MuseumId, ShipmentId }
 import ./lot {
-  Count, Entry, Lot, is_corrected, is_put_back, is_renamed, is_reopened, is_reported, is_settled_by,
+  Count, Entry, Lot, is_corrected, is_put_back, is_redetermined, is_renamed, is_reopened, is_reported, is_settled_by,
   settled,
 }
 import ./names { alphabetical_order, is_one_word, is_qualified, species_of }
@@ -87,7 +87,7 @@ pub type Ledger {
     every id, _ in @lots { (old @lots).has(id) }
   }
   // No other change, such as one to a museum or a loan, alters a lot.
-  claim every method except [assign, put_back, rename, send, reopen, correct_lot] {
+  claim every method except [assign, redetermine, put_back, rename, send, reopen, correct_lot] {
     every id, before in old @lots { not @lots.has(id) or @lots[id] == before }
   }
   // A loan stays with its museum, and only an edit of its terms moves its due date.
@@ -389,6 +389,62 @@ fn Ledger.check_type_name(self, name: Str, apart_from: Str?) {
   prove every _, lot in @lots {
     every it in lot.specimens {
       not it.status.is_primary or it.name == apart_from or species_of(it.name) != species
+    }
+  }
+}
+
+// Does as `Lot.redetermine` does in each of these lots, or else in none of them.
+pub fn Ledger.redetermine(edit self, wanted: Map<LotId, List<Specimen>>) {
+  claim if fails { identical(self, old self) }
+  claim identical(self, Ledger { ..old self, lots: @lots })
+  claim if succeeds { are_redetermined(old @lots, @lots, wanted) }
+
+  var lots = copy @lots
+  for id, beetles in wanted {
+    if not lots.has(id) { fail Refusal.gone }
+    lots[id].redetermine(beetles)
+  }
+
+  check_new_types(@lots, lots)
+  @lots = lots
+}
+
+// The lots that are `wanted` have those beetles, and the others are as they were.
+pub spec fn are_redetermined(
+  before: Map<LotId, Lot>,
+  after: Map<LotId, Lot>,
+  wanted: Map<LotId, List<Specimen>>,
+) -> Bool {
+  after.keys() == before.keys() and (every id, _ in wanted { before.has(id) }) and every id, was in before {
+    after.get(id) is some(now)
+      and if wanted.get(id) is some(beetles) { is_redetermined(was, now, beetles) } else { now == was }
+  }
+}
+
+pub data PrimaryType { lot: LotId, name: Text, species: Text }
+
+// Reading a name is slow, and there may be a thousand new types to judge, so each is read once.
+pub fn primary_types(lots: Map<LotId, Lot>) -> List<PrimaryType> {
+  var types = List<PrimaryType>()
+  for id, lot in lots {
+    for it in lot.specimens {
+      if it.status.is_primary {
+        types.push(PrimaryType { lot: id, name: it.name, species: species_of(it.name) })
+      }
+    }
+  }
+
+  types
+}
+
+fn check_new_types(before: Map<LotId, Lot>, after: Map<LotId, Lot>) {
+  types = primary_types(after)
+  for one in types {
+    if before[one.lot].has_type_of(one.name) { continue }
+    if is_qualified(one.name) { fail Refusal.type_is_qualified }
+    if is_one_word(one.name) { fail Refusal.type_needs_a_species }
+    if types.first_where(it => it.species == one.species and it != one) is some(rival) {
+      fail Refusal.has_a_type(rival.name)
     }
   }
 }

@@ -81,6 +81,12 @@ pub fn Lot.tally(self) -> Tally {
 
 pub fn Lot.packed(self) -> List<Specimen> { @specimens.filter(it => it.is_packed()) }
 
+pub fn Lot.unsettled(self) -> List<Specimen> {
+  claim result == @specimens.filter(it => it.settled_by is none)
+
+  @specimens.filter(it => not it.is_settled())
+}
+
 // The beetles with this fate that aren't settled, as the lot's screen lays them out.
 pub fn Lot.trays(self, fate: Fate) -> List<Line<Specimen>> {
   lines_of(@specimens.filter(it => it.fate == fate and not it.is_settled()))
@@ -131,6 +137,45 @@ pub fn Lot.assign(edit self, from: Specimen, count: Count, to: Specimen) {
   }
 
   replace_some(edit @specimens, from, count, to)
+}
+
+// Says at once what all of its unsettled beetles now are. That can mark primary types, but it can't
+// rename or unmark one.
+pub fn Lot.redetermine(edit self, beetles: [Specimen]) {
+  claim if fails { identical(self, old self) } else { is_redetermined(old self, self, beetles) }
+
+  if beetles.any(it => it.is_settled()) { fail Refusal.already_settled }
+  specimens = @specimens.filter(it => it.is_settled()) + beetles
+  if specimens.size != @entry.borrowed { fail Refusal.does_not_add_up }
+  for it in specimens {
+    if not it.status.is_primary { continue }
+    if it.fate == :kept { fail Refusal.type_cannot_be_kept }
+    if specimens.count(other => other.is_primary_type_of(it.name)) > 1 {
+      fail Refusal.has_a_type(it.name)
+    }
+  }
+
+  for was in @specimens {
+    if was.status.is_primary and not specimens.any(it => it.is_named_like(was)) {
+      fail Refusal.type_would_be_lost(was.name)
+    }
+  }
+
+  @specimens = specimens
+}
+
+// Its unsettled beetles are just those given, its settled ones are as they were, and each primary
+// type that it had is still there, under the same name and status.
+pub spec fn is_redetermined(before: Lot, after: Lot, beetles: [Specimen]) -> Bool {
+  has_same_paperwork(before, after)
+    and after.retractions == before.retractions
+    and after.specimens.filter(it => it.settled_by is none) == beetles
+    and after.specimens.filter(it => it.settled_by is not none)
+      == before.specimens.filter(it => it.settled_by is not none)
+    and every was in before.specimens {
+      not was.status.is_primary
+        or after.specimens.any(it => it.name == was.name and it.status == was.status)
+    }
 }
 
 // Takes `count` of the beetles that are like `from`, and were reported as kept, back to the desk.

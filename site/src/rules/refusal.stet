@@ -11,6 +11,8 @@ pub type Refusal =
   | type_is_qualified
   | type_needs_a_species
   | has_a_type(name: Text)
+  | type_would_be_lost(name: Text)
+  | does_not_add_up
   | nothing_to_send
   | list_has_changed
   | later_shipment
@@ -37,6 +39,8 @@ pub fn Refusal.explanation(self) -> Text {
     :type_needs_a_species =>
       "A primary type needs a genus and a species, or a working name such as Agra sp. 1."
     :has_a_type(name) => "{name} already has a primary type, and a species has only one."
+    :type_would_be_lost(name) => "That would rename or unmark the primary type of {name}."
+    :does_not_add_up => "That isn't the number of unsettled beetles in the lot."
     :nothing_to_send => "There's nothing on this packing list any more."
     :list_has_changed =>
       "This list has just been changed in another tab. Check it against the parcel first."

@@ -54,6 +54,10 @@ pub spec fn Specimen.as_listed(self) -> Specimen {
 
 pub fn Specimen.is_primary_type_of(self, name: Str) -> Bool { @status.is_primary and @name == name }
 
+pub fn Specimen.is_named_like(self, other: Specimen) -> Bool {
+  @status == other.status and @name == other.name
+}
+
 // The name that it's the primary type of, if it's one.
 pub fn Specimen.typifies(self) -> Str? {
   if @status.is_primary { @name } else { none }

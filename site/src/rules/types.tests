@@ -55,19 +55,24 @@ fn are_one_species(one: Drawn, other: Drawn) -> Bool {
 }
 
 // Each way in which a primary type can come by a name.
-type Way = marking | naming | renaming_everywhere
+type Way = marking | naming | renaming_everywhere | redetermining
 
 // Returns false if that's refused.
 fn give_a_type(edit ledger: Ledger, lot: LotId, name: Str, way: Way) -> Bool {
   wanted = Specimen { name, status: :lectotype }
   earlier = Specimen { ..wanted, name: "Zabrus prior" }
-  if way != :marking { ledger.assign(lot, carabid, 1, earlier) }
+  if way is :naming | :renaming_everywhere { ledger.assign(lot, carabid, 1, earlier) }
   before = copy ledger
   {
     match way {
       :marking => ledger.assign(lot, carabid, 1, wanted)
       :naming => ledger.assign(lot, earlier, 1, wanted)
       :renaming_everywhere => ledger.rename(earlier.name, name)
+      :redetermining => {
+        var beetles = ledger.lots[lot].unsettled()
+        beetles[beetles.size - 1] = wanted
+        ledger.redetermine(Map.of_pairs([(lot, beetles)]))
+      }
     }
   } catch _ {
     expect ledger == before
