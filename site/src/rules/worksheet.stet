@@ -1,6 +1,7 @@
 // The trays that aren't settled, as CSV, so that she can name their beetles in a spreadsheet.
 import csv
 import ./due { open_loans }
+import ./ids { LotId }
 import ./ledger { Ledger }
 import ./paperwork { lot_title }
 import ./specimen { Fate, Specimen }
@@ -20,11 +21,10 @@ pub fn worksheet(ledger: Ledger) -> Text {
   // As words, a catalog number such as 007 or 3-4 is marked so that a spreadsheet won't convert it.
   var out = csv.Writer.for_people(',', List.filled(Column.all.size, csv.ColumnFormat.words))
   out.write_row(Column.all.map(it => "{it.heading}"))
-  numbers = ledger.lot_numbers()
+  titles = titles_of(ledger)
   for loan in open_loans(ledger) {
     for id, lot in ledger.lots_of(loan) {
-      title = lot_title(ledger.loans[loan].terms.number, numbers[id])
-      paperwork: List<Text> = [ledger.museums[lot.owner].code, title, lot.entry.label]
+      paperwork: List<Text> = [ledger.museums[lot.owner].code, titles[id], lot.entry.label]
       for tray in Fate.all.flat_map(fate => lot.trays(fate)) {
         out.write_row(paperwork + cells_of(tray.item, tray.count))
       }
@@ -33,6 +33,14 @@ pub fn worksheet(ledger: Ledger) -> Text {
 
   // Without this mark, Excel garbles accents and the signs for male and female.
   "\u{feff}{out.take_text()}"
+}
+
+// Each lot as the worksheet's Lot column has it.
+pub fn titles_of(ledger: Ledger) -> Map<LotId, Text> {
+  numbers = ledger.lot_numbers()
+  Map.of(numbers.keys(), id => {
+    (id, lot_title(ledger.loans[ledger.lots[id].loan].terms.number, numbers[id]))
+  })
 }
 
 fn cells_of(specimen: Specimen, count: Int) -> List<Text> {

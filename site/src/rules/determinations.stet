@@ -1,0 +1,246 @@
+// Reads what a pasted worksheet says each lot's unsettled beetles now are, and finds all its
+// faults.
+import unicode
+import ./cells { Row, Sheet, key_of, read_sheet }
+import ./ids { LotId }
+import ./ledger { Ledger, primary_types }
+import ./lot { Count, Lot, max_lot_size }
+import ./names { is_one_word, is_qualified, species_of, tidy }
+import ./refusal { Refusal }
+import ./specimen { Fate, Specimen, Status }
+import ./worksheet { titles_of }
+
+// Each is a sentence. Those of the rows come in order, and then those of whole lots.
+pub data Faults { all: List<Text> }
+
+// What a row says. A cell that's at fault is none, so that the rest can still be judged.
+data Reading { name: Text?, status: Status?, note: Text, count: Count?, fate: Fate? }
+
+// A lot that has rows, with the names and notes that are in it already.
+data Pasted { lot: Lot, title: Text, names: Set<Text>, notes: Set<Text>, rows: List<Reading> = [] }
+
+pub fn read_determinations(ledger: Ledger, text: Str) -> Map<LotId, List<Specimen>> {
+  sheet = read_sheet(text)
+  titles = titles_of(ledger)
+  ids = Map.of(titles.keys(), id => {
+    ((key_of(ledger.museums[ledger.lots[id].owner].code), key_of(titles[id])), id)
+  })
+
+  var faults = heading_faults(sheet), lots = Map<LotId, Pasted>()
+
+  // For each species that has a primary type, why it can't have another.
+  var taken = Map.of(primary_types(ledger.lots), it => {
+    (it.species, Refusal.has_a_type(it.name).explanation())
+  })
+
+  for row in sheet.rows {
+    var found = List<Text>()
+    if row.is_broken {
+      found.push("A cell has a line break or an unclosed quotation mark.")
+    }
+
+    lot = find_lot(ledger, ids, row, edit found)
+    var reading = read_row(row, edit found)
+    if lot is some(id) {
+      edit pasted = lots.get_or_insert_by(id, () => Pasted(ledger, id, titles[id]))
+      pasted.spell(row, edit reading, edit found)
+      if pasted.newly_typified(reading) is some(name) {
+        judge_new_type(name, row.line, edit taken, edit found)
+      }
+
+      pasted.rows.push(reading)
+    }
+
+    for fault in found { faults.push("Line {row.line}: {fault}") }
+  }
+
+  for _, pasted in lots { faults.append(pasted.faults()) }
+  if not faults.is_empty() { fail Faults { all: faults } }
+  Map.of(lots.keys(), id => (id, lots[id].rows.flat_map(it => it.beetles())))
+}
+
+fn heading_faults(sheet: Sheet) -> List<Text> {
+  var faults = sheet.repeated.map(it => "Line 1: More than one column is headed “{it.heading}”.")
+  if not sheet.missing.is_empty() {
+    missing = sheet.missing.map(it => "“{it.heading}”").join(" or ")
+    faults.push("Line 1: No column is headed {missing}.")
+  }
+
+  faults
+}
+
+// As in: Where is “Lost”.
+fn what_it_is(heading: Str, cell: Str) -> Text {
+  typed = unicode.trim(cell)
+  if typed.is_empty() { "{heading} is blank" } else { "{heading} is “{typed}”" }
+}
+
+fn find_lot(
+  ledger: Ledger,
+  ids: Map<(Text, Text), LotId>,
+  row: Row,
+  edit faults: List<Text>,
+) -> LotId? {
+  code = try row.cells.get(:museum)
+  museum = ledger.museums.values().first_where(it => key_of(it.code) == key_of(code)) else {
+    faults.push("{what_it_is("Museum", code)}, which isn't the code of any of your museums.")
+    return none
+  }
+
+  title = try row.cells.get(:lot)
+  id = ids.get((key_of(code), key_of(title))) else {
+    faults.push("{what_it_is("Lot", title)}, and {museum.code} has no such lot.")
+    return none
+  }
+
+  id
+}
+
+// All that can be read without knowing its lot.
+fn read_row(row: Row, edit faults: List<Text>) -> Reading {
+  var reading = Reading { name: none, status: none, note: "", count: none, fate: none }
+  if row.cells.get(:status) is some(cell) {
+    key = key_of(cell)
+    reading.status = if key.is_empty() {
+      Status.ordinary
+    } else {
+      Status.all.first_where(it => key_of(it.label) == key)
+    }
+
+    if reading.status is none {
+      faults.push(
+        "{what_it_is("Type status", cell)}. It can be Holotype, Lectotype, Neotype, Paratype or blank."
+      )
+    }
+  }
+
+  if row.cells.get(:count) is some(cell) {
+    if unicode.trim(cell).bytes.parse_digits(10) is some(number) {
+      reading.count = Count.of(number)
+    }
+
+    if reading.count is none {
+      faults.push(
+        "{what_it_is("Specimens", cell)}. It has to be a whole number from 1 to {max_lot_size}."
+      )
+    }
+  }
+
+  if row.cells.get(:fate) is some(cell) {
+    key = key_of(cell)
+    reading.fate = if key.is_empty() {
+      Fate.held
+    } else {
+      Fate.all.first_where(it => key_of(it.label) == key)
+    }
+
+    if reading.fate is none {
+      faults.push(
+        "{what_it_is("Where", cell)}. It can be On the desk, Going back, Keeping or blank."
+      )
+    }
+  }
+
+  if reading.status?.is_primary == true {
+    if reading.fate == :kept { faults.push(Refusal.type_cannot_be_kept.explanation()) }
+    if reading.count is some(count) and count > 1 {
+      faults.push("A primary type is a single specimen, but this row has {count}.")
+    }
+  }
+
+  reading
+}
+
+fn Reading.beetles(self) -> List<Specimen> {
+  (some(name), some(status), some(count), some(fate)) =
+    (@name, @status, @count, @fate) else panic("a row with no fault has all its cells")
+  List.filled(count, Specimen { name, status, note: @note, fate })
+}
+
+// The name that it was lent as counts as one of its own, since a blank Name can bring that back.
+fn Pasted.new(ledger: Ledger, id: LotId, title: Str) -> Pasted {
+  lot = ledger.lots[id]
+  Pasted {
+    lot,
+    title: "{ledger.museums[lot.owner].code} {title}",
+    names: Set.of(lot.specimens.map(it => it.name) + [lot.entry.label]),
+    notes: Set.of(lot.specimens.map(it => it.note)),
+  }
+}
+
+// Reads the cells that depend on the lot. What's in it already keeps its text.
+fn Pasted.spell(self, row: Row, edit reading: Reading, edit faults: List<Text>) {
+  label = @lot.entry.label
+  if row.cells.get(:lent_as) is some(cell) and cell != label and tidy(cell) != tidy(label) {
+    faults.push("{what_it_is("Lent as", cell)}, but {@title} was lent as {label}.")
+  }
+
+  if row.cells.get(:species) is some(cell) {
+    trimmed = unicode.trim(cell)
+    name: Text = if @names.has(cell) {
+      cell
+    } else if @names.has(trimmed) {
+      trimmed
+    } else {
+      tidy(cell)
+    }
+
+    reading.name = if name.is_empty() { label } else { name }
+  }
+
+  if row.cells.get(:note) is some(cell) {
+    reading.note = if @notes.has(cell) { cell } else { unicode.trim(cell) }
+  }
+}
+
+// The name that a row gives a primary type, unless it's the first row for one that the lot has.
+fn Pasted.newly_typified(self, reading: Reading) -> Text? {
+  (name, status) = (try reading.name, try reading.status)
+  if not status.is_primary { return none }
+  is_present =
+    @lot.specimens.any(it => it.status == status and it.name == name and not it.is_settled())
+  if is_present and not @rows.any(it => it.status == status and it.name == name) {
+    none
+  } else {
+    name
+  }
+}
+
+fn judge_new_type(name: Str, line: Int, edit taken: Map<Text, Text>, edit faults: List<Text>) {
+  species = species_of(name)
+  if is_qualified(name) {
+    faults.push(Refusal.type_is_qualified.explanation())
+  } else if is_one_word(name) {
+    faults.push(Refusal.type_needs_a_species.explanation())
+  } else if taken.get(species) is some(why) {
+    faults.push(why)
+  } else {
+    taken[species] = "Line {line} gives {name} a primary type too, and a species has only one."
+  }
+}
+
+// A cell that couldn't be read has had its own fault, so it gets the benefit of the doubt here.
+fn Pasted.faults(self) -> List<Text> {
+  var faults = List<Text>()
+  unsettled = @lot.unsettled()
+  counts = @rows.filter_map(it => it.count)
+  total = counts.sum(it => Int(it))
+  if counts.size == @rows.size and total != unsettled.size {
+    beetles = unsettled.size.with_noun("unsettled beetle", "unsettled beetles")
+    faults.push("{@title} has {beetles}, but its rows come to {total.with_commas()}.")
+  }
+
+  for was in unsettled {
+    if not was.status.is_primary { continue }
+    if not @rows.any(
+      it => (it.status is none or it.status == was.status)
+        and (it.name is none or it.name == was.name)
+    ) {
+      faults.push(
+        "{@title} needs a row for its {was.status.name} of {was.name}. A paste can't rename or unmark a primary type."
+      )
+    }
+  }
+
+  faults
+}

@@ -1,0 +1,107 @@
+import ./fixtures {
+  agra, carabid, holotype, north, north_carabids, north_weevils, send_list, south_carabids,
+  two_museums, weevil,
+}
+import ./lot { Entry }
+
+// A bar stands for a tab.
+fn pasted(rows: [Text]) -> Text {
+  "Museum|Lot|Lent as|Name|Type status|Note|Specimens|Where\n{rows.join("\n")}".replace("|", "\t")
+}
+
+fn faults_in(ledger: Ledger, text: Str) -> List<Text> {
+  _ = read_determinations(ledger, text) catch faults { return faults.all }
+  []
+}
+
+// North's 10 carabids, and South's 7.
+const n1 = "N|N-1, lot 1|Carabidae"
+const s1 = "S|S-1, lot 1|Carabidae"
+
+test "a lot's rows are gathered from wherever they stand, and blanks have their meanings" {
+  found = read_determinations(
+    two_museums(),
+    pasted([
+      " n | n-1, LOT 1 | carabidae | agra  Lucens | HOLOTYPE | ♂ | 1 | going BACK ",
+      "N|N-1, lot 2|Curculionidae|\u{200b}|not a type||4|Keeping",
+      "{n1}| | | |9",
+    ]),
+  )
+
+  expect found.keys() == [north_carabids, north_weevils]
+  expect found[north_carabids]
+    == [Specimen { ..holotype, note: "♂", fate: :returned }] + List.filled(9, carabid)
+  expect found[north_weevils] == List.filled(4, Specimen { ..weevil, fate: :kept })
+}
+
+test "a name that's in the lot, or that it was lent as, keeps its text there and nowhere else" {
+  var ledger = two_museums()
+  shown = copy ledger.lots[north_carabids].entry
+  ledger.correct_lot(north_carabids, shown, Entry { label: "Undet. carabidae", borrowed: 3 })
+  ledger.assign(north_carabids, Specimen { name: "Undet. carabidae" }, 3, Specimen {
+    name: "Cf. agra",
+  })
+
+  lot = "N|N-1, lot 1|undet carabidae"
+  found = read_determinations(ledger, pasted([
+    "{lot}| Cf. agra |||1",
+    "{lot}|cf. agra|||1",
+    "{lot}|Undet. carabidae|||1",
+    "{s1}|Cf. agra|||7",
+  ]))
+
+  expect found[north_carabids].map(it => it.name) == ["Cf. agra", "cf. Agra", "Undet. carabidae"]
+  expect found[south_carabids][0].name == "cf. Agra"
+}
+
+test "every fault is listed, even if a row has several, or a heading is missing" {
+  text = pasted([
+    "X|N-1, lot 1|Carabidae||Syntype||2.5|Lost",
+    "",
+    "S|N-1, lot 1|Carabidae||||1",
+    "S|S-1, lot 1|||||6",
+    "{n1}|\"Agra|||1",
+    "{n1}|cf. Agra lucens|Neotype||2|Keeping",
+    "{n1}|Agra|Lectotype||",
+  ])
+
+  expect faults_in(two_museums(), text.replace("Note", "Remarks")) == [
+    "Line 1: No column is headed “Note”.",
+    "Line 2: Museum is “X”, which isn't the code of any of your museums.",
+    "Line 2: Type status is “Syntype”. It can be Holotype, Lectotype, Neotype, Paratype or blank.",
+    "Line 2: Specimens is “2.5”. It has to be a whole number from 1 to 9999.",
+    "Line 2: Where is “Lost”. It can be On the desk, Going back, Keeping or blank.",
+    "Line 4: Lot is “N-1, lot 1”, and S has no such lot.",
+    "Line 5: Lent as is blank, but S S-1, lot 1 was lent as Carabidae.",
+    "Line 6: A cell has a line break or an unclosed quotation mark.",
+    "Line 7: A primary type belongs in its museum, and can't be kept.",
+    "Line 7: A primary type is a single specimen, but this row has 2.",
+    "Line 7: A primary type defines its species, so its name can't begin with a qualifier.",
+    "Line 8: Specimens is blank. It has to be a whole number from 1 to 9999.",
+    "Line 8: A primary type needs a genus and a species, or a working name such as Agra sp. 1.",
+    "S S-1, lot 1 has 7 unsettled beetles, but its rows come to 6.",
+  ]
+}
+
+test "a count is only digits, and a huge one is refused" {
+  count = each("0", "-7", "+7", "7.0", "7 7", "10000", "9223372036854775807", "9".repeat(30))
+  expect faults_in(two_museums(), pasted(["{s1}||||{count}"]))
+    == ["Line 2: Specimens is “{count}”. It has to be a whole number from 1 to 9999."]
+}
+
+test "a primary type needs one row, and no more once it's been sent" {
+  var ledger = two_museums()
+  ledger.assign(north_carabids, carabid, 1, Specimen { ..holotype, fate: :returned })
+  row = "{n1}|Agra lucens|Holotype||1"
+  second = "Agra lucens already has a primary type, and a species has only one."
+  lost = "N N-1, lot 1 needs a row for its holotype of Agra lucens. A paste can't rename or unmark a primary type."
+  expect faults_in(ledger, pasted([row, "{n1}||||9"])).is_empty()
+  expect faults_in(ledger, pasted([row, row, "{n1}||||8"])) == ["Line 3: {second}"]
+  expect faults_in(ledger, pasted(["{n1}|{agra.name}|||10"])) == [lost]
+  expect faults_in(ledger, pasted([row.replace("Holo", "Neo"), "{n1}||||9"]))
+    == ["Line 2: {second}", lost]
+  expect faults_in(ledger, pasted([row.replace("Holo", "Hollow"), "{n1}||||9"])).size == 1
+  _ = send_list(edit ledger, north)
+  expect faults_in(ledger, pasted([row, "{n1}||||8"])) == ["Line 2: {second}"]
+  expect faults_in(ledger, pasted(["{n1}||||9"])).is_empty()
+}
