@@ -1,13 +1,8 @@
 import ./fixtures {
-  agra, carabid, holotype, north, north_carabids, north_weevils, send_list, south_carabids,
+  agra, carabid, holotype, north, north_carabids, north_weevils, pasted, send_list, south_carabids,
   two_museums, weevil,
 }
 import ./lot { Entry }
-
-// A bar stands for a tab.
-fn pasted(rows: [Text]) -> Text {
-  "Museum|Lot|Lent as|Name|Type status|Note|Specimens|Where\n{rows.join("\n")}".replace("|", "\t")
-}
 
 fn faults_in(ledger: Ledger, text: Str) -> List<Text> {
   _ = read_determinations(ledger, text) catch faults { return faults.all }

@@ -40,3 +40,8 @@ pub fn send_list(edit ledger: Ledger, museum: MuseumId) -> ShipmentId {
   shown = packing_list(ledger, museum)
   ledger.send(museum, shown, day("2027-02-01"), "")
 }
+
+// A worksheet with these rows, in which a bar stands for a tab.
+pub fn pasted(rows: [Text]) -> Text {
+  "Museum|Lot|Lent as|Name|Type status|Note|Specimens|Where\n{rows.join("\n")}".replace("|", "\t")
+}

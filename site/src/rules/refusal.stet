@@ -13,6 +13,9 @@ pub type Refusal =
   | has_a_type(name: Text)
   | type_would_be_lost(name: Text)
   | does_not_add_up
+  | worksheet_has_faults
+  | nothing_to_apply
+  | preview_has_changed
   | nothing_to_send
   | list_has_changed
   | later_shipment
@@ -41,6 +44,9 @@ pub fn Refusal.explanation(self) -> Text {
     :has_a_type(name) => "{name} already has a primary type, and a species has only one."
     :type_would_be_lost(name) => "That would rename or unmark the primary type of {name}."
     :does_not_add_up => "That isn't the number of unsettled beetles in the lot."
+    :worksheet_has_faults => "Nothing was applied. Mend the faults first."
+    :nothing_to_apply => "There's nothing to apply."
+    :preview_has_changed => "Your lots have just been changed in another tab, so nothing was applied. Check the new preview first."
     :nothing_to_send => "There's nothing on this packing list any more."
     :list_has_changed =>
       "This list has just been changed in another tab. Check it against the parcel first."
