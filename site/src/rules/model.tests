@@ -3,15 +3,19 @@
 import csv
 import json
 import ./due { open_loans }
-import ./fixtures { north, north_weevils, send_list, south, south_carabids, two_museums }
+import ./fixtures {
+  north, north_carabids, north_weevils, pasted, send_list, south, south_carabids, two_museums,
+}
 import ./ids { LotId, MuseumId }
 import ./ledger { Ledger }
 import ./packing { packing_list }
 import ./paperwork { Museum }
+import ./preview { Preview, apply, preview }
 import ./specimen { Fate, Specimen, Status }
 import ./spreadsheet { to_csv }
 import ./tally { Tally }
 import ./totals { totals_for }
+import ./worksheet { worksheet }
 
 // `parcel` is the number of the step that settled it, or 0, and `listed_as` is what it was then.
 data Modeled {
@@ -43,9 +47,13 @@ table Name  | text: Str           | species: Int {
 
 fn species_named(text: Str) -> Int { Name.all.first_where(it => it.text == text)?.species else 0 }
 
+// She changes one beetle's row in a spreadsheet.
+data Edit { at: Position, name: Name, is_type: Bool, fate: Fate }
+
 type Step =
   | pick(like: Position, count: Few, name: Name, is_type: Bool, fate: Fate)
   | rename(from: Name, to: Name)
+  | paste(first: Edit, second: Edit)
   | put_back(like: Position, count: Few)
   | send(is_north: Bool)
   | reopen(is_north: Bool)
@@ -78,6 +86,30 @@ fn Model.settled_place(self, like: Position) -> Int {
   if places.is_empty() { like } else { places[like % places.size] }
 }
 
+const lots: List<LotId> = [north_carabids, north_weevils, south_carabids]
+
+// A row for each unsettled beetle of the lots that she edits.
+fn Model.edited_rows(self, edits: [Edit]) -> List<Modeled> {
+  var rows = copy @beetles
+  for it in edits {
+    rows[it.at] = Modeled { ..rows[it.at], name: it.name.text, is_type: it.is_type, fate: it.fate }
+  }
+
+  rows.filter(row => row.parcel == 0 and edits.any(it => @beetles[it.at].lot == row.lot))
+}
+
+// Steps find beetles by their places, so a changed lot is put in the ledger's order.
+fn Model.with_rows(self, rows: [Modeled]) -> Model {
+  beetles = lots.flat_map(lot => {
+    were = @beetles.filter(it => it.lot == lot)
+    given = rows.filter(it => it.lot == lot)
+    is_same = given.all(one => given.count(it => it == one) == were.count(it => it == one))
+    if is_same { were } else { were.filter(it => it.parcel > 0) + given }
+  })
+
+  Model { ..self, beetles }
+}
+
 // A step that would break a rule leaves the model as it was.
 fn modeled_step(before: Model, step: Step, number: Int) -> Model {
   var model = copy before
@@ -92,6 +124,14 @@ fn modeled_step(before: Model, step: Step, number: Int) -> Model {
     }
     :rename(from, to) => for edit it in model.beetles {
       if it.name == from.text { it.name = to.text }
+    }
+    :paste(first, second) => {
+      model = before.with_rows(before.edited_rows([first, second]))
+      for was in before.beetles.filter(it => it.is_type) {
+        if not model.beetles.any(it => it.is_type and it.lot == was.lot and it.name == was.name) {
+          return before
+        }
+      }
     }
     :put_back(at, count) => {
       like = before.beetles[before.settled_place(at)]
@@ -141,6 +181,13 @@ fn real_step(edit ledger: Ledger, step: Step, before: Model) {
       ledger.assign(lot, from, count, Specimen { name: name.text, status, fate })
     }
     :rename(from, to) => ledger.rename(from.text, to.text)
+    :paste(first, second) => {
+      text = pasted(before.edited_rows([first, second]).map(it => it.in_a_worksheet()))
+      shown = preview(ledger, text)
+
+      // A preview with no faults is a promise, so the ledger mustn't turn it down.
+      apply(edit ledger, text, shown) catch _ { expect shown.changes.is_empty() }
+    }
     :put_back(at, count) => {
       (lot, from) = copy beetles_of(ledger)[before.settled_place(at)]
       ledger.put_back(lot, from, count)
@@ -207,6 +254,12 @@ fn Modeled.in_a_spreadsheet(self) -> (Text, Text, Text, Bool) {
   (source, @name, if @is_type { "Holotype" } else { "" }, @fate == :kept)
 }
 
+fn Modeled.in_a_worksheet(self) -> Text {
+  (source, name, status, _) = @in_a_spreadsheet()
+  lent_as = if @lot == north_weevils { "Curculionidae" } else { "Carabidae" }
+  "{source[..1]}|{source}|{lent_as}|{name}|{status}||1|{@fate.label}"
+}
+
 fn beetles_in(spreadsheet: Str) -> List<(Text, Text, Text, Bool)> {
   rows = csv.rows(spreadsheet, ',') catch _ { panic("that isn't CSV") }
   rows[1..].flat_map(row => {
@@ -237,6 +290,7 @@ fn compare_each_step(steps: [Step]) {
       }
     }
 
+    expect preview(ledger, worksheet(ledger)) == Preview {}
     owed = model.beetles.filter(it => it.parcel == 0)
     expect open_loans(ledger).map(id => ledger.loans[id].museum)
       == [south, north].filter(owner => owed.any(it => it.owner() == owner))
