@@ -32,6 +32,7 @@ h2 { font-size: 1.35rem; }
 .brand { font: 600 1.2rem var(--font-heading); }
 
 dialog:not(.confirm) { width: min(36rem, 100vw - 2rem); max-width: none; }
+dialog.worksheet { width: min(46rem, 100vw - 2rem); }
 
 /* Museums keep beetles in small foam-lined trays, which sit in a wooden drawer. */
 .drawer {

@@ -11,6 +11,7 @@ import ./rules/ids { LoanId, LotId, MuseumId, ShipmentId }
 import ./rules/lot { Count, Entry }
 import ./rules/packing { PackingList, Shipment }
 import ./rules/paperwork { Museum, Terms }
+import ./rules/preview { Preview, apply }
 import ./rules/refusal { Refusal }
 import ./rules/specimen { Specimen, lines_of }
 import ./workspace { Workspace }
@@ -105,6 +106,10 @@ pub fn return_all_held(id: LotId) {
       it.ledger.assign(id, line.item, count, Specimen { ..line.item, fate: :returned })
     }
   })
+}
+
+pub fn paste_worksheet(text: Str, shown: Preview) {
+  change("pasting the worksheet", it => apply(edit it.ledger, text, shown))
 }
 
 pub fn set_borrower(borrower: Str) { change(address_change, it => it.ledger.borrower = borrower) }

@@ -6,8 +6,8 @@ import unicode
 import ./filing { agrees_with_lots, are_settled_by, earlier_list_agrees, new_list_agrees }
 import ./ids { LoanId, LotId, MuseumId, ShipmentId }
 import ./lot {
-  Count, Entry, Lot, is_corrected, is_put_back, is_redetermined, is_renamed, is_reopened, is_reported, is_settled_by,
-  settled,
+  Count, Entry, Lot, is_corrected, is_put_back, is_redetermined, is_renamed, is_reopened,
+  is_reported, is_settled_by, settled,
 }
 import ./names { alphabetical_order, is_one_word, is_qualified, species_of }
 import ./packing { PackingList, Shipment, packing_list }
@@ -415,10 +415,16 @@ pub spec fn are_redetermined(
   after: Map<LotId, Lot>,
   wanted: Map<LotId, List<Specimen>>,
 ) -> Bool {
-  after.keys() == before.keys() and (every id, _ in wanted { before.has(id) }) and every id, was in before {
-    after.get(id) is some(now)
-      and if wanted.get(id) is some(beetles) { is_redetermined(was, now, beetles) } else { now == was }
-  }
+  after.keys() == before.keys()
+    and (every id, _ in wanted { before.has(id) })
+    and every id, was in before {
+      after.get(id) is some(now)
+        and if wanted.get(id) is some(beetles) {
+          is_redetermined(was, now, beetles)
+        } else {
+          now == was
+        }
+    }
 }
 
 pub data PrimaryType { lot: LotId, name: Text, species: Text }

@@ -7,14 +7,14 @@ import ./paperwork { lot_title }
 import ./specimen { Fate, Specimen }
 
 pub table Column | heading: Str {
-  museum | "Museum"
-  lot | "Lot"
-  lent_as | "Lent as"
-  species | "Name"
-  status | "Type status"
-  note | "Note"
-  count | "Specimens"
-  fate | "Where"
+  museum         | "Museum"
+  lot            | "Lot"
+  lent_as        | "Lent as"
+  species        | "Name"
+  status         | "Type status"
+  note           | "Note"
+  count          | "Specimens"
+  fate           | "Where"
 }
 
 pub fn worksheet(ledger: Ledger) -> Text {
@@ -24,8 +24,8 @@ pub fn worksheet(ledger: Ledger) -> Text {
   titles = titles_of(ledger)
   for loan in open_loans(ledger) {
     for id, lot in ledger.lots_of(loan) {
-      paperwork: List<Text> = [ledger.museums[lot.owner].code, titles[id], lot.entry.label]
       for tray in Fate.all.flat_map(fate => lot.trays(fate)) {
+        paperwork: List<Text> = [ledger.museums[lot.owner].code, titles[id], lot.entry.label]
         out.write_row(paperwork + cells_of(tray.item, tray.count))
       }
     }

@@ -3,7 +3,7 @@ import icons { Icon }
 import text_search
 import ../app { Layout }
 import ../forms/backup
-import ../forms/worksheet { WorksheetButtons }
+import ../forms/worksheet { WorksheetDialog, download_worksheet }
 import ../parts/beetles { Beetle, Undrawn, share_of_drawings }
 import ../parts/labels { Balance, Determination, DueDate, Name }
 import ../parts/shapes { shape_for }
@@ -16,6 +16,8 @@ import ../rules/specimen { lines_of }
 import ../store
 
 view Desk(edit search: Text = "") at "/" in Layout {
+  var is_pasting = false
+
   <title>"Desk · Beetle Loans"</title>
   if store.everything.is_example { <Welcome/> }
   <header>
@@ -32,12 +34,18 @@ view Desk(edit search: Text = "") at "/" in Layout {
         placeholder="Find a name, place or museum"
         value={edit @search}
       />
-      <WorksheetButtons/>
+      <button on.click={download_worksheet()}>
+        <Icon name={icons.download}/>"Download worksheet"
+      </button>
+      <button on.click={@is_pasting = true}>
+        <Icon name={icons.clipboard_paste}/>"Paste worksheet"
+      </button>
       <button class="wide-only" on.click={Window.print()}>
         <Icon name={icons.printer}/>"Print"
       </button>
     </div>
   </header>
+  if @is_pasting { <WorksheetDialog on.close={@is_pasting = false}/> }
   if store.ledger.lots.is_empty() {
     <div class="empty">
       <p>"There are no beetles here yet."</p>
