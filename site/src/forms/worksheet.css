@@ -3,7 +3,8 @@ form { max-width: none; grid-template-columns: minmax(0, 1fr); }
 /* A thousand rows mustn't push the preview out of sight. */
 textarea { field-sizing: fixed; height: 7.5rem; font-size: 0.85rem; white-space: pre; text-overflow: clip; }
 
-#outcome { outline: none; overflow-wrap: anywhere; }
+#refusal { outline: none; }
+#outcome { overflow-wrap: anywhere; }
 #outcome:empty { display: none; }
 p { margin: 0; }
 .faults { display: grid; gap: 0.3rem; margin: 0; padding-inline-start: 1.2rem; }

@@ -5,6 +5,7 @@ import ../calendar
 import ../parts/changes { Changes }
 import ../parts/forms { Buttons, Problem }
 import ../rules/preview { Preview, preview }
+import ../rules/refusal { Refusal }
 import ../rules/worksheet { worksheet }
 import ../store
 
@@ -15,22 +16,30 @@ pub fn download_worksheet() {
 
 pub view WorksheetDialog(on.close) {
   var text = ""
-  var problem = ""
+  var refusal: Refusal? = none
+  var tries = 0
 
-  // This doesn't follow other tabs' changes until she edits the text, or has been warned of them.
+  // This only follows another tab's change to its lots as she's warned of it.
   var shown = Preview {}
 
   fn set_text(typed: Str) {
+    is_stale = @shown.changes.any((id, it) => store.ledger.lots.get(id) != it.lot)
+    @refusal = if is_stale or @refusal == :preview_has_changed {
+      :preview_has_changed
+    } else {
+      none
+    }
+
     @text = typed
     @shown = preview(store.ledger, typed)
-    @problem = ""
   }
 
   fn apply() {
-    store.paste_worksheet(@text, @shown) catch refusal {
+    store.paste_worksheet(@text, @shown) catch why {
       @shown = preview(store.ledger, @text)
-      @problem = refusal.explanation()
-      Window.focus("outcome")
+      @refusal = why
+      @tries += 1
+      Window.focus("refusal")
       return
     }
 
@@ -59,12 +68,15 @@ pub view WorksheetDialog(on.close) {
           on.input={set_text(value)}
         ></textarea>
       </label>
-      <div id="outcome" class="stack" tabindex="-1">
-        <Problem text={@problem}/>
+      <div id="outcome" class="stack">
+        if @refusal is some(why) {
+          <div id="refusal" tabindex="-1"><Problem text={why.explanation()}/></div>
+        }
         if not @text.is_blank() { <Outcome preview={@shown}/> }
       </div>
       <Columns is_open={@text.is_blank()}/>
-      <Buttons accept="Apply" on.cancel={on.close()}/>
+      // Each try gets a new button, so the second half of a double click can't accept a warning.
+      <Buttons key={@tries} accept="Apply" on.cancel={on.close()}/>
     </form>
   </dialog.AlertDialog>
 }

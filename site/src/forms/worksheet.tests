@@ -1,7 +1,10 @@
 // The worksheet as she meets it on the page. Each test starts from the example loans.
 import csv
 import test_tabs { BrowserTab, css, open_tab, role }
-import ../steps { carabids, chrysomelids, figures, put_back, restore, send, send_to, thornleigh }
+import ../steps {
+  add_lot, carabids, chrysomelids, figures, mark_holotype, put_back, restore, send, send_to,
+  staphylinids, thornleigh,
+}
 
 with test_tabs
 
@@ -363,4 +366,75 @@ test "the dialog explains the columns, and fits a phone" {
     expect not tab.overflows_horizontally(css("dialog"))
     expect tab.bounding_box("Apply").y < 740
   }
+}
+
+const warning = "Your lots have just been changed in another tab, so nothing was applied. Check the new preview first."
+
+// Previews the rows for Stenus, and then has another tab return the beetles that they're for.
+fn preview_and_return_elsewhere(is_heard: Bool) -> BrowserTab {
+  (tab, elsewhere) = (open_tab("/"), open_tab(staphylinids, browser: "laptop"))
+  paste(tab, with_tabs(stenus))
+  elsewhere.click("Return 52 Staphylinidae")
+  tab.store(:local, "beetle-loans", elsewhere.stored(:local, "beetle-loans"), is_heard: is_heard)
+  tab
+}
+
+test "if another tab changes a previewed lot, the first try only warns, even by a double click" {
+  set_time_limit(120s)
+  tab = preview_and_return_elsewhere(each(true, false))
+  theirs = tab.stored(:local, "beetle-loans")
+
+  // In a short window, the warning doesn't move the button from under the pointer.
+  tab.resize(800, 500)
+  if each(false, true) { tab.double_click("Apply") } else { tab.click("Apply") }
+  expect tab.stored(:local, "beetle-loans") == theirs and tab.texts(role(:alert)) == [warning]
+  expect previewed(tab).has("Staphylinidae Going back Emptied 52 0")
+  tab.click("Apply")
+  expect contents_of(tab, thornleigh) == "35 specimens in 3 boxes"
+}
+
+test "the warning is brought into view from the end of a long preview" {
+  tab = preview_and_return_elsewhere(is_heard: true)
+  tab.resize(360, 500)
+  tab.scroll_by(css("dialog"), 0, 2000)
+  tab.click("Apply")
+  expect 0 < tab.bounding_box(role(:alert)).y < 350 and tab.is_focused(css("#refusal"))
+}
+
+test "editing the text doesn't slip another tab's change past her" {
+  tab = preview_and_return_elsewhere(is_heard: true)
+  paste(tab, with_tabs(stenus_with(0, "♂", "♀")))
+  expect tab.texts(role(:alert)) == [warning]
+  expect previewed(tab).has("Staphylinidae Going back Emptied 52 0")
+}
+
+test "another tab's change to some other lot is kept, and one that makes a fault shows it" {
+  set_time_limit(120s)
+  (tab, other) = (open_tab("/"), open_tab(carabids))
+  paste(tab, with_tabs(two_museums))
+  other.click("Return 9 Calleida vespertina")
+  tab.click("Apply")
+  expect contents_of(tab, kestrel_bay) == "45 specimens in 3 boxes"
+
+  paste(tab, with_tabs(stenus))
+  mark_holotype(other, "20 Carabidae", "Stenus clarus Sharp")
+  tab.click("Apply")
+  expect tab.texts(role(:alert)) == [warning]
+  expect tab.texts(css(".faults li"))
+    == ["Line 2: Stenus clarus Sharp already has a primary type, and a species has only one."]
+}
+
+test "a thousand rows are applied, and survive a reload" {
+  set_time_limit(180s)
+  tab = open_tab("/loans/14")
+  add_lot(tab, "1000", "Carabidae")
+  rows =
+    List.filled_by(1000, i => "TUIC|L-07, lot 3|Carabidae|Agra sp. {i % 50}||TUIC {i}|1|Going back")
+  paste(tab, with_tabs(rows))
+  expect tab.texts(css(".change p"))
+    == ["Thornleigh University Insect Collection. From 1 tray to 1,000."]
+  tab.click("Apply")
+  tab.reload()
+  expect contents_of(tab, thornleigh) == "1,000 specimens in 42 boxes"
+  expect_no_change(tab, with_tabs(rows))
 }
