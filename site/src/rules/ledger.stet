@@ -399,14 +399,32 @@ pub fn Ledger.redetermine(edit self, wanted: Map<LotId, List<Specimen>>) {
   claim identical(self, Ledger { ..old self, lots: @lots })
   claim if succeeds { are_redetermined(old @lots, @lots, wanted) }
 
-  var lots = copy @lots
+  lots = redetermined(@lots, wanted)
+  check_new_types(@lots, lots)
+  @lots = lots
+}
+
+fn redetermined(before: Map<LotId, Lot>, wanted: Map<LotId, List<Specimen>>) -> Map<LotId, Lot> {
+  claim if succeeds { are_redetermined(before, result, wanted) }
+
+  var lots = copy before
   for id, beetles in wanted {
+    invariant lots.keys() == before.keys()
+    invariant every key, _ in wanted { _rest.has(key) or before.has(key) }
+    invariant every key, was in before {
+      lots.get(key) is some(now)
+        and if wanted.has(key) and not _rest.has(key) {
+          is_redetermined(was, now, wanted[key])
+        } else {
+          now == was
+        }
+    }
+
     if not lots.has(id) { fail Refusal.gone }
     lots[id].redetermine(beetles)
   }
 
-  check_new_types(@lots, lots)
-  @lots = lots
+  lots
 }
 
 // The lots that are `wanted` have those beetles, and the others are as they were.
@@ -431,21 +449,69 @@ pub data PrimaryType { lot: LotId, name: Text, species: Text }
 
 // Reading a name is slow, and there may be a thousand new types to judge, so each is read once.
 pub fn primary_types(lots: Map<LotId, Lot>) -> List<PrimaryType> {
+  claim every it in result { is_type_in(lots, it) }
+  claim every id, lot in lots { are_among(result, id, lot.specimens) }
+
   var types = List<PrimaryType>()
   for id, lot in lots {
-    for it in lot.specimens {
-      if it.status.is_primary {
-        types.push(PrimaryType { lot: id, name: it.name, species: species_of(it.name) })
-      }
-    }
+    invariant every it in types { is_type_in(lots, it) }
+    invariant every key, other in lots { _rest.has(key) or are_among(types, key, other.specimens) }
+
+    types.append(types_of(id, lot))
   }
 
   types
 }
 
+fn types_of(id: LotId, lot: Lot) -> List<PrimaryType> {
+  claim every it in result {
+    it.lot == id and lot.has_type_of(it.name) and it.species == species_of(it.name)
+  }
+
+  claim are_among(result, id, lot.specimens)
+
+  lot.specimens
+    .filter(it => it.status.is_primary)
+    .map(it => PrimaryType { lot: id, name: it.name, species: species_of(it.name) })
+}
+
+spec fn is_type_in(lots: Map<LotId, Lot>, one: PrimaryType) -> Bool {
+  lots.get(one.lot) is some(lot)
+    and lot.has_type_of(one.name)
+    and one.species == species_of(one.name)
+}
+
+spec fn are_among(types: [PrimaryType], id: LotId, specimens: [Specimen]) -> Bool {
+  every it in specimens {
+    not it.status.is_primary or types.any(one => one.lot == id and one.name == it.name)
+  }
+}
+
+// It's a name for a species, and the one in this lot is that species' only primary type.
+spec fn is_sole_type(lots: Map<LotId, Lot>, id: LotId, name: Str) -> Bool {
+  not is_qualified(name) and not is_one_word(name) and every key, lot in lots {
+    every other: Text {
+      not lot.has_type_of(other)
+        or (key == id and other == name)
+        or species_of(other) != species_of(name)
+    }
+  }
+}
+
 fn check_new_types(before: Map<LotId, Lot>, after: Map<LotId, Lot>) {
+  proved require after.keys() == before.keys()
+  claim succeeds == every id, lot in after {
+    every name: Text {
+      not lot.has_type_of(name) or before[id].has_type_of(name) or is_sole_type(after, id, name)
+    }
+  }
+
   types = primary_types(after)
-  for one in types {
+  for done, one in types {
+    invariant every it in types[..done] {
+      before[it.lot].has_type_of(it.name) or is_sole_type(after, it.lot, it.name)
+    }
+
     if before[one.lot].has_type_of(one.name) { continue }
     if is_qualified(one.name) { fail Refusal.type_is_qualified }
     if is_one_word(one.name) { fail Refusal.type_needs_a_species }

@@ -40,6 +40,7 @@ pub fn Change.trays(self) -> List<Tray> {
       and it.after == @beetles.count(one => one == it.specimen)
   }
 
+  claim every it in result { result.count(other => other.specimen == it.specimen) == 1 }
   claim result.sum(it => it.before) == @lot.unsettled().size
   claim result.sum(it => it.after) == @beetles.size
 
@@ -51,10 +52,39 @@ pub fn Change.trays(self) -> List<Tray> {
 }
 
 fn compare(before: [Specimen], after: [Specimen]) -> List<Tray> {
+  claim every it in result {
+    it.before == before.count(one => one == it.specimen)
+      and it.after == after.count(one => one == it.specimen)
+  }
+
+  claim every it in result { result.count(other => other.specimen == it.specimen) == 1 }
+  claim result.sum(it => it.before) == before.size and result.sum(it => it.after) == after.size
+
   var trays = Map<Specimen, Tray>()
-  for specimen in before { trays.get_or_insert(specimen, Tray { specimen }).before += 1 }
-  for specimen in after { trays.get_or_insert(specimen, Tray { specimen }).after += 1 }
+  for done, specimen in before {
+    invariant counts(trays, before[..done], [])
+
+    trays.get_or_insert(specimen, Tray { specimen }).before += 1
+  }
+
+  for done, specimen in after {
+    invariant counts(trays, before, after[..done])
+
+    trays.get_or_insert(specimen, Tray { specimen }).after += 1
+  }
+
   trays.values()
+}
+
+spec fn counts(trays: Map<Specimen, Tray>, before: [Specimen], after: [Specimen]) -> Bool {
+  trays.values().sum(it => it.before) == before.size
+    and trays.values().sum(it => it.after) == after.size
+    and every specimen: Specimen {
+      tray = trays.get(specimen) else Tray { specimen }
+      tray.specimen == specimen
+        and tray.before == before.count(it => it == specimen)
+        and tray.after == after.count(it => it == specimen)
+    }
 }
 
 // `shown` is the preview that she was looking at, whose lots another tab may have changed since.
