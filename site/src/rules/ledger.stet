@@ -453,12 +453,7 @@ pub fn primary_types(lots: Map<LotId, Lot>) -> List<PrimaryType> {
   claim every id, lot in lots { are_among(result, id, lot.specimens) }
 
   var types = List<PrimaryType>()
-  for id, lot in lots {
-    invariant every it in types { is_type_in(lots, it) }
-    invariant every key, other in lots { _rest.has(key) or are_among(types, key, other.specimens) }
-
-    types.append(types_of(id, lot))
-  }
+  for id, lot in lots { types.append(types_of(id, lot)) }
 
   types
 }
