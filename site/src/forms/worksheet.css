@@ -1,4 +1,4 @@
-form { max-width: none; grid-template-columns: minmax(0, 1fr); }
+form { max-width: none; grid-template-columns: minmax(0, 1fr); background: inherit; }
 
 /* A thousand rows mustn't push the preview out of sight. */
 textarea { field-sizing: fixed; height: 7.5rem; font-size: 0.85rem; white-space: pre; text-overflow: clip; }
@@ -22,5 +22,5 @@ form > :global(footer) {
   z-index: 3;
   margin-block: 0 -1.5rem;
   padding-block: 0.75rem 1rem;
-  background: var(--background);
+  background: inherit;
 }

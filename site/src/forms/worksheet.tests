@@ -262,7 +262,7 @@ test "a new primary type follows the usual rules" {
     "KBM|E-231, lot 1|Carabidae||||25|",
   ]
   expect refused(tab, with_tabs(stenus + rival))[0]
-    == "Line 8: Line 2 gives Stenus clarus a primary type too, and a species has only one."
+    == "Line 8: Stenus clarus gets a primary type on line 2, and a species has only one."
 }
 
 test "a paste can move and annotate a holotype, but not rename or unmark it" {

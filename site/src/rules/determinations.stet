@@ -215,7 +215,7 @@ fn judge_new_type(name: Str, line: Int, edit taken: Map<Text, Text>, edit faults
   } else if taken.get(species) is some(why) {
     faults.push(why)
   } else {
-    taken[species] = "Line {line} gives {name} a primary type too, and a species has only one."
+    taken[species] = "{name} gets a primary type on line {line}, and a species has only one."
   }
 }
 
