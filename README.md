@@ -151,6 +151,13 @@ code in site/src/rules and of the Species screen's rows, for every call that ret
   or gives one a name that's qualified or of one word. No other name is refused, and a type can
   always be packed or unmarked until it's sent. Reading a name, to tell its species, its qualifier and
   its words, is only tested.
+- **A paste is applied whole, exactly as previewed, or not at all.** It's refused if its preview has
+  faults, or would now be different. Each lot in the preview ends with just the unsettled beetles that
+  were shown, and the figures before and after count each beetle once. No other lot changes, and nor
+  does an owner, a number borrowed, a settled beetle or a filed list.
+- **No paste keeps, renames or unmarks a primary type, or gives a species a second.** Reading the
+  pasted text, finding its faults, and that a paste with none is accepted are only tested. So is that
+  the dialog passes the preview that it drew.
 - **A primary type is listed individually** in every part of a packing list, in the Species screen's
   rows, and by the function that makes the lines of the desk and the trays.
 - **A museum's boxes hold each of its beetles that's marked to go back, once, and nothing else.**
@@ -203,7 +210,12 @@ desk's search, and the Species table's grouping and subtotals. Page tests read b
 lists and counts of drawn beetles, and compare them with answers worked out by hand. They also try
 mistakes, two tabs at once, a tab that hasn't yet heard of another's change, a full disk, a phone's
 width and random clicks. Another test takes random steps in both the ledger and a plain list of
-beetles, and compares the lists, the totals, the CSV and the desk. One more does so for lots' numbers.
+beetles, pastes among them, and compares the lists, the totals, the CSV and the desk. One more does so
+for lots' numbers.
+
+The worksheet is only tested, and so is that pasting a fresh one, or the same text again, changes
+nothing. Those tests use names, notes and codes that a CSV or spelling might take for something else.
+No real spreadsheet program has been tried.
 
 Also only tested: the CSV, the order of lines and the numbering of lots, today's date, that a code or
 a loan number isn't used twice, saving, backups and Undo, and that damaged data is turned down.
@@ -228,6 +240,12 @@ tested with names that are built in the same way.
 - Permission to keep is a note on the loan, which is printed with what's kept. It isn't enforced.
 - Boxes are filled in order of name, to a size that's set for each museum.
 - Only a museum's latest parcel can be reopened.
+- In a paste, a heading that's used twice is a fault. Blank rows count as lines, unless they're above
+  the headings. "Not a type" means the same as a blank Type status.
+- A name is already in a lot if any of its beetles has it, settled or not, or if it was lent as that.
+- The worksheet puts an apostrophe before a cell that a spreadsheet would run or convert, such as
+  "+ vial" or "007". Excel shows it, and pasting takes it off again.
+- A paste also warns if another tab's change gives it a fault, or makes it change one more lot.
 - A lot has at most 9,999 beetles. A browser has room for some 50,000 in all, and the page says so if
   a save fails.
 
@@ -242,6 +260,8 @@ tested with names that are built in the same way.
 - **A correction doesn't know which beetles she has named.** Any that have the invoice's name count
   as untouched. So if a lot's name is corrected to one that she has given, and then corrected again,
   those beetles lose it.
+- **A spreadsheet may still alter a note,** as by taking "MAR12" for a date. A note that's wholly in
+  quotation marks loses them if it's copied without a second pair. The preview shows either as a change.
 - **A backup that's been edited by hand still loads** if it passes the checks above. Nothing compares
   the names on a filed list with those in its lots, or "returned earlier" with the earlier lists.
 
@@ -251,10 +271,12 @@ In site/src, rules/ has the rules and their claims, and knows nothing of the pag
 each change and keeps the history. screens/, forms/ and parts/ draw it. Tests are beside their code.
 
 It uses Stet's look, data table, dialogs, tabs, combobox, toasts, shortcuts, file button, icons and
-undo. Three parts that might fit were left:
+undo. Four parts that might fit were left:
 
 - **extra/data_table, on the packing list.** That's a document, whose rows have a fixed order and end
   in totals, so it has plain tables.
 - **The data table's GroupedTable, on the Species screen.** It orders groups by their headings, which
   would put cf. *Agra* among the Cs. The screen uses its grouping, group rows and rows instead.
+- **extra/diff_view, for a paste's preview.** It compares lines of text, and trays differ by their
+  counts, so the preview is a data table with the changed trays first.
 - **extra/sortable, for a lot's trays.** Their order means nothing, and usually only part of a tray moves.
