@@ -32,6 +32,21 @@ until the page is reloaded or another tab changes something. A form won't save o
 or a lot that another tab has changed since it was opened. If saved work can't be read, Backup offers
 it as a download. A browser that's killed may lose the last minute's changes.
 
+## The short form of a packing list
+
+**Short form,** beside Print on a museum's list or a filed one, is for the outside of the parcel.
+While it's ticked, the screen and the printout say "Short form" by the heading.
+
+- **Beetles are totaled by their whole names,** in the usual order, without notes or paratype labels.
+  That goes for the totals by species, each box, what's kept from each loan, and what's enclosed from
+  each lot. The boxes and what's kept don't give lots.
+- **A primary type still has its own line,** with its type status, since it's always listed
+  individually. So a holotype and six paratypes are "1 *Agra lucens* Holotype" and "6 *Agra lucens*".
+- **Both forms come to the same numbers,** in every box, in every reconciliation and in the whole parcel.
+- **It's only a way to look at a list.** It isn't saved or a step of Undo, and a reload unticks it. The
+  CSV and what's filed are always the full list.
+- **A filed list's short form has the names that it was sent with,** however long ago that was.
+
 ## Naming beetles in a spreadsheet
 
 **Download worksheet,** on the desk, gives a CSV with a row for each tray that isn't settled, whatever
@@ -246,6 +261,9 @@ tested with names that are built in the same way.
 - The worksheet puts an apostrophe before a cell that a spreadsheet would run or convert, such as
   "+ vial" or "007". Excel shows it, and pasting takes it off again.
 - A paste also warns if another tab's change gives it a fault, or makes it change one more lot.
+- "Short form" stays ticked from one list to the next, in that tab, until it's unticked or reloaded.
+- In the short form, a primary type loses its note and its lot like any other beetle, and a drawn
+  paratype loses its yellow label. What's kept is headed by its loan's number, which went with the lots.
 - A lot has at most 9,999 beetles. A browser has room for some 50,000 in all, and the page says so if
   a save fails.
 
