@@ -2,6 +2,7 @@
 // would be told. The list shares no code with the rules.
 import csv
 import json
+import ./counting { Line }
 import ./due { open_loans }
 import ./fixtures {
   north, north_carabids, north_weevils, pasted, send_list, south, south_carabids, two_museums,
@@ -11,6 +12,7 @@ import ./ledger { Ledger }
 import ./packing { packing_list }
 import ./paperwork { Museum }
 import ./preview { Preview, apply, preview }
+import ./short_form { boxed_by_name, by_name, kept_by_name }
 import ./specimen { Fate, Specimen, Status }
 import ./spreadsheet { to_csv }
 import ./tally { Tally }
@@ -210,6 +212,15 @@ fn Modeled.is_like(self, specimen: Specimen) -> Bool {
   @name == specimen.name and @is_type == (specimen.status == :holotype)
 }
 
+// A short form has a line for each primary type, and a total of the other beetles for each name.
+fn compare_short(lines: [Line<Specimen>], beetles: [Modeled]) {
+  var totals = Map<Text, Int>()
+  for it in beetles.filter(it => not it.is_type) { totals.get_or_insert(it.name, 0) += 1 }
+  types = beetles.filter(it => it.is_type).map(it => "1 {it.name} (holotype)")
+  expect lines.map(line => "{line.count} {line.item.description()}").sorted()
+    == (types + totals.map((name, count) => "{count} {name}")).sorted()
+}
+
 fn compare(ledger: Ledger, owner: MuseumId, model: Model) {
   owned = model.beetles.filter(it => it.owner() == owner)
   list = packing_list(ledger, owner)
@@ -223,6 +234,17 @@ fn compare(ledger: Ledger, owner: MuseumId, model: Model) {
   for account in list.accounts {
     expect account.tally == tally_of(owned.filter(it => it.lot == account.lot))
     expect account.no_longer_kept == model.no_longer_kept(owner, account.lot)
+    compare_short(by_name(account.returned_as), enclosed.filter(it => it.lot == account.lot))
+  }
+
+  compare_short(by_name(list.species), enclosed)
+  for box in list.boxes {
+    expect boxed_by_name(box).sum(line => line.count) == box.count()
+  }
+
+  // Each museum has one loan.
+  for loan, _ in list.loans {
+    compare_short(kept_by_name(list, loan), owned.filter(it => it.fate == :kept and it.parcel == 0))
   }
 
   boxed = list.boxes.flat_map(box => box.beetles())
