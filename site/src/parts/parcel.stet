@@ -7,6 +7,9 @@ import ../rules/spreadsheet
 import ../store
 import ./sheet { contents }
 
+// It's only a way to look at a list, so it's kept out of the store.
+pub var is_short_form = false
+
 pub view Parcel(children: view(), controls: view()) {
   <div class="parcel">
     children()
@@ -21,6 +24,7 @@ pub view Copies(list: PackingList) {
   }
 
   <button class="primary" on.click={Window.print()}><Icon name={icons.printer}/>"Print"</button>
+  <label><input type="checkbox" checked={edit @is_short_form}/>"Short form"</label>
   <button on.click={download()}><Icon name={icons.download}/>"Download as CSV"</button>
 }
 

@@ -2,16 +2,17 @@
 import locale
 import ../rules/packing { Account, PackingList }
 import ../rules/paperwork { Terms, lot_number }
+import ../rules/short_form { by_name }
 import ../rules/tally { Tally, add_up }
 import ./labels { Determination, Name }
 
-pub view Reconciliation(list: PackingList) {
+pub view Reconciliation(list: PackingList, is_short: Bool) {
   for id, terms in list.loans key id {
-    <LoanAccounts terms={terms} accounts={list.accounts_of(id)} struck={list.struck_from(id)}/>
+    <LoanAccounts terms={terms} accounts={list.accounts_of(id)} struck={list.struck_from(id)} is_short={is_short}/>
   }
 }
 
-view LoanAccounts(terms: Terms, accounts: [Account], struck: [Int]) {
+view LoanAccounts(terms: Terms, accounts: [Account], struck: [Int], is_short: Bool) {
   total = add_up(accounts.map(it => it.tally))
 
   <section class="reconciliation">
@@ -27,7 +28,7 @@ view LoanAccounts(terms: Terms, accounts: [Account], struck: [Int]) {
       </thead>
       <tbody>
         for i, account in accounts key account.lot {
-          <Row number={lot_number(i, struck)} account={account}/>
+          <Row number={lot_number(i, struck)} account={account} is_short={is_short}/>
         }
       </tbody>
       <tfoot>
@@ -50,12 +51,14 @@ view LoanAccounts(terms: Terms, accounts: [Account], struck: [Int]) {
   </section>
 }
 
-view Row(number: Int, account: Account) {
+view Row(number: Int, account: Account, is_short: Bool) {
+  enclosed = if is_short { by_name(account.returned_as) } else { account.returned_as }
+
   <tr>
     <td>
       <span class="as-lent">"{number}. " <Name name={account.entry.label}/></span> " "
       <small class="muted">{account.entry.details}</small>
-      for i, line in account.returned_as key i {
+      for i, line in enclosed key i {
         <div class="returned-as">"{line.count} as " <Determination specimen={line.item}/></div>
       }
       if account.no_longer_kept > 0 {

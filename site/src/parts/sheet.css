@@ -13,6 +13,7 @@
   border-bottom: 3px double var(--foreground);
 }
 h2 { font-size: 1.9rem; }
+h2 small { margin-inline-start: 0.3rem; color: inherit; font-size: 1.15rem; white-space: nowrap; }
 .dated { padding-top: 0.6rem; text-align: end; white-space: pre-line; }
 
 .addresses { display: grid; grid-template-columns: 1fr 1fr; gap: 1.5rem; padding-block: 1rem; }
@@ -68,6 +69,7 @@ h4 small { color: inherit; font-size: inherit; }
 }
 .lines b { text-align: end; font-variant-numeric: tabular-nums; }
 .lines li > small { color: var(--muted-foreground); }
+.retained h4 { margin-block: 0.5rem 0.2rem; break-after: avoid; }
 .retained p { padding-block: 0.3rem; font-size: 0.85rem; }
 
 footer {

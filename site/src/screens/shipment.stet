@@ -61,6 +61,7 @@ view Copy(id: ShipmentId, shipment: Shipment) {
       dated={
         if shipment.tracking.is_empty() { @sent } else { "{@sent}\nTracking {shipment.tracking}" }
       }
+      is_short={parcel.is_short_form}
     />
     view controls() {
       <Copies list={shipment.list}/>
