@@ -1,7 +1,7 @@
 // The short form of a packing list. Each test starts from the example loans.
 import test_tabs { BrowserTab, css, open_tab, role }
 import ../rules/fixtures { pasted }
-import ../steps { chrysomelids, divide, figures, thornleigh }
+import ../steps { add_lot, chrysomelids, csv_of, divide, figures, rename, restore, thornleigh }
 
 with test_tabs
 
@@ -144,4 +144,91 @@ test "it stays ticked for the next museum's list, but isn't ticked in another ta
   tab.click(role(:tab, "Museo de Historia Natural de Valdoro 22"))
   expect tab.is_checked(checkbox) and totals(tab)[0] == "5 Agra lucens"
   expect not other.is_checked(checkbox) and totals(other)[0] == "5 Agra lucens Paratype"
+}
+
+// Marks the list that's shown as sent, and returns what's then saved.
+fn file_list(tab: BrowserTab) -> Text? {
+  tab.click("Mark as sent")
+  tab.click("Record shipment")
+  tab.stored(:local, "beetle-loans")
+}
+
+test "the CSV and what's filed are the full list, even while it's ticked" {
+  set_time_limit(120s)
+  tab = short_form_of_stenus()
+  unticked = open_tab("/", browser: "laptop")
+  paste_rows(unticked, stenus)
+  csv = csv_of(unticked)
+  expect csv_of(tab) == csv and csv.contains("TUIC 1")
+  expect file_list(tab) == file_list(unticked)
+  expect tab.is_checked(checkbox) and csv_of(tab) == csv
+  tab.click(checkbox)
+  expect in_box(tab, 1) == [
+    "12 Platyphora gemmata L-07, lot 2",
+    "1 Stenus clarus Paratype TUIC 1 L-07, lot 1",
+    "1 Stenus clarus Paratype TUIC 2 L-07, lot 1",
+    "4 Stenus clarus L-07, lot 2",
+    "6 Stenus clarus teneral L-07, lot 1",
+  ]
+}
+
+test "a filed list's short form has the names that it was sent with" {
+  set_time_limit(120s)
+  tab = short_form_of_stenus()
+  _ = file_list(tab)
+  (filed, short) = (tab.address(), lines(tab, ".sheet"))
+  tab.click("Species")
+  rename(tab, "Stenus clarus", "Stenus obscurus")
+  expect tab.is_visible("30 beetles are now Stenus obscurus.")
+  tab.visit(filed)
+  tab.click(checkbox)
+  expect totals(tab) == ["12 Platyphora gemmata", "26 Stenus clarus", "5 cf. Stenus clarus"]
+  expect lines(tab, ".sheet") == short
+}
+
+const old_backup: Str = embed "../forms/misspelled_backup.json"
+
+test "a list that was filed long ago has a short form, and its names aren't respelled" {
+  tab = open_tab("/")
+  restore(tab, old_backup)
+  tab.click("Restore")
+  tab.visit("/shipments/5")
+  tab.click(checkbox)
+  expect totals(tab) == ["4 Undet. carabidae"] and in_box(tab, 1) == totals(tab)
+  expect enclosed_from(tab, 1) == ["4 as Undet. carabidae"]
+}
+
+fn with_a_thousand_notes() -> BrowserTab {
+  tab = open_tab("/loans/14")
+  add_lot(tab, "1000", "Carabidae")
+  rows =
+    List.filled_by(1000, i => "TUIC|L-07, lot 3|Carabidae|Agra sp. {i % 50}||TUIC {i}|1|Going back")
+  paste_rows(tab, rows)
+  tab
+}
+
+test "a thousand lines come to fifty totals, and the printout has no checkbox" {
+  set_time_limit(180s)
+  tab = with_a_thousand_notes()
+  expect tab.count(css(".box li")) == 1000
+  tab.click(checkbox)
+  expect totals(tab) == List.filled_by(50, i => "20 Agra sp. {i}").sorted()
+  expect tab.count(css(".box")) == 42 and tab.count(css(".box li")) == 83
+  expect tab.is_visible(css("[type=checkbox]"))
+  tab.set_printing(true)
+  expect tab.is_visible(css("h2 small", text: "Short form"))
+  expect not tab.is_visible(css("[type=checkbox]")) and tab.count(css(".box li")) == 83
+}
+
+test "on a phone, the short form fits, and the checkbox stays in view as the sheet shrinks" {
+  set_time_limit(180s)
+  tab = with_a_thousand_notes()
+  tab.resize(360, 740)
+  for is_ticked in [true, false] {
+    tab.click(checkbox)
+    expect tab.is_checked(checkbox) == is_ticked
+    expect not tab.overflows_horizontally(css("html"))
+    expect not tab.overflows_horizontally(css(".sheet"))
+    expect 0 < tab.bounding_box(css("[type=checkbox]")).y < 740
+  }
 }
