@@ -2,13 +2,18 @@
 import locale
 import ../rules/packing { Account, PackingList }
 import ../rules/paperwork { Terms, lot_number }
-import ../rules/short_form { by_name }
+import ../rules/short_form { enclosed_by_name }
 import ../rules/tally { Tally, add_up }
 import ./labels { Determination, Name }
 
 pub view Reconciliation(list: PackingList, is_short: Bool) {
   for id, terms in list.loans key id {
-    <LoanAccounts terms={terms} accounts={list.accounts_of(id)} struck={list.struck_from(id)} is_short={is_short}/>
+    <LoanAccounts
+      terms={terms}
+      accounts={list.accounts_of(id)}
+      struck={list.struck_from(id)}
+      is_short={is_short}
+    />
   }
 }
 
@@ -52,7 +57,7 @@ view LoanAccounts(terms: Terms, accounts: [Account], struck: [Int], is_short: Bo
 }
 
 view Row(number: Int, account: Account, is_short: Bool) {
-  enclosed = if is_short { by_name(account.returned_as) } else { account.returned_as }
+  enclosed = if is_short { enclosed_by_name(account) } else { account.returned_as }
 
   <tr>
     <td>

@@ -2,7 +2,7 @@
 import ../rules/boxes { ShippingBox }
 import ../rules/counting { Line }
 import ../rules/packing { PackingList }
-import ../rules/short_form { boxed_by_name, by_name, kept_by_name, shortened }
+import ../rules/short_form { boxed_by_name, kept_by_name, shortened, species_by_name }
 import ../rules/specimen { Specimen }
 import ./beetles { Beetle, Undrawn, share_of_drawings }
 import ./labels { Determination }
@@ -57,7 +57,7 @@ view Addresses(list: PackingList) {
 }
 
 view Species(list: PackingList, is_short: Bool) {
-  lines = if is_short { by_name(list.species) } else { list.species }
+  lines = if is_short { species_by_name(list) } else { list.species }
 
   <section class="species">
     <h3>"Totals by species"</h3>

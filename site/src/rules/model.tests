@@ -12,7 +12,7 @@ import ./ledger { Ledger }
 import ./packing { packing_list }
 import ./paperwork { Museum }
 import ./preview { Preview, apply, preview }
-import ./short_form { boxed_by_name, by_name, kept_by_name }
+import ./short_form { boxed_by_name, enclosed_by_name, kept_by_name, species_by_name }
 import ./specimen { Fate, Specimen, Status }
 import ./spreadsheet { to_csv }
 import ./tally { Tally }
@@ -234,10 +234,10 @@ fn compare(ledger: Ledger, owner: MuseumId, model: Model) {
   for account in list.accounts {
     expect account.tally == tally_of(owned.filter(it => it.lot == account.lot))
     expect account.no_longer_kept == model.no_longer_kept(owner, account.lot)
-    compare_short(by_name(account.returned_as), enclosed.filter(it => it.lot == account.lot))
+    compare_short(enclosed_by_name(account), enclosed.filter(it => it.lot == account.lot))
   }
 
-  compare_short(by_name(list.species), enclosed)
+  compare_short(species_by_name(list), enclosed)
   for box in list.boxes {
     expect boxed_by_name(box).sum(line => line.count) == box.count()
   }

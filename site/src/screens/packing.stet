@@ -64,7 +64,11 @@ view NextList(id: MuseumId) {
         <a href="/">"Pick from the lots on your desk"</a>
       </div>
     } else {
-      <Sheet list={list} dated="Prepared {locale.date(calendar.today)}" is_short={parcel.is_short_form}/>
+      <Sheet
+        list={list}
+        dated="Prepared {locale.date(calendar.today)}"
+        is_short={parcel.is_short_form}
+      />
     }
     view controls() {
       if not list.is_empty() { <Controls id={id} list={list}/> }
