@@ -124,6 +124,14 @@ test "a holotype is still listed by itself in every part of the short form" {
   expect tab.count(css(".box .type-label")) == 1
 }
 
+test "the rest of the sheet is the same in both forms" {
+  tab = open_tab("/packing")
+  rest = ".sheet :is(.dated, dd, .contents, h3, .box h4, tfoot, .as-lent, .outcome, footer)"
+  full = (lines(tab, rest), figures(tab))
+  tab.click(checkbox)
+  expect (lines(tab, rest), figures(tab)) == full and totals(tab).has("6 Agra lucens")
+}
+
 test "what's kept is totaled under each loan, before that loan's permission" {
   tab = open_tab("/lots/7")
   divide(tab, "22 Carabidae", 2, "Agra lucens", "Keeping")
