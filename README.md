@@ -173,8 +173,8 @@ code in site/src/rules and of the Species screen's rows, for every call that ret
 - **No paste keeps, renames or unmarks a primary type, or gives a species a second.** Reading the
   pasted text, finding its faults, and that a paste with none is accepted are only tested. So is that
   the dialog passes the preview that it drew.
-- **A primary type is listed individually** in every part of a packing list, in the Species screen's
-  rows, and by the function that makes the lines of the desk and the trays.
+- **A primary type is listed individually** in every part of a packing list, in both its forms, in the
+  Species screen's rows, and by the function that makes the lines of the desk and the trays.
 - **A museum's boxes hold each of its beetles that's marked to go back, once, and nothing else.**
   Each is under its own name and lot, and each species' total is right. No box is empty or overfull.
   Primary types get boxes of their own, and apart from that no spare box is used.
@@ -182,6 +182,10 @@ code in site/src/rules and of the Species screen's rows, for every call that ret
   or that have beetles put back since the last list. A row has its lot's own figures, names every
   beetle that's going back or is newly kept, and counts those that are no longer kept. No other loan
   is on the list.
+- **A list's short form comes to the same numbers as its full form,** name by name, in the totals, in
+  each box, in what's kept from each loan and in what's enclosed from each lot. Apart from its primary
+  type, a name has one line in each. No line has a note or a paratype label. That holds for any filed
+  list too. That ticking the box changes nothing that's saved, filed or downloaded is only tested.
 - **Deleting a lot strikes a number just if a filed list has a row for it,** and each list carries its
   loans' struck numbers. Which number that is, and that the other lots keep theirs, is only tested.
 - **The Species screen's rows count each beetle once,** under its own museum and its present name,
@@ -225,8 +229,8 @@ desk's search, and the Species table's grouping and subtotals. Page tests read b
 lists and counts of drawn beetles, and compare them with answers worked out by hand. They also try
 mistakes, two tabs at once, a tab that hasn't yet heard of another's change, a full disk, a phone's
 width and random clicks. Another test takes random steps in both the ledger and a plain list of
-beetles, pastes among them, and compares the lists, the totals, the CSV and the desk. One more does so
-for lots' numbers.
+beetles, pastes among them, and compares the lists in both forms, the totals, the CSV and the desk. One
+more does so for lots' numbers.
 
 The worksheet is only tested, and so is that pasting a fresh one, or the same text again, changes
 nothing. Those tests use names, notes and codes that a CSV or spelling might take for something else.
