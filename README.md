@@ -144,70 +144,90 @@ change it in "Correct the paperwork", "Name or divide" or "Rename everywhere".
 ## The rules, and what's proved
 
 A *primary type* is the unique reference for its species: a holotype, a lectotype or a neotype. A
-beetle is *settled* once a sent list has returned it or reported it as kept. These are proved of the
-code in site/src/rules and of the Species screen's rows, for every call that returns.
+beetle is *settled* once a sent list has returned it or reported it as kept. The *ledger* is the whole
+record of museums, loans, lots and filed lists.
+
+The rules below are proved, except where they say otherwise. They share three gaps.
+
+- **The screens and forms are only tested.** The proofs cover the ledger and the lists that are worked
+  out from it. They don't cover what's drawn or printed, or that a form acts on the lot, list or
+  preview that it showed. REVIEWS.md has a case where deleting doesn't.
+- **Reading a name is only tested.** That's what tells its species, whether it has a qualifier, and
+  whether it's one word. A species that's written in two ways may be taken for two, as under Limits.
+- **Undo, Redo, restoring a backup and clearing everything replace the whole ledger.** The new one meets
+  the checks in the next section, but the rules on what may change don't apply. So Undo can take back
+  a shipment.
+
+### Lots and owners
 
 - **Every lot adds up.** Those returned (sent or packed), kept and still held come to the number
-  borrowed, and each of those figures counts just the beetles that are in that place. The number
-  borrowed only changes when that lot's paperwork is corrected. Deleting a lot or a loan takes no
-  other lot with it.
-- **Renaming never changes an owner.** Nothing that the ledger can do moves a lot to another museum
-  or loan. Picking some beetles changes just that many, in just that lot, and renaming everywhere
-  changes only names. Correcting a lot keeps the beetles that differ in any way from its invoice.
-  A new loan goes under the museum that's given, and only correcting a museum changes its name or
-  address.
-- **Renaming everywhere leaves no beetle under the old name,** and a settled one also keeps the name
-  that it was listed under. It's only refused if it would give a primary type a name that it
-  can't have.
-- **A correction only replaces the museum, loan or lot that it's told was shown.** That each form
-  passes what it began with is only tested.
-- **A primary type is never marked as kept,** and no name has two of them.
-- **No marking or renaming gives a species a second primary type,** even if its first has been sent,
-  or gives one a name that's qualified or of one word. No other name is refused, and a type can
-  always be packed or unmarked until it's sent. Reading a name, to tell its species, its qualifier and
-  its words, is only tested.
-- **A paste is applied whole, exactly as previewed, or not at all.** It's refused if its preview has
-  faults, or would now be different. Each lot in the preview ends with just the unsettled beetles that
-  were shown, and the figures before and after count each beetle once. No other lot changes, and nor
-  does an owner, a number borrowed, a settled beetle or a filed list.
-- **No paste keeps, renames or unmarks a primary type, or gives a species a second.** Reading the
-  pasted text, finding its faults, and that a paste with none is accepted are only tested. So is that
-  the dialog passes the preview that it drew.
-- **A primary type is listed individually** in every part of a packing list, in both its forms, in the
-  Species screen's rows, and by the function that makes the lines of the desk and the trays.
+  borrowed, and each figure counts just the beetles that are in that place. The number borrowed only
+  changes when that lot's paperwork is corrected.
+- **Renaming never changes an owner.** No change moves a lot to another museum or loan. A new loan goes
+  under the museum that's given, and only correcting a museum changes its name or address.
+- **Picking some beetles changes just that many,** in just that lot.
+- **Renaming everywhere changes only names, and leaves no beetle under the old one.** A settled beetle
+  also remembers the name that it was listed under. Renaming is only refused if it would give a primary
+  type a name that it can't have.
+- **A correction is refused if the paperwork has changed since it was shown.** That goes for a museum, a
+  loan and a lot. Correcting a lot leaves alone each beetle that differs in any way from its invoice.
+- **Deleting a lot takes no other lot with it,** and deleting a loan takes only its own.
+- **Deleting a lot strikes a number if the lot is found on a filed list,** and not otherwise. Each list
+  carries its loans' struck numbers. Finding the lot there, which number is struck, and that the other
+  lots keep theirs are only tested.
+
+### Primary types
+
+- **A primary type is never marked as kept,** and no name has two of them. A type status can be taken
+  off, though, and then that beetle can be kept like any other.
+- **No marking, renaming or paste gives a species a second primary type,** even if its first has been
+  sent. Nor does any give one a name that's qualified or of one word. Marking and renaming refuse no
+  other name, and a type can always be packed or unmarked until it's sent.
+- **No paste renames or unmarks a primary type.**
+- **A primary type is listed individually** in every part of a packing list, in both its forms. So it is
+  in the Species screen's rows, and in the lines that are made for the desk and a lot's trays.
+
+### Pasting a worksheet
+
+- **A paste is applied whole, exactly as previewed, or not at all.** The preview is worked out again
+  each time, and the paste is refused if that has faults or is different. Its figures before and after
+  count each beetle once.
+- **A paste changes only the unsettled beetles of the lots in its preview.** It changes no owner, number
+  borrowed or filed list.
+
+That the preview says what the pasted text does is only tested. So are finding its faults, and that a
+paste with none is accepted.
+
+### Lists and totals
+
 - **A museum's boxes hold each of its beetles that's marked to go back, once, and nothing else.**
   Each is under its own name and lot, and each species' total is right. No box is empty or overfull.
   Primary types get boxes of their own, and apart from that no spare box is used.
-- **The reconciliation has one row for each lot** of the museum's loans that aren't wholly settled,
-  or that have beetles put back since the last list. A row has its lot's own figures, names every
-  beetle that's going back or is newly kept, and counts those that are no longer kept. No other loan
-  is on the list.
-- **A list's short form comes to the same numbers as its full form,** name by name, in the totals, in
-  each box, in what's kept from each loan and in what's enclosed from each lot. Apart from its primary
-  type, a name has one line in each. No line has a note or a paratype label. That holds for any filed
-  list too. That ticking the box changes nothing that's saved, filed or downloaded is only tested.
-- **Deleting a lot strikes a number just if a filed list has a row for it,** and each list carries its
-  loans' struck numbers. Which number that is, and that the other lots keep theirs, is only tested.
+- **The reconciliation has one row for each lot of each open loan** from that museum, and no others. A
+  loan is open until all its beetles are settled, and a list has told of any that were put back. A row
+  has its lot's own figures, names every beetle that's going back or is newly kept, and counts those
+  that are no longer kept.
+- **A list's short form comes to the same numbers as its full form,** name by name, on a filed list too.
+  That goes for the totals, each box, what's kept from each loan and what's enclosed from each lot.
+  Apart from its primary type, a name has one line in each, and no line has a note or a paratype label.
+  That ticking the box changes nothing that's saved, filed or downloaded is only tested.
 - **The Species screen's rows count each beetle once,** under its own museum and its present name,
   with the right number in each place.
-- **What's filed is the list that was shown.** Recording a shipment settles just the beetles on that
-  list. It's only refused if there's nothing to report, or the list has changed since it was drawn.
-  That the dialog passes the list that it opened with is only tested.
-- **A sent beetle isn't sent again,** unless its parcel is reopened. Nothing else that the ledger can
-  do alters a filed list or deletes a settled beetle's lot. Nor does it change a settled beetle, apart
-  from renaming it, or putting it back if it was kept.
-- **Putting back moves just that many reported beetles to the desk,** and each counts as no longer
-  kept until a list is sent. It's only refused for beetles that aren't there as reported kept.
-- **Reopening a parcel gives back the beetles that it still settles, and no others,** packed or kept
-  as they were and under their present names, and withdraws its list. It works for a museum's latest
-  parcel, and for no earlier one.
-- **The loans that the desk is given are just those with a beetle that isn't settled,** each once, in
-  order of due date. The count of days until one is due is right for the date that's given as today.
+- **The desk's loans are just those with a beetle that isn't settled,** each once, in order of due
+  date. The count of days until one is due is right, provided that today's date is.
 
-It's also proved that the functions that reopen a parcel, clear everything or restore a backup are
-only called after a yes. The last two, and Undo and Redo, put a whole other ledger in place. That one
-meets the checks below, but the rules above on what may change don't apply, so Undo can take back a
-shipment.
+### Sending, and afterward
+
+- **What's filed is the list that was shown.** Recording a shipment settles just the beetles on that
+  list. It's only refused if there's nothing to report, or the list has changed since it was shown.
+- **A sent beetle isn't sent again,** unless its parcel is reopened. No other change alters a filed list
+  or deletes a settled beetle's lot. A settled beetle can only be renamed, or put back if it was kept.
+- **Putting back moves just that many beetles to the desk,** and each counts as no longer kept until a
+  list is sent. It's only refused for beetles that aren't in the lot as reported kept.
+- **Reopening a parcel withdraws its list, and gives back the beetles that it settled.** They're packed
+  or kept as they were, under their present names. No other beetle moves, nor any that has been put
+  back since. It works for a museum's latest parcel, and for no earlier one.
+- **Reopening a parcel, clearing everything and restoring a backup only happen after a yes.**
 
 ## What's checked as it's loaded
 
