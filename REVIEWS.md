@@ -77,3 +77,66 @@ I saw each of these. They follow README.md or fall in a gap that it names, but c
   spreadsheet from converting it.
 - **A backup is offered for restoring when a name in it has been altered by hand,** though its lots
   then disagree with its filed list.
+
+## 2027-01-09, a second review, of commit 55d720c
+
+The code hasn't changed since the review above, so its three bugs are still open. I read the code and
+drove the released page in Chromium, looking where that review hadn't.
+
+I tried printouts with long text, with 300 species and in dark mode, six time zones and languages, the
+keyboard, the browser's history with a dialog open, both searches, and control characters in notes. I
+also tried 3,000 lots of one beetle, sending a list of 9,999 lines, filling the browser's storage, and
+a failed save with a second tab open. The 109 tests that can run as JavaScript pass that way too. I saw
+no wrong figure and broke no proved rule. I didn't try a real spreadsheet, another browser or paper.
+
+Each case starts from the example loans. A bar stands for a tab.
+
+### Bugs, worst first
+
+**1. A lot with a long run of catalog numbers pushes its loan's figures off the printed list.**
+
+Paste this lot into L-07, return it, and print Thornleigh's packing list. I printed to a Letter PDF.
+
+    12 Elateridae, TUIC1000,TUIC1001,TUIC1002,TUIC1003,TUIC1004,TUIC1005,TUIC1006,TUIC1007,TUIC1008,TUIC1009,TUIC1010,TUIC1011
+
+- *Right:* every lot's five figures are printed. They're the reconciliation that SPEC.md asks for, and
+  nothing limits a lot's details.
+- *Seen:* "Still held" is cut off for every lot of the loan, so the printed rows don't add up. Lot 1
+  reads 52, 0, 0, 0. On the screen, the figures run off the sheet and under the address field.
+
+With 20 beetles and 20 such numbers, the short form's printed table had no figures at all, nor headings
+for them, so a reader of the printout gets no reconciliation.
+
+**2. Once large saved work can't be read, the page can't save again, even from a good backup.**
+
+This takes damage to what's saved, which I did by hand.
+
+1. Paste five lots of 9,999 Carabidae into L-07, and keep a copy of the work as a backup. It's 3.3 MB,
+   as are 15,000 beetles that were sent with catalog numbers.
+2. Cut the last five characters off `beetle-loans` in the browser's local storage, and reload.
+3. Restore the backup, as the page's notice says to, and reload.
+
+- *Right:* the backup's 50,283 beetles are there, since they fitted before.
+- *Seen:* the restore says that it couldn't be saved, and the reload brings back the example's 288.
+  "Start afresh" can't be saved either, and nothing on the page discards the unreadable work. The same
+  steps work with three such lots.
+
+### For the owner to decide
+
+I saw each of these. They follow README.md or are outside what it says, but could hurt.
+
+- **Pressing Enter twice files a list that another tab has changed.** With "Mark as sent" open on Kestrel
+  Bay's 30 specimens, return 9 more in another tab. The first Enter warns, and a second, a tenth of a
+  second later, files 39. A double click or a held key stops at the warning.
+- **There are more ways to a second holotype.** Beside that of *Agra lucens*, one was accepted for each
+  of "A. lucens", "Carabidae: Agra lucens" and "Agra lucens. Erwin", with no warning.
+- **There's room for under half of README.md's "some 50,000" beetles, once they're numbered and sent.**
+  Sending them 5,000 at a time, saving failed on the parcel that made 25,000. The page does say so.
+- **A printout of the Species screen doesn't say that it's been searched.** After a search for
+  "paratype", it reads "Every beetle under its present name", and gives Kestrel Bay 7 borrowed, not 105.
+  The desk does say when it's showing only some lots.
+- **"Paste lots" doesn't show the details that it has read.** "48 Carabidae, 17 Buprestidae" is previewed
+  as 48 Carabidae, and the 17 become its details. A quoted cell keeps its quoting, so
+  `5|Elateridae|"Peru, 12°30'15""S"` is saved with all four quotation marks.
+- **The desk's search misses some things that the page shows.** "Agra lucens holotype" and "E-114, lot 1"
+  find no lot, though the Species screen's search finds "lucens holotype".
