@@ -1,7 +1,7 @@
 import test_tabs { BrowserTab, css, open_tab, role }
 import ../steps {
-  add_loan, add_lot, balance, chrysomelids, csv_of, figures, paste_into_l07, rows, send, send_to,
-  thornleigh,
+  add_loan, add_lot, balance, carabids, chrysomelids, csv_of, figures, paste_into_l07, rows, send,
+  send_to, thornleigh,
 }
 
 with test_tabs
@@ -170,4 +170,60 @@ test "a times sign after a pasted count isn't part of the name, and isn't a name
     "4 Buprestidae 5 0 0 0 5",
     "5 Xyleborus ferrugineus 3 0 0 0 3",
   ]
+}
+
+const nothing_deleted = "Nothing was deleted, because that has changed or gone since you were asked, perhaps in another tab."
+
+fn open_loan(tab: BrowserTab, number: Str) {
+  tab.click("Loans")
+  tab.click("Loan {number}")
+}
+
+fn borrowed_in_all(tab: BrowserTab) -> Text {
+  tab.click("Desk")
+  balance(tab)[0]
+}
+
+test "agreeing to delete a lot that has gone doesn't delete the one that was added next" {
+  (count, label, in_all) = each(("70", "Lucanidae", "358"), ("5", "Elateridae", "293"))
+  (other, asked) = (open_tab("/loans/14"), open_tab("/loans/14"))
+  add_lot(other, "5", "Elateridae")
+  asked.click("Delete lot 3")
+  other.click("Undo")
+  open_loan(other, "E-114")
+  add_lot(other, count, label)
+  asked.click("Delete")
+  expect rows(other).size == 4 and borrowed_in_all(other) == in_all
+  expect asked.is_visible(nothing_deleted)
+}
+
+test "agreeing to delete a loan that has gone doesn't delete the one that was added next" {
+  (other, asked) = (open_tab("/loans"), open_tab("/loans"))
+  add_loan(other, "TUIC", "N-1", "2027-09-01")
+  asked.click("Loan N-1")
+  asked.click("Delete loan")
+  other.click("Undo")
+  other.click("Loans")
+  add_loan(other, "KBM", "Z-9", "2027-09-01")
+  asked.click("Delete")
+  other.click("Loans")
+  expect other.is_visible("Loan Z-9") and asked.is_visible(nothing_deleted)
+}
+
+test "a lot that's been corrected is only deleted once she's been asked again" {
+  (other, asked) = (open_tab("/loans/14"), open_tab("/loans/14"))
+  asked.click("Delete lot 1")
+  other.click("Correct lot 1")
+  other.type("Number borrowed", "520")
+  other.click("Save")
+  asked.click("Delete")
+  expect borrowed_in_all(other) == "756" and asked.is_visible(nothing_deleted)
+  asked.click("Delete lot 1")
+  expect asked.is_visible("Delete this lot of 520 Staphylinidae?")
+  other.visit(carabids)
+  other.click("Return 9 Calleida vespertina")
+  asked.click("Delete")
+  expect borrowed_in_all(asked) == "236"
+  asked.click("Undo")
+  expect balance(asked)[0] == "756"
 }
