@@ -23,6 +23,10 @@ claim before store.replace_all(_, _) { dialog.confirm returned true }
 // A parcel is only reopened after a yes too.
 claim before store.reopen(_, _) { dialog.confirm returned true }
 
+// So is a lot or a loan deleted.
+claim before store.remove_lot(_, _) { dialog.confirm returned true }
+claim before store.remove_loan(_, _, _) { dialog.confirm returned true }
+
 type Shortcut = undo | redo
 
 const commands: List<shortcuts.Command<Shortcut>> = [

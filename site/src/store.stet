@@ -8,9 +8,9 @@ import ./calendar
 import ./example { example_ledger }
 import ./rules/boxes { BoxSize }
 import ./rules/ids { LoanId, LotId, MuseumId, ShipmentId }
-import ./rules/lot { Count, Entry }
+import ./rules/lot { Count, Entry, Lot }
 import ./rules/packing { PackingList, Shipment }
-import ./rules/paperwork { Museum, Terms }
+import ./rules/paperwork { Loan, Museum, Terms }
 import ./rules/preview { Preview, apply }
 import ./rules/refusal { Refusal }
 import ./rules/specimen { Specimen, lines_of }
@@ -152,8 +152,8 @@ pub fn correct_museum(id: MuseumId, shown: Museum, museum: Museum) {
   change("the change to {museum.name}", it => it.ledger.correct_museum(id, shown, museum))
 }
 
-pub fn remove_museum(id: MuseumId) {
-  change("deleting the museum", it => it.ledger.remove_museum(id))
+pub fn remove_museum(id: MuseumId, shown: Museum) {
+  change("deleting the museum", it => it.ledger.remove_museum(id, shown))
 }
 
 pub fn add_loan(museum: MuseumId, terms: Terms) -> LoanId {
@@ -164,7 +164,9 @@ pub fn correct_loan(id: LoanId, shown: Terms, terms: Terms) {
   change("the change to loan {terms.number}", it => it.ledger.correct_loan(id, shown, terms))
 }
 
-pub fn remove_loan(id: LoanId) { change("deleting the loan", it => it.ledger.remove_loan(id)) }
+pub fn remove_loan(id: LoanId, shown: Loan, shown_lots: Map<LotId, Lot>) {
+  change("deleting the loan", it => it.ledger.remove_loan(id, shown, shown_lots))
+}
 
 pub fn add_lots(loan: LoanId, entries: [Entry]) {
   change("adding {entries.size.with_noun("lot", "lots")}", it => {
@@ -176,4 +178,6 @@ pub fn correct_lot(id: LotId, shown: Entry, entry: Entry) {
   change("the correction to {entry.label}", it => it.ledger.correct_lot(id, shown, entry))
 }
 
-pub fn remove_lot(id: LotId) { change("deleting the lot", it => it.ledger.remove_lot(id)) }
+pub fn remove_lot(id: LotId, shown: Lot) {
+  change("deleting the lot", it => it.ledger.remove_lot(id, shown))
+}

@@ -41,13 +41,13 @@ fn rows_of(lots: Map<LotId, Lot>, struck: [Int]) -> List<Row> {
   rows
 }
 
-action delete_lot(row: Row) {
+action delete_lot(id: LotId, lot: Lot) {
   skip if running
 
-  question = "Delete this lot of {row.borrowed} {row.label}?"
+  question = "Delete this lot of {lot.entry.borrowed} {lot.entry.label}?"
   detail = "Any names that you've given its beetles go with it."
   if not await dialog.confirm(question, detail, accept: "Delete", is_destructive: true) { return }
-  store.remove_lot(LotId(row.id)) catch refusal { explain(refusal) }
+  store.remove_lot(id, lot) catch refusal { explain(refusal) }
 }
 
 pub view LotTable(lots: Map<LotId, Lot>, struck: [Int]) {
@@ -78,7 +78,11 @@ pub view LotTable(lots: Map<LotId, Lot>, struck: [Int]) {
             <a href="/lots/{row.id}"><Name name={row.label}/></a> " "
             <span class="muted">{row.details}</span>
           </span>
-          "actions" => <Changes row={row} on.correct={@correcting = LotId(row.id)}/>
+          "actions" => <Changes
+            row={row}
+            on.correct={@correcting = LotId(row.id)}
+            on.delete={delete_lot(LotId(row.id), lots[LotId(row.id)])}
+          />
           else => "{@table.cell_text(row, field)}"
         }
       }
@@ -89,7 +93,7 @@ pub view LotTable(lots: Map<LotId, Lot>, struck: [Int]) {
   }
 }
 
-view Changes(row: Row, on.correct) {
+view Changes(row: Row, on.correct, on.delete) {
   <span class="screen-only">
     <button class="icon ghost small" aria-label="Correct lot {row.number}" on.click={on.correct()}>
       <Icon name={icons.pencil}/>
@@ -98,7 +102,7 @@ view Changes(row: Row, on.correct) {
       class="icon ghost small"
       aria-label="Delete lot {row.number}"
       disabled={row.has_shipped}
-      on.click={delete_lot(row)}
+      on.click={on.delete()}
     >
       <Icon name={icons.trash_2}/>
     </button>

@@ -41,6 +41,13 @@ pub fn send_list(edit ledger: Ledger, museum: MuseumId) -> ShipmentId {
   ledger.send(museum, shown, day("2027-02-01"), "")
 }
 
+// These two delete a lot or a loan as it stands.
+pub fn delete_lot(edit ledger: Ledger, id: LotId) { ledger.remove_lot(id, copy ledger.lots[id]) }
+
+pub fn delete_loan(edit ledger: Ledger, id: LoanId) {
+  ledger.remove_loan(id, copy ledger.loans[id], ledger.lots_of(id))
+}
+
 // A worksheet with these rows, in which a bar stands for a tab.
 pub fn pasted(rows: [Text]) -> Text {
   "Museum|Lot|Lent as|Name|Type status|Note|Specimens|Where\n{rows.join("\n")}".replace("|", "\t")

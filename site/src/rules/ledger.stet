@@ -186,7 +186,10 @@ fn Ledger.check_code(self, code: Str, apart_from: MuseumId?) {
   }
 }
 
-pub fn Ledger.remove_museum(edit self, id: MuseumId) {
+// In each deletion, `shown` is what she chose to delete. Another tab may have changed it since, or
+// undone it and given its id to something else.
+pub fn Ledger.remove_museum(edit self, id: MuseumId, shown: Museum) {
+  claim if succeeds { (old @museums).get(id) == shown }
   claim every other, before in old @museums {
     @museums.get(other) == if succeeds and other == id { none } else { before }
   }
@@ -228,8 +231,15 @@ fn Ledger.check_number(self, museum: MuseumId, number: Str, apart_from: LoanId?)
 }
 
 // Its lots go with it.
-pub fn Ledger.remove_loan(edit self, id: LoanId) {
-  claim succeeds == every _, lot in old @lots { lot.loan != id or not lot.has_shipped() }
+pub fn Ledger.remove_loan(edit self, id: LoanId, shown: Loan, shown_lots: Map<LotId, Lot>) {
+  spec is_as_shown = (old @loans).get(id) == shown and old @lots_of(id) == shown_lots
+  claim succeeds
+    == (is_as_shown and every _, lot in old @lots { lot.loan != id or not lot.has_shipped() })
+  claim if fails { identical(self, old self) }
+
+  // No loan or lot is lost unless she was asked about it, just as it is.
+  claim every key, loan in old @loans { @loans.has(key) or (key == id and loan == shown) }
+  claim every key, lot in old @lots { @lots.has(key) or shown_lots.get(key) == lot }
   claim every key, lot in old @lots { @lots.has(key) == (fails or lot.loan != id) }
   claim every other, loan in old @loans {
     @loans.get(other) == if succeeds and other == id { none } else { loan }
@@ -277,8 +287,12 @@ pub fn Ledger.correct_lot(edit self, id: LotId, shown: Entry, entry: Entry) {
   @lots[id].correct(entry)
 }
 
-pub fn Ledger.remove_lot(edit self, id: LotId) {
-  claim fails == ((old @lots).get(id) is some(lot) and lot.has_shipped())
+pub fn Ledger.remove_lot(edit self, id: LotId, shown: Lot) {
+  claim succeeds == ((old @lots).get(id) == shown and not shown.has_shipped())
+  claim if fails { identical(self, old self) }
+
+  // No lot is lost unless she was asked about it, just as it is.
+  claim every key, lot in old @lots { @lots.has(key) or (key == id and lot == shown) }
   claim every other, _ in old @lots { @lots.has(other) == (fails or other != id) }
 
   // Its number is struck just if a sent list has shown it, and no loan changes in any other way.

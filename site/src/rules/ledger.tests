@@ -1,7 +1,7 @@
 import ./tally { Tally }
 import ./fixtures {
-  agra, carabid, day, holotype, north, north_carabids, north_loan, north_weevils, send_list, south,
-  south_carabids, south_loan, two_museums,
+  agra, carabid, day, delete_loan, delete_lot, holotype, north, north_carabids, north_loan,
+  north_weevils, send_list, south, south_carabids, south_loan, two_museums,
 }
 
 test "beetles from two museums can share a name, and each keeps its owner" {
@@ -139,20 +139,20 @@ test "a lot that a sent list reported as kept stays on record, though all of it 
   var ledger = after_putting_back()
   shipment = ledger.shipments_to(south)[0]
   ledger.put_back(south_carabids, Specimen { ..carabid, fate: :kept, settled_by: shipment }, 5)
-  expect ledger.remove_lot(south_carabids) fails :has_shipped
-  expect ledger.remove_loan(south_loan) fails :has_shipped
+  expect delete_lot(edit ledger, south_carabids) fails :has_shipped
+  expect delete_loan(edit ledger, south_loan) fails :has_shipped
   ledger.reopen(shipment)
   expect ledger.lots == two_museums().lots
 }
 
 test "a lot or a loan can be deleted until some of it has been sent" {
   var (ledger, _) = after_one_shipment()
-  expect ledger.remove_lot(north_carabids) fails :has_shipped
-  expect ledger.remove_loan(north_loan) fails :has_shipped
-  ledger.remove_lot(north_weevils)
-  expect ledger.remove_museum(south) fails :has_loans
-  ledger.remove_loan(south_loan)
-  ledger.remove_museum(south)
+  expect delete_lot(edit ledger, north_carabids) fails :has_shipped
+  expect delete_loan(edit ledger, north_loan) fails :has_shipped
+  delete_lot(edit ledger, north_weevils)
+  expect ledger.remove_museum(south, copy ledger.museums[south]) fails :has_loans
+  delete_loan(edit ledger, south_loan)
+  ledger.remove_museum(south, copy ledger.museums[south])
   expect (ledger.museums.keys(), ledger.lots.keys()) == ([north], [north_carabids])
 }
 

@@ -2,7 +2,7 @@
 // which each lot carries its own.
 import json
 import ./fixtures {
-  carabid, north, north_carabids, north_loan, north_weevils, send_list, two_museums,
+  carabid, delete_lot, north, north_carabids, north_loan, north_weevils, send_list, two_museums,
 }
 import ./ids { LotId }
 import ./ledger { Ledger }
@@ -36,7 +36,7 @@ test "a lot that a sent list showed is struck, and moves no other lot's number" 
       :delete(which) => {
         if lots.size == 1 { continue }
         at = 1 + Int(which) % (lots.size - 1)
-        ledger.remove_lot(lots[at].lot)
+        delete_lot(edit ledger, lots[at].lot)
         if lots[at].lists > 0 {
           struck.push(lots[at].number)
         } else {

@@ -1,8 +1,8 @@
 // Damages one thing at a time in a saved ledger, and expects it not to be read.
 import json
 import ./fixtures {
-  agra, carabid, holotype, north, north_carabids, north_loan, north_weevils, send_list, south,
-  south_carabids, two_museums, weevil,
+  agra, carabid, delete_lot, holotype, north, north_carabids, north_loan, north_weevils, send_list,
+  south, south_carabids, two_museums, weevil,
 }
 import ./ledger { Ledger }
 import ./lot { Entry }
@@ -137,6 +137,6 @@ test "a lot that a filed list only showed as held can be corrected or deleted" {
   shown = copy ledger.lots[north_weevils].entry
   ledger.correct_lot(north_weevils, shown, Entry { label: "Brentidae", borrowed: 2 })
   expect loads(json.encode(ledger))
-  ledger.remove_lot(north_weevils)
+  delete_lot(edit ledger, north_weevils)
   expect loads(json.encode(ledger))
 }

@@ -9,7 +9,8 @@ import ../forms/paste { PasteDialog }
 import ../parts/forms { explain }
 import ../parts/labels { Balance, LoanState, Missing }
 import ../parts/lot_table { LotTable }
-import ../rules/ids { LoanId }
+import ../rules/ids { LoanId, LotId }
+import ../rules/lot { Lot }
 import ../rules/paperwork { Loan }
 import ../store
 
@@ -27,12 +28,12 @@ view LoanScreen(number: Int) at "/loans/{number}" in Layout {
   }
 }
 
-action delete_loan(id: LoanId, number: Text) {
+action delete_loan(id: LoanId, loan: Loan, lots: Map<LotId, Lot>) {
   skip if running
 
   detail = "Its lots go with it, and so do the names that you've given their beetles."
   if not await dialog.confirm(
-    "Delete loan {number}?",
+    "Delete loan {loan.terms.number}?",
     detail,
     accept: "Delete",
     is_destructive: true,
@@ -40,7 +41,7 @@ action delete_loan(id: LoanId, number: Text) {
     return
   }
 
-  store.remove_loan(id) catch refusal { return explain(refusal) }
+  store.remove_loan(id, loan, lots) catch refusal { return explain(refusal) }
   router.replace("/loans")
 }
 
@@ -66,7 +67,7 @@ view Heading(id: LoanId, loan: Loan) {
       </button>
       <button on.click={@is_editing = true}><Icon name={icons.pencil}/>"Edit loan"</button>
       if not lots.any(lot => lot.has_shipped()) {
-        <button class="ghost" on.click={delete_loan(id, loan.terms.number)}>
+        <button class="ghost" on.click={delete_loan(id, loan, store.ledger.lots_of(id))}>
           <Icon name={icons.trash_2}/>"Delete loan"
         </button>
       }

@@ -55,7 +55,7 @@ view MuseumCard(id: MuseumId, museum: Museum) {
           <button
             class="ghost small"
             aria-label="Delete {museum.code}"
-            on.click={store.remove_museum(id) catch refusal { explain(refusal) }}
+            on.click={store.remove_museum(id, museum) catch refusal { explain(refusal) }}
           >
             <Icon name={icons.trash_2}/>"Delete"
           </button>
