@@ -32,6 +32,10 @@ until the page is reloaded or another tab changes something. A form won't save o
 or a lot that another tab has changed since it was opened. If saved work can't be read, Backup offers
 it as a download. A browser that's killed may lose the last minute's changes.
 
+Deleting a lot or a loan asks first. If it has gone or changed by the time that you agree, nothing is
+deleted, and the page says so. A change to its paperwork, its lots or their beetles counts, and a
+change to anything else doesn't. So a lot can still be deleted if its loan has just been extended.
+
 ## The short form of a packing list
 
 **Short form,** beside Print on a museum's list or a filed one, is for the outside of the parcel.
@@ -151,7 +155,7 @@ The rules below are proved, except where they say otherwise. They share three ga
 
 - **The screens and forms are only tested.** The proofs cover the ledger and the lists that are worked
   out from it. They don't cover what's drawn or printed, or that a form acts on the lot, list or
-  preview that it showed. REVIEWS.md has a case where deleting doesn't.
+  preview that it showed.
 - **Reading a name is only tested.** That's what tells its species, whether it has a qualifier, and
   whether it's one word. A species that's written in two ways may be taken for two, as under Limits.
 - **Undo, Redo, restoring a backup and clearing everything replace the whole ledger.** The new one meets
@@ -172,6 +176,10 @@ The rules below are proved, except where they say otherwise. They share three ga
 - **A correction is refused if the paperwork has changed since it was shown.** That goes for a museum, a
   loan and a lot. Correcting a lot leaves alone each beetle that differs in any way from its invoice.
 - **Deleting a lot takes no other lot with it,** and deleting a loan takes only its own.
+- **A lot or a loan is only deleted after a yes, and if it's just as it was shown,** with the same
+  paperwork, lots and beetles. It's only refused otherwise if a sent list has settled some of it. A
+  museum has to be as it was shown too. Noticing that a lot or a loan has gone, when an exact double has
+  since been added in its place, is only tested, and needs the tab to have heard that it went.
 - **Deleting a lot strikes a number if the lot is found on a filed list,** and not otherwise. Each list
   carries its loans' struck numbers. Finding the lot there, which number is struck, and that the other
   lots keep theirs are only tested.

@@ -2,13 +2,13 @@
 import fields
 import icons { Icon }
 import extra/data_table
-import widgets/dialog
 import ../forms/entry { LotDialog }
 import ../rules/ids { LotId }
 import ../rules/lot { Lot }
 import ../rules/paperwork { lot_number }
 import ../rules/tally { Tally }
 import ../store
+import ./deleting { agrees_to_delete }
 import ./forms { explain }
 import ./labels { Name }
 
@@ -46,7 +46,7 @@ action delete_lot(id: LotId, lot: Lot) {
 
   question = "Delete this lot of {lot.entry.borrowed} {lot.entry.label}?"
   detail = "Any names that you've given its beetles go with it."
-  if not await dialog.confirm(question, detail, accept: "Delete", is_destructive: true) { return }
+  if not await agrees_to_delete(:lot(id), question, detail) { return }
   store.remove_lot(id, lot) catch refusal { explain(refusal) }
 }
 

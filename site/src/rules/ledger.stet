@@ -194,6 +194,7 @@ pub fn Ledger.remove_museum(edit self, id: MuseumId, shown: Museum) {
     @museums.get(other) == if succeeds and other == id { none } else { before }
   }
 
+  if @museums.get(id) != shown { fail Refusal.not_deleted }
   if @loans.any((_, loan) => loan.museum == id) { fail Refusal.has_loans }
   @museums.retain((other, _) => other != id)
 }
@@ -245,7 +246,16 @@ pub fn Ledger.remove_loan(edit self, id: LoanId, shown: Loan, shown_lots: Map<Lo
     @loans.get(other) == if succeeds and other == id { none } else { loan }
   }
 
+  if @loans.get(id) != shown or @lots_of(id) != shown_lots { fail Refusal.not_deleted }
   if @lots.any((_, lot) => lot.loan == id and lot.has_shipped()) { fail Refusal.has_shipped }
+
+  // No filed row counts on its lots, so each still agrees with the lots once they're gone.
+  prove every _, lot in @lots {
+    every by: ShipmentId {
+      lot.loan != id or (lot.count_settled(by, :returned) == 0 and lot.count_settled(by, :kept) == 0)
+    }
+  }
+
   @lots.retain((_, lot) => lot.loan != id)
   @loans.retain((other, _) => other != id)
 }
@@ -306,7 +316,7 @@ pub fn Ledger.remove_lot(edit self, id: LotId, shown: Lot) {
     }
   }
 
-  loan = @lots.get(id)?.loan else return
+  if @lots.get(id) != shown { fail Refusal.not_deleted }
   if @lots[id].has_shipped() { fail Refusal.has_shipped }
 
   // No filed row counts on this lot, so each still agrees with the lots once it's gone.
@@ -314,7 +324,7 @@ pub fn Ledger.remove_lot(edit self, id: LotId, shown: Lot) {
     @lots[id].count_settled(by, :returned) == 0 and @lots[id].count_settled(by, :kept) == 0
   }
 
-  if @is_on_a_filed_list(id) { @loans[loan].struck.push(@number_of(id)) }
+  if @is_on_a_filed_list(id) { @loans[shown.loan].struck.push(@number_of(id)) }
   @lots.retain((other, _) => other != id)
 }
 

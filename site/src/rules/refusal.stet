@@ -3,6 +3,7 @@
 pub type Refusal =
   | gone  // The museum, loan or lot has been deleted, perhaps in another tab.
   | has_changed
+  | not_deleted
   | too_few(available: Int)
   | already_settled
   | not_reported_as_kept
@@ -30,6 +31,8 @@ pub fn Refusal.explanation(self) -> Text {
     :gone => "That has been deleted, perhaps in another tab."
     :has_changed =>
       "This has been changed in another tab, so nothing was saved. Cancel, and open it again."
+    :not_deleted =>
+      "Nothing was deleted, because that has changed or gone meanwhile, perhaps in another tab."
     :too_few(0) => "Those beetles have been changed, perhaps in another tab."
     :too_few(1) => "There is only 1 to pick."
     :too_few(available) => "There are only {available} to pick from."

@@ -1,6 +1,8 @@
 // While one tab asks whether to delete a lot or a loan, another makes each kind of change.
+import json
 import test_tabs { BrowserTab, css, open_tab }
-import ../steps { add_loan, add_lot, add_museum, balance, carabids, divide }
+import ../steps { add_loan, add_lot, add_museum, carabids, divide }
+import ../workspace { Workspace }
 
 with test_tabs
 
@@ -48,12 +50,12 @@ fn make(tab: BrowserTab, change: Change) {
     // What takes their place has the same ids, and lots that look just the same.
     :another_loan => {
       for _ in 0..3 { tab.click("Undo") }
-      tab.click("Loans")
+      tab.visit("/loans")
       add_loan_with_lots(tab, "FEN", "Z-9")
     }
     :another_museum => {
       for _ in 0..4 { tab.click("Undo") }
-      tab.click("Loans")
+      tab.visit("/loans")
       add_museum(tab, "Moor Museum", "MOOR")
       add_loan_with_lots(tab, "MOOR", "N-1")
     }
@@ -77,28 +79,33 @@ fn make(tab: BrowserTab, change: Change) {
 }
 
 fn borrowed_in_all(tab: BrowserTab) -> Int {
-  tab.click("Desk")
-  balance(tab)[0].to_int() else panic("that isn't a count")
+  saved = json.try_decode<Workspace>(tab.stored(:local, "beetle-loans") else "")
+  (saved else panic("it's been saved")).ledger.lots.values().sum(lot => lot.entry.borrowed)
+}
+
+// Says yes, expects it to delete that many beetles or else nothing at all, and takes that back.
+fn expect_deleted(asked: BrowserTab, beetles: Int) {
+  saved = asked.stored(:local, "beetle-loans")
+  before = borrowed_in_all(asked)
+  asked.click("Delete")
+  expect asked.has_text(css("body"), "Nothing was deleted") == (beetles == 0)
+  expect borrowed_in_all(asked) == before - beetles
+  if beetles > 0 { asked.click("Undo") }
+  expect asked.stored(:local, "beetle-loans") == saved
 }
 
 test "a yes deletes what she was asked about, unless that has changed or gone" {
-  set_time_limit(180s)
-  (change, is_loan) = (Change.all[each(0..Change.all.size)], each(false, true))
+  set_time_limit(300s)
+  change = Change.all[each(0..Change.all.size)]
   other = open_tab("/loans")
   add_museum(other, "Fen Museum", "FEN")
   add_loan_with_lots(other, "FEN", "N-1")
-  asked = open_tab(other.address())
-  asked.click(if is_loan { "Delete loan" } else { "Delete lot 2" })
+  (about_lot, about_loan) = (open_tab(other.address()), open_tab(other.address()))
+  about_lot.click("Delete lot 2")
+  about_loan.click("Delete loan")
   make(other, change)
-  (saved, borrowed) = (other.stored(:local, "beetle-loans"), borrowed_in_all(other))
-  asked.click("Delete")
-  is_refused = if is_loan { change.is_to_loan } else { change.is_to_lot }
-  expect asked.has_text(css("body"), "Nothing was deleted") == is_refused
-  if is_refused {
-    expect other.stored(:local, "beetle-loans") == saved
-  } else {
-    expect borrowed_in_all(other) == borrowed - (if is_loan { 8 } else { 5 })
-  }
+  expect_deleted(about_lot, if change.is_to_lot { 0 } else { 5 })
+  expect_deleted(about_loan, if change.is_to_loan { 0 } else { 8 })
 }
 
 test "a tab that hasn't yet heard of another's work deletes none of it" {

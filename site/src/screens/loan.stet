@@ -1,11 +1,11 @@
 // One loan's paperwork, and what has become of each lot on it.
 import icons { Icon }
 import router
-import widgets/dialog
 import ../app { Layout }
 import ../forms/loan { LoanDialog }
 import ../forms/entry { NewLotForm }
 import ../forms/paste { PasteDialog }
+import ../parts/deleting { agrees_to_delete }
 import ../parts/forms { explain }
 import ../parts/labels { Balance, LoanState, Missing }
 import ../parts/lot_table { LotTable }
@@ -32,15 +32,7 @@ action delete_loan(id: LoanId, loan: Loan, lots: Map<LotId, Lot>) {
   skip if running
 
   detail = "Its lots go with it, and so do the names that you've given their beetles."
-  if not await dialog.confirm(
-    "Delete loan {loan.terms.number}?",
-    detail,
-    accept: "Delete",
-    is_destructive: true,
-  ) {
-    return
-  }
-
+  if not await agrees_to_delete(:loan(id), "Delete loan {loan.terms.number}?", detail) { return }
   store.remove_loan(id, loan, lots) catch refusal { return explain(refusal) }
   router.replace("/loans")
 }

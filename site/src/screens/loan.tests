@@ -172,7 +172,8 @@ test "a times sign after a pasted count isn't part of the name, and isn't a name
   ]
 }
 
-const nothing_deleted = "Nothing was deleted, because that has changed or gone meanwhile, perhaps in another tab."
+const nothing_deleted =
+  "Nothing was deleted, because that has changed or gone meanwhile, perhaps in another tab."
 
 fn open_loan(tab: BrowserTab, number: Str) {
   tab.click("Loans")
