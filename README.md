@@ -24,7 +24,8 @@ The first visit shows made-up loans. "Start with my own loans" clears them.
 3. **Packing.** Each museum has a list with totals by species, the contents of each box, what's kept,
    and a reconciliation with each loan. Print it, and mark it as sent. That files a copy, and the
    next list counts those beetles as returned earlier. If another tab changes the list while that
-   dialog is open, nothing is filed until you've been warned and shown the new one.
+   dialog is open, nothing is filed until you've been warned and shown the new one. Long text wraps
+   anywhere on a list, even without spaces, and figures stay whole.
 4. **Species.** This totals every beetle by owner or by name, and can change a name in all the lots.
 
 The work is saved in the browser, and Backup saves it to a file. Undo goes back up to 100 changes,
@@ -259,6 +260,10 @@ mistakes, two tabs at once, a tab that hasn't yet heard of another's change, a f
 width and random clicks. Another test takes random steps in both the ledger and a plain list of
 beetles, pastes among them, and compares the lists in both forms, the totals, the CSV and the desk. One
 more does so for lots' numbers.
+
+That a list shows every figure, whatever text it holds, is only tested. Each of its fields is given
+200 unbroken letters, in both forms, filed or not, and it's measured at the widths of Letter and A4
+paper, a wide screen and a phone. Those tests don't split it into pages.
 
 The worksheet is only tested, and so is that pasting a fresh one, or the same text again, changes
 nothing. Those tests use names, notes and codes that a CSV or spelling might take for something else.

@@ -29,6 +29,7 @@
 h1, h2, h3 { font-family: var(--font-heading); letter-spacing: 0; }
 h1 { font-size: 2rem; }
 h2 { font-size: 1.35rem; }
+h1, dialog h2 { overflow-wrap: anywhere; }
 .brand { font: 600 1.2rem var(--font-heading); }
 
 dialog:not(.confirm) { width: min(36rem, 100vw - 2rem); max-width: none; }

@@ -34,7 +34,8 @@ h2 small { margin-inline-start: 0.3rem; color: inherit; font-size: 1.15rem; whit
 }
 
 .sheet :global(table) { width: 100%; margin: 0; }
-.sheet :global(:is(th, td)) { height: auto; padding: 0.35rem 0.5rem; overflow-wrap: normal; }
+.sheet :global(:is(th, td)) { height: auto; padding: 0.35rem 0.5rem; overflow-wrap: anywhere; }
+.sheet :global(.number) { overflow-wrap: normal; }
 .sheet :global(:is(th, td):first-child) { padding-inline-start: 0; }
 .sheet :global(:is(th, td):last-child) { padding-inline-end: 0; }
 .sheet :global(tfoot) { display: table-row-group; }
@@ -62,12 +63,12 @@ h4 small { color: inherit; font-size: inherit; }
 .lines { display: grid; gap: 0.15rem; padding: 0; list-style: none; }
 .lines li {
   display: grid;
-  grid-template-columns: minmax(1.4rem, auto) 1fr auto;
+  grid-template-columns: max-content 1fr fit-content(40%);
   align-items: baseline;
   gap: 0.5rem;
   margin: 0;
 }
-.lines b { text-align: end; font-variant-numeric: tabular-nums; }
+.lines b { min-width: 1.4rem; text-align: end; font-variant-numeric: tabular-nums; }
 .lines li > small { color: var(--muted-foreground); }
 .retained h4 { margin-block: 0.5rem 0.2rem; break-after: avoid; }
 .retained p { padding-block: 0.3rem; font-size: 0.85rem; }
