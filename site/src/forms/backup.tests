@@ -201,3 +201,11 @@ test "saved work that couldn't be read can be downloaded, even after it's been s
   expect tab.downloads().map(it => (it.name, it.text()))
     == [("beetle-loans-unreadable.json", damaged)]
 }
+
+test "a saved species keeps its capital" {
+  tab = open_tab("/")
+  restore(tab, misspelled_backup.replace("Cf. agra lucens", "Carabus Mülleri"))
+  tab.click("Restore")
+  tab.visit("/loans/2")
+  expect rows(tab)[1] == "2 Carabus Mülleri 1 0 0 0 1"
+}

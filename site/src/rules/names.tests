@@ -83,3 +83,25 @@ test "a name with no species of its own stands for just itself" {
   name = each("Agra n. sp. 1", "Agra ?lucens", "Carabidae genus A", "cf. Agra lucens", "Agra (", "")
   expect species_of(name) == name
 }
+
+test "a species is in lower case and italics, even with an accent or after a subgenus" {
+  (typed, shown) = each(
+    ("Carabus Mülleri", "[Carabus mülleri]"),
+    ("Carabus (Morphocarabus) Monilis", "[Carabus] (Morphocarabus)[ monilis]"),
+    ("CARABUS (MORPHOCARABUS) MONILIS", "[Carabus] (Morphocarabus)[ monilis]"),
+    ("Carabus (morphocarabus) monilis", "[Carabus] (Morphocarabus)[ monilis]"),
+    ("Carabus (s. str.) Granulatus", "[Carabus] (s. str.)[ granulatus]"),
+    ("cf. Carabus Mülleri Haury", "cf. [Carabus mülleri] Haury"),
+  )
+  expect marked_up(tidy(typed)) == shown
+}
+
+test "an author with a year, or a working name, isn't taken for a species" {
+  name = each(
+    "Agra (Agridia) Erwin, 1982",
+    "Agra Guérin-Méneville, 1844",
+    "Agra (Agridia) Sp. 1",
+    "Lebia (black)",
+  )
+  expect tidy(name) == name
+}

@@ -1,5 +1,5 @@
 import test_tabs { css, open_tab, role }
-import ../steps { carabids, divide, figures }
+import ../steps { carabids, divide, figures, paste_into_l07, thornleigh }
 
 with test_tabs
 
@@ -150,4 +150,34 @@ test "a stretch of typing in her address is one step to undo" {
 
   tab.click("Redo")
   expect tab.texts(css(".addresses dd"))[1] == "Mary Byron" and tab.is_disabled("Redo")
+}
+
+test "capitals in a genus, a subgenus or a species don't split its total" {
+  set_time_limit(120s)
+  lots: List<Text> = [
+    "3 Carabus (Morphocarabus) Monilis",
+    "4 CARABUS (MORPHOCARABUS) MONILIS",
+    "2 Carabus (morphocarabus) monilis",
+    "1 Carabus monilis",
+    "5 Carabus Mülleri",
+    "6 Carabus mülleri",
+  ]
+
+  tab = open_tab("/")
+  paste_into_l07(tab, lots.join("\n"))
+  for at, lot in lots {
+    tab.visit("/lots/{17 + at}")
+    tab.click(css("button[aria-label^='Return {lot.cut(' ').0} ']"))
+  }
+
+  tab.visit(thornleigh)
+  expect tab.texts(css(".species td")) == [
+    "Carabus (Morphocarabus) monilis",
+    "9",
+    "Carabus monilis",
+    "1",
+    "Carabus mülleri",
+    "11",
+    "21",
+  ]
 }
