@@ -162,3 +162,96 @@ test "a name with loose accents comes out the same again" (picks: List<(Scrap, B
   )
   expect tidy(name) == name
 }
+
+// The parts of a species' name, as they should be written.
+table Subgenus | text: Str {
+  left_out     | " "
+  one_word     | " (Morphocarabus) "
+  accented     | " (Écarabus) "
+  abbreviated  | " (M.) "
+  doubted      | " (?Morphocarabus) "
+  unspaced     | " (Morphocarabus)"
+  joined       | "(Morphocarabus) "
+  strict       | " (s. str.) "
+  tight        | " (s.str.) "
+  broad        | " (sensu lato) "
+  named_strict | " (Morphocarabus s. str.) "
+}
+
+table Epithet | text: Str {
+  plain       | "monilis"
+  accented    | "mülleri"
+  initial     | "černyi"
+  hyphenated  | "c-nigrum"
+  loose       | "lo\u{323}\u{301}si"
+}
+
+table Ending | text: Str {
+  nothing    | ""
+  author     | " Haury"
+  with_year  | " Guérin-Méneville, 1844"
+  moved      | " (Fabricius, 1792)"
+  unspaced   | "(Fabricius)"
+  comma      | ", Fabricius, 1792"
+  new        | " sp. nov."
+  doubted    | "?"
+  code       | " TUIC 1001"
+}
+
+data Species { qualifier: Qualifier, subgenus: Subgenus, epithet: Epithet, ending: Ending }
+
+// The pattern is repeated, and says which letters are capitals.
+fn in_capitals(text: Str, pattern: [Bool]) -> Text {
+  var typed = ""
+  for letter in text.chars {
+    is_capital = pattern.size > 0 and pattern[typed.char_count() % pattern.size]
+    typed.push_char(
+      if is_capital { unicode.upper_char(letter) } else { unicode.lower_char(letter) }
+    )
+  }
+
+  typed
+}
+
+test "no capitals in a genus, its subgenus or its species make another name" (
+  name: Species,
+  capitals: List<Bool>,
+) {
+  (start, end) = (name.qualifier.written, name.ending.text)
+  binomial = unicode.nfc("Carabus{name.subgenus.text}{name.epithet.text}")
+  spelled = tidy("{start}{in_capitals(binomial, capitals)}{end}")
+  expect spelled == "{start}{binomial}{end}"
+
+  // A word that runs into punctuation is left upright.
+  if end.is_empty() or end.starts_with(" ") {
+    epithet = unicode.nfc(name.epithet.text)
+    expect typeset(spelled).any(it => it.is_italic and it.text.ends_with(epithet))
+  }
+}
+
+test "an author with a year, or a code, keeps its capitals where a species could be" (
+  subgenus: Subgenus,
+) {
+  ending = each(
+    "Erwin, 1982",
+    "Guérin-Méneville, 1844",
+    "Erwin & Pogue, 1988",
+    "Erwin et al., 1988",
+    "Erwin, Pogue & Smith, 1988",
+    "Latr.",
+    "Sp. 1",
+    "AB",
+    "TUIC1001",
+    "BOLD:AAA1234",
+  )
+
+  expect tidy("Carabus{subgenus.text}{ending}").ends_with(ending)
+}
+
+test "a jumble of those parts comes out the same again, and is typeset whole" (picks: List<u8>) {
+  parts: List<Text> = [
+    " ", " ", "(", ")", ".", ",", "-", "cf", "Agra", "MÜL", "S", "str", "idae", "İ", "1982",
+  ]
+  name = tidy(picks.map(at => parts[Int(at) % parts.size]).join(""))
+  expect tidy(name) == name and typeset(name).map(piece => piece.text).join("") == name
+}
