@@ -134,9 +134,16 @@ if it's typed again, and spelling never changes a count or an owner.
   in -oidea, -idae, -inae or -ini.
 - **Any other name is a genus and its species,** so "agra  Lucens" is *Agra lucens*. What comes after
   them keeps its capitals, and a name with its author is a different name from one without.
+- **A species is in lower case and italics,** even if it has an accent or follows a subgenus. So
+  "Carabus Mülleri" is *Carabus mülleri*. A name with a subgenus has its own total.
+- **A one-word subgenus before a species is spelled like a genus,** and is upright. So "CARABUS
+  (MORPHOCARABUS) MONILIS" is *Carabus* (Morphocarabus) *monilis*. There "s. str.", "sensu lato" and
+  the like are in lower case. "Lebia (black)" and "Agra (Agridia) Sp. 1" have no species, and stay as typed.
 
-Nothing can tell "Agra Fabricius" from "Agra Lucens", so both are taken for a genus and a species,
-and the first becomes *Agra fabricius*. With its year, "Agra Fabricius, 1801" stays as typed.
+Nothing can tell "Agra Fabricius" from "Agra Lucens", so an author without a year may be taken for a
+species, and the first becomes *Agra fabricius*. The same goes for "Agra (Agridia) Erwin" and "Agra
+Guérin-Méneville". With a comma and its year, "Agra Fabricius, 1801" stays as typed, and so does "Agra
+Erwin & Pogue, 1988". Without the comma, the year might be a catalog number, and doesn't help.
 
 In a pasted line, a lone x, X or × between the count and the name is dropped, so "48 x" has no name
 and is refused. A comma there ends the name and begins the details, unless it's in parentheses or the
@@ -275,8 +282,8 @@ a loan number isn't used twice, saving, backups and Undo, and that damaged data 
 How names are spelled, set in italics and put in order is only tested too, and so are pasted lots.
 Those tests build names and lines from their parts, and check that they're read as they were meant.
 Others spell jumbled text twice, and expect the second time to change nothing, or disguise a name
-with characters that can't be seen, and expect the same spelling. Which names are one species is
-tested with names that are built in the same way.
+with capitals or with characters that can't be seen, and expect the same spelling. Which names are
+one species is tested with names that are built in the same way.
 
 ## Where the brief was silent
 
@@ -310,6 +317,10 @@ tested with names that are built in the same way.
   a primary type beside that of *Agra lucens*. Write "(van Emden)" or "Van Emden" to avoid that.
 - **A working name with a plain word looks like a species.** "Agra black 1" and "Agra black 2" can
   only have one primary type between them. Write "Agra sp. black 1" to avoid that.
+- **A species that looks like an author or a code keeps its capitals,** and so can have a second total.
+  That's one before a comma and a year, one of two letters, or one that has or runs into a digit, a
+  period, an apostrophe or the like, as in "Agra CE" and "Adalia 10-Punctata". So does other text in
+  place of a subgenus, as in "Agra (Agridia Chaudoir) lucens".
 - **A pasted year doesn't stay with its author.** "3 Agra Fabricius, 1801" is *Agra fabricius*, with
   1801 as its details, just as "48 Carabidae, 1998" is Carabidae.
 - **A correction doesn't know which beetles she has named.** Any that have the invoice's name count

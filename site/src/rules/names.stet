@@ -66,12 +66,50 @@ pub fn tidy_if_changed(typed: Str, saved: Str) -> Text {
 }
 
 fn tidy_taxon(typed: Str) -> Text {
-  var words = words_of(typed)
-  spaced = words.join(" ")
+  spaced = words_of(typed).join(" ")
   if leading_group(spaced) is some(group) { return capitalized(group) + spaced[group.size..] }
-  if words.size > 0 { words[0] = capitalized(words[0]) }
-  if words.size > 1 and is_latin_word(words[1]) { words[1] = words[1].lower_ascii() }
-  words.join(" ")
+  (genus, rest) = cut_genus(spaced)
+  (word, after) = unicode.split_prefix_where(rest, is_in_latin_word)
+  if not is_latin_word(word) or not can_follow_a_species(after) {
+    first = spaced.cut(' ').0
+    return capitalized(first) + spaced[first.size..]
+  }
+
+  species = unicode.lower_simple(word)
+  between = spaced[genus.size..spaced.size - rest.size]
+  subgenus: Text = if is_placeholder(species) { between } else { tidy_subgenus(between) }
+  "{capitalized(genus)}{subgenus}{species}{after}"
+}
+
+// A word that runs into anything else is an abbreviation or a code. An author is known by the year
+// that follows a comma or the coauthors.
+fn can_follow_a_species(text: Str) -> Bool {
+  if text.bytes.first() is not none | some(' ' | ',' | ';' | '(' | '?') { return false }
+  (before_number, rest) = unicode.split_prefix_where(text, it => not it.is_digit())
+  has_year = unicode.split_prefix_where(rest, it => it.is_digit()).0.size == 4
+  link = before_number.trim()
+  has_coauthors = link.starts_with("&")
+    or link.starts_with("et ")
+    or link.starts_with("and ")
+    or (link.starts_with(",") and link.has('&'))
+  not (has_year and (link == "," or has_coauthors))
+}
+
+// `text` has the parentheses and the spaces around them. One word there is spelled like a genus,
+// and "s. str." is in lower case. Anything else may have an author in it, so it keeps its capitals.
+fn tidy_subgenus(text: Str) -> Text {
+  if is_sense(text) { return unicode.lower_simple(text) }
+  (opening, name) = unicode.split_prefix_where(text, it => not unicode.is_letter(it))
+  after_word = name.cut(' ').1 else ""
+  is_one_name = is_sense(after_word) or not after_word.chars.any(unicode.is_word_char)
+  if is_one_name { opening + capitalized(name) } else { text }
+}
+
+// Whether it says "in the strict sense" or "in the broad sense", however that's punctuated.
+fn is_sense(text: Str) -> Bool {
+  words = unicode.split_where(text, it => not unicode.is_letter(it)).map(unicode.lower_simple)
+  words.filter(it => not it.is_empty())
+    is ["s" | "sens" | "sensu", "s" | "str" | "stricto" | "l" | "lat" | "lato"]
 }
 
 fn words_of(text: Str) -> List<Text> { text.words().list().map(word => "{word}") }
@@ -87,7 +125,12 @@ fn capitalized(word: Str) -> Text {
 }
 
 fn is_latin_word(word: Str) -> Bool {
-  word.size > 2 and word.bytes.all(it => it is 'a'..='z' | 'A'..='Z' | '-')
+  word.chars.all(is_in_latin_word) and unicode.grapheme_count(word) > 2
+}
+
+fn is_in_latin_word(letter: Char) -> Bool {
+  is_accent = unicode.mark_category(letter) is not none
+  letter == '-' or is_accent or (unicode.is_letter(letter) and unicode.script(letter) == :latin)
 }
 
 // The family, tribe or other group of genera that a taxon begins with. It may end at a colon or
@@ -114,7 +157,7 @@ pub fn is_qualified(name: Str) -> Bool { cut_qualifier(tidy(name)) is not none }
 // A subgenus doesn't count as a word.
 pub fn is_one_word(name: Str) -> Bool { cut_genus(tidy(name)).1.is_empty() }
 
-// Returns a spelled name's first word, and what follows that and any subgenus in parentheses.
+// Returns a name's first word, and what follows that and any subgenus in parentheses.
 fn cut_genus(name: Str) -> (Str, Str) {
   (genus, after) = unicode.split_prefix_where(name, it => it is not ' ' | '(')
   rest = after.trim()
@@ -126,6 +169,8 @@ const placeholders: List<Text> = [
   "gen", "morph", "morphospecies", "msp", "near", "new", "nov", "sp", "spec", "species", "spp",
 ]
 
+fn is_placeholder(word: Str) -> Bool { placeholders.has(word) or cut_qualifier(word) is not none }
+
 // Returns the species that the rest of a name begins with, and what follows it. A working name has
 // none, since it has an abbreviation, a code or a qualifier there.
 fn cut_epithet(rest: Str) -> (Text, Str)? {
@@ -134,8 +179,7 @@ fn cut_epithet(rest: Str) -> (Text, Str)? {
   is_abbreviated = after.starts_with(".") and after != "."
   is_code = word.char_count() < (if word == epithet { 2 } else { 3 })
     or after.bytes.first() is some('0'..='9')
-  is_placeholder = placeholders.has(epithet) or cut_qualifier(word) is not none
-  if is_abbreviated or is_code or is_placeholder { none } else { (epithet, after) }
+  if is_abbreviated or is_code or is_placeholder(epithet) { none } else { (epithet, after) }
 }
 
 // What a primary type with this name stands for. That's its genus, its species and any subspecies,
@@ -176,14 +220,27 @@ pub fn typeset(name: Str) -> List<Piece> {
   var pieces = List<Piece>()
   if not qualifier.is_empty() { pieces.push(Piece { text: qualifier, is_italic: false }) }
   for at, word in words_of(taxon) {
-    is_italic = at == 0 or (is_latin_word(word) and word == word.lower_ascii() and word != "near")
-    text = if at == 0 { word } else { " {word}" }
-    if edit pieces.last() is some(last) and last.is_italic == is_italic {
-      last.text.add(text)
+    if at == 0 {
+      add_piece(edit pieces, word, is_italic: true)
+    } else if word.cut(')') is (subgenus, some(species)) and is_epithet(species) {
+      add_piece(edit pieces, " {subgenus})", is_italic: false)
+      add_piece(edit pieces, species, is_italic: true)
     } else {
-      pieces.push(Piece { text, is_italic })
+      add_piece(edit pieces, " {word}", is_italic: is_epithet(word))
     }
   }
 
   pieces
+}
+
+fn is_epithet(word: Str) -> Bool {
+  is_latin_word(word) and word == unicode.lower_simple(word) and word != "near"
+}
+
+fn add_piece(edit pieces: List<Piece>, text: Str, is_italic: Bool) {
+  if edit pieces.last() is some(last) and last.is_italic == is_italic {
+    last.text.add(text)
+  } else {
+    pieces.push(Piece { text, is_italic })
+  }
 }
