@@ -438,3 +438,39 @@ test "a thousand rows are applied, and survive a reload" {
   expect contents_of(tab, thornleigh) == "1,000 specimens in 42 boxes"
   expect_no_change(tab, with_tabs(rows))
 }
+
+test "a row with text beyond the last heading is a fault, but blank cells there aren't" {
+  start = "Museum,Lot,Lent as,Name,Type status,Specimens,Where,Note\nTUIC,\"L-07, lot 1\",Staphylinidae,Stenus clarus,,52,,"
+  tab = open_tab("/")
+  expect refused(tab, start + "male, dry") == [
+    "Line 2: There's text beyond the last heading. In CSV, a cell with a comma needs quotation marks.",
+  ]
+  paste(tab, start + each(`"male, dry"`, `"male, dry",,`))
+  tab.click("Apply")
+  expect rows_of(download(tab))
+    .has("TUIC|L-07, lot 1|Staphylinidae|Stenus clarus||male, dry|52|On the desk")
+}
+
+test "a note keeps an apostrophe of its own, and a no-break space counts as a space" {
+  set_time_limit(120s)
+  rows: List<Text> = [
+    "TUIC | L-07,\u{a0}lot\u{a0}1 | Staphylinidae | Stenus clarus | | '98 trip | 50 | Going\u{a0}back",
+    "TUIC | L-07, lot 1 | Staphylinidae | Stenus clarus | | '007 | 1 |",
+    "TUIC | L-07, lot 1 | Staphylinidae | Stenus clarus | | '+ vial | 1 |",
+  ]
+
+  is_padded = each(false, true)
+  tab = open_tab("/")
+  paste(tab, with_tabs(rows.map(it => if is_padded {
+    it
+  } else {
+    it.replace(" |", "|").replace("| ", "|")
+  })))
+
+  expect tab.texts(css(".faults li")).is_empty()
+  tab.click("Apply")
+  tab.visit(staphylinids)
+  expect steps.trays(tab, "returned") == ["50 Stenus clarus '98 trip"]
+  expect steps.trays(tab, "held") == ["1 Stenus clarus + vial", "1 Stenus clarus 007"]
+  expect_no_change(tab, download(tab))
+}

@@ -45,6 +45,7 @@ test "quoted cells are read as spreadsheets write them" {
     (`"a|b"`, "a\tb"),
     ("'007", "007"),
     ("'tis dry", "'tis dry"),
+    ("'98 trip", "'98 trip"),
   )
 
   expect notes(read([headings, with_note(cell)])) == [(2, some("{note}"))]
