@@ -1,8 +1,12 @@
 import ./fixtures {
-  agra, carabid, holotype, north, north_carabids, north_weevils, pasted, send_list, south_carabids,
-  two_museums, weevil,
+  agra, carabid, day, holotype, north, north_carabids, north_weevils, pasted, send_list,
+  south_carabids, two_museums, weevil,
 }
+import csv
 import ./lot { Entry }
+import ./paperwork { Museum, Terms }
+import ./preview { Preview, preview }
+import ./worksheet { worksheet }
 
 fn faults_in(ledger: Ledger, text: Str) -> List<Text> {
   _ = read_determinations(ledger, text) catch faults { return faults.all }
@@ -99,4 +103,86 @@ test "a primary type needs one row, and no more once it's been sent" {
   _ = send_list(edit ledger, north)
   expect faults_in(ledger, pasted([row, "{n1}||||8"])) == ["Line 2: {second}"]
   expect faults_in(ledger, pasted(["{n1}||||9"])).is_empty()
+}
+
+table Extra | text: Str | is_blank: Bool {
+  empty     | ""        | true
+  spaces    | " \u{a0}" | true
+  quoted    | "\"\""    | true
+  word      | "dry"     | false
+  mark      | "'"       | false
+}
+
+test "no text is dropped from a row unless the headings' line has a cell above it" (
+  spare_headings: List<Extra>,
+  extras: List<Extra>,
+) {
+  separator = each("\t", ",")
+  headings = "Museum|Lot|Lent as|Name|Type status|Note|Specimens|Where"
+  row = each("S|\"S-1, lot 1\"|Carabidae||||7|", "|||||||")
+  text = "{headings}{spare_headings.map(it => "|{it.text}").join("")}\n{row}{extras.map(it => "|{it.text}").join("")}"
+  faults = faults_in(two_museums(), text.replace("|", separator))
+  if extras[min(spare_headings.size, extras.size)..].all(it => it.is_blank) {
+    expect faults.is_empty()
+  } else {
+    expect faults.any(it => it.starts_with("Line 2: There's text beyond the last heading."))
+  }
+}
+
+const scraps: List<Text> = ["'", "'", "98", "007", " trip", "+", "-", "=", ".", "TRUE", "%"]
+
+test "a typed note is kept as it is, unless it's how the worksheet writes another" (
+  picks: List<u8>,
+  is_padded: Bool,
+) {
+  typed = each("", "'") + picks.first_items(4).map(at => scraps[Int(at) % scraps.size]).join("")
+  if typed.trim() != typed or typed.starts_with("' ") { return }
+  padding = if is_padded { " " } else { "" }
+  var ledger = two_museums()
+  found = read_determinations(ledger, pasted(["{s1}|||{padding}{typed}{padding}|7"]))
+  ledger.redetermine(found)
+  written = csv.rows(worksheet(ledger), ',')[1][5]
+  expect found[south_carabids][0].note == typed or written == typed
+}
+
+// Adds a museum, each of whose loans has a lot of 2 Carabidae.
+fn lend(edit ledger: Ledger, code: Str, numbers: [Text]) {
+  museum = ledger.add_museum(Museum { code, name: code })
+  for number in numbers {
+    loan = ledger.add_loan(museum, Terms { number, due: day("2027-06-01") })
+    _ = ledger.add_lot(loan, Entry { label: "Carabidae", borrowed: 2 })
+  }
+}
+
+table Space | text: Str {
+  plain     | " "
+  no_break  | "\u{a0}"
+  figure    | "\u{2007}"
+  narrow    | "\u{202f}"
+}
+
+test "any space in a heading, Museum, Lot, Type status or Where can be one that doesn't break" (
+  saved: Space,
+  spaces: List<Space>,
+) {
+  var ledger = two_museums()
+  lend(edit ledger, "F{saved.text}M", ["F{saved.text}1"])
+  plain = pasted([" F M |F 1, lot 1|Carabidae|Agra|Not a type||2|On the desk "])
+  var text = ""
+  for at, part in plain.split(' ').list() {
+    if at > 0 {
+      text.add((spaces.get(at % max(spaces.size, 1)) else Space.plain).text)
+    }
+
+    text.add(part)
+  }
+
+  expect read_determinations(ledger, text).values() == [List.filled(2, Specimen { name: "Agra" })]
+}
+
+test "a fresh worksheet changes nothing, even if codes or loans differ only in their spaces" {
+  var ledger = two_museums()
+  spaces = each(Space.all.map(it => "{it.text}"), Space.all.reversed().map(it => "{it.text}"))
+  for space in spaces { lend(edit ledger, "F{space}M", spaces.map(it => "F{it}1")) }
+  expect preview(ledger, worksheet(ledger)) == Preview {}
 }
