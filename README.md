@@ -61,7 +61,10 @@ Note, Specimens and Where. The desk and a lot's screen show each lot's number.
 **Paste worksheet** takes that CSV's text, or rows that are copied from a spreadsheet.
 
 - **The first line has all eight headings,** in any order. Other columns and blank rows are ignored.
-  Capitals and surrounding spaces don't matter in headings, Museum, Lot, Type status or Where.
+  Capitals and surrounding spaces don't matter in headings, Museum, Lot, Type status or Where, and a
+  no-break space there counts as a space.
+- **A row with text beyond the last cell of the headings' line is a fault,** as when a comma in CSV
+  isn't in quotation marks. Blank cells there don't matter.
 - **A lot's rows say what all of its unsettled beetles now are,** and add up to exactly that many.
   Alike rows make one tray, and lots without rows don't change. Lent as has to be the lot's name on
   its paperwork, once both are spelled, since lots' numbers can move.
@@ -303,7 +306,10 @@ one species is tested with names that are built in the same way.
   the headings. "Not a type" means the same as a blank Type status.
 - A name is already in a lot if any of its beetles has it, settled or not, or if it was lent as that.
 - The worksheet puts an apostrophe before a cell that a spreadsheet would run or convert, such as
-  "+ vial" or "007". Excel shows it, and pasting takes it off again.
+  "+ vial" or "007". Excel shows it, and pasting takes it off again. No other apostrophe is taken
+  off, so "'98 trip" keeps its own.
+- If two museums' codes or two loans' numbers differ only by a no-break space, a pasted row goes to the
+  one that it matches exactly.
 - A paste also warns if another tab's change gives it a fault, or makes it change one more lot.
 - "Short form" stays ticked from one list to the next, in that tab, until it's unticked or reloaded.
 - In the short form, a primary type loses its note and its lot like any other beetle, and a drawn

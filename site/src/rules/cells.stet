@@ -1,16 +1,29 @@
 // Cuts a pasted worksheet into rows, and finds each row's cells by their headings.
 import csv
 import unicode
-import ./worksheet { Column }
+import ./worksheet { Column, unmarked }
 
 // A row `is_broken` if a cell has a line break or an unclosed quotation. It lacks any cell that
 // couldn't be found, because of that or of a fault in the headings.
-pub data Row { line: Int, cells: Map<Column, Text> = Map(), is_broken: Bool = false }
+pub data Row {
+  line: Int,
+  cells: Map<Column, Text> = Map(),
+  // It's trimmed before it's unmarked, since a space in front would hide its mark.
+  trimmed_note: Text = "",
+  is_broken: Bool = false,
+  // It has text beyond the last cell of the headings' line.
+  is_too_long: Bool = false,
+}
 
 pub data Sheet { missing: List<Column> = [], repeated: List<Column> = [], rows: List<Row> = [] }
 
 // What a heading or a cell is compared by, where capitals and surrounding spaces don't matter.
-pub fn key_of(text: Str) -> Text { unicode.fold_simple(unicode.trim(text)) }
+pub fn strict_key_of(text: Str) -> Text { unicode.fold_simple(unicode.trim(text)) }
+
+// The same, but a no-break space of any width counts as a space.
+pub fn key_of(text: Str) -> Text {
+  strict_key_of(text).replace("\u{a0}", " ").replace("\u{2007}", " ").replace("\u{202f}", " ")
+}
 
 pub fn read_sheet(text: Str) -> Sheet {
   all = text.lines()
@@ -37,11 +50,21 @@ pub fn read_sheet(text: Str) -> Sheet {
     if cells is some(found) {
       // A spreadsheet may leave off a row's last cells if they're blank.
       for column, place in places {
-        row.cells[column] = csv.unescape_formula(found.get(place) else "")
+        cell = found.get(place) else ""
+        row.cells[column] = unmarked(cell)
+        if column == :note {
+          row.trimmed_note = unicode.trim(unmarked(unicode.trim(cell)))
+        }
       }
+
+      row.is_too_long =
+        found.find_last_where(it => not is_blank(it)) is some(last) and last >= headings.size
     }
 
-    if row.is_broken or row.cells.any((_, cell) => not is_blank(cell)) { sheet.rows.push(row) }
+    if row.is_broken or row.is_too_long or row.cells.any((_, cell) => not is_blank(cell)) {
+      sheet.rows.push(row)
+    }
+
     at += size
   }
 

@@ -1,7 +1,7 @@
 // Reads what a pasted worksheet says each lot's unsettled beetles now are, and finds all its
 // faults.
 import unicode
-import ./cells { Row, Sheet, key_of, read_sheet }
+import ./cells { Row, Sheet, key_of, read_sheet, strict_key_of }
 import ./ids { LotId }
 import ./ledger { Ledger, primary_types }
 import ./lot { Count, Lot, max_lot_size }
@@ -22,10 +22,7 @@ data Pasted { lot: Lot, title: Text, names: Set<Text>, notes: Set<Text>, rows: L
 pub fn read_determinations(ledger: Ledger, text: Str) -> Map<LotId, List<Specimen>> {
   sheet = read_sheet(text)
   titles = titles_of(ledger)
-  ids = Map.of(titles.keys(), id => {
-    ((key_of(ledger.museums[ledger.lots[id].owner].code), key_of(titles[id])), id)
-  })
-
+  ids = ids_by_key(ledger, titles)
   var faults = heading_faults(sheet), lots = Map<LotId, Pasted>()
 
   // For each species that has a primary type, why it can't have another.
@@ -37,6 +34,12 @@ pub fn read_determinations(ledger: Ledger, text: Str) -> Map<LotId, List<Specime
     var found = List<Text>()
     if row.is_broken {
       found.push("A cell has a line break or an unclosed quotation mark.")
+    }
+
+    if row.is_too_long {
+      found.push(
+        "There's text beyond the last heading. In CSV, a cell with a comma needs quotation marks."
+      )
     }
 
     lot = find_lot(ledger, ids, row, edit found)
@@ -75,6 +78,18 @@ fn what_it_is(heading: Str, cell: Str) -> Text {
   if typed.is_empty() { "{heading} is blank" } else { "{heading} is “{typed}”" }
 }
 
+// Two codes or loan numbers may differ only in their kinds of space, so a strict key comes first.
+fn ids_by_key(ledger: Ledger, titles: Map<LotId, Text>) -> Map<(Text, Text), LotId> {
+  var ids = Map<(Text, Text), LotId>()
+  for id, title in titles {
+    code = ledger.museums[ledger.lots[id].owner].code
+    ids[(strict_key_of(code), strict_key_of(title))] = id
+    _ = ids.get_or_insert((key_of(code), key_of(title)), id)
+  }
+
+  ids
+}
+
 fn find_lot(
   ledger: Ledger,
   ids: Map<(Text, Text), LotId>,
@@ -88,6 +103,7 @@ fn find_lot(
   }
 
   title = try row.cells.get(:lot)
+  if ids.get((strict_key_of(code), strict_key_of(title))) is some(id) { return id }
   id = ids.get((key_of(code), key_of(title))) else {
     faults.push("{what_it_is("Lot", title)}, and {museum.code} has no such lot.")
     return none
@@ -189,7 +205,7 @@ fn Pasted.spell(self, row: Row, edit reading: Reading, edit faults: List<Text>) 
   }
 
   if row.cells.get(:note) is some(cell) {
-    reading.note = if @notes.has(cell) { cell } else { unicode.trim(cell) }
+    reading.note = if @notes.has(cell) { cell } else { row.trimmed_note }
   }
 }
 

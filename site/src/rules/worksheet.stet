@@ -1,5 +1,6 @@
 // The trays that aren't settled, as CSV, so that she can name their beetles in a spreadsheet.
 import csv
+import unicode
 import ./due { open_loans }
 import ./ids { LotId }
 import ./ledger { Ledger }
@@ -17,9 +18,30 @@ pub table Column | heading: Str {
   fate           | "Where"
 }
 
+// As words, a catalog number such as 007 or 3-4 is marked so that a spreadsheet won't convert it.
+fn writer() -> csv.Writer {
+  csv.Writer.for_people(',', List.filled(Column.all.size, csv.ColumnFormat.words))
+}
+
+// Takes off the apostrophes that the worksheet would have marked a cell with. The library would
+// also take the one in '98 trip, so that's put back.
+pub fn unmarked(cell: Str) -> Text {
+  plain = csv.unescape_formula(cell)
+  if leading_apostrophes(plain) == leading_apostrophes(cell) { return plain }
+  var out = writer()
+  out.write_cell(plain)
+  written = out.take_text()
+  is_marked =
+    leading_apostrophes(written.strip_prefix("\"") else written) == leading_apostrophes(cell)
+  if is_marked { plain } else { "'{plain}" }
+}
+
+fn leading_apostrophes(text: Str) -> Int {
+  unicode.split_prefix_where(text, it => it == '\'').0.size
+}
+
 pub fn worksheet(ledger: Ledger) -> Text {
-  // As words, a catalog number such as 007 or 3-4 is marked so that a spreadsheet won't convert it.
-  var out = csv.Writer.for_people(',', List.filled(Column.all.size, csv.ColumnFormat.words))
+  var out = writer()
   out.write_row(Column.all.map(it => "{it.heading}"))
   titles = titles_of(ledger)
   for loan in open_loans(ledger) {
