@@ -1,6 +1,6 @@
 // Saved work that can't be read takes up room, until she discards it.
 import test_tabs { BrowserTab, css, open_tab, role }
-import ../steps { balance, paste_into_l07, restore }
+import ../steps { balance, carabids, paste_into_l07, restore }
 
 with test_tabs
 
@@ -49,4 +49,85 @@ test "once large unreadable work is discarded, a backup or an empty desk is save
   expect if is_restored { balance(tab)[0] == "50,283" } else { tab.is_visible("Enter your loans") }
   tab.click("Backup")
   expect offered(tab) is none and tab.stored_keys(:local) == [key]
+}
+
+// Each way that the page can come to have unreadable work.
+type Past = damaged | saved_over | failed_save
+
+fn live_through(tab: BrowserTab, past: Past, text: Str) {
+  tab.store(:local, key, text)
+  tab.reload()
+  if past == :damaged { return }
+  tab.set_storage_full(past == :failed_save)
+  tab.click("Return 9 Calleida vespertina")
+  tab.set_storage_full(false)
+}
+
+test "all unreadable work can be discarded, a piece at a time, and what's on the page is saved" {
+  set_time_limit(120s)
+  tab = open_tab(carabids)
+  var pieces = List<Text>()
+  for count in 0..each(0..3) {
+    pieces.push("earlier {count}")
+    live_through(tab, :saved_over, "earlier {count}")
+  }
+
+  past = Past.all[each(0..Past.all.size)]
+  pieces.push("latest")
+  live_through(tab, past, "latest")
+  if past != :damaged {
+    tab.set_storage_full(true)
+    tab.click("Keep 20 Carabidae")
+    expect tab.has_text(css("main"), pointer)
+    tab.set_storage_full(false)
+  }
+
+  on_the_page = balance(tab)
+  tab.click("Backup")
+  while offered(tab) is some(piece) {
+    tab.click(discard)
+    tab.click("Discard")
+    _ = pieces.remove(pieces.find(piece) else panic("that was offered twice"))
+    stored =
+      tab.stored_keys(:local).filter(it => it != key).filter_map(it => tab.stored(:local, it))
+    expect stored.sorted() == pieces.sorted()
+    expect balance(open_tab(carabids)) == on_the_page
+  }
+
+  tab.click("Close")
+  expect pieces.is_empty() and tab.count(role(:alert)) == 0 and balance(tab) == on_the_page
+  expect tab.is_disabled("Undo") == (past == :damaged)
+}
+
+test "a failed save only points to unreadable work while there is some" {
+  tab = open_tab(carabids)
+  live_through(tab, :saved_over, "damaged")
+  tab.set_storage_full(true)
+  tab.click("Keep 20 Carabidae")
+  discarding = if each(false, true) { open_tab("/") } else { tab }
+  discarding.click("Backup")
+  discarding.click(discard)
+  discarding.click("Discard")
+  discarding.click("Close")
+  expect tab.has_text(role(:alert), "couldn't save") and not tab.has_text(role(:alert), pointer)
+}
+
+test "a yes discards nothing that she wasn't asked about, and erases no other tab's work" {
+  set_time_limit(120s)
+  tab = open_tab(carabids)
+  live_through(tab, Past.all[each(0..Past.all.size)], "damaged")
+  tab.click("Backup")
+  tab.click(discard)
+  other = open_tab("/lots/5")
+  other.click("Return 8 Agrilus smaragdulus")
+  is_replaced = each(false, true)
+  if is_replaced { other.store(:local, "{key}.unread", "something else") }
+  tab.click("Discard")
+  expect tab.has_text(css("body"), "Nothing was deleted") == is_replaced
+  expect tab.stored(:local, "{key}.unread") == if is_replaced { "something else" } else { none }
+  tab.click("Close")
+  tab.click("Backup")
+  expect offered(tab) == tab.stored(:local, "{key}.unread")
+  other.reload()
+  expect balance(other) == ["14", "0", "8", "0", "6"]
 }
