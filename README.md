@@ -30,8 +30,12 @@ The first visit shows made-up loans. "Start with my own loans" clears them.
 
 The work is saved in the browser, and Backup saves it to a file. Undo goes back up to 100 changes,
 until the page is reloaded or another tab changes something. A form won't save over a museum, a loan
-or a lot that another tab has changed since it was opened. If saved work can't be read, Backup offers
-it as a download. A browser that's killed may lose the last minute's changes.
+or a lot that another tab has changed since it was opened. A browser that's killed may lose the last
+minute's changes.
+
+If saved work can't be read, Backup lets you download it or discard it. It takes up room until it's
+discarded, and the notice of a failed save says so. Discarding asks first and can't be undone, and
+then what's on the page is saved at once. If there are several such pieces, Backup offers each in turn.
 
 Deleting a lot or a loan asks first. If it has gone or changed by the time that you agree, nothing is
 deleted, and the page says so. A change to its paperwork, its lots or their beetles counts, and a
@@ -246,7 +250,8 @@ paste with none is accepted.
 - **Reopening a parcel withdraws its list, and gives back the beetles that it settled.** They're packed
   or kept as they were, under their present names. No other beetle moves, nor any that has been put
   back since. It works for a museum's latest parcel, and for no earlier one.
-- **Reopening a parcel, clearing everything and restoring a backup only happen after a yes.**
+- **Reopening a parcel, clearing everything, restoring a backup and discarding unreadable work only
+  happen after a yes.** That discarding takes only what was offered, and then saves, is only tested.
 
 ## What's checked as it's loaded
 
@@ -334,6 +339,8 @@ one species is tested with names that are built in the same way.
   those beetles lose it.
 - **A spreadsheet may still alter a note,** as by taking "MAR12" for a date. A note that's wholly in
   quotation marks loses them if it's copied without a second pair. The preview shows either as a change.
+- **A tab whose save has failed can't save again if another tab has saved since,** even after discarding
+  unreadable work, and trying may bring a copy of that back. Download a backup there, and reload it.
 - **A backup that's been edited by hand still loads** if it passes the checks above. Nothing compares
   the names on a filed list with those in its lots, or "returned earlier" with the earlier lists.
 

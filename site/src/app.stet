@@ -23,9 +23,10 @@ claim before store.replace_all(_, _) { dialog.confirm returned true }
 // A parcel is only reopened after a yes too.
 claim before store.reopen(_, _) { dialog.confirm returned true }
 
-// So is a lot or a loan deleted.
+// So is a lot or a loan deleted, or unreadable work discarded.
 claim before store.remove_lot(_, _) { dialog.confirm returned true }
 claim before store.remove_loan(_, _, _) { dialog.confirm returned true }
+claim before store.discard_unreadable(_) { dialog.confirm returned true }
 
 type Shortcut = undo | redo
 
@@ -118,6 +119,9 @@ view Notices() {
   if store.has_save_failed {
     <p class="alert danger screen-only" role="alert">
       "This browser couldn't save your last change. Download a backup, so that you don't lose your work."
+      if store.has_unreadable_work {
+        " Work that couldn't be read is taking up room, and you can discard it in Backup."
+      }
     </p>
   }
 }

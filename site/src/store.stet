@@ -1,5 +1,6 @@
 // The ledger that the page shows. Every change to it goes through `change`, which saves it in the
 // browser and lets it be undone.
+import json
 import storage
 import time { Date }
 import extra/undo
@@ -17,6 +18,9 @@ import ./rules/specimen { Specimen, lines_of }
 import ./workspace { Workspace }
 
 const saved_key = "beetle-loans"
+
+// A save first moves work that couldn't be read to this key, or to a numbered one if that's taken.
+const unread_key = "{saved_key}.unread"
 const undo_steps = 100
 const address_change = "the change to your address"
 
@@ -38,9 +42,47 @@ pub live can_redo = @history.can_redo()
 pub live is_unreadable = @saved.is_unreadable
 pub live has_save_failed = @saved.has_failed
 
-// Saved work that couldn't be read. The slot moves that aside when it next saves.
-pub fn unreadable_text() -> Text? {
-  Storage.get(:local, if @is_unreadable { saved_key } else { "{saved_key}.unread" })
+pub live has_unreadable_work = @is_unreadable or not @unread_keys.is_empty()
+
+var unread_keys = find_unread_keys()
+live other_tabs = storage.watch(unread_key, on.outside_change: @unread_keys = find_unread_keys())
+
+// The watch doesn't hear this tab's own save, which may have moved something aside.
+task notice_what_was_moved {
+  restart on @is_unreadable
+
+  @unread_keys = find_unread_keys()
+}
+
+fn find_unread_keys() -> List<Text> { Storage.keys(:local).filter(it => it.starts_with(unread_key)) }
+
+fn unreadable_keys() -> List<Text> {
+  // After a failed save this tab doesn't hear of others, and one may have saved good work since.
+  is_still_unreadable = @is_unreadable
+    and Storage.get(:local, saved_key) is some(text) and json.try_decode<Workspace>(text) is none
+  var keys = find_unread_keys()
+  if is_still_unreadable { keys.insert(0, saved_key) }
+  keys
+}
+
+// Saved work that couldn't be read. If there are several pieces, this is the first of them.
+pub fn unreadable_text() -> Text? { Storage.get(:local, try unreadable_keys().first()) }
+
+// Frees the room that `shown` takes, and saves what's on the page.
+pub fn discard_unreadable(shown: Str) {
+  keys = unreadable_keys().filter(key => Storage.get(:local, key) == shown)
+  if keys.is_empty() { fail Refusal.not_deleted }
+  on_the_page = copy @saved.value
+  for key in keys { _ = Storage.set(:local, key, none) }
+  @unread_keys = find_unread_keys()
+
+  // If it had been moved aside, another tab may have saved in its place, and `set` would erase that.
+  // A tab that didn't hear of the move can't save over that work, and trying would make a new copy.
+  if keys.has(saved_key) {
+    @saved.set(on_the_page)
+  } else if not @is_unreadable {
+    @saved.change(_ => {})
+  }
 }
 
 fn change<R: Owned>(description: Str, make_change: pure fn(edit Workspace) -> R fails Refusal) -> R

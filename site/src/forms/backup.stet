@@ -71,6 +71,29 @@ pub view BackupDialog(on.close) {
     await on.close()
   }
 
+  action discard(text: Text) {
+    skip if running
+
+    detail = "This can't be undone. Download it first, if you may want to mend it."
+    if not await dialog.confirm(
+      "Discard the work that couldn't be read?",
+      detail,
+      accept: "Discard",
+      is_destructive: true,
+    ) {
+      return
+    }
+
+    @problem = ""
+    store.discard_unreadable(text) catch refusal { @problem = refusal.explanation() }
+    @unreadable = store.unreadable_text()
+
+    // Otherwise the dialog would look as if nothing had happened.
+    if @problem.is_empty() and @unreadable is not none {
+      @problem = "That was discarded, but there's another piece of work that couldn't be read."
+    }
+  }
+
   <dialog.Dialog aria-label="Backup" on.close={on.close()}>
     <div class="stack">
       <h2>"Backup"</h2>
@@ -91,11 +114,16 @@ pub view BackupDialog(on.close) {
       </div>
       if @unreadable is some(text) {
         <p>
-          "This browser also has earlier work that couldn't be read. It isn't in a backup, but it may be possible to mend it. "
-          <button class="link" on.click={download_unreadable(text)}>
-            "Download what couldn't be read"
-          </button>
+          "This browser also has earlier work that couldn't be read. It isn't in a backup, but it may be possible to mend it."
         </p>
+        <div class="row">
+          <button on.click={download_unreadable(text)}>
+            <Icon name={icons.download}/>"Download what couldn't be read"
+          </button>
+          <button on.click={discard(text)}>
+            <Icon name={icons.trash_2}/>"Discard what couldn't be read"
+          </button>
+        </div>
       }
       <Problem text={@problem}/>
       <footer class="row">

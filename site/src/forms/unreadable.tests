@@ -88,6 +88,7 @@ test "all unreadable work can be discarded, a piece at a time, and what's on the
     tab.click(discard)
     tab.click("Discard")
     _ = pieces.remove(pieces.find(piece) else panic("that was offered twice"))
+    expect tab.has_text(role(:dialog), "there's another piece") == not pieces.is_empty()
     stored =
       tab.stored_keys(:local).filter(it => it != key).filter_map(it => tab.stored(:local, it))
     expect stored.sorted() == pieces.sorted()
@@ -110,6 +111,23 @@ test "a failed save only points to unreadable work while there is some" {
   discarding.click("Discard")
   discarding.click("Close")
   expect tab.has_text(role(:alert), "couldn't save") and not tab.has_text(role(:alert), pointer)
+}
+
+test "if there's still no room after discarding, the work is saved once there is" {
+  tab = open_tab(carabids)
+  live_through(tab, :failed_save, "damaged")
+  tab.set_storage_full(true)
+  tab.click("Backup")
+  tab.click(discard)
+  tab.click("Discard")
+  tab.click("Close")
+  expect tab.texts(role(:alert)) == [
+    "This browser couldn't save your last change. Download a backup, so that you don't lose your work.",
+  ]
+  tab.set_storage_full(false)
+  tab.click("Keep 20 Carabidae")
+  tab.reload()
+  expect balance(tab) == ["48", "0", "27", "21", "0"] and tab.stored_keys(:local) == [key]
 }
 
 test "a yes discards nothing that she wasn't asked about, and erases no other tab's work" {
