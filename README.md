@@ -319,8 +319,9 @@ one species is tested with names that are built in the same way.
 - "Short form" stays ticked from one list to the next, in that tab, until it's unticked or reloaded.
 - In the short form, a primary type loses its note and its lot like any other beetle, and a drawn
   paratype loses its yellow label. What's kept is headed by its loan's number, which went with the lots.
-- A lot has at most 9,999 beetles. A browser has room for some 50,000 in all, and the page says so if
-  a save fails.
+- A lot has at most 9,999 beetles. Chromium has room for about 20,000 in all, once each has a catalog
+  number and has been sent, and for fewer with long notes. More fit while they're unnumbered and on the
+  desk, but sending them then takes more room. The page says so if a save fails.
 
 ## Limits
 
