@@ -252,7 +252,8 @@ pub fn Ledger.remove_loan(edit self, id: LoanId, shown: Loan, shown_lots: Map<Lo
   // No filed row counts on its lots, so each still agrees with the lots once they're gone.
   prove every _, lot in @lots {
     every by: ShipmentId {
-      lot.loan != id or (lot.count_settled(by, :returned) == 0 and lot.count_settled(by, :kept) == 0)
+      lot.loan != id
+        or (lot.count_settled(by, :returned) == 0 and lot.count_settled(by, :kept) == 0)
     }
   }
 
