@@ -54,12 +54,15 @@ task notice_what_was_moved {
   @unread_keys = find_unread_keys()
 }
 
-fn find_unread_keys() -> List<Text> { Storage.keys(:local).filter(it => it.starts_with(unread_key)) }
+fn find_unread_keys() -> List<Text> {
+  Storage.keys(:local).filter(it => it.starts_with(unread_key))
+}
 
 fn unreadable_keys() -> List<Text> {
   // After a failed save this tab doesn't hear of others, and one may have saved good work since.
   is_still_unreadable = @is_unreadable
-    and Storage.get(:local, saved_key) is some(text) and json.try_decode<Workspace>(text) is none
+    and Storage.get(:local, saved_key) is some(text)
+    and json.try_decode<Workspace>(text) is none
   var keys = find_unread_keys()
   if is_still_unreadable { keys.insert(0, saved_key) }
   keys
@@ -76,8 +79,9 @@ pub fn discard_unreadable(shown: Str) {
   for key in keys { _ = Storage.set(:local, key, none) }
   @unread_keys = find_unread_keys()
 
-  // If it had been moved aside, another tab may have saved in its place, and `set` would erase that.
-  // A tab that didn't hear of the move can't save over that work, and trying would make a new copy.
+  // If it had been moved aside, another tab may have saved in its place, and `set` would erase
+  // that. A tab that didn't hear of the move can't save over that work, and trying would make a new
+  // copy.
   if keys.has(saved_key) {
     @saved.set(on_the_page)
   } else if not @is_unreadable {
