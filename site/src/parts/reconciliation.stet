@@ -1,5 +1,6 @@
 // The part of a packing list that a museum checks against its own invoices.
 import locale
+import unicode
 import ../rules/packing { Account, PackingList }
 import ../rules/paperwork { Terms, lot_number }
 import ../rules/short_form { enclosed_by_name }
@@ -62,7 +63,7 @@ view Row(number: Int, account: Account, is_short: Bool) {
   <tr>
     <td>
       <span class="as-lent">"{number}. " <Name name={account.entry.label}/></span> " "
-      <small class="muted">{account.entry.details}</small>
+      <Details text={account.entry.details}/>
       for i, line in enclosed key i {
         <div class="returned-as">"{line.count} as " <Determination specimen={line.item}/></div>
       }
@@ -75,6 +76,24 @@ view Row(number: Int, account: Account, is_short: Bool) {
     </td>
     <Figures borrowed={account.entry.borrowed} tally={account.tally}/>
   </tr>
+}
+
+// A run of catalog numbers wraps at its commas, so that no number is cut in two.
+view Details(text: Str) {
+  <small class="muted">
+    for i, part in text.split(',').list() key i {
+      if i > 0 {
+        ","
+        // The comma in "1,800 m" is part of its figure.
+        if not is_thousands(part) { <wbr/> }
+      }
+      <span>{part}</span>
+    }
+  </small>
+}
+
+fn is_thousands(text: Str) -> Bool {
+  unicode.split_prefix_where(text, it => it.is_digit()).0.size == 3
 }
 
 view Figures(borrowed: Int, tally: Tally) {

@@ -25,7 +25,7 @@ fn tallest(tab: BrowserTab, selector: Str) -> F64 {
 
 fn expect_it_fits(tab: BrowserTab) {
   expect not tab.overflows_horizontally(css("html"))
-  expect not tab.overflows_horizontally(css(".sheet, .sheet *"))
+  expect not tab.overflows_horizontally(css(".sheet, .sheet :not(wbr)"))
   sheet = tab.bounding_box(css(".sheet"))
   for it in tab.bounding_boxes(css(".sheet .number")) {
     expect sheet.x <= it.x and it.x + it.width <= sheet.x + sheet.width + 0.5
@@ -71,6 +71,7 @@ test "twenty catalog numbers without spaces leave the reconciliation on the shee
   in_every_way(tab, "", () => {
     expect_it_fits(tab)
     expect tab.has_text(css(".reconciliation"), numbers)
+    expect tallest(tab, ".reconciliation tr:nth-child(3) small span") < 25.0
     expect tab.texts(css(".reconciliation th.number"))
       == ["Borrowed", "Returned earlier", "Enclosed", "Kept", "Still held"]
     expect figures(tab) == ["52 0 0 0 52", "30 0 0 0 30", "20 0 20 0 0", "102 0 20 0 82"]
