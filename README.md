@@ -142,7 +142,8 @@ if it's typed again, and spelling never changes a count or an owner.
 - **Any other name is a genus and its species,** so "agra  Lucens" is *Agra lucens*. What comes after
   them keeps its capitals, and a name with its author is a different name from one without.
 - **A species is in lower case and italics,** even if it has an accent or follows a subgenus. So
-  "Carabus Mülleri" is *Carabus mülleri*. A name with a subgenus has its own total.
+  "Carabus Mülleri" is *Carabus mülleri*. One that runs into punctuation, as in "Agra lucens?", is
+  left upright. A name with a subgenus has its own total.
 - **A one-word subgenus before a species is spelled like a genus,** and is upright. So "CARABUS
   (MORPHOCARABUS) MONILIS" is *Carabus* (Morphocarabus) *monilis*. There "s. str.", "sensu lato" and
   the like are in lower case. "Lebia (black)" and "Agra (Agridia) Sp. 1" have no species, and stay as typed.

@@ -1,5 +1,8 @@
 # Reviews
 
+These have since been fixed: the first review's bugs 1 and 3, both of the second's, and README.md's
+figure of 50,000 beetles. The other points still stand.
+
 ## 2027-01-09, of commit 844e238
 
 I read the code and its claims, and drove the built page in Chromium. I tried double clicks, two
