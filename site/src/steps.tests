@@ -4,10 +4,24 @@ import test_tabs { BrowserTab, css, role }
 // In the example, this is Kestrel Bay's lot of 48 Carabidae.
 pub const carabids = "/lots/3"
 
-// Thornleigh's packing list, and the two lots of its only loan.
-pub const thornleigh = "/packing?museum=13"
+// The two lots of Thornleigh's only loan.
 pub const staphylinids = "/lots/15"
 pub const chrysomelids = "/lots/16"
+
+// Each museum's packing list.
+pub const kestrel_bay = "/packing?museum=1"
+pub const valdoro = "/packing?museum=8"
+pub const thornleigh = "/packing?museum=13"
+
+// This isn't taken from the store, so that a test fails if the page starts to look elsewhere.
+pub const saved_key = "beetle-loans"
+
+pub fn saved_work(tab: BrowserTab) -> Text? { tab.stored(:local, saved_key) }
+
+// Saves as another tab would. Unless it `is_heard`, this tab goes on showing what it had.
+pub fn set_saved_work(tab: BrowserTab, text: Str?, is_heard: Bool = true) {
+  tab.store(:local, saved_key, text, is_heard: is_heard)
+}
 
 // The figures for borrowed, sent back, packed, kept and on the desk.
 pub fn balance(tab: BrowserTab) -> List<Text> { tab.texts(css(".balance dd")) }
@@ -47,21 +61,23 @@ pub fn figures(tab: BrowserTab) -> List<Text> {
   tab.texts(css(".reconciliation td.number")).chunks(5).list().map(row => row.join(" "))
 }
 
-pub fn csv_of(tab: BrowserTab) -> Text {
-  tab.click("Download as CSV")
+pub fn download(tab: BrowserTab, button: Str) -> Text {
+  tab.click(button)
   tab.downloads().last()?.text() else panic("it was just downloaded")
 }
 
-// Records the first museum's parcel as sent today.
-pub fn send(tab: BrowserTab) {
-  tab.click("Packing")
-  tab.click("Mark as sent")
-  tab.click("Record shipment")
+pub fn csv_of(tab: BrowserTab) -> Text { download(tab, "Download as CSV") }
+
+pub fn worksheet_of(tab: BrowserTab) -> Text {
+  tab.click("Desk")
+  download(tab, "Download worksheet")
 }
 
-pub fn send_to(tab: BrowserTab, packing_list: Str) {
-  tab.visit(packing_list)
+// Records the packing list that's shown as sent, today unless it's given a date.
+pub fn send(tab: BrowserTab, date: Str = "", tracking: Str = "") {
   tab.click("Mark as sent")
+  if not date.is_empty() { tab.type("Date sent", date) }
+  if not tracking.is_empty() { tab.type("Tracking number", tracking) }
   tab.click("Record shipment")
 }
 

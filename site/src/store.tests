@@ -1,5 +1,5 @@
 import test_tabs { BrowserTab, open_tab, role }
-import ./steps { balance, carabids, divide, trays }
+import ./steps { balance, carabids, divide, kestrel_bay, saved_work, set_saved_work, trays }
 
 with test_tabs
 
@@ -56,7 +56,7 @@ test "a tab that hasn't yet heard of another's work neither overwrites it nor un
   tab.click("Return 9 Calleida vespertina")
   elsewhere.click("Return 9 Calleida vespertina")
   elsewhere.click("Keep 20 Carabidae")
-  tab.store(:local, "beetle-loans", elsewhere.stored(:local, "beetle-loans"), is_heard: false)
+  set_saved_work(tab, saved_work(elsewhere), is_heard: false)
   tab.click(each("Undo", "Return 20 Carabidae"))
   tab.reload()
   expect balance(tab) == ["48", "0", "27", "21", "0"]
@@ -65,7 +65,7 @@ test "a tab that hasn't yet heard of another's work neither overwrites it nor un
 test "saved data that breaks a rule isn't loaded" {
   tab = open_tab(carabids)
   tab.click("Return 9 Calleida vespertina")
-  good = tab.stored(:local, "beetle-loans") else panic("it was just saved")
+  good = saved_work(tab) else panic("it was just saved")
   (right, wrong) = each(
     (`"borrowed":48`, `"borrowed":47`),
     (`KBM 40217","fate":"returned"`, `KBM 40217","fate":"kept"`),
@@ -74,18 +74,18 @@ test "saved data that breaks a rule isn't loaded" {
   )
 
   expect not tab.is_visible(role(:alert))
-  tab.store(:local, "beetle-loans", good.replace(right, wrong))
+  set_saved_work(tab, good.replace(right, wrong))
   tab.reload()
   expect tab.has_text(role(:alert), "couldn't be read")
 }
 
 test "saved data whose filed list doesn't add up isn't loaded" {
-  tab = open_tab("/")
+  tab = open_tab(kestrel_bay)
   steps.send(tab)
-  good = tab.stored(:local, "beetle-loans") else panic("it was just saved")
+  good = saved_work(tab) else panic("it was just saved")
   tab.reload()
   expect not tab.is_visible(role(:alert))
-  tab.store(:local, "beetle-loans", good.replace(`"packed":18`, `"packed":3`))
+  set_saved_work(tab, good.replace(`"packed":18`, `"packed":3`))
   tab.reload()
   expect tab.has_text(role(:alert), "couldn't be read")
 }
@@ -131,12 +131,11 @@ test "no form saves over a change that it didn't show, and each saves once it's 
   elsewhere.click(form.button)
   elsewhere.type(form.theirs, form.typed)
   elsewhere.click("Save")
-  theirs = elsewhere.stored(:local, "beetle-loans")
-  tab.store(:local, "beetle-loans", theirs, is_heard: each(true, false))
+  theirs = saved_work(elsewhere)
+  set_saved_work(tab, theirs, is_heard: each(true, false))
   for _ in 0..2 {
     tab.click("Save")
-    expect tab.stored(:local, "beetle-loans") == theirs
-      and tab.has_text(role(:alert), "another tab")
+    expect saved_work(tab) == theirs and tab.has_text(role(:alert), "another tab")
   }
 
   tab.click("Cancel")

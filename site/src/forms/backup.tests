@@ -1,13 +1,13 @@
 import test_tabs { BrowserTab, css, open_tab, role }
 import ../steps {
-  add_loan, add_lot, add_museum, balance, carabids, divide, figures, mark_holotype, rename, restore,
-  rows, send, trays,
+  add_loan, add_lot, add_museum, balance, carabids, divide, figures, kestrel_bay, mark_holotype,
+  rename, restore, rows, saved_work, send, set_saved_work, trays,
 }
 
 with test_tabs
 
 test "a backup carries the lots and the filed lists to another browser" {
-  tab = open_tab("/")
+  tab = open_tab(kestrel_bay)
   send(tab)
   filed = tab.address()
   tab.click("Backup")
@@ -69,6 +69,7 @@ test "a loan goes from its paperwork to an empty desk" {
   tab.click("Dytiscidae")
   divide(tab, "9 Dytiscidae", 2, "Agabus palustris", "Keeping")
   divide(tab, "7 Dytiscidae", 7, "Agabus palustris", "Going back")
+  tab.click("Packing")
   send(tab)
   expect figures(tab) == ["9 0 7 2 0", "9 0 7 2 0"]
   tab.click("Desk")
@@ -144,6 +145,7 @@ test "types that would now be refused are restored, can be sent, and block no ot
     tab.click("Return 1 {name} (holotype)")
   }
 
+  tab.click("Packing")
   send(tab)
   expect tab.address().starts_with("/shipments/")
   expect tab.texts(css(".contents")) == ["33 specimens in 3 boxes"]
@@ -187,9 +189,9 @@ test "saved work that couldn't be read can be downloaded, even after it's been s
   tab.click("Return 9 Calleida vespertina")
   tab.click("Backup")
   expect not tab.is_visible("Download what couldn't be read")
-  good = tab.stored(:local, "beetle-loans") else panic("it was just saved")
+  good = saved_work(tab) else panic("it was just saved")
   damaged = good.replace(`"borrowed":48`, `"borrowed":47`)
-  tab.store(:local, "beetle-loans", damaged)
+  set_saved_work(tab, damaged)
   tab.reload()
   if each(false, true) {
     tab.click("Keep 20 Carabidae")

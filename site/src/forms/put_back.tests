@@ -1,12 +1,12 @@
 import test_tabs { BrowserTab, css, open_tab, role }
 import ../steps {
-  balance, carabids, figures, mark_holotype, put_back, reopen, restore, send, send_to, trays,
+  balance, carabids, download, figures, kestrel_bay, mark_holotype, put_back, reopen, restore,
+  saved_work, send, trays, valdoro,
 }
 
 with test_tabs
 
-// Valdoro's packing list, and its lot of 44 weevils, of which 3 Cholus palmarum are kept.
-const valdoro = "/packing?museum=8"
+// Valdoro's lot of 44 weevils, of which 3 Cholus palmarum are kept.
 const weevils = "/lots/11"
 
 fn no_longer_kept(tab: BrowserTab) -> List<Text> {
@@ -15,20 +15,19 @@ fn no_longer_kept(tab: BrowserTab) -> List<Text> {
 
 fn expect_backup_to_restore(tab: BrowserTab) {
   tab.click("Backup")
-  tab.click("Download a backup")
-  backup = tab.downloads().last()?.text() else panic("it was just downloaded")
+  backup = download(tab, "Download a backup")
   tab.click("Close")
   other = open_tab("/", browser: "laptop")
   restore(other, backup)
   other.click("Restore")
-  expect other.stored(:local, "beetle-loans") == tab.stored(:local, "beetle-loans")
+  expect saved_work(other) == saved_work(tab)
   other.close()
 }
 
 test "kept beetles are put back and returned, and only the next list says they're no longer kept" {
   set_time_limit(180s)
-  tab = open_tab("/")
-  send_to(tab, valdoro)
+  tab = open_tab(valdoro)
+  send(tab)
   first = tab.address()
   tab.visit(weevils)
   put_back(tab, "3 Cholus palmarum", 2)
@@ -51,7 +50,8 @@ test "kept beetles are put back and returned, and only the next list says they'r
   expect figures(tab)[1] == "44 0 17 3 24" and no_longer_kept(tab).is_empty()
   expect tab.texts(css(".retained li")) == ["3 Cholus palmarum P-0931, lot 2"]
 
-  send_to(tab, valdoro)
+  tab.visit(valdoro)
+  send(tab)
   expect no_longer_kept(tab).size == 1
   tab.visit(weevils)
   tab.click("Return 12 Heilipus ocellifer")
@@ -62,7 +62,7 @@ test "kept beetles are put back and returned, and only the next list says they'r
 
 test "a kept paratype becomes a holotype, and stays on the desk when its parcel is reopened" {
   set_time_limit(120s)
-  tab = open_tab("/")
+  tab = open_tab(kestrel_bay)
   send(tab)
   filed = tab.address()
   tab.visit(carabids)
@@ -79,8 +79,8 @@ test "a kept paratype becomes a holotype, and stays on the desk when its parcel 
 }
 
 test "one that's kept again is still counted as no longer kept, and is reported anew" {
-  tab = open_tab("/")
-  send_to(tab, valdoro)
+  tab = open_tab(valdoro)
+  send(tab)
   tab.visit(weevils)
   put_back(tab, "3 Cholus palmarum", 1)
   tab.click("Keep 1 Cholus palmarum")
@@ -93,8 +93,8 @@ test "one that's kept again is still counted as no longer kept, and is reported 
 
 test "a count that isn't there is explained, and two tabs can't put back the same beetles" {
   set_time_limit(120s)
-  first = open_tab("/")
-  send_to(first, valdoro)
+  first = open_tab(valdoro)
+  send(first)
   first.visit(weevils)
   put_back(first, "3 Cholus palmarum", 0)
   expect first.texts(role(:alert)) == ["Say how many to put back, from 1 to 3."]

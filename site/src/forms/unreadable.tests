@@ -1,19 +1,18 @@
 // Saved work that can't be read takes up room, until she discards it.
 import test_tabs { BrowserTab, css, open_tab, role }
-import ../steps { balance, carabids, paste_into_l07, restore }
+import ../steps {
+  balance, carabids, download, paste_into_l07, restore, saved_key, saved_work, set_saved_work,
+}
 
 with test_tabs
 
-const key = "beetle-loans"
-const download = "Download what couldn't be read"
+const download_it = "Download what couldn't be read"
 const discard = "Discard what couldn't be read"
 const pointer = "Work that couldn't be read is taking up room, and you can discard it in Backup."
 
 // What the Backup dialog, which is open, offers as unreadable.
 fn offered(tab: BrowserTab) -> Text? {
-  if not tab.is_visible(download) { return none }
-  tab.click(download)
-  tab.downloads().last()?.text()
+  if tab.is_visible(download_it) { download(tab, download_it) } else { none }
 }
 
 // This fills more than half of Chromium's real storage, so a second copy doesn't fit.
@@ -21,9 +20,9 @@ test "once large unreadable work is discarded, a backup or an empty desk is save
   set_time_limit(300s)
   tab = open_tab("/")
   paste_into_l07(tab, "9999 Carabidae\n".repeat(5))
-  backup = tab.stored(:local, key) else panic("it was just saved")
+  backup = saved_work(tab) else panic("it was just saved")
   damaged = backup[..backup.size - 5]
-  tab.store(:local, key, damaged)
+  set_saved_work(tab, damaged)
   tab.visit("/")
   is_restored = each(true, false)
   if is_restored {
@@ -48,14 +47,14 @@ test "once large unreadable work is discarded, a backup or an empty desk is save
   tab.visit("/")
   expect if is_restored { balance(tab)[0] == "50,283" } else { tab.is_visible("Enter your loans") }
   tab.click("Backup")
-  expect offered(tab) is none and tab.stored_keys(:local) == [key]
+  expect offered(tab) is none and tab.stored_keys(:local) == [saved_key]
 }
 
 // Each way that the page can come to have unreadable work.
 type Past = damaged | saved_over | failed_save
 
 fn live_through(tab: BrowserTab, past: Past, text: Str) {
-  tab.store(:local, key, text)
+  set_saved_work(tab, text)
   tab.reload()
   if past == :damaged { return }
   tab.set_storage_full(past == :failed_save)
@@ -90,7 +89,7 @@ test "all unreadable work can be discarded, a piece at a time, and what's on the
     _ = pieces.remove(pieces.find(piece) else panic("that was offered twice"))
     expect tab.has_text(role(:dialog), "there's another piece") == not pieces.is_empty()
     stored =
-      tab.stored_keys(:local).filter(it => it != key).filter_map(it => tab.stored(:local, it))
+      tab.stored_keys(:local).filter(it => it != saved_key).filter_map(it => tab.stored(:local, it))
     expect stored.sorted() == pieces.sorted()
     expect balance(open_tab(carabids)) == on_the_page
   }
@@ -127,7 +126,7 @@ test "if there's still no room after discarding, the work is saved once there is
   tab.set_storage_full(false)
   tab.click("Keep 20 Carabidae")
   tab.reload()
-  expect balance(tab) == ["48", "0", "27", "21", "0"] and tab.stored_keys(:local) == [key]
+  expect balance(tab) == ["48", "0", "27", "21", "0"] and tab.stored_keys(:local) == [saved_key]
 }
 
 test "a yes discards nothing that she wasn't asked about, and erases no other tab's work" {
@@ -139,13 +138,14 @@ test "a yes discards nothing that she wasn't asked about, and erases no other ta
   other = open_tab("/lots/5")
   other.click("Return 8 Agrilus smaragdulus")
   is_replaced = each(false, true)
-  if is_replaced { other.store(:local, "{key}.unread", "something else") }
+  if is_replaced { other.store(:local, "{saved_key}.unread", "something else") }
   tab.click("Discard")
   expect tab.has_text(css("body"), "Nothing was deleted") == is_replaced
-  expect tab.stored(:local, "{key}.unread") == if is_replaced { "something else" } else { none }
+  expect tab.stored(:local, "{saved_key}.unread")
+    == if is_replaced { "something else" } else { none }
   tab.click("Close")
   tab.click("Backup")
-  expect offered(tab) == tab.stored(:local, "{key}.unread")
+  expect offered(tab) == tab.stored(:local, "{saved_key}.unread")
   other.reload()
   expect balance(other) == ["14", "0", "8", "0", "6"]
 }

@@ -2,17 +2,11 @@
 import csv
 import test_tabs { BrowserTab, css, open_tab, role }
 import ../steps {
-  add_lot, carabids, chrysomelids, figures, mark_holotype, put_back, restore, send, send_to,
-  staphylinids, thornleigh,
+  add_lot, carabids, chrysomelids, figures, kestrel_bay, mark_holotype, put_back, restore,
+  saved_work, send, set_saved_work, staphylinids, thornleigh, valdoro, worksheet_of,
 }
 
 with test_tabs
-
-fn download(tab: BrowserTab) -> Text {
-  tab.click("Desk")
-  tab.click("Download worksheet")
-  tab.downloads().last()?.text() else panic("it was just downloaded")
-}
 
 fn cells_of(worksheet: Str) -> List<List<Text>> {
   csv.rows(worksheet, ',') catch _ { panic("that isn't CSV") }
@@ -54,12 +48,12 @@ fn expect_no_change(tab: BrowserTab, text: Str) {
 
 // Tries to apply it all the same, and returns the faults that are listed.
 fn refused(tab: BrowserTab, text: Str) -> List<Text> {
-  saved = tab.stored(:local, "beetle-loans")
+  saved = saved_work(tab)
   paste(tab, text)
   typed = tab.value(field)
   tab.click("Apply")
   expect tab.texts(role(:alert)) == ["Nothing was applied. Mend the faults first."]
-  expect tab.stored(:local, "beetle-loans") == saved and tab.value(field) == typed
+  expect saved_work(tab) == saved and tab.value(field) == typed
   expect previewed(tab).is_empty()
   tab.texts(css(".faults li"))
 }
@@ -68,9 +62,6 @@ fn contents_of(tab: BrowserTab, packing_list: Str) -> Text {
   tab.visit(packing_list)
   tab.texts(css(".contents")).join("")
 }
-
-const kestrel_bay = "/packing?museum=1"
-const valdoro = "/packing?museum=8"
 
 const stenus: List<Text> = [
   "TUIC|L-07, lot 1|Staphylinidae|stenus  Clarus|holotype|♂|1|going back",
@@ -142,7 +133,7 @@ test "a fresh worksheet would change nothing, as CSV or with tabs" {
     tab.click("Restore")
   }
 
-  worksheet = download(tab)
+  worksheet = worksheet_of(tab)
   expect_no_change(tab, worksheet)
   expect_no_change(tab, with_tabs(rows_of(worksheet)))
   expect_no_change(tab, with_tabs(rows_of(worksheet)).replace("'+", "+"))
@@ -248,7 +239,11 @@ test "any fault refuses the whole paste, and all are listed" {
 test "a new primary type follows the usual rules" {
   set_time_limit(120s)
   tab = open_tab("/")
-  if each(false, true) { send(tab) }
+  if each(false, true) {
+    tab.click("Packing")
+    send(tab)
+  }
+
   expect refused(tab, with_tabs(stenus_with(0, "going back", "Keeping")))
     == ["Line 2: A primary type belongs in its museum, and can't be kept."]
   expect refused(tab, with_tabs(stenus_with(0, "|1|", "|2|")).replace("15", "14"))
@@ -268,7 +263,7 @@ test "a new primary type follows the usual rules" {
 test "a paste can move and annotate a holotype, but not rename or unmark it" {
   set_time_limit(120s)
   tab = open_tab("/")
-  rows = rows_of(download(tab))
+  rows = rows_of(worksheet_of(tab))
   holotype = "Agra noctiluca|Holotype|♀, MHNV 882|1|On the desk"
   for wrong in [holotype.replace("Holotype", "Paratype"), holotype.replace("noctiluca", "nova")] {
     expect refused(tab, with_tabs(rows.map(it => it.replace(holotype, wrong)))) == [
@@ -295,7 +290,7 @@ test "saved types that would now be refused can be moved by a paste, but not men
   tab = open_tab("/")
   restore(tab, three_more_holotypes)
   tab.click("Restore")
-  text = with_tabs(rows_of(download(tab)))
+  text = with_tabs(rows_of(worksheet_of(tab)))
   expect refused(tab, text.replace("cf. Agra lucens", "Agra nova")) == [
     "KBM E-114, lot 1 needs a row for its holotype of cf. Agra lucens. A paste can't rename or unmark a primary type.",
   ]
@@ -307,16 +302,17 @@ test "saved types that would now be refused can be moved by a paste, but not men
 test "what's been sent leaves the worksheet, and what's put back returns to it" {
   set_time_limit(120s)
   tab = open_tab("/")
-  stale = download(tab)
+  stale = worksheet_of(tab)
+  tab.click("Packing")
   send(tab)
   (filed, as_filed) = (tab.address(), tab.texts(css(".parcel")))
   expect refused(tab, stale)
     .has("KBM E-114, lot 1 has 29 unsettled beetles, but its rows come to 48.")
   tab.click("Cancel")
-  expect size_of(download(tab)) == (21, 257)
+  expect size_of(worksheet_of(tab)) == (21, 257)
   tab.visit(carabids)
   put_back(tab, "1 Agra lucens (paratype)", 1)
-  worksheet = download(tab)
+  worksheet = worksheet_of(tab)
   expect size_of(worksheet) == (22, 258)
 
   paste(tab, worksheet.replace("Paratype,,1,On the desk", "Paratype,,1,Going back"))
@@ -337,9 +333,10 @@ fn delete_first_lot_of_l07(tab: BrowserTab) {
 test "a lot keeps its number when the one before it is struck" {
   tab = open_tab(chrysomelids)
   tab.click("Return 12 Platyphora gemmata")
-  send_to(tab, thornleigh)
+  tab.visit(thornleigh)
+  send(tab)
   delete_first_lot_of_l07(tab)
-  expect rows_of(download(tab)).filter(it => it.starts_with("TUIC"))
+  expect rows_of(worksheet_of(tab)).filter(it => it.starts_with("TUIC"))
     == ["TUIC|L-07, lot 2|Chrysomelidae|Chrysomelidae|||18|On the desk"]
   expect tab.texts(css(".loan:nth-of-type(3) .lot-number")) == ["Lot 2"]
   tab.click("Chrysomelidae")
@@ -375,19 +372,19 @@ fn preview_and_return_elsewhere(is_heard: Bool) -> BrowserTab {
   (tab, elsewhere) = (open_tab("/"), open_tab(staphylinids, browser: "laptop"))
   paste(tab, with_tabs(stenus))
   elsewhere.click("Return 52 Staphylinidae")
-  tab.store(:local, "beetle-loans", elsewhere.stored(:local, "beetle-loans"), is_heard: is_heard)
+  set_saved_work(tab, saved_work(elsewhere), is_heard: is_heard)
   tab
 }
 
 test "if another tab changes a previewed lot, the first try only warns, even by a double click" {
   set_time_limit(120s)
   tab = preview_and_return_elsewhere(each(true, false))
-  theirs = tab.stored(:local, "beetle-loans")
+  theirs = saved_work(tab)
 
   // In a short window, the warning doesn't move the button from under the pointer.
   tab.resize(800, 500)
   if each(false, true) { tab.double_click("Apply") } else { tab.click("Apply") }
-  expect tab.stored(:local, "beetle-loans") == theirs and tab.texts(role(:alert)) == [warning]
+  expect saved_work(tab) == theirs and tab.texts(role(:alert)) == [warning]
   expect previewed(tab).has("Staphylinidae Going back Emptied 52 0")
   tab.click("Apply")
   expect contents_of(tab, thornleigh) == "35 specimens in 3 boxes"
@@ -447,7 +444,7 @@ test "a row with text beyond the last heading is a fault, but blank cells there 
   ]
   paste(tab, start + each(`"male, dry"`, `"male, dry",,`))
   tab.click("Apply")
-  expect rows_of(download(tab))
+  expect rows_of(worksheet_of(tab))
     .has("TUIC|L-07, lot 1|Staphylinidae|Stenus clarus||male, dry|52|On the desk")
 }
 
@@ -472,5 +469,5 @@ test "a note keeps an apostrophe of its own, and a no-break space counts as a sp
   tab.visit(staphylinids)
   expect steps.trays(tab, "returned") == ["50 Stenus clarus '98 trip"]
   expect steps.trays(tab, "held") == ["1 Stenus clarus + vial", "1 Stenus clarus 007"]
-  expect_no_change(tab, download(tab))
+  expect_no_change(tab, worksheet_of(tab))
 }

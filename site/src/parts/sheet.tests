@@ -1,11 +1,13 @@
 // The short form of a packing list. Each test starts from the example loans.
 import test_tabs { BrowserTab, css, open_tab, role }
 import ../rules/fixtures { pasted }
-import ../steps { add_lot, chrysomelids, csv_of, divide, figures, rename, restore, thornleigh }
+import ../steps {
+  add_lot, chrysomelids, csv_of, divide, figures, rename, restore, saved_work, send, thornleigh,
+  valdoro,
+}
 
 with test_tabs
 
-const valdoro = "/packing?museum=8"
 const checkbox = "Short form"
 
 fn lines(tab: BrowserTab, selector: Str) -> List<Text> { tab.texts(css(selector)) }
@@ -70,10 +72,10 @@ test "the short form has no paratype labels or lots, and says what it is" {
 
 test "ticking it isn't saved or a step to undo, and a reload gives the full list" {
   tab = open_tab(valdoro)
-  (full, saved) = (lines(tab, ".sheet"), tab.stored(:local, "beetle-loans"))
+  (full, saved) = (lines(tab, ".sheet"), saved_work(tab))
   tab.click(checkbox)
   expect lines(tab, ".sheet") != full and tab.is_disabled("Undo")
-  expect tab.stored(:local, "beetle-loans") == saved and tab.address() == valdoro
+  expect saved_work(tab) == saved and tab.address() == valdoro
   tab.click(checkbox)
   expect lines(tab, ".sheet") == full and tab.is_disabled("Undo")
   tab.click(checkbox)
@@ -154,13 +156,6 @@ test "it stays ticked for the next museum's list, but isn't ticked in another ta
   expect not other.is_checked(checkbox) and totals(other)[0] == "5 Agra lucens Paratype"
 }
 
-// Marks the list that's shown as sent, and returns what's then saved.
-fn file_list(tab: BrowserTab) -> Text? {
-  tab.click("Mark as sent")
-  tab.click("Record shipment")
-  tab.stored(:local, "beetle-loans")
-}
-
 test "the CSV and what's filed are the full list, even while it's ticked" {
   set_time_limit(120s)
   tab = short_form_of_stenus()
@@ -168,7 +163,9 @@ test "the CSV and what's filed are the full list, even while it's ticked" {
   paste_rows(unticked, stenus)
   csv = csv_of(unticked)
   expect csv_of(tab) == csv and csv.contains("TUIC 1")
-  expect file_list(tab) == file_list(unticked)
+  send(tab)
+  send(unticked)
+  expect saved_work(tab) == saved_work(unticked)
   expect tab.is_checked(checkbox) and csv_of(tab) == csv
   tab.click(checkbox)
   expect in_box(tab, 1) == [
@@ -183,7 +180,7 @@ test "the CSV and what's filed are the full list, even while it's ticked" {
 test "a filed list's short form has the names that it was sent with" {
   set_time_limit(120s)
   tab = short_form_of_stenus()
-  _ = file_list(tab)
+  send(tab)
   (filed, short) = (tab.address(), lines(tab, ".sheet"))
   tab.click("Species")
   rename(tab, "Stenus clarus", "Stenus obscurus")

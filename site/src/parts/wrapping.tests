@@ -6,7 +6,7 @@ import ../rules/ledger { Ledger }
 import ../rules/lot { Entry }
 import ../rules/paperwork { Museum, Terms }
 import ../rules/specimen { Specimen }
-import ../steps { figures, paste_into_l07, thornleigh }
+import ../steps { figures, paste_into_l07, send, set_saved_work, thornleigh }
 import ../workspace { Workspace }
 
 with test_tabs
@@ -42,11 +42,7 @@ fn expect_it_fits(tab: BrowserTab) {
 // Checks the list that's shown in both forms and on each medium, and again once it's been filed.
 fn in_every_way(tab: BrowserTab, tracking: Str, check: fn()) {
   for is_filed in [false, true] {
-    if is_filed {
-      tab.click("Mark as sent")
-      tab.type("Tracking number", tracking)
-      tab.click("Record shipment")
-    }
+    if is_filed { send(tab, tracking: tracking) }
 
     for _ in 0..2 {
       for medium in Medium.all {
@@ -131,7 +127,7 @@ test "any text on a list wraps, or all of it at once, and leaves the figures who
   at = each(0..Field.all.size + 1)
   long: List<Field> = if Field.all.get(at) is some(one) { [one] } else { Field.all }
   tab = open_tab("/packing")
-  tab.store(:local, "beetle-loans", json.encode(Workspace { ledger: ledger_with(long) }))
+  set_saved_work(tab, json.encode(Workspace { ledger: ledger_with(long) }))
   in_every_way(tab, text_for(:tracking, long), () => {
     expect_it_fits(tab)
     expect figures(tab) == ["1012 0 1001 11 0", "1012 0 1001 11 0"]

@@ -1,7 +1,7 @@
 // While one tab asks whether to delete a lot or a loan, another makes each kind of change.
 import json
 import test_tabs { BrowserTab, css, open_tab }
-import ../steps { add_loan, add_lot, add_museum, carabids, divide }
+import ../steps { add_loan, add_lot, add_museum, carabids, divide, saved_work, set_saved_work }
 import ../workspace { Workspace }
 
 with test_tabs
@@ -79,19 +79,19 @@ fn make(tab: BrowserTab, change: Change) {
 }
 
 fn borrowed_in_all(tab: BrowserTab) -> Int {
-  saved = json.try_decode<Workspace>(tab.stored(:local, "beetle-loans") else "")
+  saved = json.try_decode<Workspace>(saved_work(tab) else "")
   (saved else panic("it's been saved")).ledger.lots.values().sum(lot => lot.entry.borrowed)
 }
 
 // Says yes, expects it to delete that many beetles or else nothing at all, and takes that back.
 fn expect_deleted(asked: BrowserTab, beetles: Int) {
-  saved = asked.stored(:local, "beetle-loans")
+  saved = saved_work(asked)
   before = borrowed_in_all(asked)
   asked.click("Delete")
   expect asked.has_text(css("body"), "Nothing was deleted") == (beetles == 0)
   expect borrowed_in_all(asked) == before - beetles
   if beetles > 0 { asked.click("Undo") }
-  expect asked.stored(:local, "beetle-loans") == saved
+  expect saved_work(asked) == saved
 }
 
 test "a yes deletes what she was asked about, unless that has changed or gone" {
@@ -119,10 +119,10 @@ test "a tab that hasn't yet heard of another's work deletes none of it" {
     for _ in 0..2 { add_lot(elsewhere, "5", "Elateridae") }
   }
 
-  theirs = elsewhere.stored(:local, "beetle-loans")
-  tab.store(:local, "beetle-loans", theirs, is_heard: false)
+  theirs = saved_work(elsewhere)
+  set_saved_work(tab, theirs, is_heard: false)
   tab.click(button)
   if button != "Delete FEN" { tab.click("Delete") }
-  expect tab.stored(:local, "beetle-loans") == theirs
+  expect saved_work(tab) == theirs
   expect tab.has_text(css("body"), "Nothing was deleted")
 }

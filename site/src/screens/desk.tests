@@ -1,5 +1,5 @@
 import test_tabs { css, open_tab, wait }
-import ../steps { chrysomelids, put_back, send, send_to, staphylinids, thornleigh }
+import ../steps { chrysomelids, put_back, send, staphylinids, thornleigh }
 
 with test_tabs
 
@@ -80,6 +80,7 @@ test "a lot leaves the desk once nothing of it is owed" {
   tab.click("Keep 6 Chrysobothris ardens")
   tab.click("Desk")
   expect tab.texts(css(".loan:first-of-type h3")) == ["Carabidae", "Cerambycidae", "Buprestidae"]
+  tab.click("Packing")
   send(tab)
   tab.click("Desk")
   expect tab.texts(css(".loan:first-of-type h3")) == ["Carabidae", "Cerambycidae"]
@@ -91,7 +92,8 @@ test "a loan whose last beetles are kept stays due, and on the desk, until its m
   tab.click("Return 52 Staphylinidae")
   tab.visit(chrysomelids)
   tab.click("Return 18 Chrysomelidae")
-  send_to(tab, thornleigh)
+  tab.visit(thornleigh)
+  send(tab)
   tab.visit(chrysomelids)
   tab.click("Keep 12 Platyphora gemmata")
   expect tab.texts(css(".due")) == ["Due Aug 8, 2027 in 160 days"]
@@ -102,7 +104,8 @@ test "a loan whose last beetles are kept stays due, and on the desk, until its m
   expect tab.texts(css(".loan:nth-of-type(3) :is(h2 small, h3, .waiting)"))
     == ["Loan L-07", "Chrysomelidae", "12 kept, not yet reported"]
 
-  send_to(tab, thornleigh)
+  tab.visit(thornleigh)
+  send(tab)
   expect tab.texts(css(".contents")) == ["No specimens enclosed"]
   tab.click("Loans")
   expect tab.texts(state) == ["Nothing owed"]

@@ -1,7 +1,7 @@
 import test_tabs { BrowserTab, css, open_tab, role }
 import ../steps {
-  add_loan, add_lot, balance, carabids, chrysomelids, csv_of, figures, paste_into_l07, rows, send,
-  send_to, thornleigh,
+  add_loan, add_lot, balance, carabids, chrysomelids, csv_of, figures, kestrel_bay, paste_into_l07,
+  rows, send, thornleigh,
 }
 
 with test_tabs
@@ -77,7 +77,7 @@ test "deleting a lot or a loan asks first, and can be undone" {
 }
 
 test "what has been sent can't be deleted" {
-  tab = open_tab("/")
+  tab = open_tab(kestrel_bay)
   send(tab)
   tab.visit(first_loan)
   expect rows(tab)[0] == "1 Carabidae Peru, canopy fogging 48 18 0 1 29"
@@ -97,7 +97,8 @@ test "a lot that a sent list showed as held is struck, and the others keep their
   set_time_limit(120s)
   tab = open_tab(chrysomelids)
   tab.click("Return 12 Platyphora gemmata")
-  send_to(tab, thornleigh)
+  tab.visit(thornleigh)
+  send(tab)
   (filed, sheet) = (tab.address(), tab.texts(css(".sheet")))
   replace_first_lot_of_l07(tab)
   expect rows(tab) == ["2 Chrysomelidae Costa Rica, swept 30 12 0 0 18", "3 Buprestidae 5 0 0 0 5"]
@@ -109,7 +110,8 @@ test "a lot that a sent list showed as held is struck, and the others keep their
   expect tab.texts(css(".as-lent")) == ["2. Chrysomelidae", "3. Buprestidae"]
   expect figures(tab) == ["30 12 18 0 0", "5 0 0 0 5", "35 12 18 0 5"]
   expect tab.texts(css(".struck")) == ["Lot 1 has been struck from the record."]
-  send_to(tab, thornleigh)
+  tab.visit(thornleigh)
+  send(tab)
   expect tab.texts(css(".struck")) == ["Lot 1 has been struck from the record."]
   tab.visit(filed)
   expect tab.texts(css(".sheet")) == sheet

@@ -1,5 +1,5 @@
 import test_tabs { css, open_tab, role }
-import ../steps { carabids, divide, figures, paste_into_l07, thornleigh }
+import ../steps { carabids, csv_of, divide, figures, paste_into_l07, thornleigh }
 
 with test_tabs
 
@@ -95,8 +95,7 @@ test "a museum with nothing packed has no list" {
 
 test "the CSV has a row for each line of each box, and for what's kept" {
   tab = open_tab("/packing")
-  tab.click("Download as CSV")
-  expect tab.downloads()[0].text().lines() == [
+  expect csv_of(tab).lines() == [
     "Lot,Lent as,Name,Type status,Note,Specimens,Where",
     `"E-114, lot 1",Carabidae,Agra lucens,Holotype,"♂, KBM 40217",1,Box 1`,
     `"E-114, lot 1",Carabidae,Agra lucens,Paratype,,6,Box 2`,
@@ -125,8 +124,7 @@ test "a qualified name has its own total after the plain name, with the qualifie
   ]
 
   expect tab.texts(css(".species i"))[2..4] == ["Agra lucens", "Lebia"]
-  tab.click("Download as CSV")
-  expect tab.downloads()[0].text().lines()[3..5] == [
+  expect csv_of(tab).lines()[3..5] == [
     `"E-114, lot 1",Carabidae,cf. Agra lucens,,,2,Box 2`,
     `"E-114, lot 1",Carabidae,nr. Lebia,,,5,Box 2`,
   ]

@@ -1,5 +1,8 @@
 import test_tabs { css, open_tab, role }
-import ../steps { balance, carabids, csv_of, divide, figures, rename, reopen, send, trays }
+import ../steps {
+  balance, carabids, csv_of, divide, figures, kestrel_bay, rename, reopen, saved_work, send,
+  set_saved_work, trays,
+}
 
 with test_tabs
 
@@ -22,7 +25,7 @@ test "a shipment is filed, and its beetles count as sent back" {
 }
 
 test "a lot shows what's been settled, and only what was kept can be put back" {
-  tab = open_tab("/")
+  tab = open_tab(kestrel_bay)
   send(tab)
   tab.visit(carabids)
   expect trays(tab, "returned").is_empty() and trays(tab, "kept").is_empty()
@@ -36,7 +39,7 @@ test "a lot shows what's been settled, and only what was kept can be put back" {
 
 test "a filed list keeps the old name, its lot shows both, and reopening gives back the new one" {
   set_time_limit(120s)
-  tab = open_tab("/")
+  tab = open_tab(kestrel_bay)
   send(tab)
   (filed, sheet, csv) = (tab.address(), tab.texts(css(".sheet")), csv_of(tab))
   tab.click("Species")
@@ -62,7 +65,7 @@ test "a filed list keeps the old name, its lot shows both, and reopening gives b
 }
 
 test "a second list counts the first as returned earlier, and the filed one doesn't change" {
-  tab = open_tab("/")
+  tab = open_tab(kestrel_bay)
   send(tab)
   filed = tab.address()
   tab.visit(carabids)
@@ -80,6 +83,7 @@ test "a loan leaves the desk once the last of it is sent, and later lists leave 
   tab.click("Return 22 Carabidae")
   tab.click("Desk")
   expect tab.is_visible("Loan E-231")
+  tab.click("Packing")
   send(tab)
   expect tab.texts(css(".outcome"))[1] == "Nothing is still held, so this closes the loan."
   tab.click("Desk")
@@ -91,11 +95,12 @@ test "a loan leaves the desk once the last of it is sent, and later lists leave 
 }
 
 test "only the latest parcel can be reopened, which puts its beetles back on the packing list" {
-  tab = open_tab("/")
+  tab = open_tab(kestrel_bay)
   send(tab)
   first = tab.address()
   tab.visit(carabids)
   tab.click("Return 9 Calleida vespertina")
+  tab.click("Packing")
   send(tab)
   second = tab.address()
   tab.visit(first)
@@ -108,15 +113,12 @@ test "only the latest parcel can be reopened, which puts its beetles back on the
 
 test "reopening asks first, with the date and the tracking number, and Undo brings both back" {
   tab = open_tab("/packing")
-  tab.click("Mark as sent")
-  tab.type("Date sent", "2027-02-27")
-  tab.type("Tracking number", "RX 4471")
-  tab.click("Record shipment")
-  (filed, saved) = (tab.address(), tab.stored(:local, "beetle-loans"))
+  send(tab, date: "2027-02-27", tracking: "RX 4471")
+  (filed, saved) = (tab.address(), saved_work(tab))
   tab.click("Reopen this parcel")
   expect tab.has_text(css("dialog"), "sent Feb 27, 2027, and its tracking number, RX 4471.")
   tab.click("Cancel")
-  expect (tab.address(), tab.stored(:local, "beetle-loans")) == (filed, saved)
+  expect (tab.address(), saved_work(tab)) == (filed, saved)
   reopen(tab)
   expect tab.is_visible("Mark as sent") and tab.count(css(".shipments li")) == 0
   tab.click("Undo")
@@ -125,23 +127,21 @@ test "reopening asks first, with the date and the tracking number, and Undo brin
 }
 
 test "a yes doesn't withdraw a parcel that another tab has sent in place of the one asked about" {
-  elsewhere = open_tab("/")
+  elsewhere = open_tab(kestrel_bay)
   send(elsewhere)
   tab = open_tab(elsewhere.address())
   tab.click("Reopen this parcel")
   expect tab.has_text(css("dialog"), "the list that was sent Mar 1, 2027. Its beetles")
   elsewhere.click("Undo")
   elsewhere.click("Packing")
-  elsewhere.click("Mark as sent")
-  elsewhere.type("Tracking number", "RX 4471")
-  elsewhere.click("Record shipment")
+  send(elsewhere, tracking: "RX 4471")
   tab.click("Reopen")
   expect tab.screen().contains("This list has just been changed in another tab.")
   expect tab.texts(css(".dated")) == ["Sent Mar 1, 2027 Tracking RX 4471"]
 }
 
 test "undoing a shipment withdraws its list, and undoing a reopening files it again" {
-  tab = open_tab("/")
+  tab = open_tab(kestrel_bay)
   send(tab)
   filed = tab.address()
   tab.click("Undo")
@@ -158,6 +158,7 @@ test "undoing a shipment withdraws its list, and undoing a reopening files it ag
 test "a parcel that another tab has just recorded isn't recorded twice" {
   (first, second) = (open_tab("/packing"), open_tab("/"))
   first.click("Mark as sent")
+  second.click("Packing")
   send(second)
   expect not first.is_visible("Record shipment")
   expect first.count(css(".shipments li")) == 1
@@ -168,7 +169,7 @@ test "a list that another tab has just changed isn't filed unseen" {
   elsewhere.click("Return 9 Calleida vespertina")
   tab = open_tab("/packing")
   tab.click("Mark as sent")
-  tab.store(:local, "beetle-loans", elsewhere.stored(:local, "beetle-loans"), is_heard: false)
+  set_saved_work(tab, saved_work(elsewhere), is_heard: false)
   expect tab.has_text(css(".summary"), "30 specimens in 3 boxes")
   tab.click("Record shipment")
   expect tab.count(css(".shipments li")) == 0
@@ -205,10 +206,10 @@ test "a list that changes in any way while the dialog is open is only filed afte
   elsewhere.click(button)
   elsewhere.type(field, typed)
   elsewhere.click(accept)
-  theirs = elsewhere.stored(:local, "beetle-loans")
-  tab.store(:local, "beetle-loans", theirs, is_heard: each(true, false))
+  theirs = saved_work(elsewhere)
+  set_saved_work(tab, theirs, is_heard: each(true, false))
   tab.click("Record shipment")
-  expect tab.stored(:local, "beetle-loans") == theirs
+  expect saved_work(tab) == theirs
   expect tab.has_text(role(:alert), "Check it against the parcel first.")
   tab.click("Record shipment")
   expect tab.texts(css(".dated")) == ["Sent Mar 1, 2027 Tracking RX 42"]

@@ -1,5 +1,5 @@
 import test_tabs { BrowserTab, css, open_tab, role, wait }
-import ../steps { carabids, mark_holotype, paste_into_l07, rename, rows, send }
+import ../steps { carabids, kestrel_bay, mark_holotype, paste_into_l07, rename, rows, send }
 
 with test_tabs
 
@@ -17,7 +17,7 @@ test "each owner's total is what it lent, by present name" {
 }
 
 test "a species is totaled across its owners, with its holotype still by itself" {
-  tab = open_tab("/")
+  tab = open_tab(kestrel_bay)
   send(tab)
   tab.click("Species")
   tab.click("By species")
@@ -46,7 +46,7 @@ test "a species is renamed in every museum's lots, and no beetle changes owner" 
 }
 
 test "beetles that have been sent are renamed too, even if all of their species has gone" {
-  tab = open_tab("/")
+  tab = open_tab(kestrel_bay)
   send(tab)
   tab.click("Species")
   rename(tab, "Lebia nebulosa", "Lebia obscura")
@@ -58,7 +58,7 @@ test "beetles that have been sent are renamed too, even if all of their species 
 
 test "a species that's renamed after its holotype has gone has one total, and gets no second" {
   set_time_limit(120s)
-  tab = open_tab("/")
+  tab = open_tab(kestrel_bay)
   send(tab)
   tab.click("Species")
   rename(tab, "Agra lucens", "Agra splendens")
