@@ -120,8 +120,30 @@ pub fn paste_into_l07(tab: BrowserTab, lines: Str) {
   tab.click("Add these lots")
 }
 
-pub fn restore(tab: BrowserTab, text: Str) {
+pub const worksheet_field = "Rows from your spreadsheet, with their headings"
+
+// Leaves the dialog open at its preview.
+pub fn paste_worksheet(tab: BrowserTab, text: Str) {
+  if not tab.is_visible(role(:dialog)) {
+    tab.click("Desk")
+    tab.click("Paste worksheet")
+  }
+
+  tab.type(worksheet_field, "")
+  tab.paste(worksheet_field, text)
+}
+
+// These give 50 names, and a note each, to a lot of 1,000 Carabidae that's been added to L-07.
+pub const thousand_rows: List<Text> =
+  List.filled_by(1000, i => "TUIC|L-07, lot 3|Carabidae|Agra sp. {i % 50}||TUIC {i}|1|Going back")
+
+pub fn choose_backup(tab: BrowserTab, text: Str) {
   tab.add_file("backup.json", "application/json", text.bytes)
   tab.click("Backup")
   tab.type(css("input[type=file]"), "backup.json")
+}
+
+pub fn restore(tab: BrowserTab, text: Str) {
+  choose_backup(tab, text)
+  tab.click("Restore")
 }

@@ -1,7 +1,8 @@
 import test_tabs { BrowserTab, css, open_tab, role }
+import ../old_backups { misspelled_backup, three_more_holotypes }
 import ../steps {
-  add_loan, add_lot, add_museum, balance, carabids, divide, figures, kestrel_bay, mark_holotype,
-  rename, restore, rows, saved_work, send, set_saved_work, trays,
+  add_loan, add_lot, add_museum, balance, carabids, choose_backup, divide, figures, kestrel_bay,
+  mark_holotype, rename, restore, rows, saved_work, send, set_saved_work, trays,
 }
 
 with test_tabs
@@ -16,7 +17,7 @@ test "a backup carries the lots and the filed lists to another browser" {
   expect file.name == "beetle-loans-2027-03-01.json"
 
   other = open_tab("/", browser: "laptop")
-  restore(other, file.text())
+  choose_backup(other, file.text())
   expect other.is_visible("It has 288 beetles on 4 loans, and replaces all that's here.")
   other.click("Restore")
   expect balance(other) == ["288", "30", "22", "4", "232"] and other.count(role(:dialog)) == 0
@@ -26,7 +27,7 @@ test "a backup carries the lots and the filed lists to another browser" {
 
 test "a file that isn't a backup changes nothing" {
   tab = open_tab("/")
-  restore(tab, each("", "\{}", "Carabidae,48"))
+  choose_backup(tab, each("", "\{}", "Carabidae,48"))
   expect tab.has_text(role(:alert), "isn't a backup")
   expect balance(tab)[0] == "288"
 }
@@ -34,7 +35,7 @@ test "a file that isn't a backup changes nothing" {
 test "a backup whose filed list or settled beetles have been tampered with changes nothing" {
   tab = open_tab("/")
   (right, wrong) = each((`"held":8`, `"held":7`), (`"settled_by":5`, `"settled_by":4`))
-  restore(tab, misspelled_backup.replace(right, wrong))
+  choose_backup(tab, misspelled_backup.replace(right, wrong))
   expect tab.has_text(role(:alert), "isn't a backup")
   expect balance(tab)[0] == "288"
 }
@@ -78,14 +79,9 @@ test "a loan goes from its paperwork to an empty desk" {
   expect tab.is_visible("Nothing owed")
 }
 
-// Its loan has 12 "Undet. carabidae", of which 4 were sent, and 1 "Cf. agra lucens". The page no
-// longer spells names in that way.
-const misspelled_backup: Str = embed "misspelled_backup.json"
-
 fn open_misspelled_loan() -> BrowserTab {
   tab = open_tab("/")
   restore(tab, misspelled_backup)
-  tab.click("Restore")
   tab.visit("/loans/2")
   tab
 }
@@ -120,14 +116,9 @@ test "a saved name isn't respelled when only something else about it is changed"
   expect trays(tab, "held") == ["1 Cf. agra lucens", "1 cf. Agra lucens"]
 }
 
-// The example, as it was saved when "Agra lucens Erwin", "cf. Agra lucens" and "Carabidae" could
-// each be given a holotype in E-114.
-const three_more_holotypes: Str = embed "three_more_holotypes.json"
-
 fn open_with_three_more_holotypes() -> BrowserTab {
   tab = open_tab("/")
   restore(tab, three_more_holotypes)
-  tab.click("Restore")
   tab.visit(carabids)
   tab
 }
@@ -207,7 +198,6 @@ test "saved work that couldn't be read can be downloaded, even after it's been s
 test "a saved species keeps its capital" {
   tab = open_tab("/")
   restore(tab, misspelled_backup.replace("Cf. agra lucens", "Carabus Mülleri"))
-  tab.click("Restore")
   tab.visit("/loans/2")
   expect rows(tab)[1] == "2 Carabus Mülleri 1 0 0 0 1"
 }

@@ -19,7 +19,6 @@ fn expect_backup_to_restore(tab: BrowserTab) {
   tab.click("Close")
   other = open_tab("/", browser: "laptop")
   restore(other, backup)
-  other.click("Restore")
   expect saved_work(other) == saved_work(tab)
   other.close()
 }

@@ -27,7 +27,6 @@ test "once large unreadable work is discarded, a backup or an empty desk is save
   is_restored = each(true, false)
   if is_restored {
     restore(tab, backup)
-    tab.click("Restore")
   } else {
     tab.click("Start with my own loans")
     tab.click("Clear the desk")

@@ -1,9 +1,12 @@
 // The worksheet as she meets it on the page. Each test starts from the example loans.
 import csv
 import test_tabs { BrowserTab, css, open_tab, role }
+import ../old_backups { misspelled_backup, three_more_holotypes }
+import ../rules/fixtures { headings, pasted }
 import ../steps {
-  add_lot, carabids, chrysomelids, figures, kestrel_bay, mark_holotype, put_back, restore,
-  saved_work, send, set_saved_work, staphylinids, thornleigh, valdoro, worksheet_of,
+  add_lot, carabids, chrysomelids, figures, kestrel_bay, mark_holotype, paste_worksheet, put_back,
+  restore, saved_work, send, set_saved_work, staphylinids, thornleigh, thousand_rows, valdoro,
+  worksheet_field, worksheet_of,
 }
 
 with test_tabs
@@ -21,39 +24,23 @@ fn size_of(worksheet: Str) -> (Int, Int) {
   (rows.size, rows.sum(row => row[6].to_int() else panic("that isn't a count")))
 }
 
-const headings = "Museum|Lot|Lent as|Name|Type status|Note|Specimens|Where"
-const field = "Rows from your spreadsheet, with their headings"
-
-// A bar stands for a tab.
-fn with_tabs(rows: [Text]) -> Text { "{headings}\n{rows.join("\n")}".replace("|", "\t") }
-
-fn paste(tab: BrowserTab, text: Str) {
-  if not tab.is_visible(role(:dialog)) {
-    tab.click("Desk")
-    tab.click("Paste worksheet")
-  }
-
-  tab.type(field, "")
-  tab.paste(field, text)
-}
-
 fn previewed(tab: BrowserTab) -> List<Text> {
   tab.texts(css(".change :is(h3, p, tbody tr)")).filter(it => not it.is_empty())
 }
 
 fn expect_no_change(tab: BrowserTab, text: Str) {
-  paste(tab, text)
+  paste_worksheet(tab, text)
   expect tab.texts(css("#outcome")) == ["Nothing would change."]
 }
 
 // Tries to apply it all the same, and returns the faults that are listed.
 fn refused(tab: BrowserTab, text: Str) -> List<Text> {
   saved = saved_work(tab)
-  paste(tab, text)
-  typed = tab.value(field)
+  paste_worksheet(tab, text)
+  typed = tab.value(worksheet_field)
   tab.click("Apply")
   expect tab.texts(role(:alert)) == ["Nothing was applied. Mend the faults first."]
-  expect saved_work(tab) == saved and tab.value(field) == typed
+  expect saved_work(tab) == saved and tab.value(worksheet_field) == typed
   expect previewed(tab).is_empty()
   tab.texts(css(".faults li"))
 }
@@ -115,9 +102,6 @@ test "the worksheet has each tray that isn't settled, in the screens' order, wha
   ]
 }
 
-const misspelled_backup: Str = embed "misspelled_backup.json"
-const three_more_holotypes: Str = embed "three_more_holotypes.json"
-
 type Work = example | odd_note | misspelled | bad_types
 
 test "a fresh worksheet would change nothing, as CSV or with tabs" {
@@ -130,13 +114,12 @@ test "a fresh worksheet would change nothing, as CSV or with tabs" {
     tab.click("Apply")
   } else if work != :example {
     restore(tab, if work == :misspelled { misspelled_backup } else { three_more_holotypes })
-    tab.click("Restore")
   }
 
   worksheet = worksheet_of(tab)
   expect_no_change(tab, worksheet)
-  expect_no_change(tab, with_tabs(rows_of(worksheet)))
-  expect_no_change(tab, with_tabs(rows_of(worksheet)).replace("'+", "+"))
+  expect_no_change(tab, pasted(rows_of(worksheet)))
+  expect_no_change(tab, pasted(rows_of(worksheet)).replace("'+", "+"))
   tab.click("Apply")
   expect tab.texts(role(:alert)) == ["There's nothing to apply."]
 }
@@ -144,7 +127,7 @@ test "a fresh worksheet would change nothing, as CSV or with tabs" {
 test "a paste is previewed, applied and undone as one step" {
   set_time_limit(120s)
   tab = open_tab("/")
-  paste(tab, with_tabs(stenus))
+  paste_worksheet(tab, pasted(stenus))
   expect previewed(tab) == [
     "L-07, lot 1: Staphylinidae",
     "Thornleigh University Insect Collection. From 1 tray to 5.",
@@ -157,10 +140,10 @@ test "a paste is previewed, applied and undone as one step" {
 
   tab.click("Cancel")
   expect tab.is_disabled("Undo")
-  paste(tab, with_tabs(stenus))
+  paste_worksheet(tab, pasted(stenus))
   tab.click("Apply")
   expect tab.is_visible("The worksheet changed 1 lot.")
-  expect_no_change(tab, with_tabs(stenus))
+  expect_no_change(tab, pasted(stenus))
   tab.click("Cancel")
   tab.click("Undo")
   expect tab.texts(css(".loan:nth-of-type(3) .lot:first-child li")) == ["52 Staphylinidae"]
@@ -176,10 +159,10 @@ test "a paste is previewed, applied and undone as one step" {
 
 test "columns come in any order, and one paste can change several museums' lots" {
   tab = open_tab("/")
-  lines = with_tabs(two_museums)
+  lines = pasted(two_museums)
     .lines()
     .map(it => it.split('\t').list().map(cell => "{cell}").reversed().join("\t"))
-  paste(tab, "{lines[0]}\tLocality\n{lines[1..].join("\tPeru\n")}")
+  paste_worksheet(tab, "{lines[0]}\tLocality\n{lines[1..].join("\tPeru\n")}")
   expect previewed(tab) == [
     "E-231, lot 1: Carabidae",
     "Kestrel Bay Museum. From 2 trays to 2.",
@@ -224,13 +207,13 @@ test "any fault refuses the whole paste, and all are listed" {
     (1, "9", "2.5", "Line 3: Specimens is “2.5”. {whole}"),
     (1, "9", "", "Line 3: Specimens is blank. {whole}"),
   ] {
-    expect refused(tab, with_tabs(stenus_with(row, right, wrong) + two_museums)).join(" ") == faults
+    expect refused(tab, pasted(stenus_with(row, right, wrong) + two_museums)).join(" ") == faults
   }
 
   two_faults =
     stenus_with(1, "Paratype", "Syntype")[..4] + stenus_with(4, "Going back", "Lost")[4..]
-  expect refused(tab, with_tabs(two_faults)) == [syntype, lost]
-  no_notes = with_tabs(
+  expect refused(tab, pasted(two_faults)) == [syntype, lost]
+  no_notes = pasted(
     stenus.map(it => it.replace("|♂", "").replace("e||", "e|").replace("s||", "s|"))
   ).replace("\tNote", "")
   expect refused(tab, no_notes) == ["Line 1: No column is headed “Note”."]
@@ -244,19 +227,19 @@ test "a new primary type follows the usual rules" {
     send(tab)
   }
 
-  expect refused(tab, with_tabs(stenus_with(0, "going back", "Keeping")))
+  expect refused(tab, pasted(stenus_with(0, "going back", "Keeping")))
     == ["Line 2: A primary type belongs in its museum, and can't be kept."]
-  expect refused(tab, with_tabs(stenus_with(0, "|1|", "|2|")).replace("15", "14"))
+  expect refused(tab, pasted(stenus_with(0, "|1|", "|2|")).replace("15", "14"))
     == ["Line 2: A primary type is a single specimen, but this row has 2."]
-  expect refused(tab, with_tabs(stenus_with(0, "stenus  Clarus", "cf. Stenus clarus")))
+  expect refused(tab, pasted(stenus_with(0, "stenus  Clarus", "cf. Stenus clarus")))
     == ["Line 2: A primary type defines its species, so its name can't begin with a qualifier."]
-  expect refused(tab, with_tabs(stenus_with(0, "stenus  Clarus", "Agra lucens Erwin")))
+  expect refused(tab, pasted(stenus_with(0, "stenus  Clarus", "Agra lucens Erwin")))
     == ["Line 2: Agra lucens already has a primary type, and a species has only one."]
   rival: List<Text> = [
     "KBM|E-231, lot 1|Carabidae|Stenus clarus Sharp|Holotype||1|",
     "KBM|E-231, lot 1|Carabidae||||25|",
   ]
-  expect refused(tab, with_tabs(stenus + rival))[0]
+  expect refused(tab, pasted(stenus + rival))[0]
     == "Line 8: Stenus clarus gets a primary type on line 2, and a species has only one."
 }
 
@@ -266,14 +249,14 @@ test "a paste can move and annotate a holotype, but not rename or unmark it" {
   rows = rows_of(worksheet_of(tab))
   holotype = "Agra noctiluca|Holotype|♀, MHNV 882|1|On the desk"
   for wrong in [holotype.replace("Holotype", "Paratype"), holotype.replace("noctiluca", "nova")] {
-    expect refused(tab, with_tabs(rows.map(it => it.replace(holotype, wrong)))) == [
+    expect refused(tab, pasted(rows.map(it => it.replace(holotype, wrong)))) == [
       "MHNV P-0931, lot 1 needs a row for its holotype of Agra noctiluca. A paste can't rename or unmark a primary type.",
     ]
   }
 
-  paste(
+  paste_worksheet(
     tab,
-    with_tabs(rows.map(it => it.replace(holotype, "Agra noctiluca|Holotype|♀|1|Going back"))),
+    pasted(rows.map(it => it.replace(holotype, "Agra noctiluca|Holotype|♀|1|Going back"))),
   )
   expect previewed(tab)[2..5] == [
     "Agra noctiluca Holotype ♀ Going back New 0 1",
@@ -289,12 +272,11 @@ test "saved types that would now be refused can be moved by a paste, but not men
   set_time_limit(120s)
   tab = open_tab("/")
   restore(tab, three_more_holotypes)
-  tab.click("Restore")
-  text = with_tabs(rows_of(worksheet_of(tab)))
+  text = pasted(rows_of(worksheet_of(tab)))
   expect refused(tab, text.replace("cf. Agra lucens", "Agra nova")) == [
     "KBM E-114, lot 1 needs a row for its holotype of cf. Agra lucens. A paste can't rename or unmark a primary type.",
   ]
-  paste(tab, text.replace("Holotype\t\t1\tOn the desk", "Holotype\t\t1\tGoing back"))
+  paste_worksheet(tab, text.replace("Holotype\t\t1\tOn the desk", "Holotype\t\t1\tGoing back"))
   tab.click("Apply")
   expect contents_of(tab, kestrel_bay) == "33 specimens in 3 boxes"
 }
@@ -315,7 +297,7 @@ test "what's been sent leaves the worksheet, and what's put back returns to it" 
   worksheet = worksheet_of(tab)
   expect size_of(worksheet) == (22, 258)
 
-  paste(tab, worksheet.replace("Paratype,,1,On the desk", "Paratype,,1,Going back"))
+  paste_worksheet(tab, worksheet.replace("Paratype,,1,On the desk", "Paratype,,1,Going back"))
   tab.click("Apply")
   expect contents_of(tab, kestrel_bay) == "1 specimen in 1 box"
   expect figures(tab)[0] == "48 18 1 0 29"
@@ -341,14 +323,14 @@ test "a lot keeps its number when the one before it is struck" {
   expect tab.texts(css(".loan:nth-of-type(3) .lot-number")) == ["Lot 2"]
   tab.click("Chrysomelidae")
   expect tab.texts(css(".lot-number")) == ["Lot 2"]
-  expect refused(tab, with_tabs(["TUIC|L-07, lot 1|Chrysomelidae||||18|"]))
+  expect refused(tab, pasted(["TUIC|L-07, lot 1|Chrysomelidae||||18|"]))
     == ["Line 2: Lot is “L-07, lot 1”, and TUIC has no such lot."]
 }
 
 test "a row for a deleted lot isn't taken for the lot that has moved up to its number" {
   tab = open_tab("/")
   delete_first_lot_of_l07(tab)
-  expect refused(tab, with_tabs(["TUIC|L-07, lot 1|Staphylinidae||||30|"]))
+  expect refused(tab, pasted(["TUIC|L-07, lot 1|Staphylinidae||||30|"]))
     == ["Line 2: Lent as is “Staphylinidae”, but TUIC L-07, lot 1 was lent as Chrysomelidae."]
 }
 
@@ -359,7 +341,7 @@ test "the dialog explains the columns, and fits a phone" {
   tab.click("Paste worksheet")
   expect tab.texts(css("dialog dt")).join("|") == headings
   for row in [stenus_with(0, "♂", "m".repeat(80)), stenus_with(0, "TUIC", "m".repeat(80))] {
-    paste(tab, with_tabs(row))
+    paste_worksheet(tab, pasted(row))
     expect not tab.overflows_horizontally(css("dialog"))
     expect tab.bounding_box("Apply").y < 740
   }
@@ -370,7 +352,7 @@ const warning = "Your lots have just been changed in another tab, so nothing was
 // Previews the rows for Stenus, and then has another tab return the beetles that they're for.
 fn preview_and_return_elsewhere(is_heard: Bool) -> BrowserTab {
   (tab, elsewhere) = (open_tab("/"), open_tab(staphylinids, browser: "laptop"))
-  paste(tab, with_tabs(stenus))
+  paste_worksheet(tab, pasted(stenus))
   elsewhere.click("Return 52 Staphylinidae")
   set_saved_work(tab, saved_work(elsewhere), is_heard: is_heard)
   tab
@@ -400,7 +382,7 @@ test "the warning is brought into view from the end of a long preview" {
 
 test "editing the text doesn't slip another tab's change past her" {
   tab = preview_and_return_elsewhere(is_heard: true)
-  paste(tab, with_tabs(stenus_with(0, "♂", "♀")))
+  paste_worksheet(tab, pasted(stenus_with(0, "♂", "♀")))
   expect tab.texts(role(:alert)) == [warning]
   expect previewed(tab).has("Staphylinidae Going back Emptied 52 0")
 }
@@ -408,12 +390,12 @@ test "editing the text doesn't slip another tab's change past her" {
 test "another tab's change to some other lot is kept, and one that makes a fault shows it" {
   set_time_limit(120s)
   (tab, other) = (open_tab("/"), open_tab(carabids))
-  paste(tab, with_tabs(two_museums))
+  paste_worksheet(tab, pasted(two_museums))
   other.click("Return 9 Calleida vespertina")
   tab.click("Apply")
   expect contents_of(tab, kestrel_bay) == "45 specimens in 3 boxes"
 
-  paste(tab, with_tabs(stenus))
+  paste_worksheet(tab, pasted(stenus))
   mark_holotype(other, "20 Carabidae", "Stenus clarus Sharp")
   tab.click("Apply")
   expect tab.texts(role(:alert)) == [warning]
@@ -425,15 +407,13 @@ test "a thousand rows are applied, and survive a reload" {
   set_time_limit(180s)
   tab = open_tab("/loans/14")
   add_lot(tab, "1000", "Carabidae")
-  rows =
-    List.filled_by(1000, i => "TUIC|L-07, lot 3|Carabidae|Agra sp. {i % 50}||TUIC {i}|1|Going back")
-  paste(tab, with_tabs(rows))
+  paste_worksheet(tab, pasted(thousand_rows))
   expect tab.texts(css(".change p"))
     == ["Thornleigh University Insect Collection. From 1 tray to 1,000."]
   tab.click("Apply")
   tab.reload()
   expect contents_of(tab, thornleigh) == "1,000 specimens in 42 boxes"
-  expect_no_change(tab, with_tabs(rows))
+  expect_no_change(tab, pasted(thousand_rows))
 }
 
 test "a row with text beyond the last heading is a fault, but blank cells there aren't" {
@@ -442,7 +422,7 @@ test "a row with text beyond the last heading is a fault, but blank cells there 
   expect refused(tab, start + "male, dry") == [
     "Line 2: There's text beyond the last heading. In CSV, a cell with a comma needs quotation marks.",
   ]
-  paste(tab, start + each(`"male, dry"`, `"male, dry",,`))
+  paste_worksheet(tab, start + each(`"male, dry"`, `"male, dry",,`))
   tab.click("Apply")
   expect rows_of(worksheet_of(tab))
     .has("TUIC|L-07, lot 1|Staphylinidae|Stenus clarus||male, dry|52|On the desk")
@@ -458,7 +438,7 @@ test "a note keeps an apostrophe of its own, and a no-break space counts as a sp
 
   is_padded = each(false, true)
   tab = open_tab("/")
-  paste(tab, with_tabs(rows.map(it => if is_padded {
+  paste_worksheet(tab, pasted(rows.map(it => if is_padded {
     it
   } else {
     it.replace(" |", "|").replace("| ", "|")

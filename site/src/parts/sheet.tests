@@ -1,9 +1,10 @@
 // The short form of a packing list. Each test starts from the example loans.
 import test_tabs { BrowserTab, css, open_tab, role }
+import ../old_backups { misspelled_backup }
 import ../rules/fixtures { pasted }
 import ../steps {
-  add_lot, chrysomelids, csv_of, divide, figures, rename, restore, saved_work, send, thornleigh,
-  valdoro,
+  add_lot, chrysomelids, csv_of, divide, figures, paste_worksheet, rename, restore, saved_work,
+  send, thornleigh, thousand_rows, valdoro,
 }
 
 with test_tabs
@@ -24,15 +25,6 @@ fn enclosed_from(tab: BrowserTab, lot: Int) -> List<Text> {
   lines(tab, "tr:nth-child({lot}) .returned-as")
 }
 
-// Pastes the rows, and goes to Thornleigh's list.
-fn paste_rows(tab: BrowserTab, rows: [Text]) {
-  tab.click("Desk")
-  tab.click("Paste worksheet")
-  tab.paste("Rows from your spreadsheet, with their headings", pasted(rows))
-  tab.click("Apply")
-  tab.visit(thornleigh)
-}
-
 const stenus: List<Text> = [
   "TUIC|L-07, lot 1|Staphylinidae|Stenus clarus|Paratype|TUIC 1|1|Going back",
   "TUIC|L-07, lot 1|Staphylinidae|Stenus clarus|Paratype|TUIC 2|1|Going back",
@@ -48,7 +40,9 @@ const stenus: List<Text> = [
 
 fn short_form_of_stenus() -> BrowserTab {
   tab = open_tab("/")
-  paste_rows(tab, stenus)
+  paste_worksheet(tab, pasted(stenus))
+  tab.click("Apply")
+  tab.visit(thornleigh)
   tab.click(checkbox)
   tab
 }
@@ -160,7 +154,9 @@ test "the CSV and what's filed are the full list, even while it's ticked" {
   set_time_limit(120s)
   tab = short_form_of_stenus()
   unticked = open_tab("/", browser: "laptop")
-  paste_rows(unticked, stenus)
+  paste_worksheet(unticked, pasted(stenus))
+  unticked.click("Apply")
+  unticked.visit(thornleigh)
   csv = csv_of(unticked)
   expect csv_of(tab) == csv and csv.contains("TUIC 1")
   send(tab)
@@ -191,12 +187,9 @@ test "a filed list's short form has the names that it was sent with" {
   expect lines(tab, ".sheet") == short
 }
 
-const old_backup: Str = embed "../forms/misspelled_backup.json"
-
 test "a list that was filed long ago has a short form, and its names aren't respelled" {
   tab = open_tab("/")
-  restore(tab, old_backup)
-  tab.click("Restore")
+  restore(tab, misspelled_backup)
   tab.visit("/shipments/5")
   tab.click(checkbox)
   expect totals(tab) == ["4 Undet. carabidae"] and in_box(tab, 1) == totals(tab)
@@ -206,9 +199,9 @@ test "a list that was filed long ago has a short form, and its names aren't resp
 fn with_a_thousand_notes() -> BrowserTab {
   tab = open_tab("/loans/14")
   add_lot(tab, "1000", "Carabidae")
-  rows =
-    List.filled_by(1000, i => "TUIC|L-07, lot 3|Carabidae|Agra sp. {i % 50}||TUIC {i}|1|Going back")
-  paste_rows(tab, rows)
+  paste_worksheet(tab, pasted(thousand_rows))
+  tab.click("Apply")
+  tab.visit(thornleigh)
   tab
 }
 

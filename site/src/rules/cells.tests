@@ -1,4 +1,4 @@
-const headings = "Museum|Lot|Lent as|Name|Type status|Note|Specimens|Where"
+import ./fixtures { headings }
 
 // A bar stands for a tab.
 fn read(lines: [Text]) -> Sheet { read_sheet(lines.join("\n").replace("|", "\t")) }

@@ -1,8 +1,8 @@
-import ./fixtures {
-  agra, carabid, day, holotype, north, north_carabids, north_weevils, pasted, send_list,
-  south_carabids, two_museums, weevil,
-}
 import csv
+import ./fixtures {
+  agra, carabid, day, headings, holotype, n1, north, north_carabids, north_weevils, pasted, s1,
+  send_list, south_carabids, two_museums, weevil,
+}
 import ./lot { Entry }
 import ./paperwork { Museum, Terms }
 import ./preview { Preview, preview }
@@ -12,10 +12,6 @@ fn faults_in(ledger: Ledger, text: Str) -> List<Text> {
   _ = read_determinations(ledger, text) catch faults { return faults.all }
   []
 }
-
-// North's 10 carabids, and South's 7.
-const n1 = "N|N-1, lot 1|Carabidae"
-const s1 = "S|S-1, lot 1|Carabidae"
 
 test "a lot's rows are gathered from wherever they stand, and blanks have their meanings" {
   found = read_determinations(
@@ -118,7 +114,6 @@ test "no text is dropped from a row unless the headings' line has a cell above i
   extras: List<Extra>,
 ) {
   separator = each("\t", ",")
-  headings = "Museum|Lot|Lent as|Name|Type status|Note|Specimens|Where"
   row = each("S|\"S-1, lot 1\"|Carabidae||||7|", "|||||||")
   text = "{headings}{spare_headings.map(it => "|{it.text}").join("")}\n{row}{extras.map(it => "|{it.text}").join("")}"
   faults = faults_in(two_museums(), text.replace("|", separator))

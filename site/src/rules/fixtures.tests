@@ -1,5 +1,6 @@
 // A small ledger that the tests of the rules share.
 import time { Date }
+import ./counting { Line }
 import ./ids { LoanId, LotId, MuseumId, ShipmentId }
 import ./ledger { Ledger }
 import ./lot { Entry }
@@ -48,7 +49,15 @@ pub fn delete_loan(edit ledger: Ledger, id: LoanId) {
   ledger.remove_loan(id, copy ledger.loans[id], ledger.lots_of(id))
 }
 
-// A worksheet with these rows, in which a bar stands for a tab.
-pub fn pasted(rows: [Text]) -> Text {
-  "Museum|Lot|Lent as|Name|Type status|Note|Specimens|Where\n{rows.join("\n")}".replace("|", "\t")
+pub fn texts(lines: [Line<Specimen>]) -> List<Text> {
+  lines.map(line => "{line.count} {line.item.description()}")
 }
+
+pub const headings = "Museum|Lot|Lent as|Name|Type status|Note|Specimens|Where"
+
+// The start of a worksheet's row for North's 10 carabids, and for South's 7.
+pub const n1 = "N|N-1, lot 1|Carabidae"
+pub const s1 = "S|S-1, lot 1|Carabidae"
+
+// A worksheet with these rows, in which a bar stands for a tab.
+pub fn pasted(rows: [Text]) -> Text { "{headings}\n{rows.join("\n")}".replace("|", "\t") }

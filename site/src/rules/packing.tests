@@ -1,13 +1,9 @@
 import ./fixtures {
-  agra, carabid, holotype, north, north_carabids, north_weevils, south, south_carabids, two_museums,
-  weevil,
+  agra, carabid, holotype, north, north_carabids, north_weevils, south, south_carabids, texts,
+  two_museums, weevil,
 }
 
 fn packed(specimen: Specimen) -> Specimen { Specimen { ..specimen, fate: :returned } }
-
-fn texts(lines: [Line<Specimen>]) -> List<Text> {
-  lines.map(line => "{line.count} {line.item.description()}")
-}
 
 test "a species is totaled across a museum's lots, and never across museums" {
   var ledger = two_museums()

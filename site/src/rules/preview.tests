@@ -1,15 +1,12 @@
 import csv
 import ./fixtures {
-  agra, carabid, holotype, north, north_carabids, north_loan, north_weevils, pasted, south_carabids,
-  two_museums, weevil,
+  agra, carabid, holotype, n1, north, north_carabids, north_loan, north_weevils, pasted, s1,
+  south_carabids, two_museums, weevil,
 }
 import ./lot { Entry }
 import ./paperwork { Museum, Terms }
 import ./specimen { Fate, Status }
 import ./worksheet { Column, worksheet }
-
-const n1 = "N|N-1, lot 1|Carabidae"
-const s1 = "S|S-1, lot 1|Carabidae"
 
 test "only a lot that would change is previewed, and its changed trays come first" {
   var ledger = two_museums()

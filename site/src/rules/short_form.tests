@@ -1,15 +1,11 @@
 import ./fixtures {
-  agra, carabid, day, holotype, north, north_carabids, north_loan, north_weevils, two_museums,
-  weevil,
+  agra, carabid, day, holotype, north, north_carabids, north_loan, north_weevils, texts,
+  two_museums, weevil,
 }
 import ./lot { Entry }
 import ./packing { packing_list }
 import ./paperwork { Terms }
 import ./specimen { Status }
-
-fn texts(lines: [Line<Specimen>]) -> List<Text> {
-  lines.map(line => "{line.count} {line.item.description()}")
-}
 
 fn named(count: Int, name: Str) -> Line<Specimen> { Line { item: Specimen { name }, count } }
 
