@@ -1,7 +1,8 @@
 // Things that a person does, which several page tests share.
 import test_tabs { BrowserTab, css, role }
 
-// In the example, this is Kestrel Bay's lot of 48 Carabidae.
+// In the example, these are Kestrel Bay's loan E-114, and its lot of 48 Carabidae.
+pub const first_loan = "/loans/2"
 pub const carabids = "/lots/3"
 
 // The two lots of Thornleigh's only loan.

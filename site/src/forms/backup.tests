@@ -2,7 +2,7 @@ import test_tabs { BrowserTab, css, open_tab, role }
 import ../old_backups { misspelled_backup, three_more_holotypes }
 import ../steps {
   add_loan, add_lot, add_museum, balance, carabids, choose_backup, divide, figures, kestrel_bay,
-  mark_holotype, rename, restore, rows, saved_work, send, set_saved_work, trays,
+  mark_holotype, rename, restore, rows, send, trays,
 }
 
 with test_tabs
@@ -173,26 +173,6 @@ test "such a type can be annotated, unmarked or given an allowed name, but not a
     "1 Carabidae Holotype ♀",
     "17 Carabidae",
   ]
-}
-
-test "saved work that couldn't be read can be downloaded, even after it's been saved over" {
-  tab = open_tab("/lots/3")
-  tab.click("Return 9 Calleida vespertina")
-  tab.click("Backup")
-  expect not tab.is_visible("Download what couldn't be read")
-  good = saved_work(tab) else panic("it was just saved")
-  damaged = good.replace(`"borrowed":48`, `"borrowed":47`)
-  set_saved_work(tab, damaged)
-  tab.reload()
-  if each(false, true) {
-    tab.click("Keep 20 Carabidae")
-    tab.reload()
-  }
-
-  tab.click("Backup")
-  tab.click("Download what couldn't be read")
-  expect tab.downloads().map(it => (it.name, it.text()))
-    == [("beetle-loans-unreadable.json", damaged)]
 }
 
 test "a saved species keeps its capital" {

@@ -15,6 +15,26 @@ fn offered(tab: BrowserTab) -> Text? {
   if tab.is_visible(download_it) { download(tab, download_it) } else { none }
 }
 
+test "saved work that couldn't be read can be downloaded, even after it's been saved over" {
+  tab = open_tab(carabids)
+  tab.click("Return 9 Calleida vespertina")
+  tab.click("Backup")
+  expect not tab.is_visible(download_it)
+  good = saved_work(tab) else panic("it was just saved")
+  damaged = good.replace(`"borrowed":48`, `"borrowed":47`)
+  set_saved_work(tab, damaged)
+  tab.reload()
+  if each(false, true) {
+    tab.click("Keep 20 Carabidae")
+    tab.reload()
+  }
+
+  tab.click("Backup")
+  tab.click(download_it)
+  expect tab.downloads().map(it => (it.name, it.text()))
+    == [("beetle-loans-unreadable.json", damaged)]
+}
+
 // This fills more than half of Chromium's real storage, so a second copy doesn't fit.
 test "once large unreadable work is discarded, a backup or an empty desk is saved" {
   set_time_limit(300s)

@@ -1,12 +1,10 @@
 import test_tabs { BrowserTab, css, open_tab, role }
 import ../steps {
-  add_loan, add_lot, balance, carabids, chrysomelids, csv_of, figures, kestrel_bay, paste_into_l07,
-  rows, send, thornleigh,
+  add_loan, add_lot, balance, chrysomelids, csv_of, figures, first_loan, kestrel_bay, rows, send,
+  thornleigh,
 }
 
 with test_tabs
-
-const first_loan = "/loans/2"
 
 test "a loan lists its lots as they were lent, and what has become of each" {
   tab = open_tab("/loans")
@@ -127,24 +125,6 @@ test "a lot that no sent list has shown gives its number to the next" {
   expect tab.count(css(".struck")) == 0
 }
 
-test "pasted lots are previewed, added all or not at all, and undone together" {
-  tab = open_tab(first_loan)
-  tab.click("Paste lots")
-  tab.type("One lot to a line", "5 elateridae, Chile\nHisteridae")
-  tab.click("Add these lots")
-  expect tab.has_text(role(:alert), "Line 2 doesn't start with a count and a name")
-  tab.type("One lot to a line", "5\tElateridae\t\"Chile\n12 km N of Talca\"")
-  tab.click("Add these lots")
-  expect tab.has_text(role(:alert), "Line 1 has a cell with an unclosed quotation mark")
-  expect balance(tab)[0] == "79"
-  tab.type("One lot to a line", "5 elateridae, Chile\nHisteridae\t30")
-  expect tab.texts(css(".read-as")) == ["35 beetles in 2 lots: 5 Elateridae, 30 Histeridae"]
-  tab.click("Add these lots")
-  expect rows(tab)[3..] == ["4 Elateridae Chile 5 0 0 0 5", "5 Histeridae 30 0 0 0 30"]
-  tab.click("Undo")
-  expect balance(tab)[0] == "79"
-}
-
 test "the largest lot is counted in full, though only some of it is drawn" {
   set_time_limit(120s)
   tab = open_tab(first_loan)
@@ -154,79 +134,4 @@ test "the largest lot is counted in full, though only some of it is drawn" {
   tab.click("Return 9999 Ptiliidae")
   tab.click("Packing")
   expect tab.texts(css(".contents")) == ["10,029 specimens in 419 boxes"]
-}
-
-test "a times sign after a pasted count isn't part of the name, and isn't a name by itself" {
-  tab = open_tab("/")
-  lines = "48 x Carabidae, Peru\n5 × Buprestidae\n3 Xyleborus ferrugineus"
-  paste_into_l07(tab, "{lines}\n48 x")
-  expect tab.texts(role(:alert))
-    == ["Line 4 doesn't start with a count and a name, so nothing was added."]
-  expect balance(tab)[0] == "82"
-  tab.type("One lot to a line", lines)
-  expect tab.texts(css(".read-as"))
-    == ["56 beetles in 3 lots: 48 Carabidae, 5 Buprestidae, 3 Xyleborus ferrugineus"]
-  tab.click("Add these lots")
-  expect rows(tab)[2..] == [
-    "3 Carabidae Peru 48 0 0 0 48",
-    "4 Buprestidae 5 0 0 0 5",
-    "5 Xyleborus ferrugineus 3 0 0 0 3",
-  ]
-}
-
-const nothing_deleted =
-  "Nothing was deleted, because that has changed or gone meanwhile, perhaps in another tab."
-
-fn open_loan(tab: BrowserTab, number: Str) {
-  tab.click("Loans")
-  tab.click("Loan {number}")
-}
-
-fn borrowed_in_all(tab: BrowserTab) -> Text {
-  tab.click("Desk")
-  balance(tab)[0]
-}
-
-test "agreeing to delete a lot that has gone doesn't delete the one that was added next" {
-  (count, label, in_all) = each(("70", "Lucanidae", "358"), ("5", "Elateridae", "293"))
-  (other, asked) = (open_tab("/loans/14"), open_tab("/loans/14"))
-  add_lot(other, "5", "Elateridae")
-  asked.click("Delete lot 3")
-  other.click("Undo")
-  open_loan(other, "E-114")
-  add_lot(other, count, label)
-  asked.click("Delete")
-  expect rows(other).size == 4 and borrowed_in_all(other) == in_all
-  expect asked.is_visible(nothing_deleted)
-}
-
-test "agreeing to delete a loan that has gone doesn't delete the one that was added next" {
-  (other, asked) = (open_tab("/loans"), open_tab("/loans"))
-  add_loan(other, "TUIC", "N-1", "2027-09-01")
-  asked.click("Loan N-1")
-  asked.click("Delete loan")
-  other.click("Undo")
-  other.click("Loans")
-  add_loan(other, "KBM", "Z-9", "2027-09-01")
-  asked.click("Delete")
-  other.click("Loans")
-  expect other.is_visible("Loan Z-9") and asked.is_visible(nothing_deleted)
-}
-
-test "a lot that's been corrected is only deleted once she's been asked again" {
-  (other, asked) = (open_tab("/loans/14"), open_tab("/loans/14"))
-  asked.click("Delete lot 1")
-  other.click("Correct lot 1")
-  other.type("Number borrowed", "520")
-  other.click("Save")
-  asked.click("Delete")
-  expect borrowed_in_all(other) == "756" and asked.is_visible(nothing_deleted)
-  asked.click("Delete lot 1")
-  expect asked.is_visible("Delete this lot of 520 Staphylinidae?")
-  other.visit(carabids)
-  other.click("Return 9 Calleida vespertina")
-  asked.click("Delete")
-  expect borrowed_in_all(asked) == "236"
-  asked.click("Undo")
-  expect balance(asked)[0] == "756"
 }

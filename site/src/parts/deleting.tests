@@ -1,10 +1,64 @@
-// While one tab asks whether to delete a lot or a loan, another makes each kind of change.
+// While one tab asks whether to delete a lot or a loan, another changes things.
 import json
 import test_tabs { BrowserTab, css, open_tab }
-import ../steps { add_loan, add_lot, add_museum, carabids, divide, saved_work, set_saved_work }
+import ../steps {
+  add_loan, add_lot, add_museum, balance, carabids, divide, rows, saved_work, set_saved_work,
+}
 import ../workspace { Workspace }
 
 with test_tabs
+
+const nothing_deleted =
+  "Nothing was deleted, because that has changed or gone meanwhile, perhaps in another tab."
+
+test "agreeing to delete a lot that has gone doesn't delete the one that was added next" {
+  (count, label, in_all) = each(("70", "Lucanidae", "358"), ("5", "Elateridae", "293"))
+  (other, asked) = (open_tab("/loans/14"), open_tab("/loans/14"))
+  add_lot(other, "5", "Elateridae")
+  asked.click("Delete lot 3")
+  other.click("Undo")
+  other.click("Loans")
+  other.click("Loan E-114")
+  add_lot(other, count, label)
+  asked.click("Delete")
+  expect rows(other).size == 4
+  other.click("Desk")
+  expect balance(other)[0] == in_all
+  expect asked.is_visible(nothing_deleted)
+}
+
+test "agreeing to delete a loan that has gone doesn't delete the one that was added next" {
+  (other, asked) = (open_tab("/loans"), open_tab("/loans"))
+  add_loan(other, "TUIC", "N-1", "2027-09-01")
+  asked.click("Loan N-1")
+  asked.click("Delete loan")
+  other.click("Undo")
+  other.click("Loans")
+  add_loan(other, "KBM", "Z-9", "2027-09-01")
+  asked.click("Delete")
+  other.click("Loans")
+  expect other.is_visible("Loan Z-9") and asked.is_visible(nothing_deleted)
+}
+
+test "a lot that's been corrected is only deleted once she's been asked again" {
+  (other, asked) = (open_tab("/loans/14"), open_tab("/loans/14"))
+  asked.click("Delete lot 1")
+  other.click("Correct lot 1")
+  other.type("Number borrowed", "520")
+  other.click("Save")
+  asked.click("Delete")
+  other.click("Desk")
+  expect balance(other)[0] == "756" and asked.is_visible(nothing_deleted)
+  asked.click("Delete lot 1")
+  expect asked.is_visible("Delete this lot of 520 Staphylinidae?")
+  other.visit(carabids)
+  other.click("Return 9 Calleida vespertina")
+  asked.click("Delete")
+  asked.click("Desk")
+  expect balance(asked)[0] == "236"
+  asked.click("Undo")
+  expect balance(asked)[0] == "756"
+}
 
 // The question is about the loan N-1, or about its second lot. The columns say what a change
 // touches.
@@ -88,7 +142,7 @@ fn expect_deleted(asked: BrowserTab, beetles: Int) {
   saved = saved_work(asked)
   before = borrowed_in_all(asked)
   asked.click("Delete")
-  expect asked.has_text(css("body"), "Nothing was deleted") == (beetles == 0)
+  expect asked.has_text(css("body"), nothing_deleted) == (beetles == 0)
   expect borrowed_in_all(asked) == before - beetles
   if beetles > 0 { asked.click("Undo") }
   expect saved_work(asked) == saved
@@ -124,5 +178,5 @@ test "a tab that hasn't yet heard of another's work deletes none of it" {
   tab.click(button)
   if button != "Delete FEN" { tab.click("Delete") }
   expect saved_work(tab) == theirs
-  expect tab.has_text(css("body"), "Nothing was deleted")
+  expect tab.has_text(css("body"), nothing_deleted)
 }
