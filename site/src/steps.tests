@@ -37,11 +37,15 @@ pub fn divide(tab: BrowserTab, tray: Str, count: Int, name: Str, fate: Str = "On
   tab.click("Apply")
 }
 
-pub fn mark_holotype(tab: BrowserTab, tray: Str, name: Str) {
+pub fn mark_type(tab: BrowserTab, tray: Str, name: Str, status: Str) {
   tab.click("Name or divide {tray}")
   tab.type("Name", name)
-  tab.type("Type status", "Holotype")
+  tab.type("Type status", status)
   tab.click("Apply")
+}
+
+pub fn mark_holotype(tab: BrowserTab, tray: Str, name: Str) {
+  mark_type(tab, tray, name, "Holotype")
 }
 
 pub fn put_back(tab: BrowserTab, reported: Str, count: Int) {
@@ -98,6 +102,19 @@ pub fn add_loan(tab: BrowserTab, code: Str, number: Str, due: Str) {
   tab.click("Add a loan from {code}")
   tab.type("Loan number", number)
   tab.type("Due back", due)
+  tab.click("Save")
+}
+
+// Gives Kestrel Bay this name and code, and its loan E-114 this number.
+pub fn correct_kestrel_bay(tab: BrowserTab, name: Str, code: Str, number: Str) {
+  tab.click("Loans")
+  tab.click("Edit KBM")
+  tab.type("Name", name)
+  tab.type("Short code", code)
+  tab.click("Save")
+  tab.click("Loan E-114")
+  tab.click("Edit loan")
+  tab.type("Loan number", number)
   tab.click("Save")
 }
 

@@ -4,9 +4,9 @@ import test_tabs { BrowserTab, css, open_tab, role }
 import ../old_backups { misspelled_backup, three_more_holotypes }
 import ../rules/fixtures { headings, pasted }
 import ../steps {
-  add_lot, carabids, chrysomelids, figures, kestrel_bay, mark_holotype, paste_worksheet, put_back,
-  restore, saved_work, send, set_saved_work, staphylinids, thornleigh, thousand_rows, valdoro,
-  worksheet_field, worksheet_of,
+  add_lot, carabids, chrysomelids, correct_kestrel_bay, figures, kestrel_bay, mark_holotype,
+  paste_worksheet, put_back, restore, saved_work, send, set_saved_work, staphylinids, thornleigh,
+  thousand_rows, valdoro, worksheet_field, worksheet_of,
 }
 
 with test_tabs
@@ -332,6 +332,27 @@ test "a row for a deleted lot isn't taken for the lot that has moved up to its n
   delete_first_lot_of_l07(tab)
   expect refused(tab, pasted(["TUIC|L-07, lot 1|Staphylinidae||||30|"]))
     == ["Line 2: Lent as is “Staphylinidae”, but TUIC L-07, lot 1 was lent as Chrysomelidae."]
+}
+
+test "a row has to give its museum's present code, and its loan's present number" {
+  tab = open_tab("/")
+  correct_kestrel_bay(tab, "Kestrel Bay Museum", "KBMX", "E-1")
+  text = pasted(["KBM|E-114, lot 3|Buprestidae||||14|", "KBMX|E-114, lot 3|Buprestidae||||14|"])
+  expect refused(tab, text) == [
+    "Line 2: Museum is “KBM”, which isn't the code of any of your museums.",
+    "Line 3: Lot is “E-114, lot 3”, and KBMX has no such lot.",
+  ]
+}
+
+test "an empty desk's worksheet has only its headings, and would change nothing" {
+  tab = open_tab("/")
+  tab.click("Start with my own loans")
+  tab.click("Clear the desk")
+  worksheet = worksheet_of(tab)
+  expect cells_of(worksheet).map(row => row.join("|")) == [headings]
+  expect_no_change(tab, worksheet)
+  tab.click("Apply")
+  expect tab.texts(role(:alert)) == ["There's nothing to apply."]
 }
 
 test "the dialog explains the columns, and fits a phone" {

@@ -1,5 +1,5 @@
 import test_tabs { css, open_tab, role }
-import ../steps { balance, carabids, divide, trays }
+import ../steps { balance, carabids, divide, staphylinids, trays }
 
 with test_tabs
 
@@ -133,4 +133,15 @@ test "a name that's copied from a PDF is the species that it looks like" {
   tab.click("Apply")
   expect tab.texts(role(:alert))
     == ["Agra lucens already has a primary type, and a species has only one."]
+}
+
+test "a placeholder, a doubted species and a code are each left upright" {
+  tab = open_tab(staphylinids)
+  for named, name in ["agra Near lucens", "Agra Lucens?", "Agra Ce"] {
+    divide(tab, "{52 - named} Staphylinidae", 1, name)
+  }
+
+  expect trays(tab, "held")
+    == ["1 Agra Ce", "1 Agra lucens?", "1 Agra near lucens", "49 Staphylinidae"]
+  expect tab.texts(css(".fate-held h3 i")) == ["Agra", "Agra", "Agra", "lucens"]
 }

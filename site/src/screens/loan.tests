@@ -1,7 +1,7 @@
 import test_tabs { BrowserTab, css, open_tab, role }
 import ../steps {
   add_loan, add_lot, balance, chrysomelids, csv_of, figures, first_loan, kestrel_bay, rows, send,
-  thornleigh,
+  thornleigh, worksheet_of,
 }
 
 with test_tabs
@@ -123,6 +123,41 @@ test "a lot that no sent list has shown gives its number to the next" {
   expect tab.texts(css(".box li")) == ["18 Chrysomelidae L-07, lot 1"]
   expect tab.texts(css(".as-lent")) == ["1. Chrysomelidae", "2. Buprestidae"]
   expect tab.count(css(".struck")) == 0
+}
+
+test "every screen, the worksheet and the list pass over the same struck numbers" {
+  set_time_limit(120s)
+  tab = open_tab("/loans/14")
+  add_lot(tab, "5", "Elateridae")
+  add_lot(tab, "7", "Lucanidae")
+  tab.visit(chrysomelids)
+  tab.click("Return 12 Platyphora gemmata")
+  tab.visit(thornleigh)
+  send(tab)
+  tab.visit("/loans/14")
+  for number in [3, 1] {
+    tab.click("Delete lot {number}")
+    tab.click("Delete")
+  }
+
+  add_lot(tab, "2", "Histeridae")
+  expect rows(tab).map(row => row.first_bytes(5)) == ["2 Chr", "4 Luc", "5 His"]
+  tab.click("Histeridae")
+  expect tab.texts(css(".lot-number")) == ["Lot 5"]
+  tab.click("Return 2 Histeridae")
+  tab.click("Desk")
+  expect tab.texts(css(".loan:nth-of-type(3) .lot-number")) == ["Lot 2", "Lot 4", "Lot 5"]
+  expect worksheet_of(tab).lines().filter(it => it.starts_with("TUIC")) == [
+    `TUIC,"L-07, lot 2",Chrysomelidae,Chrysomelidae,,,18,On the desk`,
+    `TUIC,"L-07, lot 4",Lucanidae,Lucanidae,,,7,On the desk`,
+    `TUIC,"L-07, lot 5",Histeridae,Histeridae,,,2,Going back`,
+  ]
+
+  tab.visit(thornleigh)
+  expect tab.texts(css(".as-lent")) == ["2. Chrysomelidae", "4. Lucanidae", "5. Histeridae"]
+  expect tab.texts(css(".box li")) == ["2 Histeridae L-07, lot 5"]
+  expect tab.texts(css(".struck"))
+    == ["Lot 1 has been struck from the record.", "Lot 3 has been struck from the record."]
 }
 
 test "the largest lot is counted in full, though only some of it is drawn" {

@@ -1,5 +1,5 @@
 import test_tabs { css, open_tab, role }
-import ../steps { carabids, csv_of, divide, figures, paste_into_l07, thornleigh }
+import ../steps { balance, carabids, csv_of, divide, figures, paste_into_l07, thornleigh, valdoro }
 
 with test_tabs
 
@@ -30,6 +30,18 @@ test "each box lists and draws what's in it, and says which lot that came from" 
   ]
 
   expect tab.count(css(".box .beetle")) == 30
+}
+
+test "a holotype that's returned with the rest of its lot still gets a box of its own" {
+  tab = open_tab("/lots/10")
+  tab.click("Return all of these")
+  expect balance(tab) == ["36", "0", "36", "0", "0"]
+  tab.visit(valdoro)
+  expect tab.texts(css(".contents")) == ["53 specimens in 4 boxes"]
+  expect tab.texts(css(".box h4 small"))
+    == ["1 primary type", "24 specimens", "24 specimens", "4 specimens"]
+  expect tab.texts(css(".box:first-of-type li"))
+    == ["1 Agra noctiluca Holotype ♀, MHNV 882 P-0931, lot 1"]
 }
 
 test "each loan is reconciled with its paperwork, including the lots that weren't touched" {

@@ -1,7 +1,7 @@
 import test_tabs { css, open_tab, role }
 import ../steps {
-  balance, carabids, csv_of, divide, figures, kestrel_bay, rename, reopen, saved_work, send,
-  set_saved_work, trays,
+  balance, carabids, chrysomelids, correct_kestrel_bay, csv_of, divide, figures, kestrel_bay,
+  rename, reopen, saved_work, send, set_saved_work, staphylinids, thornleigh, trays,
 }
 
 with test_tabs
@@ -216,4 +216,43 @@ test "a list that changes in any way while the dialog is open is only filed afte
   elsewhere.click("Packing")
   expect tab.texts(css(".sheet :is(dd, td, .outcome)"))
     == elsewhere.texts(css(".sheet :is(dd, td, .outcome)"))
+}
+
+test "the latest parcel is the one that was recorded last, whatever its date" {
+  set_time_limit(120s)
+  tab = open_tab(staphylinids)
+  tab.click("Return 52 Staphylinidae")
+  tab.visit(thornleigh)
+  send(tab, date: "2027-02-20")
+  tab.visit(chrysomelids)
+  tab.click("Keep 12 Platyphora gemmata")
+  tab.visit(thornleigh)
+  send(tab, date: "2027-02-10")
+  expect tab.texts(css(".shipments li"))
+    == ["Feb 10, 2027 No specimens enclosed", "Feb 20, 2027 52 specimens in 3 boxes"]
+  expect tab.is_visible("Reopen this parcel")
+  expect csv_of(tab).lines()[1..] == [`"L-07, lot 2",Chrysomelidae,Platyphora gemmata,,,12,Kept`]
+  tab.click("Feb 20, 2027")
+  expect not tab.is_visible("Reopen this parcel")
+}
+
+test "a filed list keeps its museum's name and its loans' numbers, and the next has the new ones" {
+  set_time_limit(120s)
+  tab = open_tab(kestrel_bay)
+  send(tab)
+  filed = tab.address()
+  correct_kestrel_bay(tab, "Kestrel Institute", "KI", "E-500")
+  tab.visit(filed)
+  expect tab.texts(css("h1")) == ["Sent to Kestrel Bay Museum"]
+  expect tab.texts(css(".reconciliation h3"))
+    == ["Reconciliation of loan E-114", "Reconciliation of loan E-231"]
+  tab.click("Download as CSV")
+  expect tab.downloads().last()?.name == "packing-list-KBM.csv"
+
+  tab.visit(carabids)
+  tab.click("Return 9 Calleida vespertina")
+  tab.click("Packing")
+  expect tab.texts(css(".box li")) == ["9 Calleida vespertina E-500, lot 1"]
+  tab.click("Download as CSV")
+  expect tab.downloads().last()?.name == "packing-list-KI.csv"
 }

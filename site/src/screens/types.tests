@@ -1,6 +1,7 @@
 // Which names can have a primary type, as she meets that on the page.
-import test_tabs { open_tab, role }
-import ../steps { carabids, mark_holotype, rename, trays }
+import test_tabs { css, open_tab, role }
+import ../rules/fixtures { pasted }
+import ../steps { carabids, mark_holotype, mark_type, paste_worksheet, rename, staphylinids, trays }
 
 with test_tabs
 
@@ -55,4 +56,24 @@ test "a species with a holotype can be given its author everywhere, but not a qu
   expect tab.is_disabled("Undo")
   rename(tab, "Agra lucens", "Agra lucens Erwin")
   expect tab.is_visible("13 beetles are now Agra lucens Erwin.")
+}
+
+test "marking, renaming and pasting all refuse a second primary type in the same words" {
+  set_time_limit(120s)
+  why = "Carabus (Morphocarabus) mülleri already has a primary type, and a species has only one."
+  tab = open_tab(staphylinids)
+  mark_type(tab, "52 Staphylinidae", "Carabus (Morphocarabus) Mülleri", "Lectotype")
+  tab.visit("/lots/7")
+  mark_type(tab, "22 Carabidae", "CARABUS MÜLLERI Haury", "Neotype")
+  expect tab.texts(role(:alert)) == [why]
+  tab.visit("/species")
+  rename(tab, "Agra noctiluca", "carabus mülleri")
+  expect tab.texts(role(:alert)) == [why]
+  tab.click("Cancel")
+  paste_worksheet(tab, pasted([
+    "KBM|E-114, lot 3|Buprestidae|Carabus Mülleri|Neotype||1|",
+    "KBM|E-114, lot 3|Buprestidae||||13|",
+  ]))
+
+  expect tab.texts(css(".faults li")) == ["Line 2: {why}"]
 }
