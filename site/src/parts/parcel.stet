@@ -3,7 +3,7 @@ import icons { Icon }
 import locale
 import ../rules/ids { MuseumId, ShipmentId }
 import ../rules/packing { PackingList }
-import ../rules/spreadsheet
+import ../rules/packing_csv { packing_csv }
 import ../store
 import ./sheet { contents }
 
@@ -20,7 +20,7 @@ pub view Parcel(children: view(), controls: view()) {
 pub view Copies(list: PackingList) {
   fn download() {
     name = "packing-list-{list.museum.code}.csv"
-    Files.download(Files.from_bytes(name, "text/csv", spreadsheet.to_csv(list)))
+    Files.download(Files.from_bytes(name, "text/csv", packing_csv(list)))
   }
 
   <button class="primary" on.click={Window.print()}><Icon name={icons.printer}/>"Print"</button>

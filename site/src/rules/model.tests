@@ -14,7 +14,7 @@ import ./paperwork { Museum }
 import ./preview { Preview, apply, preview }
 import ./short_form { boxed_by_name, enclosed_by_name, kept_by_name, species_by_name }
 import ./specimen { Fate, Specimen, Status }
-import ./spreadsheet { to_csv }
+import ./packing_csv { packing_csv }
 import ./tally { Tally }
 import ./totals { totals_for }
 import ./worksheet { worksheet }
@@ -260,11 +260,11 @@ fn compare(ledger: Ledger, owner: MuseumId, model: Model) {
   }
 
   untold = owned.filter(it => it.fate != :held and it.parcel == 0)
-  expect beetles_in(to_csv(list)).sorted() == untold.map(it => it.in_a_spreadsheet()).sorted()
+  expect beetles_in(packing_csv(list)).sorted() == untold.map(it => it.in_a_packing_csv()).sorted()
 }
 
 // Its lot, its name, its type status, and whether it's kept.
-fn Modeled.in_a_spreadsheet(self) -> (Text, Text, Text, Bool) {
+fn Modeled.in_a_packing_csv(self) -> (Text, Text, Text, Bool) {
   source = if @lot == south_carabids {
     "S-1, lot 1"
   } else if @lot == north_weevils {
@@ -277,13 +277,13 @@ fn Modeled.in_a_spreadsheet(self) -> (Text, Text, Text, Bool) {
 }
 
 fn Modeled.in_a_worksheet(self) -> Text {
-  (source, name, status, _) = @in_a_spreadsheet()
+  (source, name, status, _) = @in_a_packing_csv()
   lent_as = if @lot == north_weevils { "Curculionidae" } else { "Carabidae" }
   "{source[..1]}|{source}|{lent_as}|{name}|{status}||1|{@fate.label}"
 }
 
-fn beetles_in(spreadsheet: Str) -> List<(Text, Text, Text, Bool)> {
-  rows = csv.rows(spreadsheet, ',') catch _ { panic("that isn't CSV") }
+fn beetles_in(text: Str) -> List<(Text, Text, Text, Bool)> {
+  rows = csv.rows(text, ',') catch _ { panic("that isn't CSV") }
   rows[1..].flat_map(row => {
     count = row[5].to_int() else panic("that isn't a count")
     List.filled(count, (row[0], row[2], row[3], row[6] == "Kept"))

@@ -1,11 +1,12 @@
 // The trays that aren't settled, as CSV, so that she can name their beetles in a spreadsheet.
 import csv
 import unicode
+import ./csv_style { specimen_cells, with_byte_order_mark }
 import ./due { open_loans }
 import ./ids { LotId }
 import ./ledger { Ledger }
 import ./paperwork { lot_title }
-import ./specimen { Fate, Specimen }
+import ./specimen { Fate }
 
 pub table Column | heading: Str {
   museum         | "Museum"
@@ -48,13 +49,12 @@ pub fn worksheet(ledger: Ledger) -> Text {
     for id, lot in ledger.lots_of(loan) {
       for tray in Fate.all.flat_map(fate => lot.trays(fate)) {
         paperwork: List<Text> = [ledger.museums[lot.owner].code, titles[id], lot.entry.label]
-        out.write_row(paperwork + cells_of(tray.item, tray.count))
+        out.write_row(paperwork + specimen_cells(tray.item, tray.count) + [tray.item.fate.label])
       }
     }
   }
 
-  // Without this mark, Excel garbles accents and the signs for male and female.
-  "\u{feff}{out.take_text()}"
+  with_byte_order_mark(out.take_text())
 }
 
 // Each lot as the worksheet's Lot column has it.
@@ -63,9 +63,4 @@ pub fn titles_of(ledger: Ledger) -> Map<LotId, Text> {
   Map.of(numbers.keys(), id => {
     (id, lot_title(ledger.loans[ledger.lots[id].loan].terms.number, numbers[id]))
   })
-}
-
-fn cells_of(specimen: Specimen, count: Int) -> List<Text> {
-  status = if specimen.status == :ordinary { "" } else { specimen.status.label }
-  [specimen.name, status, specimen.note, "{count}", specimen.fate.label]
 }

@@ -4,7 +4,7 @@ import router
 import ../app { Layout }
 import ../forms/loan { LoanDialog }
 import ../forms/entry { NewLotForm }
-import ../forms/paste { PasteDialog }
+import ../forms/invoice { InvoiceDialog }
 import ../parts/deleting { agrees_to_delete }
 import ../parts/forms { explain }
 import ../parts/labels { Balance, LoanState, Missing }
@@ -65,7 +65,7 @@ view Heading(id: LoanId, loan: Loan) {
       }
     </div>
   </header>
-  if @is_pasting { <PasteDialog loan={id} on.close={@is_pasting = false}/> }
+  if @is_pasting { <InvoiceDialog loan={id} on.close={@is_pasting = false}/> }
   if @is_editing {
     <LoanDialog
       museum={loan.museum}

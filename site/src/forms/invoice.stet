@@ -3,10 +3,10 @@ import ../parts/forms { FormDialog }
 import ../parts/labels { Name }
 import ../rules/ids { LoanId }
 import ../rules/lot { Entry }
-import ../rules/pasting { OpenQuote, UnreadableLine, read_entries }
+import ../rules/invoice { OpenQuote, UnreadableLine, read_entries }
 import ../store
 
-pub view PasteDialog(loan: LoanId, on.close) {
+pub view InvoiceDialog(loan: LoanId, on.close) {
   var text = ""
   var problem = ""
 

@@ -1,9 +1,10 @@
 // A packing list as CSV, so that a museum can load the new names into its catalog.
 import csv
+import ./csv_style { specimen_cells, with_byte_order_mark }
 import ./packing { Account, PackingList }
 import ./specimen { Specimen }
 
-pub fn to_csv(list: PackingList) -> Text {
+pub fn packing_csv(list: PackingList) -> Text {
   var out = csv.Writer.for_people(',')
   out.write_row(["Lot", "Lent as", "Name", "Type status", "Note", "Specimens", "Where"])
   for index, box in list.boxes {
@@ -19,8 +20,7 @@ pub fn to_csv(list: PackingList) -> Text {
     }
   }
 
-  // Without this mark, Excel garbles accents and the signs for male and female.
-  "\u{feff}{out.take_text()}"
+  with_byte_order_mark(out.take_text())
 }
 
 fn row(
@@ -30,14 +30,6 @@ fn row(
   count: Int,
   place: Str,
 ) -> List<Text> {
-  status = if specimen.status == :ordinary { "" } else { specimen.status.label }
-  [
-    list.source(account.lot),
-    account.entry.label,
-    specimen.name,
-    status,
-    specimen.note,
-    "{count}",
-    place,
-  ]
+  paperwork: List<Text> = [list.source(account.lot), account.entry.label]
+  paperwork + specimen_cells(specimen, count) + [place]
 }
