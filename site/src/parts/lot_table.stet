@@ -5,7 +5,6 @@ import extra/data_table
 import ../forms/entry { LotDialog }
 import ../rules/ids { LotId }
 import ../rules/lot { Lot }
-import ../rules/paperwork { lot_number }
 import ../rules/tally { Tally }
 import ../store
 import ./deleting { agrees_to_delete }
@@ -24,12 +23,12 @@ data Row {
 
 Row is fields.Fields
 
-fn rows_of(lots: Map<LotId, Lot>, struck: [Int]) -> List<Row> {
+fn rows_of(lots: Map<LotId, Lot>, numbers: Map<LotId, Int>) -> List<Row> {
   var rows = List<Row>()
   for id, lot in lots {
     rows.push(Row {
       id: Int(id),
-      number: lot_number(rows.size, struck),
+      number: numbers[id],
       label: lot.entry.label,
       details: lot.entry.details,
       borrowed: lot.entry.borrowed,
@@ -50,7 +49,7 @@ action delete_lot(id: LotId, lot: Lot) {
   store.remove_lot(id, lot) catch refusal { explain(refusal) }
 }
 
-pub view LotTable(lots: Map<LotId, Lot>, struck: [Int]) {
+pub view LotTable(lots: Map<LotId, Lot>, numbers: Map<LotId, Int>) {
   var correcting: LotId? = none
 
   live columns = [
@@ -64,7 +63,8 @@ pub view LotTable(lots: Map<LotId, Lot>, struck: [Int]) {
     data_table.actions_column("Changes", width: 104),
   ]
 
-  live table = data_table.table(rows_of(lots, struck), row => "{row.id}", @columns, is_paged: false)
+  live table =
+    data_table.table(rows_of(lots, numbers), row => "{row.id}", @columns, is_paged: false)
 
   <div class="paper">
     <data_table.Table

@@ -1,24 +1,34 @@
 // The part of a packing list that a museum checks against its own invoices.
 import locale
 import unicode
+import ../rules/ids { LotId }
 import ../rules/packing { Account, PackingList }
-import ../rules/paperwork { Terms, lot_number }
+import ../rules/paperwork { Terms }
 import ../rules/short_form { enclosed_by_name }
 import ../rules/tally { Tally, add_up }
 import ./labels { Determination, Name }
 
 pub view Reconciliation(list: PackingList, is_short: Bool) {
+  live numbers = list.lot_numbers()
+
   for id, terms in list.loans key id {
     <LoanAccounts
       terms={terms}
       accounts={list.accounts_of(id)}
+      numbers={@numbers}
       struck={list.struck_from(id)}
       is_short={is_short}
     />
   }
 }
 
-view LoanAccounts(terms: Terms, accounts: [Account], struck: [Int], is_short: Bool) {
+view LoanAccounts(
+  terms: Terms,
+  accounts: [Account],
+  numbers: Map<LotId, Int>,
+  struck: [Int],
+  is_short: Bool,
+) {
   total = add_up(accounts.map(it => it.tally))
 
   <section class="reconciliation">
@@ -33,8 +43,8 @@ view LoanAccounts(terms: Terms, accounts: [Account], struck: [Int], is_short: Bo
         </tr>
       </thead>
       <tbody>
-        for i, account in accounts key account.lot {
-          <Row number={lot_number(i, struck)} account={account} is_short={is_short}/>
+        for account in accounts key account.lot {
+          <Row number={numbers[account.lot]} account={account} is_short={is_short}/>
         }
       </tbody>
       <tfoot>

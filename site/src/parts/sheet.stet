@@ -1,6 +1,7 @@
 // A packing list, as it's printed and put in the parcel, or in its short form for the outside.
 import ../rules/boxes { ShippingBox }
 import ../rules/counting { Line }
+import ../rules/ids { LotId }
 import ../rules/packing { PackingList }
 import ../rules/short_form { boxed_by_name, kept_by_name, shortened, species_by_name }
 import ../rules/specimen { Specimen }
@@ -10,6 +11,8 @@ import ./reconciliation { Reconciliation }
 import ./shapes { shape_for }
 
 pub view Sheet(list: PackingList, dated: Str, is_short: Bool) {
+  live titles = list.lot_titles()
+
   <article class="sheet" aria-label="Packing list">
     <header>
       <hgroup>
@@ -27,11 +30,13 @@ pub view Sheet(list: PackingList, dated: Str, is_short: Bool) {
       <section>
         <h3>"Boxes"</h3>
         for i, box in list.boxes key i {
-          <BoxContents list={list} box={box} number={i + 1} is_short={is_short}/>
+          <BoxContents list={list} titles={@titles} box={box} number={i + 1} is_short={is_short}/>
         }
       </section>
     }
-    if list.newly_kept() > 0 { <Kept list={list} is_short={is_short}/> }
+    if list.newly_kept() > 0 {
+      <Kept list={list} titles={@titles} is_short={is_short}/>
+    }
     <Reconciliation list={list} is_short={is_short}/>
     <footer>
       <p>"Dead, dried insects for scientific study. No commercial value."</p>
@@ -75,7 +80,13 @@ view Species(list: PackingList, is_short: Bool) {
   </section>
 }
 
-view BoxContents(list: PackingList, box: ShippingBox, number: Int, is_short: Bool) {
+view BoxContents(
+  list: PackingList,
+  titles: Map<LotId, Text>,
+  box: ShippingBox,
+  number: Int,
+  is_short: Bool,
+) {
   drawn = share_of_drawings(list.boxes.size)
 
   <div class="box" class.for-types={box.has_primary_types()}>
@@ -106,7 +117,7 @@ view BoxContents(list: PackingList, box: ShippingBox, number: Int, is_short: Boo
           <li>
             <b>"{line.count}"</b> " "
             <span><Determination specimen={line.item.specimen}/></span> " "
-            <small>{list.source(line.item.lot)}</small>
+            <small>{titles[line.item.lot]}</small>
           </li>
         }
       }
@@ -114,7 +125,7 @@ view BoxContents(list: PackingList, box: ShippingBox, number: Int, is_short: Boo
   </div>
 }
 
-view Kept(list: PackingList, is_short: Bool) {
+view Kept(list: PackingList, titles: Map<LotId, Text>, is_short: Bool) {
   <section class="retained">
     <h3>"Kept by permission"</h3>
     for id, terms in list.loans key id {
@@ -132,7 +143,7 @@ view Kept(list: PackingList, is_short: Bool) {
               <li>
                 <b>"{line.count}"</b> " "
                 <span><Determination specimen={line.item}/></span> " "
-                <small>{list.source(account.lot)}</small>
+                <small>{titles[account.lot]}</small>
               </li>
             }
           }

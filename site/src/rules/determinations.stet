@@ -8,7 +8,6 @@ import ./lot { Count, Lot, max_lot_size }
 import ./names { is_one_word, is_qualified, species_of, tidy }
 import ./refusal { Refusal }
 import ./specimen { Fate, Specimen, Status }
-import ./worksheet { titles_of }
 
 // Each is a sentence. Those of the rows come in order, and then those of whole lots.
 pub data Faults { all: List<Text> }
@@ -21,7 +20,7 @@ data Pasted { lot: Lot, title: Text, names: Set<Text>, notes: Set<Text>, rows: L
 
 pub fn read_determinations(ledger: Ledger, text: Str) -> Map<LotId, List<Specimen>> {
   sheet = read_sheet(text)
-  titles = titles_of(ledger)
+  titles = ledger.lot_titles()
   ids = ids_by_key(ledger, titles)
   var faults = heading_faults(sheet), lots = Map<LotId, Pasted>()
 

@@ -10,8 +10,9 @@ import ./lot {
   is_reported, is_settled_by, settled,
 }
 import ./names { alphabetical_order, is_one_word, is_qualified, species_of }
+import ./numbering { lot_title, number_lots }
 import ./packing { PackingList, Shipment, packing_list }
-import ./paperwork { Loan, Museum, Terms, lot_number }
+import ./paperwork { Loan, Museum, Terms }
 import ./refusal { Refusal }
 import ./specimen { Specimen }
 
@@ -136,13 +137,12 @@ pub fn Ledger.lots_of(self, loan: LoanId) -> Map<LotId, Lot> {
 
 // Each lot's number on its loan's paperwork.
 pub fn Ledger.lot_numbers(self) -> Map<LotId, Int> {
-  var numbers = Map<LotId, Int>(), lots_before = Map<LoanId, Int>()
-  for id, lot in @lots {
-    numbers[id] = lot_number(lots_before.get_or_insert(lot.loan, 0), @loans[lot.loan].struck)
-    lots_before[lot.loan] += 1
-  }
+  number_lots(@lots.map((id, lot) => (id, lot.loan)), loan => @loans[loan].struck)
+}
 
-  numbers
+pub fn Ledger.lot_titles(self) -> Map<LotId, Text> {
+  numbers = @lot_numbers()
+  Map.of(numbers.keys(), id => (id, lot_title(@loans[@lots[id].loan].terms.number, numbers[id])))
 }
 
 // Every name that a specimen has, in alphabetical order.

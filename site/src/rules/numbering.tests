@@ -4,7 +4,6 @@ import json
 import ./fixtures {
   carabid, delete_lot, north, north_carabids, north_loan, north_weevils, send_list, two_museums,
 }
-import ./ids { LotId }
 import ./ledger { Ledger }
 import ./lot { Entry }
 import ./packing { packing_list }
@@ -60,7 +59,7 @@ test "a lot that a sent list showed is struck, and moves no other lot's number" 
     list = packing_list(ledger, north)
     expect list.struck_from(north_loan) == struck.sorted()
     for it in lots {
-      expect list.source(it.lot) == "N-1, lot {it.number}"
+      expect list.lot_titles()[it.lot] == "N-1, lot {it.number}"
       expect ledger.lot_numbers()[it.lot] == it.number
     }
   }

@@ -6,7 +6,8 @@ import ./counting { Line, listed }
 import ./ids { LoanId, LotId, MuseumId }
 import ./ledger { Ledger }
 import ./lot { Entry, Lot, is_reported, pending }
-import ./paperwork { Museum, Terms, lot_number, lot_title }
+import ./numbering { lot_title, number_lots }
+import ./paperwork { Museum, Terms }
 import ./specimen { Fate, Specimen, lines_of }
 import ./tally { Tally }
 
@@ -345,11 +346,13 @@ pub fn PackingList.struck_from(self, loan: LoanId) -> List<Int> {
   @struck.get(loan)?.sorted() else []
 }
 
-// Where a lot is on the museum's paperwork, as in "E-114, lot 2".
-pub fn PackingList.source(self, lot: LotId) -> Text {
-  account = @account(lot) else return "an unlisted lot"
-  earlier =
-    @accounts_of(account.loan).find_where(it => it.lot == lot) else panic("it's in its own loan")
-  number = lot_number(earlier, @struck_from(account.loan))
-  lot_title(@loans.get(account.loan)?.number else "An unlisted loan", number)
+// A list has a row for every lot of its loans, so these are the ledger's numbers as they were when
+// it was made.
+pub fn PackingList.lot_numbers(self) -> Map<LotId, Int> {
+  number_lots(@accounts.map(it => (it.lot, it.loan)), loan => @struck_from(loan))
+}
+
+pub fn PackingList.lot_titles(self) -> Map<LotId, Text> {
+  numbers = @lot_numbers()
+  Map.of(@accounts, it => (it.lot, lot_title(@loans[it.loan].number, numbers[it.lot])))
 }

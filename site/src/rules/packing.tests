@@ -17,7 +17,7 @@ test "a species is totaled across a museum's lots, and never across museums" {
   expect list.boxes.map(box => box.count()) == [1, 5]
   expect list.accounts.map(it => it.tally)
     == [Tally { packed: 4, held: 6 }, Tally { packed: 2, held: 2 }]
-  expect list.source(north_weevils) == "N-1, lot 2"
+  expect list.lot_titles()[north_weevils] == "N-1, lot 2"
   expect texts(packing_list(ledger, south).species) == ["6 Agra lucens"]
 }
 

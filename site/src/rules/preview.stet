@@ -6,7 +6,6 @@ import ./lot { Lot, is_redetermined }
 import ./names
 import ./refusal { Refusal }
 import ./specimen { Specimen }
-import ./worksheet { titles_of }
 
 // `beetles` are to replace the unsettled ones of `lot`.
 pub data Change { museum: Text, title: Text, lot: Lot, beetles: List<Specimen> }
@@ -21,7 +20,7 @@ pub fn preview(ledger: Ledger, text: Str) -> Preview {
   claim every id, change in result.changes { ledger.lots.get(id) == change.lot }
 
   wanted = read_determinations(ledger, text) catch faults { return Preview { faults: faults.all } }
-  titles = titles_of(ledger)
+  titles = ledger.lot_titles()
   var changes = Map<LotId, Change>()
   for id, beetles in wanted {
     lot = ledger.lots[id]

@@ -3,9 +3,7 @@ import csv
 import unicode
 import ./csv_style { specimen_cells, with_byte_order_mark }
 import ./due { open_loans }
-import ./ids { LotId }
 import ./ledger { Ledger }
-import ./paperwork { lot_title }
 import ./specimen { Fate }
 
 pub table Column | heading: Str {
@@ -44,7 +42,7 @@ fn leading_apostrophes(text: Str) -> Int {
 pub fn worksheet(ledger: Ledger) -> Text {
   var out = writer()
   out.write_row(Column.all.map(it => "{it.heading}"))
-  titles = titles_of(ledger)
+  titles = ledger.lot_titles()
   for loan in open_loans(ledger) {
     for id, lot in ledger.lots_of(loan) {
       for tray in Fate.all.flat_map(fate => lot.trays(fate)) {
@@ -55,12 +53,4 @@ pub fn worksheet(ledger: Ledger) -> Text {
   }
 
   with_byte_order_mark(out.take_text())
-}
-
-// Each lot as the worksheet's Lot column has it.
-pub fn titles_of(ledger: Ledger) -> Map<LotId, Text> {
-  numbers = ledger.lot_numbers()
-  Map.of(numbers.keys(), id => {
-    (id, lot_title(ledger.loans[ledger.lots[id].loan].terms.number, numbers[id]))
-  })
 }

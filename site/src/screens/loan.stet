@@ -21,7 +21,7 @@ view LoanScreen(number: Int) at "/loans/{number}" in Layout {
     lots = store.ledger.lots_of(id)
     <Heading id={id} loan={loan}/>
     if not lots.is_empty() { <Balance lots={lots.values()}/> }
-    <LotTable lots={lots} struck={loan.struck}/>
+    <LotTable lots={lots} numbers={store.ledger.lot_numbers()}/>
     <NewLotForm loan={id}/>
   } else {
     <Missing thing="loan"/>
@@ -65,7 +65,9 @@ view Heading(id: LoanId, loan: Loan) {
       }
     </div>
   </header>
-  if @is_pasting { <InvoiceDialog loan={id} on.close={@is_pasting = false}/> }
+  if @is_pasting {
+    <InvoiceDialog loan={id} on.close={@is_pasting = false}/>
+  }
   if @is_editing {
     <LoanDialog
       museum={loan.museum}
