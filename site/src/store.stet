@@ -12,7 +12,8 @@ import ./rules/ids { LoanId, LotId, MuseumId, ShipmentId }
 import ./rules/lot { Count, Entry, Lot }
 import ./rules/packing { PackingList, Shipment }
 import ./rules/paperwork { Loan, Museum, Terms }
-import ./rules/preview { Preview, apply }
+import ./rules/worksheet/applying { apply_worksheet }
+import ./rules/worksheet/preview { Preview }
 import ./rules/refusal { Refusal }
 import ./rules/specimen { Specimen, lines_of }
 import ./workspace { Workspace }
@@ -155,7 +156,7 @@ pub fn return_all_held(id: LotId) {
 }
 
 pub fn paste_worksheet(text: Str, shown: Preview) {
-  change("pasting the worksheet", it => apply(edit it.ledger, text, shown))
+  change("pasting the worksheet", it => apply_worksheet(edit it.ledger, text, shown))
 }
 
 pub fn set_borrower(borrower: Str) { change(address_change, it => it.ledger.borrower = borrower) }

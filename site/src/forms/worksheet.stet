@@ -4,9 +4,9 @@ import widgets/toasts
 import ../calendar
 import ../parts/changes { Changes }
 import ../parts/forms { Buttons, Problem }
-import ../rules/preview { Preview, preview }
+import ../rules/worksheet/preview { Preview, preview }
 import ../rules/refusal { Refusal }
-import ../rules/worksheet { worksheet }
+import ../rules/worksheet/writing { worksheet }
 import ../store
 
 pub fn download_worksheet() {

@@ -1,7 +1,7 @@
 // One lot's trays, before and after a paste.
 import fields
 import extra/data_table
-import ../rules/preview { Change, Tray }
+import ../rules/worksheet/preview { Change, Tray }
 import ./labels { Determination, Name }
 
 // `place` is the tray's position in the change.

@@ -11,13 +11,14 @@ import ./ids { LotId, MuseumId }
 import ./ledger { Ledger }
 import ./packing { packing_list }
 import ./paperwork { Museum }
-import ./preview { Preview, apply, preview }
+import ./worksheet/applying { apply_worksheet }
+import ./worksheet/preview { Preview, preview }
 import ./short_form { boxed_by_name, enclosed_by_name, kept_by_name, species_by_name }
 import ./specimen { Fate, Specimen, Status }
 import ./packing_csv { packing_csv }
 import ./tally { Tally }
 import ./totals { totals_for }
-import ./worksheet { worksheet }
+import ./worksheet/writing { worksheet }
 
 // `parcel` is the number of the step that settled it, or 0, and `listed_as` is what it was then.
 data Modeled {
@@ -188,7 +189,7 @@ fn real_step(edit ledger: Ledger, step: Step, before: Model) {
       shown = preview(ledger, text)
 
       // A preview with no faults is a promise, so the ledger mustn't turn it down.
-      apply(edit ledger, text, shown) catch _ { expect shown.changes.is_empty() }
+      apply_worksheet(edit ledger, text, shown) catch _ { expect shown.changes.is_empty() }
     }
     :put_back(at, count) => {
       (lot, from) = copy beetles_of(ledger)[before.settled_place(at)]

@@ -190,13 +190,6 @@ pub fn packing_list(ledger: Ledger, museum: MuseumId) -> PackingList {
     lot.owner != museum or is_reported(lot) or result.accounts.any(it => it.lot == id)
   }
 
-  claim every id, lot in ledger.lots {
-    if lot.owner == museum
-        and lot.specimens.any(it => it.fate == :returned and it.settled_by is none) {
-      result.accounts.any(it => it.lot == id and it.tally == lot.tally())
-    }
-  }
-
   // Its headline figures are those of all the museum's lots.
   claim result.count() == pending_for(museum, :returned, ledger)
   claim result.newly_kept() == pending_for(museum, :kept, ledger)

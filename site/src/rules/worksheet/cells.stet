@@ -1,7 +1,7 @@
 // Cuts a pasted worksheet into rows, and finds each row's cells by their headings.
 import csv
 import unicode
-import ./worksheet { Column, unmarked }
+import ./writing { Column, unmarked }
 
 // A row `is_broken` if a cell has a line break or an unclosed quotation. It lacks any cell that
 // couldn't be found, because of that or of a fault in the headings.

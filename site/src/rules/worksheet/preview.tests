@@ -1,12 +1,10 @@
 import csv
-import ./fixtures {
-  agra, carabid, holotype, n1, north, north_carabids, north_loan, north_weevils, pasted, s1,
-  south_carabids, two_museums, weevil,
-}
-import ./lot { Entry }
-import ./paperwork { Museum, Terms }
-import ./specimen { Fate, Status }
-import ./worksheet { Column, worksheet }
+import ../fixtures { agra, carabid, n1, north, north_carabids, north_loan, pasted, s1, two_museums }
+import ../lot { Entry }
+import ../paperwork { Museum, Terms }
+import ../specimen { Fate, Status }
+import ./applying { apply_worksheet }
+import ./writing { Column, worksheet }
 
 test "only a lot that would change is previewed, and its changed trays come first" {
   var ledger = two_museums()
@@ -25,33 +23,6 @@ test "only a lot that would change is previewed, and its changed trays come firs
   expect changes.map((_, it) => (it.museum, it.title)) == [("North", "N-1, lot 1")]
   expect changes[north_carabids].trays().map(it => "{it.specimen.name} {it.before} {it.after}")
     == ["Lebia 0 4", "Zabrus 1 0", "Carabidae 7 4", "Agra lucens 2 2"]
-}
-
-test "a paste is refused if its preview is out of date in any way" {
-  text = pasted(["{n1}|Agra lucens|Holotype||1", "{n1}||||9", "{s1}||||7"])
-  var ledger = two_museums()
-  shown = preview(ledger, text)
-  entry = copy ledger.lots[north_carabids].entry
-  match each(0..4) {
-    0 => ledger.assign(north_carabids, carabid, 1, agra)
-    1 => ledger.correct_lot(north_carabids, entry, Entry { ..entry, details: "Peru" })
-    // The preview didn't show this lot, but its row would now undo the change.
-    2 => ledger.assign(south_carabids, carabid, 1, agra)
-    else => ledger.assign(north_weevils, weevil, 1, holotype)
-  }
-
-  before = copy ledger
-  expect apply(edit ledger, text, shown) fails Refusal.preview_has_changed
-  expect ledger == before
-}
-
-test "a change to a lot that has no rows doesn't hold up a paste, and isn't undone by it" {
-  text = pasted(["{n1}|Agra lucens|||10"])
-  var ledger = two_museums()
-  shown = preview(ledger, text)
-  ledger.assign(north_weevils, weevil, 1, agra)
-  apply(edit ledger, text, shown)
-  expect [north_carabids, north_weevils].map(id => ledger.lots[id].count(agra)) == [10, 1]
 }
 
 // Text that a spreadsheet, a CSV or spelling might take for something else.
@@ -120,6 +91,6 @@ test "a paste that's been applied would change nothing more" (
   out.write_row(lot + ["", "", "new", "{12 - rows.size}", ""])
   text = out.take_text()
   shown = preview(ledger, text)
-  apply(edit ledger, text, shown)
+  apply_worksheet(edit ledger, text, shown)
   expect preview(ledger, text) == Preview {}
 }

@@ -1,11 +1,10 @@
-// What a pasted worksheet would change, and the one way to apply it.
-import ./determinations { read_determinations }
-import ./ids { LotId }
-import ./ledger { Ledger }
-import ./lot { Lot, is_redetermined }
-import ./names
-import ./refusal { Refusal }
-import ./specimen { Specimen }
+// What a pasted worksheet would change.
+import ./reading { read_worksheet }
+import ../ids { LotId }
+import ../ledger { Ledger }
+import ../lot { Lot }
+import ../names
+import ../specimen { Specimen }
 
 // `beetles` are to replace the unsettled ones of `lot`.
 pub data Change { museum: Text, title: Text, lot: Lot, beetles: List<Specimen> }
@@ -19,7 +18,7 @@ pub fn preview(ledger: Ledger, text: Str) -> Preview {
   claim result.faults.is_empty() or result.changes.is_empty()
   claim every id, change in result.changes { ledger.lots.get(id) == change.lot }
 
-  wanted = read_determinations(ledger, text) catch faults { return Preview { faults: faults.all } }
+  wanted = read_worksheet(ledger, text) catch faults { return Preview { faults: faults.all } }
   titles = ledger.lot_titles()
   var changes = Map<LotId, Change>()
   for id, beetles in wanted {
@@ -84,35 +83,4 @@ spec fn counts(trays: Map<Specimen, Tray>, before: [Specimen], after: [Specimen]
         and tray.before == before.count(it => it == specimen)
         and tray.after == after.count(it => it == specimen)
     }
-}
-
-// `shown` is the preview that she was looking at, whose lots another tab may have changed since.
-pub fn apply(edit ledger: Ledger, text: Str, shown: Preview) {
-  claim if fails { identical(ledger, old ledger) }
-  claim if succeeds {
-    shown == preview(old ledger, text) and shown.faults.is_empty()
-  }
-
-  // Each lot in the preview was as it's shown before, and is as it's shown after.
-  claim if succeeds {
-    every id, change in shown.changes {
-      (old ledger).lots.get(id) == change.lot
-        and ledger.lots.get(id) is some(after)
-        and is_redetermined(change.lot, after, change.beetles)
-    }
-  }
-
-  // No other lot changes, and nor does any paperwork or filed list.
-  claim ledger.lots.keys() == (old ledger).lots.keys()
-  claim every id, lot in (old ledger).lots { shown.changes.has(id) or ledger.lots.get(id) == lot }
-  claim identical(ledger.shipments, (old ledger).shipments)
-  claim identical(ledger.loans, (old ledger).loans)
-  claim identical(ledger.museums, (old ledger).museums)
-
-  if preview(ledger, text) != shown { fail Refusal.preview_has_changed }
-  if not shown.faults.is_empty() { fail Refusal.worksheet_has_faults }
-  if shown.changes.is_empty() { fail Refusal.nothing_to_apply }
-  var wanted = Map<LotId, List<Specimen>>()
-  for id, change in shown.changes { wanted[id] = change.beetles }
-  ledger.redetermine(wanted)
 }

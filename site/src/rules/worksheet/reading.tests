@@ -1,20 +1,20 @@
 import csv
-import ./fixtures {
+import ../fixtures {
   agra, carabid, day, headings, holotype, n1, north, north_carabids, north_weevils, pasted, s1,
   send_list, south_carabids, two_museums, weevil,
 }
-import ./lot { Entry }
-import ./paperwork { Museum, Terms }
+import ../lot { Entry }
+import ../paperwork { Museum, Terms }
 import ./preview { Preview, preview }
-import ./worksheet { worksheet }
+import ./writing { worksheet }
 
 fn faults_in(ledger: Ledger, text: Str) -> List<Text> {
-  _ = read_determinations(ledger, text) catch faults { return faults.all }
+  _ = read_worksheet(ledger, text) catch faults { return faults.all }
   []
 }
 
 test "a lot's rows are gathered from wherever they stand, and blanks have their meanings" {
-  found = read_determinations(
+  found = read_worksheet(
     two_museums(),
     pasted([
       " n | n-1, LOT 1 | carabidae | agra  Lucens | HOLOTYPE | ♂ | 1 | going BACK ",
@@ -38,7 +38,7 @@ test "a name that's in the lot, or that it was lent as, keeps its text there and
   })
 
   lot = "N|N-1, lot 1|undet carabidae"
-  found = read_determinations(ledger, pasted([
+  found = read_worksheet(ledger, pasted([
     "{lot}| Cf. agra |||1",
     "{lot}|cf. agra|||1",
     "{lot}|Undet. carabidae|||1",
@@ -134,7 +134,7 @@ test "a typed note is kept as it is, unless it's how the worksheet writes anothe
   if typed.trim() != typed or typed.starts_with("' ") { return }
   padding = if is_padded { " " } else { "" }
   var ledger = two_museums()
-  found = read_determinations(ledger, pasted(["{s1}|||{padding}{typed}{padding}|7"]))
+  found = read_worksheet(ledger, pasted(["{s1}|||{padding}{typed}{padding}|7"]))
   ledger.redetermine(found)
   written = csv.rows(worksheet(ledger), ',')[1][5]
   expect found[south_carabids][0].note == typed or written == typed
@@ -172,7 +172,7 @@ test "any space in a heading, Museum, Lot, Type status or Where can be one that 
     text.add(part)
   }
 
-  expect read_determinations(ledger, text).values() == [List.filled(2, Specimen { name: "Agra" })]
+  expect read_worksheet(ledger, text).values() == [List.filled(2, Specimen { name: "Agra" })]
 }
 
 test "a fresh worksheet changes nothing, even if codes or loans differ only in their spaces" {

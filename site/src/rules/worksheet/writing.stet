@@ -1,10 +1,10 @@
 // The trays that aren't settled, as CSV, so that she can name their beetles in a spreadsheet.
 import csv
 import unicode
-import ./csv_style { specimen_cells, with_byte_order_mark }
-import ./due { open_loans }
-import ./ledger { Ledger }
-import ./specimen { Fate }
+import ../csv_style { specimen_cells, with_byte_order_mark }
+import ../due { open_loans }
+import ../ledger { Ledger }
+import ../specimen { Fate }
 
 pub table Column | heading: Str {
   museum         | "Museum"

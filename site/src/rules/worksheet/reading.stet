@@ -2,12 +2,12 @@
 // faults.
 import unicode
 import ./cells { Row, Sheet, key_of, read_sheet, strict_key_of }
-import ./ids { LotId }
-import ./ledger { Ledger, primary_types }
-import ./lot { Count, Lot, max_lot_size }
-import ./names { is_one_word, is_qualified, species_of, tidy }
-import ./refusal { Refusal }
-import ./specimen { Fate, Specimen, Status }
+import ../ids { LotId }
+import ../ledger { Ledger, primary_types }
+import ../lot { Count, Lot, max_lot_size }
+import ../names { is_one_word, is_qualified, species_of, tidy }
+import ../refusal { Refusal }
+import ../specimen { Fate, Specimen, Status }
 
 // Each is a sentence. Those of the rows come in order, and then those of whole lots.
 pub data Faults { all: List<Text> }
@@ -18,7 +18,7 @@ data Reading { name: Text?, status: Status?, note: Text, count: Count?, fate: Fa
 // A lot that has rows, with the names and notes that are in it already.
 data Pasted { lot: Lot, title: Text, names: Set<Text>, notes: Set<Text>, rows: List<Reading> = [] }
 
-pub fn read_determinations(ledger: Ledger, text: Str) -> Map<LotId, List<Specimen>> {
+pub fn read_worksheet(ledger: Ledger, text: Str) -> Map<LotId, List<Specimen>> {
   sheet = read_sheet(text)
   titles = ledger.lot_titles()
   ids = ids_by_key(ledger, titles)

@@ -1,4 +1,4 @@
-import ./fixtures { headings }
+import ../fixtures { headings }
 
 // A bar stands for a tab.
 fn read(lines: [Text]) -> Sheet { read_sheet(lines.join("\n").replace("|", "\t")) }
