@@ -2,7 +2,7 @@
 import widgets/dialog
 import widgets/toasts
 import ../calendar
-import ../parts/changes { Changes }
+import ../parts/lot_preview { LotPreview }
 import ../parts/forms { Buttons, Problem }
 import ../rules/worksheet/preview { Preview, preview }
 import ../rules/refusal { Refusal }
@@ -98,7 +98,7 @@ view Outcome(preview: Preview) {
       for i, fault in preview.faults key i { <li>{fault}</li> }
     </ul>
   }
-  for id, change in preview.changes key id { <Changes change={change}/> }
+  for id, change in preview.changes key id { <LotPreview change={change}/> }
 }
 
 view Columns(is_open: Bool) {

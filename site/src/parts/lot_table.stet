@@ -78,7 +78,7 @@ pub view LotTable(lots: Map<LotId, Lot>, numbers: Map<LotId, Int>) {
             <a href="/lots/{row.id}"><Name name={row.label}/></a> " "
             <span class="muted">{row.details}</span>
           </span>
-          "actions" => <Changes
+          "actions" => <LotButtons
             row={row}
             on.correct={@correcting = LotId(row.id)}
             on.delete={delete_lot(LotId(row.id), lots[LotId(row.id)])}
@@ -93,7 +93,7 @@ pub view LotTable(lots: Map<LotId, Lot>, numbers: Map<LotId, Int>) {
   }
 }
 
-view Changes(row: Row, on.correct, on.delete) {
+view LotButtons(row: Row, on.correct, on.delete) {
   <span class="screen-only">
     <button class="icon ghost small" aria-label="Correct lot {row.number}" on.click={on.correct()}>
       <Icon name={icons.pencil}/>

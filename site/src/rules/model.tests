@@ -257,7 +257,7 @@ fn compare(ledger: Ledger, owner: MuseumId, model: Model) {
   totals = totals_for(ledger, owner)
   expect totals.sum(it => it.tally.total()) == owned.size
   for total in totals {
-    expect total.tally == tally_of(owned.filter(it => it.is_like(total.species)))
+    expect total.tally == tally_of(owned.filter(it => it.is_like(total.totaled_as)))
   }
 
   untold = owned.filter(it => it.fate != :held and it.parcel == 0)

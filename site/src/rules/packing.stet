@@ -113,14 +113,14 @@ pub spec fn Account.is_true_of(self, lot: Lot) -> Bool {
     }
 }
 
-spec fn packed_as(lot: Lot, species: Specimen) -> Int {
+spec fn packed_as(lot: Lot, like: Specimen) -> Int {
   lot.specimens.count(
-    it => it.fate == :returned and it.settled_by is none and it.species() == species
+    it => it.fate == :returned and it.settled_by is none and it.totaled_as() == like
   )
 }
 
-spec fn total_for(museum: MuseumId, species: Specimen, ledger: Ledger) -> Int {
-  ledger.lots.values().sum(lot => if lot.owner == museum { packed_as(lot, species) } else { 0 })
+spec fn total_for(museum: MuseumId, like: Specimen, ledger: Ledger) -> Int {
+  ledger.lots.values().sum(lot => if lot.owner == museum { packed_as(lot, like) } else { 0 })
 }
 
 spec fn is_outstanding(ledger: Ledger, loan: LoanId) -> Bool {
@@ -145,8 +145,8 @@ pub fn packing_list(ledger: Ledger, museum: MuseumId) -> PackingList {
   }
 
   // Each species' total is the number of its beetles that are packed in this museum's lots.
-  claim every species: Specimen {
-    listed(result.species, species) == total_for(museum, species, ledger)
+  claim every like: Specimen {
+    listed(result.species, like) == total_for(museum, like, ledger)
   }
 
   claim every line in result.species {
@@ -210,7 +210,7 @@ pub fn packing_list(ledger: Ledger, museum: MuseumId) -> PackingList {
     museum: ledger.museums[museum],
     borrower: ledger.borrower,
     boxes: pack(beetles, ledger.museums[museum].box_size),
-    species: lines_of(beetles.map(it => it.specimen.species())),
+    species: lines_of(beetles.map(it => it.specimen.totaled_as())),
     loans,
     accounts,
     struck,
@@ -224,8 +224,8 @@ fn beetles_for(ledger: Ledger, museum: MuseumId) -> List<Beetle> {
     result.count(it => it == like) == going_to(museum, like, ledger)
   }
 
-  claim every species: Specimen {
-    result.count(it => it.specimen.species() == species) == total_for(museum, species, ledger)
+  claim every like: Specimen {
+    result.count(it => it.specimen.totaled_as() == like) == total_for(museum, like, ledger)
   }
 
   var beetles = List<Beetle>()
@@ -288,8 +288,8 @@ fn is_closed(ledger: Ledger, loan: LoanId) -> Bool {
 
 fn packed_from(id: LotId, lot: Lot) -> List<Beetle> {
   claim result.size == pending(lot, :returned)
-  claim every species: Specimen {
-    result.count(it => it.specimen.species() == species) == packed_as(lot, species)
+  claim every like: Specimen {
+    result.count(it => it.specimen.totaled_as() == like) == packed_as(lot, like)
   }
 
   claim every like: Beetle {
@@ -308,7 +308,7 @@ fn account_of(id: LotId, lot: Lot) -> Account {
     loan: lot.loan,
     entry: lot.entry,
     tally: lot.tally(),
-    returned_as: lines_of(lot.packed().map(it => it.species())),
+    returned_as: lines_of(lot.packed().map(it => it.totaled_as())),
     newly_kept: lines_of(lot.specimens.filter(it => it.is_newly_kept())),
     no_longer_kept: lot.no_longer_kept(),
   }

@@ -63,12 +63,13 @@ pub fn Specimen.typifies(self) -> Str? {
   if @status.is_primary { @name } else { none }
 }
 
-// What a specimen is totaled under. Only a primary type keeps the note that tells it apart.
-pub fn Specimen.species(self) -> Specimen {
+// Totals go by the whole name and the type status, so one species may have several. Only a primary
+// type keeps the note that tells it apart.
+pub fn Specimen.totaled_as(self) -> Specimen {
   claim result.name == @name and result.status == @status
   claim result.note == if @status.is_primary { @note } else { "" }
 
-  // Where a beetle is going doesn't split its species' total.
+  // Where a beetle is going doesn't split its total.
   claim result.fate == :held and result.settled_by is none
 
   Specimen { name: @name, status: @status, note: if @status.is_primary { @note } else { "" } }

@@ -5,18 +5,20 @@ import ./lot { Lot }
 import ./specimen { Specimen }
 import ./tally { Tally }
 
-pub data Total { species: Specimen, tally: Tally }
+pub data Total { totaled_as: Specimen, tally: Tally }
 
 spec fn lent_by(ledger: Ledger, owner: MuseumId) -> [Specimen] {
   ledger.lots.values().filter(lot => lot.owner == owner).flat_map(lot => lot.specimens)
 }
 
-// Each beetle is in one total, which counts the beetles of its species and no others.
+// Each beetle is in one total, which counts the beetles that are totaled alike and no others.
 spec fn are_totals_of(totals: [Total], specimens: [Specimen]) -> Bool {
-  (every it in specimens { totals.count(total => total.species == it.species()) == 1 })
+  (every it in specimens {
+    totals.count(total => total.totaled_as == it.totaled_as()) == 1
+  })
     and every total in totals {
-      specimens.any(it => it.species() == total.species)
-        and total.tally.counts(specimens.filter(it => it.species() == total.species))
+      specimens.any(it => it.totaled_as() == total.totaled_as)
+        and total.tally.counts(specimens.filter(it => it.totaled_as() == total.totaled_as))
     }
 }
 
@@ -29,7 +31,7 @@ pub fn totals_for(ledger: Ledger, owner: MuseumId) -> List<Total> {
 
   // A primary type has a total to itself.
   claim every it in result {
-    not it.species.status.is_primary
+    not it.totaled_as.status.is_primary
       or it.tally.sent + it.tally.packed + it.tally.kept + it.tally.held == 1
   }
 
@@ -51,35 +53,37 @@ fn by_species(specimens: [Specimen]) -> List<Total> {
   claim result.sum(it => it.tally.sent + it.tally.packed + it.tally.kept + it.tally.held)
     == specimens.size
   claim every total in result {
-    if total.species.status.is_primary {
+    if total.totaled_as.status.is_primary {
       1
         <= total.tally.sent + total.tally.packed + total.tally.kept + total.tally.held
-        <= specimens.count(it => it.is_primary_type_of(total.species.name))
+        <= specimens.count(it => it.is_primary_type_of(total.totaled_as.name))
     }
   }
 
-  groups = specimens.group_by(it => it.species())
-  proof sum_by_groups(specimens, it => it.species(), groups, _ => 1)
+  groups = specimens.group_by(it => it.totaled_as())
+  proof sum_by_groups(specimens, it => it.totaled_as(), groups, _ => 1)
   prove groups.entry_list().sum(group => group.value.size) == specimens.size
 
   var totals = List<Total>()
   for at, group in groups.entry_list() {
     invariant totals.sum(it => it.tally.sent + it.tally.packed + it.tally.kept + it.tally.held)
       == groups.entry_list()[..at].sum(it => it.value.size)
-    invariant totals.map(it => it.species) == groups.keys()[..at]
+    invariant totals.map(it => it.totaled_as) == groups.keys()[..at]
     invariant every it in totals {
-      groups.get(it.species) is some(alike)
+      groups.get(it.totaled_as) is some(alike)
         and it.tally.counts(alike)
         and it.tally.sent + it.tally.packed + it.tally.kept + it.tally.held == alike.size
     }
 
-    totals.push(Total { species: group.key, tally: Tally.of(group.value) })
+    totals.push(Total { totaled_as: group.key, tally: Tally.of(group.value) })
   }
 
-  prove every it in specimens { totals.count(total => total.species == it.species()) == 1 } by {
-    at_most_one(totals, total => total.species == it.species())
-    prove groups.keys().has(it.species())
-    prove totals.any(total => total.species == it.species())
+  prove every it in specimens {
+    totals.count(total => total.totaled_as == it.totaled_as()) == 1
+  } by {
+    at_most_one(totals, total => total.totaled_as == it.totaled_as())
+    prove groups.keys().has(it.totaled_as())
+    prove totals.any(total => total.totaled_as == it.totaled_as())
   }
 
   totals

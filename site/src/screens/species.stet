@@ -86,7 +86,7 @@ view Groups(table: data_table.table<Row>, by: Grouping) {
 
 view Cell(row: Row, field: Text) {
   match field {
-    "filed_as" => <span><Determination specimen={row.species()}/></span>
+    "filed_as" => <span><Determination specimen={row.totaled_as()}/></span>
     "owner" => "{row.code}"
     else => <span class.muted={row.figure(field) == 0}>"{row.figure(field)}"</span>
   }

@@ -25,7 +25,7 @@ pub data Row {
 
 pub Row is fields.Fields
 
-pub fn Row.species(self) -> Specimen { Specimen { name: @name, status: @status, note: @note } }
+pub fn Row.totaled_as(self) -> Specimen { Specimen { name: @name, status: @status, note: @note } }
 
 pub fn Row.figure(self, field: Str) -> Int {
   match field {
@@ -49,7 +49,8 @@ fn filed_as(name: Str) -> Text {
 spec fn Row.shows(self, total: Total, museum: Museum) -> Bool {
   @code == museum.code
     and @owner == "{museum.name} ({museum.code})"
-    and (@name, @status, @note) == (total.species.name, total.species.status, total.species.note)
+    and (@name, @status, @note)
+      == (total.totaled_as.name, total.totaled_as.status, total.totaled_as.note)
     and Tally { sent: @sent, packed: @packed, kept: @kept, held: @held } == total.tally
     and @borrowed == @sent + @packed + @kept + @held
 }
@@ -84,7 +85,7 @@ fn rows_for(ledger: Ledger, id: MuseumId, museum: Museum, ranks: Map<Text, Int>)
   claim has_rows_for(ledger, id, museum, result)
   claim result.sum(row => row.borrowed) == lent(ledger, id)
 
-  totals = totals_for(ledger, id).sorted_by(it => it.species.list_order(ranks))
+  totals = totals_for(ledger, id).sorted_by(it => it.totaled_as.list_order(ranks))
   prove totals.sum(it => it.tally.sent + it.tally.packed + it.tally.kept + it.tally.held)
     == lent(ledger, id)
   totals.map(total => row_for(id, museum, total))
@@ -93,13 +94,13 @@ fn rows_for(ledger: Ledger, id: MuseumId, museum: Museum, ranks: Map<Text, Int>)
 fn row_for(id: MuseumId, museum: Museum, total: Total) -> Row {
   claim result.shows(total, museum)
 
-  (species, tally) = (total.species, total.tally)
+  (specimen, tally) = (total.totaled_as, total.tally)
   Row {
-    id: "{Int(id)} {species.status.name} {species.name}",
-    name: species.name,
-    filed_as: filed_as(species.name),
-    status: species.status,
-    note: species.note,
+    id: "{Int(id)} {specimen.status.name} {specimen.name}",
+    name: specimen.name,
+    filed_as: filed_as(specimen.name),
+    status: specimen.status,
+    note: specimen.note,
     owner: "{museum.name} ({museum.code})",
     code: museum.code,
     borrowed: tally.total(),

@@ -15,7 +15,7 @@ pub data Row {
   is_too_long: Bool = false,
 }
 
-pub data Sheet { missing: List<Column> = [], repeated: List<Column> = [], rows: List<Row> = [] }
+pub data Grid { missing: List<Column> = [], repeated: List<Column> = [], rows: List<Row> = [] }
 
 // What a heading or a cell is compared by, where capitals and surrounding spaces don't matter.
 pub fn strict_key_of(text: Str) -> Text { unicode.fold_simple(unicode.trim(text)) }
@@ -25,21 +25,21 @@ pub fn key_of(text: Str) -> Text {
   strict_key_of(text).replace("\u{a0}", " ").replace("\u{2007}", " ").replace("\u{202f}", " ")
 }
 
-pub fn read_sheet(text: Str) -> Sheet {
+pub fn read_grid(text: Str) -> Grid {
   all = text.lines()
-  first = all.find_where(it => not is_blank(it.replace(",", ""))) else return Sheet {}
+  first = all.find_where(it => not is_blank(it.replace(",", ""))) else return Grid {}
   lines = all[first..]
   separator: csv.Separator = if lines[0].has('\t') { '\t' } else { ',' }
   headings = cut_cells(lines[0], separator)?.map(key_of)
-    else return Sheet { rows: [Row { line: 1, is_broken: true }] }
+    else return Grid { rows: [Row { line: 1, is_broken: true }] }
 
-  var sheet = Sheet {}, places = Map<Column, Int>()
+  var grid = Grid {}, places = Map<Column, Int>()
   for column in Column.all {
     key = key_of(column.heading)
     match headings.find(key) {
-      none => sheet.missing.push(column)
+      none => grid.missing.push(column)
       some(place) if place == headings.find_last(key) => places[column] = place
-      else => sheet.repeated.push(column)
+      else => grid.repeated.push(column)
     }
   }
 
@@ -62,13 +62,13 @@ pub fn read_sheet(text: Str) -> Sheet {
     }
 
     if row.is_broken or row.is_too_long or row.cells.any((_, cell) => not is_blank(cell)) {
-      sheet.rows.push(row)
+      grid.rows.push(row)
     }
 
     at += size
   }
 
-  sheet
+  grid
 }
 
 fn is_blank(text: Str) -> Bool { unicode.trim(text).is_empty() }

@@ -1,17 +1,17 @@
 import ../fixtures { headings }
 
 // A bar stands for a tab.
-fn read(lines: [Text]) -> Sheet { read_sheet(lines.join("\n").replace("|", "\t")) }
+fn read(lines: [Text]) -> Grid { read_grid(lines.join("\n").replace("|", "\t")) }
 
 fn with_note(note: Str) -> Text { "N|N-1, lot 1|Carabidae|||{note}|1|" }
 
 // Each row's line, with its note, or none if it's broken.
-fn notes(sheet: Sheet) -> List<(Int, Text?)> {
-  sheet.rows.map(row => (row.line, if row.is_broken { none } else { row.cells[:note] }))
+fn notes(grid: Grid) -> List<(Int, Text?)> {
+  grid.rows.map(row => (row.line, if row.is_broken { none } else { row.cells[:note] }))
 }
 
 test "headings come in any order and capitals, and other columns and blank rows are ignored" {
-  sheet = read([
+  grid = read([
     "",
     " where|Locality|SPECIMENS|note|Type Status |Name|lent as|Lot|Museum|Locality",
     "|||",
@@ -21,16 +21,16 @@ test "headings come in any order and capitals, and other columns and blank rows 
     "Keeping",
   ])
 
-  expect sheet.missing.is_empty() and sheet.repeated.is_empty()
-  expect sheet.rows.map(row => (row.line, row.cells.values().join("|")))
+  expect grid.missing.is_empty() and grid.repeated.is_empty()
+  expect grid.rows.map(row => (row.line, row.cells.values().join("|")))
     == [(5, "N|N-1, lot 1|Carabidae|Agra|Paratype|dry|3|Keeping"), (6, "|||||||Keeping")]
 }
 
 test "a heading that's missing or repeated is named, and the other columns are still read" {
-  sheet =
+  grid =
     read(["Museum|Lot|Lent as|Name|name|Type status|Specimens", "N|N-1, lot 1|Carabidae|a|b||3"])
-  expect sheet.missing == [Column.note, Column.fate] and sheet.repeated == [Column.species]
-  expect sheet.rows[0].cells.values() == ["N", "N-1, lot 1", "Carabidae", "", "3"]
+  expect grid.missing == [Column.note, Column.fate] and grid.repeated == [Column.name]
+  expect grid.rows[0].cells.values() == ["N", "N-1, lot 1", "Carabidae", "", "3"]
   expect read(["\"{headings}", with_note("")]).rows == [Row { line: 1, is_broken: true }]
 }
 
@@ -76,7 +76,7 @@ test "any cells that are written as CSV, or with tabs, are read back" (note: Tex
   var out = csv.Writer.for_people(separator, List.filled(8, csv.ColumnFormat.words))
   out.write_row(Column.all.map(it => "{it.heading}"))
   out.write_row(cells)
-  row = read_sheet("\u{feff}{out.take_text()}").rows[0]
+  row = read_grid("\u{feff}{out.take_text()}").rows[0]
   expect row.is_broken == (note + name).has('\n')
   expect row.is_broken or row.cells.values() == cells
 }

@@ -1,7 +1,7 @@
 // Reads what a pasted worksheet says each lot's unsettled beetles now are, and finds all its
 // faults.
 import unicode
-import ./cells { Row, Sheet, key_of, read_sheet, strict_key_of }
+import ./cells { Grid, Row, key_of, read_grid, strict_key_of }
 import ../ids { LotId }
 import ../ledger { Ledger, primary_types }
 import ../lot { Count, Lot, max_lot_size }
@@ -19,17 +19,17 @@ data Reading { name: Text?, status: Status?, note: Text, count: Count?, fate: Fa
 data Pasted { lot: Lot, title: Text, names: Set<Text>, notes: Set<Text>, rows: List<Reading> = [] }
 
 pub fn read_worksheet(ledger: Ledger, text: Str) -> Map<LotId, List<Specimen>> {
-  sheet = read_sheet(text)
+  grid = read_grid(text)
   titles = ledger.lot_titles()
   ids = ids_by_key(ledger, titles)
-  var faults = heading_faults(sheet), lots = Map<LotId, Pasted>()
+  var faults = heading_faults(grid), lots = Map<LotId, Pasted>()
 
   // For each species that has a primary type, why it can't have another.
   var taken = Map.of(primary_types(ledger.lots), it => {
     (it.species, Refusal.has_a_type(it.name).explanation())
   })
 
-  for row in sheet.rows {
+  for row in grid.rows {
     var found = List<Text>()
     if row.is_broken {
       found.push("A cell has a line break or an unclosed quotation mark.")
@@ -61,10 +61,10 @@ pub fn read_worksheet(ledger: Ledger, text: Str) -> Map<LotId, List<Specimen>> {
   Map.of(lots.keys(), id => (id, lots[id].rows.flat_map(it => it.beetles())))
 }
 
-fn heading_faults(sheet: Sheet) -> List<Text> {
-  var faults = sheet.repeated.map(it => "Line 1: More than one column is headed “{it.heading}”.")
-  if not sheet.missing.is_empty() {
-    missing = sheet.missing.map(it => "“{it.heading}”").join(" or ")
+fn heading_faults(grid: Grid) -> List<Text> {
+  var faults = grid.repeated.map(it => "Line 1: More than one column is headed “{it.heading}”.")
+  if not grid.missing.is_empty() {
+    missing = grid.missing.map(it => "“{it.heading}”").join(" or ")
     faults.push("Line 1: No column is headed {missing}.")
   }
 
@@ -190,7 +190,7 @@ fn Pasted.spell(self, row: Row, edit reading: Reading, edit faults: List<Text>) 
     faults.push("{what_it_is("Lent as", cell)}, but {@title} was lent as {label}.")
   }
 
-  if row.cells.get(:species) is some(cell) {
+  if row.cells.get(:name) is some(cell) {
     trimmed = unicode.trim(cell)
     name: Text = if @names.has(cell) {
       cell

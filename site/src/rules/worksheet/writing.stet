@@ -10,7 +10,7 @@ pub table Column | heading: Str {
   museum         | "Museum"
   lot            | "Lot"
   lent_as        | "Lent as"
-  species        | "Name"
+  name           | "Name"
   status         | "Type status"
   note           | "Note"
   count          | "Specimens"

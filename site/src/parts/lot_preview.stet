@@ -15,7 +15,7 @@ fn rows_of(trays: [Tray]) -> List<Row> {
   })
 }
 
-pub view Changes(change: Change) {
+pub view LotPreview(change: Change) {
   live trays = change.trays()
   live before = @trays.count(it => it.before > 0)
   live after = @trays.count(it => it.after > 0)
