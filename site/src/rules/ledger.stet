@@ -9,10 +9,14 @@ import ./lot {
   Count, Entry, Lot, is_corrected, is_put_back, is_redetermined, is_renamed, is_reopened,
   is_reported, is_settled_by, settled,
 }
-import ./names { alphabetical_order, is_one_word, is_qualified, species_of }
+import ./names { alphabetical_order }
 import ./numbering { lot_title, number_lots }
 import ./packing { PackingList, Shipment, packing_list }
 import ./paperwork { Loan, Museum, Terms }
+import ./primary_types {
+  can_name_a_type, check_new_types, check_type_name, has_type, new_types_keep_unique,
+  renaming_moves_a_type, types_are_unique,
+}
 import ./refusal { Refusal }
 import ./specimen { Specimen }
 
@@ -99,27 +103,6 @@ pub type Ledger {
   claim every method except [correct_museum, remove_museum] {
     every id, before in old @museums { @museums.get(id) == before }
   }
-
-spec fn types_are_unique(lots: Map<LotId, Lot>) -> Bool {
-  every id, lot in lots {
-    every it in lot.specimens {
-      if it.status.is_primary {
-        every other_id, other in lots { other_id == id or not other.has_type_of(it.name) }
-      }
-    }
-  }
-}
-
-spec fn has_type(lots: Map<LotId, Lot>, name: Str) -> Bool {
-  any _, lot in lots { lot.has_type_of(name) }
-}
-
-// It's a name for a species, and no primary type has that species, unless it's called `apart_from`.
-spec fn can_name_a_type(lots: Map<LotId, Lot>, name: Str, apart_from: Str?) -> Bool {
-  not is_qualified(name) and not is_one_word(name) and every other: Text {
-    not has_type(lots, other) or other == apart_from or species_of(other) != species_of(name)
-  }
-}
 
 // A saved ledger is only read if it meets the claims above, and those of its lots.
 pub Ledger is Json
@@ -373,7 +356,7 @@ pub fn Ledger.assign(edit self, id: LotId, from: Specimen, count: Count, to: Spe
 
   if not @lots.has(id) { fail Refusal.gone }
   if to.status.is_primary and not from.is_primary_type_of(to.name) {
-    @check_type_name(to.name, apart_from: from.typifies())
+    check_type_name(@lots, to.name, apart_from: from.typifies())
   }
 
   @lots[id].assign(from, count, to)
@@ -384,38 +367,6 @@ pub fn Ledger.assign(edit self, id: LotId, from: Specimen, count: Count, to: Spe
   }
 
   proof new_types_keep_unique(old @lots, @lots, id)
-}
-
-proof fn new_types_keep_unique(before: Map<LotId, Lot>, after: Map<LotId, Lot>, id: LotId) {
-  require types_are_unique(before), before.has(id), after.has(id)
-  require every other, lot in after { other == id or before.get(other) == lot }
-  require every name: Text {
-    not after[id].has_type_of(name) or before[id].has_type_of(name) or not has_type(before, name)
-  }
-
-  claim types_are_unique(after)
-}
-
-// A primary type that's being renamed is no rival to itself, so `apart_from` is its present name.
-fn Ledger.check_type_name(self, name: Str, apart_from: Str?) {
-  claim succeeds == can_name_a_type(@lots, name, apart_from)
-
-  if is_qualified(name) { fail Refusal.type_is_qualified }
-  if is_one_word(name) { fail Refusal.type_needs_a_species }
-  species = species_of(name)
-  for _, lot in @lots {
-    for it in lot.specimens {
-      if it.status.is_primary and it.name != apart_from and species_of(it.name) == species {
-        fail Refusal.has_a_type(it.name)
-      }
-    }
-  }
-
-  prove every _, lot in @lots {
-    every it in lot.specimens {
-      not it.status.is_primary or it.name == apart_from or species_of(it.name) != species
-    }
-  }
 }
 
 // Does as `Lot.redetermine` does in each of these lots, or else in none of them.
@@ -470,77 +421,6 @@ pub spec fn are_redetermined(
     }
 }
 
-pub data PrimaryType { lot: LotId, name: Text, species: Text }
-
-// Reading a name is slow, and there may be a thousand new types to judge, so each is read once.
-pub fn primary_types(lots: Map<LotId, Lot>) -> List<PrimaryType> {
-  claim every it in result { is_type_in(lots, it) }
-  claim every id, lot in lots { are_among(result, id, lot.specimens) }
-
-  var types = List<PrimaryType>()
-  for id, lot in lots { types.append(types_of(id, lot)) }
-
-  types
-}
-
-fn types_of(id: LotId, lot: Lot) -> List<PrimaryType> {
-  claim every it in result {
-    it.lot == id and lot.has_type_of(it.name) and it.species == species_of(it.name)
-  }
-
-  claim are_among(result, id, lot.specimens)
-
-  lot.specimens
-    .filter(it => it.status.is_primary)
-    .map(it => PrimaryType { lot: id, name: it.name, species: species_of(it.name) })
-}
-
-spec fn is_type_in(lots: Map<LotId, Lot>, one: PrimaryType) -> Bool {
-  lots.get(one.lot) is some(lot)
-    and lot.has_type_of(one.name)
-    and one.species == species_of(one.name)
-}
-
-spec fn are_among(types: [PrimaryType], id: LotId, specimens: [Specimen]) -> Bool {
-  every it in specimens {
-    not it.status.is_primary or types.any(one => one.lot == id and one.name == it.name)
-  }
-}
-
-// It's a name for a species, and the one in this lot is that species' only primary type.
-spec fn is_sole_type(lots: Map<LotId, Lot>, id: LotId, name: Str) -> Bool {
-  not is_qualified(name) and not is_one_word(name) and every key, lot in lots {
-    every other: Text {
-      not lot.has_type_of(other)
-        or (key == id and other == name)
-        or species_of(other) != species_of(name)
-    }
-  }
-}
-
-fn check_new_types(before: Map<LotId, Lot>, after: Map<LotId, Lot>) {
-  proved require after.keys() == before.keys()
-  claim succeeds == every id, lot in after {
-    every name: Text {
-      not lot.has_type_of(name) or before[id].has_type_of(name) or is_sole_type(after, id, name)
-    }
-  }
-
-  types = primary_types(after)
-  for done, one in types {
-    invariant every it in types[..done] {
-      before[it.lot].has_type_of(it.name) or is_sole_type(after, it.lot, it.name)
-    }
-
-    if before[one.lot].has_type_of(one.name) { continue }
-    if is_qualified(one.name) { fail Refusal.type_is_qualified }
-    if is_one_word(one.name) { fail Refusal.type_needs_a_species }
-    if types.first_where(it => it.species == one.species and it != one) is some(rival) {
-      fail Refusal.has_a_type(rival.name)
-    }
-  }
-}
-
 pub fn Ledger.put_back(edit self, id: LotId, from: Specimen, count: Count) {
   // A beetle that was sent back never comes to the desk in this way.
   claim succeeds
@@ -587,7 +467,7 @@ pub fn Ledger.rename(edit self, from: Str, to: Str) {
   }
 
   if from == to { return }
-  if @lots.any((_, lot) => lot.has_type_of(from)) { @check_type_name(to, apart_from: from) }
+  if @lots.any((_, lot) => lot.has_type_of(from)) { check_type_name(@lots, to, apart_from: from) }
   prove not (has_type(@lots, from) and has_type(@lots, to))
   for _, edit lot in @lots {
     invariant every key, before in old @lots {
@@ -599,29 +479,6 @@ pub fn Ledger.rename(edit self, from: Str, to: Str) {
   }
 
   proof renaming_moves_a_type(old @lots, @lots, from, to)
-}
-
-proof fn renaming_moves_a_type(
-  before: Map<LotId, Lot>,
-  after: Map<LotId, Lot>,
-  from: Str,
-  to: Str,
-) {
-  require after.keys() == before.keys(), types_are_unique(before)
-  require every id, was in before { is_renamed(was, after[id], from, to) }
-  require not (has_type(before, from) and has_type(before, to))
-  claim types_are_unique(after)
-  claim every name: Text {
-    has_type(after, name)
-      == ((name != from and has_type(before, name)) or (name == to and has_type(before, from)))
-  }
-
-  prove every id, was in before {
-    every name: Text {
-      after[id].has_type_of(name)
-        == ((name != from and was.has_type_of(name)) or (name == to and was.has_type_of(from)))
-    }
-  }
 }
 
 // Files a copy of the museum's packing list, and settles the beetles that are on it. `shown` is the

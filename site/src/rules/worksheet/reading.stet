@@ -3,9 +3,10 @@
 import unicode
 import ./cells { Grid, Row, key_of, read_grid, strict_key_of }
 import ../ids { LotId }
-import ../ledger { Ledger, primary_types }
+import ../ledger { Ledger }
 import ../lot { Count, Lot, max_lot_size }
-import ../names { is_one_word, is_qualified, species_of, tidy }
+import ../names { species_of, tidy }
+import ../primary_types { primary_types, refusal_of_new_type }
 import ../refusal { Refusal }
 import ../specimen { Fate, Specimen, Status }
 
@@ -18,16 +19,15 @@ data Reading { name: Text?, status: Status?, note: Text, count: Count?, fate: Fa
 // A lot that has rows, with the names and notes that are in it already.
 data Pasted { lot: Lot, title: Text, names: Set<Text>, notes: Set<Text>, rows: List<Reading> = [] }
 
+// The primary type that a species has so far. It has a `line` if a pasted row marked it.
+data Rival { name: Text, line: Int? = none }
+
 pub fn read_worksheet(ledger: Ledger, text: Str) -> Map<LotId, List<Specimen>> {
   grid = read_grid(text)
   titles = ledger.lot_titles()
   ids = ids_by_key(ledger, titles)
   var faults = heading_faults(grid), lots = Map<LotId, Pasted>()
-
-  // For each species that has a primary type, why it can't have another.
-  var taken = Map.of(primary_types(ledger.lots), it => {
-    (it.species, Refusal.has_a_type(it.name).explanation())
-  })
+  var rivals = Map.of(primary_types(ledger.lots), it => (it.species, Rival { name: it.name }))
 
   for row in grid.rows {
     var found = List<Text>()
@@ -47,7 +47,7 @@ pub fn read_worksheet(ledger: Ledger, text: Str) -> Map<LotId, List<Specimen>> {
       edit pasted = lots.get_or_insert_by(id, () => Pasted(ledger, id, titles[id]))
       pasted.spell(row, edit reading, edit found)
       if pasted.newly_typified(reading) is some(name) {
-        judge_new_type(name, row.line, edit taken, edit found)
+        judge_new_type(name, row.line, edit rivals, edit found)
       }
 
       pasted.rows.push(reading)
@@ -221,16 +221,14 @@ fn Pasted.newly_typified(self, reading: Reading) -> Text? {
   }
 }
 
-fn judge_new_type(name: Str, line: Int, edit taken: Map<Text, Text>, edit faults: List<Text>) {
+fn judge_new_type(name: Str, line: Int, edit rivals: Map<Text, Rival>, edit faults: List<Text>) {
   species = species_of(name)
-  if is_qualified(name) {
-    faults.push(Refusal.type_is_qualified.explanation())
-  } else if is_one_word(name) {
-    faults.push(Refusal.type_needs_a_species.explanation())
-  } else if taken.get(species) is some(why) {
-    faults.push(why)
-  } else {
-    taken[species] = "{name} gets a primary type on line {line}, and a species has only one."
+  rival = rivals.get(species)
+  match refusal_of_new_type(name, rival?.name) {
+    none => rivals[species] = Rival { name, line }
+    some(:has_a_type(other)) if rival?.line is some(earlier) =>
+      faults.push("{other} gets a primary type on line {earlier}, and a species has only one.")
+    some(refusal) => faults.push(refusal.explanation())
   }
 }
 

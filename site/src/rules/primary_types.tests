@@ -1,9 +1,7 @@
 // Builds names from their parts, so it knows which are one species without reading them, and
 // compares that with the primary types that a ledger allows.
 import ./fixtures { agra, carabid, north_carabids, south_carabids, two_museums }
-import ./ids { LotId }
 import ./ledger { Ledger }
-import ./specimen { Specimen }
 
 type Genus = agra | lebia
 
