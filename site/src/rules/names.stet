@@ -1,24 +1,9 @@
 // The conventions for writing a beetle's scientific name.
 import unicode
-
-// A qualifier goes before a name, and says how sure of it someone was.
-table Qualifier | typed: Str | written: Str {
-  doubtful      | "?"        | "?"
-  aff           | "AFF"      | "aff. "
-  cf            | "CF"       | "cf. "
-  indet         | "INDET"    | "indet. "
-  nr            | "NR"       | "nr. "
-  undet         | "UNDET"    | "undet. "
+import ./epithets {
+  cut_epithet_for_a_type, cut_epithet_to_spell, is_epithet_in_italics, is_placeholder,
 }
-
-// Returns the qualifier that a name begins with, and what follows that.
-fn cut_qualifier(name: Str) -> (Qualifier, Str)? {
-  if name.strip_prefix("?") is some(rest) { return (:doubtful, unicode.trim(rest)) }
-  (word, rest) = unicode.split_prefix_where(name, it => it != '.' and not it.is_space())
-  in_capitals = unicode.upper(unicode.lower_simple(word))
-  qualifier = try Qualifier.all.first_where(it => it.typed == in_capitals)
-  (qualifier, unicode.trim(rest.strip_prefix(".") else rest))
-}
+import ./qualifiers { cut_qualifier }
 
 // Cuts a name into its qualifier and its taxon, as "cf. " and "Agra", and respells neither.
 fn parts_of(name: Str) -> (Str, Str) {
@@ -69,30 +54,14 @@ fn tidy_taxon(typed: Str) -> Text {
   spaced = words_of(typed).join(" ")
   if leading_group(spaced) is some(group) { return capitalized(group) + spaced[group.size..] }
   (genus, rest) = cut_genus(spaced)
-  (word, after) = unicode.split_prefix_where(rest, is_in_latin_word)
-  if not is_latin_word(word) or not can_follow_a_species(after) {
+  (species, after) = cut_epithet_to_spell(rest) else {
     first = spaced.cut(' ').0
     return capitalized(first) + spaced[first.size..]
   }
 
-  species = unicode.lower_simple(word)
   between = spaced[genus.size..spaced.size - rest.size]
   subgenus: Text = if is_placeholder(species) { between } else { tidy_subgenus(between) }
   "{capitalized(genus)}{subgenus}{species}{after}"
-}
-
-// A word that runs into anything else is an abbreviation or a code. An author is known by the year
-// that follows a comma or the coauthors.
-fn can_follow_a_species(text: Str) -> Bool {
-  if text.bytes.first() is not none | some(' ' | ',' | ';' | '(' | '?') { return false }
-  (before_number, rest) = unicode.split_prefix_where(text, it => not it.is_digit())
-  has_year = unicode.split_prefix_where(rest, it => it.is_digit()).0.size == 4
-  link = before_number.trim()
-  has_coauthors = link.starts_with("&")
-    or link.starts_with("et ")
-    or link.starts_with("and ")
-    or (link.starts_with(",") and link.has('&'))
-  not (has_year and (link == "," or has_coauthors))
 }
 
 // `text` has the parentheses and the spaces around them. One word there is spelled like a genus,
@@ -122,15 +91,6 @@ fn capitalized(word: Str) -> Text {
   }
 
   text
-}
-
-fn is_latin_word(word: Str) -> Bool {
-  word.chars.all(is_in_latin_word) and unicode.grapheme_count(word) > 2
-}
-
-fn is_in_latin_word(letter: Char) -> Bool {
-  is_accent = unicode.mark_category(letter) is not none
-  letter == '-' or is_accent or (unicode.is_letter(letter) and unicode.script(letter) == :latin)
 }
 
 // The family, tribe or other group of genera that a taxon begins with. It may end at a colon or
@@ -164,31 +124,13 @@ fn cut_genus(name: Str) -> (Str, Str) {
   (genus, if rest.starts_with("(") { rest.cut(')').1?.trim() else rest } else { rest })
 }
 
-// What a working name has in place of a species, even without a period.
-const placeholders: List<Text> = [
-  "gen", "morph", "morphospecies", "msp", "near", "new", "nov", "sp", "spec", "species", "spp",
-]
-
-fn is_placeholder(word: Str) -> Bool { placeholders.has(word) or cut_qualifier(word) is not none }
-
-// Returns the species that the rest of a name begins with, and what follows it. A working name has
-// none, since it has an abbreviation, a code or a qualifier there.
-fn cut_epithet(rest: Str) -> (Text, Str)? {
-  (word, after) = unicode.split_prefix_where(rest, it => unicode.is_letter(it) or it == '-')
-  epithet = unicode.lower_simple(word)
-  is_abbreviated = after.starts_with(".") and after != "."
-  is_code = word.char_count() < (if word == epithet { 2 } else { 3 })
-    or after.bytes.first() is some('0'..='9')
-  if is_abbreviated or is_code or is_placeholder(epithet) { none } else { (epithet, after) }
-}
-
 // What a primary type with this name stands for. That's its genus, its species and any subspecies,
 // or else the whole name. It's tidied because a saved name may be spelled in another way.
 pub fn species_of(name: Str) -> Text {
   whole = tidy(name)
   if is_qualified(whole) or is_unidentified(whole) { return whole }
   (genus, rest) = cut_genus(whole)
-  (epithet, after) = cut_epithet(rest) else return whole
+  (epithet, after) = cut_epithet_for_a_type(rest) else return whole
   next = unicode.split_prefix_where(after.trim(), it => it is not ' ' | ',' | '(').0
   is_subspecies = not next.is_empty() and next.chars.all(unicode.is_lower)
   if is_subspecies { "{genus} {epithet} {next}" } else { "{genus} {epithet}" }
@@ -222,19 +164,15 @@ pub fn typeset(name: Str) -> List<Piece> {
   for at, word in words_of(taxon) {
     if at == 0 {
       add_piece(edit pieces, word, is_italic: true)
-    } else if word.cut(')') is (subgenus, some(species)) and is_epithet(species) {
+    } else if word.cut(')') is (subgenus, some(species)) and is_epithet_in_italics(species) {
       add_piece(edit pieces, " {subgenus})", is_italic: false)
       add_piece(edit pieces, species, is_italic: true)
     } else {
-      add_piece(edit pieces, " {word}", is_italic: is_epithet(word))
+      add_piece(edit pieces, " {word}", is_italic: is_epithet_in_italics(word))
     }
   }
 
   pieces
-}
-
-fn is_epithet(word: Str) -> Bool {
-  is_latin_word(word) and word == unicode.lower_simple(word) and word != "near"
 }
 
 fn add_piece(edit pieces: List<Piece>, text: Str, is_italic: Bool) {
