@@ -111,7 +111,7 @@ view Tools() {
 }
 
 view Notices() {
-  if store.is_unreadable {
+  if store.has_load_failed {
     <p class="alert danger screen-only" role="alert">
       "What this browser had saved couldn't be read, so this is the example in its place. Open Backup to download it, or to restore a backup."
     </p>

@@ -187,3 +187,16 @@ test "whatever a tab did last, and whether or not that was saved, it erases no o
   second.reload()
   expect balance(second) == ["14", "0", "8", "0", "6"]
 }
+
+test "a change that's only worded like one to her address is a step of its own" {
+  tab = open_tab(kestrel_bay)
+  tab.type("Your name and address", "Ada Byron")
+  tab.click("Loans")
+  tab.click("Edit KBM")
+  tab.type("Name", "your address")
+  tab.click("Save")
+  tab.click("Undo")
+  tab.click("Packing")
+  expect tab.value("Your name and address") == "Ada Byron"
+  expect tab.is_visible(role(:tab, "Kestrel Bay Museum 30"))
+}
