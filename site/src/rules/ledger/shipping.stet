@@ -56,6 +56,12 @@ pub fn Ledger.send(
     }
   }
 
+  prove every key, lot in @lots {
+    every i, it in lot.retractions {
+      it.reported_by == (old @lots)[key].retractions[i].reported_by
+    }
+  }
+
   prove every name: Text { not has_type(@lots, name) or has_type(old @lots, name) }
   proof new_list_agrees(old @lots, @lots, id, @shipments[id])
   prove every earlier, filed in old @shipments { agrees_with_lots(earlier, filed, @lots) } by {
@@ -70,6 +76,7 @@ fn settle_lots(edit lots: Map<LotId, Lot>, museum: MuseumId, shipment: ShipmentI
   claim every _, lot in lots { lot.owner != museum or is_reported(lot) }
   claim if types_are_unique(old lots) { types_are_unique(lots) }
   claim every name: Text { not has_type(lots, name) or has_type(old lots, name) }
+  claim every key, lot in lots { lot.retractions.size == (old lots)[key].retractions.size }
 
   for _, edit lot in lots {
     invariant every key, before in old lots {
