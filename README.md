@@ -280,7 +280,7 @@ it's ticked, the screen and the printout say "Short form" by the heading.
   room until then, and the notice of a failed save says so. Discarding takes only what was offered and
   can't be undone, and then what's on the page is saved at once.
 
-Saved work or a backup is only loaded if it passes these checks. Every change is proved to keep them true.
+Saved work or a backup is only loaded if it passes these checks. ✓ Every change keeps them true.
 
 - Each lot adds up, and belongs to its loan's museum. No primary type is kept, and no two have exactly the
   same name.
